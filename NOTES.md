@@ -1,0 +1,35 @@
+# Notes
+
+## Open questions
+The brief doesn't settle these. Each says what the app does today.
+
+- **Do public holidays count as weekdays?** They do. The brief says weekdays, and holidays differ between cantons and between the suppliers' countries.
+- **Can an answer reopen a tender that has closed?** No, it's refused, since the bids may have been opened by then. An answer on the closing date itself is in time.
+- **At what hour does a tender close?** At the end of its closing date, Swiss time, so that all five weekdays are whole ones.
+- **Does a late invitation move the closing date?** No, only a material answer does. The newcomer sees every earlier answer, and has the material ones to acknowledge.
+- **May a buyer extend a tender by hand?** No, since the brief gives a formula for the date.
+
+## Rules that always hold
+Who may see and do what:
+
+- A **supplier** is a company, and its **contacts** sign in for it. They see the tenders that it's invited to, every answer in those, and their own company's questions and acknowledgments. They ask, withdraw a question and acknowledge.
+- A **buyer** sees everything. Buyers write tenders, keep the list of suppliers, invite them, publish answers and set questions aside.
+- An **admin** is a buyer who also adds and disables buyers.
+- Nobody else sees anything, and nobody can join without an invitation.
+
+The rules:
+
+1. A supplier never sees who asked a question, or another supplier's own words.
+2. A supplier never learns who else is bidding, how many are, or what they've acknowledged.
+3. The buyer can't answer one supplier alone. Every invited supplier sees the same answers, from the same moment.
+4. The closing date is the later of the original date and five weekdays after the latest material answer.
+5. A published answer is never changed or removed, and never backdated.
+6. Once a supplier is invited, the tender's terms and its original date are fixed, and the invitation can't be taken back.
+7. A supplier is shown as up to date only if it has acknowledged every material answer.
+8. Only a supplier's own contacts can ask or acknowledge for it. An acknowledgment is never changed or removed.
+9. A question's words never change. It only counts as answered by an answer that's published to everyone at that moment.
+10. Once a tender has closed, nothing in it changes.
+11. A contact works for one supplier, and never becomes a buyer.
+
+## Other rules that a user would notice
+- An answer's day is the date in Switzerland, and isn't one of the five weekdays. An answer on a Saturday or a Sunday leaves until Friday.
