@@ -1,0 +1,21 @@
+// The buyer is in Switzerland, so that's where each day begins and ends.
+import time { Date }
+import tzdata
+import zone
+import ../share/dates
+
+fn swiss_zone() -> zone.Zone {
+  tzdata.load(dates.swiss_zone_name) else panic("the time zone is built in")
+}
+
+pub fn date(at: Moment) -> Date { swiss_zone().to_local(at).date }
+
+test "a Swiss day ends an hour before UTC's in winter, and two in summer" {
+  (moment, expected) = each(
+    ("2027-03-05T22:59:59Z", "2027-03-05"),
+    ("2027-03-05T23:00:00Z", "2027-03-06"),
+    ("2027-07-05T21:59:59Z", "2027-07-05"),
+    ("2027-07-05T22:00:00Z", "2027-07-06"),
+  )
+  expect "{date(time.parse(moment) else never)}" == expected
+}
