@@ -41,7 +41,6 @@ h1 { font-size: 1.9rem; overflow-wrap: anywhere }
 .sign-in-again[open] { display: grid; gap: 1rem }
 .sign-in-again > .row { order: -1 }
 .sign-in-again::backdrop { background: var(--background) }
-fieldset[name=code] { display: contents }
 
 @media (width < 56rem) {
   h1 { font-size: 1.5rem }

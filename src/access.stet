@@ -4,7 +4,7 @@ import server/backend { User }
 import ./roles { Role }
 import ./state { State, Tender }
 
-pub fn is_buyer(user: User) -> Bool { user.role >= Role.staff.rank() }
+pub fn is_buyer(user: User) -> Bool { user.role >= Role.buyer.rank() }
 
 // The tenders that the user may see, with their ids.
 pub fn tenders(db: State, user: User) -> List<(Text, Tender)> {

@@ -22,7 +22,7 @@ pub view Layout(children: view()) {
 // Goes around the screens that need an account.
 pub view Shell(children: view()) in Layout {
   live name = await Server.account.my_name()
-  live is_buyer = await Server.account.is_staff()
+  live is_buyer = await Server.account.is_buyer()
   live section = router.segments().first() else "tenders"
 
   task live { await Server.follow_changes() }

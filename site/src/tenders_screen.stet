@@ -7,7 +7,7 @@ import ../../src/account
 
 view TendersScreen() at "/" in Shell {
   live listed = await Server.tenders.list()
-  live is_buyer = await Server.account.is_staff()
+  live is_buyer = await Server.account.is_buyer()
 
   <title>"Tenders"</title>
   <header>
