@@ -18,6 +18,15 @@ h1 { font-size: 1.9rem; overflow-wrap: anywhere }
 .brand { font-family: var(--font-heading); font-size: 1.15rem; color: var(--primary-text) }
 .me { display: flex; align-items: center; gap: .5rem; color: inherit; text-decoration: none }
 .short { max-width: 40rem }
+.spread { display: flex; justify-content: space-between; align-items: start; gap: 1rem }
+.tiles { display: grid; grid-template-columns: repeat(auto-fill, minmax(min(100%, 21rem), 1fr)); gap: 1rem }
+.with-aside { display: grid; grid-template-columns: minmax(0, 1fr) 21rem; align-items: start; gap: 1.5rem }
+
+/* Suppliers and people */
+.supplier { display: flex; flex-direction: column; overflow-wrap: anywhere }
+.supplier > footer { margin-top: auto }
+.person { flex-wrap: nowrap }
+.person > div { flex: 1; min-width: 0; overflow-wrap: anywhere }
 
 /* Signing in */
 .welcome { display: grid; grid-template-columns: 1fr 1fr; min-height: 100dvh }
@@ -44,6 +53,7 @@ h1 { font-size: 1.9rem; overflow-wrap: anywhere }
 
 @media (width < 56rem) {
   h1 { font-size: 1.5rem }
+  .with-aside { grid-template-columns: minmax(0, 1fr) }
   .welcome { grid-template: auto 1fr / 1fr }
   .welcome > aside { gap: .75rem }
 }

@@ -1,10 +1,43 @@
 // Who may see what. Queries and mutations get their rows from these functions, and don't test the
 // user themselves.
+import calls
+import text_search
 import server/backend { User }
+import server/private_rows { Private }
 import ./roles { Role }
-import ./state { State, Tender }
+import ./state { State, Supplier, Tender }
 
 pub fn is_buyer(user: User) -> Bool { user.role >= Role.buyer.rank() }
+
+// Returns none unless the user is a buyer, or works for the supplier that the row belongs to.
+pub fn open<T>(db: State, user: User, stored: Private<T>) -> read T? {
+  from stored
+
+  claim (result is not none)
+    == (user.role >= Role.buyer.rank() or db.contacts.row(user.id) == stored.owner)
+
+  if not is_buyer(user) and db.contacts.get(user.id) != stored.owner { return none }
+  stored.read(private_rows.read_as(stored.owner))
+}
+
+// ## Suppliers
+
+pub fn supplier(db: State, user: User, id: Str) -> Supplier {
+  if db.suppliers.get(id) is some(stored) and open(db, user, stored) is some(found) { return found }
+  fail calls.not_found("There's no such supplier.")
+}
+
+// The suppliers that the user may see, with their ids, in the order of their names.
+pub fn suppliers(db: State, user: User) -> List<(Text, Supplier)> {
+  var visible = List<(Text, Supplier)>()
+  for (id, stored) in db.suppliers.all().to_list() {
+    if open(db, user, stored) is some(found) { visible.push((id, found)) }
+  }
+
+  visible.sorted_by(((_, found)) => text_search.fold(found.name))
+}
+
+// ## Tenders
 
 // The tenders that the user may see, with their ids.
 pub fn tenders(db: State, user: User) -> List<(Text, Tender)> {

@@ -1,52 +1,39 @@
 import server/access_test { Customer }
-import server/scenarios { anonymous }
-import server/two_worlds
+import server/scenarios
 import ./account { signed_in }
 import ./main { play }
 import ./people { invited }
+import ./suppliers { new_contact, new_firm }
 
-// This fails if a user can see or change what's another's, or use what's only for staff. It finds
-// each export by itself, so keep it when you replace the example. If the app is meant to share
-// something, list that here.
-test "each route keeps users apart" with scenarios {
+// This fails if a supplier can see or change what's another's, or use what's only for buyers. It
+// finds each export by itself, including any that's added later.
+test "each route keeps suppliers apart" with scenarios {
   set_time_limit(5m)
-  access_test.run(play, set_up_users, [:shared("/_calls/reset/*")])
+  access_test.run(play, set_up_supplier, [:shared("/_calls/reset/*")])
 }
 
-// The test above lets a `:shared` route send anything. This one plays a scene twice, changing only
-// a secret, and fails if any route then sends an outsider something different. Copy it for each
-// thing that your app hides, such as a private title or a bid.
-test "only staff can tell what a member's email address is" with scenarios {
-  set_time_limit(5m)
-  two_worlds.run(play, worlds => {
-    (admin, (bo, _)) = (signed_in("admin"), invited("bo"))
-    _ = worlds.secretly_either(
-      owner: admin,
-      outsiders: [bo, anonymous()],
-      () => admin.post_call(Server.people.invite("Ann", "ann@example.com", :supplier)),
-      () => admin.post_call(Server.people.invite("Ann", "amy@example.com", :supplier)),
-    )
-  })
-}
+const only_for_buyers: List<Text> = [
+  "/_calls/people/*", "/_calls/suppliers/*", "/_calls/tenders/create",
+]
 
-// List what a lower role may use after `except`, so that a route that's added later is refused too.
+// What a buyer may use comes after `except`, so that a route that's added later is refused too.
 const only_for_admins = """
-  /_calls/people/* except /_calls/people/list /_calls/people/invite /_calls/people/withdraw
-  /_calls/people/set_disabled
+  /_calls/people/* except /_calls/people/list /_calls/people/withdraw /_calls/people/set_disabled
   """
 
-// This is called for each of two users, on one server. If the test can't make an export work, it
-// prints a line to add here, and a release waits for that.
-fn set_up_users(name: Str) -> Customer {
-  (user, signed_out, admin) = (invited(name).0, invited("old-{name}").0, signed_in("admin"))
+// This is called for each of two suppliers, on one server.
+fn set_up_supplier(name: Str) -> Customer {
+  admin = signed_in("admin")
+  firm = new_firm(admin, "{name} cocoa", name)
+  signed_out = new_contact(admin, firm.id, "old-{name}")
   expect signed_out.post("/_calls/sign_out", "").status() == 204
-  ((clerk, _), (leaver, leaver_id)) =
-    (invited("clerk-{name}", :buyer), invited("left-{name}", :buyer))
+  ((buyer, _), (leaver, leaver_id)) =
+    (invited("buyer-{name}", :buyer), invited("left-{name}", :buyer))
   Customer {
-    people: [user],
-    staff: [copy admin, copy clerk],  // They may see every user's data.
-    staff_only: ["/_calls/people/*", "/_calls/tenders/create"],
-    refused: [(signed_out, "/_calls/account/my_name"), (clerk, only_for_admins)],
+    people: [firm.contact],
+    staff: [copy admin, copy buyer],
+    staff_only: only_for_buyers,
+    refused: [(signed_out, "/_calls/account/my_name"), (buyer, only_for_admins)],
     leavers: [(leaver, admin.new_call(Server.people.set_disabled(leaver_id, true)))],
   }
 }

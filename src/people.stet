@@ -1,18 +1,17 @@
-// What staff and admins do to other people's accounts. Each can change those of a lower rank, and
+// What buyers and admins do to other people's accounts. Each can change those of a lower rank, and
 // admins can also demote or disable each other. Nobody can change their own, so an admin is always
 // left.
 //
 // Nothing here sets a password or an address, since whoever can do that can sign in as anyone, and
 // read what's private to them. People choose their own passwords, by a link that's mailed to them.
+import calls
 import server/backend { After, Staff, Tx }
 import server/members
 import server/password_reset
-import ./account
 import ./account { UserName }
 import ./account_mail
-import ./roles
 import ./roles { Role }
-import ./state { database, State }
+import ./state { State, database }
 
 // If the role went to whoever joined first, a stranger could take over a new server. If no admin
 // can sign in, a new ADMIN_EMAIL adds another, who can then disable the old ones.
@@ -36,20 +35,26 @@ pub data Person {
   may_change: Bool,
 }
 
-export query list(staff: Staff) -> List<Person> {
-  database.members().list().items.map(member => Person {
+pub fn Person.new(member: members.Member, viewer: Staff) -> Person {
+  Person {
     id: member.id,
     name: account.name_of(database.state(), member.id),
     email: member.name,
     role: roles.with_rank(member.role),
     is_invited: member.invited,
     is_disabled: member.disabled,
-    may_change: member.role < staff.role
-      or (member.role == staff.role and staff.role >= Role.admin.rank() and member.id != staff.id),
-  })
+    may_change: member.role < viewer.role
+      or (viewer.role >= Role.admin.rank() and member.id != viewer.id),
+  }
 }
 
-// Adds a member, and mails them a link. Until they've used it, inviting them again sends a new one.
+// The buyers and admins. Contacts are listed with their suppliers.
+export query list(staff: Staff) -> List<Person> {
+  everyone = database.members().list().items
+  everyone.filter(member => member.role >= Role.buyer.rank()).map(member => Person(member, staff))
+}
+
+// Adds a buyer, and mails them a link. Until they've used it, inviting them again sends a new one.
 // Checking the mail settings needs a port, which a transaction can't use. So this returns `After`,
 // and Invitation's `save` is the transaction.
 export mutation invite(_: Staff, name: UserName, email: Text, role: Role) -> After<Invitation, ()> {
@@ -61,8 +66,9 @@ data Invitation { name: UserName, email: Text, role: Role }
 
 Invitation is backend.Change {
   fn save(self, staff: Staff, edit db: State, edit tx: Tx) {
-    if @role is not :supplier { roles.check_at_least(staff.role, :admin) }
+    roles.check_at_least(staff.role, :admin)
     member = password_reset.invite(edit tx, @email, members.as_staff(staff), database)
+    check_buying_side(db, member.id, @role)
     members.set_role(edit tx, member.id, @role.rank(), members.as_staff(staff), database)
     db.names.put(member.id, @name)
   }
@@ -72,11 +78,19 @@ Invitation is backend.Change {
 export mutation withdraw(staff: Staff, edit db: State, edit tx: Tx, id: Text) {
   members.withdraw_invitation(edit tx, id, members.as_staff(staff), database)
   db.names.remove(id)
+  db.contacts.remove(id)
 }
 
-export mutation set_role(staff: Staff, edit _db: State, edit tx: Tx, id: Text, role: Role) {
+export mutation set_role(staff: Staff, edit db: State, edit tx: Tx, id: Text, role: Role) {
   roles.check_at_least(staff.role, :admin)
+  check_buying_side(db, id, role)
   members.set_role(edit tx, id, role.rank(), members.as_staff(staff), database)
+}
+
+fn check_buying_side(db: State, id: Str, role: Role) {
+  if role is :supplier or db.contacts.has(id) {
+    fail calls.invalid("Each person is a buyer or a supplier's contact, and can't change sides.")
+  }
 }
 
 // For someone who has left. They're signed out and can't sign in, and their rows stay.

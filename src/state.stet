@@ -1,24 +1,22 @@
-// What the server saves, and the rules that it follows. Rows are held in memory, and each change is
-// synced to a log on disk before the reply is sent.
+// What the server saves. Rows are held in memory, and each change is synced to a log on disk before
+// the reply is sent.
+part rows
+part rules
+
 import time { Date }
 import server/members
-import server/saved_state
+import server/private_rows { Private }
+import server/saved_state { Tx }
 import server/store
 import ./roles { Role }
 
-// A form shows the message that follows each `where`.
-pub type UserName = Text
-  where not it.is_blank() and it.char_count() <= 100, "Enter a name of up to 100 characters."
-
-pub type Title = Text
-  where not it.is_blank() and it.char_count() <= 120, "Enter a title of up to 120 characters."
-
-pub type Description = Text where it.char_count() <= 2_000, "Keep this to 2,000 characters."
-
-pub data Tender { title: Title, description: Description, original_closing: Date }
-
+// Each Private row's owner is a supplier.
 pub type State {
-  pub names: store.Table<Text, UserName> = store.Table(),  // by user
+  pub names: store.Table<Text, UserName> = store.Table(),               // by user
+  pub suppliers: store.Table<Text, Private<Supplier>> = store.Table(),  // by id
+
+  // The id of the supplier that each user works for.
+  pub contacts: store.Table<Text, Text, store.InMemory, ContactIndexes> = store.Table(),
   pub tenders: store.Table<Text, Tender> = store.Table(),  // by id
 }
 
@@ -31,32 +29,11 @@ pub const store_options: saved_state.Options = saved_state.Options {
   members: members.Options {
     token_transport: :cookie,
     names: :confirmed_emails,
-    // So that an admin who leaves can be removed by another. Any admin can then demote or disable
-    // the rest, so say that in your README.
+    // So that an admin who leaves can be removed by another.
     top_role: Role.admin.rank(),
   },
 }
 
-pub State is saved_state.Stored {
-  keeps_members = true
-  keeps_jobs = true
-  staff_role = Role.buyer.rank()  // The lowest rank for an export that takes `Staff`.
-
-  // This runs after every change, whichever mutation, job or sign-up made it. If a rule is broken,
-  // nothing is saved. To add a rule, copy one of these, and test it in state.tests.
-  fn rules(before: State, after: State, edit tx: saved_state.Tx) {
-    // A new table won't compile until it's listed here. Give it a rule, or write `name: _`.
-    State { names, tenders } = after
-
-    only_own_name = names.all_changes(before.names, (member_id, _, _) => member_id == tx.user_id)
-    tx.guard_rule(
-      "only staff can set someone else's name",
-      only_own_name or tx.role >= Role.buyer.rank(),
-    )
-
-    only_buyers =
-      tx.role >= Role.buyer.rank() or tenders.all_changes(before.tenders, (_, _, _) => false)
-    kept_only_buyers = tx.keeps_rule("only a buyer writes a tender", only_buyers)
-    proved require kept_only_buyers
-  }
+pub fn State.contacts_of(self, supplier_id: Str) -> List<Text> {
+  @contacts.all_with_key(it => it.supplier, supplier_id).keys()
 }

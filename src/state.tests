@@ -1,17 +1,49 @@
-// These tests break each rule in `State.rules` on purpose. The mutations never do, so nothing else
-// would notice if a rule were weakened or removed. The same works for a rule that you add.
+// These tests break each rule on purpose. The mutations never do, so nothing else would notice if a
+// rule were weakened or removed.
 
-// Returns whether the rules let `user_id` make this edit.
-fn is_allowed(user_id: Str, role: Int = 0, make_edit: fn(edit State)) -> Bool {
-  before = State {}
-  var after = copy before, tx = saved_state.fake_tx(user_id, Moment.epoch(), role)
-  make_edit(edit after)
-  saved_state.run_rules(before, after, edit tx)
-  tx.broken_rule is none  // It's an Error, whose text() is the rule's message, or else its name.
+// Ama is Asante's contact, and Luis is Río's.
+fn sample() -> State {
+  var db = State {}
+  for (supplier, contact) in [("asante", "ama"), ("rio", "luis")] {
+    add_supplier(edit db, supplier)
+    db.contacts.put(contact, supplier)
+  }
+
+  db.tenders.put("beans", closing_on(5))
+  db
 }
 
-test "only staff can set someone else's name" {
-  expect is_allowed("ann", current => current.names.put("ann", "Ann"))
-  expect not is_allowed("bo", current => current.names.put("ann", "Ann"))
-  expect is_allowed("bo", Role.buyer.rank(), current => current.names.put("ann", "Ann"))
+fn march(day: Int) -> Date { Date.of(2027, 3, day) else never }
+
+fn noon(day: Int) -> Moment { march(day).start_of_day() + 11h }
+
+fn closing_on(day: Int) -> Tender {
+  Tender { title: "Beans", description: "", original_closing: march(day) }
+}
+
+fn add_supplier(edit db: State, id: Str) {
+  db.suppliers.put(id, Private(id, Supplier { name: "A company", country: "" }))
+}
+
+// Returns the rule that refuses this edit of the sample on that day in March, or else "allowed".
+fn verdict(user_id: Str, day: Int = 2, make_edit: fn(edit State)) -> Text {
+  role = if user_id == "buyer" { Role.buyer } else { Role.supplier }
+  before = sample()
+  var after = copy before, tx = saved_state.fake_tx(user_id, noon(day), role.rank())
+  make_edit(edit after)
+  saved_state.run_rules(before, after, edit tx)
+  if tx.broken_rule is some(rule) { "{rule.text()}" } else { "allowed" }
+}
+
+test "only a buyer does a buyer's work" {
+  rule = "only a buyer does a buyer's work"
+  expect verdict("buyer", db => db.tenders.put("butter", closing_on(9))) == "allowed"
+  expect verdict("ama", db => db.tenders.put("butter", closing_on(9))) == rule
+  expect verdict("ama", db => add_supplier(edit db, "new")) == rule
+  expect verdict("ama", db => db.contacts.put("friend", "rio")) == rule
+  expect verdict("ama", db => db.names.put("luis", "Luis")) == rule
+}
+
+test "nobody changes sides" {
+  expect verdict("buyer", db => db.contacts.put("ama", "rio")) == "nobody changes sides"
 }

@@ -2,13 +2,14 @@
 // import that file here.
 import calls { CallError }
 import site
-import ./layout { Layout, Welcome }
 import ./account_screen
-import ./terms_screens
-import ./tenders_screen
+import ./layout { Layout, Welcome }
 import ./people_screen
 import ./reset_screens
 import ./sign_in { SignInForm }
+import ./suppliers_screen
+import ./tenders_screen
+import ./terms_screens
 
 // The page's settings, which an ordinary app leaves as they are.
 const config = site.Config {}

@@ -35,6 +35,9 @@ pub view Shell(children: view()) in Layout {
           <Icon name={icons.messages_square}/>"Tenders"
         </a>
         if @is_buyer {
+          <a href="/suppliers" aria-current={if @section == "suppliers" { "page" }}>
+            <Icon name={icons.ship}/>"Suppliers"
+          </a>
           <a href="/people" aria-current={if @section == "people" { "page" }}>
             <Icon name={icons.users}/>"Buyers"
           </a>

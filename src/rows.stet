@@ -1,0 +1,29 @@
+// The rows that the server saves. A form shows the message that follows each `where`.
+part of state
+
+pub type UserName = Text
+  where not it.is_blank() and it.char_count() <= 100, "Enter a name of up to 100 characters."
+
+// ## Suppliers
+
+pub type CompanyName = Text
+  where not it.is_blank() and it.char_count() <= 100, "Enter a name of up to 100 characters."
+
+pub type Country = Text where it.char_count() <= 60, "Keep this to 60 characters."
+
+pub data Supplier { name: CompanyName, country: Country }
+
+pub data ContactIndexes { supplier: store.Index<Text> }
+
+pub ContactIndexes is store.Indexes<Text, Text> {
+  fn add_keys(edit self, _user_id: Text, supplier_id: Text) { @supplier.add(supplier_id) }
+}
+
+// ## Tenders
+
+pub type Title = Text
+  where not it.is_blank() and it.char_count() <= 120, "Enter a title of up to 120 characters."
+
+pub type Description = Text where it.char_count() <= 2_000, "Keep this to 2,000 characters."
+
+pub data Tender { title: Title, description: Description, original_closing: Date }

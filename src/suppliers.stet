@@ -1,0 +1,77 @@
+// The buyers' list of suppliers, and of the contacts who sign in for each.
+import calls { Edit }
+import unicode
+import server/backend { After, Staff, Tx, User }
+import server/members
+import server/password_reset
+import server/private_rows { Private }
+import ./access
+import ./account_mail
+import ./people { Person }
+import ./state { database, State, Supplier, UserName }
+
+pub data Company { name: state.CompanyName, country: state.Country }
+pub data ListedSupplier { key id: Text, company: Company, contacts: List<Person> }
+
+fn Company.new(supplier: Supplier) -> Company {
+  Company { name: supplier.name, country: supplier.country }
+}
+
+export query list(buyer: Staff) -> List<ListedSupplier> {
+  db = database.state()
+  access.suppliers(db, User.of_staff(buyer)).map(((id, supplier)) => ListedSupplier {
+    id,
+    company: Company(supplier),
+    contacts: db.contacts_of(id)
+      .filter_map(contact_id => database.members().get(contact_id))
+      .map(member => Person(member, buyer)),
+  })
+}
+
+export mutation add(buyer: Staff, edit db: State, edit tx: Tx, company: Company) -> Text {
+  id = tx.new_id()
+  save(edit db, buyer, id, company)
+  id
+}
+
+export mutation update(buyer: Staff, edit db: State, id: Text, change: Edit<Company>) -> Company {
+  company = change.over(Company(access.supplier(db, User.of_staff(buyer), id)))
+  save(edit db, buyer, id, company)
+  company
+}
+
+fn save(edit db: State, buyer: Staff, id: Str, company: Company) {
+  for (other_id, other) in access.suppliers(db, User.of_staff(buyer)) {
+    if other_id != id and unicode.name_key(other.name) == unicode.name_key(company.name) {
+      fail calls.invalid("There's already a supplier with that name.", field: "name")
+    }
+  }
+
+  db.suppliers.put(id, Private(id, Supplier { name: company.name, country: company.country }))
+}
+
+// Mails them a link to choose a password. Until they've used it, adding them again sends a new one.
+export mutation add_contact(
+  _: Staff,
+  supplier_id: Text,
+  name: UserName,
+  email: Text,
+) -> After<NewContact, ()> {
+  account_mail.check_can_send()
+  After(NewContact { supplier_id, name, email })
+}
+
+data NewContact { supplier_id: Text, name: UserName, email: Text }
+
+NewContact is backend.Change {
+  fn save(self, buyer: Staff, edit db: State, edit tx: Tx) {
+    if not db.suppliers.has(@supplier_id) { fail calls.not_found("There's no such supplier.") }
+    if tx.members.any_by_name(@email) is some(known) and db.contacts.get(known.id) != @supplier_id {
+      fail calls.invalid("That address belongs to a buyer or to another supplier.", field: "email")
+    }
+
+    member = password_reset.invite(edit tx, @email, members.as_staff(buyer), database)
+    db.names.put(member.id, @name)
+    db.contacts.put(member.id, @supplier_id)
+  }
+}

@@ -1,0 +1,80 @@
+import test_tabs { css }
+import server/scenarios { TestClient, anonymous, checkpoint }
+import ./account { mailed_code, signed_in }
+import ./main { play }
+import ./people { invited }
+import ./reset
+
+// A supplier's id, and its first contact, who is signed in.
+pub data Firm { id: Text, contact: TestClient }
+
+pub fn new_firm(buyer: TestClient, name: Str, contact_name: Str) -> Firm {
+  id = buyer.send(Server.suppliers.add(Company { name, country: "" }))
+  Firm { id, contact: new_contact(buyer, id, contact_name) }
+}
+
+// Their address is made from their first name.
+pub fn new_contact(buyer: TestClient, supplier_id: Str, name: Str) -> TestClient {
+  (login, since) = (name.cut(' ').0.lower_ascii(), checkpoint())
+  buyer.send(Server.suppliers.add_contact(supplier_id, name, "{login}@example.com"))
+  anonymous().send(Server.reset.set_password(mailed_code(login, since), "a-password"))
+  signed_in(login)
+}
+
+test "a buyer adds a supplier, corrects it, and invites a contact" with scenarios, test_tabs {
+  play(() => {
+    tab = invited("ruth", :buyer).0.open_tab("/suppliers")
+    tab.click("New supplier")
+    tab.type("Company name", "Asanti")
+    tab.type("Country", "Ghana")
+    tab.click("Save")
+    expect tab.is_visible("Nobody can sign in for this supplier.")
+
+    tab.click("Edit Asanti")
+    tab.type("Company name", "Asante")
+    tab.click("Save")
+    tab.click("Add a contact for Asante")
+    tab.type("Their name", "Ama Owusu")
+    tab.type("Their email", "ama@example.com")
+    tab.click("Send invitation")
+    expect tab.texts(css(".supplier :is(h2, p, small, .badge)"))
+      == ["Asante", "Ghana", "ama@example.com", "Invited"]
+
+    tab.click("Change ama@example.com")
+    tab.click("Withdraw invitation")
+    expect tab.is_visible("Nobody can sign in for this supplier.")
+  })
+}
+
+test "two suppliers can't have the same name" with scenarios {
+  play(() => {
+    buyer = signed_in("admin")
+    _ = buyer.send(Server.suppliers.add(Company { name: "Asante", country: "" }))
+    expect buyer.send(Server.suppliers.add(Company { name: " ASANTE", country: "" })) fails e
+      and e.message == "There's already a supplier with that name."
+  })
+}
+
+test "nobody changes sides, even before they've accepted their invitation" with scenarios {
+  play(() => {
+    admin = signed_in("admin")
+    asante = admin.send(Server.suppliers.add(Company { name: "Asante", country: "" }))
+    rio = admin.send(Server.suppliers.add(Company { name: "Río Verde", country: "" }))
+    admin.send(Server.suppliers.add_contact(asante, "Ama", "ama@example.com"))
+    admin.send(Server.people.invite("Ruth", "ruth@example.com", :buyer))
+    for email in ["ama@example.com", " AMA@example.com", "ruth@example.com"] {
+      expect admin.send(Server.suppliers.add_contact(rio, "Someone", email)) fails e
+        and e.message == "That address belongs to a buyer or to another supplier."
+    }
+
+    ama = admin.send(Server.suppliers.list())[0].contacts[0].id
+    ruth = admin.send(Server.people.list())[1].id
+    for call in [
+      Server.people.invite("Ama", "ama@example.com", :buyer),
+      Server.people.set_role(ama, :buyer),
+      Server.people.set_role(ruth, :supplier),
+    ] {
+      expect admin.send(call) fails e and e.message.contains("can't change sides")
+    }
+  })
+}
