@@ -21,6 +21,15 @@ h1 { font-size: 1.9rem; overflow-wrap: anywhere }
 .spread { display: flex; justify-content: space-between; align-items: start; gap: 1rem }
 .tiles { display: grid; grid-template-columns: repeat(auto-fill, minmax(min(100%, 21rem), 1fr)); gap: 1rem }
 .with-aside { display: grid; grid-template-columns: minmax(0, 1fr) 21rem; align-items: start; gap: 1.5rem }
+.eyebrow {
+  font: 600 .75rem var(--font-sans);
+  letter-spacing: .06em;
+  text-transform: uppercase;
+  color: var(--muted-foreground);
+}
+
+/* Text that someone typed, with their line breaks. */
+.written { white-space: pre-wrap; overflow-wrap: anywhere }
 
 /* Suppliers and people */
 .supplier { display: flex; flex-direction: column; overflow-wrap: anywhere }

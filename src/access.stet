@@ -39,7 +39,21 @@ pub fn suppliers(db: State, user: User) -> List<(Text, Supplier)> {
 
 // ## Tenders
 
-// The tenders that the user may see, with their ids.
-pub fn tenders(db: State, user: User) -> List<(Text, Tender)> {
-  if is_buyer(user) { db.tenders.all().to_list() } else { [] }
+fn may_see_tender(db: State, user: User, id: Str) -> Bool {
+  is_buyer(user)
+    or (db.contacts.get(user.id) is some(supplier_id) and db.invitations.has((id, supplier_id)))
+}
+
+pub fn tender_ids(db: State, user: User) -> List<Text> {
+  db.tenders.all().keys().filter(id => may_see_tender(db, user, id))
+}
+
+// A supplier who isn't invited can't tell the tender from one that doesn't exist.
+pub fn tender(db: State, user: User, id: Str) -> Tender {
+  if may_see_tender(db, user, id) and db.tenders.get(id) is some(found) { return found }
+  fail calls.not_found("There's no such tender, or you haven't been invited to it.")
+}
+
+pub fn bidders(db: State, user: User, tender_id: Str) -> List<(Text, Supplier)> {
+  suppliers(db, user).filter(((id, _)) => db.invitations.has((tender_id, id)))
 }

@@ -3,6 +3,7 @@ import server/scenarios
 import ./account { signed_in }
 import ./main { play }
 import ./people { invited }
+import ./scene { invite, march, new_draft }
 import ./suppliers { new_contact, new_firm }
 
 // This fails if a supplier can see or change what's another's, or use what's only for buyers. It
@@ -13,7 +14,8 @@ test "each route keeps suppliers apart" with scenarios {
 }
 
 const only_for_buyers: List<Text> = [
-  "/_calls/people/*", "/_calls/suppliers/*", "/_calls/tenders/create",
+  "/_calls/people/*", "/_calls/suppliers/*", "/_calls/bidders/*", "/_calls/tenders/create",
+  "/_calls/tenders/update", "/_calls/tenders/delete",
 ]
 
 // What a buyer may use comes after `except`, so that a route that's added later is refused too.
@@ -25,6 +27,8 @@ const only_for_admins = """
 fn set_up_supplier(name: Str) -> Customer {
   admin = signed_in("admin")
   firm = new_firm(admin, "{name} cocoa", name)
+  tender = new_draft(admin, "Beans from {name}", march(31))
+  invite(admin, tender, [firm.id])
   signed_out = new_contact(admin, firm.id, "old-{name}")
   expect signed_out.post("/_calls/sign_out", "").status() == 204
   ((buyer, _), (leaver, leaver_id)) =

@@ -9,19 +9,43 @@ pub State is saved_state.Stored {
 
   fn rules(before: State, after: State, edit tx: Tx) {
     // A new table won't compile until it's listed here.
-    State { names, suppliers, contacts, tenders } = after
+    State { names: _, suppliers: _, contacts: _, tenders, invitations } = after
     is_buyer = tx.role >= Role.buyer.rank()
 
-    leaves_buyers_tables = names.all_changes(before.names, (id, _, _) => id == tx.user_id)
-      and suppliers.all_changes(before.suppliers, (_, _, _) => false)
-      and contacts.all_changes(before.contacts, (_, _, _) => false)
-      and tenders.all_changes(before.tenders, (_, _, _) => false)
-    only_buyers =
-      tx.keeps_rule("only a buyer does a buyer's work", is_buyer or leaves_buyers_tables)
+    only_buyers = tx.keeps_rule(
+      "only a buyer does a buyer's work",
+      is_buyer or leaves_buyers_tables(before, after, tx.user_id),
+    )
     proved require only_buyers
+
+    terms_stay = tenders.all_changes(
+      before.tenders,
+      (id, was, _) => was is none or before.is_draft(id),
+    ) and invitations.all_old_rows(before.invitations, _ => false)
+    fixed_terms = tx.keeps_rule("an invitation is final, and fixes the terms", terms_stay)
+    proved require fixed_terms
+
+    in_time = tx.keeps_rule("a closed tender doesn't change", is_in_time(before, after, tx.now))
+    proved require in_time
 
     tx.guard_rule("nobody changes sides", nobody_changes_sides(before, after, tx.members))
   }
+}
+
+// The first admin sets their own name, before they have a role.
+fn leaves_buyers_tables(before: State, after: State, user_id: Str) -> Bool {
+  after.names.all_changes(before.names, (id, _, _) => id == user_id)
+    and after.suppliers.all_changes(before.suppliers, (_, _, _) => false)
+    and after.contacts.all_changes(before.contacts, (_, _, _) => false)
+    and after.tenders.all_changes(before.tenders, (_, _, _) => false)
+    and after.invitations.all_changes(before.invitations, (_, _, _) => false)
+}
+
+fn is_in_time(before: State, after: State, now: Moment) -> Bool {
+  after.invitations.all_changes(
+    before.invitations,
+    (key, _, _) => not before.has_closed(key.0, now),
+  )
 }
 
 // A contact who moved to another supplier or became a buyer would take what they know with them.

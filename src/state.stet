@@ -9,6 +9,7 @@ import server/private_rows { Private }
 import server/saved_state { Tx }
 import server/store
 import ./roles { Role }
+import ./swiss_time
 
 // Each Private row's owner is a supplier.
 pub type State {
@@ -18,6 +19,9 @@ pub type State {
   // The id of the supplier that each user works for.
   pub contacts: store.Table<Text, Text, store.InMemory, ContactIndexes> = store.Table(),
   pub tenders: store.Table<Text, Tender> = store.Table(),  // by id
+
+  // When each supplier was invited, by tender and supplier.
+  pub invitations: store.Table<(Text, Text), Moment> = store.Table(),
 }
 
 pub State is store.Tables
@@ -36,4 +40,16 @@ pub const store_options: saved_state.Options = saved_state.Options {
 
 pub fn State.contacts_of(self, supplier_id: Str) -> List<Text> {
   @contacts.all_with_key(it => it.supplier, supplier_id).keys()
+}
+
+pub fn State.is_draft(self, tender_id: Str) -> Bool { @invitations.count_under(tender_id) == 0 }
+
+pub fn State.closing_date(self, tender_id: Str) -> Date {
+  tender = @tenders.get(tender_id) else panic("the caller has found this tender")
+  tender.original_closing
+}
+
+// A tender is open until the end of its closing date, in Switzerland.
+pub fn State.has_closed(self, tender_id: Str, now: Moment) -> Bool {
+  swiss_time.date(now) > @closing_date(tender_id)
 }

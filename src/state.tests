@@ -1,15 +1,17 @@
 // These tests break each rule on purpose. The mutations never do, so nothing else would notice if a
 // rule were weakened or removed.
 
-// Ama is Asante's contact, and Luis is Río's.
+// Ama is Asante's contact, and Luis is Río's. Both are invited to a tender that closes on 5 March.
 fn sample() -> State {
   var db = State {}
   for (supplier, contact) in [("asante", "ama"), ("rio", "luis")] {
     add_supplier(edit db, supplier)
     db.contacts.put(contact, supplier)
+    db.invitations.put(("beans", supplier), noon(1))
   }
 
   db.tenders.put("beans", closing_on(5))
+  db.tenders.put("draft", closing_on(5))
   db
 }
 
@@ -42,8 +44,22 @@ test "only a buyer does a buyer's work" {
   expect verdict("ama", db => add_supplier(edit db, "new")) == rule
   expect verdict("ama", db => db.contacts.put("friend", "rio")) == rule
   expect verdict("ama", db => db.names.put("luis", "Luis")) == rule
+  expect verdict("ama", db => db.invitations.put(("draft", "asante"), noon(2))) == rule
 }
 
 test "nobody changes sides" {
   expect verdict("buyer", db => db.contacts.put("ama", "rio")) == "nobody changes sides"
+}
+
+test "an invitation is final, and fixes the terms" {
+  rule = "an invitation is final, and fixes the terms"
+  expect verdict("buyer", db => db.tenders.put("draft", closing_on(4))) == "allowed"
+  expect verdict("buyer", db => db.tenders.put("beans", closing_on(4))) == rule
+  expect verdict("buyer", db => db.tenders.remove("beans")) == rule
+  expect verdict("buyer", db => db.invitations.remove(("beans", "rio"))) == rule
+}
+
+test "a closed tender doesn't change" {
+  (day, expected) = each((5, "allowed"), (6, "a closed tender doesn't change"))
+  expect verdict("buyer", day, db => db.invitations.put(("beans", "new"), noon(day))) == expected
 }

@@ -1,30 +1,83 @@
 // Listing tenders, and writing their terms.
-import calls
+import calls { Edit, Seen }
 import time { Date }
-import server/backend { Staff, Tx, User }
+import server/backend { Now, Staff, Tx, User }
+import ../share/dates
 import ./access
 import ./state { Description, State, Tender, Title }
 import ./swiss_time
 
 pub data Terms { title: Title, description: Description, original_closing: Date }
 
-pub data ListedTender { key id: Text, title: Text, closing: Date }
-
-// The tender that closes first comes first.
-export query list(user: User, db: State) -> List<ListedTender> {
-  access.tenders(db, user)
-    .map(((id, tender)) => ListedTender {
-      id,
-      title: tender.title,
-      closing: tender.original_closing,
-    })
-    .sorted_by(listed => listed.closing)
+pub fn Terms.new(tender: Tender) -> Terms {
+  Tender { title, description, original_closing } = tender
+  Terms { title, description, original_closing }
 }
+
+pub type Stage = open | draft | closed
+
+// A tender as one user sees it. Its dates are Swiss ones.
+pub data Overview { key id: Text, terms: Terms, stage: Stage, today: Date, closing: Date }
+
+// Open tenders come first, and then those whose closing date is nearest.
+export query list(user: User, db: State, now: Now) -> List<Overview> {
+  access.tender_ids(db, user)
+    .map(id => overview(user, db, now, id))
+    .sorted_by(it => (Int(it.stage), time.days_between(it.today, it.closing).abs()))
+}
+
+export query overview(user: User, db: State, now: Now, id: Text) -> Overview {
+  tender = access.tender(db, user, id)
+  Overview {
+    id,
+    terms: Terms(tender),
+    stage: if db.is_draft(id) { :draft } else if db.has_closed(id, now) { :closed } else { :open },
+    today: swiss_time.date(now),
+    closing: db.closing_date(id),
+  }
+}
+
+pub fn check_not_closed(db: State, id: Str, now: Moment) {
+  if db.has_closed(id, now) {
+    closed_on = dates.long(db.closing_date(id))
+    fail calls.invalid("This tender closed on {closed_on}, so nothing in it can change.")
+  }
+}
+
+// ## Drafts
 
 export mutation create(_: Staff, edit db: State, edit tx: Tx, terms: Terms) -> Text {
   id = tx.new_id()
   db.tenders.insert(id, checked(terms, tx.now))
   id
+}
+
+export mutation update(
+  buyer: Staff,
+  edit db: State,
+  now: Now,
+  id: Text,
+  change: Edit<Terms>,
+) -> Terms {
+  terms = change.over(draft_terms(db, buyer, id))
+  db.tenders.put(id, checked(terms, now))
+  terms
+}
+
+export mutation delete(buyer: Staff, edit db: State, id: Text, seen: Seen<Terms>) {
+  seen.check_unchanged(draft_terms(db, buyer, id))
+  db.tenders.remove(id)
+}
+
+fn draft_terms(db: State, buyer: Staff, id: Str) -> Terms {
+  tender = access.tender(db, User.of_staff(buyer), id)
+  if not db.is_draft(id) {
+    fail calls.invalid(
+      "Suppliers have been invited, so these terms are fixed. Publish an answer instead."
+    )
+  }
+
+  Terms(tender)
 }
 
 fn checked(terms: Terms, now: Moment) -> Tender {

@@ -3,6 +3,7 @@
 import calls { CallError }
 import site
 import ./account_screen
+import ./bidders_screen
 import ./layout { Layout, Welcome }
 import ./people_screen
 import ./reset_screens

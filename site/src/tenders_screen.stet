@@ -1,9 +1,10 @@
 // The first screen, which lists the tenders that the user may see.
 import icons { Icon }
 import ../../share/dates
-import ../../src/tenders { ListedTender }
-import ./layout { Shell }
 import ../../src/account
+import ../../src/tenders { Overview }
+import ./layout { Shell }
+import ./tender_layout { StageBadge }
 
 view TendersScreen() at "/" in Shell {
   live listed = await Server.tenders.list()
@@ -28,9 +29,12 @@ view TendersScreen() at "/" in Shell {
   for tender in @listed { <TenderCard tender={tender}/> }
 }
 
-view TenderCard(tender: ListedTender) {
+view TenderCard(tender: Overview) {
   <article class="card tender-card">
-    <h2>{tender.title}</h2>
+    <div class="row">
+      <h2><a href="/tenders/{tender.id}/bidders">{tender.terms.title}</a></h2>
+      <StageBadge stage={tender.stage}/>
+    </div>
     <p class="muted">"Closes {dates.long(tender.closing)}"</p>
   </article>
 }

@@ -1,6 +1,8 @@
 // Where a buyer writes a tender's terms.
+import calls
 import editing { Draft }
 import router
+import widgets/dialog
 import ../../src/tenders { Terms }
 import ./layout { Field, Shell }
 
@@ -17,14 +19,48 @@ view NewTender() at "/new-tender" in Shell {
     edits={edit @draft}
     key={1}
     on.submit={
-      _ = await Server.tenders.create(form)
-      router.push("/")
+      id = await Server.tenders.create(form)
+      router.push("/tenders/{id}/bidders")
     }
   >
     <TermsFields terms={edit @draft}/>
     <footer>
       <button class="primary">"Create draft"</button>
       <button type="button" on.click={router.push("/")}>"Cancel"</button>
+    </footer>
+  </form>
+}
+
+view DraftEditor(id: Text) at "/drafts/{id}" in Shell {
+  live tender = await Server.tenders.overview(id)
+  live decision = calls.deciding_on(@tender.terms)
+  var draft = Draft.of(@tender.terms)
+
+  fn delete() {
+    if await dialog.confirm("Delete this draft?", accept: "Delete", is_destructive: true) {
+      await Server.tenders.delete(id, @decision.seen)
+      router.push("/")
+    }
+  }
+
+  <title>"Edit a draft"</title>
+  <h1>"Edit a draft"</h1>
+  <form
+    class="card short"
+    edits={edit @draft}
+    key={id}
+    on.submit={
+      await Server.tenders.update(id, form)
+      router.push("/tenders/{id}/bidders")
+    }
+  >
+    <TermsFields terms={edit @draft}/>
+    <footer>
+      <button class="primary">"Save"</button>
+      <button type="button" on.click={router.push("/tenders/{id}/bidders")}>"Cancel"</button>
+      <button type="button" class="ghost danger end" on.click={await delete()}>
+        "Delete draft"
+      </button>
     </footer>
   </form>
 }

@@ -1,0 +1,38 @@
+// The suppliers who are invited to a tender. Only buyers may know who they are.
+import calls { Seen }
+import fields
+import server/backend { Now, Staff, User }
+import ./access
+import ./state { State }
+import ./tenders { Terms }
+
+pub data Bidder { key id: Text, name: Text, country: Text }
+pub Bidder is fields.Fields
+
+export query list(buyer: Staff, db: State, tender_id: Text) -> List<Bidder> {
+  access.bidders(db, User.of_staff(buyer), tender_id)
+    .map(((id, supplier)) => Bidder { id, name: supplier.name, country: supplier.country })
+}
+
+// The first invitation fixes the terms, so they have to be the ones that the buyer was looking at.
+export mutation invite(
+  buyer: Staff,
+  edit db: State,
+  now: Now,
+  tender_id: Text,
+  seen: Seen<Terms>,
+  supplier_ids: List<Text>,
+) {
+  seen.check_unchanged(Terms(access.tender(db, User.of_staff(buyer), tender_id)))
+  if db.is_draft(tender_id) and db.has_closed(tender_id, now) {
+    fail calls.invalid("This draft's closing date has passed. Change that first.")
+  }
+
+  tenders.check_not_closed(db, tender_id, now)
+  if supplier_ids.is_empty() { fail calls.invalid("Choose a supplier to invite.") }
+  for supplier_id in supplier_ids {
+    if not db.suppliers.has(supplier_id) { fail calls.not_found("There's no such supplier.") }
+    if db.invitations.has((tender_id, supplier_id)) { continue }
+    db.invitations.insert((tender_id, supplier_id), now)
+  }
+}

@@ -1,0 +1,31 @@
+// What most scenes start from. It's Monday 1 March 2027, just after 10:00 in Switzerland.
+import calls { Seen }
+import time { Date }
+import server/scenarios { TestClient }
+import ./account { signed_in }
+import ./bidders
+import ./suppliers { Firm, new_firm }
+import ./tenders { Terms }
+
+pub data Scene { id: Text, buyer: TestClient, asante: Firm, rio: Firm }
+
+pub fn march(day: Int) -> Date { Date.of(2027, 3, day) else never }
+
+// A tender that closes on Wednesday 10 March, with two suppliers invited.
+pub fn open_tender() -> Scene {
+  buyer = signed_in("admin")
+  asante = new_firm(buyer, "Asante Cocoa Ltd", "Ama Owusu")
+  rio = new_firm(buyer, "Río Verde S.A.", "Luis Paredes")
+  id = new_draft(buyer, "Cocoa beans", march(10))
+  invite(buyer, id, [asante.id, rio.id])
+  Scene { id, buyer, asante, rio }
+}
+
+pub fn new_draft(buyer: TestClient, title: Str, original_closing: Date) -> Text {
+  buyer.send(Server.tenders.create(Terms { title, description: "", original_closing }))
+}
+
+pub fn invite(buyer: TestClient, id: Str, supplier_ids: List<Text>) {
+  terms = buyer.send(Server.tenders.overview(id)).terms
+  buyer.send(Server.bidders.invite(id, Seen.of(terms), supplier_ids))
+}
