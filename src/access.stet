@@ -5,7 +5,7 @@ import text_search
 import server/backend { User }
 import server/private_rows { Private }
 import ./roles { Role }
-import ./state { State, Supplier, Tender }
+import ./state { Question, State, Supplier, Tender }
 
 pub fn is_buyer(user: User) -> Bool { user.role >= Role.buyer.rank() }
 
@@ -56,4 +56,31 @@ pub fn tender(db: State, user: User, id: Str) -> Tender {
 
 pub fn bidders(db: State, user: User, tender_id: Str) -> List<(Text, Supplier)> {
   suppliers(db, user).filter(((id, _)) => db.invitations.has((tender_id, id)))
+}
+
+// Returns the id of the supplier that the user acts for in this tender.
+pub fn bidding_for(db: State, user: User, tender_id: Str) -> Text {
+  _ = tender(db, user, tender_id)
+  if is_buyer(user) { fail calls.forbidden("Only a supplier can do that.") }
+  db.contacts.get(user.id) else never
+}
+
+// ## Questions
+
+pub data Asked { id: Text, supplier_id: Text, question: Question }
+
+pub fn question(db: State, user: User, tender_id: Str, id: Str) -> Asked {
+  if db.questions.get((tender_id, id)) is some(stored) and open(db, user, stored) is some(found) {
+    return Asked { id, supplier_id: stored.owner, question: found }
+  }
+
+  fail calls.not_found("There's no such question.")
+}
+
+// The questions that the user may see, oldest first.
+pub fn questions(db: State, user: User, tender_id: Str) -> List<Asked> {
+  _ = tender(db, user, tender_id)
+  db.questions.all().under(tender_id).to_list().filter_map(((key, stored)) => {
+    Asked { id: key.1, supplier_id: stored.owner, question: try open(db, user, stored) }
+  })
 }

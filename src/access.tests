@@ -3,6 +3,7 @@ import server/scenarios
 import ./account { signed_in }
 import ./main { play }
 import ./people { invited }
+import ./questions
 import ./scene { invite, march, new_draft }
 import ./suppliers { new_contact, new_firm }
 
@@ -15,7 +16,8 @@ test "each route keeps suppliers apart" with scenarios {
 
 const only_for_buyers: List<Text> = [
   "/_calls/people/*", "/_calls/suppliers/*", "/_calls/bidders/*", "/_calls/tenders/create",
-  "/_calls/tenders/update", "/_calls/tenders/delete",
+  "/_calls/tenders/update", "/_calls/tenders/delete", "/_calls/questions/set_aside",
+  "/_calls/questions/reopen",
 ]
 
 // What a buyer may use comes after `except`, so that a route that's added later is refused too.
@@ -29,6 +31,7 @@ fn set_up_supplier(name: Str) -> Customer {
   firm = new_firm(admin, "{name} cocoa", name)
   tender = new_draft(admin, "Beans from {name}", march(31))
   invite(admin, tender, [firm.id])
+  _ = firm.contact.send(Server.questions.ask(tender, "May {name} ship early?"))
   signed_out = new_contact(admin, firm.id, "old-{name}")
   expect signed_out.post("/_calls/sign_out", "").status() == 204
   ((buyer, _), (leaver, leaver_id)) =

@@ -24,10 +24,6 @@ export mutation invite(
   supplier_ids: List<Text>,
 ) {
   seen.check_unchanged(Terms(access.tender(db, User.of_staff(buyer), tender_id)))
-  if db.is_draft(tender_id) and db.has_closed(tender_id, now) {
-    fail calls.invalid("This draft's closing date has passed. Change that first.")
-  }
-
   tenders.check_not_closed(db, tender_id, now)
   if supplier_ids.is_empty() { fail calls.invalid("Choose a supplier to invite.") }
   for supplier_id in supplier_ids {

@@ -5,6 +5,7 @@ import ./account
 import ./account_mail
 import ./bidders
 import ./people
+import ./questions
 import ./reset
 import ./state { database }
 import ./suppliers
@@ -22,6 +23,7 @@ pub fn add(edit router: backend.Router) {
   account.add_routes(edit router)
   bidders.add_routes(edit router)
   people.add_routes(edit router)
+  questions.add_routes(edit router)
   reset.add_routes(edit router)
   suppliers.add_routes(edit router)
   tenders.add_routes(edit router)

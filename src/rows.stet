@@ -27,3 +27,13 @@ pub type Title = Text
 pub type Description = Text where it.char_count() <= 2_000, "Keep this to 2,000 characters."
 
 pub data Tender { title: Title, description: Description, original_closing: Date }
+
+// ## Questions
+
+pub type QuestionText = Text
+  where not it.is_blank() and it.char_count() <= 2_000,
+    "Write a question of up to 2,000 characters."
+
+pub type QuestionStatus = waiting | withdrawn | set_aside | answered(number: Int)
+
+pub data Question { text: QuestionText, asker_id: Text, asked_at: Moment, status: QuestionStatus }

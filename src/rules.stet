@@ -9,7 +9,7 @@ pub State is saved_state.Stored {
 
   fn rules(before: State, after: State, edit tx: Tx) {
     // A new table won't compile until it's listed here.
-    State { names: _, suppliers: _, contacts: _, tenders, invitations } = after
+    State { names: _, suppliers: _, contacts: _, tenders, invitations, questions } = after
     is_buyer = tx.role >= Role.buyer.rank()
 
     only_buyers = tx.keeps_rule(
@@ -24,6 +24,13 @@ pub State is saved_state.Stored {
     ) and invitations.all_old_rows(before.invitations, _ => false)
     fixed_terms = tx.keeps_rule("an invitation is final, and fixes the terms", terms_stay)
     proved require fixed_terms
+
+    questions_in_order = questions.all_changes(before.questions, (_, was, saved) => {
+      saved is some(question) and is_fair_step(before, tx, was, question)
+    })
+
+    own_questions = tx.keeps_rule("a question stays as its supplier asked it", questions_in_order)
+    proved require own_questions
 
     in_time = tx.keeps_rule("a closed tender doesn't change", is_in_time(before, after, tx.now))
     proved require in_time
@@ -41,11 +48,37 @@ fn leaves_buyers_tables(before: State, after: State, user_id: Str) -> Bool {
     and after.invitations.all_changes(before.invitations, (_, _, _) => false)
 }
 
+// Only a question's status ever changes, and each change is up to its supplier or to a buyer.
+fn is_fair_step(before: State, tx: Tx, was: Private<Question>?, saved: Private<Question>) -> Bool {
+  question = look_inside(saved)
+  is_own = before.contacts.get(tx.user_id) == saved.owner
+  stored =
+    was else return is_own and question.asker_id == tx.user_id and question.status is :waiting
+  earlier = look_inside(stored)
+  if stored.owner != saved.owner or question != (Question { ..earlier, status: question.status }) {
+    return false
+  }
+
+  match (earlier.status, question.status) {
+    (:waiting, :withdrawn) => is_own
+    (:waiting, _) | (:set_aside, :waiting) => tx.role >= Role.buyer.rank()
+    else => false
+  }
+}
+
+fn look_inside(stored: Private<Question>) -> Question {
+  stored.read(private_rows.read_as(stored.owner)) else never
+}
+
 fn is_in_time(before: State, after: State, now: Moment) -> Bool {
   after.invitations.all_changes(
     before.invitations,
     (key, _, _) => not before.has_closed(key.0, now),
   )
+    and after.questions.all_changes(
+      before.questions,
+      (key, _, _) => not before.has_closed(key.0, now),
+    )
 }
 
 // A contact who moved to another supplier or became a buyer would take what they know with them.

@@ -22,6 +22,7 @@ pub type State {
 
   // When each supplier was invited, by tender and supplier.
   pub invitations: store.Table<(Text, Text), Moment> = store.Table(),
+  pub questions: store.Table<(Text, Text), Private<Question>> = store.Table(),  // by tender and id
 }
 
 pub State is store.Tables

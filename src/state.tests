@@ -12,6 +12,7 @@ fn sample() -> State {
 
   db.tenders.put("beans", closing_on(5))
   db.tenders.put("draft", closing_on(5))
+  db.questions.put(("beans", "q"), amas_question(:waiting))
   db
 }
 
@@ -21,6 +22,16 @@ fn noon(day: Int) -> Moment { march(day).start_of_day() + 11h }
 
 fn closing_on(day: Int) -> Tender {
   Tender { title: "Beans", description: "", original_closing: march(day) }
+}
+
+fn amas_question(status: QuestionStatus, text: QuestionText = "Why?") -> Private<Question> {
+  Private("asante", Question { text, asker_id: "ama", asked_at: noon(1), status })
+}
+
+fn ask(edit db: State) { db.questions.put(("beans", "new"), amas_question(:waiting)) }
+
+fn set_status(edit db: State, status: QuestionStatus) {
+  db.questions.put(("beans", "q"), amas_question(status))
 }
 
 fn add_supplier(edit db: State, id: Str) {
@@ -62,4 +73,18 @@ test "an invitation is final, and fixes the terms" {
 test "a closed tender doesn't change" {
   (day, expected) = each((5, "allowed"), (6, "a closed tender doesn't change"))
   expect verdict("buyer", day, db => db.invitations.put(("beans", "new"), noon(day))) == expected
+  expect verdict("ama", day, db => ask(edit db)) == expected
+}
+
+test "a question stays as its supplier asked it" {
+  rule = "a question stays as its supplier asked it"
+  expect verdict(each("luis", "buyer"), db => ask(edit db)) == rule
+  expect verdict("ama", db => set_status(edit db, :withdrawn)) == "allowed"
+  expect verdict(each("luis", "buyer"), db => set_status(edit db, :withdrawn)) == rule
+  expect verdict("buyer", db => set_status(edit db, :set_aside)) == "allowed"
+  expect verdict("ama", db => set_status(edit db, :set_aside)) == rule
+  expect verdict("buyer", db => db.questions.remove(("beans", "q"))) == rule
+
+  with_reply = amas_question(:set_aside, "Why? Because we need more.")
+  expect verdict("buyer", db => db.questions.put(("beans", "q"), with_reply)) == rule
 }

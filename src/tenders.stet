@@ -17,7 +17,14 @@ pub fn Terms.new(tender: Tender) -> Terms {
 pub type Stage = open | draft | closed
 
 // A tender as one user sees it. Its dates are Swiss ones.
-pub data Overview { key id: Text, terms: Terms, stage: Stage, today: Date, closing: Date }
+pub data Overview {
+  key id: Text,
+  terms: Terms,
+  stage: Stage,
+  today: Date,
+  closing: Date,
+  waiting_count: Int,  // of the questions that the user may see
+}
 
 // Open tenders come first, and then those whose closing date is nearest.
 export query list(user: User, db: State, now: Now) -> List<Overview> {
@@ -34,14 +41,20 @@ export query overview(user: User, db: State, now: Now, id: Text) -> Overview {
     stage: if db.is_draft(id) { :draft } else if db.has_closed(id, now) { :closed } else { :open },
     today: swiss_time.date(now),
     closing: db.closing_date(id),
+    waiting_count: access.questions(db, user, id).count(it => it.question.status is :waiting),
   }
 }
 
 pub fn check_not_closed(db: State, id: Str, now: Moment) {
-  if db.has_closed(id, now) {
-    closed_on = dates.long(db.closing_date(id))
-    fail calls.invalid("This tender closed on {closed_on}, so nothing in it can change.")
+  claim fails == db.has_closed(id, now)
+
+  if not db.has_closed(id, now) { return }
+  if db.is_draft(id) {
+    fail calls.invalid("This draft's closing date has passed. Change that first.")
   }
+
+  closed_on = dates.long(db.closing_date(id))
+  fail calls.invalid("This tender closed on {closed_on}, so nothing in it can change.")
 }
 
 // ## Drafts

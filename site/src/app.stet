@@ -6,6 +6,7 @@ import ./account_screen
 import ./bidders_screen
 import ./layout { Layout, Welcome }
 import ./people_screen
+import ./questions_screen
 import ./reset_screens
 import ./sign_in { SignInForm }
 import ./suppliers_screen

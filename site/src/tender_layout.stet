@@ -1,11 +1,15 @@
 // What each of a tender's screens has: its title, its tabs and its closing date.
 import icons { Icon }
+import router
+import widgets/tabs
 import ../../share/dates
+import ../../src/account
 import ../../src/tenders { Overview, Stage }
 import ./layout { Shell }
 
 pub view TenderLayout(id: Text, children: view()) at "/tenders/{id}" in Shell {
   live tender = await Server.tenders.overview(id)
+  live is_buyer = await Server.account.is_buyer()
 
   <title>{@tender.terms.title}</title>
   <header>
@@ -18,12 +22,39 @@ pub view TenderLayout(id: Text, children: view()) at "/tenders/{id}" in Shell {
     }
   </header>
   <div class="with-aside">
-    <div class="stack">children()</div>
+    <div>
+      <SectionTabs tender={@tender} is_buyer={@is_buyer}/>
+      <tabs.Panel id="sections" class="stack">children()</tabs.Panel>
+    </div>
     <aside class="stack">
       <p class="card">"Closes {dates.long(@tender.closing)}"</p>
       <About tender={@tender}/>
     </aside>
   </div>
+}
+
+type Section = questions | bidders
+
+view SectionTabs(tender: Overview, is_buyer: Bool) {
+  <tabs.Tabs
+    id="sections"
+    aria-label="Sections"
+    items={Section.all.filter(section => is_buyer or section is not :bidders)}
+    selected={Section.from_name(router.segments().get(2) else "") else :questions}
+    on.select={router.push("/tenders/{tender.id}/{value.name}")}
+  >
+    view label(section) {
+      match section {
+        :questions => {
+          if is_buyer { "Questions" } else { "Your questions" }
+          if tender.waiting_count > 0 {
+            <span class="badge warning">"{tender.waiting_count}"</span>
+          }
+        }
+        :bidders => "Bidders"
+      }
+    }
+  </tabs.Tabs>
 }
 
 pub view StageBadge(stage: Stage) {

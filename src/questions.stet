@@ -1,0 +1,86 @@
+// The suppliers' private questions. Nothing here lets a buyer write to a supplier, since that would
+// be an answer for one of them alone.
+import calls
+import server/backend { Now, Staff, Tx, User }
+import server/private_rows { Private }
+import ./access
+import ./account
+import ./state { Question, State }
+import ./tenders
+
+pub type QuestionText = state.QuestionText
+pub type Status = state.QuestionStatus
+
+pub data ListedQuestion {
+  key id: Text,
+  text: Text,
+  supplier: Text,
+  asker: Text,
+  asked_at: Moment,
+  status: Status,
+}
+
+// The oldest comes first. A supplier gets only its own.
+export query list(user: User, db: State, tender_id: Text) -> List<ListedQuestion> {
+  access.questions(db, user, tender_id).map(asked => ListedQuestion {
+    id: asked.id,
+    text: asked.question.text,
+    supplier: access.supplier(db, user, asked.supplier_id).name,
+    asker: account.name_of(db, asked.question.asker_id),
+    asked_at: asked.question.asked_at,
+    status: asked.question.status,
+  })
+}
+
+export mutation ask(
+  user: User,
+  edit db: State,
+  edit tx: Tx,
+  tender_id: Text,
+  text: QuestionText,
+) -> Text {
+  supplier_id = access.bidding_for(db, user, tender_id)
+  tenders.check_not_closed(db, tender_id, tx.now)
+  id = tx.new_id()
+  question = Question { text, asker_id: user.id, asked_at: tx.now, status: :waiting }
+  db.questions.insert((tender_id, id), Private(supplier_id, question))
+  id
+}
+
+export mutation withdraw(user: User, edit db: State, now: Now, tender_id: Text, id: Text) {
+  _ = access.bidding_for(db, user, tender_id)
+  change_status(edit db, user, now, tender_id, id, :waiting, :withdrawn)
+}
+
+export mutation set_aside(buyer: Staff, edit db: State, now: Now, tender_id: Text, id: Text) {
+  change_status(edit db, User.of_staff(buyer), now, tender_id, id, :waiting, :set_aside)
+}
+
+export mutation reopen(buyer: Staff, edit db: State, now: Now, tender_id: Text, id: Text) {
+  change_status(edit db, User.of_staff(buyer), now, tender_id, id, :set_aside, :waiting)
+}
+
+pub fn change_status(
+  edit db: State,
+  user: User,
+  now: Moment,
+  tender_id: Str,
+  id: Str,
+  expected: Status,
+  status: Status,
+) {
+  asked = access.question(db, user, tender_id, id)
+  tenders.check_not_closed(db, tender_id, now)
+  if asked.question.status != expected { fail calls.invalid(already(asked.question.status)) }
+  db.questions.put((tender_id, id), Private(asked.supplier_id, Question {
+    ..asked.question,
+    status,
+  }))
+}
+
+table already(status: Status) -> Str {
+  :waiting     => "That question is already waiting for an answer."
+  :withdrawn   => "That question has been withdrawn."
+  :set_aside   => "That question has been set aside."
+  :answered(_) => "That question has already been answered."
+}

@@ -1,0 +1,72 @@
+import test_tabs { css }
+import server/scenarios { becomes_true, wait }
+import ./main { play }
+import ./scene { open_tender }
+import ./suppliers { new_contact }
+
+test "a question reaches the buyer and the asker's colleagues, but no rival"
+    with scenarios, test_tabs {
+  play(() => {
+    s = open_tender()
+    address: Text = "/tenders/{s.id}/questions"
+    (ama, buyer) = (s.asante.contact.open_tab(address), s.buyer.open_tab(address))
+    ama.type("Your question", "May we ship from Tema?")
+    ama.click("Ask privately")
+    expect ama.value("Your question") == ""
+
+    expect becomes_true(5s, () => buyer.is_visible("May we ship from Tema?"))
+    expect buyer.has_text(css(".byline"), "Ama Owusu, Asante Cocoa Ltd")
+    expect becomes_true(5s, () => buyer.texts(css("[role=tab] .badge")) == ["1"])
+    colleague = new_contact(s.buyer, s.asante.id, "Kofi Mensah")
+    expect colleague.open_tab(address).is_visible("May we ship from Tema?")
+    rival = s.rio.contact.open_tab(address)
+    expect rival.is_visible("Your company hasn't asked anything.")
+    expect rival.count(css("[role=tab] .badge")) == 0
+  })
+}
+
+test "a buyer sets a question aside and reopens it, and its asker withdraws it"
+    with scenarios, test_tabs {
+  play(() => {
+    s = open_tender()
+    _ = s.asante.contact.send(Server.questions.ask(s.id, "What did you pay last year?"))
+    address: Text = "/tenders/{s.id}/questions"
+    (ama, buyer) = (s.asante.contact.open_tab(address), s.buyer.open_tab(address))
+    buyer.click("Set aside")
+    expect becomes_true(5s, () => ama.is_visible("Set aside without an answer"))
+    buyer.click("Reopen")
+    wait(3s)
+    ama.click("Withdraw")
+    ama.click("Withdraw it")
+    expect becomes_true(5s, () => buyer.texts(css(".question footer")) == ["Withdrawn"])
+  })
+}
+
+test "the server refuses whatever the page doesn't offer" with scenarios {
+  play(() => {
+    s = open_tender()
+    (ama, luis) = (s.asante.contact, s.rio.contact)
+    id = ama.send(Server.questions.ask(s.id, "Why?"))
+    withdraw = Server.questions.withdraw(s.id, id)
+    expect s.buyer.send(Server.questions.ask(s.id, "Why?")) fails e and e.kind is :forbidden
+    expect s.buyer.send(withdraw) fails e and e.kind is :forbidden
+    expect luis.send(withdraw) fails e and e.kind is :not_found
+    expect ama.send(Server.questions.set_aside(s.id, id)) fails e and e.kind is :forbidden
+
+    ama.send(withdraw)
+    expect s.buyer.send(Server.questions.reopen(s.id, id)) fails e
+      and e.message == "That question has been withdrawn."
+  })
+}
+
+test "a question is asked once, whatever the network does" with scenarios, test_tabs {
+  play(() => {
+    s = open_tender()
+    tab = s.asante.contact.open_tab("/tenders/{s.id}/questions")
+    tab.type("Your question", "May we ship from Tema?")
+    tab.set_network(each(:lost_request(1), :lost_reply(1), :repeat(5s)))
+    tab.click("Ask privately")
+    wait(45s)
+    expect s.buyer.send(Server.questions.list(s.id)).size == 1
+  })
+}
