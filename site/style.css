@@ -22,6 +22,9 @@ h1 { font-size: 1.9rem; overflow-wrap: anywhere }
 .tiles { display: grid; grid-template-columns: repeat(auto-fill, minmax(min(100%, 21rem), 1fr)); gap: 1rem }
 .with-aside { display: grid; grid-template-columns: minmax(0, 1fr) 21rem; align-items: start; gap: 1.5rem }
 .eyebrow {
+  display: flex;
+  align-items: center;
+  gap: .4rem;
   font: 600 .75rem var(--font-sans);
   letter-spacing: .06em;
   text-transform: uppercase;
@@ -30,6 +33,29 @@ h1 { font-size: 1.9rem; overflow-wrap: anywhere }
 
 /* Text that someone typed, with their line breaks. */
 .written { white-space: pre-wrap; overflow-wrap: anywhere }
+
+/* A tender's screens */
+[role=tabpanel] { padding-top: 1rem }
+.filters input[type=search] { flex: 1 1 12rem; width: auto }
+.answer { --gap: .6rem; scroll-margin-top: 5rem }
+.answer h2 { font-size: 1.2rem; line-height: 1.35 }
+.answer.material { border-inline-start: 4px solid var(--warning-mark) }
+.answer:target { outline: 2px solid var(--ring) }
+.question { --gap: .4rem }
+
+/* Publishing */
+.composer { display: grid; grid-template-columns: minmax(0, 2fr) minmax(0, 3fr); align-items: start; gap: 1.5rem; max-width: none }
+.composer .private { padding: 1.25rem; border: 1px dashed var(--input); border-radius: var(--radius) }
+.choice {
+  align-items: start;
+  padding: .7rem .8rem;
+  border: 1px solid var(--border);
+  border-radius: var(--radius);
+  background: var(--card);
+}
+.choice:has(:checked) { border-color: var(--ring); background: var(--selected) }
+.choice > span { display: grid; gap: .25rem }
+.weights { display: grid; grid-template-columns: repeat(auto-fit, minmax(12rem, 1fr)); gap: .5rem }
 
 /* Suppliers and people */
 .supplier { display: flex; flex-direction: column; overflow-wrap: anywhere }
@@ -62,7 +88,7 @@ h1 { font-size: 1.9rem; overflow-wrap: anywhere }
 
 @media (width < 56rem) {
   h1 { font-size: 1.5rem }
-  .with-aside { grid-template-columns: minmax(0, 1fr) }
+  .with-aside, .composer { grid-template-columns: minmax(0, 1fr) }
   .welcome { grid-template: auto 1fr / 1fr }
   .welcome > aside { gap: .75rem }
 }

@@ -5,7 +5,7 @@ import text_search
 import server/backend { User }
 import server/private_rows { Private }
 import ./roles { Role }
-import ./state { Question, State, Supplier, Tender }
+import ./state { Answer, Question, State, Supplier, Tender }
 
 pub fn is_buyer(user: User) -> Bool { user.role >= Role.buyer.rank() }
 
@@ -83,4 +83,12 @@ pub fn questions(db: State, user: User, tender_id: Str) -> List<Asked> {
   db.questions.all().under(tender_id).to_list().filter_map(((key, stored)) => {
     Asked { id: key.1, supplier_id: stored.owner, question: try open(db, user, stored) }
   })
+}
+
+// ## Answers
+
+// Whoever may see a tender gets all of its answers, with their keys, oldest first.
+pub fn answers(db: State, user: User, tender_id: Str) -> List<((Text, Int), Answer)> {
+  _ = tender(db, user, tender_id)
+  db.answers.all().under(tender_id).to_list()
 }

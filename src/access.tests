@@ -1,10 +1,11 @@
 import server/access_test { Customer }
 import server/scenarios
 import ./account { signed_in }
+import ./answers { NewAnswer }
 import ./main { play }
 import ./people { invited }
 import ./questions
-import ./scene { invite, march, new_draft }
+import ./scene { invite, march, new_answer, new_draft }
 import ./suppliers { new_contact, new_firm }
 
 // This fails if a supplier can see or change what's another's, or use what's only for buyers. It
@@ -16,8 +17,8 @@ test "each route keeps suppliers apart" with scenarios {
 
 const only_for_buyers: List<Text> = [
   "/_calls/people/*", "/_calls/suppliers/*", "/_calls/bidders/*", "/_calls/tenders/create",
-  "/_calls/tenders/update", "/_calls/tenders/delete", "/_calls/questions/set_aside",
-  "/_calls/questions/reopen",
+  "/_calls/tenders/update", "/_calls/tenders/delete", "/_calls/answers/publish",
+  "/_calls/questions/set_aside", "/_calls/questions/reopen",
 ]
 
 // What a buyer may use comes after `except`, so that a route that's added later is refused too.
@@ -32,6 +33,9 @@ fn set_up_supplier(name: Str) -> Customer {
   tender = new_draft(admin, "Beans from {name}", march(31))
   invite(admin, tender, [firm.id])
   _ = firm.contact.send(Server.questions.ask(tender, "May {name} ship early?"))
+  asked = firm.contact.send(Server.questions.ask(tender, "May {name} ship late?"))
+  answer = NewAnswer { ..new_answer(:material, "See the {name} annex."), question_ids: [asked] }
+  _ = admin.send(Server.answers.publish(tender, answer))
   signed_out = new_contact(admin, firm.id, "old-{name}")
   expect signed_out.post("/_calls/sign_out", "").status() == 204
   ((buyer, _), (leaver, leaver_id)) =

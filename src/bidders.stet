@@ -23,8 +23,9 @@ export mutation invite(
   seen: Seen<Terms>,
   supplier_ids: List<Text>,
 ) {
-  seen.check_unchanged(Terms(access.tender(db, User.of_staff(buyer), tender_id)))
-  tenders.check_not_closed(db, tender_id, now)
+  user = User.of_staff(buyer)
+  seen.check_unchanged(Terms(access.tender(db, user, tender_id)))
+  tenders.check_not_closed(db, user, tender_id, now)
   if supplier_ids.is_empty() { fail calls.invalid("Choose a supplier to invite.") }
   for supplier_id in supplier_ids {
     if not db.suppliers.has(supplier_id) { fail calls.not_found("There's no such supplier.") }

@@ -3,7 +3,7 @@
 import calls
 import server/backend { Now, Staff, Tx, User }
 import server/private_rows { Private }
-import ./access
+import ./access { Asked }
 import ./account
 import ./state { Question, State }
 import ./tenders
@@ -40,7 +40,7 @@ export mutation ask(
   text: QuestionText,
 ) -> Text {
   supplier_id = access.bidding_for(db, user, tender_id)
-  tenders.check_not_closed(db, tender_id, tx.now)
+  tenders.check_not_closed(db, user, tender_id, tx.now)
   id = tx.new_id()
   question = Question { text, asker_id: user.id, asked_at: tx.now, status: :waiting }
   db.questions.insert((tender_id, id), Private(supplier_id, question))
@@ -49,33 +49,34 @@ export mutation ask(
 
 export mutation withdraw(user: User, edit db: State, now: Now, tender_id: Text, id: Text) {
   _ = access.bidding_for(db, user, tender_id)
-  change_status(edit db, user, now, tender_id, id, :waiting, :withdrawn)
+  tenders.check_not_closed(db, user, tender_id, now)
+  change_status(edit db, user, tender_id, id, :waiting, :withdrawn)
 }
 
 export mutation set_aside(buyer: Staff, edit db: State, now: Now, tender_id: Text, id: Text) {
-  change_status(edit db, User.of_staff(buyer), now, tender_id, id, :waiting, :set_aside)
+  user = User.of_staff(buyer)
+  tenders.check_not_closed(db, user, tender_id, now)
+  change_status(edit db, user, tender_id, id, :waiting, :set_aside)
 }
 
 export mutation reopen(buyer: Staff, edit db: State, now: Now, tender_id: Text, id: Text) {
-  change_status(edit db, User.of_staff(buyer), now, tender_id, id, :set_aside, :waiting)
+  user = User.of_staff(buyer)
+  tenders.check_not_closed(db, user, tender_id, now)
+  change_status(edit db, user, tender_id, id, :set_aside, :waiting)
 }
 
+// The user's screen may be out of date, so this refuses unless the status is still `expected`.
 pub fn change_status(
   edit db: State,
   user: User,
-  now: Moment,
   tender_id: Str,
   id: Str,
   expected: Status,
   status: Status,
 ) {
-  asked = access.question(db, user, tender_id, id)
-  tenders.check_not_closed(db, tender_id, now)
-  if asked.question.status != expected { fail calls.invalid(already(asked.question.status)) }
-  db.questions.put((tender_id, id), Private(asked.supplier_id, Question {
-    ..asked.question,
-    status,
-  }))
+  Asked { supplier_id, question, .. } = access.question(db, user, tender_id, id)
+  if question.status != expected { fail calls.invalid(already(question.status)) }
+  db.questions.put((tender_id, id), Private(supplier_id, Question { ..question, status }))
 }
 
 table already(status: Status) -> Str {

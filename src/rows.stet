@@ -37,3 +37,16 @@ pub type QuestionText = Text
 pub type QuestionStatus = waiting | withdrawn | set_aside | answered(number: Int)
 
 pub data Question { text: QuestionText, asker_id: Text, asked_at: Moment, status: QuestionStatus }
+
+// ## Answers
+
+pub type AnswerText = Text
+  where not it.is_blank() and it.char_count() <= 5_000, "Write an answer of up to 5,000 characters."
+
+// Every bidder may read all of this, so it has no link to the questions that it settles.
+pub data Answer {
+  question: QuestionText,
+  text: AnswerText,
+  is_material: Bool,
+  published_at: Moment,
+}

@@ -9,7 +9,7 @@ pub State is saved_state.Stored {
 
   fn rules(before: State, after: State, edit tx: Tx) {
     // A new table won't compile until it's listed here.
-    State { names: _, suppliers: _, contacts: _, tenders, invitations, questions } = after
+    State { names: _, suppliers: _, contacts: _, tenders, invitations, questions, answers } = after
     is_buyer = tx.role >= Role.buyer.rank()
 
     only_buyers = tx.keeps_rule(
@@ -25,12 +25,17 @@ pub State is saved_state.Stored {
     fixed_terms = tx.keeps_rule("an invitation is final, and fixes the terms", terms_stay)
     proved require fixed_terms
 
-    questions_in_order = questions.all_changes(before.questions, (_, was, saved) => {
-      saved is some(question) and is_fair_step(before, tx, was, question)
+    questions_in_order = questions.all_changes(before.questions, (key, was, saved) => {
+      saved is some(question) and is_fair_step(before, after, tx, key.0, was, question)
     })
 
     own_questions = tx.keeps_rule("a question stays as its supplier asked it", questions_in_order)
     proved require own_questions
+
+    answers_stay = answers.all_old_rows(before.answers, _ => false)
+      and answers.all_new_values(before.answers, answer => answer.published_at, at => at == tx.now)
+    fixed_answers = tx.keeps_rule("an answer is never changed or backdated", answers_stay)
+    proved require fixed_answers
 
     in_time = tx.keeps_rule("a closed tender doesn't change", is_in_time(before, after, tx.now))
     proved require in_time
@@ -46,10 +51,18 @@ fn leaves_buyers_tables(before: State, after: State, user_id: Str) -> Bool {
     and after.contacts.all_changes(before.contacts, (_, _, _) => false)
     and after.tenders.all_changes(before.tenders, (_, _, _) => false)
     and after.invitations.all_changes(before.invitations, (_, _, _) => false)
+    and after.answers.all_changes(before.answers, (_, _, _) => false)
 }
 
 // Only a question's status ever changes, and each change is up to its supplier or to a buyer.
-fn is_fair_step(before: State, tx: Tx, was: Private<Question>?, saved: Private<Question>) -> Bool {
+fn is_fair_step(
+  before: State,
+  after: State,
+  tx: Tx,
+  tender_id: Str,
+  was: Private<Question>?,
+  saved: Private<Question>,
+) -> Bool {
   question = look_inside(saved)
   is_own = before.contacts.get(tx.user_id) == saved.owner
   stored =
@@ -61,7 +74,12 @@ fn is_fair_step(before: State, tx: Tx, was: Private<Question>?, saved: Private<Q
 
   match (earlier.status, question.status) {
     (:waiting, :withdrawn) => is_own
-    (:waiting, _) | (:set_aside, :waiting) => tx.role >= Role.buyer.rank()
+    (:waiting, :set_aside) | (:set_aside, :waiting) => tx.role >= Role.buyer.rank()
+
+    // Pointing one supplier to an earlier answer would tell them something that the rest don't
+    // know.
+    (:waiting, :answered(number)) =>
+      after.answers.has((tender_id, number)) and not before.answers.has((tender_id, number))
     else => false
   }
 }
@@ -79,6 +97,7 @@ fn is_in_time(before: State, after: State, now: Moment) -> Bool {
       before.questions,
       (key, _, _) => not before.has_closed(key.0, now),
     )
+    and after.answers.all_changes(before.answers, (key, _, _) => not before.has_closed(key.0, now))
 }
 
 // A contact who moved to another supplier or became a buyer would take what they know with them.

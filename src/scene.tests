@@ -3,6 +3,7 @@ import calls { Seen }
 import time { Date }
 import server/scenarios { TestClient }
 import ./account { signed_in }
+import ./answers { NewAnswer, Weight }
 import ./bidders
 import ./suppliers { Firm, new_firm }
 import ./tenders { Terms }
@@ -29,3 +30,14 @@ pub fn invite(buyer: TestClient, id: Str, supplier_ids: List<Text>) {
   terms = buyer.send(Server.tenders.overview(id)).terms
   buyer.send(Server.bidders.invite(id, Seen.of(terms), supplier_ids))
 }
+
+pub fn new_answer(weight: Weight, text: Str = "In jute bags.") -> NewAnswer {
+  NewAnswer { question: "What are the terms?", text, weight }
+}
+
+// Returns the answer's number.
+pub fn Scene.publish(self, weight: Weight, text: Str = "In jute bags.") -> Int {
+  @buyer.send(Server.answers.publish(@id, new_answer(weight, text)))
+}
+
+pub fn Scene.closing(self) -> Date { @rio.contact.send(Server.tenders.overview(@id)).closing }

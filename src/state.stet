@@ -8,6 +8,7 @@ import server/members
 import server/private_rows { Private }
 import server/saved_state { Tx }
 import server/store
+import ../share/closing
 import ./roles { Role }
 import ./swiss_time
 
@@ -23,6 +24,7 @@ pub type State {
   // When each supplier was invited, by tender and supplier.
   pub invitations: store.Table<(Text, Text), Moment> = store.Table(),
   pub questions: store.Table<(Text, Text), Private<Question>> = store.Table(),  // by tender and id
+  pub answers: store.Table<(Text, Int), Answer> = store.Table(),  // by tender and number
 }
 
 pub State is store.Tables
@@ -45,9 +47,12 @@ pub fn State.contacts_of(self, supplier_id: Str) -> List<Text> {
 
 pub fn State.is_draft(self, tender_id: Str) -> Bool { @invitations.count_under(tender_id) == 0 }
 
+// This is never saved, so it can't fall out of step with the answers.
 pub fn State.closing_date(self, tender_id: Str) -> Date {
   tender = @tenders.get(tender_id) else panic("the caller has found this tender")
-  tender.original_closing
+  material = @answers.all().under(tender_id).values().filter(answer => answer.is_material)
+  material_dates = material.map(answer => swiss_time.date(answer.published_at))
+  closing.closing_date(tender.original_closing, material_dates)
 }
 
 // A tender is open until the end of its closing date, in Switzerland.

@@ -13,6 +13,7 @@ fn sample() -> State {
   db.tenders.put("beans", closing_on(5))
   db.tenders.put("draft", closing_on(5))
   db.questions.put(("beans", "q"), amas_question(:waiting))
+  publish(edit db, 1, noon(1))
   db
 }
 
@@ -32,6 +33,15 @@ fn ask(edit db: State) { db.questions.put(("beans", "new"), amas_question(:waiti
 
 fn set_status(edit db: State, status: QuestionStatus) {
   db.questions.put(("beans", "q"), amas_question(status))
+}
+
+fn publish(edit db: State, number: Int, published_at: Moment, is_material: Bool = false) {
+  db.answers.put(("beans", number), Answer {
+    question: "How?",
+    text: "So.",
+    is_material,
+    published_at,
+  })
 }
 
 fn add_supplier(edit db: State, id: Str) {
@@ -55,6 +65,7 @@ test "only a buyer does a buyer's work" {
   expect verdict("ama", db => add_supplier(edit db, "new")) == rule
   expect verdict("ama", db => db.contacts.put("friend", "rio")) == rule
   expect verdict("ama", db => db.names.put("luis", "Luis")) == rule
+  expect verdict("ama", db => publish(edit db, 2, noon(2))) == rule
   expect verdict("ama", db => db.invitations.put(("draft", "asante"), noon(2))) == rule
 }
 
@@ -74,6 +85,7 @@ test "a closed tender doesn't change" {
   (day, expected) = each((5, "allowed"), (6, "a closed tender doesn't change"))
   expect verdict("buyer", day, db => db.invitations.put(("beans", "new"), noon(day))) == expected
   expect verdict("ama", day, db => ask(edit db)) == expected
+  expect verdict("buyer", day, db => publish(edit db, 2, noon(day), is_material: true)) == expected
 }
 
 test "a question stays as its supplier asked it" {
@@ -87,4 +99,22 @@ test "a question stays as its supplier asked it" {
 
   with_reply = amas_question(:set_aside, "Why? Because we need more.")
   expect verdict("buyer", db => db.questions.put(("beans", "q"), with_reply)) == rule
+}
+
+test "a question is only answered by an answer that's published with it" {
+  expect verdict("buyer", db => {
+    publish(edit db, 2, noon(2))
+    set_status(edit db, :answered(2))
+  }) == "allowed"
+
+  number = each(1, 2)
+  expect verdict("buyer", db => set_status(edit db, :answered(number)))
+    == "a question stays as its supplier asked it"
+}
+
+test "an answer is never changed or backdated" {
+  rule = "an answer is never changed or backdated"
+  expect verdict("buyer", db => publish(edit db, 1, noon(2))) == rule
+  expect verdict("buyer", db => publish(edit db, 2, noon(1))) == rule
+  expect verdict("buyer", db => db.answers.remove(("beans", 1))) == rule
 }

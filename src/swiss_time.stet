@@ -1,14 +1,11 @@
 // The buyer is in Switzerland, so that's where each day begins and ends.
 import time { Date }
 import tzdata
-import zone
 import ../share/dates
 
-fn swiss_zone() -> zone.Zone {
-  tzdata.load(dates.swiss_zone_name) else panic("the time zone is built in")
-}
+const swiss_zone = tzdata.load(dates.swiss_zone_name) else panic("the time zone is built in")
 
-pub fn date(at: Moment) -> Date { swiss_zone().to_local(at).date }
+pub fn date(at: Moment) -> Date { swiss_zone.to_local(at).date }
 
 test "a Swiss day ends an hour before UTC's in winter, and two in summer" {
   (moment, expected) = each(

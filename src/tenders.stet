@@ -45,9 +45,8 @@ export query overview(user: User, db: State, now: Now, id: Text) -> Overview {
   }
 }
 
-pub fn check_not_closed(db: State, id: Str, now: Moment) {
-  claim fails == db.has_closed(id, now)
-
+pub fn check_not_closed(db: State, user: User, id: Str, now: Moment) {
+  _ = access.tender(db, user, id)
   if not db.has_closed(id, now) { return }
   if db.is_draft(id) {
     fail calls.invalid("This draft's closing date has passed. Change that first.")

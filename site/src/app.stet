@@ -3,9 +3,11 @@
 import calls { CallError }
 import site
 import ./account_screen
+import ./answers_screen
 import ./bidders_screen
 import ./layout { Layout, Welcome }
 import ./people_screen
+import ./publish_screen
 import ./questions_screen
 import ./reset_screens
 import ./sign_in { SignInForm }

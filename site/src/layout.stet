@@ -2,9 +2,12 @@
 import avatar { Avatar }
 import drafts
 import icons { Icon }
+import locale
 import router
 import widgets/dialog
 import widgets/toasts
+import widgets/tooltips
+import ../../share/dates
 import ../../src/account
 import ./sign_in { SignInAgain }
 
@@ -59,6 +62,7 @@ pub view Shell(children: view()) in Layout {
   </div>
   <dialog.ConfirmDialog/>
   <toasts.ToastList/>
+  <tooltips.Tooltips/>
 }
 
 // Goes around the screens for someone who isn't signed in yet.
@@ -82,3 +86,14 @@ pub view Welcome(children: view()) {
 // An input and its label. If what's typed is refused, Stet puts the reason after the label, inside
 // the div.
 pub view Field(label: Str, ...input) {<div><label>{label} <input .../></label></div>}
+
+// Everyone is shown Swiss time, since that decides which day an answer counts for.
+pub view SwissTime(at: Moment) {
+  <time datetime="{at}" data-tip="Swiss time">{swiss_time(at)}</time>
+}
+
+pub fn swiss_time(at: Moment) -> Text {
+  zone = dates.swiss_zone_name
+  date = locale.local_date(at, zone) else return locale.date_time(at, zone: zone)
+  "{dates.short(date)}, {locale.moment_time(at, zone: zone)}"
+}

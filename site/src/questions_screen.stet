@@ -90,7 +90,10 @@ view StatusLabel(tender_id: Text, status: Status) {
     :waiting => <span class="status warning">"Not answered"</span>
     :withdrawn => <span class="status">"Withdrawn"</span>
     :set_aside => <span class="status">"Set aside without an answer"</span>
-    :answered(number) => <a class="status success" href="/tenders/{tender_id}#answer-{number}">
+    :answered(number) => <a
+      class="status success"
+      href="/tenders/{tender_id}/answers#answer-{number}"
+    >
       "Answer {number}"
     </a>
   }
@@ -101,6 +104,7 @@ view BuyerButtons(tender_id: Text, question: ListedQuestion) {
     <button class="ghost" on.click={await Server.questions.set_aside(tender_id, question.id)}>
       "Set aside"
     </button>
+    <a class="button" href="/publish/{tender_id}?question={question.id}">"Answer for everyone"</a>
   } else if question.status is :set_aside {
     <button class="ghost" on.click={await Server.questions.reopen(tender_id, question.id)}>
       "Reopen"

@@ -19,6 +19,12 @@ pub view TenderLayout(id: Text, children: view()) at "/tenders/{id}" in Shell {
     </div>
     if @tender.stage is :draft {
       <a class="button" href="/drafts/{id}"><Icon name={icons.pencil}/>"Edit draft"</a>
+    } else if @tender.stage is :open and @is_buyer {
+      <a class="button primary" href="/publish/{id}">
+        <Icon name={icons.megaphone}/>"Publish an answer"
+      </a>
+    } else if @tender.stage is :open {
+      <a class="button" href="/tenders/{id}/questions"><Icon name={icons.lock}/>"Ask a question"</a>
     }
   </header>
   <div class="with-aside">
@@ -33,18 +39,19 @@ pub view TenderLayout(id: Text, children: view()) at "/tenders/{id}" in Shell {
   </div>
 }
 
-type Section = questions | bidders
+type Section = answers | questions | bidders
 
 view SectionTabs(tender: Overview, is_buyer: Bool) {
   <tabs.Tabs
     id="sections"
     aria-label="Sections"
     items={Section.all.filter(section => is_buyer or section is not :bidders)}
-    selected={Section.from_name(router.segments().get(2) else "") else :questions}
+    selected={Section.from_name(router.segments().get(2) else "") else :answers}
     on.select={router.push("/tenders/{tender.id}/{value.name}")}
   >
     view label(section) {
       match section {
+        :answers => "Answers"
         :questions => {
           if is_buyer { "Questions" } else { "Your questions" }
           if tender.waiting_count > 0 {

@@ -32,7 +32,11 @@ view TendersScreen() at "/" in Shell {
 view TenderCard(tender: Overview) {
   <article class="card tender-card">
     <div class="row">
-      <h2><a href="/tenders/{tender.id}/questions">{tender.terms.title}</a></h2>
+      <h2>
+        <a href="/tenders/{tender.id}/{if tender.stage is :draft { "bidders" } else { "answers" }}">
+          {tender.terms.title}
+        </a>
+      </h2>
       <StageBadge stage={tender.stage}/>
     </div>
     <p class="muted">"Closes {dates.long(tender.closing)}"</p>

@@ -1,0 +1,59 @@
+// A tender's published answers, which are the same for everyone.
+import icons { Icon }
+import text_search
+import ../../src/answers { PublishedAnswer }
+import ./layout { SwissTime }
+import ./tender_layout { TenderLayout }
+
+view AnswersScreen(
+  id: Text,
+  edit search: Text = "",
+  edit only_material: Bool = false,
+) at "/tenders/{id}/answers" in TenderLayout {
+  live published = await Server.answers.list(id)
+  live shown = @published
+    .filter(answer => (answer.is_material or not @only_material) and matches(answer, @search))
+    .reversed()
+
+  if @published.is_empty() {
+    <p class="empty">
+      "Nothing has been published yet. Each answer appears here for every bidder at once."
+    </p>
+    return
+  }
+  <div class="row filters">
+    <input
+      type="search"
+      aria-label="Search the answers"
+      placeholder="Search the answers"
+      value={edit @search}
+    />
+    <label>
+      <input type="checkbox" role="switch" checked={edit @only_material}/> "Material only"
+    </label>
+  </div>
+  if @shown.is_empty() { <p class="empty">"No answer matches."</p> }
+  for answer in @shown { <AnswerCard answer={answer}/> }
+}
+
+fn matches(answer: PublishedAnswer, search: Str) -> Bool {
+  search.words().all(word => text_search.contains("{answer.question} {answer.text}", word))
+}
+
+view AnswerCard(answer: PublishedAnswer) {
+  <article
+    id="answer-{answer.number}"
+    class="card stack answer"
+    class.material={answer.is_material}
+  >
+    <header class="row">
+      <span class="eyebrow">"Answer {answer.number}"</span>
+      if answer.is_material {
+        <span class="badge warning"><Icon name={icons.flag}/>"Material"</span>
+      }
+      <small class="muted end"><SwissTime at={answer.published_at}/></small>
+    </header>
+    <h2 class="written">{answer.question}</h2>
+    <p class="written">{answer.text}</p>
+  </article>
+}

@@ -1,0 +1,134 @@
+// Where a buyer rewords private questions, and answers them for everyone.
+import drafts
+import editing { Draft }
+import icons { Icon }
+import router
+import widgets/dialog
+import widgets/toasts
+import ../../share/closing
+import ../../share/dates
+import ../../src/answers { NewAnswer, Weight }
+import ../../src/bidders
+import ../../src/questions { ListedQuestion }
+import ../../src/tenders { Overview }
+import ./layout { Shell }
+import ./questions_screen { Byline }
+
+view PublishScreen(id: Text, question: Text? = none) at "/publish/{id}" in Shell {
+  live tender = await Server.tenders.overview(id)
+  live asked = await Server.questions.list(id)
+  live invited = await Server.bidders.list(id)
+  var draft = Draft<NewAnswer>.blank().preset((edit new) => {
+    if question is some(question_id) { new.question_ids.set([question_id]) }
+  })
+
+  fn is_confirmed(answer: NewAnswer) -> Bool {
+    await dialog.confirm(
+      "Publish to {@invited.size.with_noun("supplier", "suppliers")}?",
+      detail: "{effect(@tender, answer.weight)} An answer can't be changed once it's published.",
+      accept: "Publish now",
+    )
+  }
+
+  <title>"Publish an answer"</title>
+  <hgroup><h1>"Publish an answer"</h1><p>{@tender.terms.title}</p></hgroup>
+  <form
+    class="composer"
+    edits={edit @draft}
+    key={question else ""}
+    on.submit={
+      if await is_confirmed(form) {
+        number = await Server.answers.publish(id, form)
+        toasts.show("Answer {number} is published to every bidder.", kind: :success)
+        router.push("/tenders/{id}/answers")
+      }
+    }
+  >
+    <QuestionPicker asked={@asked} ticked={edit @draft.question_ids}/>
+    <section class="card stack">
+      <h2 class="eyebrow"><Icon name={icons.megaphone}/>"What every bidder reads"</h2>
+      <AnswerFields answer={edit @draft}/>
+      if @draft.weight.value() is some(weight) {
+        <p class="alert effect" class.warning={weight is :material} role="status">
+          {effect(@tender, weight)}
+        </p>
+      }
+      <drafts.Autosave name="answer {question else ""}"/>
+      <footer class="row">
+        <button class="primary">"Publish to every bidder"</button>
+        <button
+          type="button"
+          on.click={
+            form.reset()
+            router.push("/tenders/{id}/questions")
+          }
+        >
+          "Cancel"
+        </button>
+      </footer>
+    </section>
+  </form>
+}
+
+fn effect(tender: Overview, weight: Weight) -> Text {
+  moved = closing.closing_date(tender.closing, [tender.today])
+  if weight is :material and moved != tender.closing {
+    "The closing date moves from {dates.long(tender.closing)} to {dates.long(moved)}."
+  } else {
+    "The closing date stays {dates.long(tender.closing)}."
+  }
+}
+
+// A ticked question stays listed if someone else deals with it, so that it can be unticked.
+view QuestionPicker(asked: List<ListedQuestion>, edit ticked: Draft<List<Text>>) {
+  live ticked_ids = @ticked.value() else []
+  live offered = asked.filter(it => it.status is :waiting or @ticked_ids.has(it.id))
+
+  <section class="stack private">
+    <h2 class="eyebrow"><Icon name={icons.lock}/>"What only buyers see"</h2>
+    <p class="muted">
+      if @offered.is_empty() {
+        "No questions are waiting, but you can answer one of your own."
+      } else {
+        "Tick each private question that this answers, if any."
+      }
+    </p>
+    for question in @offered {
+      <label class="choice">
+        <input type="checkbox" value={question.id} checked={edit @ticked}/>
+        <span>
+          <span class="written">{question.text}</span>
+          <Byline question={question}/>
+          if question.status is not :waiting {
+            <small class="danger">"This is no longer waiting."</small>
+          }
+        </span>
+      </label>
+    }
+  </section>
+}
+
+view AnswerFields(edit answer: Draft<NewAnswer>) {
+  <div>
+    <label>
+      "Reworded question"
+      <textarea rows="2" value={edit @answer.question} required></textarea>
+    </label>
+    <small class="muted">
+      "Leave out whatever points to the asker, such as an origin, a port or a volume."
+    </small>
+  </div>
+  <div>
+    <label>"Answer" <textarea rows="6" value={edit @answer.text} required></textarea></label>
+  </div>
+  <fieldset class="weights">
+    <legend>"Could this answer change a bid?"</legend>
+    <label class="choice">
+      <input type="radio" value="material" checked={edit @answer.weight} required/>
+      "Yes, it's material"
+    </label>
+    <label class="choice">
+      <input type="radio" value="minor" checked={edit @answer.weight}/> "No, it only clarifies"
+    </label>
+  </fieldset>
+}
