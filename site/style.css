@@ -34,6 +34,15 @@ h1 { font-size: 1.9rem; overflow-wrap: anywhere }
 /* Text that someone typed, with their line breaks. */
 .written { white-space: pre-wrap; overflow-wrap: anywhere }
 
+/* The list of tenders. Each title's link covers its card. */
+.tender-card { position: relative; display: flex; flex-wrap: wrap; justify-content: space-between; gap: .75rem 2rem; --gap: .5rem }
+.tender-card:hover { border-color: var(--ring) }
+.tender-card h2 { font-size: 1.3rem; overflow-wrap: anywhere }
+.tender-card h2 a { color: inherit; text-decoration: none }
+.tender-card h2 a::after { content: ""; position: absolute; inset: 0 }
+.tender-card .counts { gap: .25rem 1.25rem }
+.deadline { display: grid; align-content: center; min-width: 15rem }
+
 /* A tender's screens */
 [role=tabpanel] { padding-top: 1rem }
 .filters input[type=search] { flex: 1 1 12rem; width: auto }

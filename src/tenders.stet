@@ -16,6 +16,8 @@ pub fn Terms.new(tender: Tender) -> Terms {
 
 pub type Stage = open | draft | closed
 
+pub data MaterialAnswer { number: Int, date: Date }
+
 // A tender as one user sees it. Its dates are Swiss ones.
 pub data Overview {
   key id: Text,
@@ -23,7 +25,9 @@ pub data Overview {
   stage: Stage,
   today: Date,
   closing: Date,
-  waiting_count: Int,  // of the questions that the user may see
+  answer_count: Int,
+  material: List<MaterialAnswer>,  // oldest first
+  waiting_count: Int,              // of the questions that the user may see
 }
 
 // Open tenders come first, and then those whose closing date is nearest.
@@ -35,12 +39,20 @@ export query list(user: User, db: State, now: Now) -> List<Overview> {
 
 export query overview(user: User, db: State, now: Now, id: Text) -> Overview {
   tender = access.tender(db, user, id)
+  answers = access.answers(db, user, id)
   Overview {
     id,
     terms: Terms(tender),
     stage: if db.is_draft(id) { :draft } else if db.has_closed(id, now) { :closed } else { :open },
     today: swiss_time.date(now),
     closing: db.closing_date(id),
+    answer_count: answers.size,
+    material: answers
+      .filter(((_, answer)) => answer.is_material)
+      .map(((key, answer)) => MaterialAnswer {
+        number: key.1,
+        date: swiss_time.date(answer.published_at),
+      }),
     waiting_count: access.questions(db, user, id).count(it => it.question.status is :waiting),
   }
 }

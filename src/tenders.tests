@@ -1,7 +1,8 @@
-import test_tabs { css }
-import server/scenarios { anonymous, day, move_clock }
-import ./account { signed_in }
+import test_tabs { css, open_blank_tab }
+import server/scenarios { anonymous, becomes_true, day, move_clock }
+import ./account { sign_in_by_form, signed_in }
 import ./main { play }
+import ./questions
 import ./scene { invite, march, new_draft, open_tender }
 
 test "a buyer drafts a tender, corrects it, and deletes it" with scenarios, test_tabs {
@@ -63,5 +64,60 @@ test "the terms are fixed once a supplier is invited" with scenarios {
       and e.message.contains("these terms are fixed")
     expect s.buyer.send(Server.tenders.delete(s.id, Seen.of(terms))) fails e
       and e.message.contains("these terms are fixed")
+  })
+}
+
+test "the page shows the closing date, and each answer that moved it" with scenarios, test_tabs {
+  play(() => {
+    s = open_tender()
+    _ = s.publish(:material)
+    move_clock(day * 3)
+    _ = s.publish(:material)
+    move_clock(day * 5)
+    _ = (s.publish(:material), s.publish(:material))
+    move_clock(day * 2)
+    _ = s.publish(:minor)
+    _ = s.rio.contact.send(Server.questions.ask(s.id, "Why?"))
+
+    tab = s.rio.contact.open_tab("/")
+    expect tab.texts(css(".counts > *")) == ["5 answers, 4 material", "1 question waiting"]
+    expect tab.texts(css(".deadline > *"))
+      == ["Tuesday 16 March 2027", "3 weekdays left after today", "Moved from Wed 10 Mar"]
+
+    tab.click("Cocoa beans")
+    expect tab.texts(css(".closing-date")) == ["Tuesday 16 March 2027"]
+    expect tab.texts(css(".history dt"))
+      == ["Original date", "Answer 2 moved it to", "Answer 3 moved it to"]
+    expect tab.texts(css(".history dd")) == ["Wed 10 Mar", "Thu 11 Mar", "Tue 16 Mar"]
+    expect tab.texts(css(".calendar .weekend")) == ["6", "7", "13", "14", "20", "21"]
+    expect tab.texts(css(".calendar .answered")) == ["1", "4", "9"]
+    expect tab.texts(css(".calendar .counted")) == ["10", "11", "12", "15", "16"]
+    expect tab.texts(css(".calendar .today")) == ["11"]
+    expect tab.texts(css(".calendar .last")) == ["16"]
+  })
+}
+
+test "a supplier abroad is told when bids close by their own clock" with scenarios, test_tabs {
+  (zone, local) =
+    each(("America/Guayaquil", "Wed 10 Mar, 17:59"), ("Pacific/Port_Moresby", "Thu 11 Mar, 08:59"))
+  play(() => {
+    (s, tab) = (open_tender(), open_blank_tab())
+    tab.set_time_zone(zone)
+    tab.visit("/tenders/{s.id}/answers")
+    sign_in_by_form(tab, "luis", "a-password")
+    expect tab.is_visible("{local} where you are")
+    expect tab.texts(css(".closing-date")) == ["Wednesday 10 March 2027"]
+  })
+}
+
+test "a page that's left open closes at Swiss midnight" with scenarios, test_tabs {
+  play(() => {
+    s = open_tender()
+    move_clock(day * 9 + 13h + 58m)
+    tab = s.rio.contact.open_tab("/tenders/{s.id}/questions")
+    expect tab.is_visible("Today is the last day") and tab.is_visible("Ask privately")
+    move_clock(2m)
+    expect becomes_true(10s, () => tab.is_visible("Bids closed"))
+    expect not tab.is_visible("Ask privately")
   })
 }

@@ -2,9 +2,9 @@
 import icons { Icon }
 import router
 import widgets/tabs
-import ../../share/dates
 import ../../src/account
 import ../../src/tenders { Overview, Stage }
+import ./closing_card { ClosingCard }
 import ./layout { Shell }
 
 pub view TenderLayout(id: Text, children: view()) at "/tenders/{id}" in Shell {
@@ -33,7 +33,7 @@ pub view TenderLayout(id: Text, children: view()) at "/tenders/{id}" in Shell {
       <tabs.Panel id="sections" class="stack">children()</tabs.Panel>
     </div>
     <aside class="stack">
-      <p class="card">"Closes {dates.long(@tender.closing)}"</p>
+      <ClosingCard tender={@tender}/>
       <About tender={@tender}/>
     </aside>
   </div>

@@ -3,6 +3,7 @@ import icons { Icon }
 import ../../share/dates
 import ../../src/account
 import ../../src/tenders { Overview }
+import ./closing_card
 import ./layout { Shell }
 import ./tender_layout { StageBadge }
 
@@ -26,19 +27,37 @@ view TendersScreen() at "/" in Shell {
       }
     </p>
   }
-  for tender in @listed { <TenderCard tender={tender}/> }
+  <div class="stack">
+    for tender in @listed { <TenderCard tender={tender}/> }
+  </div>
 }
 
 view TenderCard(tender: Overview) {
+  live section = if tender.stage is :draft { "bidders" } else { "answers" }
+
   <article class="card tender-card">
-    <div class="row">
-      <h2>
-        <a href="/tenders/{tender.id}/{if tender.stage is :draft { "bidders" } else { "answers" }}">
-          {tender.terms.title}
-        </a>
-      </h2>
-      <StageBadge stage={tender.stage}/>
+    <div class="stack">
+      <div class="row">
+        <h2><a href="/tenders/{tender.id}/{@section}">{tender.terms.title}</a></h2>
+        <StageBadge stage={tender.stage}/>
+      </div>
+      <p class="row counts">
+        <span class="muted">
+          "{tender.answer_count.with_noun("answer", "answers")}, {tender.material.size} material"
+        </span>
+        if tender.stage is :open and tender.waiting_count > 0 {
+          <span class="status warning">
+            "{tender.waiting_count.with_noun("question", "questions")} waiting"
+          </span>
+        }
+      </p>
     </div>
-    <p class="muted">"Closes {dates.long(tender.closing)}"</p>
+    <div class="deadline">
+      <strong>{dates.long(tender.closing)}</strong>
+      if tender.stage is :open { <small>{closing_card.time_left(tender)}</small> }
+      if tender.closing != tender.terms.original_closing {
+        <small class="warning">"Moved from {dates.short(tender.terms.original_closing)}"</small>
+      }
+    </div>
   </article>
 }
