@@ -50,6 +50,8 @@ h1 { font-size: 1.9rem; overflow-wrap: anywhere }
 .answer h2 { font-size: 1.2rem; line-height: 1.35 }
 .answer.material { border-inline-start: 4px solid var(--warning-mark) }
 .answer:target { outline: 2px solid var(--ring) }
+.reminder { display: flex; flex-wrap: wrap; gap: .25rem 1rem }
+.receipt { display: inline-flex; align-items: center; gap: .4rem }
 .question { --gap: .4rem }
 
 /* Publishing */

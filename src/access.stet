@@ -5,9 +5,13 @@ import text_search
 import server/backend { User }
 import server/private_rows { Private }
 import ./roles { Role }
-import ./state { Answer, Question, State, Supplier, Tender }
+import ./state { Acknowledgment, Answer, Question, State, Supplier, Tender }
 
 pub fn is_buyer(user: User) -> Bool { user.role >= Role.buyer.rank() }
+
+fn may_see_supplier(db: State, user: User, supplier_id: Str) -> Bool {
+  is_buyer(user) or db.contacts.get(user.id) == supplier_id
+}
 
 // Returns none unless the user is a buyer, or works for the supplier that the row belongs to.
 pub fn open<T>(db: State, user: User, stored: Private<T>) -> read T? {
@@ -16,7 +20,7 @@ pub fn open<T>(db: State, user: User, stored: Private<T>) -> read T? {
   claim (result is not none)
     == (user.role >= Role.buyer.rank() or db.contacts.row(user.id) == stored.owner)
 
-  if not is_buyer(user) and db.contacts.get(user.id) != stored.owner { return none }
+  if not may_see_supplier(db, user, stored.owner) { return none }
   stored.read(private_rows.read_as(stored.owner))
 }
 
@@ -91,4 +95,15 @@ pub fn questions(db: State, user: User, tender_id: Str) -> List<Asked> {
 pub fn answers(db: State, user: User, tender_id: Str) -> List<((Text, Int), Answer)> {
   _ = tender(db, user, tender_id)
   db.answers.all().under(tender_id).to_list()
+}
+
+// One supplier's acknowledgments, with their keys. Its rivals get none.
+pub fn acknowledgments(
+  db: State,
+  user: User,
+  tender_id: Str,
+  supplier_id: Str,
+) -> List<((Text, Text, Int), Acknowledgment)> {
+  if not may_see_supplier(db, user, supplier_id) { return [] }
+  db.acknowledgments.all().under((tender_id, supplier_id)).to_list()
 }

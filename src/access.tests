@@ -1,6 +1,7 @@
 import server/access_test { Customer }
 import server/scenarios
 import ./account { signed_in }
+import ./acknowledgments
 import ./answers { NewAnswer }
 import ./main { play }
 import ./people { invited }
@@ -35,7 +36,8 @@ fn set_up_supplier(name: Str) -> Customer {
   _ = firm.contact.send(Server.questions.ask(tender, "May {name} ship early?"))
   asked = firm.contact.send(Server.questions.ask(tender, "May {name} ship late?"))
   answer = NewAnswer { ..new_answer(:material, "See the {name} annex."), question_ids: [asked] }
-  _ = admin.send(Server.answers.publish(tender, answer))
+  number = admin.send(Server.answers.publish(tender, answer))
+  firm.contact.send(Server.acknowledgments.add(tender, number))
   signed_out = new_contact(admin, firm.id, "old-{name}")
   expect signed_out.post("/_calls/sign_out", "").status() == 204
   ((buyer, _), (leaver, leaver_id)) =

@@ -3,15 +3,22 @@ import calls { Seen }
 import fields
 import server/backend { Now, Staff, User }
 import ./access
+import ./acknowledgments { Receipt }
 import ./state { State }
 import ./tenders { Terms }
 
-pub data Bidder { key id: Text, name: Text, country: Text }
+// `missing_count` is how many material answers it hasn't acknowledged.
+pub data Bidder { key id: Text, name: Text, missing_count: Int, receipts: List<Receipt> }
 pub Bidder is fields.Fields
 
 export query list(buyer: Staff, db: State, tender_id: Text) -> List<Bidder> {
-  access.bidders(db, User.of_staff(buyer), tender_id)
-    .map(((id, supplier)) => Bidder { id, name: supplier.name, country: supplier.country })
+  user = User.of_staff(buyer)
+  access.bidders(db, user, tender_id).map(((id, supplier)) => Bidder {
+    id,
+    name: supplier.name,
+    missing_count: db.unacknowledged(tender_id, id).size,
+    receipts: acknowledgments.receipts(db, user, tender_id, id),
+  })
 }
 
 // The first invitation fixes the terms, so they have to be the ones that the buyer was looking at.

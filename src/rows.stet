@@ -50,3 +50,5 @@ pub data Answer {
   is_material: Bool,
   published_at: Moment,
 }
+
+pub data Acknowledgment { user_id: Text, at: Moment }

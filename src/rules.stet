@@ -9,7 +9,17 @@ pub State is saved_state.Stored {
 
   fn rules(before: State, after: State, edit tx: Tx) {
     // A new table won't compile until it's listed here.
-    State { names: _, suppliers: _, contacts: _, tenders, invitations, questions, answers } = after
+    State {
+      names: _,
+      suppliers: _,
+      contacts: _,
+      tenders,
+      invitations,
+      questions,
+      answers,
+      acknowledgments: _,
+    } = after
+
     is_buyer = tx.role >= Role.buyer.rank()
 
     only_buyers = tx.keeps_rule(
@@ -36,6 +46,12 @@ pub State is saved_state.Stored {
       and answers.all_new_values(before.answers, answer => answer.published_at, at => at == tx.now)
     fixed_answers = tx.keeps_rule("an answer is never changed or backdated", answers_stay)
     proved require fixed_answers
+
+    own_word = tx.keeps_rule(
+      "a supplier acknowledges for itself, once",
+      are_own_acknowledgments(before, after, tx),
+    )
+    proved require own_word
 
     in_time = tx.keeps_rule("a closed tender doesn't change", is_in_time(before, after, tx.now))
     proved require in_time
@@ -88,6 +104,17 @@ fn look_inside(stored: Private<Question>) -> Question {
   stored.read(private_rows.read_as(stored.owner)) else never
 }
 
+fn are_own_acknowledgments(before: State, after: State, tx: Tx) -> Bool {
+  after.acknowledgments.all_changes(before.acknowledgments, (key, was, saved) => {
+    (tender_id, supplier_id, number) = key
+    was is none
+      and saved == (Acknowledgment { user_id: tx.user_id, at: tx.now })
+      and before.contacts.get(tx.user_id) == supplier_id
+      and before.invitations.has((tender_id, supplier_id))
+      and before.answers.get((tender_id, number))?.is_material == true
+  })
+}
+
 fn is_in_time(before: State, after: State, now: Moment) -> Bool {
   after.invitations.all_changes(
     before.invitations,
@@ -98,6 +125,10 @@ fn is_in_time(before: State, after: State, now: Moment) -> Bool {
       (key, _, _) => not before.has_closed(key.0, now),
     )
     and after.answers.all_changes(before.answers, (key, _, _) => not before.has_closed(key.0, now))
+    and after.acknowledgments.all_changes(
+      before.acknowledgments,
+      (key, _, _) => not before.has_closed(key.0, now),
+    )
 }
 
 // A contact who moved to another supplier or became a buyer would take what they know with them.

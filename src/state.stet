@@ -25,6 +25,9 @@ pub type State {
   pub invitations: store.Table<(Text, Text), Moment> = store.Table(),
   pub questions: store.Table<(Text, Text), Private<Question>> = store.Table(),  // by tender and id
   pub answers: store.Table<(Text, Int), Answer> = store.Table(),  // by tender and number
+
+  // By tender, supplier and the answer's number.
+  pub acknowledgments: store.Table<(Text, Text, Int), Acknowledgment> = store.Table(),
 }
 
 pub State is store.Tables
@@ -58,4 +61,22 @@ pub fn State.closing_date(self, tender_id: Str) -> Date {
 // A tender is open until the end of its closing date, in Switzerland.
 pub fn State.has_closed(self, tender_id: Str, now: Moment) -> Bool {
   swiss_time.date(now) > @closing_date(tender_id)
+}
+
+// The numbers of the material answers that a supplier hasn't acknowledged.
+pub fn State.unacknowledged(self, tender_id: Text, supplier_id: Text) -> List<Int> {
+  claim every number: Int {
+    result.has(number)
+      == (@answers.row((tender_id, number))?.is_material == true
+        and @acknowledgments.row((tender_id, supplier_id, number)) is none)
+  }
+
+  @answers.all()
+    .under(tender_id)
+    .to_list()
+    .filter(
+      ((key, answer)) => answer.is_material
+        and not @acknowledgments.has((tender_id, supplier_id, key.1))
+    )
+    .map(((key, _)) => key.1)
 }

@@ -13,7 +13,8 @@ fn sample() -> State {
   db.tenders.put("beans", closing_on(5))
   db.tenders.put("draft", closing_on(5))
   db.questions.put(("beans", "q"), amas_question(:waiting))
-  publish(edit db, 1, noon(1))
+  publish(edit db, 1, noon(1) - 168h, is_material: true)  // too early to move the date
+  db.acknowledgments.put(("beans", "rio", 1), Acknowledgment { user_id: "luis", at: noon(1) })
   db
 }
 
@@ -41,6 +42,13 @@ fn publish(edit db: State, number: Int, published_at: Moment, is_material: Bool 
     text: "So.",
     is_material,
     published_at,
+  })
+}
+
+fn acknowledge(edit db: State, supplier_id: Str, day: Int = 2, number: Int = 1) {
+  db.acknowledgments.put(("beans", supplier_id, number), Acknowledgment {
+    user_id: "ama",
+    at: noon(day),
   })
 }
 
@@ -85,6 +93,7 @@ test "a closed tender doesn't change" {
   (day, expected) = each((5, "allowed"), (6, "a closed tender doesn't change"))
   expect verdict("buyer", day, db => db.invitations.put(("beans", "new"), noon(day))) == expected
   expect verdict("ama", day, db => ask(edit db)) == expected
+  expect verdict("ama", day, db => acknowledge(edit db, "asante", day)) == expected
   expect verdict("buyer", day, db => publish(edit db, 2, noon(day), is_material: true)) == expected
 }
 
@@ -117,4 +126,16 @@ test "an answer is never changed or backdated" {
   expect verdict("buyer", db => publish(edit db, 1, noon(2))) == rule
   expect verdict("buyer", db => publish(edit db, 2, noon(1))) == rule
   expect verdict("buyer", db => db.answers.remove(("beans", 1))) == rule
+}
+
+test "a supplier acknowledges for itself, once" {
+  rule = "a supplier acknowledges for itself, once"
+  expect verdict("ama", db => acknowledge(edit db, "asante")) == "allowed"
+  expect verdict(each("luis", "buyer"), db => acknowledge(edit db, "asante")) == rule
+  expect verdict("ama", db => acknowledge(edit db, "asante", day: 1)) == rule
+  expect verdict("ama", db => acknowledge(edit db, "asante", number: 2)) == rule
+  expect verdict("luis", db => db.acknowledgments.remove(("beans", "rio", 1))) == rule
+
+  by_a_rival = Acknowledgment { user_id: "luis", at: noon(2) }
+  expect verdict("luis", db => db.acknowledgments.put(("beans", "asante", 1), by_a_rival)) == rule
 }

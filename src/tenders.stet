@@ -18,6 +18,9 @@ pub type Stage = open | draft | closed
 
 pub data MaterialAnswer { number: Int, date: Date }
 
+// How far the material answers have been acknowledged, as each side may know it.
+pub type Standing = buyer(up_to_date: Int, invited: Int) | supplier(unacknowledged: List<Int>)
+
 // A tender as one user sees it. Its dates are Swiss ones.
 pub data Overview {
   key id: Text,
@@ -28,6 +31,7 @@ pub data Overview {
   answer_count: Int,
   material: List<MaterialAnswer>,  // oldest first
   waiting_count: Int,              // of the questions that the user may see
+  standing: Standing,
 }
 
 // Open tenders come first, and then those whose closing date is nearest.
@@ -54,7 +58,18 @@ export query overview(user: User, db: State, now: Now, id: Text) -> Overview {
         date: swiss_time.date(answer.published_at),
       }),
     waiting_count: access.questions(db, user, id).count(it => it.question.status is :waiting),
+    standing: standing(db, user, id),
   }
+}
+
+fn standing(db: State, user: User, id: Text) -> Standing {
+  if not access.is_buyer(user) {
+    return :supplier(db.unacknowledged(id, access.bidding_for(db, user, id)))
+  }
+
+  bidders = access.bidders(db, user, id)
+  up_to_date = bidders.count(((supplier_id, _)) => db.unacknowledged(id, supplier_id).is_empty())
+  :buyer(up_to_date, bidders.size)
 }
 
 pub fn check_not_closed(db: State, user: User, id: Str, now: Moment) {

@@ -80,7 +80,8 @@ test "the page shows the closing date, and each answer that moved it" with scena
     _ = s.rio.contact.send(Server.questions.ask(s.id, "Why?"))
 
     tab = s.rio.contact.open_tab("/")
-    expect tab.texts(css(".counts > *")) == ["5 answers, 4 material", "1 question waiting"]
+    expect tab.texts(css(".counts > *"))
+      == ["5 answers, 4 material", "1 question waiting", "4 not acknowledged"]
     expect tab.texts(css(".deadline > *"))
       == ["Tuesday 16 March 2027", "3 weekdays left after today", "Moved from Wed 10 Mar"]
 

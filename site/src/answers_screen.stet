@@ -1,7 +1,10 @@
 // A tender's published answers, which are the same for everyone.
 import icons { Icon }
 import text_search
+import ../../src/acknowledgments
 import ../../src/answers { PublishedAnswer }
+import ../../src/tenders
+import ./acknowledging { Acknowledgment }
 import ./layout { SwissTime }
 import ./tender_layout { TenderLayout }
 
@@ -11,6 +14,8 @@ view AnswersScreen(
   edit only_material: Bool = false,
 ) at "/tenders/{id}/answers" in TenderLayout {
   live published = await Server.answers.list(id)
+  live tender = await Server.tenders.overview(id)
+  live receipts = await Server.acknowledgments.own(id)
   live shown = @published
     .filter(answer => (answer.is_material or not @only_material) and matches(answer, @search))
     .reversed()
@@ -33,14 +38,22 @@ view AnswersScreen(
     </label>
   </div>
   if @shown.is_empty() { <p class="empty">"No answer matches."</p> }
-  for answer in @shown { <AnswerCard answer={answer}/> }
+  for answer in @shown {
+    <AnswerCard answer={answer}>
+      if answer.is_material and @tender.standing is :supplier(_) {
+        <footer class="row">
+          <Acknowledgment tender={@tender} number={answer.number} receipts={@receipts}/>
+        </footer>
+      }
+    </AnswerCard>
+  }
 }
 
 fn matches(answer: PublishedAnswer, search: Str) -> Bool {
   search.words().all(word => text_search.contains("{answer.question} {answer.text}", word))
 }
 
-view AnswerCard(answer: PublishedAnswer) {
+view AnswerCard(answer: PublishedAnswer, children: view()) {
   <article
     id="answer-{answer.number}"
     class="card stack answer"
@@ -55,5 +68,6 @@ view AnswerCard(answer: PublishedAnswer) {
     </header>
     <h2 class="written">{answer.question}</h2>
     <p class="written">{answer.text}</p>
+    children()
   </article>
 }

@@ -1,13 +1,17 @@
 // A buyer's view of who is invited to a tender.
 import calls
+import icons { Icon }
 import locale
 import text_search
 import extra/data_table
 import widgets/combobox { MultiSelect, Option }
 import widgets/dialog
+import ../../src/acknowledgments { Receipt }
 import ../../src/bidders { Bidder }
 import ../../src/suppliers
 import ../../src/tenders { Overview }
+import ./acknowledging { StandingLabel }
+import ./layout
 import ./tender_layout { TenderLayout }
 
 view BiddersScreen(id: Text) at "/tenders/{id}/bidders" in TenderLayout {
@@ -21,7 +25,16 @@ view BiddersScreen(id: Text) at "/tenders/{id}/bidders" in TenderLayout {
   if @invited.is_empty() {
     <p class="empty">"No supplier can see this draft. Invite some to open it for questions."</p>
   } else {
-    <BidderTable invited={@invited}/>
+    <div class="card stack">
+      <header class="spread">
+        <h2>"Acknowledgments"</h2>
+        <StandingLabel standing={@tender.standing}/>
+      </header>
+      if @tender.material.is_empty() {
+        <p class="muted">"There's no material answer to acknowledge."</p>
+      }
+      <BidderTable tender={@tender} invited={@invited}/>
+    </div>
   }
   for supplier in @everyone if @invited.any(bidder => bidder.id == supplier.id) {
     if supplier.contacts.all(contact => contact.is_disabled or contact.is_invited) {
@@ -36,11 +49,42 @@ view BiddersScreen(id: Text) at "/tenders/{id}/bidders" in TenderLayout {
   if @tender.stage is not :closed { <InviteForm tender={@tender} others={@others}/> }
 }
 
-view BidderTable(invited: List<Bidder>) {
-  live columns = [data_table.column("name", "Supplier"), data_table.column("country", "Country")]
+// Each material answer has a column, whose field is its number.
+view BidderTable(tender: Overview, invited: List<Bidder>) {
+  live answer_columns = tender.material.map(
+    it => data_table.column("{it.number}", "Answer {it.number}", has_data: false)
+  )
+  live columns = [
+    data_table.column("name", "Supplier"),
+    data_table.column("missing_count", "Status"),
+  ] + @answer_columns
   live table = data_table.table(invited, bidder => bidder.id, @columns)
 
-  <data_table.DataTable table={@table} label="Bidders"/>
+  <data_table.Table table={@table} label="Bidders" class="pin-first">
+    view cell(bidder, field) {
+      match field {
+        "name" => "{bidder.name}"
+        "missing_count" if bidder.missing_count == 0 => <span class="badge success">
+          "Up to date"
+        </span>
+        "missing_count" => <span class="badge warning">"{bidder.missing_count} missing"</span>
+        else => <ReceiptCell
+          receipt={bidder.receipts.first_where(it => it.number == field.to_int())}
+        />
+      }
+    }
+  </data_table.Table>
+  if invited.size > 10 { <data_table.Footer table={@table}/> }
+}
+
+view ReceiptCell(receipt: Receipt?) {
+  if receipt is some(given) {
+    <span class="success receipt" data-tip="{given.name}, {layout.swiss_time(given.at)}">
+      <Icon name={icons.circle_check}/>{layout.swiss_day(given.at)}
+    </span>
+  } else {
+    <span class="muted">"Missing"</span>
+  }
 }
 
 view InviteForm(tender: Overview, others: List<Option>) {

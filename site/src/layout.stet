@@ -93,7 +93,10 @@ pub view SwissTime(at: Moment) {
 }
 
 pub fn swiss_time(at: Moment) -> Text {
-  zone = dates.swiss_zone_name
-  date = locale.local_date(at, zone) else return locale.date_time(at, zone: zone)
-  "{dates.short(date)}, {locale.moment_time(at, zone: zone)}"
+  "{swiss_day(at)}, {locale.moment_time(at, zone: dates.swiss_zone_name)}"
+}
+
+pub fn swiss_day(at: Moment) -> Text {
+  date = locale.local_date(at, dates.swiss_zone_name) else return locale.moment_date(at)
+  dates.short(date)
 }

@@ -4,6 +4,7 @@ import router
 import widgets/tabs
 import ../../src/account
 import ../../src/tenders { Overview, Stage }
+import ./acknowledging { Reminder }
 import ./closing_card { ClosingCard }
 import ./layout { Shell }
 
@@ -27,6 +28,7 @@ pub view TenderLayout(id: Text, children: view()) at "/tenders/{id}" in Shell {
       <a class="button" href="/tenders/{id}/questions"><Icon name={icons.lock}/>"Ask a question"</a>
     }
   </header>
+  <Reminder tender={@tender}/>
   <div class="with-aside">
     <div>
       <SectionTabs tender={@tender} is_buyer={@is_buyer}/>

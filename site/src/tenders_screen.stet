@@ -3,6 +3,7 @@ import icons { Icon }
 import ../../share/dates
 import ../../src/account
 import ../../src/tenders { Overview }
+import ./acknowledging { StandingLabel }
 import ./closing_card
 import ./layout { Shell }
 import ./tender_layout { StageBadge }
@@ -50,6 +51,7 @@ view TenderCard(tender: Overview) {
             "{tender.waiting_count.with_noun("question", "questions")} waiting"
           </span>
         }
+        if not tender.material.is_empty() { <StandingLabel standing={tender.standing}/> }
       </p>
     </div>
     <div class="deadline">

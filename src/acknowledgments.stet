@@ -1,0 +1,40 @@
+// A supplier's word that it has read a material answer.
+import calls
+import server/backend { Now, User }
+import ./access
+import ./account
+import ./state { Acknowledgment, State }
+import ./tenders
+
+// Who acknowledged the answer with this number, and when.
+pub data Receipt { number: Int, name: Text, at: Moment }
+
+pub fn receipts(db: State, user: User, tender_id: Str, supplier_id: Str) -> List<Receipt> {
+  access.acknowledgments(db, user, tender_id, supplier_id).map(((key, saved)) => Receipt {
+    number: key.2,
+    name: account.name_of(db, saved.user_id),
+    at: saved.at,
+  })
+}
+
+// Those of the user's own company. A buyer has none.
+export query own(user: User, db: State, tender_id: Text) -> List<Receipt> {
+  supplier_id = db.contacts.get(user.id) else return []
+  receipts(db, user, tender_id, supplier_id)
+}
+
+// This takes one answer's number, so it can't cover one that came after the page was drawn.
+export mutation add(user: User, edit db: State, now: Now, tender_id: Text, number: Int) {
+  supplier_id = access.bidding_for(db, user, tender_id)
+  tenders.check_not_closed(db, user, tender_id, now)
+  if db.answers.get((tender_id, number))?.is_material != true {
+    fail calls.invalid("Only a material answer can be acknowledged.")
+  }
+
+  // If a colleague got there first, theirs stands.
+  if db.acknowledgments.has((tender_id, supplier_id, number)) { return }
+  db.acknowledgments.insert((tender_id, supplier_id, number), Acknowledgment {
+    user_id: user.id,
+    at: now,
+  })
+}
