@@ -1,10 +1,13 @@
 // The public answers. An answer has no recipient, so every invited supplier reads the same list.
 import calls
 import time { Date }
-import server/backend { Staff, Tx, User }
+import server/backend { Now, Staff, Tx, User }
+import server/members { Members }
 import ./access
+import ./account
+import ./anonymity
 import ./questions
-import ./state { Answer, AnswerText, QuestionText, State }
+import ./state { Answer, AnswerText, QuestionText, State, database }
 import ./swiss_time
 import ./tenders
 
@@ -48,7 +51,8 @@ export mutation publish(
   answer: NewAnswer,
 ) -> Int {
   user = User.of_staff(buyer)
-  check_publishable(db, user, tx.now, tender_id)
+  check_open(db, user, tx.now, tender_id)
+  check_wording(db, tx.members, user, tender_id, answer)
   number = db.answers.count_under(tender_id) + 1
   for id in answer.question_ids {
     questions.change_status(edit db, user, tender_id, id, :waiting, :answered(number))
@@ -64,9 +68,53 @@ export mutation publish(
   number
 }
 
-fn check_publishable(db: State, user: User, now: Moment, tender_id: Str) {
+// Lets a buyer hear of a slip in their wording before they're asked to confirm.
+export query review(buyer: Staff, now: Now, tender_id: Text, answer: NewAnswer) {
+  (db, user) = (database.state(), User.of_staff(buyer))
+  check_open(db, user, now, tender_id)
+  check_wording(db, database.members(), user, tender_id, answer)
+}
+
+fn check_open(db: State, user: User, now: Moment, tender_id: Str) {
   tenders.check_not_closed(db, user, tender_id, now)
   if db.is_draft(tender_id) {
     fail calls.invalid("Invite the suppliers before you answer them.")
   }
+}
+
+fn check_wording(db: State, accounts: Members, user: User, tender_id: Str, answer: NewAnswer) {
+  names = bidders_names(db, accounts, user, tender_id)
+  for (field, text) in [("question", answer.question[..]), ("text", answer.text[..])] {
+    if anonymity.first_named(text, names) is some(name) {
+      fail calls.invalid(
+        "This names {name}, which would tell the others who is bidding.",
+        field: field,
+      )
+    }
+  }
+
+  asked = access.questions(db, user, tender_id)
+  if asked.any(it => anonymity.repeats(answer.question, it.question.text)) {
+    fail calls.invalid(
+      "These are a supplier's own words, which could give it away. Reword them.",
+      field: "question",
+    )
+  }
+}
+
+// The invited companies' names, and their contacts' names and addresses.
+fn bidders_names(db: State, accounts: Members, user: User, tender_id: Str) -> List<Text> {
+  var names = List<Text>()
+  for (supplier_id, supplier) in access.bidders(db, user, tender_id) {
+    names.push(supplier.name)
+    for contact_id in db.contacts_of(supplier_id) {
+      if accounts.get(contact_id) is some(member) { names.push(member.name) }
+
+      // A contact who is just "May" mustn't keep that word out of every answer.
+      name = account.name_of(db, contact_id)
+      if name.trim().has(' ') { names.push(name) }
+    }
+  }
+
+  names
 }

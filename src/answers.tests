@@ -96,3 +96,35 @@ test "the board has the newest answer first, and can be searched" with scenarios
     expect tab.texts(numbers) == ["Answer 1"]
   })
 }
+
+test "a buyer who leaves in a supplier's words or name is told, and keeps their typing"
+    with scenarios, test_tabs {
+  play(() => {
+    s = open_tender()
+    _ = s.asante.contact.send(Server.questions.ask(s.id, "May we ship from Tema?"))
+    tab = s.buyer.open_tab("/publish/{s.id}")
+    tab.type("Reworded question", "May we ship from Tema?")
+    tab.type("Answer", "Yes, asante cocoa may.")
+    tab.click("No, it only clarifies")
+    tab.click("Publish to every bidder")
+    expect tab.texts(css(".field-error"))
+      == ["This names Asante Cocoa Ltd, which would tell the others who is bidding."]
+
+    tab.type("Answer", "Any port will do.")
+    tab.click("Publish to every bidder")
+    expect tab.has_text(css(".field-error"), "a supplier's own words")
+    expect tab.value("Answer") == "Any port will do." and not tab.is_visible("Publish now")
+  })
+}
+
+test "an answer that names a bidder is refused even if it skips the review" with scenarios {
+  play(() => {
+    s = open_tender()
+    for name in ["Rio Verde", "Luis Paredes", "ama@example.com"] {
+      expect s.publish(:minor, "Ask {name}.") fails e and e.message.contains("who is bidding")
+      in_question = NewAnswer { ..new_answer(:minor), question: "May {name} bid?" }
+      expect s.buyer.send(Server.answers.publish(s.id, in_question)) fails e
+        and e.message.contains("who is bidding")
+    }
+  })
+}

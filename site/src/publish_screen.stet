@@ -37,6 +37,7 @@ view PublishScreen(id: Text, question: Text? = none) at "/publish/{id}" in Shell
     edits={edit @draft}
     key={question else ""}
     on.submit={
+      await Server.answers.review(id, form)
       if await is_confirmed(form) {
         number = await Server.answers.publish(id, form)
         toasts.show("Answer {number} is published to every bidder.", kind: :success)
@@ -124,7 +125,7 @@ view AnswerFields(edit answer: Draft<NewAnswer>) {
   <fieldset class="weights">
     <legend>"Could this answer change a bid?"</legend>
     <label class="choice">
-      <input type="radio" value="material" checked={edit @answer.weight} required/>
+      <input type="radio" value="material" checked={edit @answer.weight}/>
       "Yes, it's material"
     </label>
     <label class="choice">
