@@ -49,6 +49,7 @@ h1 { font-size: 1.9rem; overflow-wrap: anywhere }
 .answer { --gap: .6rem; scroll-margin-top: 5rem }
 .answer h2 { font-size: 1.2rem; line-height: 1.35 }
 .answer.material { border-inline-start: 4px solid var(--warning-mark) }
+.answer.corrected p { color: var(--muted-foreground); text-decoration: line-through }
 .answer:target { outline: 2px solid var(--ring) }
 .reminder { display: flex; flex-wrap: wrap; gap: .25rem 1rem }
 .receipt { display: inline-flex; align-items: center; gap: .4rem }

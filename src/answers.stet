@@ -1,6 +1,5 @@
 // The public answers. An answer has no recipient, so every invited supplier reads the same list.
 import calls
-import time { Date }
 import server/backend { Now, Staff, Tx, User }
 import server/members { Members }
 import ./access
@@ -8,22 +7,20 @@ import ./account
 import ./anonymity
 import ./questions
 import ./state { Answer, AnswerText, QuestionText, State, database }
-import ./swiss_time
 import ./tenders
 
 pub data PublishedAnswer {
   key number: Int,
-  question: Text,
-  text: Text,
+  question: QuestionText,
+  text: AnswerText,
   is_material: Bool,
   published_at: Moment,
-  published_on: Date,  // in Switzerland
+  corrects: Int?,
 }
 
 fn PublishedAnswer.new(number: Int, answer: Answer) -> PublishedAnswer {
-  Answer { question, text, is_material, published_at } = answer
-  published_on = swiss_time.date(published_at)
-  PublishedAnswer { number, question, text, is_material, published_at, published_on }
+  Answer { question, text, is_material, published_at, corrects } = answer
+  PublishedAnswer { number, question, text, is_material, published_at, corrects }
 }
 
 // The oldest comes first.
@@ -40,6 +37,7 @@ pub data NewAnswer {
   text: AnswerText,
   weight: Weight,
   question_ids: List<Text> = [],
+  corrects: Int? = none,
 }
 
 // Returns the answer's number.
@@ -52,6 +50,7 @@ export mutation publish(
 ) -> Int {
   user = User.of_staff(buyer)
   check_open(db, user, tx.now, tender_id)
+  check_correction(db, tender_id, answer)
   check_wording(db, tx.members, user, tender_id, answer)
   number = db.answers.count_under(tender_id) + 1
   for id in answer.question_ids {
@@ -63,15 +62,17 @@ export mutation publish(
     text: answer.text,
     is_material: answer.weight is :material,
     published_at: tx.now,
+    corrects: answer.corrects,
   })
 
   number
 }
 
-// Lets a buyer hear of a slip in their wording before they're asked to confirm.
+// Lets a buyer hear of a slip before they're asked to confirm.
 export query review(buyer: Staff, now: Now, tender_id: Text, answer: NewAnswer) {
   (db, user) = (database.state(), User.of_staff(buyer))
   check_open(db, user, now, tender_id)
+  check_correction(db, tender_id, answer)
   check_wording(db, database.members(), user, tender_id, answer)
 }
 
@@ -79,6 +80,21 @@ fn check_open(db: State, user: User, now: Moment, tender_id: Str) {
   tenders.check_not_closed(db, user, tender_id, now)
   if db.is_draft(tender_id) {
     fail calls.invalid("Invite the suppliers before you answer them.")
+  }
+}
+
+fn check_correction(db: State, tender_id: Str, answer: NewAnswer) {
+  number = answer.corrects else return
+  earlier = db.answers.get((tender_id, number)) else fail calls.not_found("There's no such answer.")
+  if db.answers.all().under(tender_id).values().any(other => other.corrects == number) {
+    fail calls.invalid("Answer {number} has already been corrected. Read that correction first.")
+  }
+
+  if earlier.is_material and answer.weight is :minor {
+    fail calls.invalid(
+      "Bids may rest on answer {number}, so its correction is material too.",
+      field: "weight",
+    )
   }
 }
 

@@ -2,6 +2,7 @@ import test_tabs { css }
 import server/scenarios { becomes_true, day, move_clock }
 import ./main { play }
 import ./scene { march, new_answer, new_draft, open_tender }
+import ./acknowledgments
 
 test "one reworded answer settles two questions, and reaches every bidder"
     with scenarios, test_tabs {
@@ -126,5 +127,39 @@ test "an answer that names a bidder is refused even if it skips the review" with
       expect s.buyer.send(Server.answers.publish(s.id, in_question)) fails e
         and e.message.contains("who is bidding")
     }
+  })
+}
+
+test "a correction is a new answer, with five weekdays and an acknowledgment of its own"
+    with scenarios, test_tabs {
+  play(() => {
+    s = open_tender()
+    s.rio.contact.send(Server.acknowledgments.add(s.id, s.publish(:material, "In 60 kg bags.")))
+    move_clock(day * 7)
+    tab = s.buyer.open_tab("/tenders/{s.id}/answers")
+    tab.click("Correct answer 1")
+    expect tab.value("Answer") == "In 60 kg bags."
+    tab.type("Answer", "In 65 kg bags.")
+    tab.click("Publish to every bidder")
+    tab.click("Publish now")
+    expect tab.is_visible("Correct answer 2") and not tab.is_visible("Correct answer 1")
+
+    board = s.rio.contact.open_tab("/tenders/{s.id}/answers")
+    expect board.texts(css(".answer :is(a, p)"))
+      == ["Corrects answer 1", "In 65 kg bags.", "Corrected by answer 2", "In 60 kg bags."]
+    expect board.texts(css(".reminder a")) == ["Answer 2"]
+    expect s.closing() == march(15)
+  })
+}
+
+test "a material answer isn't corrected quietly, or twice over" with scenarios {
+  play(() => {
+    s = open_tender()
+    quiet = NewAnswer { ..new_answer(:minor), corrects: s.publish(:material) }
+    expect s.buyer.send(Server.answers.publish(s.id, quiet)) fails e
+      and e.message.contains("material too")
+    correct = Server.answers.publish(s.id, NewAnswer { ..quiet, weight: :material })
+    expect s.buyer.send(correct) == 2
+    expect s.buyer.send(correct) fails e and e.message.contains("already been corrected")
   })
 }

@@ -49,6 +49,7 @@ pub data Answer {
   text: AnswerText,
   is_material: Bool,
   published_at: Moment,
+  corrects: Int? = none,  // the number of an earlier answer
 }
 
 pub data Acknowledgment { user_id: Text, at: Moment }

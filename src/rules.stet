@@ -47,6 +47,12 @@ pub State is saved_state.Stored {
     fixed_answers = tx.keeps_rule("an answer is never changed or backdated", answers_stay)
     proved require fixed_answers
 
+    corrections = tx.keeps_rule(
+      "a material answer's correction is material",
+      are_fair_corrections(before, after),
+    )
+    proved require corrections
+
     own_word = tx.keeps_rule(
       "a supplier acknowledges for itself, once",
       are_own_acknowledgments(before, after, tx),
@@ -102,6 +108,16 @@ fn is_fair_step(
 
 fn look_inside(stored: Private<Question>) -> Question {
   stored.read(private_rows.read_as(stored.owner)) else never
+}
+
+// Otherwise a buyer could change a material answer without leaving five weekdays.
+fn are_fair_corrections(before: State, after: State) -> Bool {
+  after.answers.all_changes(before.answers, (key, _, saved) => {
+    answer = saved else return true
+    number = answer.corrects else return true
+    before.answers.get((key.0, number)) is some(earlier)
+      and (answer.is_material or not earlier.is_material)
+  })
 }
 
 fn are_own_acknowledgments(before: State, after: State, tx: Tx) -> Bool {

@@ -139,3 +139,17 @@ test "a supplier acknowledges for itself, once" {
   by_a_rival = Acknowledgment { user_id: "luis", at: noon(2) }
   expect verdict("luis", db => db.acknowledgments.put(("beans", "asante", 1), by_a_rival)) == rule
 }
+
+test "a material answer's correction is material" {
+  (is_material, expected) =
+    each((true, "allowed"), (false, "a material answer's correction is material"))
+  correction = Answer {
+    question: "How?",
+    text: "Not so.",
+    is_material,
+    published_at: noon(2),
+    corrects: 1,
+  }
+
+  expect verdict("buyer", db => db.answers.put(("beans", 2), correction)) == expected
+}

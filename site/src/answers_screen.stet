@@ -39,10 +39,21 @@ view AnswersScreen(
   </div>
   if @shown.is_empty() { <p class="empty">"No answer matches."</p> }
   for answer in @shown {
-    <AnswerCard answer={answer}>
+    corrected_by = @published.first_where(later => later.corrects == answer.number)?.number
+    <AnswerCard tender_id={id} answer={answer} corrected_by={corrected_by}>
       if answer.is_material and @tender.standing is :supplier(_) {
         <footer class="row">
           <Acknowledgment tender={@tender} number={answer.number} receipts={@receipts}/>
+        </footer>
+      }
+      if @tender.stage is :open and @tender.standing is :buyer(_, _) and corrected_by is none {
+        <footer>
+          <a
+            href="/publish/{id}?corrects={answer.number}"
+            aria-label="Correct answer {answer.number}"
+          >
+            "Correct"
+          </a>
         </footer>
       }
     </AnswerCard>
@@ -53,16 +64,27 @@ fn matches(answer: PublishedAnswer, search: Str) -> Bool {
   search.words().all(word => text_search.contains("{answer.question} {answer.text}", word))
 }
 
-view AnswerCard(answer: PublishedAnswer, children: view()) {
+view AnswerCard(tender_id: Text, answer: PublishedAnswer, corrected_by: Int?, children: view()) {
   <article
     id="answer-{answer.number}"
     class="card stack answer"
     class.material={answer.is_material}
+    class.corrected={corrected_by is not none}
   >
     <header class="row">
       <span class="eyebrow">"Answer {answer.number}"</span>
       if answer.is_material {
         <span class="badge warning"><Icon name={icons.flag}/>"Material"</span>
+      }
+      if answer.corrects is some(number) {
+        <a class="badge" href="/tenders/{tender_id}/answers#answer-{number}">
+          "Corrects answer {number}"
+        </a>
+      }
+      if corrected_by is some(number) {
+        <a class="badge danger" href="/tenders/{tender_id}/answers#answer-{number}">
+          "Corrected by answer {number}"
+        </a>
       }
       <small class="muted end"><SwissTime at={answer.published_at}/></small>
     </header>

@@ -14,12 +14,31 @@ import ../../src/tenders { Overview }
 import ./layout { Shell }
 import ./questions_screen { Byline }
 
-view PublishScreen(id: Text, question: Text? = none) at "/publish/{id}" in Shell {
+view PublishScreen(
+  id: Text,
+  question: Text? = none,
+  corrects: Int? = none,
+) at "/publish/{id}" in Shell {
   live tender = await Server.tenders.overview(id)
   live asked = await Server.questions.list(id)
   live invited = await Server.bidders.list(id)
+  live published = await Server.answers.list(id)
+  live earlier = @published.first_where(answer => answer.number == corrects)
+  live heading = if @earlier is some(answer) {
+    "Correct answer {answer.number}"
+  } else {
+    "Publish an answer"
+  }
+
+  live draft_name = "answer {question else ""} {corrects else 0}"
   var draft = Draft<NewAnswer>.blank().preset((edit new) => {
     if question is some(question_id) { new.question_ids.set([question_id]) }
+    if @earlier is some(answer) {
+      new.corrects.set(answer.number)
+      new.question.set(answer.question)
+      new.text.set(answer.text)
+      if answer.is_material { new.weight.set(:material) }
+    }
   })
 
   fn is_confirmed(answer: NewAnswer) -> Bool {
@@ -30,12 +49,12 @@ view PublishScreen(id: Text, question: Text? = none) at "/publish/{id}" in Shell
     )
   }
 
-  <title>"Publish an answer"</title>
-  <hgroup><h1>"Publish an answer"</h1><p>{@tender.terms.title}</p></hgroup>
+  <title>{@heading}</title>
+  <hgroup><h1>{@heading}</h1><p>{@tender.terms.title}</p></hgroup>
   <form
     class="composer"
     edits={edit @draft}
-    key={question else ""}
+    key={@draft_name}
     on.submit={
       await Server.answers.review(id, form)
       if await is_confirmed(form) {
@@ -54,7 +73,7 @@ view PublishScreen(id: Text, question: Text? = none) at "/publish/{id}" in Shell
           {effect(@tender, weight)}
         </p>
       }
-      <drafts.Autosave name="answer {question else ""}"/>
+      <drafts.Autosave name={@draft_name}/>
       <footer class="row">
         <button class="primary">"Publish to every bidder"</button>
         <button
