@@ -17,6 +17,8 @@ h1 { font-size: 1.9rem; overflow-wrap: anywhere }
 .shell > main { max-width: 74rem }
 .brand { font-family: var(--font-heading); font-size: 1.15rem; color: var(--primary-text) }
 .me { display: flex; align-items: center; gap: .5rem; color: inherit; text-decoration: none }
+.stack > *, .composer > *, .tender-card > * { margin-block: 0 }
+.alert, .empty { max-width: none }
 .short { max-width: 40rem }
 .spread { display: flex; justify-content: space-between; align-items: start; gap: 1rem }
 .tiles { display: grid; grid-template-columns: repeat(auto-fill, minmax(min(100%, 21rem), 1fr)); gap: 1rem }
@@ -35,25 +37,29 @@ h1 { font-size: 1.9rem; overflow-wrap: anywhere }
 .written { white-space: pre-wrap; overflow-wrap: anywhere }
 
 /* The list of tenders. Each title's link covers its card. */
-.tender-card { position: relative; display: flex; flex-wrap: wrap; justify-content: space-between; gap: .75rem 2rem; --gap: .5rem }
+.tender-card { position: relative; display: flex; flex-wrap: wrap; justify-content: space-between; gap: .75rem 2rem }
+.tender-card > .stack { flex: 1 1 20rem; align-content: center; gap: .5rem }
 .tender-card:hover { border-color: var(--ring) }
-.tender-card h2 { font-size: 1.3rem; overflow-wrap: anywhere }
+.tender-card h2 { font: 600 1.4rem var(--font-heading); overflow-wrap: anywhere }
 .tender-card h2 a { color: inherit; text-decoration: none }
 .tender-card h2 a::after { content: ""; position: absolute; inset: 0 }
 .tender-card .counts { gap: .25rem 1.25rem }
 .deadline { display: grid; align-content: center; min-width: 15rem }
 
 /* A tender's screens */
-[role=tabpanel] { padding-top: 1rem }
+.tender-title { flex: 1 1 20rem }
+[role=tabpanel] { gap: 1rem; padding-top: 1.25rem }
 .filters input[type=search] { flex: 1 1 12rem; width: auto }
-.answer { --gap: .6rem; scroll-margin-top: 5rem }
-.answer h2 { font-size: 1.2rem; line-height: 1.35 }
+.answer { gap: .6rem; scroll-margin-top: 5rem }
+.answer h2 { font: 600 1.35rem / 1.3 var(--font-heading) }
+.answer > footer { justify-content: start; gap: .5rem .75rem; margin-top: .3rem }
+.answer a.badge { text-decoration: none }
 .answer.material { border-inline-start: 4px solid var(--warning-mark) }
 .answer.corrected p { color: var(--muted-foreground); text-decoration: line-through }
 .answer:target { outline: 2px solid var(--ring) }
 .reminder { display: flex; flex-wrap: wrap; gap: .25rem 1rem }
-.receipt { display: inline-flex; align-items: center; gap: .4rem }
-.question { --gap: .4rem }
+.receipt { display: flex; align-items: center; gap: .4rem }
+.question { gap: .4rem }
 
 /* Publishing */
 .composer { display: grid; grid-template-columns: minmax(0, 2fr) minmax(0, 3fr); align-items: start; gap: 1.5rem; max-width: none }
@@ -67,12 +73,13 @@ h1 { font-size: 1.9rem; overflow-wrap: anywhere }
 }
 .choice:has(:checked) { border-color: var(--ring); background: var(--selected) }
 .choice > span { display: grid; gap: .25rem }
-.weights { display: grid; grid-template-columns: repeat(auto-fit, minmax(12rem, 1fr)); gap: .5rem }
+.weights { max-width: none; display: grid; grid-template-columns: repeat(auto-fit, minmax(12rem, 1fr)); gap: .5rem }
 
 /* Suppliers and people */
-.supplier { display: flex; flex-direction: column; overflow-wrap: anywhere }
+.supplier { display: flex; gap: .5rem; flex-direction: column; overflow-wrap: anywhere }
 .supplier > footer { margin-top: auto }
 .person { flex-wrap: nowrap }
+.person small { white-space: normal }
 .person > div { flex: 1; min-width: 0; overflow-wrap: anywhere }
 
 /* Signing in */

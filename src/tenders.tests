@@ -82,8 +82,12 @@ test "the page shows the closing date, and each answer that moved it" with scena
     tab = s.rio.contact.open_tab("/")
     expect tab.texts(css(".counts > *"))
       == ["5 answers, 4 material", "1 question waiting", "4 not acknowledged"]
-    expect tab.texts(css(".deadline > *"))
-      == ["Tuesday 16 March 2027", "3 weekdays left after today", "Moved from Wed 10 Mar"]
+    expect tab.texts(css(".deadline > *")) == [
+      "Bids close",
+      "Tuesday 16 March 2027",
+      "3 weekdays left after today",
+      "Moved from Wed 10 Mar",
+    ]
 
     tab.click("Cocoa beans")
     expect tab.texts(css(".closing-date")) == ["Tuesday 16 March 2027"]

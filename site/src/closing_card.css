@@ -1,10 +1,11 @@
 .closing { padding: 0; overflow: hidden }
-.closing > * { padding: 1.1rem 1.25rem }
+.closing > * { margin: 0; padding: 1.1rem 1.25rem }
 .closing > header { display: grid; gap: .2rem; color: var(--cream); background: var(--cocoa) }
+.closing > header > *, .history dd { margin: 0 }
 .closing > header small { color: inherit; opacity: .8 }
 .eyebrow, .time-left { color: var(--foil) }
 .closing-date { font: 1.4rem / 1.25 var(--font-heading) }
-.time-left { margin-top: .5rem; font-weight: 600 }
+.time-left { padding-top: .5rem; font-weight: 600 }
 
 .calendar { display: grid; grid-template-columns: repeat(7, 1fr); gap: 3px; text-align: center }
 .calendar b { font-size: .75rem; font-weight: 500; color: var(--muted-foreground) }

@@ -27,7 +27,7 @@ pub view Layout(children: view()) {
 pub view Shell(children: view()) in Layout {
   live name = await Server.account.my_name()
   live is_buyer = await Server.account.is_buyer()
-  live section = router.segments().first() else "tenders"
+  live section = router.segments().first() else ""
 
   task live { await Server.follow_changes() }
 
@@ -35,7 +35,10 @@ pub view Shell(children: view()) in Layout {
     <header>
       <a class="brand" href="/"><Icon name={icons.bean}/>"Same Answer"</a>
       <nav>
-        <a href="/" aria-current={if @section == "tenders" { "page" }}>
+        <a
+          href="/"
+          aria-current={if @section is not ("suppliers" | "people" | "account") { "page" }}
+        >
           <Icon name={icons.messages_square}/>"Tenders"
         </a>
         if @is_buyer {

@@ -44,7 +44,11 @@ view TenderCard(tender: Overview) {
       </div>
       <p class="row counts">
         <span class="muted">
-          "{tender.answer_count.with_noun("answer", "answers")}, {tender.material.size} material"
+          if tender.answer_count == 0 {
+            "No answers"
+          } else {
+            "{tender.answer_count.with_noun("answer", "answers")}, {tender.material.size} material"
+          }
         </span>
         if tender.stage is :open and tender.waiting_count > 0 {
           <span class="status warning">
@@ -55,6 +59,9 @@ view TenderCard(tender: Overview) {
       </p>
     </div>
     <div class="deadline">
+      <span class="eyebrow">
+        if tender.stage is :closed { "Bids closed" } else { "Bids close" }
+      </span>
       <strong>{dates.long(tender.closing)}</strong>
       if tender.stage is :open { <small>{closing_card.time_left(tender)}</small> }
       if tender.closing != tender.terms.original_closing {
