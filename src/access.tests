@@ -19,7 +19,7 @@ test "each route keeps suppliers apart" with scenarios {
 const only_for_buyers: List<Text> = [
   "/_calls/people/*", "/_calls/suppliers/*", "/_calls/bidders/*", "/_calls/tenders/create",
   "/_calls/tenders/update", "/_calls/tenders/delete", "/_calls/answers/publish",
-  "/_calls/questions/set_aside", "/_calls/questions/reopen",
+  "/_calls/answers/review", "/_calls/questions/set_aside", "/_calls/questions/reopen",
 ]
 
 // What a buyer may use comes after `except`, so that a route that's added later is refused too.
@@ -40,8 +40,11 @@ fn set_up_supplier(name: Str) -> Customer {
   firm.contact.send(Server.acknowledgments.add(tender, number))
   signed_out = new_contact(admin, firm.id, "old-{name}")
   expect signed_out.post("/_calls/sign_out", "").status() == 204
+
+  // Buyers are mailed about every supplier, so they mustn't be taken for one supplier's people.
+  initial = name.first_bytes(1)
   ((buyer, _), (leaver, leaver_id)) =
-    (invited("buyer-{name}", :buyer), invited("left-{name}", :buyer))
+    (invited("buyer-{initial}", :buyer), invited("left-{initial}", :buyer))
   Customer {
     people: [firm.contact],
     staff: [copy admin, copy buyer],

@@ -5,6 +5,7 @@ import server/members { Members }
 import ./access
 import ./account
 import ./anonymity
+import ./notices
 import ./questions
 import ./state { Answer, AnswerText, QuestionText, State, database }
 import ./tenders
@@ -65,6 +66,7 @@ export mutation publish(
     corrects: answer.corrects,
   })
 
+  notices.announce_answer(db, edit tx, tender_id, number)
   number
 }
 

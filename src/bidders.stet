@@ -1,9 +1,10 @@
 // The suppliers who are invited to a tender. Only buyers may know who they are.
 import calls { Seen }
 import fields
-import server/backend { Now, Staff, User }
+import server/backend { Staff, Tx, User }
 import ./access
 import ./acknowledgments { Receipt }
+import ./notices
 import ./state { State }
 import ./tenders { Terms }
 
@@ -25,18 +26,19 @@ export query list(buyer: Staff, db: State, tender_id: Text) -> List<Bidder> {
 export mutation invite(
   buyer: Staff,
   edit db: State,
-  now: Now,
+  edit tx: Tx,
   tender_id: Text,
   seen: Seen<Terms>,
   supplier_ids: List<Text>,
 ) {
   user = User.of_staff(buyer)
   seen.check_unchanged(Terms(access.tender(db, user, tender_id)))
-  tenders.check_not_closed(db, user, tender_id, now)
+  tenders.check_not_closed(db, user, tender_id, tx.now)
   if supplier_ids.is_empty() { fail calls.invalid("Choose a supplier to invite.") }
   for supplier_id in supplier_ids {
     if not db.suppliers.has(supplier_id) { fail calls.not_found("There's no such supplier.") }
     if db.invitations.has((tender_id, supplier_id)) { continue }
-    db.invitations.insert((tender_id, supplier_id), now)
+    db.invitations.insert((tender_id, supplier_id), tx.now)
+    notices.announce_invitation(db, edit tx, tender_id, supplier_id)
   }
 }

@@ -5,6 +5,7 @@ import server/backend { Now, Staff, Tx, User }
 import server/private_rows { Private }
 import ./access { Asked }
 import ./account
+import ./notices
 import ./state { Question, State }
 import ./tenders
 
@@ -44,6 +45,7 @@ export mutation ask(
   id = tx.new_id()
   question = Question { text, asker_id: user.id, asked_at: tx.now, status: :waiting }
   db.questions.insert((tender_id, id), Private(supplier_id, question))
+  notices.announce_question(edit tx, tender_id)
   id
 }
 

@@ -6,6 +6,7 @@ import ./account_mail
 import ./acknowledgments
 import ./answers
 import ./bidders
+import ./notices
 import ./people
 import ./questions
 import ./reset
@@ -33,6 +34,7 @@ pub fn add(edit router: backend.Router) {
   tenders.add_routes(edit router)
   backend.add_sign_out(edit router, database)
   router.background(() => account_mail.send_links(database))
+  router.background(() => notices.send_queued())
 }
 
 // Says who sent each request.

@@ -1,0 +1,99 @@
+// The mail about a tender. Each person gets a mail of their own, so that no header lists the
+// bidders. It's queued in the change that causes it, so a crash can't leave anyone out.
+import error
+import json { Json }
+import smtp
+import server/backend { Tx }
+import server/jobs
+import server/mail
+import ../share/dates
+import ./mail_settings
+import ./roles { Role }
+import ./state { Answer, database, State }
+
+type News = invited | asked | answered(number: Int)
+
+data Notice { user_id: Text, tender_id: Text, news: News }
+Notice is Json { is_saved = true }
+
+data Notices {}
+
+Notices is jobs.Queue {
+  name = "notices"
+  Value = Notice
+}
+
+pub fn announce_invitation(db: State, edit tx: Tx, tender_id: Str, supplier_id: Str) {
+  queue(edit tx, db.contacts_of(supplier_id), tender_id, :invited)
+}
+
+pub fn announce_question(edit tx: Tx, tender_id: Str) {
+  buyers = tx.members.list().items.filter(member => member.role >= Role.buyer.rank())
+  queue(edit tx, buyers.map(buyer => buyer.id), tender_id, :asked)
+}
+
+pub fn announce_answer(db: State, edit tx: Tx, tender_id: Str, number: Int) {
+  invitations = db.invitations.all().under(tender_id).keys()
+  contacts = invitations.flat_map(((_, supplier_id)) => db.contacts_of(supplier_id))
+  queue(edit tx, contacts, tender_id, :answered(number))
+}
+
+fn queue(edit tx: Tx, user_ids: [Text], tender_id: Str, news: News) {
+  for user_id in user_ids {
+    Notices {}.add(edit tx, user_id, Notice { user_id, tender_id, news })
+  }
+}
+
+// Runs until the server stops. A mail that fails is tried again for three days.
+pub fn send_queued() {
+  Notices {}.run_calls(database, :one_peer, job => send(job.value))
+}
+
+fn send(notice: Notice) {
+  member = database.members().get(notice.user_id) else return
+  if member.disabled { return }
+  address =
+    smtp.Address.parse_international(member.name) else fail jobs.give_up(error.other("bad address"))
+  mailer = mail_settings.mailer()
+  (subject, text) = wording(database.state(), notice, mail_settings.site_url())
+  message = smtp.Mail {
+    sender: smtp.Mailbox { name: "", address: mailer.sender },
+    to: [smtp.Mailbox { name: "", address }],
+    subject,
+    text,
+  }
+
+  with mail.Transport = mailer.relay { jobs.require_sent(mail.try_send("", message)) }
+}
+
+// Returns the subject and the text.
+fn wording(db: State, notice: Notice, site_url: Href) -> (Text, Text) {
+  id = notice.tender_id
+  tender = db.tenders.get(id) else panic("only a draft can be deleted")
+
+  // A subject can't have a line break.
+  title = tender.title.words().list().join(" ")
+  board: Href = "{site_url}/tenders/{id}/answers"
+  inbox: Href = "{site_url}/tenders/{id}/questions"
+  ending = "Bids close at the end of {dates.long(db.closing_date(id))}, Swiss time.\n\n{board}\n"
+  match notice.news {
+    :invited =>
+      ("Invitation to bid: {title}", "You're invited to bid.\n\n{tender.description}\n\n{ending}")
+    :asked => ("New question: {title}", "A supplier has asked a question.\n\n{inbox}\n")
+    :answered(number) => {
+      answer = db.answers.get((id, number)) else panic("an answer is never removed")
+      kind = if answer.is_material { "Material answer" } else { "Answer" }
+      ("{kind} {number}: {title}", "{answer_text(answer)}\n\n{ending}")
+    }
+  }
+}
+
+fn answer_text(answer: Answer) -> Text {
+  var text = "Question: {answer.question}\n\nAnswer: {answer.text}"
+  if answer.corrects is some(number) { text.add("\n\nThis corrects answer {number}.") }
+  if answer.is_material {
+    text.add("\n\nThis could change your bid. Please acknowledge it.")
+  }
+
+  text
+}

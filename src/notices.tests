@@ -1,0 +1,67 @@
+import server/scenarios { Checkpoint, checkpoint, day, kill, move_clock, set_peer, start, wait }
+import ./main { play }
+import ./people
+import ./questions
+import ./scene { open_tender }
+import ./suppliers { new_contact, new_firm }
+
+fn mail_to(name: Str, since: Checkpoint) -> List<Text> {
+  since.outgoing_calls("MAIL {name}@example.com").map(call => call.body)
+}
+
+test "every contact of every bidder is mailed the same answer, and nobody else is" with scenarios {
+  play(() => {
+    s = open_tender()
+    _ = new_contact(s.buyer, s.asante.id, "Kofi Mensah")
+    _ = new_contact(s.buyer, s.asante.id, "Yaw Boateng")
+    _ = new_firm(s.buyer, "Sambirano", "Hery Rakoto")
+    yaw = s.buyer.send(Server.suppliers.list())[0].contacts[2].id
+    s.buyer.send(Server.people.set_disabled(yaw, true))
+    move_clock(day * 3)
+
+    since = checkpoint()
+    _ = s.publish(:material)
+    wait(30s)
+    expect mail_to("ama", since)
+        .flat_map(text => text.lines().filter(line => not line.is_blank()).map(line => Text(line)))
+      == [
+        "Question: What are the terms?",
+        "Answer: In jute bags.",
+        "This could change your bid. Please acknowledge it.",
+        "Bids close at the end of Thursday 11 March 2027, Swiss time.",
+        "https://app.example/tenders/{s.id}/answers",
+      ]
+    for name in ["kofi", "luis"] { expect mail_to(name, since) == mail_to("ama", since) }
+    expect since.outgoing_calls("MAIL").size == 3
+  })
+}
+
+test "suppliers hear of their invitation, and only buyers hear of a question" with scenarios {
+  play(() => {
+    since = checkpoint()
+    s = open_tender()
+    wait(30s)
+    expect mail_to("luis", since).count(text => text.contains("invited to bid")) == 1
+
+    asking = checkpoint()
+    _ = s.asante.contact.send(Server.questions.ask(s.id, "May we ship from Tema?"))
+    wait(30s)
+    expect mail_to("admin", asking).size == 1 and asking.outgoing_calls("MAIL").size == 1
+  })
+}
+
+test "an answer's mail outlasts a relay that's down, and a crash" with scenarios {
+  play(() => {
+    s = open_tender()
+    wait(30s)
+    set_peer("smtp", :down)
+    _ = s.publish(:material)
+    wait(5s)
+    kill()
+    set_peer("smtp", :ok)
+    since = checkpoint()
+    start([])
+    wait(5m)
+    for name in ["ama", "luis"] { expect mail_to(name, since).size == 1 }
+  })
+}
