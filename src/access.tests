@@ -17,9 +17,10 @@ test "each route keeps suppliers apart" with scenarios {
 }
 
 const only_for_buyers: List<Text> = [
-  "/_calls/people/*", "/_calls/suppliers/*", "/_calls/bidders/*", "/_calls/tenders/create",
-  "/_calls/tenders/update", "/_calls/tenders/delete", "/_calls/answers/publish",
-  "/_calls/answers/review", "/_calls/questions/set_aside", "/_calls/questions/reopen",
+  "/_calls/people/*", "/_calls/suppliers/*", "/_calls/bidders/*", "/_calls/record/*",
+  "/_calls/tenders/create", "/_calls/tenders/update", "/_calls/tenders/delete",
+  "/_calls/answers/publish", "/_calls/answers/review", "/_calls/questions/set_aside",
+  "/_calls/questions/reopen",
 ]
 
 // What a buyer may use comes after `except`, so that a route that's added later is refused too.

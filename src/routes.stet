@@ -9,6 +9,7 @@ import ./bidders
 import ./notices
 import ./people
 import ./questions
+import ./record
 import ./reset
 import ./state { database }
 import ./suppliers
@@ -29,6 +30,7 @@ pub fn add(edit router: backend.Router) {
   bidders.add_routes(edit router)
   people.add_routes(edit router)
   questions.add_routes(edit router)
+  record.add_routes(edit router)
   reset.add_routes(edit router)
   suppliers.add_routes(edit router)
   tenders.add_routes(edit router)

@@ -7,6 +7,8 @@ const swiss_zone = tzdata.load(dates.swiss_zone_name) else panic("the time zone 
 
 pub fn date(at: Moment) -> Date { swiss_zone.to_local(at).date }
 
+pub fn date_and_time(at: Moment) -> Text { swiss_zone.format("%F %H:%M", at) }
+
 test "a Swiss day ends an hour before UTC's in winter, and two in summer" {
   (moment, expected) = each(
     ("2027-03-05T22:59:59Z", "2027-03-05"),

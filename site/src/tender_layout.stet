@@ -3,6 +3,7 @@ import icons { Icon }
 import router
 import widgets/tabs
 import ../../src/account
+import ../../src/record
 import ../../src/tenders { Overview, Stage }
 import ./acknowledging { Reminder }
 import ./closing_card { ClosingCard }
@@ -18,15 +19,7 @@ pub view TenderLayout(id: Text, children: view()) at "/tenders/{id}" in Shell {
       <h1>{@tender.terms.title}</h1>
       <StageBadge stage={@tender.stage}/>
     </div>
-    if @tender.stage is :draft {
-      <a class="button" href="/drafts/{id}"><Icon name={icons.pencil}/>"Edit draft"</a>
-    } else if @tender.stage is :open and @is_buyer {
-      <a class="button primary" href="/publish/{id}">
-        <Icon name={icons.megaphone}/>"Publish an answer"
-      </a>
-    } else if @tender.stage is :open {
-      <a class="button" href="/tenders/{id}/questions"><Icon name={icons.lock}/>"Ask a question"</a>
-    }
+    <div class="row"><Buttons tender={@tender} is_buyer={@is_buyer}/></div>
   </header>
   <Reminder tender={@tender}/>
   <div class="with-aside">
@@ -41,14 +34,46 @@ pub view TenderLayout(id: Text, children: view()) at "/tenders/{id}" in Shell {
   </div>
 }
 
+view Buttons(tender: Overview, is_buyer: Bool) {
+  fn download() {
+    sheet = await Server.record.sheet(tender.id)
+    Files.download(Files.from_bytes("{tender.terms.title}.csv", "text/csv", sheet))
+  }
+
+  if tender.stage is :draft {
+    <a class="button" href="/drafts/{tender.id}"><Icon name={icons.pencil}/>"Edit draft"</a>
+  } else if is_buyer {
+    <button
+      class="ghost"
+      data-tip="For buyers only, since it says who asked what"
+      on.click={await download()}
+    >
+      <Icon name={icons.download}/>"Download record"
+    </button>
+  }
+  if tender.stage is :open and is_buyer {
+    <a class="button primary" href="/publish/{tender.id}">
+      <Icon name={icons.megaphone}/>"Publish an answer"
+    </a>
+  } else if tender.stage is :open and current_section() is :answers {
+    <a class="button" href="/tenders/{tender.id}/questions">
+      <Icon name={icons.lock}/>"Ask a question"
+    </a>
+  }
+}
+
 type Section = answers | questions | bidders
+
+fn current_section() -> Section {
+  Section.from_name(router.segments().get(2) else "") else :answers
+}
 
 view SectionTabs(tender: Overview, is_buyer: Bool) {
   <tabs.Tabs
     id="sections"
     aria-label="Sections"
     items={Section.all.filter(section => is_buyer or section is not :bidders)}
-    selected={Section.from_name(router.segments().get(2) else "") else :answers}
+    selected={current_section()}
     on.select={router.push("/tenders/{tender.id}/{value.name}")}
   >
     view label(section) {
