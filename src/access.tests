@@ -1,12 +1,13 @@
 import server/access_test { Customer }
-import server/scenarios
+import server/scenarios { anonymous }
+import server/two_worlds
 import ./account { signed_in }
 import ./acknowledgments
 import ./answers { NewAnswer }
 import ./main { play }
 import ./people { invited }
 import ./questions
-import ./scene { invite, march, new_answer, new_draft }
+import ./scene { invite, march, new_answer, new_draft, open_tender }
 import ./suppliers { new_contact, new_firm }
 
 // This fails if a supplier can see or change what's another's, or use what's only for buyers. It
@@ -14,6 +15,41 @@ import ./suppliers { new_contact, new_firm }
 test "each route keeps suppliers apart" with scenarios {
   set_time_limit(5m)
   access_test.run(play, set_up_supplier, [:shared("/_calls/reset/*")])
+}
+
+// These two play a scene twice, changing only a secret. They fail if any route then sends an
+// outsider something different, even a count or a refusal.
+test "a supplier can't tell that a rival is invited, asks and acknowledges" with scenarios {
+  set_time_limit(5m)
+  two_worlds.run(play, worlds => {
+    s = open_tender()
+    (rival, number) = (new_firm(s.buyer, "Sambirano", "Hery Rakoto"), s.publish(:material))
+    _ = worlds.secretly(owner: s.buyer, outsiders: [s.rio.contact, anonymous()], () => {
+      invite(s.buyer, s.id, [rival.id])
+      rival.contact.send(Server.acknowledgments.add(s.id, number))
+      rival.contact.post_call(Server.questions.ask(s.id, "May we ship from Nosy Be?"))
+    })
+
+    _ = s.rio.contact.send(Server.questions.ask(s.id, "May we ship early?"))
+  })
+}
+
+test "a supplier can't tell whether a rival asked for an answer, or nobody did" with scenarios {
+  set_time_limit(5m)
+  two_worlds.run(play, worlds => {
+    s = open_tender()
+    asked = s.asante.contact.send(Server.questions.ask(s.id, "May we ship from Tema?"))
+    unasked = new_answer(:material)
+    _ = worlds.secretly_either(
+      owner: s.asante.contact,
+      outsiders: [s.rio.contact],
+      () => s.buyer.post_call(Server.answers.publish(s.id, NewAnswer {
+        ..unasked,
+        question_ids: [asked],
+      })),
+      () => s.buyer.post_call(Server.answers.publish(s.id, unasked)),
+    )
+  })
 }
 
 const only_for_buyers: List<Text> = [
@@ -39,6 +75,7 @@ fn set_up_supplier(name: Str) -> Customer {
   answer = NewAnswer { ..new_answer(:material, "See the {name} annex."), question_ids: [asked] }
   number = admin.send(Server.answers.publish(tender, answer))
   firm.contact.send(Server.acknowledgments.add(tender, number))
+  admin.send(Server.answers.review(tender, NewAnswer { ..new_answer(:material), corrects: number }))
   signed_out = new_contact(admin, firm.id, "old-{name}")
   expect signed_out.post("/_calls/sign_out", "").status() == 204
 
@@ -46,6 +83,7 @@ fn set_up_supplier(name: Str) -> Customer {
   initial = name.first_bytes(1)
   ((buyer, _), (leaver, leaver_id)) =
     (invited("buyer-{initial}", :buyer), invited("left-{initial}", :buyer))
+  admin.send(Server.people.invite("Newcomer", "new-{initial}@example.com", :buyer))
   Customer {
     people: [firm.contact],
     staff: [copy admin, copy buyer],
