@@ -45,6 +45,7 @@ pub fn closing_date(original: Date, material_dates: [Date]) -> Date {
 
   // Nobody gets less time than they were promised, or under five weekdays to act on any answer.
   claim result >= original
+  claim every date in material_dates { result >= five_weekdays_after(date) }
   claim every date in material_dates {
     weekdays_between(time.epoch_day(date), time.epoch_day(result)) >= 5
   }

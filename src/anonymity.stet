@@ -5,8 +5,8 @@ import unicode
 
 // People leave these off a company's name. "S.A." is two words here.
 const legal_forms: List<Text> = [
-  "ag", "b v", "bv", "co", "gmbh", "inc", "limited", "llc", "ltd", "ltda", "plc",
-  "s a", "s a c", "s a r l", "s a s", "sa", "sac", "sarl", "sas",
+  "ag", "b v", "bv", "gmbh", "inc", "limited", "llc", "ltd", "ltda", "plc",
+  "s a", "s a c", "s a r l", "s a s", "sa", "sac", "sarl", "sas", "co",
 ]
 
 // Returns the first of the names that's in the text, whatever its case, accents and punctuation.
@@ -39,11 +39,10 @@ fn plain_words(text: Str) -> Text {
   words
 }
 
-fn without_legal_form(name: Str) -> Text {
+// A name can end in two, as in "Co., Ltd.", so "co" is tried last.
+fn without_legal_form(take name: Text) -> Text {
   for form in legal_forms {
-    if name.strip_suffix(" {form} ") is some(rest) and not rest.is_blank() {
-      return without_legal_form("{rest} ")
-    }
+    if name.strip_suffix(" {form} ") is some(rest) and not rest.is_blank() { name = "{rest} " }
   }
 
   name

@@ -54,10 +54,7 @@ export mutation publish(
   check_correction(db, tender_id, answer)
   check_wording(db, tx.members, user, tender_id, answer)
   number = db.answers.count_under(tender_id) + 1
-  for id in answer.question_ids {
-    questions.change_status(edit db, user, tender_id, id, :waiting, :answered(number))
-  }
-
+  questions.mark_answered(edit db, user, tender_id, answer.question_ids, number)
   db.answers.insert((tender_id, number), Answer {
     question: answer.question,
     text: answer.text,

@@ -36,6 +36,10 @@ export mutation invite(
   tenders.check_not_closed(db, user, tender_id, tx.now)
   if supplier_ids.is_empty() { fail calls.invalid("Choose a supplier to invite.") }
   for supplier_id in supplier_ids {
+    invariant every key: (Text, Text) {
+      key.0 == tender_id or db.invitations.row(key) == (old db).invitations.row(key)
+    }
+
     if not db.suppliers.has(supplier_id) { fail calls.not_found("There's no such supplier.") }
     if db.invitations.has((tender_id, supplier_id)) { continue }
     db.invitations.insert((tender_id, supplier_id), tx.now)

@@ -6,7 +6,7 @@ import server/private_rows { Private }
 import ./access { Asked }
 import ./account
 import ./notices
-import ./state { Question, State }
+import ./state { Question, State, has_moved }
 import ./tenders
 
 pub type QuestionText = state.QuestionText
@@ -67,8 +67,27 @@ export mutation reopen(buyer: Staff, edit db: State, now: Now, tender_id: Text, 
   change_status(edit db, user, tender_id, id, :set_aside, :waiting)
 }
 
+pub fn mark_answered(edit db: State, user: User, tender_id: Str, ids: [Text], number: Int) {
+  claim if succeeds { are_answered(old db, db, tender_id, number) }
+
+  for id in ids {
+    invariant are_answered(old db, db, tender_id, number)
+
+    change_status(edit db, user, tender_id, id, :waiting, :answered(number))
+  }
+}
+
+// Whether each question that has changed is in this tender, and now has this answer.
+spec fn are_answered(before: State, after: State, tender_id: Str, number: Int) -> Bool {
+  every key: (Text, Text) {
+    (was, saved) = (before.questions.row(key), after.questions.row(key))
+    identical(saved, was)
+      or (key.0 == tender_id and has_moved(was, saved, :waiting, :answered(number)))
+  }
+}
+
 // The user's screen may be out of date, so this refuses unless the status is still `expected`.
-pub fn change_status(
+fn change_status(
   edit db: State,
   user: User,
   tender_id: Str,
@@ -76,6 +95,16 @@ pub fn change_status(
   expected: Status,
   status: Status,
 ) {
+  claim db.questions.differs_only_at(old db.questions, (tender_id, id))
+  claim if succeeds {
+    has_moved(
+      old db.questions.row((tender_id, id)),
+      db.questions.row((tender_id, id)),
+      expected,
+      status,
+    )
+  }
+
   Asked { supplier_id, question, .. } = access.question(db, user, tender_id, id)
   if question.status != expected { fail calls.invalid(already(question.status)) }
   db.questions.put((tender_id, id), Private(supplier_id, Question { ..question, status }))

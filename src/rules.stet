@@ -106,6 +106,25 @@ fn is_fair_step(
   }
 }
 
+// Whether a question has gone from one status to another, with no other change.
+pub spec fn has_moved(
+  was: Private<Question>?,
+  saved: Private<Question>?,
+  first: QuestionStatus,
+  second: QuestionStatus,
+) -> Bool {
+  opaque
+
+  (some(earlier), some(later)) = (was, saved) else return false
+  (a, b) = (look_inside(earlier), look_inside(later))
+  earlier.owner == later.owner
+    and a.text == b.text
+    and a.asker_id == b.asker_id
+    and a.asked_at == b.asked_at
+    and a.status == first
+    and b.status == second
+}
+
 fn look_inside(stored: Private<Question>) -> Question {
   stored.read(private_rows.read_as(stored.owner)) else never
 }

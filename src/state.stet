@@ -1,5 +1,6 @@
 // What the server saves. Rows are held in memory, and each change is synced to a log on disk before
 // the reply is sent.
+part facts
 part rows
 part rules
 
@@ -42,41 +43,4 @@ pub const store_options: saved_state.Options = saved_state.Options {
     // So that an admin who leaves can be removed by another.
     top_role: Role.admin.rank(),
   },
-}
-
-pub fn State.contacts_of(self, supplier_id: Str) -> List<Text> {
-  @contacts.all_with_key(it => it.supplier, supplier_id).keys()
-}
-
-pub fn State.is_draft(self, tender_id: Str) -> Bool { @invitations.count_under(tender_id) == 0 }
-
-// This is never saved, so it can't fall out of step with the answers.
-pub fn State.closing_date(self, tender_id: Str) -> Date {
-  tender = @tenders.get(tender_id) else panic("the caller has found this tender")
-  material = @answers.all().under(tender_id).values().filter(answer => answer.is_material)
-  material_dates = material.map(answer => swiss_time.date(answer.published_at))
-  closing.closing_date(tender.original_closing, material_dates)
-}
-
-// A tender is open until the end of its closing date, in Switzerland.
-pub fn State.has_closed(self, tender_id: Str, now: Moment) -> Bool {
-  swiss_time.date(now) > @closing_date(tender_id)
-}
-
-// The numbers of the material answers that a supplier hasn't acknowledged.
-pub fn State.unacknowledged(self, tender_id: Text, supplier_id: Text) -> List<Int> {
-  claim every number: Int {
-    result.has(number)
-      == (@answers.row((tender_id, number))?.is_material == true
-        and @acknowledgments.row((tender_id, supplier_id, number)) is none)
-  }
-
-  @answers.all()
-    .under(tender_id)
-    .to_list()
-    .filter(
-      ((key, answer)) => answer.is_material
-        and not @acknowledgments.has((tender_id, supplier_id, key.1))
-    )
-    .map(((key, _)) => key.1)
 }

@@ -43,20 +43,15 @@ export query list(user: User, db: State, now: Now) -> List<Overview> {
 
 export query overview(user: User, db: State, now: Now, id: Text) -> Overview {
   tender = access.tender(db, user, id)
-  answers = access.answers(db, user, id)
   Overview {
     id,
     terms: Terms(tender),
     stage: if db.is_draft(id) { :draft } else if db.has_closed(id, now) { :closed } else { :open },
     today: swiss_time.date(now),
     closing: db.closing_date(id),
-    answer_count: answers.size,
-    material: answers
-      .filter(((_, answer)) => answer.is_material)
-      .map(((key, answer)) => MaterialAnswer {
-        number: key.1,
-        date: swiss_time.date(answer.published_at),
-      }),
+    answer_count: access.answers(db, user, id).size,
+    material: db.material_numbers(id)
+      .map(number => MaterialAnswer { number, date: db.answer_date(id, number) }),
     waiting_count: access.questions(db, user, id).count(it => it.question.status is :waiting),
     standing: standing(db, user, id),
   }

@@ -1,0 +1,69 @@
+// What follows from the saved rows. None of it is saved, so it can't fall out of step with them.
+part of state
+
+pub fn State.contacts_of(self, supplier_id: Str) -> List<Text> {
+  @contacts.all_with_key(it => it.supplier, supplier_id).keys()
+}
+
+pub fn State.is_draft(self, tender_id: Str) -> Bool { @invitations.count_under(tender_id) == 0 }
+
+// ## Material answers
+
+spec fn State.is_material(self, tender_id: Str, number: Int) -> Bool {
+  @answers.row((tender_id, number)) is some(answer) and answer.is_material
+}
+
+// The numbers of a tender's material answers, oldest first.
+pub fn State.material_numbers(self, tender_id: Str) -> List<Int> {
+  claim every number in result { @is_material(tender_id, number) }
+  claim every number: Int {
+    if @is_material(tender_id, number) { result.has(number) }
+  }
+
+  numbers = @answers.all().under(tender_id).keys().map(key => key.1)
+  numbers.filter(number => @answers.get((tender_id, number))?.is_material == true)
+}
+
+// The numbers of the material answers that a supplier hasn't acknowledged.
+pub fn State.unacknowledged(self, tender_id: Str, supplier_id: Str) -> List<Int> {
+  claim every number: Int {
+    result.has(number)
+      == (@is_material(tender_id, number)
+        and @acknowledgments.row((tender_id, supplier_id, number)) is none)
+  }
+
+  @material_numbers(tender_id)
+    .filter(number => not @acknowledgments.has((tender_id, supplier_id, number)))
+}
+
+// ## The closing date
+
+// The day on which an answer was published, in Switzerland.
+pub fn State.answer_date(self, tender_id: Str, number: Int) -> Date {
+  answer = @answers.get((tender_id, number)) else panic("the caller has found this answer")
+  swiss_time.date(answer.published_at)
+}
+
+// Whether a day is after the original date, and over five weekdays after each material answer.
+spec fn State.is_too_late(self, tender_id: Str, day: Date) -> Bool {
+  @tenders.row(tender_id) is some(tender) and day > tender.original_closing and every number: Int {
+    if @is_material(tender_id, number) {
+      day > closing.five_weekdays_after(@answer_date(tender_id, number))
+    }
+  }
+}
+
+pub fn State.closing_date(self, tender_id: Str) -> Date {
+  claim every day: Date { (day > result) == @is_too_late(tender_id, day) }
+
+  tender = @tenders.get(tender_id) else panic("the caller has found this tender")
+  material_dates = @material_numbers(tender_id).map(number => @answer_date(tender_id, number))
+  closing.closing_date(tender.original_closing, material_dates)
+}
+
+// A tender is open until the end of its closing date, in Switzerland.
+pub fn State.has_closed(self, tender_id: Str, now: Moment) -> Bool {
+  claim result == @is_too_late(tender_id, swiss_time.date(now))
+
+  swiss_time.date(now) > @closing_date(tender_id)
+}
