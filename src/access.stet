@@ -54,6 +54,11 @@ pub fn tender_ids(db: State, user: User) -> List<Text> {
 
 // A supplier who isn't invited can't tell the tender from one that doesn't exist.
 pub fn tender(db: State, user: User, id: Str) -> Tender {
+  spec is_invited =
+    db.contacts.row(user.id) is some(own) and db.invitations.row((id, own)) is not none
+  claim succeeds
+    == (db.tenders.row(id) is not none and (user.role >= Role.buyer.rank() or is_invited))
+
   if may_see_tender(db, user, id) and db.tenders.get(id) is some(found) { return found }
   fail calls.not_found("There's no such tender, or you haven't been invited to it.")
 }
@@ -83,6 +88,13 @@ pub fn question(db: State, user: User, tender_id: Str, id: Str) -> Asked {
 
 // The questions that the user may see, oldest first.
 pub fn questions(db: State, user: User, tender_id: Str) -> List<Asked> {
+  claim if succeeds and user.role < Role.buyer.rank() {
+    every asked in result {
+      db.questions.row((tender_id, asked.id)) is some(stored)
+        and db.contacts.row(user.id) == stored.owner
+    }
+  }
+
   _ = tender(db, user, tender_id)
   db.questions.all().under(tender_id).to_list().filter_map(((key, stored)) => {
     Asked { id: key.1, supplier_id: stored.owner, question: try open(db, user, stored) }
@@ -93,6 +105,19 @@ pub fn questions(db: State, user: User, tender_id: Str) -> List<Asked> {
 
 // Whoever may see a tender gets all of its answers, with their keys, oldest first.
 pub fn answers(db: State, user: User, tender_id: Str) -> List<((Text, Int), Answer)> {
+  // Neither of these mentions the user, so everyone who gets a list gets the same answers.
+  claim if succeeds {
+    every (key, answer) in result { key.0 == tender_id and db.answers.row(key) == answer }
+  }
+
+  claim if succeeds {
+    every key: (Text, Int) {
+      if key.0 == tender_id and db.answers.row(key) is not none {
+        result.map(row => row.0).has(key)
+      }
+    }
+  }
+
   _ = tender(db, user, tender_id)
   db.answers.all().under(tender_id).to_list()
 }
