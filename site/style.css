@@ -17,7 +17,7 @@ h1 { font-size: 1.9rem; overflow-wrap: anywhere }
 .shell > main { max-width: 74rem }
 .brand { font-family: var(--font-heading); font-size: 1.15rem; color: var(--primary-text) }
 .me { display: flex; align-items: center; gap: .5rem; color: inherit; text-decoration: none }
-.stack > *, .composer > *, .tender-card > * { margin-block: 0 }
+.stack > *, .composer > *, .tender-card > *, .welcome > aside > * { margin-block: 0 }
 .alert, .empty { max-width: none }
 .short { max-width: 40rem }
 .spread { display: flex; justify-content: space-between; align-items: start; gap: 1rem }
@@ -59,6 +59,7 @@ h1 { font-size: 1.9rem; overflow-wrap: anywhere }
 .answer:target { outline: 2px solid var(--ring) }
 .reminder { display: flex; flex-wrap: wrap; gap: .25rem 1rem }
 .receipt { display: flex; align-items: center; gap: .4rem }
+.closing-line { flex-basis: 100%; font-weight: 600 }
 .question { gap: .4rem }
 
 /* Publishing */
@@ -74,11 +75,12 @@ h1 { font-size: 1.9rem; overflow-wrap: anywhere }
 .choice:has(:checked) { border-color: var(--ring); background: var(--selected) }
 .choice > span { display: grid; gap: .25rem }
 .weights { max-width: none; display: grid; grid-template-columns: repeat(auto-fit, minmax(12rem, 1fr)); gap: .5rem }
+.weights > .field-error { grid-column: 1 / -1 }
 
 /* Suppliers and people */
 .supplier { display: flex; gap: .5rem; flex-direction: column; overflow-wrap: anywhere }
 .supplier > footer { margin-top: auto }
-.person { flex-wrap: nowrap }
+.person { flex-wrap: nowrap; align-items: center; gap: .6rem }
 .person small { white-space: normal }
 .person > div { flex: 1; min-width: 0; overflow-wrap: anywhere }
 

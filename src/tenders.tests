@@ -94,6 +94,7 @@ test "the page shows the closing date, and each answer that moved it" with scena
     expect tab.texts(css(".history dt"))
       == ["Original date", "Answer 2 moved it to", "Answer 3 moved it to"]
     expect tab.texts(css(".history dd")) == ["Wed 10 Mar", "Thu 11 Mar", "Tue 16 Mar"]
+    expect tab.texts(css(".calendar .months")) == ["March"]
     expect tab.texts(css(".calendar .weekend")) == ["6", "7", "13", "14", "20", "21"]
     expect tab.texts(css(".calendar .answered")) == ["1", "4", "9"]
     expect tab.texts(css(".calendar .counted")) == ["10", "11", "12", "15", "16"]

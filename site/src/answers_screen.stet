@@ -48,11 +48,8 @@ view AnswersScreen(
       }
       if @tender.stage is :open and @tender.standing is :buyer(_, _) and corrected_by is none {
         <footer>
-          <a
-            href="/publish/{id}?corrects={answer.number}"
-            aria-label="Correct answer {answer.number}"
-          >
-            "Correct"
+          <a class="button small" href="/publish/{id}?corrects={answer.number}">
+            <Icon name={icons.pencil}/>"Correct answer {answer.number}"
           </a>
         </footer>
       }

@@ -8,6 +8,7 @@
 .time-left { padding-top: .5rem; font-weight: 600 }
 
 .calendar { display: grid; grid-template-columns: repeat(7, 1fr); gap: 3px; text-align: center }
+.months { grid-column: 1 / -1; padding-bottom: .3rem; font-weight: 600 }
 .calendar b { font-size: .75rem; font-weight: 500; color: var(--muted-foreground) }
 .calendar span { position: relative; padding-block: .45rem; border-radius: 5px; font-variant-numeric: tabular-nums }
 .weekend { color: var(--muted-foreground); background: var(--muted) }
@@ -27,5 +28,10 @@
 }
 
 .history { display: grid; gap: .3rem; padding-top: .75rem; border-top: 1px solid var(--border) }
-.history > div { display: flex; justify-content: space-between; gap: 1rem }
+.history > div { display: flex; justify-content: space-between; align-items: baseline; gap: 1rem }
 .history > :not(:last-child) dd { color: var(--muted-foreground); text-decoration: line-through }
+
+/* A printer leaves out backgrounds, and the pale text would vanish with them. */
+@media print {
+  .closing { print-color-adjust: exact }
+}

@@ -76,9 +76,12 @@ fn moves(tender: Overview) -> List<(Int, Date)> {
 view Calendar(tender: Overview) {
   live first = tender.closing.monday().plus_days(-14) else tender.closing.monday()
   live days = List.filled_by(21, offset => @first.plus_days(offset)).filter_map(day => day)
+  live months =
+    @days.filter(day => day == @first or day.day == 1).map(day => locale.month_name(day.month))
   live latest = tender.material.map(answer => answer.date).max()
 
   <div class="calendar" role="img" aria-label="The weeks up to {dates.long(tender.closing)}">
+    <div class="months">{@months.join(" – ")}</div>
     for name in dates.weekday_names { <b>{name.first_bytes(2)}</b> }
     for day in @days key "{day}" {
       <span

@@ -59,12 +59,12 @@ view AskForm(tender_id: Text) {
       <label>"Your question" <textarea rows="3" value={edit @draft} required></textarea></label>
     </div>
     <drafts.Autosave name="question"/>
-    <footer>
+    <div class="row">
       <button class="primary"><Icon name={icons.lock}/>"Ask privately"</button>
       <small class="muted">
         "The buyer rewords it, and answers everyone without saying who asked."
       </small>
-    </footer>
+    </div>
   </form>
 }
 

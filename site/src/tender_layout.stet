@@ -2,6 +2,7 @@
 import icons { Icon }
 import router
 import widgets/tabs
+import ../../share/dates
 import ../../src/account
 import ../../src/record
 import ../../src/tenders { Overview, Stage }
@@ -18,6 +19,8 @@ pub view TenderLayout(id: Text, children: view()) at "/tenders/{id}" in Shell {
     <div class="row tender-title">
       <h1>{@tender.terms.title}</h1>
       <StageBadge stage={@tender.stage}/>
+      // On a phone, the closing card is below the whole screen.
+      <p class="narrow-only closing-line">"Closing date: {dates.long(@tender.closing)}"</p>
     </div>
     <div class="row"><Buttons tender={@tender} is_buyer={@is_buyer}/></div>
   </header>

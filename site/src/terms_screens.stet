@@ -75,6 +75,6 @@ view TermsFields(edit terms: Draft<Terms>) {
   </div>
   <Field label="Closing date" type="date" value={edit @terms.original_closing} required/>
   <small class="muted">
-    "Bids close at the end of that day, Swiss time. A late material answer moves the date back."
+    "Bids close at the end of that day, Swiss time. A late material answer postpones it."
   </small>
 }
