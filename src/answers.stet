@@ -4,7 +4,7 @@ import server/backend { Now, Staff, Tx, User }
 import server/members { Members }
 import ./access
 import ./account
-import ./anonymity
+import ./anonymity { repeats }
 import ./notices
 import ./questions
 import ./state { Answer, AnswerText, QuestionText, State, database }
@@ -106,15 +106,26 @@ fn check_wording(db: State, accounts: Members, user: User, tender_id: Str, answe
         field: field,
       )
     }
-  }
 
-  asked = access.questions(db, user, tender_id)
-  if asked.any(it => anonymity.repeats(answer.question, it.question.text)) {
-    fail calls.invalid(
-      "These are a supplier's own words, which could give it away. Reword them.",
-      field: "question",
-    )
+    if repeats_private_words(db, user, tender_id, text) {
+      fail calls.invalid(
+        "These are a supplier's own words, which could give it away. Reword them.",
+        field: field,
+      )
+    }
   }
+}
+
+// Words that a supplier only quoted from the board aren't private, and a correction may need them.
+fn repeats_private_words(db: State, user: User, tender_id: Str, text: Str) -> Bool {
+  published = access.answers(db, user, tender_id)
+  access.questions(db, user, tender_id).any(asked => {
+    words = asked.question.text
+    repeats(text, words)
+      and not published.any(
+        ((_, answer)) => repeats(answer.question, words) or repeats(answer.text, words)
+      )
+  })
 }
 
 // The invited companies' names, and their contacts' names and addresses.

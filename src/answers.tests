@@ -108,13 +108,13 @@ test "a buyer who leaves in a supplier's words or name is told, and keeps their 
     tab.type("Answer", "Yes, asante cocoa may.")
     tab.click("No, it only clarifies")
     tab.click("Publish to every bidder")
+    expect tab.has_text(css(".field-error"), "a supplier's own words")
+
+    tab.type("Reworded question", "Which ports may be used?")
+    tab.click("Publish to every bidder")
     expect tab.texts(css(".field-error"))
       == ["This names Asante Cocoa Ltd, which would tell the others who is bidding."]
-
-    tab.type("Answer", "Any port will do.")
-    tab.click("Publish to every bidder")
-    expect tab.has_text(css(".field-error"), "a supplier's own words")
-    expect tab.value("Answer") == "Any port will do." and not tab.is_visible("Publish now")
+    expect tab.value("Answer") == "Yes, asante cocoa may." and not tab.is_visible("Publish now")
   })
 }
 
@@ -161,5 +161,19 @@ test "a material answer isn't corrected quietly, or twice over" with scenarios {
     correct = Server.answers.publish(s.id, NewAnswer { ..quiet, weight: :material })
     expect s.buyer.send(correct) == 2
     expect s.buyer.send(correct) fails e and e.message.contains("already been corrected")
+  })
+}
+
+test "private words stay out of an answer's text too, but public ones may be used again"
+    with scenarios {
+  play(() => {
+    s = open_tender()
+    long: Text = "Can we deliver our first lot from Tema in May?"
+    _ = s.asante.contact.send(Server.questions.ask(s.id, long))
+    expect s.publish(:minor, "{long} Yes.") fails e and e.message.contains("own words")
+
+    correction = NewAnswer { ..new_answer(:minor), corrects: s.publish(:minor) }
+    _ = s.asante.contact.send(Server.questions.ask(s.id, correction.question))
+    expect s.buyer.send(Server.answers.publish(s.id, correction)) == 2
   })
 }
