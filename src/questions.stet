@@ -33,6 +33,10 @@ export query list(user: User, db: State, tender_id: Text) -> List<ListedQuestion
   })
 }
 
+// Each question is mailed to the buyers and compared with each answer, so a flood of them could
+// hold up the whole tender.
+const most_per_supplier = 200
+
 export mutation ask(
   user: User,
   edit db: State,
@@ -42,6 +46,10 @@ export mutation ask(
 ) -> Text {
   supplier_id = access.bidding_for(db, user, tender_id)
   tenders.check_not_closed(db, user, tender_id, tx.now)
+  if access.questions(db, user, tender_id).size >= most_per_supplier {
+    fail calls.invalid("A supplier can ask up to {most_per_supplier} questions about one tender.")
+  }
+
   id = tx.new_id()
   question = Question { text, asker_id: user.id, asked_at: tx.now, status: :waiting }
   db.questions.insert((tender_id, id), Private(supplier_id, question))

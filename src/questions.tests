@@ -70,3 +70,14 @@ test "a question is asked once, whatever the network does" with scenarios, test_
     expect s.buyer.send(Server.questions.list(s.id)).size == 1
   })
 }
+
+test "a supplier who floods the board is stopped, and its rivals aren't" with scenarios {
+  set_time_limit(2m)
+  play(() => {
+    s = open_tender()
+    asking = Server.questions.ask(s.id, "Why?")
+    for _ in 0..200 { _ = s.asante.contact.send(asking) }
+    expect s.asante.contact.send(asking) fails e and e.message.contains("up to 200 questions")
+    _ = s.rio.contact.send(asking)
+  })
+}
