@@ -1,5 +1,7 @@
+import calls { Edit, Seen }
 import server/access_test { Customer }
-import server/scenarios { anonymous }
+import server/request_search
+import server/scenarios { TestClient, anonymous }
 import server/two_worlds
 import ./account { signed_in }
 import ./acknowledgments
@@ -8,13 +10,19 @@ import ./main { play }
 import ./people { invited }
 import ./questions
 import ./scene { invite, march, new_answer, new_draft, open_tender }
-import ./suppliers { new_contact, new_firm }
+import ./suppliers { Firm, new_contact, new_firm }
+import ./tenders { Terms }
 
 // This fails if a supplier can see or change what's another's, or use what's only for buyers. It
 // finds each export by itself, including any that's added later.
 test "each route keeps suppliers apart" with scenarios {
   set_time_limit(5m)
   access_test.run(play, set_up_supplier, [:shared("/_calls/reset/*")])
+}
+
+test "no request breaks a rule or panics" (seed: request_search.Seed) with scenarios {
+  set_time_limit(5m)
+  request_search.run(play, seed, set_up_supplier)
 }
 
 // These two play a scene twice, changing only a secret. They fail if any route then sends an
@@ -68,14 +76,8 @@ const only_for_admins = """
 fn set_up_supplier(name: Str) -> Customer {
   admin = signed_in("admin")
   firm = new_firm(admin, "{name} cocoa", name)
-  tender = new_draft(admin, "Beans from {name}", march(31))
-  invite(admin, tender, [firm.id])
-  _ = firm.contact.send(Server.questions.ask(tender, "May {name} ship early?"))
-  asked = firm.contact.send(Server.questions.ask(tender, "May {name} ship late?"))
-  answer = NewAnswer { ..new_answer(:material, "See the {name} annex."), question_ids: [asked] }
-  number = admin.send(Server.answers.publish(tender, answer))
-  firm.contact.send(Server.acknowledgments.add(tender, number))
-  admin.send(Server.answers.review(tender, NewAnswer { ..new_answer(:material), corrects: number }))
+  scrap_draft(admin, name)
+  hold_tender(admin, firm, name)
   signed_out = new_contact(admin, firm.id, "old-{name}")
   expect signed_out.post("/_calls/sign_out", "").status() == 204
 
@@ -83,7 +85,7 @@ fn set_up_supplier(name: Str) -> Customer {
   initial = name.first_bytes(1)
   ((buyer, _), (leaver, leaver_id)) =
     (invited("buyer-{initial}", :buyer), invited("left-{initial}", :buyer))
-  admin.send(Server.people.invite("Newcomer", "new-{initial}@example.com", :buyer))
+  admin.send(Server.people.set_role(invited("demoted-{initial}", :admin).1, :buyer))
   Customer {
     people: [firm.contact],
     staff: [copy admin, copy buyer],
@@ -91,4 +93,26 @@ fn set_up_supplier(name: Str) -> Customer {
     refused: [(signed_out, "/_calls/account/my_name"), (buyer, only_for_admins)],
     leavers: [(leaver, admin.new_call(Server.people.set_disabled(leaver_id, true)))],
   }
+}
+
+fn scrap_draft(buyer: TestClient, name: Str) {
+  id = new_draft(buyer, "Butter from {name}", march(30))
+  terms = buyer.send(Server.tenders.overview(id)).terms
+  later = Terms { ..terms, original_closing: march(31) }
+  _ = buyer.send(Server.tenders.update(id, Edit.of(terms, later)))
+  buyer.send(Server.tenders.delete(id, Seen.of(later)))
+}
+
+fn hold_tender(buyer: TestClient, firm: Firm, name: Str) {
+  id = new_draft(buyer, "Beans from {name}", march(31))
+  invite(buyer, id, [firm.id])
+  early = firm.contact.send(Server.questions.ask(id, "May {name} ship early?"))
+  buyer.send(Server.questions.set_aside(id, early))
+  buyer.send(Server.questions.reopen(id, early))
+
+  late = firm.contact.send(Server.questions.ask(id, "May {name} ship late?"))
+  answer = new_answer(:material, "See the {name} annex.")
+  number = buyer.send(Server.answers.publish(id, NewAnswer { ..answer, question_ids: [late] }))
+  firm.contact.send(Server.acknowledgments.add(id, number))
+  buyer.send(Server.answers.review(id, NewAnswer { ..answer, corrects: number }))
 }
