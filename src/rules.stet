@@ -8,43 +8,22 @@ pub State is saved_state.Stored {
   staff_role = Role.buyer.rank()  // The lowest rank for an export that takes `Staff`.
 
   fn rules(before: State, after: State, edit tx: Tx) {
-    // A new table won't compile until it's listed here.
-    State {
-      names: _,
-      suppliers: _,
-      contacts: _,
-      tenders,
-      invitations,
-      questions,
-      answers,
-      acknowledgments: _,
-    } = after
-
-    is_buyer = tx.role >= Role.buyer.rank()
-
     only_buyers = tx.keeps_rule(
       "only a buyer does a buyer's work",
-      is_buyer or leaves_buyers_tables(before, after, tx.user_id),
+      tx.role >= Role.buyer.rank() or leaves_buyers_tables(before, after, tx.user_id),
     )
     proved require only_buyers
 
-    terms_stay = tenders.all_changes(
-      before.tenders,
-      (id, was, _) => was is none or before.is_draft(id),
-    ) and invitations.all_old_rows(before.invitations, _ => false)
-    fixed_terms = tx.keeps_rule("an invitation is final, and fixes the terms", terms_stay)
+    fixed_terms =
+      tx.keeps_rule("an invitation is final, and fixes the terms", terms_stay(before, after))
     proved require fixed_terms
 
-    questions_in_order = questions.all_changes(before.questions, (key, was, saved) => {
-      saved is some(question) and is_fair_step(before, after, tx, key.0, was, question)
-    })
-
-    own_questions = tx.keeps_rule("a question stays as its supplier asked it", questions_in_order)
+    own_questions =
+      tx.keeps_rule("a question stays as its supplier asked it", questions_stay(before, after, tx))
     proved require own_questions
 
-    answers_stay = answers.all_old_rows(before.answers, _ => false)
-      and answers.all_new_values(before.answers, answer => answer.published_at, at => at == tx.now)
-    fixed_answers = tx.keeps_rule("an answer is never changed or backdated", answers_stay)
+    fixed_answers =
+      tx.keeps_rule("an answer is never changed or backdated", answers_stay(before, after, tx.now))
     proved require fixed_answers
 
     corrections = tx.keeps_rule(
@@ -68,12 +47,40 @@ pub State is saved_state.Stored {
 
 // The first admin sets their own name, before they have a role.
 fn leaves_buyers_tables(before: State, after: State, user_id: Str) -> Bool {
-  after.names.all_changes(before.names, (id, _, _) => id == user_id)
-    and after.suppliers.all_changes(before.suppliers, (_, _, _) => false)
-    and after.contacts.all_changes(before.contacts, (_, _, _) => false)
-    and after.tenders.all_changes(before.tenders, (_, _, _) => false)
-    and after.invitations.all_changes(before.invitations, (_, _, _) => false)
-    and after.answers.all_changes(before.answers, (_, _, _) => false)
+  // A new table won't compile until it's listed here.
+  State {
+    names,
+    suppliers,
+    contacts,
+    tenders,
+    invitations,
+    answers,
+    questions: _,
+    acknowledgments: _,
+  } = after
+
+  names.all_changes(before.names, (id, _, _) => id == user_id)
+    and suppliers.all_changes(before.suppliers, (_, _, _) => false)
+    and contacts.all_changes(before.contacts, (_, _, _) => false)
+    and tenders.all_changes(before.tenders, (_, _, _) => false)
+    and invitations.all_changes(before.invitations, (_, _, _) => false)
+    and answers.all_changes(before.answers, (_, _, _) => false)
+}
+
+fn terms_stay(before: State, after: State) -> Bool {
+  after.tenders.all_changes(before.tenders, (id, was, _) => was is none or before.is_draft(id))
+    and after.invitations.all_old_rows(before.invitations, _ => false)
+}
+
+fn answers_stay(before: State, after: State, now: Moment) -> Bool {
+  after.answers.all_old_rows(before.answers, _ => false)
+    and after.answers.all_new_values(before.answers, answer => answer.published_at, at => at == now)
+}
+
+fn questions_stay(before: State, after: State, tx: Tx) -> Bool {
+  after.questions.all_changes(before.questions, (key, was, saved) => {
+    saved is some(question) and is_fair_step(before, after, tx, key.0, was, question)
+  })
 }
 
 // Only a question's status ever changes, and each change is up to its supplier or to a buyer.
