@@ -76,8 +76,6 @@ const only_for_admins = """
 fn set_up_supplier(name: Str) -> Customer {
   admin = signed_in("admin")
   firm = new_firm(admin, "{name} cocoa", name)
-  scrap_draft(admin, name)
-  hold_tender(admin, firm, name)
   signed_out = new_contact(admin, firm.id, "old-{name}")
   expect signed_out.post("/_calls/sign_out", "").status() == 204
 
@@ -86,6 +84,8 @@ fn set_up_supplier(name: Str) -> Customer {
   ((buyer, _), (leaver, leaver_id)) =
     (invited("buyer-{initial}", :buyer), invited("left-{initial}", :buyer))
   admin.send(Server.people.set_role(invited("demoted-{initial}", :admin).1, :buyer))
+  scrap_draft(admin, name)
+  hold_tender(admin, firm, name)
   Customer {
     people: [firm.contact],
     staff: [copy admin, copy buyer],
