@@ -38,6 +38,7 @@ test "one reworded answer settles two questions, and reaches every bidder"
     }
 
     expect s.asante.contact.send(Server.questions.list(s.id))[0].status == :answered(1)
+    expect tab.texts(css("[role=tab] .badge")) == ["1"]
     boards[1].visit("/tenders/{s.id}/questions")
     expect boards[1].texts(css(".question :is(.written, .status)"))
       == ["Who pays the duty?", "Not answered", "Must we use jute bags?", "Answer 1"]

@@ -100,6 +100,8 @@ test "the page shows the closing date, and each answer that moved it" with scena
     expect tab.texts(css(".calendar .counted")) == ["10", "11", "12", "15", "16"]
     expect tab.texts(css(".calendar .today")) == ["11"]
     expect tab.texts(css(".calendar .last")) == ["16"]
+    tab.resize(390, 800)
+    expect tab.texts(css(".closing-line")) == ["Closing date: Tuesday 16 March 2027"]
   })
 }
 
@@ -125,5 +127,22 @@ test "a page that's left open closes at Swiss midnight" with scenarios, test_tab
     move_clock(2m)
     expect becomes_true(10s, () => tab.is_visible("Bids closed"))
     expect not tab.is_visible("Ask privately")
+  })
+}
+
+test "the countdown skips the weekend" with scenarios, test_tabs {
+  play(() => {
+    s = open_tender()
+    for closing in [5, 7, 8] {
+      invite(s.buyer, new_draft(s.buyer, "Sugar", march(closing)), [s.rio.id])
+    }
+
+    move_clock(day * 4)  // to Friday 5 March
+    expect s.rio.contact.open_tab("/").texts(css(".deadline small")) == [
+      "Today is the last day",
+      "Closes this weekend",
+      "1 weekday left after today",
+      "3 weekdays left after today",
+    ]
   })
 }
