@@ -8,6 +8,7 @@ The brief doesn't settle these. Each says what the app does today.
 - **At what hour does a tender close?** At the end of its closing date, Swiss time, so that all five weekdays are whole ones.
 - **Does a late invitation move the closing date?** No, only a material answer does. The newcomer sees every earlier answer, and has the material ones to acknowledge.
 - **May a buyer extend a tender by hand?** No, since the brief gives a formula for the date.
+- **Must a tender have two bidders before anything is answered?** No. With one invited, that one is everyone, and whoever is invited later reads the same answers.
 
 ## Rules that always hold
 Who may see and do what:
@@ -33,3 +34,12 @@ The rules:
 
 ## Other rules that a user would notice
 - An answer's day is the date in Switzerland, and isn't one of the five weekdays. An answer on a Saturday or a Sunday leaves until Friday.
+- A tender is a draft until its first invitation. A draft can be edited or deleted, and its date can't be set in the past.
+- One answer can settle several questions, or none. Suppliers can't tell which, except for their own.
+- A buyer can set a question aside, and reopen it. Its supplier sees that, but gets no reason, which would be a private answer.
+- To correct an answer, the buyer publishes another. The old one stays, struck through, and can't be corrected twice. If it was material, so is the correction, and both need acknowledging.
+- An answer is refused if it has an invited company's name, with or without an ending such as Ltd, or a contact's address, or a contact's name of two words or more.
+- An answer is also refused if it repeats a private question, or contains one of eight words or more, unless those words are on the board already.
+- One contact's acknowledgment counts for the company. With no material answers, every supplier is up to date.
+- A supplier can ask up to 200 questions about one tender, counting withdrawn ones.
+- Contacts are mailed each invitation and each answer, and buyers are told of each question. A disabled person gets no mail and can't sign in, and the buyer is warned if nobody can sign in for a bidder.
