@@ -17,7 +17,7 @@ h1 { font-size: 1.9rem; overflow-wrap: anywhere }
 .shell > main { max-width: 74rem }
 .brand { font-family: var(--font-heading); font-size: 1.15rem; color: var(--primary-text) }
 .me { display: flex; align-items: center; gap: .5rem; color: inherit; text-decoration: none }
-.stack > *, .composer > *, .tender-card > *, .welcome > aside > * { margin-block: 0 }
+.stack > :not(dialog), .composer > *, .tender-card > *, .welcome > aside > * { margin-block: 0 }
 .alert, .empty { max-width: none }
 .short { max-width: 40rem }
 .spread { display: flex; justify-content: space-between; align-items: start; gap: 1rem }
