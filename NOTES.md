@@ -9,6 +9,8 @@ The brief doesn't settle these. Each says what the app does today.
 - **Does a late invitation move the closing date?** No, only a material answer does. The newcomer sees every earlier answer, and has the material ones to acknowledge.
 - **May a buyer extend a tender by hand?** No, since the brief gives a formula for the date.
 - **Must a tender have two bidders before anything is answered?** No. With one invited, that one is everyone, and whoever is invited later reads the same answers.
+- **Should a second tender with one bidder be refused?** It isn't. So a buyer could write to one supplier in the title, description or answers of a tender made just for that. The app can't tell that from a real tender, but it can never be deleted, and every buyer sees it.
+- **Should contacts see their colleagues' names?** They don't, since a buyer types those and could put an answer in one. To show them, each contact would have to give their own.
 
 ## Rules that always hold
 Who may see and do what:
@@ -22,7 +24,7 @@ The rules:
 
 1. A supplier never sees who asked a question, or another supplier's own words.
 2. A supplier never learns who else is bidding, how many are, or what they've acknowledged.
-3. The buyer can't answer one supplier alone. Every invited supplier sees the same answers, from the same moment.
+3. The buyer can't answer one supplier alone. Every invited supplier sees the same answers, from the same moment. No supplier is shown a name that a buyer typed, even its own.
 4. The closing date is the later of the original date and five weekdays after the latest material answer.
 5. A published answer is never changed or removed, and never backdated.
 6. Once a supplier is invited, the tender's terms and its original date are fixed, and the invitation can't be taken back.
@@ -40,6 +42,7 @@ The rules:
 - To correct an answer, the buyer publishes another. The old one stays, struck through, and can't be corrected twice. If it was material, so is the correction, and both need acknowledging.
 - An answer is refused if it has an invited company's name, with or without an ending such as Ltd, or a contact's address, or a contact's name of two words or more.
 - An answer is also refused if it repeats a private question, or contains one of eight words or more, unless those words are on the board already.
+- A contact reads "you" or "a colleague" for who asked or acknowledged, and their own address in the header. Buyers read the names.
 - One contact's acknowledgment counts for the company. With no material answers, every supplier is up to date.
 - A supplier can ask up to 200 questions about one tender, counting withdrawn ones.
 - Contacts are mailed each invitation and each answer, and buyers are told of each question. A disabled person gets no mail and can't sign in, and the buyer is warned if nobody can sign in for a bidder.

@@ -24,21 +24,31 @@ pub fn open<T>(db: State, user: User, stored: Private<T>) -> read T? {
   stored.read(private_rows.read_as(stored.owner))
 }
 
-// ## Suppliers
+// ## Names
+// A buyer types every name, so one that a supplier could read would be a way to answer it alone.
 
-pub fn supplier(db: State, user: User, id: Str) -> Supplier {
-  if db.suppliers.get(id) is some(stored) and open(db, user, stored) is some(found) { return found }
-  fail calls.not_found("There's no such supplier.")
+// Returns none unless the user is a buyer.
+pub fn supplier(db: State, user: User, id: Str) -> Supplier? {
+  claim (result is not none)
+    == (user.role >= Role.buyer.rank() and db.suppliers.row(id) is not none)
+
+  if not is_buyer(user) { return none }
+  stored = try db.suppliers.get(id)
+  open(db, user, stored)
 }
 
-// The suppliers that the user may see, with their ids, in the order of their names.
+// A buyer gets every supplier, with its id, in the order of their names.
 pub fn suppliers(db: State, user: User) -> List<(Text, Supplier)> {
-  var visible = List<(Text, Supplier)>()
-  for (id, stored) in db.suppliers.all().to_list() {
-    if open(db, user, stored) is some(found) { visible.push((id, found)) }
-  }
-
+  visible = db.suppliers.all().keys().filter_map(id => (id, try supplier(db, user, id)))
   visible.sorted_by(((_, found)) => text_search.fold(found.name))
+}
+
+// What the user reads after "asked by" or "acknowledged by".
+pub fn author(db: State, user: User, id: Str) -> Text {
+  claim user.role >= Role.buyer.rank() or result == "you" or result == "a colleague"
+
+  if is_buyer(user) { return db.names.get(id) else "" }
+  if id == user.id { "you" } else { "a colleague" }
 }
 
 // ## Tenders

@@ -1,7 +1,7 @@
 import calls { Edit, Seen }
 import server/access_test { Customer }
 import server/request_search
-import server/scenarios { TestClient, anonymous }
+import server/scenarios { Reply, TestClient, anonymous, checkpoint }
 import server/two_worlds
 import ./account { signed_in }
 import ./acknowledgments
@@ -9,8 +9,8 @@ import ./answers { NewAnswer }
 import ./main { play }
 import ./people { invited }
 import ./questions
-import ./scene { invite, march, new_answer, new_draft, open_tender }
-import ./suppliers { Firm, new_contact, new_firm }
+import ./scene { Scene, invite, march, new_answer, new_draft, open_tender }
+import ./suppliers { Company, Firm, accept, new_contact, new_firm }
 import ./tenders { Terms }
 
 // This fails if a supplier can see or change what's another's, or use what's only for buyers. It
@@ -25,7 +25,7 @@ test "no request breaks a rule or panics" (seed: request_search.Seed) with scena
   request_search.run(play, seed, set_up_supplier)
 }
 
-// These two play a scene twice, changing only a secret. They fail if any route then sends an
+// These play a scene twice, changing only a secret. They fail if any route then sends an
 // outsider something different, even a count or a refusal.
 test "a supplier can't tell that a rival is invited, asks and acknowledges" with scenarios {
   set_time_limit(5m)
@@ -58,6 +58,32 @@ test "a supplier can't tell whether a rival asked for an answer, or nobody did" 
       () => s.buyer.post_call(Server.answers.publish(s.id, unasked)),
     )
   })
+}
+
+test "a supplier can't tell what a buyer calls its company or its people" with scenarios {
+  set_time_limit(5m)
+  two_worlds.run(play, worlds => {
+    s = open_tender()
+    (number, since) = (s.publish(:material), checkpoint())
+    _ = worlds.secretly_either(
+      owner: s.buyer,
+      outsiders: [s.asante.contact],
+      () => describe_asante(s, "Yes, bulk is fine for you"),
+      () => describe_asante(s, "No, use bags"),
+    )
+
+    kofi = accept("kofi", since)
+    _ = kofi.send(Server.questions.ask(s.id, "Bulk?"))
+    kofi.send(Server.acknowledgments.add(s.id, number))
+  })
+}
+
+// Puts the words in each field that a buyer fills in about one supplier.
+fn describe_asante(s: Scene, words: Str) -> Reply {
+  was = Company { name: "Asante Cocoa Ltd", country: "" }
+  change = Edit.of(was, Company { name: words, country: words })
+  _ = s.buyer.send(Server.suppliers.update(s.asante.id, change))
+  s.buyer.post_call(Server.suppliers.add_contact(s.asante.id, words, "kofi@example.com"))
 }
 
 const only_for_buyers: List<Text> = [

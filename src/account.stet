@@ -8,7 +8,11 @@ pub type UserName = state.UserName
 
 pub fn name_of(db: State, user_id: Str) -> Text { db.names.get(user_id) else "" }
 
-export query my_name(user: User, db: State) -> Text { name_of(db, user.id) }
+// A buyer typed a contact's name, so they get the address that they signed in with.
+export query my_name(user: User) -> Text {
+  if access.is_buyer(user) { return name_of(database.state(), user.id) }
+  database.members().get(user.id)?.name else ""
+}
 
 export query is_buyer(user: User) -> Bool { access.is_buyer(user) }
 export query is_admin(user: User) -> Bool { user.role >= Role.admin.rank() }

@@ -2,7 +2,6 @@
 import calls
 import server/backend { Now, User }
 import ./access
-import ./account
 import ./state { Acknowledgment, State }
 import ./tenders
 
@@ -12,7 +11,7 @@ pub data Receipt { number: Int, name: Text, at: Moment }
 pub fn receipts(db: State, user: User, tender_id: Str, supplier_id: Str) -> List<Receipt> {
   access.acknowledgments(db, user, tender_id, supplier_id).map(((key, saved)) => Receipt {
     number: key.2,
-    name: account.name_of(db, saved.user_id),
+    name: access.author(db, user, saved.user_id),
     at: saved.at,
   })
 }

@@ -1,5 +1,6 @@
 import test_tabs { css }
 import server/scenarios { becomes_true, day, move_clock }
+import ./bidders
 import ./main { play }
 import ./scene { invite, open_tender }
 import ./suppliers { new_contact, new_firm }
@@ -16,7 +17,7 @@ test "a supplier is led to each material answer, and acknowledges it" with scena
     expect tab.count(css(".answer button")) == 2
 
     tab.click("Acknowledge answer 3")
-    expect tab.texts(css("#answer-3 .receipt")) == ["Acknowledged by Ama Owusu on Mon 1 Mar, 10:00"]
+    expect tab.texts(css("#answer-3 .receipt")) == ["Acknowledged by you on Mon 1 Mar, 10:00"]
     expect tab.texts(css(".reminder a")) == ["Answer 1"]
     tab.click("Acknowledge answer 1")
     tab.click("Tenders")
@@ -53,7 +54,8 @@ test "a colleague's later acknowledgment doesn't replace the first" with scenari
     s.asante.contact.send(acknowledge)
     kofi = new_contact(s.buyer, s.asante.id, "Kofi Mensah")
     kofi.send(acknowledge)
-    expect kofi.send(Server.acknowledgments.own(s.id)).map(it => it.name) == ["Ama Owusu"]
+    expect kofi.send(Server.acknowledgments.own(s.id)).map(it => it.name) == ["a colleague"]
+    expect s.buyer.send(Server.bidders.list(s.id))[0].receipts.map(it => it.name) == ["Ama Owusu"]
   })
 }
 

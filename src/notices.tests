@@ -2,7 +2,7 @@ import server/scenarios { Checkpoint, checkpoint, day, kill, move_clock, set_pee
 import ./main { play }
 import ./people
 import ./questions
-import ./scene { open_tender }
+import ./scene { invite, open_tender }
 import ./suppliers { new_contact, new_firm }
 
 fn mail_to(name: Str, since: Checkpoint) -> List<Text> {
@@ -47,6 +47,17 @@ test "suppliers hear of their invitation, and only buyers hear of a question" wi
     _ = s.asante.contact.send(Server.questions.ask(s.id, "May we ship from Tema?"))
     wait(30s)
     expect mail_to("admin", asking).size == 1 and asking.outgoing_calls("MAIL").size == 1
+  })
+}
+
+test "no mail to a supplier has a name that a buyer typed" with scenarios {
+  play(() => {
+    (s, since) = (open_tender(), checkpoint())
+    invite(s.buyer, s.id, [new_firm(s.buyer, "Bulk is fine", "Hery (bulk is fine)").id])
+    _ = s.publish(:material)
+    wait(30s)
+    mail = mail_to("hery", since)
+    expect mail.size == 3 and not mail.any(text => text.contains("is fine"))
   })
 }
 

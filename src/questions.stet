@@ -4,7 +4,6 @@ import calls
 import server/backend { Now, Staff, Tx, User }
 import server/private_rows { Private }
 import ./access { Asked }
-import ./account
 import ./notices
 import ./state { Question, State, has_moved }
 import ./tenders
@@ -15,7 +14,7 @@ pub type Status = state.QuestionStatus
 pub data ListedQuestion {
   key id: Text,
   text: Text,
-  supplier: Text,
+  supplier: Text?,  // its name, which only a buyer gets
   asker: Text,
   asked_at: Moment,
   status: Status,
@@ -26,8 +25,8 @@ export query list(user: User, db: State, tender_id: Text) -> List<ListedQuestion
   access.questions(db, user, tender_id).map(asked => ListedQuestion {
     id: asked.id,
     text: asked.question.text,
-    supplier: access.supplier(db, user, asked.supplier_id).name,
-    asker: account.name_of(db, asked.question.asker_id),
+    supplier: access.supplier(db, user, asked.supplier_id)?.name,
+    asker: access.author(db, user, asked.question.asker_id),
     asked_at: asked.question.asked_at,
     status: asked.question.status,
   })

@@ -1,8 +1,9 @@
+import calls { Edit }
 import test_tabs { css }
 import server/scenarios { becomes_true, wait }
 import ./main { play }
 import ./scene { open_tender }
-import ./suppliers { new_contact }
+import ./suppliers { Company, new_contact }
 
 test "a question reaches the buyer and the asker's colleagues, but no rival"
     with scenarios, test_tabs {
@@ -22,6 +23,25 @@ test "a question reaches the buyer and the asker's colleagues, but no rival"
     rival = s.rio.contact.open_tab(address)
     expect rival.is_visible("Your company hasn't asked anything.")
     expect rival.count(css("[role=tab] .badge")) == 0
+  })
+}
+
+test "a buyer can't answer by renaming a supplier, or by naming a contact"
+    with scenarios, test_tabs {
+  play(() => {
+    s = open_tender()
+    _ = s.asante.contact.send(Server.questions.ask(s.id, "Bulk?"))
+    was = Company { name: "Asante Cocoa Ltd", country: "" }
+    renaming = Edit.of(was, Company { ..was, name: "Yes, bulk is fine for you" })
+    _ = s.buyer.send(Server.suppliers.update(s.asante.id, renaming))
+    kofi = new_contact(s.buyer, s.asante.id, "Kofi (bulk is fine)")
+    _ = kofi.send(Server.questions.ask(s.id, "Bags?"))
+
+    tab = kofi.open_tab("/tenders/{s.id}/questions")
+    expect not tab.screen().contains("is fine")
+    expect tab.is_visible("kofi@example.com")
+    expect tab.texts(css(".byline")).map(it => Text(it.cut_text(" · ").0))
+      == ["Asked by a colleague", "Asked by you"]
   })
 }
 

@@ -38,7 +38,7 @@ fn asked(db: State, user: User, tender_id: Text) -> List<Event> {
   questions.list(user, db, tender_id).map(question => Event {
     at: question.asked_at,
     what: "Asked",
-    supplier: question.supplier,
+    supplier: question.supplier else panic("a supplier is never removed"),
     person: question.asker,
     text: question.text,
     outcome: outcome_of(question.status),

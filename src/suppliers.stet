@@ -35,7 +35,9 @@ export mutation add(buyer: Staff, edit db: State, edit tx: Tx, company: Company)
 }
 
 export mutation update(buyer: Staff, edit db: State, id: Text, change: Edit<Company>) -> Company {
-  company = change.over(Company(access.supplier(db, User.of_staff(buyer), id)))
+  saved = access.supplier(db, User.of_staff(buyer), id)
+    else fail calls.not_found("There's no such supplier.")
+  company = change.over(Company(saved))
   save(edit db, buyer, id, company)
   company
 }

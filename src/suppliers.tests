@@ -1,5 +1,5 @@
 import test_tabs { css }
-import server/scenarios { TestClient, anonymous, checkpoint }
+import server/scenarios { Checkpoint, TestClient, anonymous, checkpoint }
 import ./account { mailed_code, signed_in }
 import ./main { play }
 import ./people { invited }
@@ -17,6 +17,11 @@ pub fn new_firm(buyer: TestClient, name: Str, contact_name: Str) -> Firm {
 pub fn new_contact(buyer: TestClient, supplier_id: Str, name: Str) -> TestClient {
   (login, since) = (name.cut(' ').0.lower_ascii(), checkpoint())
   buyer.send(Server.suppliers.add_contact(supplier_id, name, "{login}@example.com"))
+  accept(login, since)
+}
+
+// Has someone who was invited choose a password and sign in.
+pub fn accept(login: Str, since: Checkpoint) -> TestClient {
   anonymous().send(Server.reset.set_password(mailed_code(login, since), "a-password"))
   signed_in(login)
 }

@@ -81,7 +81,12 @@ view QuestionCard(tender_id: Text, question: ListedQuestion, children: view()) {
 
 pub view Byline(question: ListedQuestion) {
   <small class="muted byline">
-    "{question.asker}, {question.supplier} · " <RelativeTime at={question.asked_at} is_past={true}/>
+    if question.supplier is some(supplier) {
+      "{question.asker}, {supplier}"
+    } else {
+      "Asked by {question.asker}"
+    }
+    " · " <RelativeTime at={question.asked_at} is_past={true}/>
   </small>
 }
 
