@@ -31,7 +31,7 @@ The rules:
 7. A supplier is shown as up to date only if it has acknowledged every material answer.
 8. Only a supplier's own contacts can ask or acknowledge for it. An acknowledgment is never changed or removed.
 9. A question's words never change. It only counts as answered by an answer that's published to everyone at that moment.
-10. Once a tender has closed, nothing in it changes.
+10. Once a tender has closed, nothing in it changes, down to the names in its record.
 11. A contact works for one supplier, and never becomes a buyer.
 
 ## Other rules that a user would notice
@@ -42,6 +42,7 @@ The rules:
 - To correct an answer, the buyer publishes another. The old one stays, struck through, and can't be corrected twice. If it was material, so is the correction, and both need acknowledging.
 - An answer is refused if it has an invited company's name, with or without an ending such as Ltd, or a contact's address, or a contact's name of two words or more.
 - An answer is also refused if it repeats a private question, or contains one of eight words or more, unless those words are on the board already.
+- A supplier can be renamed at any time. Open tenders follow that, and a closed one keeps the name that it closed with. A supplier is never removed, and a person's name is fixed once they've accepted their invitation.
 - A contact reads "you" or "a colleague" for who asked or acknowledged, and their own address in the header. Buyers read the names.
 - One contact's acknowledgment counts for the company. With no material answers, every supplier is up to date.
 - A supplier can ask up to 200 questions about one tender, counting withdrawn ones.

@@ -37,10 +37,9 @@ pub fn supplier(db: State, user: User, id: Str) -> Supplier? {
   open(db, user, stored)
 }
 
-// A buyer gets every supplier, with its id, in the order of their names.
+// A buyer gets every supplier, with its id.
 pub fn suppliers(db: State, user: User) -> List<(Text, Supplier)> {
-  visible = db.suppliers.all().keys().filter_map(id => (id, try supplier(db, user, id)))
-  visible.sorted_by(((_, found)) => text_search.fold(found.name))
+  db.suppliers.all().keys().filter_map(id => (id, try supplier(db, user, id)))
 }
 
 // What the user reads after "asked by" or "acknowledged by".
@@ -73,8 +72,15 @@ pub fn tender(db: State, user: User, id: Str) -> Tender {
   fail calls.not_found("There's no such tender, or you haven't been invited to it.")
 }
 
-pub fn bidders(db: State, user: User, tender_id: Str) -> List<(Text, Supplier)> {
-  suppliers(db, user).filter(((id, _)) => db.invitations.has((tender_id, id)))
+// A buyer gets the invited suppliers' ids and names, in the order of those. A closed tender has the
+// names that it closed with.
+pub fn bidders(db: State, user: User, tender_id: Str) -> List<(Text, Text)> {
+  _ = tender(db, user, tender_id)
+  closing = db.closing_date(tender_id)
+  suppliers(db, user)
+    .filter(((id, _)) => db.invitations.has((tender_id, id)))
+    .map(((id, found)) => (id, found.name_on(closing)))
+    .sorted_by(((_, name)) => text_search.fold(name))
 }
 
 // Returns the id of the supplier that the user acts for in this tender.

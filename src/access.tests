@@ -101,7 +101,10 @@ const only_for_admins = """
 // This is called for each of two suppliers, on one server.
 fn set_up_supplier(name: Str) -> Customer {
   admin = signed_in("admin")
-  firm = new_firm(admin, "{name} cocoa", name)
+  firm = new_firm(admin, "{name} coco", name)
+  misspelled = Company { name: "{name} coco", country: "" }
+  correction = Edit.of(misspelled, Company { ..misspelled, name: "{name} cocoa" })
+  _ = admin.send(Server.suppliers.update(firm.id, correction))
   signed_out = new_contact(admin, firm.id, "old-{name}")
   expect signed_out.post("/_calls/sign_out", "").status() == 204
 

@@ -131,8 +131,8 @@ fn repeats_private_words(db: State, user: User, tender_id: Str, text: Str) -> Bo
 // The invited companies' names, and their contacts' names and addresses.
 fn bidders_names(db: State, accounts: Members, user: User, tender_id: Str) -> List<Text> {
   var names = List<Text>()
-  for (supplier_id, supplier) in access.bidders(db, user, tender_id) {
-    names.push(supplier.name)
+  for (supplier_id, company) in access.bidders(db, user, tender_id) {
+    names.push(company)
     for contact_id in db.contacts_of(supplier_id) {
       if accounts.get(contact_id) is some(member) { names.push(member.name) }
 

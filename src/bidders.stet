@@ -14,9 +14,9 @@ pub Bidder is fields.Fields
 
 export query list(buyer: Staff, db: State, tender_id: Text) -> List<Bidder> {
   user = User.of_staff(buyer)
-  access.bidders(db, user, tender_id).map(((id, supplier)) => Bidder {
+  access.bidders(db, user, tender_id).map(((id, name)) => Bidder {
     id,
-    name: supplier.name,
+    name,
     missing_count: db.unacknowledged(tender_id, id).size,
     receipts: acknowledgments.receipts(db, user, tender_id, id),
   })

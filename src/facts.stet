@@ -7,6 +7,11 @@ pub fn State.contacts_of(self, supplier_id: Str) -> List<Text> {
 
 pub fn State.is_draft(self, tender_id: Str) -> Bool { @invitations.count_under(tender_id) == 0 }
 
+// What the supplier was called at the end of that day, or is now if that's still to come.
+pub fn Supplier.name_on(self, day: Date) -> Text {
+  @former_names.first_where(former => former.replaced_on > day)?.name else @name
+}
+
 // ## Material answers
 
 spec fn State.is_material(self, tender_id: Str, number: Int) -> Bool {

@@ -22,10 +22,12 @@ pub data ListedQuestion {
 
 // The oldest comes first. A supplier gets only its own.
 export query list(user: User, db: State, tender_id: Text) -> List<ListedQuestion> {
-  access.questions(db, user, tender_id).map(asked => ListedQuestion {
+  visible = access.questions(db, user, tender_id)
+  closing = db.closing_date(tender_id)
+  visible.map(asked => ListedQuestion {
     id: asked.id,
     text: asked.question.text,
-    supplier: access.supplier(db, user, asked.supplier_id)?.name,
+    supplier: access.supplier(db, user, asked.supplier_id)?.name_on(closing),
     asker: access.author(db, user, asked.question.asker_id),
     asked_at: asked.question.asked_at,
     status: asked.question.status,

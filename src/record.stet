@@ -76,10 +76,10 @@ fn by_bidders(db: State, user: User, tender_id: Text) -> List<Event> {
   var events = List<Event>()
   for (id, supplier) in access.bidders(db, user, tender_id) {
     invited_at = db.invitations.get((tender_id, id)) else never
-    events.push(Event { at: invited_at, what: "Invited", supplier: supplier.name })
+    events.push(Event { at: invited_at, what: "Invited", supplier })
     for receipt in acknowledgments.receipts(db, user, tender_id, id) {
       what: Text = "Acknowledged answer {receipt.number}"
-      events.push(Event { at: receipt.at, what, supplier: supplier.name, person: receipt.name })
+      events.push(Event { at: receipt.at, what, supplier, person: receipt.name })
     }
   }
 

@@ -11,7 +11,14 @@ pub type CompanyName = Text
 
 pub type Country = Text where it.char_count() <= 60, "Keep this to 60 characters."
 
-pub data Supplier { name: CompanyName, country: Country }
+pub data Supplier {
+  name: CompanyName,
+  country: Country,
+  former_names: List<FormerName> = [],  // oldest first
+}
+
+// A tender that closed before this Swiss day goes on using this name.
+pub data FormerName { name: CompanyName, replaced_on: Date }
 
 pub data ContactIndexes { supplier: store.Index<Text> }
 

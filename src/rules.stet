@@ -41,6 +41,14 @@ pub State is saved_state.Stored {
     in_time = tx.keeps_rule("a closed tender doesn't change", is_in_time(before, after, tx.now))
     proved require in_time
 
+    past_names =
+      tx.keeps_rule("a supplier keeps its past names", suppliers_stay(before, after, tx.now))
+    proved require past_names
+
+    tx.guard_rule(
+      "a name is fixed once its owner has joined",
+      names_stay(before, after, tx.members),
+    )
     tx.guard_rule("nobody changes sides", nobody_changes_sides(before, after, tx.members))
   }
 }
@@ -132,7 +140,7 @@ pub spec fn has_moved(
     and b.status == second
 }
 
-fn look_inside(stored: Private<Question>) -> Question {
+fn look_inside<T: Copy>(stored: Private<T>) -> T {
   stored.read(private_rows.read_as(stored.owner)) else never
 }
 
@@ -171,6 +179,35 @@ fn is_in_time(before: State, after: State, now: Moment) -> Bool {
       before.acknowledgments,
       (key, _, _) => not before.has_closed(key.0, now),
     )
+}
+
+// A closed tender's record names its bidders, so removing or renaming one mustn't reach it.
+fn suppliers_stay(before: State, after: State, now: Moment) -> Bool {
+  after.suppliers.all_changes(before.suppliers, (_, was, saved) => {
+    earlier = was else return true
+    saved is some(later)
+      and keeps_past_names(look_inside(earlier), look_inside(later), swiss_time.date(now))
+  })
+}
+
+fn keeps_past_names(earlier: Supplier, later: Supplier, today: Date) -> Bool {
+  claim if result {
+    every day: Date { day >= today or later.name_on(day) == earlier.name_on(day) }
+  }
+
+  if later.name == earlier.name { return later.former_names == earlier.former_names }
+  later.former_names
+    == earlier.former_names + [FormerName { name: earlier.name, replaced_on: today }]
+}
+
+// The record also names whoever asked or acknowledged, which nobody does before they've joined.
+fn names_stay(before: State, after: State, accounts: members.Members) -> Bool {
+  after.names.all_changes(before.names, (id, was, saved) => {
+    was is none or match accounts.get(id) {
+      some(account) => account.invited
+      none => saved is none
+    }
+  })
 }
 
 // A contact who moved to another supplier or became a buyer would take what they know with them.

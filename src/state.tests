@@ -10,6 +10,7 @@ fn sample() -> State {
     db.invitations.put(("beans", supplier), noon(1))
   }
 
+  db.names.put("ama", "Ama")
   db.tenders.put("beans", closing_on(5))
   db.tenders.put("draft", closing_on(5))
   db.questions.put(("beans", "q"), amas_question(:waiting))
@@ -95,6 +96,26 @@ test "a closed tender doesn't change" {
   expect verdict("ama", day, db => ask(edit db)) == expected
   expect verdict("ama", day, db => acknowledge(edit db, "asante", day)) == expected
   expect verdict("buyer", day, db => publish(edit db, 2, noon(day), is_material: true)) == expected
+}
+
+test "a supplier keeps its past names" {
+  rule = "a supplier keeps its past names"
+  expect verdict("buyer", db => db.suppliers.remove("rio")) == rule
+  expect verdict("buyer", db => rename_rio(edit db, [])) == rule
+
+  (name, day, expected) = each(("A company", 2, "allowed"), ("A company", 1, rule), ("B", 2, rule))
+  former = FormerName { name, replaced_on: march(day) }
+  expect verdict("buyer", db => rename_rio(edit db, [former])) == expected
+}
+
+fn rename_rio(edit db: State, former_names: List<FormerName>) {
+  db.suppliers.put("rio", Private("rio", Supplier { name: "Río", country: "", former_names }))
+}
+
+test "a name is fixed once its owner has joined" {
+  expect verdict("buyer", db => db.names.put("kofi", "Kofi")) == "allowed"
+  expect verdict(each("ama", "buyer"), db => db.names.put("ama", "Abena"))
+    == "a name is fixed once its owner has joined"
 }
 
 test "a question stays as its supplier asked it" {

@@ -1,14 +1,16 @@
 // The buyers' list of suppliers, and of the contacts who sign in for each.
 import calls { Edit }
+import text_search
 import unicode
-import server/backend { After, Staff, Tx, User }
+import server/backend { After, Now, Staff, Tx, User }
 import server/members
 import server/password_reset
 import server/private_rows { Private }
 import ./access
 import ./account_mail
 import ./people { Person }
-import ./state { database, State, Supplier, UserName }
+import ./state { database, FormerName, State, Supplier, UserName }
+import ./swiss_time
 
 pub data Company { name: state.CompanyName, country: state.Country }
 pub data ListedSupplier { key id: Text, company: Company, contacts: List<Person> }
@@ -19,7 +21,8 @@ fn Company.new(supplier: Supplier) -> Company {
 
 export query list(buyer: Staff) -> List<ListedSupplier> {
   db = database.state()
-  access.suppliers(db, User.of_staff(buyer)).map(((id, supplier)) => ListedSupplier {
+  by_name = access.suppliers(db, User.of_staff(buyer)).sorted_by(it => text_search.fold(it.1.name))
+  by_name.map(((id, supplier)) => ListedSupplier {
     id,
     company: Company(supplier),
     contacts: db.contacts_of(id)
@@ -30,26 +33,36 @@ export query list(buyer: Staff) -> List<ListedSupplier> {
 
 export mutation add(buyer: Staff, edit db: State, edit tx: Tx, company: Company) -> Text {
   id = tx.new_id()
-  save(edit db, buyer, id, company)
+  save(edit db, buyer, id, Supplier { name: company.name, country: company.country })
   id
 }
 
-export mutation update(buyer: Staff, edit db: State, id: Text, change: Edit<Company>) -> Company {
-  saved = access.supplier(db, User.of_staff(buyer), id)
+export mutation update(
+  buyer: Staff,
+  edit db: State,
+  now: Now,
+  id: Text,
+  change: Edit<Company>,
+) -> Company {
+  var saved = access.supplier(db, User.of_staff(buyer), id)
     else fail calls.not_found("There's no such supplier.")
   company = change.over(Company(saved))
-  save(edit db, buyer, id, company)
+  if company.name != saved.name {
+    saved.former_names.push(FormerName { name: saved.name, replaced_on: swiss_time.date(now) })
+  }
+
+  save(edit db, buyer, id, Supplier { ..saved, name: company.name, country: company.country })
   company
 }
 
-fn save(edit db: State, buyer: Staff, id: Str, company: Company) {
+fn save(edit db: State, buyer: Staff, id: Str, supplier: Supplier) {
   for (other_id, other) in access.suppliers(db, User.of_staff(buyer)) {
-    if other_id != id and unicode.name_key(other.name) == unicode.name_key(company.name) {
+    if other_id != id and unicode.name_key(other.name) == unicode.name_key(supplier.name) {
       fail calls.invalid("There's already a supplier with that name.", field: "name")
     }
   }
 
-  db.suppliers.put(id, Private(id, Supplier { name: company.name, country: company.country }))
+  db.suppliers.put(id, Private(id, supplier))
 }
 
 // Mails them a link to choose a password. Until they've used it, adding them again sends a new one.
