@@ -10,6 +10,7 @@ import server/compression
 import server/config
 import server/earlier_pages
 import server/http
+import server/members
 import server/private_rows
 import server/saved_state
 import ./access
@@ -19,6 +20,9 @@ import ./state { database }
 
 // Only access.open and the rules can look inside a private row. This doesn't cover a copy of one.
 claim never uses private_rows.read_as except [access.open, state.State.rules]
+
+// Only give_role can make someone a buyer, apart from the admin whom the settings name.
+claim never uses members.set_role except [people.give_role, members.add_admin_from_env_with]
 
 fn main() {
   system.private_file_modes()  // so that this machine's other users can't read what it saves

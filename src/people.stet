@@ -68,8 +68,7 @@ Invitation is backend.Change {
   fn save(self, staff: Staff, edit db: State, edit tx: Tx) {
     roles.check_at_least(staff.role, :admin)
     member = password_reset.invite(edit tx, @email, members.as_staff(staff), database)
-    check_buying_side(db, member.id, @role)
-    members.set_role(edit tx, member.id, @role.rank(), members.as_staff(staff), database)
+    give_role(staff, db, edit tx, member.id, @role)
     db.names.put(member.id, @name)
   }
 }
@@ -83,14 +82,20 @@ export mutation withdraw(staff: Staff, edit db: State, edit tx: Tx, id: Text) {
 
 export mutation set_role(staff: Staff, edit db: State, edit tx: Tx, id: Text, role: Role) {
   roles.check_at_least(staff.role, :admin)
-  check_buying_side(db, id, role)
-  members.set_role(edit tx, id, role.rank(), members.as_staff(staff), database)
+  give_role(staff, db, edit tx, id, role)
 }
 
-fn check_buying_side(db: State, id: Str, role: Role) {
+// No other mutation can set a role (see main.stet).
+pub fn give_role(staff: Staff, db: State, edit tx: Tx, id: Str, role: Role) {
+  claim before members.set_role(_, given_to, rank, _, _) {
+    db.contacts.row(given_to) is none and rank >= Role.buyer.rank()
+  }
+
   if role is :supplier or db.contacts.has(id) {
     fail calls.invalid("Each person is a buyer or a supplier's contact, and can't change sides.")
   }
+
+  members.set_role(edit tx, id, role.rank(), members.as_staff(staff), database)
 }
 
 // For someone who has left. They're signed out and can't sign in, and their rows stay.

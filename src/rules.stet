@@ -45,6 +45,10 @@ pub State is saved_state.Stored {
       tx.keeps_rule("a supplier keeps its past names", suppliers_stay(before, after, tx.now))
     proved require past_names
 
+    one_supplier = tx.keeps_rule("a contact works for one supplier", contacts_stay(before, after))
+    proved require one_supplier
+
+    // These two read the accounts, which a proof can't follow.
     tx.guard_rule(
       "a name is fixed once its owner has joined",
       names_stay(before, after, tx.members),
@@ -211,14 +215,18 @@ fn names_stay(before: State, after: State, accounts: members.Members) -> Bool {
 }
 
 // A contact who moved to another supplier or became a buyer would take what they know with them.
+fn contacts_stay(before: State, after: State) -> Bool {
+  after.contacts.all_changes(before.contacts, (_, was, saved) => was is none or saved is none)
+}
+
 fn nobody_changes_sides(before: State, after: State, accounts: members.Members) -> Bool {
-  contacts_stay = after.contacts.all_changes(before.contacts, (id, old_supplier, new_supplier) => {
+  match_accounts = after.contacts.all_changes(before.contacts, (id, old_supplier, new_supplier) => {
     match accounts.get(id) {
       some(account) => old_supplier is none and account.role < Role.buyer.rank()
       none => new_supplier is none
     }
   })
 
-  contacts_stay
+  match_accounts
     and accounts.new_roles().all(it => it.role < Role.buyer.rank() or not after.contacts.has(it.id))
 }

@@ -79,7 +79,8 @@ test "only a buyer does a buyer's work" {
 }
 
 test "nobody changes sides" {
-  expect verdict("buyer", db => db.contacts.put("ama", "rio")) == "nobody changes sides"
+  expect verdict("buyer", db => db.contacts.put("ama", "rio")) == "a contact works for one supplier"
+  expect verdict("buyer", db => db.contacts.put("no account", "rio")) == "nobody changes sides"
 }
 
 test "an invitation is final, and fixes the terms" {

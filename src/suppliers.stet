@@ -9,6 +9,7 @@ import server/private_rows { Private }
 import ./access
 import ./account_mail
 import ./people { Person }
+import ./roles { Role }
 import ./state { database, FormerName, State, Supplier, UserName }
 import ./swiss_time
 
@@ -33,7 +34,8 @@ export query list(buyer: Staff) -> List<ListedSupplier> {
 
 export mutation add(buyer: Staff, edit db: State, edit tx: Tx, company: Company) -> Text {
   id = tx.new_id()
-  save(edit db, buyer, id, Supplier { name: company.name, country: company.country })
+  check_name_is_free(db, buyer, id, company.name)
+  db.suppliers.insert(id, Private(id, Supplier { name: company.name, country: company.country }))
   id
 }
 
@@ -47,22 +49,26 @@ export mutation update(
   var saved = access.supplier(db, User.of_staff(buyer), id)
     else fail calls.not_found("There's no such supplier.")
   company = change.over(Company(saved))
+  check_name_is_free(db, buyer, id, company.name)
   if company.name != saved.name {
     saved.former_names.push(FormerName { name: saved.name, replaced_on: swiss_time.date(now) })
   }
 
-  save(edit db, buyer, id, Supplier { ..saved, name: company.name, country: company.country })
+  db.suppliers.put(id, Private(id, Supplier {
+    ..saved,
+    name: company.name,
+    country: company.country,
+  }))
+
   company
 }
 
-fn save(edit db: State, buyer: Staff, id: Str, supplier: Supplier) {
+fn check_name_is_free(db: State, buyer: Staff, id: Str, name: Str) {
   for (other_id, other) in access.suppliers(db, User.of_staff(buyer)) {
-    if other_id != id and unicode.name_key(other.name) == unicode.name_key(supplier.name) {
+    if other_id != id and unicode.name_key(other.name) == unicode.name_key(name) {
       fail calls.invalid("There's already a supplier with that name.", field: "name")
     }
   }
-
-  db.suppliers.put(id, Private(id, supplier))
 }
 
 // Mails them a link to choose a password. Until they've used it, adding them again sends a new one.
@@ -82,11 +88,26 @@ NewContact is backend.Change {
   fn save(self, buyer: Staff, edit db: State, edit tx: Tx) {
     if not db.suppliers.has(@supplier_id) { fail calls.not_found("There's no such supplier.") }
     if tx.members.any_by_name(@email) is some(known) and db.contacts.get(known.id) != @supplier_id {
-      fail calls.invalid("That address belongs to a buyer or to another supplier.", field: "email")
+      fail belongs_elsewhere()
     }
 
     member = password_reset.invite(edit tx, @email, members.as_staff(buyer), database)
+    make_contact(edit db, member, @supplier_id)
     db.names.put(member.id, @name)
-    db.contacts.put(member.id, @supplier_id)
   }
+}
+
+// This goes by the account itself, so it holds however the address was spelled.
+fn make_contact(edit db: State, member: members.Member, supplier_id: Str) {
+  spec was = old db.contacts.row(member.id)
+  claim succeeds == (member.role < Role.buyer.rank() and (was is none or was == supplier_id))
+  claim if succeeds { db.contacts.row(member.id) == supplier_id }
+
+  works_elsewhere = db.contacts.get(member.id) is some(other) and other != supplier_id
+  if member.role >= Role.buyer.rank() or works_elsewhere { fail belongs_elsewhere() }
+  db.contacts.put(member.id, supplier_id)
+}
+
+fn belongs_elsewhere() -> calls.CallError {
+  calls.invalid("That address belongs to a buyer or to another supplier.", field: "email")
 }

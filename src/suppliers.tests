@@ -1,5 +1,5 @@
 import test_tabs { css }
-import server/scenarios { Checkpoint, TestClient, anonymous, checkpoint }
+import server/scenarios { Checkpoint, TestClient, anonymous, checkpoint, kill, start }
 import ./account { mailed_code, signed_in }
 import ./main { play }
 import ./people { invited }
@@ -81,5 +81,26 @@ test "nobody changes sides, even before they've accepted their invitation" with 
     ] {
       expect admin.send(call) fails e and e.message.contains("can't change sides")
     }
+  })
+}
+
+test "a contact isn't made an admin by the server's settings" with scenarios {
+  play(() => {
+    _ = new_firm(signed_in("admin"), "Asante", "Ama Owusu")
+    for (name, is_buyer) in [("ama", false), ("ruth", true)] {
+      kill()
+      start(["ADMIN_EMAIL={name}@example.com"])
+      expect signed_in(name).send(Server.account.is_buyer()) == is_buyer
+    }
+  })
+}
+
+test "until a contact accepts, inviting them again corrects their name" with scenarios {
+  play(() => {
+    admin = signed_in("admin")
+    asante = admin.send(Server.suppliers.add(Company { name: "Asante", country: "" }))
+    admin.send(Server.suppliers.add_contact(asante, "Ama Owsu", "ama@example.com"))
+    admin.send(Server.suppliers.add_contact(asante, "Ama Owusu", "ama@example.com"))
+    expect admin.send(Server.suppliers.list())[0].contacts.map(it => it.name) == ["Ama Owusu"]
   })
 }

@@ -8,6 +8,7 @@ import ./main { play }
 import ./people { invited }
 import ./questions
 import ./scene { march, new_answer, open_tender }
+import ./suppliers
 
 test "if two buyers answer a question while its asker withdraws it, just one of them succeeds"
     with scenarios {
@@ -24,6 +25,20 @@ test "if two buyers answer a question while its asker withdraws it, just one of 
     worked = simulate(only: [], () => tasks.map_index(3, i => calls[i].send().status() == 200))
     expect worked.count(it => it) == 1
     expect ruth.send(Server.answers.list(s.id)).size == if worked[2] { 0 } else { 1 }
+  })
+}
+
+test "an address that's invited to three sides at once ends up on one" with scenarios {
+  set_time_limit(5m)
+  play(() => {
+    s = open_tender()
+    calls = [
+      s.buyer.new_call(Server.suppliers.add_contact(s.asante.id, "Kofi", "kofi@example.com")),
+      s.buyer.new_call(Server.suppliers.add_contact(s.rio.id, "Kofi", "kofi@example.com")),
+      s.buyer.new_call(Server.people.invite("Kofi", "kofi@example.com", :buyer)),
+    ]
+    statuses = simulate(only: [], () => tasks.map_index(3, i => calls[i].send().status()))
+    expect statuses.sorted() == [200, 400, 400]
   })
 }
 
