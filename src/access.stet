@@ -4,6 +4,7 @@ import calls
 import text_search
 import server/backend { User }
 import server/private_rows { Private }
+import ./list_lemmas { filter_keeps_order }
 import ./roles { Role }
 import ./state { Acknowledgment, Answer, Question, State, Supplier, Tender }
 
@@ -13,12 +14,21 @@ fn may_see_supplier(db: State, user: User, supplier_id: Str) -> Bool {
   is_buyer(user) or db.contacts.get(user.id) == supplier_id
 }
 
+// The claims say who may see what in these terms, apart from the code's own tests.
+pub spec fn buys(user: User) -> Bool { user.role >= Role.buyer.rank() }
+
+pub spec fn takes_part(db: State, user: User, tender_id: Str) -> Bool {
+  is_invited =
+    db.contacts.row(user.id) is some(own) and db.invitations.row((tender_id, own)) is not none
+  db.tenders.row(tender_id) is not none and (buys(user) or is_invited)
+}
+
 // Returns none unless the user is a buyer, or works for the supplier that the row belongs to.
-pub fn open<T>(db: State, user: User, stored: Private<T>) -> read T? {
+pub fn open<T: Copy>(db: State, user: User, stored: Private<T>) -> read T? {
   from stored
 
-  claim (result is not none)
-    == (user.role >= Role.buyer.rank() or db.contacts.row(user.id) == stored.owner)
+  claim (result is not none) == (buys(user) or db.contacts.row(user.id) == stored.owner)
+  claim if result is some(row) { identical(stored, Private<T>(stored.owner, row)) }
 
   if not may_see_supplier(db, user, stored.owner) { return none }
   stored.read(private_rows.read_as(stored.owner))
@@ -29,8 +39,7 @@ pub fn open<T>(db: State, user: User, stored: Private<T>) -> read T? {
 
 // Returns none unless the user is a buyer.
 pub fn supplier(db: State, user: User, id: Str) -> Supplier? {
-  claim (result is not none)
-    == (user.role >= Role.buyer.rank() and db.suppliers.row(id) is not none)
+  claim (result is not none) == (buys(user) and db.suppliers.row(id) is not none)
 
   if not is_buyer(user) { return none }
   stored = try db.suppliers.get(id)
@@ -39,12 +48,16 @@ pub fn supplier(db: State, user: User, id: Str) -> Supplier? {
 
 // A buyer gets every supplier, with its id.
 pub fn suppliers(db: State, user: User) -> List<(Text, Supplier)> {
+  claim every id: Text {
+    result.map(row => row.0).has(id) == (buys(user) and db.suppliers.row(id) is not none)
+  }
+
   db.suppliers.all().keys().filter_map(id => (id, try supplier(db, user, id)))
 }
 
 // What the user reads after "asked by" or "acknowledged by".
 pub fn author(db: State, user: User, id: Str) -> Text {
-  claim user.role >= Role.buyer.rank() or result == "you" or result == "a colleague"
+  claim buys(user) or result == "you" or result == "a colleague"
 
   if is_buyer(user) { return db.names.get(id) else "" }
   if id == user.id { "you" } else { "a colleague" }
@@ -58,15 +71,16 @@ fn may_see_tender(db: State, user: User, id: Str) -> Bool {
 }
 
 pub fn tender_ids(db: State, user: User) -> List<Text> {
+  claim every id: Text { result.has(id) == takes_part(db, user, id) }
+  claim result.strictly_sorted((a, b) => a < b)
+
   db.tenders.all().keys().filter(id => may_see_tender(db, user, id))
 }
 
 // A supplier who isn't invited can't tell the tender from one that doesn't exist.
 pub fn tender(db: State, user: User, id: Str) -> Tender {
-  spec is_invited =
-    db.contacts.row(user.id) is some(own) and db.invitations.row((id, own)) is not none
-  claim succeeds
-    == (db.tenders.row(id) is not none and (user.role >= Role.buyer.rank() or is_invited))
+  claim succeeds == takes_part(db, user, id)
+  claim if succeeds { db.tenders.row(id) == result }
 
   if may_see_tender(db, user, id) and db.tenders.get(id) is some(found) { return found }
   fail calls.not_found("There's no such tender, or you haven't been invited to it.")
@@ -75,16 +89,28 @@ pub fn tender(db: State, user: User, id: Str) -> Tender {
 // A buyer gets the invited suppliers' ids and names, in the order of those. A closed tender has the
 // names that it closed with.
 pub fn bidders(db: State, user: User, tender_id: Str) -> List<(Text, Text)> {
+  claim succeeds == takes_part(db, user, tender_id)
+  claim if succeeds and not buys(user) { result.is_empty() }
+  claim if succeeds and buys(user) {
+    is_permutation(result.map(bidder => bidder.0), db.invited_to(tender_id))
+  }
+
   _ = tender(db, user, tender_id)
+  if not is_buyer(user) { return [] }
   closing = db.closing_date(tender_id)
-  suppliers(db, user)
-    .filter(((id, _)) => db.invitations.has((tender_id, id)))
-    .map(((id, found)) => (id, found.name_on(closing)))
-    .sorted_by(((_, name)) => text_search.fold(name))
+  named = db.invited_to(tender_id).map(id => {
+    found = supplier(db, user, id) else panic("a supplier is never removed")
+    (id, found.name_on(closing))
+  })
+
+  named.sorted_by(((_, name)) => text_search.fold(name))
 }
 
 // Returns the id of the supplier that the user acts for in this tender.
 pub fn bidding_for(db: State, user: User, tender_id: Str) -> Text {
+  claim succeeds == (takes_part(db, user, tender_id) and not buys(user))
+  claim if succeeds { db.contacts.row(user.id) == result }
+
   _ = tender(db, user, tender_id)
   if is_buyer(user) { fail calls.forbidden("Only a supplier can do that.") }
   db.contacts.get(user.id) else never
@@ -93,6 +119,15 @@ pub fn bidding_for(db: State, user: User, tender_id: Str) -> Text {
 // ## Questions
 
 pub data Asked { id: Text, supplier_id: Text, question: Question }
+
+// Whether this is a saved question, and the user is a buyer or works for the supplier that asked
+// it.
+pub spec fn may_read(db: State, user: User, tender_id: Str, asked: Asked) -> Bool {
+  identical(
+    db.questions.row((tender_id, asked.id)),
+    some(Private(asked.supplier_id, asked.question)),
+  ) and (buys(user) or db.contacts.row(user.id) == asked.supplier_id)
+}
 
 pub fn question(db: State, user: User, tender_id: Str, id: Str) -> Asked {
   if db.questions.get((tender_id, id)) is some(stored) and open(db, user, stored) is some(found) {
@@ -104,24 +139,58 @@ pub fn question(db: State, user: User, tender_id: Str, id: Str) -> Asked {
 
 // The questions that the user may see, oldest first.
 pub fn questions(db: State, user: User, tender_id: Str) -> List<Asked> {
-  claim if succeeds and user.role < Role.buyer.rank() {
-    every asked in result {
-      db.questions.row((tender_id, asked.id)) is some(stored)
-        and db.contacts.row(user.id) == stored.owner
+  claim succeeds == takes_part(db, user, tender_id)
+  claim if succeeds {
+    every asked in result { may_read(db, user, tender_id, asked) }
+  }
+
+  claim if succeeds {
+    every asked: Asked {
+      if may_read(db, user, tender_id, asked) { result.has(asked) }
     }
   }
 
+  claim if succeeds { result.strictly_sorted((a, b) => a.id < b.id) }
+
   _ = tender(db, user, tender_id)
-  db.questions.all().under(tender_id).to_list().filter_map(((key, stored)) => {
-    Asked { id: key.1, supplier_id: stored.owner, question: try open(db, user, stored) }
+  question_rows(db, user, tender_id).map(((key, stored)) => {
+    Asked { id: key.1, supplier_id: stored.owner, question: open(db, user, stored) else never }
   })
+}
+
+fn question_rows(db: State, user: User, tender_id: Str) -> List<((Text, Text), Private<Question>)> {
+  claim every (key, stored) in result {
+    key.0 == tender_id
+      and identical(db.questions.row(key), some(stored))
+      and may_see_supplier(db, user, stored.owner)
+  }
+
+  claim every key: (Text, Text) {
+    if key.0 == tender_id
+        and db.questions.row(key) is some(stored)
+        and may_see_supplier(db, user, stored.owner) {
+      result.has((key, stored))
+    }
+  }
+
+  claim result.strictly_sorted((a, b) => a.0.1 < b.0.1)
+
+  rows = db.questions.all().under(tender_id).to_list()
+  proof filter_keeps_order(
+    rows,
+    row => may_see_supplier(db, user, row.1.owner),
+    (a, b) => a.0.1 < b.0.1,
+  )
+  rows.filter(row => may_see_supplier(db, user, row.1.owner))
 }
 
 // ## Answers
 
 // Whoever may see a tender gets all of its answers, with their keys, oldest first.
 pub fn answers(db: State, user: User, tender_id: Str) -> List<((Text, Int), Answer)> {
-  // Neither of these mentions the user, so everyone who gets a list gets the same answers.
+  claim succeeds == takes_part(db, user, tender_id)
+
+  // None of these mentions the user, so everyone who gets a list gets the same answers.
   claim if succeeds {
     every (key, answer) in result { key.0 == tender_id and db.answers.row(key) == answer }
   }
@@ -134,6 +203,8 @@ pub fn answers(db: State, user: User, tender_id: Str) -> List<((Text, Int), Answ
     }
   }
 
+  claim if succeeds { result.strictly_sorted((a, b) => a.0.1 < b.0.1) }
+
   _ = tender(db, user, tender_id)
   db.answers.all().under(tender_id).to_list()
 }
@@ -145,6 +216,23 @@ pub fn acknowledgments(
   tender_id: Str,
   supplier_id: Str,
 ) -> List<((Text, Text, Int), Acknowledgment)> {
+  spec may_see = buys(user) or db.contacts.row(user.id) == supplier_id
+  claim may_see or result.is_empty()
+  claim every (key, saved) in result {
+    key.0 == tender_id and key.1 == supplier_id and db.acknowledgments.row(key) == saved
+  }
+
+  claim every key: (Text, Text, Int) {
+    if may_see
+        and key.0 == tender_id
+        and key.1 == supplier_id
+        and db.acknowledgments.row(key) is some(saved) {
+      result.has((key, saved))
+    }
+  }
+
+  claim result.strictly_sorted((a, b) => a.0.2 < b.0.2)
+
   if not may_see_supplier(db, user, supplier_id) { return [] }
   db.acknowledgments.all().under((tender_id, supplier_id)).to_list()
 }

@@ -5,7 +5,22 @@ pub fn State.contacts_of(self, supplier_id: Str) -> List<Text> {
   @contacts.all_with_key(it => it.supplier, supplier_id).keys()
 }
 
-pub fn State.is_draft(self, tender_id: Str) -> Bool { @invitations.count_under(tender_id) == 0 }
+// The ids of the suppliers that are invited to a tender.
+pub fn State.invited_to(self, tender_id: Str) -> List<Text> {
+  claim every id: Text {
+    result.has(id) == (@invitations.row((tender_id, id)) is not none)
+  }
+
+  claim result.strictly_sorted((a, b) => a < b)
+
+  @invitations.all().under(tender_id).keys().map(key => key.1)
+}
+
+pub fn State.is_draft(self, tender_id: Str) -> Bool {
+  claim result == every id: Text { @invitations.row((tender_id, id)) is none }
+
+  @invitations.count_under(tender_id) == 0
+}
 
 // What the supplier was called at the end of that day, or is now if that's still to come.
 pub fn Supplier.name_on(self, day: Date) -> Text {
@@ -25,7 +40,14 @@ pub fn State.material_numbers(self, tender_id: Str) -> List<Int> {
     if @is_material(tender_id, number) { result.has(number) }
   }
 
+  claim result.strictly_sorted((a, b) => a < b)
+
   numbers = @answers.all().under(tender_id).keys().map(key => key.1)
+  proof filter_keeps_order(
+    numbers,
+    number => @answers.get((tender_id, number))?.is_material == true,
+    (a, b) => a < b,
+  )
   numbers.filter(number => @answers.get((tender_id, number))?.is_material == true)
 }
 

@@ -33,8 +33,7 @@ pub fn announce_question(edit tx: Tx, tender_id: Str) {
 }
 
 pub fn announce_answer(db: State, edit tx: Tx, tender_id: Str, number: Int) {
-  invitations = db.invitations.all().under(tender_id).keys()
-  contacts = invitations.flat_map(((_, supplier_id)) => db.contacts_of(supplier_id))
+  contacts = db.invited_to(tender_id).flat_map(supplier_id => db.contacts_of(supplier_id))
   queue(edit tx, contacts, tender_id, :answered(number))
 }
 

@@ -10,6 +10,7 @@ import server/private_rows { Private }
 import server/saved_state { Tx }
 import server/store
 import ../share/closing
+import ./list_lemmas { filter_keeps_order }
 import ./roles { Role }
 import ./swiss_time
 
