@@ -24,7 +24,7 @@ pub fn is_weekday(date: Date) -> Bool { date.weekday() <= 5 }
 
 pub fn five_weekdays_after(date: Date) -> Date {
   claim weekdays_between(time.epoch_day(date), time.epoch_day(result)) == 5
-  claim is_weekday(result)
+  claim is_weekday(result) and weekday_count(time.epoch_day(result)) == 1
 
   days = match date.weekday() {
     6 => 6

@@ -26,6 +26,27 @@ fn PublishedAnswer.new(number: Int, answer: Answer) -> PublishedAnswer {
 
 // The oldest comes first.
 export query list(user: User, db: State, tender_id: Text) -> List<PublishedAnswer> {
+  claim succeeds == access.takes_part(db, user, tender_id)
+  claim if succeeds {
+    every shown in result {
+      db.answers.row((tender_id, shown.number)) == (Answer {
+        question: shown.question,
+        text: shown.text,
+        is_material: shown.is_material,
+        published_at: shown.published_at,
+        corrects: shown.corrects,
+      })
+    }
+  }
+
+  claim if succeeds {
+    every number: Int {
+      if db.answers.row((tender_id, number)) is not none {
+        result.map(shown => shown.number).has(number)
+      }
+    }
+  }
+
   access.answers(db, user, tender_id).map(((key, answer)) => PublishedAnswer(key.1, answer))
 }
 

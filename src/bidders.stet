@@ -5,6 +5,7 @@ import server/backend { Staff, Tx, User }
 import ./access
 import ./acknowledgments { Receipt }
 import ./notices
+import ./roles { Role }
 import ./state { State }
 import ./tenders { Terms }
 
@@ -13,6 +14,23 @@ pub data Bidder { key id: Text, name: Text, missing_count: Int, receipts: List<R
 pub Bidder is fields.Fields
 
 export query list(buyer: Staff, db: State, tender_id: Text) -> List<Bidder> {
+  claim if buyer.role >= Role.buyer.rank() and db.tenders.row(tender_id) is not none {
+    succeeds and is_permutation(result.map(bidder => bidder.id), db.invited_to(tender_id))
+  }
+
+  claim if succeeds {
+    every bidder in result {
+      bidder.missing_count == db.unacknowledged(tender_id, bidder.id).size
+    }
+  }
+
+  // The page says "Up to date" for a count of 0.
+  claim if succeeds {
+    every bidder in result {
+      (bidder.missing_count == 0) == db.is_up_to_date(tender_id, bidder.id)
+    }
+  }
+
   user = User.of_staff(buyer)
   access.bidders(db, user, tender_id).map(((id, name)) => Bidder {
     id,

@@ -29,7 +29,7 @@ pub fn Supplier.name_on(self, day: Date) -> Text {
 
 // ## Material answers
 
-spec fn State.is_material(self, tender_id: Str, number: Int) -> Bool {
+pub spec fn State.is_material(self, tender_id: Str, number: Int) -> Bool {
   @answers.row((tender_id, number)) is some(answer) and answer.is_material
 }
 
@@ -51,31 +51,51 @@ pub fn State.material_numbers(self, tender_id: Str) -> List<Int> {
   numbers.filter(number => @answers.get((tender_id, number))?.is_material == true)
 }
 
-// The numbers of the material answers that a supplier hasn't acknowledged.
+// Whether this is a material answer that the supplier hasn't acknowledged.
+pub spec fn State.is_owed(self, tender_id: Str, supplier_id: Str, number: Int) -> Bool {
+  @is_material(tender_id, number) and @acknowledgments.row((tender_id, supplier_id, number)) is none
+}
+
+pub spec fn State.is_up_to_date(self, tender_id: Str, supplier_id: Str) -> Bool {
+  every number: Int { not @is_owed(tender_id, supplier_id, number) }
+}
+
+// The numbers of the material answers that a supplier hasn't acknowledged, oldest first.
 pub fn State.unacknowledged(self, tender_id: Str, supplier_id: Str) -> List<Int> {
   claim every number: Int {
-    result.has(number)
-      == (@is_material(tender_id, number)
-        and @acknowledgments.row((tender_id, supplier_id, number)) is none)
+    result.has(number) == @is_owed(tender_id, supplier_id, number)
   }
 
-  @material_numbers(tender_id)
-    .filter(number => not @acknowledgments.has((tender_id, supplier_id, number)))
+  claim result.strictly_sorted((a, b) => a < b)
+  claim result.is_empty() == @is_up_to_date(tender_id, supplier_id)
+
+  numbers = @material_numbers(tender_id)
+  proof filter_keeps_order(
+    numbers,
+    number => not @acknowledgments.has((tender_id, supplier_id, number)),
+    (a, b) => a < b,
+  )
+  owed = numbers.filter(number => not @acknowledgments.has((tender_id, supplier_id, number)))
+  prove owed.is_empty() or @is_owed(tender_id, supplier_id, owed[0])
+  owed
 }
 
 // ## The closing date
 
 // The day on which an answer was published, in Switzerland.
 pub fn State.answer_date(self, tender_id: Str, number: Int) -> Date {
+  claim @answers.row((tender_id, number)) is some(saved)
+    and result == swiss_time.date(saved.published_at)
+
   answer = @answers.get((tender_id, number)) else panic("the caller has found this answer")
   swiss_time.date(answer.published_at)
 }
 
 // Whether a day is after the original date, and over five weekdays after each material answer.
-spec fn State.is_too_late(self, tender_id: Str, day: Date) -> Bool {
+pub spec fn State.is_too_late(self, tender_id: Str, day: Date) -> Bool {
   @tenders.row(tender_id) is some(tender) and day > tender.original_closing and every number: Int {
-    if @is_material(tender_id, number) {
-      day > closing.five_weekdays_after(@answer_date(tender_id, number))
+    if @answers.row((tender_id, number)) is some(answer) and answer.is_material {
+      day > closing.five_weekdays_after(swiss_time.date(answer.published_at))
     }
   }
 }

@@ -18,3 +18,18 @@ test "a Swiss day ends an hour before UTC's in winter, and two in summer" {
   )
   expect "{date(time.parse(moment) else never)}" == expected
 }
+
+// By law, summer time runs from early on the last Sunday of March to the last Sunday of October.
+test "every day this century begins at Swiss midnight" {
+  for year in 2000..=2100 {
+    days = (Date.of(year, 1, 1) else never).through(Date.of(year, 12, 31) else never)
+    var ahead = 1h
+    for day in days {
+      midnight = day.start_of_day() - ahead
+      expect date(midnight) == day and date(midnight - 1ms).plus_days(1) == day
+      is_last_sunday = day.weekday() == 7 and day.day >= 25
+      if is_last_sunday and day.month == 3 { ahead = 2h }
+      if is_last_sunday and day.month == 10 { ahead = 1h }
+    }
+  }
+}

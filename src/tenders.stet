@@ -42,6 +42,13 @@ export query list(user: User, db: State, now: Now) -> List<Overview> {
 }
 
 export query overview(user: User, db: State, now: Now, id: Text) -> Overview {
+  claim succeeds == access.takes_part(db, user, id)
+  claim if succeeds {
+    every day: Date { (day > result.closing) == db.is_too_late(id, day) }
+  }
+
+  claim if succeeds { is_true_standing(db, user, id, result.standing) }
+
   tender = access.tender(db, user, id)
   Overview {
     id,
@@ -57,14 +64,26 @@ export query overview(user: User, db: State, now: Now, id: Text) -> Overview {
   }
 }
 
+spec fn is_true_standing(db: State, user: User, id: Str, shown: Standing) -> Bool {
+  match shown {
+    :buyer(up_to_date, invited) => access.buys(user)
+      and invited == db.invited_to(id).size
+      and up_to_date == db.invited_to(id).count(supplier_id => db.is_up_to_date(id, supplier_id))
+    :supplier(numbers) => not access.buys(user)
+      and db.contacts.row(user.id) is some(own)
+      and every number: Int { numbers.has(number) == db.is_owed(id, own, number) }
+  }
+}
+
 fn standing(db: State, user: User, id: Text) -> Standing {
+  claim if access.takes_part(db, user, id) { succeeds and is_true_standing(db, user, id, result) }
+
   if not access.is_buyer(user) {
     return :supplier(db.unacknowledged(id, access.bidding_for(db, user, id)))
   }
 
-  bidders = access.bidders(db, user, id)
-  up_to_date = bidders.count(((supplier_id, _)) => db.unacknowledged(id, supplier_id).is_empty())
-  :buyer(up_to_date, bidders.size)
+  invited = db.invited_to(id)
+  :buyer(invited.count(supplier_id => db.unacknowledged(id, supplier_id).is_empty()), invited.size)
 }
 
 pub fn check_not_closed(db: State, user: User, id: Str, now: Moment) {
