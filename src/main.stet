@@ -16,6 +16,7 @@ import server/saved_state
 import ./access
 import ./people
 import ./routes
+import ./secrecy  // so that it's proved
 import ./state { database }
 
 // Only access.open and the rules can look inside a private row. This doesn't cover a copy of one.

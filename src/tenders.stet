@@ -34,11 +34,25 @@ pub data Overview {
   standing: Standing,
 }
 
-// Open tenders come first, and then those whose closing date is nearest.
 export query list(user: User, db: State, now: Now) -> List<Overview> {
-  access.tender_ids(db, user)
-    .map(id => overview(user, db, now, id))
-    .sorted_by(it => (Int(it.stage), time.days_between(it.today, it.closing).abs()))
+  most_urgent_first(overviews(user, db, now))
+}
+
+pub fn overviews(user: User, db: State, now: Now) -> List<Overview> {
+  spec ids = access.tender_ids(db, user)
+  claim succeeds and result.size == ids.size
+  claim if succeeds {
+    every i in 0..ids.size {
+      overview(user, db, now, ids[i]) returns one and identical(result[i], one)
+    }
+  }
+
+  access.tender_ids(db, user).map(id => overview(user, db, now, id))
+}
+
+// Open tenders come first, and then those whose closing date is nearest.
+fn most_urgent_first(tenders: [Overview]) -> List<Overview> {
+  tenders.sorted_by(it => (Int(it.stage), time.days_between(it.today, it.closing).abs()))
 }
 
 export query overview(user: User, db: State, now: Now, id: Text) -> Overview {

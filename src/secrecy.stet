@@ -1,0 +1,173 @@
+// Proves that no reply tells a supplier anything about a rival, or shows it a name that a buyer
+// typed. Each proof runs one export on two stores that differ only in what the supplier may not
+// know, and compares the replies or the refusals. Nothing calls this code.
+part secrecy_lemmas
+
+import server/backend { Now, Tx, User }
+import server/private_rows { Private }
+import ./access { buys, takes_part }
+import ./acknowledgments
+import ./answers
+import ./questions
+import ./state { Question, QuestionText, State }
+import ./tenders
+
+// All that a contact may know. The stores can differ in anything else: who else exists or is
+// invited, what those have asked and acknowledged, other tenders, and every name.
+pub spec fn look_alike(a: State, b: State, user: User, own: Str) -> Bool {
+  not buys(user)
+    and a.contacts.row(user.id) == own
+    and b.contacts.row(user.id) == own
+    and (every id: Text { takes_part(a, user, id) == takes_part(b, user, id) })
+    and (every id: Text {
+      if takes_part(a, user, id) { a.tenders.row(id) == b.tenders.row(id) }
+    })
+    and (every key: (Text, Int) {
+      if takes_part(a, user, key.0) { a.answers.row(key) == b.answers.row(key) }
+    })
+    and (every key: (Text, Text) {
+      identical(own_question(a, own, key), own_question(b, own, key))
+    })
+    and (every key: (Text, Text, Int) {
+      if key.1 == own { a.acknowledgments.row(key) == b.acknowledgments.row(key) }
+    })
+}
+
+spec fn own_question(db: State, own: Str, key: (Text, Text)) -> Private<Question>? {
+  if db.questions.row(key) is some(stored) and stored.owner == own { some(stored) } else { none }
+}
+
+type Outcome<T, E> = replied(T) | refused(E)
+
+fn outcome<T, E>(call: fn() -> T fails E) -> Outcome<T, E> {
+  :replied(call() catch refusal { return :refused(refusal) })
+}
+
+// ## Queries
+
+pub fn answers_tell_nothing(a: State, b: State, user: User, own: Str, id: Text) -> ProofOnly<Bool>
+    fails nothing {
+  proved require look_alike(a, b, user, own)
+  claim result
+
+  proof same_answers(a, b, user, own, id)
+  first = outcome(() => answers.list(user, a, id))
+  second = outcome(() => answers.list(user, b, id))
+  proof_only(identical(first, second))
+}
+
+pub fn questions_tell_nothing(a: State, b: State, user: User, own: Str, id: Text) -> ProofOnly<Bool>
+    fails nothing {
+  proved require look_alike(a, b, user, own)
+  claim result
+
+  proof same_questions(a, b, user, own, id)
+  first = outcome(() => questions.list(user, a, id))
+  second = outcome(() => questions.list(user, b, id))
+  proof_only(identical(first, second))
+}
+
+pub fn receipts_tell_nothing(a: State, b: State, user: User, own: Str, id: Text) -> ProofOnly<Bool>
+    fails nothing {
+  proved require look_alike(a, b, user, own)
+  claim result
+
+  proof same_acknowledgments(a, b, user, own, id)
+  first = outcome(() => acknowledgments.own(user, a, id))
+  second = outcome(() => acknowledgments.own(user, b, id))
+  proof_only(identical(first, second))
+}
+
+pub fn overview_tells_nothing(
+  a: State,
+  b: State,
+  user: User,
+  own: Str,
+  now: Now,
+  id: Text,
+) -> ProofOnly<Bool> fails nothing {
+  proved require look_alike(a, b, user, own)
+  claim result
+
+  proof same_overview(a, b, user, own, now, id)
+  first = outcome(() => tenders.overview(user, a, now, id))
+  second = outcome(() => tenders.overview(user, b, now, id))
+  proof_only(identical(first, second))
+}
+
+pub fn tenders_tell_nothing(a: State, b: State, user: User, own: Str, now: Now) -> ProofOnly<Bool>
+    fails nothing {
+  proved require look_alike(a, b, user, own)
+  claim result
+
+  first = outcome(() => tenders.list(user, a, now))
+  second = outcome(() => tenders.list(user, b, now))
+  proof same_overviews(a, b, user, own, now)
+  proof_only(identical(first, second))
+}
+
+// ## Mutations
+// The stores still look alike afterwards, so a supplier learns nothing from a series of calls.
+
+pub fn asking_tells_nothing(
+  edit a: State,
+  edit b: State,
+  user: User,
+  own: Str,
+  edit tx_a: Tx,
+  edit tx_b: Tx,
+  id: Text,
+  text: QuestionText,
+) -> ProofOnly<Bool> fails nothing {
+  proved require look_alike(a, b, user, own) and identical(tx_a, tx_b)
+  claim result
+
+  proof same_questions(a, b, user, own, id)
+  proof same_closing_date(a, b, user, own, id)
+  first = outcome(() => questions.ask(user, edit a, edit tx_a, id, text))
+  second = outcome(() => questions.ask(user, edit b, edit tx_b, id, text))
+  prove identical(first, second)
+  prove if first is :replied(new) { a.questions.differs_only_at(old a.questions, (id, new)) }
+  prove if second is :replied(new) { b.questions.differs_only_at(old b.questions, (id, new)) }
+  prove if first is :replied(new) {
+    identical(a.questions.row((id, new)), b.questions.row((id, new)))
+  }
+
+  proof_only(identical(first, second) and look_alike(a, b, user, own))
+}
+
+pub fn withdrawing_tells_nothing(
+  edit a: State,
+  edit b: State,
+  user: User,
+  own: Str,
+  now: Now,
+  id: Text,
+  question_id: Text,
+) -> ProofOnly<Bool> fails nothing {
+  proved require look_alike(a, b, user, own)
+  claim result
+
+  proof same_closing_date(a, b, user, own, id)
+  first = outcome(() => questions.withdraw(user, edit a, now, id, question_id))
+  second = outcome(() => questions.withdraw(user, edit b, now, id, question_id))
+  proof_only(identical(first, second) and look_alike(a, b, user, own))
+}
+
+pub fn acknowledging_tells_nothing(
+  edit a: State,
+  edit b: State,
+  user: User,
+  own: Str,
+  now: Now,
+  id: Text,
+  number: Int,
+) -> ProofOnly<Bool> fails nothing {
+  proved require look_alike(a, b, user, own)
+  claim result
+
+  proof same_closing_date(a, b, user, own, id)
+  first = outcome(() => acknowledgments.add(user, edit a, now, id, number))
+  second = outcome(() => acknowledgments.add(user, edit b, now, id, number))
+  proof_only(identical(first, second) and look_alike(a, b, user, own))
+}
