@@ -55,7 +55,8 @@ export mutation invite(
   if supplier_ids.is_empty() { fail calls.invalid("Choose a supplier to invite.") }
   for supplier_id in supplier_ids {
     invariant every key: (Text, Text) {
-      key.0 == tender_id or db.invitations.row(key) == (old db).invitations.row(key)
+      (key.0 == tender_id and db.suppliers.has(key.1) and db.invitations.row(key) == tx.now)
+        or db.invitations.row(key) == (old db).invitations.row(key)
     }
 
     if not db.suppliers.has(supplier_id) { fail calls.not_found("There's no such supplier.") }

@@ -18,6 +18,12 @@ pub State is saved_state.Stored {
       tx.keeps_rule("an invitation is final, and fixes the terms", terms_stay(before, after))
     proved require fixed_terms
 
+    real_invitations = tx.keeps_rule(
+      "an invitation is to a listed supplier, and isn't backdated",
+      are_real_invitations(before, after, tx.now),
+    )
+    proved require real_invitations
+
     own_questions =
       tx.keeps_rule("a question stays as its supplier asked it", questions_stay(before, after, tx))
     proved require own_questions
@@ -40,6 +46,10 @@ pub State is saved_state.Stored {
 
     in_time = tx.keeps_rule("a closed tender doesn't change", is_in_time(before, after, tx.now))
     proved require in_time
+
+    if not tx.skips_proof {
+      proved require keeps_promises(before, after)
+    }
 
     past_names =
       tx.keeps_rule("a supplier keeps its past names", suppliers_stay(before, after, tx.now))
@@ -84,6 +94,13 @@ fn terms_stay(before: State, after: State) -> Bool {
     and after.invitations.all_old_rows(before.invitations, _ => false)
 }
 
+fn are_real_invitations(before: State, after: State, now: Moment) -> Bool {
+  after.invitations.all_changes(
+    before.invitations,
+    (key, _, at) => after.suppliers.has(key.1) and at == now,
+  )
+}
+
 fn answers_stay(before: State, after: State, now: Moment) -> Bool {
   after.answers.all_old_rows(before.answers, _ => false)
     and after.answers.all_new_values(before.answers, answer => answer.published_at, at => at == now)
@@ -106,8 +123,12 @@ fn is_fair_step(
 ) -> Bool {
   question = look_inside(saved)
   is_own = before.contacts.get(tx.user_id) == saved.owner
-  stored =
-    was else return is_own and question.asker_id == tx.user_id and question.status is :waiting
+  stored = was else {
+    is_invited = before.invitations.has((tender_id, saved.owner))
+    is_fresh = question.asked_at == tx.now and question.status is :waiting
+    return is_own and is_invited and question.asker_id == tx.user_id and is_fresh
+  }
+
   earlier = look_inside(stored)
   if stored.owner != saved.owner or question != (Question { ..earlier, status: question.status }) {
     return false
@@ -183,6 +204,31 @@ fn is_in_time(before: State, after: State, now: Moment) -> Bool {
       before.acknowledgments,
       (key, _, _) => not before.has_closed(key.0, now),
     )
+}
+
+spec fn keeps_promises(before: State, after: State) -> Bool {
+  keeps_terms = every key: (Text, Text) {
+    if before.invitations.row(key) is not none and before.tenders.row(key.0) is some(tender) {
+      after.tenders.row(key.0) == tender
+    }
+  }
+
+  keeps_terms and every key: (Text, Int) {
+    if before.answers.row(key) is some(answer) { after.answers.row(key) == answer }
+  }
+}
+
+// The harm that those rules prevent: no change takes time away from a supplier that's invited.
+pub proof fn never_closes_sooner(
+  before: State,
+  after: State,
+  id: Text,
+  supplier_id: Text,
+  day: Date,
+) {
+  require keeps_promises(before, after)
+  require before.tenders.row(id) is not none, before.invitations.row((id, supplier_id)) is not none
+  claim if after.is_too_late(id, day) { before.is_too_late(id, day) }
 }
 
 // A closed tender's record names its bidders, so removing or renaming one mustn't reach it.

@@ -10,6 +10,7 @@ fn sample() -> State {
     db.invitations.put(("beans", supplier), noon(1))
   }
 
+  add_supplier(edit db, "sambirano")
   db.names.put("ama", "Ama")
   db.tenders.put("beans", closing_on(5))
   db.tenders.put("draft", closing_on(5))
@@ -31,7 +32,10 @@ fn amas_question(status: QuestionStatus, text: QuestionText = "Why?") -> Private
   Private("asante", Question { text, asker_id: "ama", asked_at: noon(1), status })
 }
 
-fn ask(edit db: State) { db.questions.put(("beans", "new"), amas_question(:waiting)) }
+fn ask(edit db: State, day: Int = 2, tender_id: Str = "beans") {
+  question = Question { text: "When?", asker_id: "ama", asked_at: noon(day), status: :waiting }
+  db.questions.put((tender_id, "new"), Private("asante", question))
+}
 
 fn set_status(edit db: State, status: QuestionStatus) {
   db.questions.put(("beans", "q"), amas_question(status))
@@ -91,10 +95,17 @@ test "an invitation is final, and fixes the terms" {
   expect verdict("buyer", db => db.invitations.remove(("beans", "rio"))) == rule
 }
 
+test "an invitation is to a listed supplier, and isn't backdated" {
+  (supplier_id, day) = each(("unlisted", 2), ("sambirano", 1))
+  expect verdict("buyer", db => db.invitations.put(("beans", supplier_id), noon(day)))
+    == "an invitation is to a listed supplier, and isn't backdated"
+}
+
 test "a closed tender doesn't change" {
   (day, expected) = each((5, "allowed"), (6, "a closed tender doesn't change"))
-  expect verdict("buyer", day, db => db.invitations.put(("beans", "new"), noon(day))) == expected
-  expect verdict("ama", day, db => ask(edit db)) == expected
+  expect verdict("buyer", day, db => db.invitations.put(("beans", "sambirano"), noon(day)))
+    == expected
+  expect verdict("ama", day, db => ask(edit db, day)) == expected
   expect verdict("ama", day, db => acknowledge(edit db, "asante", day)) == expected
   expect verdict("buyer", day, db => publish(edit db, 2, noon(day), is_material: true)) == expected
 }
@@ -121,6 +132,8 @@ test "a name is fixed once its owner has joined" {
 
 test "a question stays as its supplier asked it" {
   rule = "a question stays as its supplier asked it"
+  expect verdict("ama", db => ask(edit db, day: 1)) == rule
+  expect verdict("ama", db => ask(edit db, tender_id: "draft")) == rule
   expect verdict(each("luis", "buyer"), db => ask(edit db)) == rule
   expect verdict("ama", db => set_status(edit db, :withdrawn)) == "allowed"
   expect verdict(each("luis", "buyer"), db => set_status(edit db, :withdrawn)) == rule
