@@ -24,6 +24,14 @@ export query own(user: User, db: State, tender_id: Text) -> List<Receipt> {
 
 // This takes one answer's number, so it can't cover one that came after the page was drawn.
 export mutation add(user: User, edit db: State, now: Now, tender_id: Text, number: Int) {
+  claim succeeds
+    == (tenders.may_act(old db, user, tender_id, now) and (old db).is_material(tender_id, number))
+  claim if succeeds {
+    db.contacts.row(user.id) is some(employer)
+      and not db.is_owed(tender_id, employer, number)
+      and db.acknowledgments.differs_only_at(old db.acknowledgments, (tender_id, employer, number))
+  }
+
   supplier_id = access.bidding_for(db, user, tender_id)
   tenders.check_not_closed(db, user, tender_id, now)
   if db.answers.get((tender_id, number))?.is_material != true {

@@ -70,6 +70,13 @@ export mutation publish(
   tender_id: Text,
   answer: NewAnswer,
 ) -> Int {
+  claim if succeeds {
+    db.answers.row((tender_id, result)) is some(saved)
+      and saved.question == answer.question
+      and saved.text == answer.text
+      and saved.is_material == (answer.weight is not :minor)
+  }
+
   user = User.of_staff(buyer)
   check_open(db, user, tx.now, tender_id)
   check_correction(db, tender_id, answer)

@@ -2,6 +2,8 @@
 part of state
 
 pub fn State.contacts_of(self, supplier_id: Str) -> List<Text> {
+  claim every id: Text { result.has(id) == (@contacts.row(id) == supplier_id) }
+
   @contacts.all_with_key(it => it.supplier, supplier_id).keys()
 }
 

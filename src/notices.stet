@@ -33,8 +33,20 @@ pub fn announce_question(edit tx: Tx, tender_id: Str) {
 }
 
 pub fn announce_answer(db: State, edit tx: Tx, tender_id: Str, number: Int) {
-  contacts = db.invited_to(tender_id).flat_map(supplier_id => db.contacts_of(supplier_id))
-  queue(edit tx, contacts, tender_id, :answered(number))
+  queue(edit tx, bidders_contacts(db, tender_id), tender_id, :answered(number))
+}
+
+fn bidders_contacts(db: State, tender_id: Str) -> List<Text> {
+  claim every id in result { works_for_bidder(db, tender_id, id) }
+  claim every id: Text {
+    if works_for_bidder(db, tender_id, id) { result.has(id) }
+  }
+
+  db.invited_to(tender_id).flat_map(supplier_id => db.contacts_of(supplier_id))
+}
+
+spec fn works_for_bidder(db: State, tender_id: Str, user_id: Str) -> Bool {
+  db.contacts.row(user_id) is some(own) and db.invitations.row((tender_id, own)) is not none
 }
 
 fn queue(edit tx: Tx, user_ids: [Text], tender_id: Str, news: News) {
@@ -85,6 +97,11 @@ fn wording(db: State, notice: Notice, site_url: Href) -> (Text, Text) {
       ("{kind} {number}: {title}", "{answer_text(answer)}\n\n{ending}")
     }
   }
+}
+
+pub proof fn all_read_the_same(db: State, notice: Notice, other_id: Text, site_url: Href) {
+  claim wording(db, notice, site_url)
+    == wording(db, Notice { ..notice, user_id: other_id }, site_url)
 }
 
 fn answer_text(answer: Answer) -> Text {

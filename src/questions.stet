@@ -45,17 +45,27 @@ export mutation ask(
   tender_id: Text,
   text: QuestionText,
 ) -> Text {
-  supplier_id = access.bidding_for(db, user, tender_id)
-  tenders.check_not_closed(db, user, tender_id, tx.now)
-  if access.questions(db, user, tender_id).size >= most_per_supplier {
-    fail calls.invalid("A supplier can ask up to {most_per_supplier} questions about one tender.")
-  }
-
+  supplier_id = asking_for(db, user, tender_id, tx.now)
   id = tx.new_id()
   question = Question { text, asker_id: user.id, asked_at: tx.now, status: :waiting }
   db.questions.insert((tender_id, id), Private(supplier_id, question))
   notices.announce_question(edit tx, tender_id)
   id
+}
+
+// Returns the user's supplier, or refuses if it may not ask now.
+fn asking_for(db: State, user: User, tender_id: Str, now: Moment) -> Text {
+  claim succeeds
+    == (tenders.may_act(db, user, tender_id, now)
+      and access.questions(db, user, tender_id).size < 200)
+
+  supplier_id = access.bidding_for(db, user, tender_id)
+  tenders.check_not_closed(db, user, tender_id, now)
+  if access.questions(db, user, tender_id).size >= most_per_supplier {
+    fail calls.invalid("A supplier can ask up to {most_per_supplier} questions about one tender.")
+  }
+
+  supplier_id
 }
 
 export mutation withdraw(user: User, edit db: State, now: Now, tender_id: Text, id: Text) {

@@ -100,6 +100,11 @@ fn standing(db: State, user: User, id: Text) -> Standing {
   :buyer(invited.count(supplier_id => db.unacknowledged(id, supplier_id).is_empty()), invited.size)
 }
 
+// Whether the user works for an invited supplier, and the tender is still open.
+pub spec fn may_act(db: State, user: User, id: Str, now: Moment) -> Bool {
+  access.takes_part(db, user, id) and not access.buys(user) and not db.has_closed(id, now)
+}
+
 pub fn check_not_closed(db: State, user: User, id: Str, now: Moment) {
   _ = access.tender(db, user, id)
   if not db.has_closed(id, now) { return }
