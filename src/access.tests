@@ -105,6 +105,7 @@ fn set_up_supplier(name: Str) -> Customer {
   misspelled = Company { name: "{name} coco", country: "" }
   correction = Edit.of(misspelled, Company { ..misspelled, name: "{name} cocoa" })
   _ = admin.send(Server.suppliers.update(firm.id, correction))
+  withdraw_contact(admin, firm, name)
   signed_out = new_contact(admin, firm.id, "old-{name}")
   expect signed_out.post("/_calls/sign_out", "").status() == 204
 
@@ -122,6 +123,12 @@ fn set_up_supplier(name: Str) -> Customer {
     refused: [(signed_out, "/_calls/account/my_name"), (buyer, only_for_admins)],
     leavers: [(leaver, admin.new_call(Server.people.set_disabled(leaver_id, true)))],
   }
+}
+
+fn withdraw_contact(buyer: TestClient, firm: Firm, name: Str) {
+  buyer.send(Server.suppliers.add_contact(firm.id, "typo-{name}", "typo-{name}@example.com"))
+  contacts = buyer.send(Server.suppliers.list()).flat_map(it => it.contacts)
+  buyer.send(Server.people.withdraw((contacts.first_where(it => it.is_invited) else never).id))
 }
 
 fn scrap_draft(buyer: TestClient, name: Str) {

@@ -1,5 +1,9 @@
 // These tests break each rule on purpose. The mutations never do, so nothing else would notice if a
 // rule were weakened or removed.
+import error
+import system { FakeDisk }
+
+with Fs, Disk, FileInfo, FileControl = FakeDisk.new()
 
 // Ama is Asante's contact, and Luis is Río's. Both are invited to a tender that closes on 5 March.
 fn sample() -> State {
@@ -187,4 +191,44 @@ test "a material answer's correction is material" {
   }
 
   expect verdict("buyer", db => db.answers.put(("beans", 2), correction)) == expected
+}
+
+// Like `verdict`, for a buyer's edit once Kofi has joined. The edit is given his id.
+fn verdict_on_kofi(
+  is_contact: Bool,
+  make_edit: fn(edit State, edit Tx, Str) fails error.Error,
+) -> Text {
+  var before = sample(), tx = saved_state.fake_tx("buyer", noon(2), Role.admin.rank())
+  id = copy members.add_account(edit tx, "kofi", password_hash(), database).id
+  before.names.put(id, "Kofi")
+  if is_contact { before.contacts.put(id, "asante") }
+  var after = copy before
+  make_edit(edit after, edit tx, id)
+  saved_state.run_rules(before, after, edit tx)
+  if tx.broken_rule is some(rule) { "{rule.text()}" } else { "allowed" }
+}
+
+// Hashing needs an open store. An account that has no password only counts as invited.
+fn password_hash() -> members.PasswordHash {
+  with saved_state.Store = database.open(store_options) {
+    return members.hash_password("a-password", database)
+  }
+}
+
+fn make_buyer(edit tx: Tx, id: Str) {
+  members.set_role(edit tx, id, Role.buyer.rank(), members.allowed_by_app(), database)
+}
+
+test "an account is never both a contact and a buyer, or cut loose to become one" {
+  rule = "nobody changes sides"
+  expect verdict_on_kofi(false, (_, tx, id) => make_buyer(edit tx, id)) == "allowed"
+  expect verdict_on_kofi(false, (db, _, id) => db.contacts.put(id, "rio")) == "allowed"
+  expect verdict_on_kofi(true, (_, tx, id) => make_buyer(edit tx, id)) == rule
+  expect verdict_on_kofi(true, (db, _, id) => db.contacts.remove(id)) == rule
+}
+
+test "the name of someone who has joined is neither changed nor removed" {
+  rule = "a name is fixed once its owner has joined"
+  expect verdict_on_kofi(true, (db, _, id) => db.names.put(id, "Yaw")) == rule
+  expect verdict_on_kofi(true, (db, _, id) => db.names.remove(id)) == rule
 }

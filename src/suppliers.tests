@@ -84,6 +84,14 @@ test "nobody changes sides, even before they've accepted their invitation" with 
   })
 }
 
+test "a contact can't invite anyone to be a buyer" with scenarios {
+  play(() => {
+    ama = new_firm(signed_in("admin"), "Asante", "Ama Owusu").contact
+    expect ama.send(Server.people.invite("Ama", "ama2@example.com", :buyer)) fails e
+      and e.kind is :forbidden
+  })
+}
+
 test "a contact isn't made an admin by the server's settings" with scenarios {
   play(() => {
     _ = new_firm(signed_in("admin"), "Asante", "Ama Owusu")
