@@ -40,6 +40,9 @@ pub fn open<T: Copy>(db: State, user: User, stored: Private<T>) -> read T? {
 // Returns none unless the user is a buyer.
 pub fn supplier(db: State, user: User, id: Str) -> Supplier? {
   claim (result is not none) == (buys(user) and db.suppliers.row(id) is not none)
+  claim if result is some(found) and db.suppliers.row(id) is some(saved) {
+    identical(saved, Private(saved.owner, found))
+  }
 
   if not is_buyer(user) { return none }
   stored = try db.suppliers.get(id)

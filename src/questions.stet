@@ -54,7 +54,7 @@ export mutation ask(
 }
 
 // Returns the user's supplier, or refuses if it may not ask now.
-fn asking_for(db: State, user: User, tender_id: Str, now: Moment) -> Text {
+pub fn asking_for(db: State, user: User, tender_id: Str, now: Moment) -> Text {
   claim succeeds
     == (tenders.may_act(db, user, tender_id, now)
       and access.questions(db, user, tender_id).size < 200)

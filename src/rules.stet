@@ -240,14 +240,16 @@ fn suppliers_stay(before: State, after: State, now: Moment) -> Bool {
   })
 }
 
-fn keeps_past_names(earlier: Supplier, later: Supplier, today: Date) -> Bool {
+pub fn keeps_past_names(earlier: Supplier, later: Supplier, today: Date) -> Bool {
   claim if result {
     every day: Date { day >= today or later.name_on(day) == earlier.name_on(day) }
   }
 
   if later.name == earlier.name { return later.former_names == earlier.former_names }
-  later.former_names
-    == earlier.former_names + [FormerName { name: earlier.name, replaced_on: today }]
+  count = earlier.former_names.size
+  later.former_names.size == count + 1
+    and later.former_names[..count] == earlier.former_names
+    and later.former_names[count] == (FormerName { name: earlier.name, replaced_on: today })
 }
 
 // The record also names whoever asked or acknowledged, which nobody does before they've joined.

@@ -124,6 +124,12 @@ pub fn asking_tells_nothing(
 
   proof same_questions(a, b, user, own, id)
   proof same_closing_date(a, b, user, own, id)
+  check_a = outcome(() => questions.asking_for(a, user, id, tx_a.now))
+  check_b = outcome(() => questions.asking_for(b, user, id, tx_b.now))
+
+  // Without this step, the search only just finishes.
+  prove identical(check_a, check_b)
+
   first = outcome(() => questions.ask(user, edit a, edit tx_a, id, text))
   second = outcome(() => questions.ask(user, edit b, edit tx_b, id, text))
   prove identical(first, second)

@@ -1,6 +1,7 @@
 // The buyers' list of suppliers, and of the contacts who sign in for each.
 import calls { Edit }
 import text_search
+import time { Date }
 import unicode
 import server/backend { After, Now, Staff, Tx, User }
 import server/members
@@ -10,7 +11,7 @@ import ./access
 import ./account_mail
 import ./people { Person }
 import ./roles { Role }
-import ./state { database, FormerName, State, Supplier, UserName }
+import ./state { database, FormerName, State, Supplier, UserName, keeps_past_names }
 import ./swiss_time
 
 pub data Company { name: state.CompanyName, country: state.Country }
@@ -46,21 +47,23 @@ export mutation update(
   id: Text,
   change: Edit<Company>,
 ) -> Company {
-  var saved = access.supplier(db, User.of_staff(buyer), id)
+  saved = access.supplier(db, User.of_staff(buyer), id)
     else fail calls.not_found("There's no such supplier.")
   company = change.over(Company(saved))
   check_name_is_free(db, buyer, id, company.name)
-  if company.name != saved.name {
-    saved.former_names.push(FormerName { name: saved.name, replaced_on: swiss_time.date(now) })
+  db.suppliers.put(id, Private(id, edited(saved, company, swiss_time.date(now))))
+  company
+}
+
+fn edited(supplier: Supplier, company: Company, today: Date) -> Supplier {
+  claim keeps_past_names(supplier, result, today)
+
+  var former_names = supplier.former_names
+  if company.name != supplier.name {
+    former_names.push(FormerName { name: supplier.name, replaced_on: today })
   }
 
-  db.suppliers.put(id, Private(id, Supplier {
-    ..saved,
-    name: company.name,
-    country: company.country,
-  }))
-
-  company
+  Supplier { name: company.name, country: company.country, former_names }
 }
 
 fn check_name_is_free(db: State, buyer: Staff, id: Str, name: Str) {
