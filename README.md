@@ -9,27 +9,42 @@ It needs Stet, and Node 22.15 or later.
 
 Open http://127.0.0.1:8081 and sign in. Add some suppliers, each with a contact, draft a tender, and invite them to it. With no mail settings, `stet run` prints each mail, so open a contact's link in a private window to see their side. The server also starts with no settings, but nobody can sign in until there's an admin.
 
-    stet prove --thorough && stet test --thorough --scripts    # about five minutes
+    stet prove --thorough && stet test --thorough --scripts    # about eight minutes
 
 ## What's proved
-The proofs trust Stet's store, and the conversion of a moment to its Swiss date, which is only tested.
+The numbers are those of the rules in NOTES.md. The proofs trust Stet's store, and that sign-in finds the right person and role. They stop at what an export returns, and say nothing of a call that panics.
 
-- **The closing date** is the later of the original date and five weekdays after the latest saved material answer, so it leaves five weekdays after every one of them (share/closing.stet, src/facts.stet). Finding the day of an answer is only tested.
-- **The answers that a supplier has yet to acknowledge** are exactly the material ones with no acknowledgment from it (src/facts.stet).
-- **The functions that fetch rows** give a tender to just the buyers and its invited suppliers, give all of its answers to anyone who gets any, and give a supplier only its own questions (src/access.stet).
-- **No mutation breaks these** (src/rules.stet):
+- **No reply gives a rival away** (1, 2; src/secrecy.stet). A supplier's list of tenders, and a tender's overview, answers, questions and acknowledgments, are the same whoever else is invited, and whatever they've asked or acknowledged. So is the reply when it asks, withdraws or acknowledges, and so is each refusal. The proof names those eight exports, so a new one needs adding. It leaves out how long a reply takes, how Stet makes an id, and what a buyer writes in an answer or the terms.
+- **None of those replies depends on a name** that a buyer typed for a company or a person (3).
+- **Every invited supplier gets every answer,** as the buyer wrote and marked it (3; src/answers.stet). The list of people to mail has just the invited suppliers' contacts, and a mail's words don't depend on who gets it (src/notices.stet).
+- **The functions that fetch rows** give each person all the tenders, questions and acknowledgments that they may see, and no others. Only a buyer gets the suppliers or the bidders (src/access.stet).
+- **The closing date** in a tender's overview is the later of the original date and five weekdays after the Swiss day of the latest material answer (4; share/closing.stet, src/facts.stet, src/tenders.stet). Finding a moment's Swiss day is only tested.
+- **Who is up to date** (7; src/tenders.stet, src/bidders.stet). The buyer's list has each invited supplier once, with the number of material answers that it hasn't acknowledged. The overview counts just those with none as up to date, and tells a supplier exactly which it owes.
+- **An invited supplier's question or acknowledgment is accepted** while the tender is open, if it has asked under 200, or the answer is material (src/questions.stet, src/acknowledgments.stet). For a question, that's proved of the function that decides.
+- **No mutation gives a contact a buyer's role** (11). Only `give_role` can set one, and it refuses a contact (src/people.stet, src/main.stet). The function that makes a contact refuses a buyer's account (src/suppliers.stet). Neither covers the admin whom the settings name.
+- **No mutation breaks these** (src/rules.stet), and none can skip the proof:
   - Only a buyer writes a tender, invites a supplier or publishes an answer.
-  - An invitation is never taken back, and the terms don't change after the first.
-  - An answer is never changed, removed or backdated. A material answer's correction is material too.
-  - A question is asked and withdrawn only by its own supplier, and keeps its words. It's only marked as answered by an answer that's published at that moment.
-  - A supplier acknowledges only for itself, and an acknowledgment is never changed or removed.
-  - After the closing date, no invitation, question, answer or acknowledgment is added or changed.
+  - An answer is never changed, removed or backdated (5). A material answer's correction is material too.
+  - An invitation is to a listed supplier, and is never backdated or taken back. After the first, the terms don't change, and the closing date never comes forward (6).
+  - A question is asked and withdrawn only by its own supplier, which has to be invited, and keeps its words and its time. It's only marked as answered by an answer that's published at that moment (8, 9).
+  - A supplier acknowledges only for itself, and an acknowledgment is never changed or removed (8).
+  - After the closing date, no invitation, question, answer or acknowledgment is added or changed. A supplier is never removed, and keeps the name that it had on each past day (10).
+  - No change moves a contact to another supplier (11).
+
+## What's checked on every change
+A proof can't follow Stet's accounts, so the server refuses any change that breaks these (src/rules.stet).
+
+- No account is both a contact and a buyer, and a contact only stops being one when their account is removed (11).
+- A person's name isn't changed once they've joined, or removed while they have an account (10).
 
 ## What's only tested
-- That no reply tells a supplier about a rival. Tests call every route with and without a rival's invitation, question and acknowledgment, and compare the replies. They don't compare how long a reply takes.
-- That a valid call is accepted, and that the queries, the screens, the mail and the downloaded record show what those proved functions return.
-- That nobody changes sides. The server also checks this on every change.
-- That an answer is refused if it names a bidder or repeats its question. This catches slips, but not a nickname or a hint such as a port, so the buyer still has to take care.
+- That the other routes tell a supplier nothing, and that it can't use a buyer's. Tests call every route with and without a rival, and with different names for the supplier and its people, and compare the replies.
+- A moment's Swiss day, at every midnight from 2000 to 2100.
+- That a closed tender's downloaded record stays the same when a supplier is renamed or a contact is disabled, and that nobody who has joined can be removed.
+- That ADMIN_EMAIL doesn't promote a contact.
+- That each mail is sent, and has no name that a buyer typed.
+- That the other valid calls are accepted, and that the screens, the mail, the record and the rest of the overview show what the proved functions return.
+- That an answer is refused if it names a bidder or repeats its question. This catches slips, but not a nickname, a former name or a hint such as a port, so the buyer still has to take care.
 
 ## The code
 src/ is the server, site/ is the page, and share/ is what both use. Start with src/state.stet and the files named above.
