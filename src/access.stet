@@ -133,6 +133,10 @@ pub spec fn may_read(db: State, user: User, tender_id: Str, asked: Asked) -> Boo
 }
 
 pub fn question(db: State, user: User, tender_id: Str, id: Str) -> Asked {
+  spec owner = db.questions.row((tender_id, id))?.owner
+  claim succeeds == (owner is not none and (buys(user) or db.contacts.row(user.id) == owner))
+  claim if succeeds { result.id == id and may_read(db, user, tender_id, result) }
+
   if db.questions.get((tender_id, id)) is some(stored) and open(db, user, stored) is some(found) {
     return Asked { id, supplier_id: stored.owner, question: found }
   }
