@@ -132,6 +132,19 @@ pub fn asking_tells_nothing(
 
   first = outcome(() => questions.ask(user, edit a, edit tx_a, id, text))
   second = outcome(() => questions.ask(user, edit b, edit tx_b, id, text))
+  prove if check_a is :refused(why) {
+    identical(first, :refused(why))
+  } else {
+    first is :replied(_)
+  }
+
+  prove if check_b is :refused(why) {
+    identical(second, :refused(why))
+  } else {
+    second is :replied(_)
+  }
+
+  prove if first is :replied(x) and second is :replied(y) { x == y }
   prove identical(first, second)
   prove if first is :replied(new) { a.questions.differs_only_at(old a.questions, (id, new)) }
   prove if second is :replied(new) { b.questions.differs_only_at(old b.questions, (id, new)) }
