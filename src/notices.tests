@@ -76,3 +76,17 @@ test "an answer's mail outlasts a relay that's down, and a crash" with scenarios
     for name in ["ama", "luis"] { expect mail_to(name, since).size == 1 }
   })
 }
+
+test "a supplier whose mailbox was full still gets a material answer" with scenarios {
+  play(() => {
+    s = open_tender()
+    wait(30s)
+    set_peer("smtp", :status(552))
+    _ = s.publish(:material)
+    wait(1m)
+    set_peer("smtp", :ok)
+    since = checkpoint()
+    wait(30m)
+    for name in ["ama", "luis"] { expect mail_to(name, since).size == 1 }
+  })
+}
