@@ -1,8 +1,10 @@
-import server/scenarios { Checkpoint, checkpoint, day, kill, move_clock, set_peer, start, wait }
+import server/scenarios {
+  Checkpoint, PeerResponse, checkpoint, day, kill, move_clock, set_peer, start, wait,
+}
 import ./main { play }
 import ./people
 import ./questions
-import ./scene { invite, open_tender }
+import ./scene { invite, march, new_draft, open_tender }
 import ./suppliers { new_contact, new_firm }
 
 fn mail_to(name: Str, since: Checkpoint) -> List<Text> {
@@ -88,5 +90,39 @@ test "a supplier whose mailbox was full still gets a material answer" with scena
     since = checkpoint()
     wait(30m)
     for name in ["ama", "luis"] { expect mail_to(name, since).size == 1 }
+  })
+}
+
+// A relay's code doesn't say whether the trouble will pass, so this has each kind of code.
+test "however the relay fails for two days, all the news is mailed afterwards" with scenarios {
+  set_time_limit(5m)
+  trouble: PeerResponse = each(
+    :down,
+    :drop,
+    :status(421),
+    :status(450),
+    :status(452),
+    :status(535),
+    :status(550),
+    :status(552),
+    :status(553),
+    :status(554),
+  )
+  play(() => {
+    s = open_tender()
+    other = new_draft(s.buyer, "Butter", march(31))
+    wait(30s)
+    set_peer("smtp", trouble)
+    invite(s.buyer, other, [s.rio.id])
+    _ = s.asante.contact.send(Server.questions.ask(s.id, "Why?"))
+    _ = s.publish(:material)
+    wait(1m)
+    move_clock(day * 2)
+    wait(15m)
+
+    set_peer("smtp", :ok)
+    since = checkpoint()
+    wait(30m)
+    expect ["admin", "ama", "luis"].map(name => mail_to(name, since).size) == [1, 1, 2]
   })
 }
