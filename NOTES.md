@@ -47,3 +47,4 @@ The rules:
 - One contact's acknowledgment counts for the company. With no material answers, every supplier is up to date.
 - A supplier can ask up to 200 questions about one tender, counting withdrawn ones.
 - Contacts are mailed each invitation and each answer, and buyers are told of each question. A disabled person gets no mail and can't sign in, and the buyer is warned if nobody can sign in for a bidder.
+- A mail about a tender that fails or is refused is tried again for three days. After that it's dropped, and only the server's log says so.

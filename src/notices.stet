@@ -55,9 +55,19 @@ fn queue(edit tx: Tx, user_ids: [Text], tender_id: Str, news: News) {
   }
 }
 
-// Runs until the server stops. A mail that fails is tried again for three days.
+// Runs until the server stops. A mail that fails is tried again for three days. The queue's own
+// time limit would drop a refused one at once, though a full mailbox is refused too.
 pub fn send_queued() {
-  Notices {}.run_calls(database, :one_peer, job => send(job.value))
+  Notices {}.run_calls(database, :one_peer, try_sending, options: jobs.Options {
+    give_up: :not_ever,
+  })
+}
+
+fn try_sending(job: jobs.Job<Notice>) {
+  send(job.value) catch e {
+    if Clock.now() - job.added_at > 72h { fail jobs.give_up(e) }
+    fail e
+  }
 }
 
 fn send(notice: Notice) {

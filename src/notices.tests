@@ -1,5 +1,6 @@
 import server/scenarios {
-  Checkpoint, PeerResponse, checkpoint, day, kill, move_clock, set_peer, start, wait,
+  Behavior, Checkpoint, PeerResponse, checkpoint, day, kill, move_clock, set_peer,
+  set_peer_behavior, start, wait,
 }
 import ./main { play }
 import ./people
@@ -124,5 +125,27 @@ test "however the relay fails for two days, all the news is mailed afterwards" w
     since = checkpoint()
     wait(30m)
     expect ["admin", "ama", "luis"].map(name => mail_to(name, since).size) == [1, 1, 2]
+  })
+}
+
+test "a dead address doesn't hold up the others, and is left alone after three days"
+    with scenarios {
+  play(() => {
+    s = open_tender()
+    wait(30s)
+    set_peer_behavior("smtp", Behavior { response: :status(550), path: "ama@example.com" })
+    for _ in 0..20 { _ = s.publish(:minor) }
+    wait(20m)
+    since = checkpoint()
+    _ = s.publish(:material)
+    wait(10s)
+    expect mail_to("luis", since).size == 1 and mail_to("ama", since).is_empty()
+
+    move_clock(day * 3)
+    wait(30m)
+    set_peer("smtp", :ok)
+    later = checkpoint()
+    wait(30m)
+    expect later.outgoing_calls("MAIL").is_empty()
   })
 }
