@@ -1,8 +1,10 @@
+import calls { Edit }
 import test_tabs { css }
 import server/scenarios { becomes_true, day, move_clock }
 import ./main { play }
-import ./scene { march, new_answer, new_draft, open_tender }
+import ./scene { Scene, invite, march, new_answer, new_draft, open_tender }
 import ./acknowledgments
+import ./suppliers { Company }
 
 test "one reworded answer settles two questions, and reaches every bidder"
     with scenarios, test_tabs {
@@ -176,5 +178,35 @@ test "private words stay out of an answer's text too, but public ones may be use
     correction = NewAnswer { ..new_answer(:minor), corrects: s.publish(:minor) }
     _ = s.asante.contact.send(Server.questions.ask(s.id, correction.question))
     expect s.buyer.send(Server.answers.publish(s.id, correction)) == 2
+  })
+}
+
+// ## Which names count
+
+// Returns the new bidder's id.
+fn add_bidder(s: Scene, name: Str) -> Text {
+  id = s.buyer.send(Server.suppliers.add(Company { name, country: "" }))
+  invite(s.buyer, s.id, [id])
+  id
+}
+
+fn rename(s: Scene, id: Str, was: Str, name: Str) {
+  change = Edit.of(Company { name: was, country: "" }, Company { name, country: "" })
+  _ = s.buyer.send(Server.suppliers.update(id, change))
+}
+
+fn is_taken_for_a_name(s: Scene, text: Str) -> Bool {
+  s.buyer.post_call(Server.answers.review(s.id, new_answer(:minor, text))).contains("is bidding")
+}
+
+test "a bidder isn't named without its Corp, by a former name, or by a pasted contact"
+    with scenarios {
+  play(() => {
+    s = open_tender()
+    _ = add_bidder(s, "Sambirano Agro Corp.")
+    rename(s, s.asante.id, "Asante Cocoa Ltd", "Volta Beans")
+    s.buyer.send(Server.suppliers.add_contact(s.rio.id, "Yaw\u{a0}Boateng", "yaw@example.com"))
+    names: [Str] = ["Sambirano Agro", "Asante Cocoa Ltd", "Yaw Boateng"]
+    expect names.filter(name => not is_taken_for_a_name(s, "As {name} asked, yes.")) == []
   })
 }
