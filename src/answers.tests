@@ -210,3 +210,44 @@ test "a bidder isn't named without its Corp, by a former name, or by a pasted co
     expect names.filter(name => not is_taken_for_a_name(s, "As {name} asked, yes.")) == []
   })
 }
+
+// How cocoa traders' names are written in their own countries. Keep this apart from the code's
+// list.
+const styles: List<Text> = [
+  "* Ltd", "* Limited", "* Co., Ltd.", "* Company Limited", "* & Co.", "* and Company", "* Corp.",
+  "* Corporation", "*, Inc.", "* Incorporated", "* L.L.C.", "* LLP", "* P.L.C.", "* (Pty) Ltd",
+  "* Pte. Ltd.", "* Pvt. Ltd.", "* Sdn. Bhd.", "* Berhad", "PT * Tbk", "The * Company", "* AG",
+  "* GmbH & Co. KG", "* SE", "* B.V.", "* N.V.", "* BVBA", "* A/S", "* ApS", "* AB", "* Oy",
+  "* S.p.A.", "* S.r.l.", "* S.L.", "* Lda.", "* S.à r.l.", "* Sagl", "* et Cie", "* SASU",
+  "* SCOOPS", "* COOP-CA", "* S.A.C.", "* S.A.A.", "* E.I.R.L.", "* C.A.", "* Cía. Ltda.",
+  "* y Cía. S.A.S.", "* S.A. de C.V.", "* S. de R.L.",
+]
+
+test "a company is known without its legal form, before and after it's renamed" with scenarios {
+  set_time_limit(5m)
+  play(() => {
+    s = open_tender()
+    var missed = List<Text>()
+    for i, style in styles {
+      name = style.replace("*", "Kokoo {i}")
+      id = add_bidder(s, name)
+      if not is_taken_for_a_name(s, "Ask Kokoo {i} today.") { missed.push(name) }
+      rename(s, id, name, "Second {i}")
+      rename(s, id, "Second {i}", "Third {i}")
+      for known in ["Kokoo", "Second", "Third"] {
+        if not is_taken_for_a_name(s, "Ask {known} {i} today.") { missed.push("{name}: {known}") }
+      }
+    }
+
+    expect missed == []
+  })
+}
+
+test "a contact is known whatever is between their two names" with scenarios {
+  gap: Str = each(" ", "  ", "\t", "\u{a0}", "\u{202f}", "\u{3000}", ".", ",")
+  play(() => {
+    s = open_tender()
+    s.buyer.send(Server.suppliers.add_contact(s.rio.id, "Yaw{gap}Boateng", "yb@example.com"))
+    expect is_taken_for_a_name(s, "Ask Yaw Boateng.")
+  })
+}
