@@ -251,3 +251,16 @@ test "a contact is known whatever is between their two names" with scenarios {
     expect is_taken_for_a_name(s, "Ask Yaw Boateng.")
   })
 }
+
+test "an answer can mention cacao and São Paulo, though Paulo Sá and Cacao S.A. take part"
+    with scenarios {
+  play(() => {
+    s = open_tender()
+    s.buyer.send(
+      Server.suppliers.add_contact(add_bidder(s, "Cacao S.A."), "Paulo Sá", "ps@example.com")
+    )
+    texts: [Str] = ["Fine cacao only.", "Samples go to São Paulo."]
+    expect texts.filter(text => is_taken_for_a_name(s, text)) == []
+    expect is_taken_for_a_name(s, "Ask Cacao SA.") and is_taken_for_a_name(s, "Ask Paulo Sa.")
+  })
+}
