@@ -264,3 +264,33 @@ test "an answer can mention cacao and São Paulo, though Paulo Sá and Cacao S.A
     expect is_taken_for_a_name(s, "Ask Cacao SA.") and is_taken_for_a_name(s, "Ask Paulo Sa.")
   })
 }
+
+// A buyer can't overrule a refusal, and can't always do without a word.
+test "no name keeps the trade's own words, or a first name, out of an answer" with scenarios {
+  set_time_limit(5m)
+  play(() => {
+    s = open_tender()
+    words: [Str] = ["Cocoa", "Cacao", "Kakao", "Cacau", "Chocolate", "Beans"]
+    for i, style in styles { _ = add_bidder(s, style.replace("*", words[i % words.size])) }
+    for i, surname in ["", "Sá", "Co", "Ag", "Oy", "Se"] {
+      s.buyer.send(Server.suppliers.add_contact(s.rio.id, "May {surname}", "c{i}@example.com"))
+    }
+
+    expect words.filter(word => is_taken_for_a_name(s, "Ship the {word} soon.")) == []
+    expect not is_taken_for_a_name(s, "You may ship in May.")
+  })
+}
+
+test "renaming a company frees any word that its name ruled out" with scenarios {
+  set_time_limit(5m)
+  play(() => {
+    s = open_tender()
+    for i, style in styles + ["*"] {
+      name = style.replace("*", "Ghana")
+      rename(s, add_bidder(s, name), name, "Kokoo {i}")
+    }
+
+    expect not is_taken_for_a_name(s, "Ship from the Ghana coast.")
+    expect is_taken_for_a_name(s, "Ask Ghana Ltd.")
+  })
+}
