@@ -44,7 +44,7 @@ A proof can't follow Stet's accounts, so the server refuses any change that brea
 - That ADMIN_EMAIL doesn't promote a contact.
 - That each mail is sent, and has no name that a buyer typed.
 - That the other valid calls are accepted, and that the screens, the mail, the record and the rest of the overview show what the proved functions return.
-- That an answer is refused if it names a bidder or repeats its question. This catches slips, but not a nickname, a former name or a hint such as a port, so the buyer still has to take care.
+- That an answer is refused if it names a bidder or repeats its question. This catches slips, but not a shortened name, a nickname or a hint such as a port, so the buyer still has to take care.
 
 ## The code
 src/ is the server, site/ is the page, and share/ is what both use. Start with src/state.stet and the files named above.

@@ -3,19 +3,60 @@
 import text_search
 import unicode
 
-// People leave these off a company's name. "S.A." is two words here.
+// An address counts as a contact's name.
+pub type NameKind = company | former_company | contact
+pub data Name { kind: NameKind, text: Text }
+
+// People leave these off the end of a company's name. They're written here with no dots or spaces.
 const legal_forms: List<Text> = [
-  "ag", "b v", "bv", "gmbh", "inc", "limited", "llc", "ltd", "ltda", "plc",
-  "s a", "s a c", "s a r l", "s a s", "sa", "sac", "sarl", "sas", "co",
+  "ab", "ag", "andco", "andcompany", "aps", "as", "berhad", "bhd", "bv", "bvba", "ca", "cia", "cie",
+  "co", "company", "coop", "coopca", "corp", "corporation", "decv", "eirl", "etcie", "gmbh", "inc",
+  "incorporated", "kg", "lda", "limited", "llc", "llp", "ltd", "ltda", "nv", "oy", "plc", "pte",
+  "pty", "pvt", "sa", "saa", "sac", "sagl", "sarl", "sas", "sasu", "scoops", "sderl", "sdn", "se",
+  "sl", "spa", "srl", "tbk", "ycia",
 ]
 
+// And these off its start.
+const openings: List<Text> = ["pt", "the"]
+
+// No answer can do without these, so they only name a company along with its legal form.
+const trade_words: List<Text> = ["beans", "cacao", "cacau", "chocolate", "cocoa", "kakao"]
+
 // Returns the first of the names that's in the text, whatever its case, accents and punctuation.
-pub fn first_named(text: Str, names: [Text]) -> Text? {
+pub fn first_named(text: Str, names: [Name]) -> Text? {
   words = plain_words(text)
-  names.first_where(name => {
-    wanted = without_legal_form(plain_words(name))
-    not wanted.is_blank() and words.contains(wanted)
-  })
+  names.first_where(name => spellings(name).any(spelling => words.contains(spelling)))?.text
+}
+
+// One word only counts as a company's present name. The buyer can change that, but not a former
+// one or a contact's, so a contact who is just "May" would keep that word out of every answer.
+fn spellings(name: Name) -> List<Text> {
+  words = plain_words(name.text).words().list().map(word => Text(word))
+  ways = if name.kind is :contact { [words] } else { ways_to_write_company(words) }
+  ways
+    .filter(way => way.size > 1 or name.kind is :company)
+    .filter(way => way.any(word => not trade_words.has(word)))
+    .map(way => " {way.join(" ")} ")
+}
+
+// Without its legal form, with it, and with it as one word, as in "SA" for "S.A.".
+fn ways_to_write_company(words: [Text]) -> List<List<Text>> {
+  name = if words.size > 1 and openings.has(words[0]) { words[1..] } else { words }
+
+  // A name can end in several, as in "GmbH & Co. KG".
+  var at = name.size
+  while legal_form_start(name[..at]) is some(start) { at = start }
+  if at == name.size { return [name] }
+  [name[..at], name, name[..at] + [name[at..].join("")]]
+}
+
+// More than one letter has to be left, or "A.C.A." would come down to the word "a".
+fn legal_form_start(words: [Text]) -> Int? {
+  for at in 1..words.size {
+    if words[..at].join("").char_count() > 1 and legal_forms.has(words[at..].join("")) { return at }
+  }
+
+  none
 }
 
 // A supplier can be known by how it writes. Any question may contain a very short one by chance, so
@@ -37,13 +78,4 @@ fn plain_words(text: Str) -> Text {
   }
 
   words
-}
-
-// A name can end in two, as in "Co., Ltd.", so "co" is tried last.
-fn without_legal_form(take name: Text) -> Text {
-  for form in legal_forms {
-    if name.strip_suffix(" {form} ") is some(rest) and not rest.is_blank() { name = "{rest} " }
-  }
-
-  name
 }

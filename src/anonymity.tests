@@ -1,4 +1,11 @@
-const names: List<Text> = ["Río Verde S.A.", "Kuapa Co., Ltd.", "ama@asante.example", "AG", "???"]
+const names: List<Name> = [
+  Name { kind: :company, text: "Río Verde S.A." },
+  Name { kind: :company, text: "Kuapa Co., Ltd." },
+  Name { kind: :contact, text: "ama@asante.example" },
+  Name { kind: :company, text: "A.C.A. Ltd" },
+  Name { kind: :company, text: "AG" },
+  Name { kind: :company, text: "???" },
+]
 
 test "a name is found however it's typed" {
   text = each("Rio Verde asked", "as RÍO\nVERDE’s letter says", "(rio-verde)", "Río Verde S.A.")
@@ -6,6 +13,7 @@ test "a name is found however it's typed" {
 }
 
 expect first_named("Ask Kuapa.", names) == "Kuapa Co., Ltd."
+expect first_named("Ask A.C.A. today.", names) == "A.C.A. Ltd"
 expect first_named("Write to Ama@Asante.example.", names) == "ama@asante.example"
 
 test "part of a word or of a name isn't a name" {

@@ -4,7 +4,7 @@ import server/backend { Now, Staff, Tx, User }
 import server/members { Members }
 import ./access
 import ./account
-import ./anonymity { repeats }
+import ./anonymity { Name, repeats }
 import ./notices
 import ./questions
 import ./state { Answer, AnswerText, QuestionText, State, database }
@@ -156,17 +156,21 @@ fn repeats_private_words(db: State, user: User, tender_id: Str, text: Str) -> Bo
   })
 }
 
-// The invited companies' names, and their contacts' names and addresses.
-fn bidders_names(db: State, accounts: Members, user: User, tender_id: Str) -> List<Text> {
-  var names = List<Text>()
-  for (supplier_id, company) in access.bidders(db, user, tender_id) {
-    names.push(company)
-    for contact_id in db.contacts_of(supplier_id) {
-      if accounts.get(contact_id) is some(member) { names.push(member.name) }
+// Every name that an invited company has had, and its contacts' names and addresses.
+fn bidders_names(db: State, accounts: Members, user: User, tender_id: Str) -> List<Name> {
+  var names = List<Name>()
+  for supplier_id in db.invited_to(tender_id) {
+    supplier = access.supplier(db, user, supplier_id) else panic("a supplier is never removed")
+    names.push(Name { kind: :company, text: supplier.name })
+    for former in supplier.former_names {
+      names.push(Name { kind: :former_company, text: former.name })
+    }
 
-      // A contact who is just "May" mustn't keep that word out of every answer.
-      name = account.name_of(db, contact_id)
-      if name.trim().has(' ') { names.push(name) }
+    for contact_id in db.contacts_of(supplier_id) {
+      names.push(Name { kind: :contact, text: account.name_of(db, contact_id) })
+      if accounts.get(contact_id) is some(member) {
+        names.push(Name { kind: :contact, text: member.name })
+      }
     }
   }
 

@@ -270,7 +270,7 @@ test "no name keeps the trade's own words, or a first name, out of an answer" wi
   set_time_limit(5m)
   play(() => {
     s = open_tender()
-    words: [Str] = ["Cocoa", "Cacao", "Kakao", "Cacau", "Chocolate", "Beans"]
+    words: [Str] = ["Cocoa", "Cacao", "Kakao", "Cacau", "Chocolate", "Beans", "Cocoa Beans"]
     for i, style in styles { _ = add_bidder(s, style.replace("*", words[i % words.size])) }
     for i, surname in ["", "Sá", "Co", "Ag", "Oy", "Se"] {
       s.buyer.send(Server.suppliers.add_contact(s.rio.id, "May {surname}", "c{i}@example.com"))
