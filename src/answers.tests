@@ -181,6 +181,17 @@ test "private words stay out of an answer's text too, but public ones may be use
   })
 }
 
+test "a question isn't published just by leaving off its greeting" with scenarios {
+  play(() => {
+    s = open_tender()
+    question: Text = "Can we deliver our first lot of forty tonnes from Guayaquil in May?"
+    _ = s.rio.contact.send(Server.questions.ask(s.id, "Dear Ruth,\n{question}\nRegards, Luis"))
+    pasted = NewAnswer { ..new_answer(:minor), question }
+    expect s.buyer.send(Server.answers.publish(s.id, pasted)) fails e
+      and e.message.contains("own words")
+  })
+}
+
 // ## Which names count
 
 // Returns the new bidder's id.
