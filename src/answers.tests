@@ -5,6 +5,7 @@ import ./main { play }
 import ./scene { Scene, invite, march, new_answer, new_draft, open_tender }
 import ./acknowledgments
 import ./suppliers { Company }
+import ./tenders { Terms }
 
 test "one reworded answer settles two questions, and reaches every bidder"
     with scenarios, test_tabs {
@@ -189,6 +190,55 @@ test "a question isn't published just by leaving off its greeting" with scenario
     pasted = NewAnswer { ..new_answer(:minor), question }
     expect s.buyer.send(Server.answers.publish(s.id, pasted)) fails e
       and e.message.contains("own words")
+  })
+}
+
+test "a reworded question may have any passage of a private one, short of eight words"
+    with scenarios {
+  set_time_limit(5m)
+  play(() => {
+    s = open_tender()
+    private: Text = "Hello. We load at Tema, in 62.5 kg\nbags. Will you take those? Thanks, Ama"
+    _ = s.asante.contact.send(Server.questions.ask(s.id, private))
+    words = private.replace("62.5", "62 5").words().list()
+    for start in 0..words.size {
+      for end in start + 1..=words.size {
+        question: Text = "One bidder asks: {words[start..end].join(" ").upper_ascii()} (shortened)"
+        review = Server.answers.review(s.id, NewAnswer { ..new_answer(:minor), question })
+        expect s.buyer.post_call(review).contains("own words") == (end - start >= 8)
+      }
+    }
+  })
+}
+
+test "a supplier can't stop the buyer from using public words, by quoting them" with scenarios {
+  play(() => {
+    s = open_tender()
+    (title, description, question, text): (Text, Text, Text, Text) = (
+      "Fine cocoa beans for the main crop of next year",
+      "Bids go by courier to our office in Kilchberg.",
+      "How long before shipment does each sample have to arrive?",
+      "Each sample has to arrive ten days before its lot is shipped.",
+    )
+    id = s.buyer.send(Server.tenders.create(Terms {
+      title,
+      description,
+      original_closing: march(9),
+    }))
+
+    invite(s.buyer, id, [s.rio.id])
+    _ = s.buyer.send(Server.answers.publish(id, NewAnswer { question, text, weight: :minor }))
+    for public in [title, description, question, text] {
+      _ = s.rio.contact.send(Server.questions.ask(id, public))
+      _ = s.rio.contact.send(Server.questions.ask(id, "You write: {public} Really?"))
+      again = NewAnswer { question: public, text: public, weight: :minor }
+      expect s.buyer.send(Server.answers.review(id, again)) succeeds
+    }
+
+    // The buyer's own papers aren't in the app, and an answer may need their exact words.
+    clause: Text = "Beans shall be packed in new jute bags of food grade."
+    _ = s.rio.contact.send(Server.questions.ask(id, "Clause 4 says: {clause} Is sisal allowed?"))
+    expect s.buyer.send(Server.answers.review(id, new_answer(:minor, "No. {clause}"))) succeeds
   })
 }
 
