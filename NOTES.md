@@ -42,7 +42,7 @@ The rules:
 - To correct an answer, the buyer publishes another. The old one stays, struck through, and can't be corrected twice. If it was material, so is the correction, and both need acknowledging.
 - An answer is refused if it has an invited company's name, with or without a common ending such as Ltd, or a contact's address. So it is for two words or more that make up a contact's name, or a company's former one.
 - A name that's only words such as cocoa, cacao or beans needs its ending to count. To use any other word that's a bidder's whole name, the buyer has to rename that bidder.
-- An answer is also refused if it repeats a private question, or contains one of eight words or more, unless those words are on the board already.
+- An answer is also refused if it repeats a private question, or contains one of eight words or more, or if its reworded question has eight words in a row from one. Words that are in the terms or on the board already don't count.
 - A supplier can be renamed at any time. Open tenders follow that, and a closed one keeps the name that it closed with. A supplier is never removed, and a person's name is fixed once they've accepted their invitation.
 - A contact reads "you" or "a colleague" for who asked or acknowledged, and their own address in the header. Buyers read the names.
 - One contact's acknowledgment counts for the company. With no material answers, every supplier is up to date.

@@ -59,11 +59,33 @@ fn legal_form_start(words: [Text]) -> Int? {
   none
 }
 
-// A supplier can be known by how it writes. Any question may contain a very short one by chance, so
-// that has to be the whole text.
+// A supplier can be known by how it writes, but fewer words than this may match by chance.
+const passage_size = 8
+
+// Whether the text has all of the question. A short one has to be the whole text.
 pub fn repeats(text: Str, question: Str) -> Bool {
   (words, asked) = (plain_words(text), plain_words(question))
-  words == asked or (asked.words().count() >= 8 and words.contains(asked))
+  words == asked or (asked.words().count() >= passage_size and words.contains(asked))
+}
+
+// Returns a passage of the text that's in a private question, and in nothing that's public.
+pub fn copied_passage(text: Str, private: [Text], public: [Text]) -> Text? {
+  var suspects = Set.of(passages(text))
+  for source in public {
+    for passage in passages(source) { suspects.swap_remove(passage) }
+  }
+
+  for question in private {
+    if passages(question).first_where(it => suspects.has(it)) is some(found) { return found }
+  }
+
+  none
+}
+
+fn passages(text: Str) -> List<Text> {
+  plain = plain_words(text)
+  words = plain.words().list()
+  List.filled_by(max(0, words.size - passage_size + 1), i => words[i..i + passage_size].join(" "))
 }
 
 // Each word has one space before it and one after, so that a search finds only whole words.

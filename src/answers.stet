@@ -127,6 +127,8 @@ fn check_correction(db: State, tender_id: Str, answer: NewAnswer) {
 
 fn check_wording(db: State, accounts: Members, user: User, tender_id: Str, answer: NewAnswer) {
   names = bidders_names(db, accounts, user, tender_id)
+  private: List<Text> = access.questions(db, user, tender_id).map(asked => asked.question.text)
+  public = public_texts(db, user, tender_id)
   for (field, text) in [("question", answer.question[..]), ("text", answer.text[..])] {
     if anonymity.first_named(text, names) is some(name) {
       fail calls.invalid(
@@ -135,25 +137,33 @@ fn check_wording(db: State, accounts: Members, user: User, tender_id: Str, answe
       )
     }
 
-    if repeats_private_words(db, user, tender_id, text) {
+    if private.any(asked => repeats(text, asked) and not public.any(it => repeats(it, asked))) {
       fail calls.invalid(
         "These are a supplier's own words, which could give it away. Reword them.",
         field: field,
       )
     }
   }
+
+  // Any question can be reworded, but an answer may need a clause that a supplier has quoted too.
+  if anonymity.copied_passage(answer.question, private, public) is some(passage) {
+    fail calls.invalid(
+      "These are a supplier's own words, which could give it away: “{passage}”. Reword them.",
+      field: "question",
+    )
+  }
 }
 
-// Words that a supplier only quoted from the board aren't private, and a correction may need them.
-fn repeats_private_words(db: State, user: User, tender_id: Str, text: Str) -> Bool {
-  published = access.answers(db, user, tender_id)
-  access.questions(db, user, tender_id).any(asked => {
-    words = asked.question.text
-    repeats(text, words)
-      and not published.any(
-        ((_, answer)) => repeats(answer.question, words) or repeats(answer.text, words)
-      )
-  })
+// Words that a supplier only quoted from these aren't private, and a correction may need them.
+fn public_texts(db: State, user: User, tender_id: Str) -> List<Text> {
+  tender = access.tender(db, user, tender_id)
+  var texts: List<Text> = [tender.title, tender.description]
+  for (_, answer) in access.answers(db, user, tender_id) {
+    texts.push(answer.question)
+    texts.push(answer.text)
+  }
+
+  texts
 }
 
 // Every name that an invited company has had, and its contacts' names and addresses.
