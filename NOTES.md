@@ -1,15 +1,21 @@
 # Notes
 
 ## Open questions
-The brief doesn't settle these. Each says what the app does today.
+The brief doesn't settle these. Each says what the app does today. The first six are ways round a rule below, so settle them before a real tender.
 
-- **Do public holidays count as weekdays?** They do. The brief says weekdays, and holidays differ between cantons and between the suppliers' countries.
+- **Should a supplier approve its own contacts?** It doesn't, and can't see who they are. So a buyer can add a second address of their own as a contact. They can then acknowledge for that supplier, and write to it alone in a question that shows as a colleague's. Other buyers can see the extra contact. To close this, only a supplier's first contact would be added by a buyer.
+- **Should a second tender with one bidder be refused?** It isn't. So a buyer could write to one supplier in the title, description or answers of a tender made just for that. The app can't tell that from a real tender, but it can never be deleted, and every buyer sees it.
+- **Should a supplier see that its question was set aside?** It does, so a buyer can say yes or no to it alone, as with "Set this aside if bulk is fine". The other way is to show it as waiting for good.
+- **Should the wording check warn, and let the buyer overrule it?** It refuses, so it has to stay narrow. It misses "Asante" for Asante Cocoa Ltd, a former name of one word, and part of a question that's pasted into the answer's text. Yet with Ghana Cocoa Company invited, no answer can say "Ghana cocoa". A warning could cover all of these, but could be clicked past.
+- **Should an invitation be refused if the terms or an earlier answer name that supplier?** It isn't, and the terms are never checked for names. An answer can't be changed, so a refusal would shut the supplier out.
+- **Should a contact who is enabled again be mailed what they missed?** They aren't, though it's all on the board. So a buyer can give one supplier a head start by disabling its rivals' contacts.
+- **Should a contact be mailed before they've joined?** They are, even once their link has expired. So a mistyped address gets the terms and every answer until it's withdrawn. Otherwise a supplier that's slow to join would hear nothing.
+- **Do public holidays count as weekdays?** They do. The brief says weekdays, and holidays differ between cantons and between the suppliers' countries. So an answer on the Wednesday before Easter leaves three working days.
 - **Can an answer reopen a tender that has closed?** No, it's refused, since the bids may have been opened by then. An answer on the closing date itself is in time.
 - **At what hour does a tender close?** At the end of its closing date, Swiss time, so that all five weekdays are whole ones.
 - **Does a late invitation move the closing date?** No, only a material answer does. The newcomer sees every earlier answer, and has the material ones to acknowledge.
 - **May a buyer extend a tender by hand?** No, since the brief gives a formula for the date.
 - **Must a tender have two bidders before anything is answered?** No. With one invited, that one is everyone, and whoever is invited later reads the same answers.
-- **Should a second tender with one bidder be refused?** It isn't. So a buyer could write to one supplier in the title, description or answers of a tender made just for that. The app can't tell that from a real tender, but it can never be deleted, and every buyer sees it.
 - **Should contacts see their colleagues' names?** They don't, since a buyer types those and could put an answer in one. To show them, each contact would have to give their own.
 
 ## Rules that always hold
@@ -40,7 +46,7 @@ The rules:
 - One answer can settle several questions, or none. Suppliers can't tell which, except for their own.
 - A buyer can set a question aside, and reopen it. Its supplier sees that, but gets no reason, which would be a private answer.
 - To correct an answer, the buyer publishes another. The old one stays, struck through, and can't be corrected twice. If it was material, so is the correction, and both need acknowledging.
-- An answer is refused if it has an invited company's name, with or without a common ending such as Ltd, or a contact's address. So it is for two words or more that make up a contact's name, or a company's former one.
+- An answer is refused if it has an invited company's name, with or without a common ending such as Ltd, or a contact's address. A contact's name and a company's former name count too, unless they're a single word.
 - A name that's only words such as cocoa, cacao or beans needs its ending to count. To use any other word that's a bidder's whole name, the buyer has to rename that bidder.
 - An answer is also refused if it repeats a private question, or contains one of eight words or more, or if its reworded question has eight words in a row from one. Words that are in the terms or on the board already don't count.
 - A supplier can be renamed at any time. Open tenders follow that, and a closed one keeps the name that it closed with. A supplier is never removed, and a person's name is fixed once they've accepted their invitation.

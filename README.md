@@ -14,9 +14,11 @@ Open http://127.0.0.1:8081 and sign in. Add some suppliers, each with a contact,
 ## What's proved
 The numbers are those of the rules in NOTES.md. The proofs trust Stet's store, and that sign-in finds the right person and role. They stop at what an export returns, and say nothing of a call that panics.
 
+They don't stop a buyer who sets out to favor one supplier. A buyer chooses each supplier's contacts, so could sign in as one, and the proofs would take that for the supplier. NOTES.md starts with this and the other ways round.
+
 - **No reply gives a rival away** (1, 2; src/secrecy.stet). A supplier's list of tenders, and a tender's overview, answers, questions and acknowledgments, are the same whoever else is invited, and whatever they've asked or acknowledged. So is the reply when it asks, withdraws or acknowledges, and so is each refusal. The proof names those eight exports, so a new one needs adding. It leaves out how long a reply takes, how Stet makes an id, and what a buyer writes in an answer or the terms.
 - **None of those replies depends on a name** that a buyer typed for a company or a person (3).
-- **Every invited supplier gets every answer,** as the buyer wrote and marked it (3; src/answers.stet). The list of people to mail has just the invited suppliers' contacts, and a mail's words don't depend on who gets it (src/notices.stet).
+- **Every invited supplier gets every answer,** as the buyer wrote and marked it (3; src/answers.stet). The list of people to mail has just the invited suppliers' contacts, and a mail's words don't depend on who gets it (src/notices.stet). Mailing that list is only tested.
 - **The functions that fetch rows** give each person all the tenders, questions and acknowledgments that they may see, and no others. Only a buyer gets the suppliers or the bidders (src/access.stet).
 - **The closing date** in a tender's overview is the later of the original date and five weekdays after the Swiss day of the latest material answer (4; share/closing.stet, src/facts.stet, src/tenders.stet). Finding a moment's Swiss day is only tested.
 - **Who is up to date** (7; src/tenders.stet, src/bidders.stet). The buyer's list has each invited supplier once, with the number of material answers that it hasn't acknowledged. The overview counts just those with none as up to date, and tells a supplier exactly which it owes.
@@ -42,9 +44,9 @@ A proof can't follow Stet's accounts, so the server refuses any change that brea
 - A moment's Swiss day, at every midnight from 2000 to 2100.
 - That a closed tender's downloaded record stays the same when a supplier is renamed or a contact is disabled, and that nobody who has joined can be removed.
 - That ADMIN_EMAIL doesn't promote a contact.
-- That each mail is sent, and has no name that a buyer typed.
+- That each mail is sent, even after a crash or two days of refusals, and has no name that a buyer typed.
 - That the other valid calls are accepted, and that the screens, the mail, the record and the rest of the overview show what the proved functions return.
-- That an answer is refused if it names a bidder or repeats its question. This catches slips, but not a shortened name, a nickname or a hint such as a port, so the buyer still has to take care.
+- That an answer is refused if it names a bidder or copies a private question. This catches slips, but not a shortened name, a nickname or a hint such as a port, so the buyer still has to take care.
 
 ## The code
 src/ is the server, site/ is the page, and share/ is what both use. Start with src/state.stet and the files named above.
