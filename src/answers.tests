@@ -245,13 +245,13 @@ test "a supplier can't stop the buyer from using public words, by quoting them" 
 // ## Which names count
 
 // Returns the new bidder's id.
-fn add_bidder(s: Scene, name: Str) -> Text {
+pub fn add_bidder(s: Scene, name: Str) -> Text {
   id = s.buyer.send(Server.suppliers.add(Company { name, country: "" }))
   invite(s.buyer, s.id, [id])
   id
 }
 
-fn rename(s: Scene, id: Str, was: Str, name: Str) {
+pub fn rename(s: Scene, id: Str, was: Str, name: Str) {
   change = Edit.of(Company { name: was, country: "" }, Company { name, country: "" })
   _ = s.buyer.send(Server.suppliers.update(id, change))
 }
