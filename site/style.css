@@ -77,6 +77,9 @@ h1 { font-size: 1.9rem; overflow-wrap: anywhere }
 .weights { max-width: none; display: grid; grid-template-columns: repeat(auto-fit, minmax(12rem, 1fr)); gap: .5rem }
 .weights > .field-error { grid-column: 1 / -1 }
 
+/* A confirmation has a line for each warning. */
+dialog[role=alertdialog] p { white-space: pre-line; overflow-wrap: anywhere }
+
 /* Suppliers and people */
 .supplier { display: flex; gap: .5rem; flex-direction: column; overflow-wrap: anywhere }
 .supplier > footer { margin-top: auto }

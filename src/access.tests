@@ -9,7 +9,7 @@ import ./answers { NewAnswer }
 import ./main { play }
 import ./people { invited }
 import ./questions
-import ./scene { Scene, invite, march, new_answer, new_draft, open_tender }
+import ./scene { Scene, invite, march, new_answer, new_draft, open_tender, publishing }
 import ./suppliers { Company, Firm, accept, new_contact, new_firm }
 import ./tenders { Terms }
 
@@ -51,11 +51,11 @@ test "a supplier can't tell whether a rival asked for an answer, or nobody did" 
     _ = worlds.secretly_either(
       owner: s.asante.contact,
       outsiders: [s.rio.contact],
-      () => s.buyer.post_call(Server.answers.publish(s.id, NewAnswer {
+      () => s.buyer.post_call(publishing(s.id, NewAnswer {
         ..unasked,
         question_ids: [asked],
       })),
-      () => s.buyer.post_call(Server.answers.publish(s.id, unasked)),
+      () => s.buyer.post_call(publishing(s.id, unasked)),
     )
   })
 }
@@ -148,7 +148,7 @@ fn hold_tender(buyer: TestClient, firm: Firm, name: Str) {
 
   late = firm.contact.send(Server.questions.ask(id, "May {name} ship late?"))
   answer = new_answer(:material, "See the {name} annex.")
-  number = buyer.send(Server.answers.publish(id, NewAnswer { ..answer, question_ids: [late] }))
+  number = buyer.send(publishing(id, NewAnswer { ..answer, question_ids: [late] }))
   firm.contact.send(Server.acknowledgments.add(id, number))
-  buyer.send(Server.answers.review(id, NewAnswer { ..answer, corrects: number }))
+  _ = buyer.send(Server.answers.review(id, NewAnswer { ..answer, corrects: number }))
 }

@@ -3,8 +3,7 @@
 import text_search
 import unicode
 
-// An address counts as a contact's name.
-pub type NameKind = company | former_company | contact
+pub type NameKind = company | former_company | contact | address
 pub data Name { kind: NameKind, text: Text }
 
 // People leave these off the end of a company's name. They're written here with no dots or spaces.
@@ -28,11 +27,46 @@ pub fn first_named(text: Str, names: [Name]) -> Text? {
   names.first_where(name => spellings(name).any(spelling => words.contains(spelling)))?.text
 }
 
+// Returns each name that the text has, with the words that it has. That's all of them if
+// `first_named` would find the name, and otherwise each telling word by itself.
+pub fn mentions(text: Str, names: [Name]) -> List<(Name, Text)> {
+  words = plain_words(text)
+  var found = List<(Name, Text)>()
+  for name in names {
+    if spellings(name).first_where(spelling => words.contains(spelling)) is some(whole) {
+      found.push((name, whole.trim()))
+      continue
+    }
+
+    for word in telling_words(name) {
+      if words.contains(" {word} ") { found.push((name, word)) }
+    }
+  }
+
+  found
+}
+
+fn telling_words(name: Name) -> Set<Text> {
+  if name.kind is :address { return Set() }
+  Set.of(plain_words(name.text).words().list().map(word => Text(word))).filter(word => {
+    letter_count(word) >= 4 and not legal_forms.has(word) and not trade_words.has(word)
+  })
+}
+
+fn letter_count(word: Str) -> Int {
+  var count = 0
+  for character in word.chars {
+    if unicode.is_letter(character) { count += 1 }
+  }
+
+  count
+}
+
 // One word only counts as a company's present name. The buyer can change that, but not a former
 // one or a contact's, so a contact who is just "May" would keep that word out of every answer.
 fn spellings(name: Name) -> List<Text> {
   words = plain_words(name.text).words().list().map(word => Text(word))
-  ways = if name.kind is :contact { [words] } else { ways_to_write_company(words) }
+  ways = if name.kind is :contact | :address { [words] } else { ways_to_write_company(words) }
   ways
     .filter(way => way.size > 1 or name.kind is :company)
     .filter(way => way.any(word => not trade_words.has(word)))
@@ -70,16 +104,55 @@ pub fn repeats(text: Str, question: Str) -> Bool {
 
 // Returns a passage of the text that's in a private question, and in nothing that's public.
 pub fn copied_passage(text: Str, private: [Text], public: [Text]) -> Text? {
-  var suspects = Set.of(passages(text))
-  for source in public {
-    for passage in passages(source) { suspects.swap_remove(passage) }
-  }
-
+  suspects = unpublished_passages(text, public)
   for question in private {
     if passages(question).first_where(it => suspects.has(it)) is some(found) { return found }
   }
 
   none
+}
+
+// Finds every such passage, given each private question after its asker. Returns each asker with
+// their words, where passages that follow on from each other are joined.
+pub fn copied_runs(text: Str, private: [(Text, Text)], public: [Text]) -> List<(Text, Text)> {
+  suspects = unpublished_passages(text, public)
+  var copied = Map<Text, Set<Text>>()
+  for (asker, question) in private {
+    for passage in passages(question) {
+      if suspects.has(passage) { copied.get_or_insert(asker, Set()).add(passage) }
+    }
+  }
+
+  var found = Set<(Text, Text)>()
+  for asker, theirs in copied {
+    for run in runs(text, theirs) { found.add((asker, run)) }
+  }
+
+  found.into_list()
+}
+
+fn runs(text: Str, wanted: Set<Text>) -> List<Text> {
+  all = passages(text)
+  var found = List<Text>()
+  for i, passage in all {
+    if not wanted.has(passage) { continue }
+    if i > 0 and wanted.has(all[i - 1]) {
+      found[found.size - 1].add(" {passage.cut_last(' ').1 else never}")
+    } else {
+      found.push(passage)
+    }
+  }
+
+  found
+}
+
+fn unpublished_passages(text: Str, public: [Text]) -> Set<Text> {
+  var found = Set.of(passages(text))
+  for source in public {
+    for passage in passages(source) { found.swap_remove(passage) }
+  }
+
+  found
 }
 
 fn passages(text: Str) -> List<Text> {

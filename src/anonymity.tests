@@ -1,7 +1,7 @@
 const names: List<Name> = [
   Name { kind: :company, text: "Río Verde S.A." },
   Name { kind: :company, text: "Kuapa Co., Ltd." },
-  Name { kind: :contact, text: "ama@asante.example" },
+  Name { kind: :address, text: "ama@asante.example" },
   Name { kind: :company, text: "A.C.A. Ltd" },
   Name { kind: :company, text: "AG" },
   Name { kind: :company, text: "???" },

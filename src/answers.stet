@@ -3,12 +3,12 @@ import calls
 import server/backend { Now, Staff, Tx, User }
 import server/members { Members }
 import ./access
-import ./account
-import ./anonymity { Name, repeats }
+import ./anonymity { repeats }
 import ./notices
 import ./questions
 import ./state { Answer, AnswerText, QuestionText, State, database }
 import ./tenders
+import ./warnings { Match }
 
 pub data PublishedAnswer {
   key number: Int,
@@ -68,6 +68,7 @@ export mutation publish(
   edit db: State,
   edit tx: Tx,
   tender_id: Text,
+  accepted: List<Match>,
   answer: NewAnswer,
 ) -> Int {
   claim if succeeds {
@@ -78,9 +79,7 @@ export mutation publish(
   }
 
   user = User.of_staff(buyer)
-  check_open(db, user, tx.now, tender_id)
-  check_correction(db, tender_id, answer)
-  check_wording(db, tx.members, user, tender_id, answer)
+  warnings.check_accepted(reviewed(db, tx.members, user, tx.now, tender_id, answer), accepted)
   number = db.answers.count_under(tender_id) + 1
   questions.mark_answered(edit db, user, tender_id, answer.question_ids, number)
   db.answers.insert((tender_id, number), Answer {
@@ -96,11 +95,23 @@ export mutation publish(
 }
 
 // Lets a buyer hear of a slip before they're asked to confirm.
-export query review(buyer: Staff, now: Now, tender_id: Text, answer: NewAnswer) {
-  (db, user) = (database.state(), User.of_staff(buyer))
+export query review(buyer: Staff, now: Now, tender_id: Text, answer: NewAnswer) -> List<Match> {
+  reviewed(database.state(), database.members(), User.of_staff(buyer), now, tender_id, answer)
+}
+
+// Refuses an answer that can't be published, and otherwise returns what the buyer has to accept.
+fn reviewed(
+  db: State,
+  accounts: Members,
+  user: User,
+  now: Moment,
+  tender_id: Str,
+  answer: NewAnswer,
+) -> List<Match> {
   check_open(db, user, now, tender_id)
   check_correction(db, tender_id, answer)
-  check_wording(db, database.members(), user, tender_id, answer)
+  check_wording(db, accounts, user, tender_id, answer)
+  warnings.in_answer(db, accounts, user, tender_id, answer.question, answer.text)
 }
 
 fn check_open(db: State, user: User, now: Moment, tender_id: Str) {
@@ -126,9 +137,9 @@ fn check_correction(db: State, tender_id: Str, answer: NewAnswer) {
 }
 
 fn check_wording(db: State, accounts: Members, user: User, tender_id: Str, answer: NewAnswer) {
-  names = bidders_names(db, accounts, user, tender_id)
+  names = db.invited_to(tender_id).flat_map(id => warnings.names_of(db, accounts, user, id))
   private: List<Text> = access.questions(db, user, tender_id).map(asked => asked.question.text)
-  public = public_texts(db, user, tender_id)
+  public = warnings.public_texts(db, user, tender_id)
   for (field, text) in [("question", answer.question[..]), ("text", answer.text[..])] {
     if anonymity.first_named(text, names) is some(name) {
       fail calls.invalid(
@@ -152,37 +163,4 @@ fn check_wording(db: State, accounts: Members, user: User, tender_id: Str, answe
       field: "question",
     )
   }
-}
-
-// Words that a supplier only quoted from these aren't private, and a correction may need them.
-fn public_texts(db: State, user: User, tender_id: Str) -> List<Text> {
-  tender = access.tender(db, user, tender_id)
-  var texts: List<Text> = [tender.title, tender.description]
-  for (_, answer) in access.answers(db, user, tender_id) {
-    texts.push(answer.question)
-    texts.push(answer.text)
-  }
-
-  texts
-}
-
-// Every name that an invited company has had, and its contacts' names and addresses.
-fn bidders_names(db: State, accounts: Members, user: User, tender_id: Str) -> List<Name> {
-  var names = List<Name>()
-  for supplier_id in db.invited_to(tender_id) {
-    supplier = access.supplier(db, user, supplier_id) else panic("a supplier is never removed")
-    names.push(Name { kind: :company, text: supplier.name })
-    for former in supplier.former_names {
-      names.push(Name { kind: :former_company, text: former.name })
-    }
-
-    for contact_id in db.contacts_of(supplier_id) {
-      names.push(Name { kind: :contact, text: account.name_of(db, contact_id) })
-      if accounts.get(contact_id) is some(member) {
-        names.push(Name { kind: :contact, text: member.name })
-      }
-    }
-  }
-
-  names
 }

@@ -2,7 +2,7 @@ import calls { Edit }
 import test_tabs { css }
 import server/scenarios { becomes_true, day, move_clock }
 import ./main { play }
-import ./scene { Scene, invite, march, new_answer, new_draft, open_tender }
+import ./scene { Scene, invite, march, new_answer, new_draft, open_tender, publishing }
 import ./acknowledgments
 import ./suppliers { Company }
 import ./tenders { Terms }
@@ -79,9 +79,9 @@ test "a draft can't be answered, and a supplier can't publish" with scenarios {
   play(() => {
     s = open_tender()
     draft = new_draft(s.buyer, "Butter", march(9))
-    expect s.buyer.send(Server.answers.publish(draft, new_answer(:minor))) fails e
+    expect s.buyer.send(publishing(draft, new_answer(:minor))) fails e
       and e.message == "Invite the suppliers before you answer them."
-    expect s.rio.contact.send(Server.answers.publish(s.id, new_answer(:material))) fails e
+    expect s.rio.contact.send(publishing(s.id, new_answer(:material))) fails e
       and e.kind is :forbidden
   })
 }
@@ -128,7 +128,7 @@ test "an answer that names a bidder is refused even if it skips the review" with
     for name in ["Rio Verde", "Luis Paredes", "ama@example.com"] {
       expect s.publish(:minor, "Ask {name}.") fails e and e.message.contains("who is bidding")
       in_question = NewAnswer { ..new_answer(:minor), question: "May {name} bid?" }
-      expect s.buyer.send(Server.answers.publish(s.id, in_question)) fails e
+      expect s.buyer.send(publishing(s.id, in_question)) fails e
         and e.message.contains("who is bidding")
     }
   })
@@ -160,9 +160,8 @@ test "a material answer isn't corrected quietly, or twice over" with scenarios {
   play(() => {
     s = open_tender()
     quiet = NewAnswer { ..new_answer(:minor), corrects: s.publish(:material) }
-    expect s.buyer.send(Server.answers.publish(s.id, quiet)) fails e
-      and e.message.contains("material too")
-    correct = Server.answers.publish(s.id, NewAnswer { ..quiet, weight: :material })
+    expect s.buyer.send(publishing(s.id, quiet)) fails e and e.message.contains("material too")
+    correct = publishing(s.id, NewAnswer { ..quiet, weight: :material })
     expect s.buyer.send(correct) == 2
     expect s.buyer.send(correct) fails e and e.message.contains("already been corrected")
   })
@@ -178,7 +177,7 @@ test "private words stay out of an answer's text too, but public ones may be use
 
     correction = NewAnswer { ..new_answer(:minor), corrects: s.publish(:minor) }
     _ = s.asante.contact.send(Server.questions.ask(s.id, correction.question))
-    expect s.buyer.send(Server.answers.publish(s.id, correction)) == 2
+    expect s.buyer.send(publishing(s.id, correction)) == 2
   })
 }
 
@@ -188,8 +187,7 @@ test "a question isn't published just by leaving off its greeting" with scenario
     question: Text = "Can we deliver our first lot of forty tonnes from Guayaquil in May?"
     _ = s.rio.contact.send(Server.questions.ask(s.id, "Dear Ruth,\n{question}\nRegards, Luis"))
     pasted = NewAnswer { ..new_answer(:minor), question }
-    expect s.buyer.send(Server.answers.publish(s.id, pasted)) fails e
-      and e.message.contains("own words")
+    expect s.buyer.send(publishing(s.id, pasted)) fails e and e.message.contains("own words")
   })
 }
 
@@ -227,12 +225,12 @@ test "a supplier can't stop the buyer from using public words, by quoting them" 
     }))
 
     invite(s.buyer, id, [s.rio.id])
-    _ = s.buyer.send(Server.answers.publish(id, NewAnswer { question, text, weight: :minor }))
+    _ = s.buyer.send(publishing(id, NewAnswer { question, text, weight: :minor }))
     for public in [title, description, question, text] {
       _ = s.rio.contact.send(Server.questions.ask(id, public))
       _ = s.rio.contact.send(Server.questions.ask(id, "You write: {public} Really?"))
       again = NewAnswer { question: public, text: public, weight: :minor }
-      expect s.buyer.send(Server.answers.review(id, again)) succeeds
+      expect s.buyer.send(Server.answers.review(id, again)) == []
     }
 
     // The buyer's own papers aren't in the app, and an answer may need their exact words.

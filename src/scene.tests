@@ -1,5 +1,5 @@
 // What most scenes start from. It's Monday 1 March 2027, just after 10:00 in Switzerland.
-import calls { Seen }
+import calls { ExportCall, Seen }
 import time { Date }
 import server/scenarios { TestClient }
 import ./account { signed_in }
@@ -35,9 +35,14 @@ pub fn new_answer(weight: Weight, text: Str = "In jute bags.") -> NewAnswer {
   NewAnswer { question: "What are the terms?", text, weight }
 }
 
+// The call that publishes an answer, with no warning accepted.
+pub fn publishing(id: Str, answer: NewAnswer) -> ExportCall<Int> {
+  Server.answers.publish(id, [], answer)
+}
+
 // Returns the answer's number.
 pub fn Scene.publish(self, weight: Weight, text: Str = "In jute bags.") -> Int {
-  @buyer.send(Server.answers.publish(@id, new_answer(weight, text)))
+  @buyer.send(publishing(@id, new_answer(weight, text)))
 }
 
 pub fn Scene.closing(self) -> Date { @rio.contact.send(Server.tenders.overview(@id)).closing }

@@ -7,7 +7,7 @@ import ./answers { NewAnswer }
 import ./main { play }
 import ./people { invited }
 import ./questions
-import ./scene { march, new_answer, open_tender }
+import ./scene { march, new_answer, open_tender, publishing }
 import ./suppliers
 
 test "if two buyers answer a question while its asker withdraws it, just one of them succeeds"
@@ -18,8 +18,8 @@ test "if two buyers answer a question while its asker withdraws it, just one of 
     id = s.asante.contact.send(Server.questions.ask(s.id, "Why?"))
     answer = NewAnswer { ..new_answer(:material), question_ids: [id] }
     calls = [
-      s.buyer.new_call(Server.answers.publish(s.id, answer)),
-      ruth.new_call(Server.answers.publish(s.id, answer)),
+      s.buyer.new_call(publishing(s.id, answer)),
+      ruth.new_call(publishing(s.id, answer)),
       s.asante.contact.new_call(Server.questions.withdraw(s.id, id)),
     ]
     worked = simulate(only: [], () => tasks.map_index(3, i => calls[i].send().status() == 200))
@@ -47,7 +47,7 @@ test "an answer is published once, even if the server crashes or its disk fails"
   play(() => {
     s = open_tender()
     move_clock(day * 7)
-    publish = Server.answers.publish(s.id, new_answer(:material))
+    publish = publishing(s.id, new_answer(:material))
     same_call = s.buyer.with_header("idempotency-key", "first-answer")
     _ = simulate(() => same_call.post_call(publish))
     expect same_call.send(publish) == 1
@@ -100,7 +100,7 @@ test "the last minute is in time, and after it nothing changes" with scenarios, 
       ama.post_call(Server.acknowledgments.add(s.id, number)),
       s.buyer.post_call(Server.questions.set_aside(s.id, waiting)),
       s.buyer.post_call(Server.questions.reopen(s.id, aside)),
-      s.buyer.post_call(Server.answers.publish(s.id, new_answer(:material))),
+      s.buyer.post_call(publishing(s.id, new_answer(:material))),
     ] {
       expect reply.contains("This tender closed on Wednesday 10 March 2027")
     }

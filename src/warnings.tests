@@ -1,10 +1,11 @@
 // Cocoa beans has Asante Cocoa Ltd (Ama Owusu) and Río Verde S.A. (Luis Paredes) as its bidders.
 import test_tabs { BrowserTab, css, role }
-import server/scenarios
+import server/scenarios { checkpoint, wait }
 import ./answers { NewAnswer, add_bidder, rename }
 import ./main { play }
+import ./people { invited }
 import ./questions
-import ./scene { Scene, invite, march, new_answer, open_tender }
+import ./scene { Scene, invite, march, new_answer, open_tender, publishing }
 import ./suppliers { Company }
 import ./tenders { Terms }
 import ./bidders
@@ -64,6 +65,123 @@ test "a buyer is warned of terms that name the bidders" with scenarios, test_tab
   })
 }
 
+fn warnings_in(tab: BrowserTab) -> List<Text> {
+  // A test's tab reads the lines as one, so this finds the sentence that follows the last.
+  shown = tab.texts(css("dialog p"))[0]
+  listed = shown.cut_text(" The closing date").0.cut_text(" An invitation").0
+  listed.split_text(" • ").list()[1..].map(line => Text(line))
+}
+
+fn answer_texts(s: Scene) -> List<Text> {
+  s.rio.contact.send(Server.answers.list(s.id)).map(answer => Text(answer.text))
+}
+
+fn review(s: Scene, text: Str) -> List<Match> {
+  s.buyer.send(Server.answers.review(s.id, new_answer(:minor, text)))
+}
+
+test "a buyer goes back from a warning, and then accepts it" with scenarios, test_tabs {
+  play(() => {
+    (s, text) = (open_tender(), "As ASANTE asked, Ms Owusu may use jute.")
+    wait(30s)
+    (since, tab) = (checkpoint(), write_answer(s, text))
+    expect warnings_in(tab) == [
+      "The answer has “asante”, from the name of Asante Cocoa Ltd",
+      "The answer has “owusu”, from Ama Owusu, a contact of Asante Cocoa Ltd",
+    ]
+    tab.click("Go back")
+    wait(30s)
+    expect answer_texts(s) == [] and since.outgoing_calls("MAIL").is_empty()
+    expect tab.value("Answer") == text
+
+    tab.click("Publish to every bidder")
+    tab.click("Accept and send")
+    for firm in [s.asante, s.rio] {
+      board = firm.contact.open_tab("/tenders/{s.id}/answers")
+      expect board.texts(css(".answer :is(header > span, .written)"))
+        == ["Answer 1", "Is a later delivery allowed?", text]
+    }
+
+    expect review(s, "Cocoa may ship from Rio in limited lots.") == []
+  })
+}
+
+test "what's refused can't be accepted" with scenarios, test_tabs {
+  play(() => {
+    (s, text) = (open_tender(), "Asante Cocoa may.")
+    tab = write_answer(s, text)
+    expect tab.has_text(css(".field-error"), "who is bidding") and tab.count(css("dialog")) == 0
+
+    word = review(s, "Asante may.")[0]
+    accepted = [word, Match { ..word, words: "asante cocoa" }]
+    expect s.buyer.send(Server.answers.publish(s.id, accepted, new_answer(:minor, text))) fails e
+      and e.message.contains("who is bidding")
+  })
+}
+
+test "each copied passage is quoted whole, with who asked it" with scenarios, test_tabs {
+  play(() => {
+    s = open_tender()
+    for _ in 0..2 {
+      _ = s.asante.contact.send(Server.questions.ask(s.id, amas_question))
+    }
+
+    _ = s.rio.contact.send(Server.questions.ask(s.id, "Hi. Do you take 62.5 kg bags of sisal?"))
+    expect review(s, "Our first 400 tonnes from Tema in June.") == []
+
+    text = """
+      Do you take 62.5 kg bags of sisal? No. Dear Sirs, can we deliver our first 400 what?
+      Our first 400 tonnes from Tema in May? Yes.
+      """
+    expect warnings_in(write_answer(s, text)) == [
+      "The answer has “dear sirs can we deliver our first 400”, from a private question by Asante Cocoa Ltd",
+      "The answer has “our first 400 tonnes from tema in may”, from a private question by Asante Cocoa Ltd",
+      "The answer has “do you take 62 5 kg bags of sisal”, from a private question by Río Verde S.A.",
+    ]
+
+    // Once they're published, those words are public.
+    _ = s.buyer.send(Server.answers.publish(s.id, review(s, text), new_answer(:minor, text)))
+    expect review(s, text) == []
+  })
+}
+
+test "a match that arises while the warning is open has to be accepted too"
+    with scenarios, test_tabs {
+  play(() => {
+    (s, ruth) = (open_tender(), invited("ruth").0)
+    newcomer =
+      ruth.send(Server.suppliers.add(Company { name: "Sambirano Export Ltd", country: "" }))
+    text = "Asante and Sambirano beans both qualify."
+    tab = write_answer(s, text)
+    of_asante = "The answer has “asante”, from the name of Asante Cocoa Ltd"
+    expect warnings_in(tab) == [of_asante]
+
+    invite(ruth, s.id, [newcomer])
+    tab.click("Accept and send")
+    expect answer_texts(s) == [] and tab.has_text(css("dialog"), "Nothing was sent")
+    expect warnings_in(tab)
+      == [of_asante, "The answer has “sambirano”, from the name of Sambirano Export Ltd"]
+    tab.click("Accept and send")
+    expect answer_texts(s) == [text]
+  })
+}
+
+test "accepting one match doesn't cover another, even of the same word" with scenarios {
+  play(() => {
+    s = open_tender()
+    _ = add_bidder(s, "Owusu Asante Exports")
+    answer = NewAnswer { ..new_answer(:minor, "Owusu, for Asante."), question: "For Asante?" }
+    matches = s.buyer.send(Server.answers.review(s.id, answer))
+    expect matches.size == 6
+    for left_out in matches {
+      publish = Server.answers.publish(s.id, matches.filter(it => it != left_out), answer)
+      expect s.buyer.send(publish) fails e and e.code == "ask_again"
+    }
+
+    expect s.buyer.send(Server.answers.publish(s.id, matches, answer)) == 1
+  })
+}
+
 // ## What goes out when nothing has been accepted
 // These skip the page, and their words are sorted by hand from the rule.
 
@@ -95,7 +213,7 @@ test "an answer goes out unasked only if neither part has a word of a bidder's n
     for word in telling_words + harmless_words {
       text: Text = "We hear that {word} will do."
       for answer in [new_answer(:minor, text), NewAnswer { ..new_answer(:minor), question: text }] {
-        is_out = s.buyer.post_call(Server.answers.publish(s.id, answer)).status() == 200
+        is_out = s.buyer.post_call(publishing(s.id, answer)).status() == 200
         expect (word, is_out) == (word, harmless_words.has(word))
       }
     }
@@ -114,7 +232,7 @@ test "an answer goes out unasked only if it has under eight words in a row of a 
     for start in 0..words.size {
       for end in start + 1..=words.size {
         answer = new_answer(:minor, "You asked: {words[start..end].join(" ").upper_ascii()} (cut)")
-        is_out = s.buyer.post_call(Server.answers.publish(s.id, answer)).status() == 200
+        is_out = s.buyer.post_call(publishing(s.id, answer)).status() == 200
         expect (start, end, is_out) == (start, end, end - start < 8)
       }
     }
@@ -134,7 +252,7 @@ test "an invitation goes out unasked only if nothing public points to that suppl
       id = draft_about(s, put(word, place, "description"), put(word, place, "title"))
       invite(s.buyer, id, [s.rio.id])
       (question, text) = (put(word, place, "question"), put(word, place, "text"))
-      _ = s.buyer.send(Server.answers.publish(id, NewAnswer { question, text, weight: :minor }))
+      _ = s.buyer.send(publishing(id, NewAnswer { question, text, weight: :minor }))
 
       _ = invite(s.buyer, id, [s.asante.id, newcomer]) catch _ {}
       invited_count = s.buyer.send(Server.bidders.list(id)).size

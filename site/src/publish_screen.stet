@@ -3,14 +3,16 @@ import drafts
 import editing { Draft }
 import icons { Icon }
 import router
-import widgets/dialog
 import widgets/toasts
 import ../../share/closing
+import ../../share/confirming
 import ../../share/dates
 import ../../src/answers { NewAnswer, Weight }
 import ../../src/bidders
 import ../../src/questions { ListedQuestion }
 import ../../src/tenders { Overview }
+import ../../src/warnings { Match }
+import ./confirmation
 import ./layout { Shell }
 import ./questions_screen { Byline }
 
@@ -41,11 +43,13 @@ view PublishScreen(
     }
   })
 
-  fn is_confirmed(answer: NewAnswer) -> Bool {
-    await dialog.confirm(
+  fn is_confirmed(matches: List<Match>, is_repeat: Bool, answer: NewAnswer) -> Bool {
+    await confirmation.ask(
       "Publish to {@invited.size.with_noun("supplier", "suppliers")}?",
-      detail: "{effect(@tender, answer.weight)} An answer can't be changed once it's published.",
-      accept: "Publish now",
+      "{effect(@tender, answer.weight)} An answer can't be changed once it's published.",
+      "Publish now",
+      matches,
+      is_repeat,
     )
   }
 
@@ -56,11 +60,19 @@ view PublishScreen(
     edits={edit @draft}
     key={@draft_name}
     on.submit={
-      await Server.answers.review(id, form)
-      if await is_confirmed(form) {
-        number = await Server.answers.publish(id, form)
+      var is_repeat = false
+      loop {
+        matches = await Server.answers.review(id, form)
+        if not await is_confirmed(matches, is_repeat, form) { return }
+        number = await Server.answers.publish(id, matches, form) catch e {
+          if e.code != confirming.ask_again { fail e }
+          is_repeat = true
+          continue
+        }
+
         toasts.show("Answer {number} is published to every bidder.", kind: :success)
         router.push("/tenders/{id}/answers")
+        return
       }
     }
   >

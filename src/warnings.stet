@@ -1,0 +1,99 @@
+// The likely slips that a buyer is warned of, and may accept. They're found again in the change
+// that would send them out, and are never saved, so no supplier can learn of one.
+import calls
+import server/backend { User }
+import server/members { Members }
+import ../share/confirming
+import ./access
+import ./account
+import ./anonymity { Name }
+import ./state { State }
+
+pub type Place = new_question | new_text
+pub type Source = name(Name) | private_question
+
+// Some words that could give this supplier away.
+pub data Match { place: Place, words: Text, source: Source, supplier: Text }
+
+pub fn check_accepted(matches: [Match], accepted: [Match]) {
+  if not matches.all(found => accepted.has(found)) {
+    fail calls.invalid("This could give a bidder away. Read the warning, and accept it first.")
+      .with_code(confirming.ask_again)
+  }
+}
+
+pub fn in_answer(
+  db: State,
+  accounts: Members,
+  user: User,
+  tender_id: Str,
+  question: Str,
+  text: Str,
+) -> List<Match> {
+  parts: [(Place, Text)] = [(:new_question, question), (:new_text, text)]
+  named = names_in(db, accounts, user, db.invited_to(tender_id), parts)
+  private: List<(Text, Text)> =
+    access.questions(db, user, tender_id).map(asked => (asked.supplier_id, asked.question.text))
+  copied = anonymity.copied_runs(text, private, public_texts(db, user, tender_id))
+  named + copied.map(((supplier_id, words)) => Match {
+    place: :new_text,
+    words,
+    source: :private_question,
+    supplier: company_name(db, user, supplier_id),
+  })
+}
+
+fn names_in(
+  db: State,
+  accounts: Members,
+  user: User,
+  supplier_ids: [Text],
+  texts: [(Place, Text)],
+) -> List<Match> {
+  var matches = List<Match>()
+  for supplier_id in supplier_ids {
+    supplier = company_name(db, user, supplier_id)
+    names = names_of(db, accounts, user, supplier_id)
+    for (place, text) in texts {
+      for (name, words) in anonymity.mentions(text, names) {
+        matches.push(Match { place, words, source: :name(name), supplier })
+      }
+    }
+  }
+
+  matches
+}
+
+fn company_name(db: State, user: User, supplier_id: Str) -> Text {
+  access.supplier(db, user, supplier_id)?.name else panic("a supplier is never removed")
+}
+
+// Every name that a company has had, and its contacts' names and addresses.
+pub fn names_of(db: State, accounts: Members, user: User, supplier_id: Str) -> List<Name> {
+  supplier = access.supplier(db, user, supplier_id) else panic("a supplier is never removed")
+  var names = Set.of([Name { kind: :company, text: supplier.name }])
+  for former in supplier.former_names {
+    names.add(Name { kind: :former_company, text: former.name })
+  }
+
+  for contact_id in db.contacts_of(supplier_id) {
+    names.add(Name { kind: :contact, text: account.name_of(db, contact_id) })
+    if accounts.get(contact_id) is some(member) {
+      names.add(Name { kind: :address, text: member.name })
+    }
+  }
+
+  names.into_list()
+}
+
+// Words that a supplier only quoted from these aren't private, and a correction may need them.
+pub fn public_texts(db: State, user: User, tender_id: Str) -> List<Text> {
+  tender = access.tender(db, user, tender_id)
+  var texts: List<Text> = [tender.title, tender.description]
+  for (_, answer) in access.answers(db, user, tender_id) {
+    texts.push(answer.question)
+    texts.push(answer.text)
+  }
+
+  texts
+}
