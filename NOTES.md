@@ -1,13 +1,11 @@
 # Notes
 
 ## Open questions
-The brief doesn't settle these. Each says what the app does today. The first six are ways round a rule below, so settle them before a real tender.
+The brief doesn't settle these. Each says what the app does today. The first four are ways round a rule below, so settle them before a real tender.
 
 - **Should a supplier approve its own contacts?** It doesn't, and can't see who they are. So a buyer can add a second address of their own as a contact. They can then acknowledge for that supplier, and write to it alone in a question that shows as a colleague's. Other buyers can see the extra contact. To close this, only a supplier's first contact would be added by a buyer.
 - **Should a second tender with one bidder be refused?** It isn't. So a buyer could write to one supplier in the title, description or answers of a tender made just for that. The app can't tell that from a real tender, but it can never be deleted, and every buyer sees it.
 - **Should a supplier see that its question was set aside?** It does, so a buyer can say yes or no to it alone, as with "Set this aside if bulk is fine". The other way is to show it as waiting for good.
-- **Should the wording check warn, and let the buyer overrule it?** It refuses, so it has to stay narrow. It misses "Asante" for Asante Cocoa Ltd, a former name of one word, and part of a question that's pasted into the answer's text. Yet with Ghana Cocoa Company invited, no answer can say "Ghana cocoa". A warning could cover all of these, but could be clicked past.
-- **Should an invitation be refused if the terms or an earlier answer name that supplier?** It isn't, and the terms are never checked for names. An answer can't be changed, so a refusal would shut the supplier out.
 - **Should a contact who is enabled again be mailed what they missed?** They aren't, though it's all on the board. So a buyer can give one supplier a head start by disabling its rivals' contacts.
 - **Should a contact be mailed before they've joined?** They are, even once their link has expired. So a mistyped address gets the terms and every answer until it's withdrawn. Otherwise a supplier that's slow to join would hear nothing.
 - **Do public holidays count as weekdays?** They do. The brief says weekdays, and holidays differ between cantons and between the suppliers' countries. So an answer on the Wednesday before Easter leaves three working days.
@@ -39,6 +37,7 @@ The rules:
 9. A question's words never change. It only counts as answered by an answer that's published to everyone at that moment.
 10. Once a tender has closed, nothing in it changes, down to the names in its record.
 11. A contact works for one supplier, and never becomes a buyer.
+12. An answer or an invitation with a match goes out only once a buyer has accepted that match, however it's sent to the server. Suppliers never learn of a warning.
 
 ## Other rules that a user would notice
 - An answer's day is the date in Switzerland, and isn't one of the five weekdays. An answer on a Saturday or a Sunday leaves until Friday.
@@ -49,6 +48,11 @@ The rules:
 - An answer is refused if it has an invited company's name, with or without a common ending such as Ltd, or a contact's address. A contact's name and a company's former name count too, unless they're a single word.
 - A name that's only words such as cocoa, cacao or beans needs its ending to count. To use any other word that's a bidder's whole name, the buyer has to rename that bidder.
 - An answer is also refused if it repeats a private question, or contains one of eight words or more, or if its reworded question has eight words in a row from one. Words that are in the terms or on the board already don't count.
+- A buyer is warned of each **match**, and can go back or accept it. A refusal can't be accepted. A match is:
+  - in either part of an answer, a word of four letters or more from a bidder's present or former name, or from a contact's name, even one who is disabled or hasn't joined. Digits aren't letters, and legal forms and words such as cocoa don't count.
+  - in an answer's text, eight words in a row from one of that tender's private questions, unless they're public already.
+  - on inviting a supplier, such a word of theirs in the title, the description or a published answer, or a name or address of theirs that an answer would be refused for.
+- The warning quotes each match as it was compared, in lower case with no accents or punctuation. Accepting a word doesn't cover the next answer that has it.
 - A supplier can be renamed at any time. Open tenders follow that, and a closed one keeps the name that it closed with. A supplier is never removed, and a person's name is fixed once they've accepted their invitation.
 - A contact reads "you" or "a colleague" for who asked or acknowledged, and their own address in the header. Buyers read the names.
 - One contact's acknowledgment counts for the company. With no material answers, every supplier is up to date.

@@ -46,7 +46,15 @@ A proof can't follow Stet's accounts, so the server refuses any change that brea
 - That ADMIN_EMAIL doesn't promote a contact.
 - That each mail is sent, even after a crash or two days of refusals, and has no name that a buyer typed.
 - That the other valid calls are accepted, and that the screens, the mail, the record and the rest of the overview show what the proved functions return.
-- That an answer is refused if it names a bidder or copies a private question. This catches slips, but not a shortened name, a nickname or a hint such as a port, so the buyer still has to take care.
+- That an answer is refused if it names a bidder or copies a private question, and that the right matches are found for a warning.
+
+## What the wording check misses
+It catches slips, so the buyer still has to read what they send, and can accept a warning without reading it. It says nothing of:
+- a word of under four letters, such as Rio or Ama, a number, initials, a misspelling, a nickname, or a name that's run together or inside a longer word.
+- a hint, such as a country, a port or a volume, or part of an address, such as its domain.
+- a private question that's paraphrased, translated, quoted seven words at a time, or from another tender. The terms aren't compared with questions.
+- a name that's added afterwards, by renaming a bidder or giving it a contact, or one that the app was never told.
+- a supplier that isn't invited. If it's invited later the buyer is warned then, but the terms and answers can no longer change.
 
 ## The code
 src/ is the server, site/ is the page, and share/ is what both use. Start with src/state.stet and the files named above.

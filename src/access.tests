@@ -12,6 +12,7 @@ import ./questions
 import ./scene { Scene, invite, march, new_answer, new_draft, open_tender, publishing }
 import ./suppliers { Company, Firm, accept, new_contact, new_firm }
 import ./tenders { Terms }
+import ./bidders
 
 // This fails if a supplier can see or change what's another's, or use what's only for buyers. It
 // finds each export by itself, including any that's added later.
@@ -51,10 +52,7 @@ test "a supplier can't tell whether a rival asked for an answer, or nobody did" 
     _ = worlds.secretly_either(
       owner: s.asante.contact,
       outsiders: [s.rio.contact],
-      () => s.buyer.post_call(publishing(s.id, NewAnswer {
-        ..unasked,
-        question_ids: [asked],
-      })),
+      () => s.buyer.post_call(publishing(s.id, NewAnswer { ..unasked, question_ids: [asked] })),
       () => s.buyer.post_call(publishing(s.id, unasked)),
     )
   })
@@ -139,15 +137,17 @@ fn scrap_draft(buyer: TestClient, name: Str) {
   buyer.send(Server.tenders.delete(id, Seen.of(later)))
 }
 
+// The name isn't a word by itself here, since the search can't replay the accepting of a warning.
 fn hold_tender(buyer: TestClient, firm: Firm, name: Str) {
-  id = new_draft(buyer, "Beans from {name}", march(31))
+  id = new_draft(buyer, "Beans from {name}land", march(31))
+  expect buyer.send(Server.bidders.review(id, [firm.id])) == []
   invite(buyer, id, [firm.id])
   early = firm.contact.send(Server.questions.ask(id, "May {name} ship early?"))
   buyer.send(Server.questions.set_aside(id, early))
   buyer.send(Server.questions.reopen(id, early))
 
   late = firm.contact.send(Server.questions.ask(id, "May {name} ship late?"))
-  answer = new_answer(:material, "See the {name} annex.")
+  answer = new_answer(:material, "See the {name}land annex.")
   number = buyer.send(publishing(id, NewAnswer { ..answer, question_ids: [late] }))
   firm.contact.send(Server.acknowledgments.add(id, number))
   _ = buyer.send(Server.answers.review(id, NewAnswer { ..answer, corrects: number }))

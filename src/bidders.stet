@@ -6,8 +6,9 @@ import ./access
 import ./acknowledgments { Receipt }
 import ./notices
 import ./roles { Role }
-import ./state { State }
+import ./state { State, database }
 import ./tenders { Terms }
+import ./warnings { Match }
 
 // `missing_count` is how many material answers it hasn't acknowledged.
 pub data Bidder { key id: Text, name: Text, missing_count: Int, receipts: List<Receipt> }
@@ -40,6 +41,12 @@ export query list(buyer: Staff, db: State, tender_id: Text) -> List<Bidder> {
   })
 }
 
+// What the buyer has to accept before inviting these.
+export query review(buyer: Staff, tender_id: Text, supplier_ids: List<Text>) -> List<Match> {
+  user = User.of_staff(buyer)
+  warnings.in_invitation(database.state(), database.members(), user, tender_id, supplier_ids)
+}
+
 // The first invitation fixes the terms, so they have to be the ones that the buyer was looking at.
 export mutation invite(
   buyer: Staff,
@@ -47,12 +54,15 @@ export mutation invite(
   edit tx: Tx,
   tender_id: Text,
   seen: Seen<Terms>,
+  accepted: List<Match>,
   supplier_ids: List<Text>,
 ) {
   user = User.of_staff(buyer)
   seen.check_unchanged(Terms(access.tender(db, user, tender_id)))
   tenders.check_not_closed(db, user, tender_id, tx.now)
   if supplier_ids.is_empty() { fail calls.invalid("Choose a supplier to invite.") }
+  matches = warnings.in_invitation(db, tx.members, user, tender_id, supplier_ids)
+  warnings.check_accepted(matches, accepted)
   for supplier_id in supplier_ids {
     invariant every key: (Text, Text) {
       (key.0 == tender_id and db.suppliers.has(key.1) and db.invitations.row(key) == tx.now)

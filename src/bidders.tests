@@ -30,7 +30,7 @@ test "nobody is invited to terms that a colleague has just changed" with scenari
     id = new_draft(s.buyer, "Butter", march(9))
     seen = s.buyer.send(Server.tenders.overview(id)).terms
     _ = s.buyer.send(Server.tenders.update(id, Edit.of(seen, Terms { ..seen, title: "Sugar" })))
-    expect s.buyer.send(Server.bidders.invite(id, Seen.of(seen), [s.rio.id])) fails e
+    expect s.buyer.send(Server.bidders.invite(id, Seen.of(seen), [], [s.rio.id])) fails e
       and e.code == "changed_elsewhere"
   })
 }

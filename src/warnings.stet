@@ -9,7 +9,7 @@ import ./account
 import ./anonymity { Name }
 import ./state { State }
 
-pub type Place = new_question | new_text
+pub type Place = new_question | new_text | title | description | answer(number: Int)
 pub type Source = name(Name) | private_question
 
 // Some words that could give this supplier away.
@@ -43,6 +43,19 @@ pub fn in_answer(
   })
 }
 
+// Inviting a supplier a second time sends nothing, so this only looks for the newcomers.
+pub fn in_invitation(
+  db: State,
+  accounts: Members,
+  user: User,
+  tender_id: Str,
+  supplier_ids: [Text],
+) -> List<Match> {
+  public = public_places(db, user, tender_id)
+  newcomers = Set.of(supplier_ids).filter(id => not db.invitations.has((tender_id, id)))
+  names_in(db, accounts, user, newcomers.into_list(), public)
+}
+
 fn names_in(
   db: State,
   accounts: Members,
@@ -50,49 +63,54 @@ fn names_in(
   supplier_ids: [Text],
   texts: [(Place, Text)],
 ) -> List<Match> {
-  var matches = List<Match>()
+  var matches = Set<Match>()
   for supplier_id in supplier_ids {
     supplier = company_name(db, user, supplier_id)
     names = names_of(db, accounts, user, supplier_id)
     for (place, text) in texts {
       for (name, words) in anonymity.mentions(text, names) {
-        matches.push(Match { place, words, source: :name(name), supplier })
+        matches.add(Match { place, words, source: :name(name), supplier })
       }
     }
   }
 
-  matches
+  matches.into_list()
 }
 
 fn company_name(db: State, user: User, supplier_id: Str) -> Text {
-  access.supplier(db, user, supplier_id)?.name else panic("a supplier is never removed")
+  access.supplier(db, user, supplier_id)?.name
+    else fail calls.not_found("There's no such supplier.")
 }
 
 // Every name that a company has had, and its contacts' names and addresses.
 pub fn names_of(db: State, accounts: Members, user: User, supplier_id: Str) -> List<Name> {
   supplier = access.supplier(db, user, supplier_id) else panic("a supplier is never removed")
-  var names = Set.of([Name { kind: :company, text: supplier.name }])
+  var names: List<Name> = [Name { kind: :company, text: supplier.name }]
   for former in supplier.former_names {
-    names.add(Name { kind: :former_company, text: former.name })
+    names.push(Name { kind: :former_company, text: former.name })
   }
 
   for contact_id in db.contacts_of(supplier_id) {
-    names.add(Name { kind: :contact, text: account.name_of(db, contact_id) })
+    names.push(Name { kind: :contact, text: account.name_of(db, contact_id) })
     if accounts.get(contact_id) is some(member) {
-      names.add(Name { kind: :address, text: member.name })
+      names.push(Name { kind: :address, text: member.name })
     }
   }
 
-  names.into_list()
+  names
 }
 
 // Words that a supplier only quoted from these aren't private, and a correction may need them.
 pub fn public_texts(db: State, user: User, tender_id: Str) -> List<Text> {
+  public_places(db, user, tender_id).map(((_, text)) => text)
+}
+
+fn public_places(db: State, user: User, tender_id: Str) -> List<(Place, Text)> {
   tender = access.tender(db, user, tender_id)
-  var texts: List<Text> = [tender.title, tender.description]
-  for (_, answer) in access.answers(db, user, tender_id) {
-    texts.push(answer.question)
-    texts.push(answer.text)
+  var texts: List<(Place, Text)> = [(:title, tender.title), (:description, tender.description)]
+  for ((_, number), answer) in access.answers(db, user, tender_id) {
+    texts.push((:answer(number), answer.question))
+    texts.push((:answer(number), answer.text))
   }
 
   texts

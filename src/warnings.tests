@@ -1,4 +1,5 @@
 // Cocoa beans has Asante Cocoa Ltd (Ama Owusu) and Río Verde S.A. (Luis Paredes) as its bidders.
+import tasks
 import test_tabs { BrowserTab, css, role }
 import server/scenarios { checkpoint, wait }
 import ./answers { NewAnswer, add_bidder, rename }
@@ -179,6 +180,66 @@ test "accepting one match doesn't cover another, even of the same word" with sce
     }
 
     expect s.buyer.send(Server.answers.publish(s.id, matches, answer)) == 1
+  })
+}
+
+test "a buyer who goes back from a warning about the terms still has a draft"
+    with scenarios, test_tabs {
+  play(() => {
+    s = open_tender()
+    id = draft_about(s, "Sent to Asante Cocoa Ltd and Río Verde S.A.", "Butter, for Luis")
+    wait(30s)
+    (since, tab) = (checkpoint(), choose_bidders(s, id, ["Asante Cocoa Ltd", "Río Verde S.A."]))
+    expect warnings_in(tab) == [
+      "The description has “asante cocoa”, from the name of Asante Cocoa Ltd",
+      "The title has “luis”, from Luis Paredes, a contact of Río Verde S.A.",
+      "The description has “rio verde”, from the name of Río Verde S.A.",
+    ]
+    tab.click("Go back")
+    wait(30s)
+    expect since.outgoing_calls("MAIL").is_empty()
+    tab.click("Edit draft")
+    tab.type("Title", "Butter")
+    tab.click("Save")
+    expect tab.is_visible("Butter") and tab.is_visible("Draft")
+  })
+}
+
+test "inviting a supplier warns of each answer that names it, even one that's just been published"
+    with scenarios, test_tabs {
+  play(() => {
+    s = open_tender()
+    _ = s.publish(:minor, "Sambirano beans qualify.")
+    id = s.buyer.send(Server.suppliers.add(Company { name: "Volta", country: "" }))
+    rename(s, id, "Volta", "Sambirano Export Ltd")
+    tab = choose_bidders(s, s.id, ["Sambirano Export Ltd"])
+    of_first = "Answer 1 has “sambirano”, from the name of Sambirano Export Ltd"
+    expect warnings_in(tab) == [of_first]
+
+    _ = s.publish(:minor, "So do Volta beans.")
+    tab.click("Accept and send")
+    expect s.buyer.send(Server.bidders.list(s.id)).size == 2
+    expect warnings_in(tab)
+      == [of_first, "Answer 2 has “volta”, from Volta, a former name of Sambirano Export Ltd"]
+    tab.click("Accept and send")
+    expect s.buyer.send(Server.bidders.list(s.id)).size == 3
+    expect s.buyer.send(Server.bidders.review(s.id, [id])) == []
+  })
+}
+
+test "if an answer and an invitation that match are sent at once, only the first goes out unasked"
+    with scenarios {
+  set_time_limit(5m)
+  play(() => {
+    s = open_tender()
+    id = s.buyer.send(Server.suppliers.add(Company { name: "Sambirano Export Ltd", country: "" }))
+    seen = calls.Seen.of(s.buyer.send(Server.tenders.overview(s.id)).terms)
+    both = [
+      s.buyer.new_call(publishing(s.id, new_answer(:minor, "Sambirano beans qualify."))),
+      s.buyer.new_call(Server.bidders.invite(s.id, seen, [], [id])),
+    ]
+    statuses = simulate(only: [], () => tasks.map_index(2, i => both[i].send().status()))
+    expect statuses.sorted() == [200, 400]
   })
 }
 

@@ -5,12 +5,13 @@ import locale
 import text_search
 import extra/data_table
 import widgets/combobox { MultiSelect, Option }
-import widgets/dialog
+import ../../share/confirming
 import ../../src/acknowledgments { Receipt }
 import ../../src/bidders { Bidder }
 import ../../src/suppliers
 import ../../src/tenders { Overview }
 import ./acknowledging { StandingLabel }
+import ./confirmation
 import ./layout
 import ./tender_layout { TenderLayout }
 
@@ -93,14 +94,27 @@ view InviteForm(tender: Overview, others: List<Option>) {
   var search = ""
 
   fn invite() {
-    is_sure = await dialog.confirm(
-      "Invite {locale.list(@chosen.map(option => option.label))}?",
-      detail: "An invitation can't be taken back, and the terms can't change once one is sent.",
-      accept: "Send invitations",
-    )
-    if not is_sure { return }
-    await Server.bidders.invite(tender.id, @decision.seen, @chosen.map(option => option.value))
-    @chosen = []
+    (ids, names) = (@chosen.map(option => option.value), @chosen.map(option => option.label))
+    var is_repeat = false
+    loop {
+      matches = await Server.bidders.review(tender.id, ids)
+      is_sure = await confirmation.ask(
+        "Invite {locale.list(names)}?",
+        "An invitation can't be taken back, and the terms can't change once one is sent.",
+        "Send invitations",
+        matches,
+        is_repeat,
+      )
+      if not is_sure { return }
+      await Server.bidders.invite(tender.id, @decision.seen, matches, ids) catch e {
+        if e.code != confirming.ask_again { fail e }
+        is_repeat = true
+        continue
+      }
+
+      @chosen = []
+      return
+    }
   }
 
   <form class="card" on.submit={await invite()}>

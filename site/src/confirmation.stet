@@ -37,5 +37,8 @@ fn place_name(place: Place) -> Text {
   match place {
     :new_question => "The reworded question"
     :new_text => "The answer"
+    :title => "The title"
+    :description => "The description"
+    :answer(number) => "Answer {number}"
   }
 }
