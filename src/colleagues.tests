@@ -4,7 +4,7 @@ import ./acknowledgments
 import ./main { play }
 import ./questions
 import ./scene { open_tender }
-import ./suppliers { new_contact }
+import ./suppliers { new_contact, set_disabled }
 
 test "a contact sees which address asked and acknowledged for their company"
     with scenarios, test_tabs {
@@ -18,5 +18,36 @@ test "a contact sees which address asked and acknowledged for their company"
     expect tab.texts(css(".byline")) == ["Asked by ruth@example.com · now"]
     tab.visit("/tenders/{s.id}/answers")
     expect tab.texts(css(".receipt")) == ["Acknowledged by ruth@example.com on Mon 1 Mar, 10:00"]
+  })
+}
+
+test "each contact can tell who did everything for their company, and sees nobody else"
+    with scenarios {
+  set_time_limit(5m)
+  leaver: Str = each("nobody", "ama", "kofi", "luis")
+  play(() => {
+    s = open_tender()
+    s.buyer.send(Server.suppliers.add_contact(s.asante.id, "Yaw", "yaw@example.com"))
+    teams = [
+      [("ama", s.asante.contact), ("kofi", new_contact(s.buyer, s.asante.id, "Kofi Mensah"))],
+      [("luis", s.rio.contact), ("ruth", new_contact(s.buyer, s.rio.id, "Ruth Keller"))],
+    ]
+    for team in teams {
+      for (_, contact) in team {
+        _ = contact.send(Server.questions.ask(s.id, "Why?"))
+        contact.send(Server.acknowledgments.add(s.id, s.publish(:material)))
+      }
+    }
+
+    if leaver != "nobody" { set_disabled(s.buyer, leaver, true) }
+    for team in teams {
+      for (reader, contact) in team {
+        if reader == leaver { continue }
+        expected: List<Text> =
+          team.map(((name, _)) => if name == reader { "you" } else { "{name}@example.com" })
+        expect contact.send(Server.questions.list(s.id)).map(it => it.asker) == expected
+        expect contact.send(Server.acknowledgments.own(s.id)).map(it => it.name) == expected
+      }
+    }
   })
 }

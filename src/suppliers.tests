@@ -26,6 +26,12 @@ pub fn accept(login: Str, since: Checkpoint) -> TestClient {
   signed_in(login)
 }
 
+pub fn set_disabled(buyer: TestClient, login: Str, is_disabled: Bool) {
+  contacts = buyer.send(Server.suppliers.list()).flat_map(it => it.contacts)
+  contact = contacts.first_where(it => it.email == "{login}@example.com") else panic("not listed")
+  buyer.send(Server.people.set_disabled(contact.id, is_disabled))
+}
+
 test "a buyer adds a supplier, corrects it, and invites a contact" with scenarios, test_tabs {
   play(() => {
     tab = invited("ruth", :buyer).0.open_tab("/suppliers")
