@@ -1,9 +1,8 @@
 # Notes
 
 ## Open questions
-The brief doesn't settle these. Each says what the app does today. The first four are ways round a rule below, so settle them before a real tender.
+The brief doesn't settle these. Each says what the app does today. The first three are ways round a rule below, so settle them before a real tender.
 
-- **Should a supplier approve its own contacts?** It doesn't, and can't see who they are. So a buyer can add a second address of their own as a contact. They can then acknowledge for that supplier, and write to it alone in a question that shows as a colleague's. Other buyers can see the extra contact. To close this, only a supplier's first contact would be added by a buyer.
 - **Should a second tender with one bidder be refused?** It isn't. So a buyer could write to one supplier in the title, description or answers of a tender made just for that. The app can't tell that from a real tender, but it can never be deleted, and every buyer sees it.
 - **Should a supplier see that its question was set aside?** It does, so a buyer can say yes or no to it alone, as with "Set this aside if bulk is fine". The other way is to show it as waiting for good.
 - **Should a contact who is enabled again be mailed what they missed?** They aren't, though it's all on the board. So a buyer can give one supplier a head start by disabling its rivals' contacts.
@@ -14,13 +13,12 @@ The brief doesn't settle these. Each says what the app does today. The first fou
 - **Does a late invitation move the closing date?** No, only a material answer does. The newcomer sees every earlier answer, and has the material ones to acknowledge.
 - **May a buyer extend a tender by hand?** No, since the brief gives a formula for the date.
 - **Must a tender have two bidders before anything is answered?** No. With one invited, that one is everyone, and whoever is invited later reads the same answers.
-- **Should contacts see their colleagues' names?** They don't, since a buyer types those and could put an answer in one. To show them, each contact would have to give their own.
 
 ## Rules that always hold
 Who may see and do what:
 
-- A **supplier** is a company, and its **contacts** sign in for it. They see the tenders that it's invited to, every answer in those, and their own company's questions and acknowledgments. They ask, withdraw a question and acknowledge.
-- A **buyer** sees everything. Buyers write tenders, keep the list of suppliers, invite them, publish answers and set questions aside.
+- A **supplier** is a company, and its **contacts** sign in for it. They see the tenders that it's invited to, every answer in those, their own company's questions and acknowledgments, and who has joined for it. They ask, withdraw a question and acknowledge.
+- A **buyer** sees everything. Buyers write tenders, keep the list of suppliers and their contacts, invite them, publish answers and set questions aside.
 - An **admin** is a buyer who also adds and disables buyers.
 - Nobody else sees anything, and nobody can join without an invitation.
 
@@ -28,7 +26,7 @@ The rules:
 
 1. A supplier never sees who asked a question, or another supplier's own words.
 2. A supplier never learns who else is bidding, how many are, or what they've acknowledged.
-3. The buyer can't answer one supplier alone. Every invited supplier sees the same answers, from the same moment. No supplier is shown a name that a buyer typed, even its own.
+3. The buyer can't answer one supplier alone. Every invited supplier sees the same answers, from the same moment. No supplier is shown a name that a buyer typed, even its own, or the address of someone who hasn't joined.
 4. The closing date is the later of the original date and five weekdays after the latest material answer.
 5. A published answer is never changed or removed, and never backdated.
 6. Once a supplier is invited, the tender's terms and its original date are fixed, and the invitation can't be taken back.
@@ -54,7 +52,8 @@ The rules:
   - on inviting a supplier, such a word of theirs in the title, the description or a published answer, or a name or address of theirs that an answer would be refused for.
 - The warning quotes each match as it was compared, in lower case with no accents or punctuation. Accepting a word doesn't cover the next answer that has it.
 - A supplier can be renamed at any time. Open tenders follow that, and a closed one keeps the name that it closed with. A supplier is never removed, and a person's name is fixed once they've accepted their invitation.
-- A contact reads "you" or "a colleague" for who asked or acknowledged, and their own address in the header. Buyers read the names.
+- Buyers add a supplier's contacts, and it doesn't approve them. Under Colleagues, each contact sees the address of everyone who has joined for their company, with the disabled ones marked.
+- A contact reads "you" or a colleague's address for who asked or acknowledged, and their own address in the header. Buyers read the names.
 - One contact's acknowledgment counts for the company. With no material answers, every supplier is up to date.
 - A supplier can ask up to 200 questions about one tender, counting withdrawn ones.
 - Contacts are mailed each invitation and each answer, and buyers are told of each question. A disabled person gets no mail and can't sign in, and the buyer is warned if nobody can sign in for a bidder.

@@ -59,6 +59,7 @@ h1 { font-size: 1.9rem; overflow-wrap: anywhere }
 .answer:target { outline: 2px solid var(--ring) }
 .reminder { display: flex; flex-wrap: wrap; gap: .25rem 1rem }
 .receipt { display: flex; align-items: center; gap: .4rem }
+.byline, .answer .receipt { overflow-wrap: anywhere }
 .closing-line { flex-basis: 100%; font-weight: 600 }
 .question { gap: .4rem }
 

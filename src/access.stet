@@ -3,6 +3,7 @@
 import calls
 import text_search
 import server/backend { User }
+import server/members { Members }
 import server/private_rows { Private }
 import ./list_lemmas { filter_keeps_order }
 import ./roles { Role }
@@ -58,12 +59,33 @@ pub fn suppliers(db: State, user: User) -> List<(Text, Supplier)> {
   db.suppliers.all().keys().filter_map(id => (id, try supplier(db, user, id)))
 }
 
-// What the user reads after "asked by" or "acknowledged by".
-pub fn author(db: State, user: User, id: Str) -> Text {
-  claim buys(user) or result == "you" or result == "a colleague"
+pub data Colleague { key id: Text, email: Text, is_disabled: Bool }
+
+// Everyone who has joined for the user's company, including the user. A buyer could put words in an
+// address too, so it isn't shown until someone has used the link that was mailed to it.
+pub fn colleagues(db: State, accounts: Members, user: User) -> List<Colleague> {
+  supplier_id = db.contacts.get(user.id) else return []
+  db.contacts_of(supplier_id).filter_map(id => {
+    member = try accounts.get(id)
+    if member.invited { return none }
+    Colleague { id, email: member.name, is_disabled: member.disabled }
+  })
+}
+
+// What the user reads after "asked by" or "acknowledged by". `team` is their colleagues, and a
+// buyer has none.
+pub fn author(db: State, user: User, team: [Colleague], id: Str) -> Text {
+  claim if not buys(user) {
+    if id == user.id {
+      result == "you"
+    } else {
+      any colleague in team { colleague.id == id and result == colleague.email }
+    }
+  }
 
   if is_buyer(user) { return db.names.get(id) else "" }
-  if id == user.id { "you" } else { "a colleague" }
+  if id == user.id { return "you" }
+  team.first_where(it => it.id == id)?.email else panic("nobody who has joined is removed")
 }
 
 // ## Tenders

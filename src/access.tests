@@ -10,7 +10,7 @@ import ./main { play }
 import ./people { invited }
 import ./questions
 import ./scene { Scene, invite, march, new_answer, new_draft, open_tender, publishing }
-import ./suppliers { Company, Firm, accept, new_contact, new_firm }
+import ./suppliers { Company, Firm, accept, new_contact, new_firm, set_disabled }
 import ./tenders { Terms }
 import ./bidders
 
@@ -73,6 +73,39 @@ test "a supplier can't tell what a buyer calls its company or its people" with s
     kofi = accept("kofi", since)
     _ = kofi.send(Server.questions.ask(s.id, "Bulk?"))
     kofi.send(Server.acknowledgments.add(s.id, number))
+  })
+}
+
+test "a supplier can't tell who joins, acts or is disabled for a rival" with scenarios {
+  set_time_limit(5m)
+  two_worlds.run(
+    play,
+    worlds => {
+      s = open_tender()
+      number = s.publish(:material)
+      _ = worlds.secretly(owner: s.buyer, outsiders: [s.rio.contact], () => {
+        ruth = new_contact(s.buyer, s.asante.id, "Ruth Keller")
+        _ = ruth.send(Server.questions.ask(s.id, "Bulk?"))
+        ruth.send(Server.acknowledgments.add(s.id, number))
+        set_disabled(s.buyer, "ruth", true)
+        s.buyer.post_call(Server.suppliers.add_contact(s.asante.id, "Yaw", "yaw@example.com"))
+      })
+    },
+    except: ["POST /_calls/account/sign_in"],  // The test would try that with Ruth's password.
+  )
+}
+
+test "a supplier can't tell that it has a contact who hasn't joined" with scenarios {
+  set_time_limit(5m)
+  two_worlds.run(play, worlds => {
+    s = open_tender()
+    s.asante.contact.send(Server.acknowledgments.add(s.id, s.publish(:material)))
+    adding = Server.suppliers.add_contact(s.asante.id, "Bulk", "bulk-is-fine@example.com")
+    _ = worlds.secretly(
+      owner: s.buyer,
+      outsiders: [s.asante.contact],
+      () => s.buyer.post_call(adding),
+    )
   })
 }
 
@@ -150,5 +183,7 @@ fn hold_tender(buyer: TestClient, firm: Firm, name: Str) {
   answer = new_answer(:material, "See the {name}land annex.")
   number = buyer.send(publishing(id, NewAnswer { ..answer, question_ids: [late] }))
   firm.contact.send(Server.acknowledgments.add(id, number))
-  _ = buyer.send(Server.answers.review(id, NewAnswer { ..answer, corrects: number }))
+  correction = NewAnswer { ..answer, corrects: number }
+  _ = buyer.send(Server.answers.review(id, correction))
+  _ = buyer.send(publishing(id, correction))
 }

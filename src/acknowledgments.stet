@@ -1,25 +1,36 @@
 // A supplier's word that it has read a material answer.
 import calls
 import server/backend { Now, User }
-import ./access
-import ./state { Acknowledgment, State }
+import ./access { Colleague }
+import ./state { Acknowledgment, State, database }
 import ./tenders
 
 // Who acknowledged the answer with this number, and when.
 pub data Receipt { number: Int, name: Text, at: Moment }
 
-pub fn receipts(db: State, user: User, tender_id: Str, supplier_id: Str) -> List<Receipt> {
+pub fn receipts(
+  db: State,
+  user: User,
+  team: [Colleague],
+  tender_id: Str,
+  supplier_id: Str,
+) -> List<Receipt> {
   access.acknowledgments(db, user, tender_id, supplier_id).map(((key, saved)) => Receipt {
     number: key.2,
-    name: access.author(db, user, saved.user_id),
+    name: access.author(db, user, team, saved.user_id),
     at: saved.at,
   })
 }
 
 // Those of the user's own company. A buyer has none.
-export query own(user: User, db: State, tender_id: Text) -> List<Receipt> {
+export query own(user: User, tender_id: Text) -> List<Receipt> {
+  db = database.state()
+  own_receipts(db, user, access.colleagues(db, database.members(), user), tender_id)
+}
+
+pub fn own_receipts(db: State, user: User, team: [Colleague], tender_id: Str) -> List<Receipt> {
   supplier_id = db.contacts.get(user.id) else return []
-  receipts(db, user, tender_id, supplier_id)
+  receipts(db, user, team, tender_id, supplier_id)
 }
 
 // This takes one answer's number, so it can't cover one that came after the page was drawn.

@@ -54,7 +54,7 @@ test "a colleague's later acknowledgment doesn't replace the first" with scenari
     s.asante.contact.send(acknowledge)
     kofi = new_contact(s.buyer, s.asante.id, "Kofi Mensah")
     kofi.send(acknowledge)
-    expect kofi.send(Server.acknowledgments.own(s.id)).map(it => it.name) == ["a colleague"]
+    expect kofi.send(Server.acknowledgments.own(s.id)).map(it => it.name) == ["ama@example.com"]
     expect s.buyer.send(Server.bidders.list(s.id))[0].receipts.map(it => it.name) == ["Ama Owusu"]
   })
 }

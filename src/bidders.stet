@@ -37,7 +37,7 @@ export query list(buyer: Staff, db: State, tender_id: Text) -> List<Bidder> {
     id,
     name,
     missing_count: db.unacknowledged(tender_id, id).size,
-    receipts: acknowledgments.receipts(db, user, tender_id, id),
+    receipts: acknowledgments.receipts(db, user, [], tender_id, id),
   })
 }
 

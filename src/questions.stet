@@ -3,9 +3,9 @@
 import calls
 import server/backend { Now, Staff, Tx, User }
 import server/private_rows { Private }
-import ./access { Asked }
+import ./access { Asked, Colleague }
 import ./notices
-import ./state { Question, State, has_moved }
+import ./state { Question, State, database, has_moved }
 import ./tenders
 
 pub type QuestionText = state.QuestionText
@@ -21,14 +21,19 @@ pub data ListedQuestion {
 }
 
 // The oldest comes first. A supplier gets only its own.
-export query list(user: User, db: State, tender_id: Text) -> List<ListedQuestion> {
+export query list(user: User, tender_id: Text) -> List<ListedQuestion> {
+  db = database.state()
+  listed(db, user, access.colleagues(db, database.members(), user), tender_id)
+}
+
+pub fn listed(db: State, user: User, team: [Colleague], tender_id: Str) -> List<ListedQuestion> {
   visible = access.questions(db, user, tender_id)
   closing = db.closing_date(tender_id)
   visible.map(asked => ListedQuestion {
     id: asked.id,
     text: asked.question.text,
     supplier: access.supplier(db, user, asked.supplier_id)?.name_on(closing),
-    asker: access.author(db, user, asked.question.asker_id),
+    asker: access.author(db, user, team, asked.question.asker_id),
     asked_at: asked.question.asked_at,
     status: asked.question.status,
   })

@@ -41,7 +41,7 @@ test "a buyer can't answer by renaming a supplier, or by naming a contact"
     expect not tab.screen().contains("is fine")
     expect tab.is_visible("kofi@example.com")
     expect tab.texts(css(".byline")).map(it => Text(it.cut_text(" · ").0))
-      == ["Asked by a colleague", "Asked by you"]
+      == ["Asked by ama@example.com", "Asked by you"]
   })
 }
 

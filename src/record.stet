@@ -35,7 +35,7 @@ export query sheet(buyer: Staff, db: State, tender_id: Text) -> Text {
 }
 
 fn asked(db: State, user: User, tender_id: Text) -> List<Event> {
-  questions.list(user, db, tender_id).map(question => Event {
+  questions.listed(db, user, [], tender_id).map(question => Event {
     at: question.asked_at,
     what: "Asked",
     supplier: question.supplier else panic("a supplier is never removed"),
@@ -77,7 +77,7 @@ fn by_bidders(db: State, user: User, tender_id: Text) -> List<Event> {
   for (id, supplier) in access.bidders(db, user, tender_id) {
     invited_at = db.invitations.get((tender_id, id)) else never
     events.push(Event { at: invited_at, what: "Invited", supplier })
-    for receipt in acknowledgments.receipts(db, user, tender_id, id) {
+    for receipt in acknowledgments.receipts(db, user, [], tender_id, id) {
       what: Text = "Acknowledged answer {receipt.number}"
       events.push(Event { at: receipt.at, what, supplier, person: receipt.name })
     }

@@ -6,6 +6,7 @@ import ./account_mail
 import ./acknowledgments
 import ./answers
 import ./bidders
+import ./colleagues
 import ./notices
 import ./people
 import ./questions
@@ -28,6 +29,7 @@ pub fn add(edit router: backend.Router) {
   acknowledgments.add_routes(edit router)
   answers.add_routes(edit router)
   bidders.add_routes(edit router)
+  colleagues.add_routes(edit router)
   people.add_routes(edit router)
   questions.add_routes(edit router)
   record.add_routes(edit router)

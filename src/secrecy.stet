@@ -5,7 +5,7 @@ part secrecy_lemmas
 
 import server/backend { Now, Tx, User }
 import server/private_rows { Private }
-import ./access { buys, takes_part }
+import ./access { Colleague, buys, takes_part }
 import ./acknowledgments
 import ./answers
 import ./questions
@@ -56,25 +56,37 @@ pub fn answers_tell_nothing(a: State, b: State, user: User, own: Str, id: Text) 
   proof_only(identical(first, second))
 }
 
-pub fn questions_tell_nothing(a: State, b: State, user: User, own: Str, id: Text) -> ProofOnly<Bool>
-    fails nothing {
+pub fn questions_tell_nothing(
+  a: State,
+  b: State,
+  user: User,
+  own: Str,
+  team: [Colleague],
+  id: Text,
+) -> ProofOnly<Bool> fails nothing {
   proved require look_alike(a, b, user, own)
   claim result
 
   proof same_questions(a, b, user, own, id)
-  first = outcome(() => questions.list(user, a, id))
-  second = outcome(() => questions.list(user, b, id))
+  first = outcome(() => questions.listed(a, user, team, id))
+  second = outcome(() => questions.listed(b, user, team, id))
   proof_only(identical(first, second))
 }
 
-pub fn receipts_tell_nothing(a: State, b: State, user: User, own: Str, id: Text) -> ProofOnly<Bool>
-    fails nothing {
+pub fn receipts_tell_nothing(
+  a: State,
+  b: State,
+  user: User,
+  own: Str,
+  team: [Colleague],
+  id: Text,
+) -> ProofOnly<Bool> fails nothing {
   proved require look_alike(a, b, user, own)
   claim result
 
   proof same_acknowledgments(a, b, user, own, id)
-  first = outcome(() => acknowledgments.own(user, a, id))
-  second = outcome(() => acknowledgments.own(user, b, id))
+  first = acknowledgments.own_receipts(a, user, team, id)
+  second = acknowledgments.own_receipts(b, user, team, id)
   proof_only(identical(first, second))
 }
 

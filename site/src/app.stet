@@ -5,6 +5,7 @@ import site
 import ./account_screen
 import ./answers_screen
 import ./bidders_screen
+import ./colleagues_screen
 import ./layout { Layout, Welcome }
 import ./people_screen
 import ./publish_screen

@@ -5,7 +5,10 @@ import ../../src/warnings { Match, Place }
 // Saying yes accepts each match too. `is_repeat` says that the server refused their last yes.
 pub fn ask(title: Str, detail: Str, accept: Str, matches: [Match], is_repeat: Bool) -> Bool {
   var paragraphs = List<Text>()
-  if is_repeat { paragraphs.push("Nothing was sent, because this changed while you were reading.") }
+  if is_repeat {
+    paragraphs.push("Nothing was sent, because this changed while you were reading.")
+  }
+
   if not matches.is_empty() {
     paragraphs.push("This could give a bidder away:\n{matches.map(line_for).join("\n")}")
   }

@@ -37,7 +37,9 @@ pub view Shell(children: view()) in Layout {
       <nav>
         <a
           href="/"
-          aria-current={if @section is not ("suppliers" | "people" | "account") { "page" }}
+          aria-current={
+            if @section is not ("suppliers" | "people" | "colleagues" | "account") { "page" }
+          }
         >
           <Icon name={icons.messages_square}/>"Tenders"
         </a>
@@ -47,6 +49,10 @@ pub view Shell(children: view()) in Layout {
           </a>
           <a href="/people" aria-current={if @section == "people" { "page" }}>
             <Icon name={icons.users}/>"Buyers"
+          </a>
+        } else {
+          <a href="/colleagues" aria-current={if @section == "colleagues" { "page" }}>
+            <Icon name={icons.users}/>"Colleagues"
           </a>
         }
       </nav>
