@@ -6,7 +6,7 @@ import ./main { play }
 import ./people
 import ./questions
 import ./scene { invite, march, new_draft, open_tender }
-import ./suppliers { new_contact, new_firm }
+import ./suppliers { new_contact, new_firm, set_disabled }
 
 fn mail_to(name: Str, since: Checkpoint) -> List<Text> {
   since.outgoing_calls("MAIL {name}@example.com").map(call => call.body)
@@ -147,5 +147,34 @@ test "a dead address doesn't hold up the others, and is left alone after three d
     later = checkpoint()
     wait(30m)
     expect later.outgoing_calls("MAIL").is_empty()
+  })
+}
+
+// ## Who hears for a supplier
+
+test "a mistyped address isn't mailed an answer" with scenarios {
+  play(() => {
+    s = open_tender()
+    s.buyer.send(Server.suppliers.add_contact(s.asante.id, "Kofi Mensah", "kofi@exmaple.com"))
+    wait(30s)
+    move_clock(day * 8)
+    since = checkpoint()
+    _ = s.publish(:material)
+    wait(30s)
+    expect since.outgoing_calls("MAIL kofi@exmaple.com").map(it => it.contains("jute")) == [false]
+  })
+}
+
+test "a contact who was disabled during a material answer is mailed the new date" with scenarios {
+  play(() => {
+    s = open_tender()
+    set_disabled(s.buyer, "luis", true)
+    move_clock(day * 3)
+    _ = s.publish(:material)
+    wait(30s)
+    since = checkpoint()
+    set_disabled(s.buyer, "luis", false)
+    wait(30s)
+    expect mail_to("luis", since).map(it => it.contains("Thursday 11 March 2027")) == [true]
   })
 }
