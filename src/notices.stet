@@ -6,6 +6,7 @@ import smtp
 import server/backend { Tx }
 import server/jobs
 import server/mail
+import server/members { Member }
 import ../share/dates
 import ./mail_settings
 import ./roles { Role }
@@ -72,7 +73,21 @@ fn try_sending(job: jobs.Job<Notice>) {
 
 fn send(notice: Notice) {
   member = database.members().get(notice.user_id) else return
-  if member.disabled { return }
+  if not member.disabled { send_to(member, notice) }
+}
+
+// All that an address is told until it has joined, since it may have been mistyped.
+const bare_subject: Str = "There's news on our question board"
+
+const bare_text: Str =
+  "There's news for you. To read it, accept your invitation, or ask the buyer for a new link.\n"
+
+// No other code can send mail, apart from the links to choose a password (see main.stet).
+pub fn send_to(member: Member, notice: Notice) {
+  claim before mail.try_send(_, message) {
+    not member.invited or (message.subject == bare_subject and message.text == bare_text)
+  }
+
   address =
     smtp.Address.parse_international(member.name) else fail jobs.give_up(error.other("bad address"))
   mailer = mail_settings.mailer()

@@ -1,11 +1,13 @@
 import server/scenarios {
-  Behavior, Checkpoint, PeerResponse, checkpoint, day, kill, move_clock, set_peer,
+  Behavior, Checkpoint, PeerResponse, anonymous, checkpoint, day, kill, move_clock, set_peer,
   set_peer_behavior, start, wait,
 }
+import ./account { mailed_code }
 import ./main { play }
 import ./people
 import ./questions
-import ./scene { invite, march, new_draft, open_tender }
+import ./reset
+import ./scene { Scene, invite, march, new_answer, new_draft, open_tender, publishing }
 import ./suppliers { new_contact, new_firm, set_disabled }
 
 fn mail_to(name: Str, since: Checkpoint) -> List<Text> {
@@ -176,5 +178,91 @@ test "a contact who was disabled during a material answer is mailed the new date
     set_disabled(s.buyer, "luis", false)
     wait(30s)
     expect mail_to("luis", since).map(it => it.contains("Thursday 11 March 2027")) == [true]
+  })
+}
+
+// Which tender each of their mails is about, going by its subject and its text. One that has none
+// of a tender's contents is "nothing", and a link to choose a password is left out.
+fn topics(name: Str, since: Checkpoint) -> List<Text> {
+  news = since.outgoing_calls("MAIL {name}@example.com").filter(it => not it.contains("/reset#"))
+  topics: List<Text> = news.map(mail => {
+    words: Text = "{mail.header("subject")} {mail.body}"
+    telling: [Str] = ["Cocoa beans", "Butter", "jute", "terms", "March", "2027", "/tenders/"]
+    Text(telling.first_where(it => words.contains(it)) else "nothing")
+  })
+
+  topics.sorted()
+}
+
+fn reset_password(name: Str) {
+  since = checkpoint()
+  anonymous().send(Server.reset.send_link("{name}@example.com"))
+  anonymous().send(Server.reset.set_password(mailed_code(name, since), "another-password"))
+}
+
+type Step = join | disable | enable | reset | answer | invite_to_butter | skip_three_days
+type Steps = List<Step> where it.size <= 12
+
+// Kofi is added for Asante. Butter closes on 5 March, and Asante isn't invited to it yet.
+test "a contact is mailed what they may know, whatever happens to their account" (steps: Steps)
+    with scenarios {
+  set_time_limit(5m)
+  play(() => {
+    s = open_tender()
+    butter = new_draft(s.buyer, "Butter", march(5))
+    invite(s.buyer, butter, [s.rio.id])
+    s.buyer.send(Server.suppliers.add_contact(s.asante.id, "Kofi", "kofi@example.com"))
+    wait(30s)
+
+    var has_joined = false, is_disabled = false, bids_for_butter = false, today = 1
+    for step in steps {
+      var open = List<Text>(), news = List<Text>()
+      if bids_for_butter and today <= 5 { open.push("Butter") }
+      if today <= 10 { open.push("Cocoa beans") }
+
+      since = checkpoint()
+      match step {
+        :join if not has_joined and not is_disabled => {
+          _ = new_contact(s.buyer, s.asante.id, "Kofi")
+          (has_joined, news) = (true, open)
+        }
+        :disable | :enable => {
+          set_disabled(s.buyer, "kofi", step is :disable)
+          if is_disabled { news = open }
+          is_disabled = step is :disable
+        }
+        :reset if has_joined and not is_disabled => {
+          move_clock(10m)
+          reset_password("kofi")
+        }
+        :answer if today <= 10 => {
+          _ = s.publish(:minor)
+          news = ["Cocoa beans"]
+        }
+        :invite_to_butter if today <= 5 and not bids_for_butter => {
+          invite(s.buyer, butter, [s.asante.id])
+          (bids_for_butter, news) = (true, ["Butter"])
+        }
+        :skip_three_days if today <= 10 => {
+          move_clock(day * 3)
+          today += 3
+        }
+        else => continue
+      }
+
+      wait(30s)
+      told: List<Text> = news.map(title => if has_joined { title } else { "nothing" })
+      expect topics("kofi", since) == if is_disabled { [] } else { told }
+    }
+  })
+}
+
+test "a buyer who hasn't joined isn't told which tender a question is about" with scenarios {
+  play(() => {
+    (s, since) = (open_tender(), checkpoint())
+    s.buyer.send(Server.people.invite("Ruth", "ruth@example.com", :buyer))
+    _ = s.asante.contact.send(Server.questions.ask(s.id, "Why?"))
+    wait(30s)
+    expect topics("ruth", since) == ["nothing"] and topics("admin", since) == ["Cocoa beans"]
   })
 }
