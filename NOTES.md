@@ -1,12 +1,10 @@
 # Notes
 
 ## Open questions
-The brief doesn't settle these. Each says what the app does today. The first three are ways round a rule below, so settle them before a real tender.
+The brief doesn't settle these. Each says what the app does today. The first two are ways round a rule below, so settle them before a real tender.
 
 - **Should a second tender with one bidder be refused?** It isn't. So a buyer could write to one supplier in the title, description or answers of a tender made just for that. The app can't tell that from a real tender, but it can never be deleted, and every buyer sees it.
 - **Should a supplier see that its question was set aside?** It does, so a buyer can say yes or no to it alone, as with "Set this aside if bulk is fine". The other way is to show it as waiting for good.
-- **Should a contact who is enabled again be mailed what they missed?** They aren't, though it's all on the board. So a buyer can give one supplier a head start by disabling its rivals' contacts.
-- **Should a contact be mailed before they've joined?** They are, even once their link has expired. So a mistyped address gets the terms and every answer until it's withdrawn. Otherwise a supplier that's slow to join would hear nothing.
 - **Do public holidays count as weekdays?** They do. The brief says weekdays, and holidays differ between cantons and between the suppliers' countries. So an answer on the Wednesday before Easter leaves three working days.
 - **Can an answer reopen a tender that has closed?** No, it's refused, since the bids may have been opened by then. An answer on the closing date itself is in time.
 - **At what hour does a tender close?** At the end of its closing date, Swiss time, so that all five weekdays are whole ones.
@@ -36,6 +34,7 @@ The rules:
 10. Once a tender has closed, nothing in it changes, down to the names in its record.
 11. A contact works for one supplier, and never becomes a buyer.
 12. An answer or an invitation with a match goes out only once a buyer has accepted that match, however it's sent to the server. Suppliers never learn of a warning.
+13. An address that hasn't joined is told nothing of a tender's contents.
 
 ## Other rules that a user would notice
 - An answer's day is the date in Switzerland, and isn't one of the five weekdays. An answer on a Saturday or a Sunday leaves until Friday.
@@ -57,4 +56,6 @@ The rules:
 - One contact's acknowledgment counts for the company. With no material answers, every supplier is up to date.
 - A supplier can ask up to 200 questions about one tender, counting withdrawn ones.
 - Contacts are mailed each invitation and each answer, and buyers are told of each question. A disabled person gets no mail and can't sign in, and the buyer is warned if nobody can sign in for a bidder.
+- Until someone has joined, each of those mails says only that there's news, and to accept their invitation or ask for a new link. That goes for an invited buyer too.
+- A contact who joins or is enabled again gets one mail for each open tender that their company is invited to. It has the title, the link, and the closing date and number of answers as they are when it's sent. One who is enabled but hasn't joined only hears that there's news.
 - A mail about a tender that fails or is refused is tried again for three days. After that it's dropped, and only the server's log says so.

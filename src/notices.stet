@@ -12,7 +12,7 @@ import ./mail_settings
 import ./roles { Role }
 import ./state { Answer, database, State }
 
-type News = invited | asked | answered(number: Int)
+type News = invited | asked | answered(number: Int) | catching_up
 
 data Notice { user_id: Text, tender_id: Text, news: News }
 Notice is Json { is_saved = true }
@@ -35,6 +35,19 @@ pub fn announce_question(edit tx: Tx, tender_id: Str) {
 
 pub fn announce_answer(db: State, edit tx: Tx, tender_id: Str, number: Int) {
   queue(edit tx, bidders_contacts(db, tender_id), tender_id, :answered(number))
+}
+
+// For a contact who has just joined or been enabled again, and so may have missed some mail.
+pub fn catch_up(db: State, edit tx: Tx, user_id: Str) {
+  for tender_id in open_tenders(db, user_id, tx.now) {
+    queue(edit tx, [user_id], tender_id, :catching_up)
+  }
+}
+
+fn open_tenders(db: State, user_id: Str, now: Moment) -> List<Text> {
+  supplier_id = db.contacts.get(user_id) else return []
+  tender_ids = db.tenders.all().keys()
+  tender_ids.filter(id => db.invitations.has((id, supplier_id)) and not db.has_closed(id, now))
 }
 
 fn bidders_contacts(db: State, tender_id: Str) -> List<Text> {
@@ -91,7 +104,12 @@ pub fn send_to(member: Member, notice: Notice) {
   address =
     smtp.Address.parse_international(member.name) else fail jobs.give_up(error.other("bad address"))
   mailer = mail_settings.mailer()
-  (subject, text) = wording(database.state(), notice, mail_settings.site_url())
+  (subject, text): (Text, Text) = if member.invited {
+    (bare_subject, bare_text)
+  } else {
+    wording(database.state(), notice, mail_settings.site_url())
+  }
+
   message = smtp.Mail {
     sender: smtp.Mailbox { name: "", address: mailer.sender },
     to: [smtp.Mailbox { name: "", address }],
@@ -120,6 +138,13 @@ fn wording(db: State, notice: Notice, site_url: Href) -> (Text, Text) {
       answer = db.answers.get((id, number)) else panic("an answer is never removed")
       kind = if answer.is_material { "Material answer" } else { "Answer" }
       ("{kind} {number}: {title}", "{answer_text(answer)}\n\n{ending}")
+    }
+    :catching_up => {
+      so_far = db.answers.count_under(id).with_noun("answer", "answers")
+      (
+        "Open tender: {title}",
+        "You're invited to bid for {title}. It has {so_far} so far.\n\n{ending}",
+      )
     }
   }
 }

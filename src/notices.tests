@@ -1,3 +1,5 @@
+import tasks
+import test_tabs { open_tab }
 import server/scenarios {
   Behavior, Checkpoint, PeerResponse, anonymous, checkpoint, day, kill, move_clock, set_peer,
   set_peer_behavior, start, wait,
@@ -198,6 +200,114 @@ fn reset_password(name: Str) {
   since = checkpoint()
   anonymous().send(Server.reset.send_link("{name}@example.com"))
   anonymous().send(Server.reset.set_password(mailed_code(name, since), "another-password"))
+}
+
+fn catch_up_mail(s: Scene) -> Text {
+  """
+    You're invited to bid for Cocoa beans. It has 1 answer so far.
+
+    Bids close at the end of Thursday 11 March 2027, Swiss time.
+
+    https://app.example/tenders/{s.id}/answers
+
+    """
+}
+
+test "a contact only hears that there's news until they join, and then catches up once"
+    with scenarios, test_tabs {
+  play(() => {
+    (s, added) = (open_tender(), checkpoint())
+    s.buyer.send(Server.suppliers.add_contact(s.asante.id, "Kofi Mensah", "kofi@example.com"))
+    code = mailed_code("kofi", added)
+    move_clock(day * 3)
+    thursday = checkpoint()
+    _ = s.publish(:material)
+    wait(30s)
+    expect mail_to("ama", thursday).map(it => it.contains("Answer: In jute bags.")) == [true]
+    expect topics("kofi", thursday) == ["nothing"]
+    expect mail_to("kofi", thursday) == [
+      "There's news for you. To read it, accept your invitation, or ask the buyer for a new link.\n",
+    ]
+
+    move_clock(day)
+    friday = checkpoint()
+
+    tab = open_tab("/reset#{code}")
+    tab.type("Password", "a-password")
+    tab.set_network(each(:ok, :lost_reply(1)))
+    tab.click("Set password")
+    wait(30s)
+    expect mail_to("kofi", friday) == [catch_up_mail(s)]
+
+    later = checkpoint()
+    reset_password("kofi")
+    wait(30s)
+    expect topics("kofi", later) == []
+  })
+}
+
+test "a contact who is enabled again catches up on their company's open tenders" with scenarios {
+  play(() => {
+    s = open_tender()
+    invite(s.buyer, new_draft(s.buyer, "Sugar", march(4)), [s.rio.id])
+    invite(s.buyer, new_draft(s.buyer, "Butter", march(31)), [s.asante.id])
+    set_disabled(s.buyer, "luis", true)
+    move_clock(day * 3)
+    _ = s.publish(:material)
+    wait(30s)
+    move_clock(day)
+
+    friday = checkpoint()
+    for _ in 0..2 {
+      set_disabled(s.buyer, "luis", false)
+      wait(30s)
+      expect mail_to("luis", friday) == [catch_up_mail(s)]
+    }
+
+    expect friday.outgoing_calls("MAIL").size == 1
+  })
+}
+
+test "catching up outlasts a refusal and a crash, and says how the tender stands when it's sent"
+    with scenarios {
+  play(() => {
+    (s, added) = (open_tender(), checkpoint())
+    s.buyer.send(Server.suppliers.add_contact(s.asante.id, "Kofi Mensah", "kofi@example.com"))
+    code = mailed_code("kofi", added)
+    set_disabled(s.buyer, "luis", true)
+    wait(30s)
+    set_peer("smtp", :status(552))
+    anonymous().send(Server.reset.set_password(code, "a-password"))
+    set_disabled(s.buyer, "luis", false)
+    wait(1m)
+    move_clock(day * 2 + 15h)
+    _ = s.publish(:material)
+    kill()
+
+    set_peer("smtp", :ok)
+    since = checkpoint()
+    start([])
+    wait(30m)
+    for name in ["kofi", "luis"] {
+      expect mail_to(name, since).count(text => text == catch_up_mail(s)) == 1
+    }
+  })
+}
+
+test "a contact who is enabled by two buyers at once catches up once" with scenarios {
+  set_time_limit(5m)
+  play(() => {
+    s = open_tender()
+    set_disabled(s.buyer, "luis", true)
+    wait(30s)
+    luis = s.buyer.send(Server.suppliers.list())[1].contacts[0].id
+    buyers = [s.buyer, people.invited("ruth").0]
+    since = checkpoint()
+    enabling = Server.people.set_disabled(luis, false)
+    _ = simulate(only: [], () => tasks.map_index(2, i => buyers[i].post_call(enabling).status()))
+    wait(30s)
+    expect topics("luis", since) == ["Cocoa beans"]
+  })
 }
 
 type Step = join | disable | enable | reset | answer | invite_to_butter | skip_three_days

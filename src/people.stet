@@ -10,6 +10,7 @@ import server/members
 import server/password_reset
 import ./account { UserName }
 import ./account_mail
+import ./notices
 import ./roles { Role }
 import ./state { State, database }
 
@@ -101,7 +102,7 @@ pub fn give_role(staff: Staff, db: State, edit tx: Tx, id: Str, role: Role) {
 // For someone who has left. They're signed out and can't sign in, and their rows stay.
 export mutation set_disabled(
   staff: Staff,
-  edit _db: State,
+  edit db: State,
   edit tx: Tx,
   id: Text,
   is_disabled: Bool,
@@ -109,6 +110,8 @@ export mutation set_disabled(
   if is_disabled {
     members.disable(edit tx, id, members.as_staff(staff), database)
   } else {
+    was_disabled = tx.members.get(id)?.disabled == true
     members.enable(edit tx, id, members.as_staff(staff), database)
+    if was_disabled { notices.catch_up(db, edit tx, id) }
   }
 }
