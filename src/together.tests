@@ -9,6 +9,7 @@ import ./people { invited }
 import ./questions
 import ./scene { march, new_answer, open_tender, publishing }
 import ./suppliers
+import ./warnings { write_answer }
 
 test "if two buyers answer a question while its asker withdraws it, just one of them succeeds"
     with scenarios {
@@ -107,5 +108,22 @@ test "the last minute is in time, and after it nothing changes" with scenarios, 
 
     tab = ama.open_tab("/tenders/{s.id}/answers")
     expect tab.is_visible("Not acknowledged before the tender closed")
+  })
+}
+
+test "a confirmation that's left open over midnight is shown again with the new date"
+    with scenarios, test_tabs {
+  play(() => {
+    s = open_tender()
+    move_clock(day * 3 + 13h + 55m)  // to 23:55 on Thursday
+    tab = write_answer(s, "In jute bags.", :material)
+    expect tab.has_text(css("dialog"), "to Thursday 11 March 2027")
+    move_clock(10m)
+    tab.click("Publish now")
+    expect s.rio.contact.send(Server.answers.list(s.id)).size == 0
+
+    expect tab.has_text(css("dialog"), "from Wednesday 10 March 2027 to Friday 12 March 2027")
+    tab.click("Publish now")
+    expect s.rio.contact.send(Server.answers.list(s.id)).size == 1 and s.closing() == march(12)
   })
 }

@@ -2,7 +2,7 @@
 import tasks
 import test_tabs { BrowserTab, css, role }
 import server/scenarios { checkpoint, wait }
-import ./answers { NewAnswer, add_bidder, rename }
+import ./answers { NewAnswer, Weight, add_bidder, rename }
 import ./main { play }
 import ./people { invited }
 import ./questions
@@ -15,11 +15,11 @@ const amas_question: Text =
   "Dear Sirs, can we deliver our first 400 tonnes from Tema in May? Kind regards"
 
 // Leaves the confirmation open.
-fn write_answer(s: Scene, text: Str) -> BrowserTab {
+pub fn write_answer(s: Scene, text: Str, weight: Weight = :minor) -> BrowserTab {
   tab = s.buyer.open_tab("/publish/{s.id}")
   tab.type("Reworded question", "Is a later delivery allowed?")
   tab.type("Answer", text)
-  tab.click("No, it only clarifies")
+  tab.click(if weight is :minor { "No, it only clarifies" } else { "Yes, it's material" })
   tab.click("Publish to every bidder")
   tab
 }
