@@ -2,8 +2,9 @@
 import tasks
 import test_tabs { css }
 import server/scenarios { becomes_true, day, kill, move_clock, start, wait }
+import ../share/dates
 import ./acknowledgments
-import ./answers { NewAnswer }
+import ./answers { NewAnswer, Weight }
 import ./main { play }
 import ./people { invited }
 import ./questions
@@ -125,5 +126,35 @@ test "a confirmation that's left open over midnight is shown again with the new 
     expect tab.has_text(css("dialog"), "from Wednesday 10 March 2027 to Friday 12 March 2027")
     tab.click("Publish now")
     expect s.rio.contact.send(Server.answers.list(s.id)).size == 1 and s.closing() == march(12)
+  })
+}
+
+type Meanwhile = nothing | midnight | material_answer
+
+// It starts on a Tuesday, a Wednesday, a Friday, a Saturday or a Sunday.
+test "whatever happens while a buyer reads, the last date that they confirm is the one they get"
+    with scenarios, test_tabs {
+  set_time_limit(5m)
+  (days, weight, meanwhile) = (each(1, 2, 4, 5, 6), each(Weight.all), each(Meanwhile.all))
+  play(() => {
+    s = open_tender()
+    move_clock(day * days + 13h + 55m)
+    tab = write_answer(s, "In sisal.", weight)
+    first = tab.texts(css("dialog p"))[0]
+    match meanwhile {
+      :nothing => wait(1m)
+      :midnight => move_clock(10m)
+      :material_answer => _ = s.publish(:material)
+    }
+
+    tab.click("Publish now")
+    again = tab.texts(css("dialog p")).first()
+    if again is not none { tab.click("Publish now") }
+    expect s.buyer.send(Server.answers.list(s.id)).count(it => it.text == "In sisal.") == 1
+
+    // The sentence ends with the date that will hold.
+    outcome: Text = "{dates.long(s.closing())}."
+    expect (again else first).contains(outcome)
+    expect (again is none) == first.contains(outcome)
   })
 }
