@@ -35,6 +35,7 @@ The rules:
 11. A contact works for one supplier, and never becomes a buyer.
 12. An answer or an invitation with a match goes out only once a buyer has accepted that match, however it's sent to the server. Suppliers never learn of a warning.
 13. An address that hasn't joined is told nothing of a tender's contents.
+14. An answer is published only with the closing date that the buyer confirmed. If midnight or a colleague's answer has changed that, they're asked again.
 
 ## Other rules that a user would notice
 - An answer's day is the date in Switzerland, and isn't one of the five weekdays. An answer on a Saturday or a Sunday leaves until Friday.

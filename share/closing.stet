@@ -54,6 +54,11 @@ pub fn closing_date(original: Date, material_dates: [Date]) -> Date {
   max(original, five_weekdays_after(latest))
 }
 
+// What the closing date becomes if an answer is published today.
+pub fn after_answer(closing: Date, today: Date, is_material: Bool) -> Date {
+  if is_material { closing_date(closing, [today]) } else { closing }
+}
+
 // The weekdays that are left after `today`, up to and including `closing`.
 pub fn weekdays_left(today: Date, closing: Date) -> Int {
   days = max(0, time.days_between(today, closing))

@@ -181,9 +181,9 @@ fn hold_tender(buyer: TestClient, firm: Firm, name: Str) {
 
   late = firm.contact.send(Server.questions.ask(id, "May {name} ship late?"))
   answer = new_answer(:material, "See the {name}land annex.")
-  number = buyer.send(publishing(id, NewAnswer { ..answer, question_ids: [late] }))
+  number = buyer.send(publishing(id, NewAnswer { ..answer, question_ids: [late] }, march(31)))
   firm.contact.send(Server.acknowledgments.add(id, number))
   correction = NewAnswer { ..answer, corrects: number }
   _ = buyer.send(Server.answers.review(id, correction))
-  _ = buyer.send(publishing(id, correction))
+  _ = buyer.send(publishing(id, correction, march(31)))
 }

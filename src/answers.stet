@@ -1,12 +1,17 @@
 // The public answers. An answer has no recipient, so every invited supplier reads the same list.
 import calls
+import time { Date }
 import server/backend { Now, Staff, Tx, User }
 import server/members { Members }
+import ../share/closing
+import ../share/confirming
+import ../share/dates
 import ./access
 import ./anonymity { repeats }
 import ./notices
 import ./questions
 import ./state { Answer, AnswerText, QuestionText, State, database }
+import ./swiss_time
 import ./tenders
 import ./warnings { Match }
 
@@ -62,13 +67,17 @@ pub data NewAnswer {
   corrects: Int? = none,
 }
 
-// Returns the answer's number.
+// What a buyer is shown before an answer goes out.
+pub data Review { matches: List<Match>, old_closing: Date, new_closing: Date }
+
+// Returns the answer's number. `accepted` and `new_closing` are what the buyer has confirmed.
 export mutation publish(
   buyer: Staff,
   edit db: State,
   edit tx: Tx,
   tender_id: Text,
   accepted: List<Match>,
+  new_closing: Date,
   answer: NewAnswer,
 ) -> Int {
   claim if succeeds {
@@ -79,7 +88,14 @@ export mutation publish(
   }
 
   user = User.of_staff(buyer)
-  warnings.check_accepted(reviewed(db, tx.members, user, tx.now, tender_id, answer), accepted)
+  latest = reviewed(db, tx.members, user, tx.now, tender_id, answer)
+  warnings.check_accepted(latest.matches, accepted)
+  if latest.new_closing != new_closing {
+    fail calls.invalid(
+      "Bids would now close on {dates.long(latest.new_closing)}. Confirm that first."
+    ).with_code(confirming.ask_again)
+  }
+
   number = db.answers.count_under(tender_id) + 1
   questions.mark_answered(edit db, user, tender_id, answer.question_ids, number)
   db.answers.insert((tender_id, number), Answer {
@@ -95,11 +111,11 @@ export mutation publish(
 }
 
 // Lets a buyer hear of a slip before they're asked to confirm.
-export query review(buyer: Staff, now: Now, tender_id: Text, answer: NewAnswer) -> List<Match> {
+export query review(buyer: Staff, now: Now, tender_id: Text, answer: NewAnswer) -> Review {
   reviewed(database.state(), database.members(), User.of_staff(buyer), now, tender_id, answer)
 }
 
-// Refuses an answer that can't be published, and otherwise returns what the buyer has to accept.
+// Refuses an answer that can't be published, and otherwise returns what the buyer has to confirm.
 fn reviewed(
   db: State,
   accounts: Members,
@@ -107,11 +123,20 @@ fn reviewed(
   now: Moment,
   tender_id: Str,
   answer: NewAnswer,
-) -> List<Match> {
+) -> Review {
   check_open(db, user, now, tender_id)
   check_correction(db, tender_id, answer)
   check_wording(db, accounts, user, tender_id, answer)
-  warnings.in_answer(db, accounts, user, tender_id, answer.question, answer.text)
+  old_closing = db.closing_date(tender_id)
+  Review {
+    matches: warnings.in_answer(db, accounts, user, tender_id, answer.question, answer.text),
+    old_closing,
+    new_closing: closing.after_answer(
+      old_closing,
+      swiss_time.date(now),
+      answer.weight is :material,
+    ),
+  }
 }
 
 fn check_open(db: State, user: User, now: Moment, tender_id: Str) {

@@ -225,12 +225,12 @@ test "a supplier can't stop the buyer from using public words, by quoting them" 
     }))
 
     invite(s.buyer, id, [s.rio.id])
-    _ = s.buyer.send(publishing(id, NewAnswer { question, text, weight: :minor }))
+    _ = s.buyer.send(publishing(id, NewAnswer { question, text, weight: :minor }, march(9)))
     for public in [title, description, question, text] {
       _ = s.rio.contact.send(Server.questions.ask(id, public))
       _ = s.rio.contact.send(Server.questions.ask(id, "You write: {public} Really?"))
       again = NewAnswer { question: public, text: public, weight: :minor }
-      expect s.buyer.send(Server.answers.review(id, again)) == []
+      expect s.buyer.send(Server.answers.review(id, again)).matches == []
     }
 
     // The buyer's own papers aren't in the app, and an answer may need their exact words.

@@ -35,14 +35,16 @@ pub fn new_answer(weight: Weight, text: Str = "In jute bags.") -> NewAnswer {
   NewAnswer { question: "What are the terms?", text, weight }
 }
 
-// The call that publishes an answer, with no warning accepted.
-pub fn publishing(id: Str, answer: NewAnswer) -> ExportCall<Int> {
-  Server.answers.publish(id, [], answer)
+// The call that publishes an answer, with no warning accepted and that closing date confirmed.
+pub fn publishing(id: Str, answer: NewAnswer, closing: Date = march(10)) -> ExportCall<Int> {
+  Server.answers.publish(id, [], closing, answer)
 }
 
 // Returns the answer's number.
 pub fn Scene.publish(self, weight: Weight, text: Str = "In jute bags.") -> Int {
-  @buyer.send(publishing(@id, new_answer(weight, text)))
+  // The review is of other words, so that any refusal of these comes from publishing.
+  closing = @buyer.send(Server.answers.review(@id, new_answer(weight))).new_closing
+  @buyer.send(publishing(@id, new_answer(weight, text), closing))
 }
 
 pub fn Scene.closing(self) -> Date { @rio.contact.send(Server.tenders.overview(@id)).closing }

@@ -49,7 +49,7 @@ test "an answer is published once, even if the server crashes or its disk fails"
   play(() => {
     s = open_tender()
     move_clock(day * 7)
-    publish = publishing(s.id, new_answer(:material))
+    publish = publishing(s.id, new_answer(:material), march(15))
     same_call = s.buyer.with_header("idempotency-key", "first-answer")
     _ = simulate(() => same_call.post_call(publish))
     expect same_call.send(publish) == 1
@@ -126,6 +126,22 @@ test "a confirmation that's left open over midnight is shown again with the new 
     expect tab.has_text(css("dialog"), "from Wednesday 10 March 2027 to Friday 12 March 2027")
     tab.click("Publish now")
     expect s.rio.contact.send(Server.answers.list(s.id)).size == 1 and s.closing() == march(12)
+  })
+}
+
+test "an answer that's sent with any other closing date is refused" with scenarios {
+  play(() => {
+    s = open_tender()
+    move_clock(day * 3)
+    for (weight, right) in [(Weight.minor, 10), (Weight.material, 11)] {
+      for date in 9..=12 {
+        if date == right { continue }
+        expect s.buyer.send(publishing(s.id, new_answer(weight), march(date))) fails e
+          and e.code == "ask_again"
+      }
+    }
+
+    expect s.buyer.send(publishing(s.id, new_answer(:material), march(11))) == 1
   })
 }
 

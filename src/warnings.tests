@@ -78,7 +78,7 @@ fn answer_texts(s: Scene) -> List<Text> {
 }
 
 fn review(s: Scene, text: Str) -> List<Match> {
-  s.buyer.send(Server.answers.review(s.id, new_answer(:minor, text)))
+  s.buyer.send(Server.answers.review(s.id, new_answer(:minor, text))).matches
 }
 
 test "a buyer goes back from a warning, and then accepts it" with scenarios, test_tabs {
@@ -115,8 +115,9 @@ test "what's refused can't be accepted" with scenarios, test_tabs {
 
     word = review(s, "Asante may.")[0]
     accepted = [word, Match { ..word, words: "asante cocoa" }]
-    expect s.buyer.send(Server.answers.publish(s.id, accepted, new_answer(:minor, text))) fails e
-      and e.message.contains("who is bidding")
+    expect s.buyer.send(
+      Server.answers.publish(s.id, accepted, march(10), new_answer(:minor, text))
+    ) fails e and e.message.contains("who is bidding")
   })
 }
 
@@ -141,7 +142,9 @@ test "each copied passage is quoted whole, with who asked it" with scenarios, te
     ]
 
     // Once they're published, those words are public.
-    _ = s.buyer.send(Server.answers.publish(s.id, review(s, text), new_answer(:minor, text)))
+    _ = s.buyer.send(
+      Server.answers.publish(s.id, review(s, text), march(10), new_answer(:minor, text))
+    )
     expect review(s, text) == []
   })
 }
@@ -172,14 +175,15 @@ test "accepting one match doesn't cover another, even of the same word" with sce
     s = open_tender()
     _ = add_bidder(s, "Owusu Asante Exports")
     answer = NewAnswer { ..new_answer(:minor, "Owusu, for Asante."), question: "For Asante?" }
-    matches = s.buyer.send(Server.answers.review(s.id, answer))
+    matches = s.buyer.send(Server.answers.review(s.id, answer)).matches
     expect matches.size == 6
     for left_out in matches {
-      publish = Server.answers.publish(s.id, matches.filter(it => it != left_out), answer)
+      publish =
+        Server.answers.publish(s.id, matches.filter(it => it != left_out), march(10), answer)
       expect s.buyer.send(publish) fails e and e.code == "ask_again"
     }
 
-    expect s.buyer.send(Server.answers.publish(s.id, matches, answer)) == 1
+    expect s.buyer.send(Server.answers.publish(s.id, matches, march(10), answer)) == 1
   })
 }
 
@@ -313,7 +317,7 @@ test "an invitation goes out unasked only if nothing public points to that suppl
       id = draft_about(s, put(word, place, "description"), put(word, place, "title"))
       invite(s.buyer, id, [s.rio.id])
       (question, text) = (put(word, place, "question"), put(word, place, "text"))
-      _ = s.buyer.send(publishing(id, NewAnswer { question, text, weight: :minor }))
+      _ = s.buyer.send(publishing(id, NewAnswer { question, text, weight: :minor }, march(9)))
 
       _ = invite(s.buyer, id, [s.asante.id, newcomer]) catch _ {}
       invited_count = s.buyer.send(Server.bidders.list(id)).size

@@ -3,15 +3,15 @@ import drafts
 import editing { Draft }
 import icons { Icon }
 import router
+import time { Date }
 import widgets/toasts
 import ../../share/closing
 import ../../share/confirming
 import ../../share/dates
-import ../../src/answers { NewAnswer, Weight }
+import ../../src/answers { NewAnswer, Review }
 import ../../src/bidders
 import ../../src/questions { ListedQuestion }
-import ../../src/tenders { Overview }
-import ../../src/warnings { Match }
+import ../../src/tenders
 import ./confirmation
 import ./layout { Shell }
 import ./questions_screen { Byline }
@@ -43,12 +43,12 @@ view PublishScreen(
     }
   })
 
-  fn is_confirmed(matches: List<Match>, is_repeat: Bool, answer: NewAnswer) -> Bool {
+  fn is_confirmed(review: Review, is_repeat: Bool) -> Bool {
     await confirmation.ask(
       "Publish to {@invited.size.with_noun("supplier", "suppliers")}?",
-      "{effect(@tender, answer.weight)} An answer can't be changed once it's published.",
+      "{effect(review.old_closing, review.new_closing)} An answer can't be changed once it's published.",
       "Publish now",
-      matches,
+      review.matches,
       is_repeat,
     )
   }
@@ -62,9 +62,11 @@ view PublishScreen(
     on.submit={
       var is_repeat = false
       loop {
-        matches = await Server.answers.review(id, form)
-        if not await is_confirmed(matches, is_repeat, form) { return }
-        number = await Server.answers.publish(id, matches, form) catch e {
+        review = await Server.answers.review(id, form)
+        if not await is_confirmed(review, is_repeat) { return }
+        number = await Server.answers.publish(
+          id, review.matches, review.new_closing, form,
+        ) catch e {
           if e.code != confirming.ask_again { fail e }
           is_repeat = true
           continue
@@ -81,8 +83,9 @@ view PublishScreen(
       <h2 class="eyebrow"><Icon name={icons.megaphone}/>"What every bidder reads"</h2>
       <AnswerFields answer={edit @draft}/>
       if @draft.weight.value() is some(weight) {
+        moved = closing.after_answer(@tender.closing, @tender.today, weight is :material)
         <p class="alert effect" class.warning={weight is :material} role="status">
-          {effect(@tender, weight)}
+          {effect(@tender.closing, moved)}
         </p>
       }
       <drafts.Autosave name={@draft_name}/>
@@ -102,12 +105,11 @@ view PublishScreen(
   </form>
 }
 
-fn effect(tender: Overview, weight: Weight) -> Text {
-  moved = closing.closing_date(tender.closing, [tender.today])
-  if weight is :material and moved != tender.closing {
-    "The closing date moves from {dates.long(tender.closing)} to {dates.long(moved)}."
+fn effect(old_closing: Date, new_closing: Date) -> Text {
+  if new_closing != old_closing {
+    "The closing date moves from {dates.long(old_closing)} to {dates.long(new_closing)}."
   } else {
-    "The closing date stays {dates.long(tender.closing)}."
+    "The closing date stays {dates.long(old_closing)}."
   }
 }
 
