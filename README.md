@@ -16,9 +16,14 @@ The numbers are those of the rules in NOTES.md. The proofs trust Stet's store, a
 
 They don't stop a buyer who sets out to favor one supplier. A buyer chooses each supplier's contacts, so could sign in as one, and the proofs would take that for the supplier. Its other contacts would see that address under Colleagues, and on whatever it asked or acknowledged. That shows an impostor and doesn't stop one, and an address can be made to look familiar or to carry a message. NOTES.md has the other ways round.
 
-- **No reply gives a rival away** (1, 2; src/secrecy.stet). A supplier's list of tenders, and a tender's overview, answers, questions and acknowledgments, are the same whoever else is invited, and whatever they've asked or acknowledged. So is the reply when it asks, withdraws or acknowledges, and so is each refusal. The proof names those eight exports, so a new one needs adding. It leaves out how long a reply takes, how Stet makes an id, and what a buyer writes in an answer or the terms.
-- **None of those replies depends on a name** that a buyer typed for a company or a person (3).
-- **Every invited supplier gets every answer,** as the buyer wrote and marked it (3; src/answers.stet). The list of people to mail has just the invited suppliers' contacts, and a mail's words don't depend on who gets it (src/notices.stet). Mailing that list is only tested.
+- **No reply gives a rival away** (1, 2; src/secrecy.stet). A supplier's lists of tenders and colleagues, and a tender's overview, answers, questions and acknowledgments, are the same whoever else is invited, whoever their contacts are, and whatever they've asked or acknowledged. So is the reply when it asks, withdraws or acknowledges, and so is each refusal. The proof names those nine exports, so a new one needs adding. It leaves out how long a reply takes, how Stet makes an id, and what a buyer writes in an answer or the terms.
+- **None of those replies depends on a name** that a buyer typed for a company or a person, or on a contact who hasn't joined (3).
+- **A contact's list of colleagues** has the address of everyone who has joined for their company and nobody else, and says who is disabled. The function that labels a question or an acknowledgment gives "you" or that person's address (src/access.stet).
+- **Every invited supplier gets every answer,** as the buyer wrote and marked it (3; src/answers.stet). The list of people to mail has just the invited suppliers' contacts, and the function that words a mail for those who have joined doesn't depend on who gets it (src/notices.stet). Mailing that list is only tested.
+- **An address that hasn't joined gets one fixed subject and text,** whatever the news (13; src/notices.stet). No other code sends mail, apart from the links to choose a password (src/main.stet). Looking up the account that a mail is for is only tested.
+- **The tenders that a contact catches up on** are just the open ones that their company is invited to (src/notices.stet). When that mail is queued, and what it says, are only tested.
+- **An answer is published, or a supplier invited, only if the call accepts every match** that's found at that moment (12; src/answers.stet, src/bidders.stet). Finding the matches is only tested. The proof names those two exports, so a new one needs its own.
+- **A published answer leaves the closing date that its call confirmed** (14; src/answers.stet). That the page showed the buyer that date, and those matches, is only tested.
 - **The functions that fetch rows** give each person all the tenders, questions and acknowledgments that they may see, and no others. Only a buyer gets the suppliers or the bidders (src/access.stet).
 - **The closing date** in a tender's overview is the later of the original date and five weekdays after the Swiss day of the latest material answer (4; share/closing.stet, src/facts.stet, src/tenders.stet). Finding a moment's Swiss day is only tested.
 - **Who is up to date** (7; src/tenders.stet, src/bidders.stet). The buyer's list has each invited supplier once, with the number of material answers that it hasn't acknowledged. The overview counts just those with none as up to date, and tells a supplier exactly which it owes.

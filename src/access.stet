@@ -61,9 +61,25 @@ pub fn suppliers(db: State, user: User) -> List<(Text, Supplier)> {
 
 pub data Colleague { key id: Text, email: Text, is_disabled: Bool }
 
+pub spec fn is_colleague(db: State, accounts: Members, user: User, shown: Colleague) -> Bool {
+  db.contacts.row(user.id) is some(own)
+    and db.contacts.row(shown.id) == own
+    and accounts.get(shown.id) is some(member)
+    and not member.invited
+    and shown.email == member.name
+    and shown.is_disabled == member.disabled
+}
+
 // Everyone who has joined for the user's company, including the user. A buyer could put words in an
 // address too, so it isn't shown until someone has used the link that was mailed to it.
 pub fn colleagues(db: State, accounts: Members, user: User) -> List<Colleague> {
+  claim every shown in result { is_colleague(db, accounts, user, shown) }
+  claim every shown: Colleague {
+    if is_colleague(db, accounts, user, shown) { result.has(shown) }
+  }
+
+  claim result.strictly_sorted((a, b) => a.id < b.id)
+
   supplier_id = db.contacts.get(user.id) else return []
   db.contacts_of(supplier_id).filter_map(id => {
     member = try accounts.get(id)

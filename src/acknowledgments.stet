@@ -1,6 +1,7 @@
 // A supplier's word that it has read a material answer.
 import calls
 import server/backend { Now, User }
+import server/saved_state
 import ./access { Colleague }
 import ./state { Acknowledgment, State, database }
 import ./tenders
@@ -24,6 +25,16 @@ pub fn receipts(
 
 // Those of the user's own company. A buyer has none.
 export query own(user: User, tender_id: Text) -> List<Receipt> {
+  // The reply is just what src/secrecy.stet is about.
+  claim succeeds and any saved_state.Database<State>.state(_) returned saved {
+    any saved_state.Database<State>.members(_) returned accounts {
+      identical(
+        result,
+        own_receipts(saved, user, access.colleagues(saved, accounts, user), tender_id),
+      )
+    }
+  }
+
   db = database.state()
   own_receipts(db, user, access.colleagues(db, database.members(), user), tender_id)
 }

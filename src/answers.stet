@@ -87,6 +87,22 @@ export mutation publish(
       and saved.is_material == (answer.weight is not :minor)
   }
 
+  claim if succeeds {
+    warnings.in_answer(
+      old db,
+      old tx.members,
+      User.of_staff(buyer),
+      tender_id,
+      answer.question,
+      answer.text,
+    ) returns matches and every found in matches { accepted.has(found) }
+  }
+
+  // Bids close on the date that the buyer confirmed.
+  claim if succeeds {
+    every day: Date { (day > new_closing) == db.is_too_late(tender_id, day) }
+  }
+
   user = User.of_staff(buyer)
   latest = reviewed(db, tx.members, user, tx.now, tender_id, answer)
   warnings.check_accepted(latest.matches, accepted)

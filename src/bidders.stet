@@ -57,6 +57,16 @@ export mutation invite(
   accepted: List<Match>,
   supplier_ids: List<Text>,
 ) {
+  claim if succeeds {
+    warnings.in_invitation(
+      old db,
+      old tx.members,
+      User.of_staff(buyer),
+      tender_id,
+      supplier_ids,
+    ) returns matches and every found in matches { accepted.has(found) }
+  }
+
   user = User.of_staff(buyer)
   seen.check_unchanged(Terms(access.tender(db, user, tender_id)))
   tenders.check_not_closed(db, user, tender_id, tx.now)

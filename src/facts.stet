@@ -3,6 +3,7 @@ part of state
 
 pub fn State.contacts_of(self, supplier_id: Str) -> List<Text> {
   claim every id: Text { result.has(id) == (@contacts.row(id) == supplier_id) }
+  claim result.strictly_sorted((a, b) => a < b)
 
   @contacts.all_with_key(it => it.supplier, supplier_id).keys()
 }

@@ -45,6 +45,13 @@ pub fn catch_up(db: State, edit tx: Tx, user_id: Str) {
 }
 
 fn open_tenders(db: State, user_id: Str, now: Moment) -> List<Text> {
+  claim every id: Text {
+    result.has(id)
+      == (db.tenders.row(id) is not none
+        and works_for_bidder(db, id, user_id)
+        and not db.has_closed(id, now))
+  }
+
   supplier_id = db.contacts.get(user_id) else return []
   tender_ids = db.tenders.all().keys()
   tender_ids.filter(id => db.invitations.has((id, supplier_id)) and not db.has_closed(id, now))

@@ -3,6 +3,7 @@
 import calls
 import server/backend { Now, Staff, Tx, User }
 import server/private_rows { Private }
+import server/saved_state
 import ./access { Asked, Colleague }
 import ./notices
 import ./state { Question, State, database, has_moved }
@@ -22,6 +23,20 @@ pub data ListedQuestion {
 
 // The oldest comes first. A supplier gets only its own.
 export query list(user: User, tender_id: Text) -> List<ListedQuestion> {
+  // The reply or the refusal is just what src/secrecy.stet is about.
+  claim any saved_state.Database<State>.state(_) returned saved {
+    any saved_state.Database<State>.members(_) returned accounts {
+      team = access.colleagues(saved, accounts, user)
+      if succeeds {
+        listed(saved, user, team, tender_id) returns reply and identical(result, reply)
+      } else {
+        fails calls.CallError(refusal)
+          and listed(saved, user, team, tender_id) fails expected
+          and refusal == expected
+      }
+    }
+  }
+
   db = database.state()
   listed(db, user, access.colleagues(db, database.members(), user), tender_id)
 }

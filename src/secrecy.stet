@@ -1,9 +1,11 @@
 // Proves that no reply tells a supplier anything about a rival, or shows it a name that a buyer
 // typed. Each proof runs one export on two stores that differ only in what the supplier may not
-// know, and compares the replies or the refusals. Nothing calls this code.
+// know, and compares the replies or the refusals. An export that reads the accounts can't be run
+// here, so it claims to return what a plain function does, and that's run. Nothing calls this code.
 part secrecy_lemmas
 
 import server/backend { Now, Tx, User }
+import server/members { Member, Members }
 import server/private_rows { Private }
 import ./access { Colleague, buys, takes_part }
 import ./acknowledgments
@@ -37,6 +39,24 @@ spec fn own_question(db: State, own: Str, key: (Text, Text)) -> Private<Question
   if db.questions.row(key) is some(stored) and stored.owner == own { some(stored) } else { none }
 }
 
+// The same for the accounts, which can differ in anyone who works elsewhere or hasn't joined.
+pub spec fn same_team(
+  a: State,
+  b: State,
+  accounts_a: Members,
+  accounts_b: Members,
+  own: Str,
+) -> Bool {
+  every id: Text {
+    joined(a, accounts_a, own, id) == joined(b, accounts_b, own, id)
+  }
+}
+
+spec fn joined(db: State, accounts: Members, own: Str, id: Str) -> Member? {
+  member = try accounts.get(id)
+  if db.contacts.row(id) == own and not member.invited { some(member) } else { none }
+}
+
 type Outcome<T, E> = replied(T) | refused(E)
 
 fn outcome<T, E>(call: fn() -> T fails E) -> Outcome<T, E> {
@@ -54,6 +74,25 @@ pub fn answers_tell_nothing(a: State, b: State, user: User, own: Str, id: Text) 
   first = outcome(() => answers.list(user, a, id))
   second = outcome(() => answers.list(user, b, id))
   proof_only(identical(first, second))
+}
+
+// So the `team` that the next two take is the same in both stores.
+pub proof fn colleagues_tell_nothing(
+  a: State,
+  b: State,
+  accounts_a: Members,
+  accounts_b: Members,
+  user: User,
+  own: Str,
+) {
+  require look_alike(a, b, user, own), same_team(a, b, accounts_a, accounts_b, own)
+  claim identical(access.colleagues(a, accounts_a, user), access.colleagues(b, accounts_b, user))
+
+  same_members_sorted(
+    access.colleagues(a, accounts_a, user),
+    access.colleagues(b, accounts_b, user),
+    (p, q) => p.id < q.id,
+  )
 }
 
 pub fn questions_tell_nothing(
