@@ -1,16 +1,7 @@
 # Notes
 
 ## Open questions
-The brief doesn't settle these. Each says what the app does today. The first two are ways round a rule below, so settle them before a real tender.
-
-- **Should a second tender with one bidder be refused?** It isn't. So a buyer could write to one supplier in the title, description or answers of a tender made just for that. The app can't tell that from a real tender, but it can never be deleted, and every buyer sees it.
-- **Should a supplier see that its question was set aside?** It does, so a buyer can say yes or no to it alone, as with "Set this aside if bulk is fine". The other way is to show it as waiting for good.
-- **Do public holidays count as weekdays?** They do. The brief says weekdays, and holidays differ between cantons and between the suppliers' countries. So an answer on the Wednesday before Easter leaves three working days.
-- **Can an answer reopen a tender that has closed?** No, it's refused, since the bids may have been opened by then. An answer on the closing date itself is in time.
-- **At what hour does a tender close?** At the end of its closing date, Swiss time, so that all five weekdays are whole ones.
-- **Does a late invitation move the closing date?** No, only a material answer does. The newcomer sees every earlier answer, and has the material ones to acknowledge.
-- **May a buyer extend a tender by hand?** No, since the brief gives a formula for the date.
-- **Must a tender have two bidders before anything is answered?** No. With one invited, that one is everyone, and whoever is invited later reads the same answers.
+There are none.
 
 ## Rules that always hold
 Who may see and do what:
@@ -39,7 +30,11 @@ The rules:
 
 ## Other rules that a user would notice
 - An answer's day is the date in Switzerland, and isn't one of the five weekdays. An answer on a Saturday or a Sunday leaves until Friday.
+- Public holidays count as weekdays, so an answer on the Wednesday before Easter leaves three working days.
+- A tender closes at the end of its closing date, Swiss time. An answer on that day is in time, and a later one is refused, so nothing reopens a tender.
+- Only a material answer moves the closing date. A buyer can't extend it by hand, and a late invitation doesn't. The newcomer sees every earlier answer, and has the material ones to acknowledge.
 - A tender is a draft until its first invitation. A draft can be edited or deleted, and its date can't be set in the past.
+- A tender with one bidder can be answered, and whoever is invited later reads the same answers.
 - One answer can settle several questions, or none. Suppliers can't tell which, except for their own.
 - A buyer can set a question aside, and reopen it. Its supplier sees that, but gets no reason, which would be a private answer.
 - To correct an answer, the buyer publishes another. The old one stays, struck through, and can't be corrected twice. If it was material, so is the correction, and both need acknowledging.
@@ -60,3 +55,10 @@ The rules:
 - Until someone has joined, each of those mails says only that there's news, and to accept their invitation or ask for a new link. That goes for an invited buyer too.
 - A contact who joins or is enabled again gets one mail for each open tender that their company is invited to. It has the title, the link, and the closing date and number of answers as they are when it's sent. One who is enabled but hasn't joined only hears that there's news.
 - A mail about a tender that fails or is refused is tried again for three days. After that it's dropped, and only the server's log says so.
+
+These limits are accepted, though each lets a buyer favor one supplier on purpose:
+
+- A buyer can join as a supplier's contact, and then ask and acknowledge for it. Its other contacts see the address, but can't remove it.
+- A buyer can write to one supplier in a tender that has no other bidder. That tender can never be deleted, and every buyer sees it.
+- A supplier sees that its question was set aside, so a buyer can use that to say yes or no to it alone.
+- A buyer can give one supplier a head start by disabling its rivals' contacts. They catch up once they're enabled, but get no more time.

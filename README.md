@@ -1,6 +1,6 @@
 # The Same Answer for Every Bidder
 
-A question board for a chocolate maker's supply tenders. Suppliers ask in private. The buyer rewords each question and publishes the answer to all of them at once, on the board and by mail. A material answer moves the closing date to leave five weekdays, and the buyer sees who has acknowledged each one. The bids themselves go in elsewhere. NOTES.md has the rules, and the questions that the brief leaves open.
+A question board for a chocolate maker's supply tenders. Suppliers ask in private. The buyer rewords each question and publishes the answer to all of them at once, on the board and by mail. A material answer moves the closing date to leave five weekdays, and the buyer sees who has acknowledged each one. The bids themselves go in elsewhere. NOTES.md has the rules and their limits.
 
 ## Starting it
 It needs Stet, and Node 22.15 or later.
@@ -14,7 +14,7 @@ Open http://127.0.0.1:8081 and sign in. Add some suppliers, each with a contact,
 ## What's proved
 The numbers are those of the rules in NOTES.md. The proofs trust Stet's store, and that sign-in finds the right person and role. They stop at what an export returns, and say nothing of a call that panics.
 
-They don't stop a buyer who sets out to favor one supplier. A buyer chooses each supplier's contacts, so could sign in as one, and the proofs would take that for the supplier. Its other contacts would see that address under Colleagues, and on whatever it asked or acknowledged. That shows an impostor and doesn't stop one, and an address can be made to look familiar or to carry a message. NOTES.md has the other ways round.
+They don't stop a buyer who sets out to favor one supplier. A buyer chooses each supplier's contacts, so could sign in as one, and the proofs would take that for the supplier. Its other contacts would see that address under Colleagues, and on whatever it asked or acknowledged. That shows an impostor and doesn't stop one, and an address can be made to look familiar or to carry a message. NOTES.md ends with the other ways round.
 
 - **No reply gives a rival away** (1, 2; src/secrecy.stet). A supplier's lists of tenders and colleagues, and a tender's overview, answers, questions and acknowledgments, are the same whoever else is invited, whoever their contacts are, and whatever they've asked or acknowledged. So is the reply when it asks, withdraws or acknowledges, and so is each refusal. The proof names those nine exports, so a new one needs adding. It leaves out how long a reply takes, how Stet makes an id, and what a buyer writes in an answer or the terms.
 - **None of those replies depends on a name** that a buyer typed for a company or a person, or on a contact who hasn't joined (3).
