@@ -78,8 +78,8 @@ h1 { font-size: 1.9rem; overflow-wrap: anywhere }
 .weights { max-width: none; display: grid; grid-template-columns: repeat(auto-fit, minmax(12rem, 1fr)); gap: .5rem }
 .weights > .field-error { grid-column: 1 / -1 }
 
-/* A confirmation has a line for each warning. */
-dialog[role=alertdialog] p { white-space: pre-line; overflow-wrap: anywhere }
+/* A confirmation has a line for each match. A long one scrolls by itself, so it opens at its top. */
+dialog[role=alertdialog] p { max-height: 60dvh; overflow-y: auto; white-space: pre-line; overflow-wrap: anywhere }
 
 /* Suppliers and people */
 .supplier { display: flex; gap: .5rem; flex-direction: column; overflow-wrap: anywhere }

@@ -67,10 +67,7 @@ test "a buyer is warned of terms that name the bidders" with scenarios, test_tab
 }
 
 fn warnings_in(tab: BrowserTab) -> List<Text> {
-  // A test's tab reads the lines as one, so this finds the sentence that follows the last.
-  shown = tab.texts(css("dialog p"))[0]
-  listed = shown.cut_text(" The closing date").0.cut_text(" An invitation").0
-  listed.split_text(" • ").list()[1..].map(line => Text(line))
+  tab.texts(css("dialog p"))[0].split_text(" • ").list()[1..].map(line => Text(line))
 }
 
 fn answer_texts(s: Scene) -> List<Text> {

@@ -9,11 +9,11 @@ pub fn ask(title: Str, detail: Str, accept: Str, matches: [Match], is_repeat: Bo
     paragraphs.push("Nothing was sent, because this changed while you were reading.")
   }
 
+  paragraphs.push(detail)
   if not matches.is_empty() {
     paragraphs.push("This could give a bidder away:\n{matches.map(line_for).join("\n")}")
   }
 
-  paragraphs.push(detail)
   await dialog.confirm(
     title,
     detail: paragraphs.join("\n\n"),
