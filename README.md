@@ -20,7 +20,7 @@ They don't stop a buyer who sets out to favor one supplier. A buyer chooses each
 - **None of those replies depends on a name** that a buyer typed for a company or a person, or on a contact who hasn't joined (3).
 - **A contact's list of colleagues** has the address of everyone who has joined for their company and nobody else, and says who is disabled. The function that labels a question or an acknowledgment gives "you" or that person's address (src/access.stet).
 - **Every invited supplier gets every answer,** as the buyer wrote and marked it (3; src/answers.stet). The list of people to mail has just the invited suppliers' contacts, and the function that words a mail for those who have joined doesn't depend on who gets it (src/notices.stet). Mailing that list is only tested.
-- **An address that hasn't joined gets one fixed subject and text,** whatever the news (13; src/notices.stet). No other code sends mail, apart from the links to choose a password (src/main.stet). Looking up the account that a mail is for is only tested.
+- **An address that hasn't joined gets one fixed subject and text,** whatever the news (13; src/notices.stet). That's proved of the one function that sends such mail, and only it and the links to choose a password may use Stet's mail transport (src/main.stet). Finding the mail's account and address is only tested.
 - **The tenders that a contact catches up on** are just the open ones that their company is invited to (src/notices.stet). When that mail is queued, and what it says, are only tested.
 - **An answer is published, or a supplier invited, only if the call accepts every match** that's found at that moment (12; src/answers.stet, src/bidders.stet). Finding the matches is only tested. The proof names those two exports, so a new one needs its own.
 - **A published answer leaves the closing date that its call confirmed** (14; src/answers.stet). That the page showed the buyer that date, and those matches, is only tested.

@@ -102,7 +102,7 @@ const bare_subject: Str = "There's news on our question board"
 const bare_text: Str =
   "There's news for you. To read it, accept your invitation, or ask the buyer for a new link.\n"
 
-// No other code can send mail, apart from the links to choose a password (see main.stet).
+// Only this and the links to choose a password may use the mail transport (see main.stet).
 pub fn send_to(member: Member, notice: Notice) {
   claim before mail.try_send(_, message) {
     not member.invited or (message.subject == bare_subject and message.text == bare_text)
