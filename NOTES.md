@@ -6,8 +6,8 @@ There are none.
 ## Rules that always hold
 Who may see and do what:
 
-- A **supplier** is a company, and its **contacts** sign in for it. They see the tenders that it's invited to, every answer in those, their own company's questions and acknowledgments, and who has joined for it. They ask, withdraw a question and acknowledge.
-- A **buyer** sees everything. Buyers write tenders, keep the list of suppliers and their contacts, invite them, publish answers and set questions aside.
+- A **supplier** is a company, and its **contacts** sign in for it. They see the tenders that it's invited to, every answer and document in those, their own company's questions and acknowledgments, and who has joined for it. They ask, withdraw a question and acknowledge, and can't upload anything.
+- A **buyer** sees everything. Buyers write tenders and upload their documents, keep the list of suppliers and their contacts, invite them, publish answers and set questions aside.
 - An **admin** is a buyer who also adds and disables buyers.
 - Nobody else sees anything, and nobody can join without an invitation.
 
@@ -17,8 +17,8 @@ The rules:
 2. A supplier never learns who else is bidding, how many are, or what they've acknowledged.
 3. The buyer can't answer one supplier alone. Every invited supplier sees the same answers, from the same moment. No supplier is shown a name that a buyer typed, even its own, or the address of someone who hasn't joined.
 4. The closing date is the later of the original date and five weekdays after the latest material answer.
-5. A published answer is never changed or removed, and never backdated.
-6. Once a supplier is invited, the tender's terms and its original date are fixed, and the invitation can't be taken back.
+5. A published answer is never changed or removed, and never backdated. It appears together with its changes to the documents, or not at all.
+6. Once a supplier is invited, the tender's terms, which include the draft's documents, and its original date are fixed, and the invitation can't be taken back.
 7. A supplier is shown as up to date only if it has acknowledged every material answer.
 8. Only a supplier's own contacts can ask or acknowledge for it. An acknowledgment is never changed or removed.
 9. A question's words never change. It only counts as answered by an answer that's published to everyone at that moment.
@@ -27,31 +27,46 @@ The rules:
 12. An answer or an invitation with a match goes out only once a buyer has accepted that match, however it's sent to the server. Suppliers never learn of a warning.
 13. An address that hasn't joined is told nothing of a tender's contents.
 14. An answer is published only with the closing date that the buyer confirmed. If midnight or a colleague's answer has changed that, they're asked again.
+15. Once a supplier is invited, only an answer changes the documents. Only a material one replaces or withdraws a document, and only its current version.
+16. Every invited supplier can download the same versions from the same moment, and a version that has gone out never changes or disappears. Any other contact gets the same reply as for a file that doesn't exist.
+17. An invitation goes out only with the documents that the buyer confirmed. If those have changed, they're asked again.
+18. A download is saved as a file, and never run as a page of the board.
 
 ## Other rules that a user would notice
 - An answer's day is the date in Switzerland, and isn't one of the five weekdays. An answer on a Saturday or a Sunday leaves until Friday.
 - Public holidays count as weekdays, so an answer on the Wednesday before Easter leaves three working days.
 - A tender closes at the end of its closing date, Swiss time. An answer on that day is in time, and a later one is refused, so nothing reopens a tender.
 - Only a material answer moves the closing date. A buyer can't extend it by hand, and a late invitation doesn't. The newcomer sees every earlier answer, and has the material ones to acknowledge.
-- A tender is a draft until its first invitation. A draft can be edited or deleted, and its date can't be set in the past.
+- A tender is a draft until its first invitation. A draft can be edited, or deleted with its documents, and its date can't be set in the past.
 - A tender with one bidder can be answered, and whoever is invited later reads the same answers.
 - One answer can settle several questions, or none. Suppliers can't tell which, except for their own.
 - A buyer can set a question aside, and reopen it. Its supplier sees that, but gets no reason, which would be a private answer.
 - To correct an answer, the buyer publishes another. The old one stays, struck through, and can't be corrected twice. If it was material, so is the correction, and both need acknowledging.
 - An answer is refused if it has an invited company's name, with or without a common ending such as Ltd, or a contact's address. A contact's name and a company's former name count too, unless they're a single word.
+- So is an answer that brings a file with one of those in its name. A name that's gone out before is checked again if a replacement keeps it, but not when it's withdrawn.
 - A name that's only words such as cocoa, cacao or beans needs its ending to count. To use any other word that's a bidder's whole name, the buyer has to rename that bidder.
 - An answer is also refused if it repeats a private question, or contains one of eight words or more, or if its reworded question has eight words in a row from one. Words that are in the terms or on the board already don't count.
 - A buyer is warned of each **match**, and can go back or accept it. A refusal can't be accepted. A match is:
-  - in either part of an answer, a word of four letters or more from a bidder's present or former name, or from a contact's name, even one who is disabled or hasn't joined. Digits aren't letters, and legal forms and words such as cocoa don't count.
+  - in either part of an answer, or the name of a file that it brings, a word of four letters or more from a bidder's present or former name, or from a contact's name, even one who is disabled or hasn't joined. Digits aren't letters, and legal forms and words such as cocoa don't count.
   - in an answer's text, eight words in a row from one of that tender's private questions, unless they're public already.
-  - on inviting a supplier, such a word of theirs in the title, the description or a published answer, or a name or address of theirs that an answer would be refused for.
+  - on inviting a supplier, such a word of theirs in the title, the description, a published answer or the name of any version of a document, or a name or address of theirs that an answer would be refused for.
 - The warning quotes each match as it was compared, in lower case with no accents or punctuation. Accepting a word doesn't cover the next answer that has it.
+- A draft has up to ten documents. An answer makes up to five changes, each of which adds, replaces or withdraws one, and none twice. Answers can take a tender past ten.
+- A file is of any kind, from 1 to 10,000,000 bytes, with a name of up to 100 characters. A refusal names the file, and says why.
+- No two current documents have the same name, ignoring case. That's judged after all of an answer's changes, so one answer can free a name and use it.
+- A document starts at version 1, and each replacement is the next version, under any name. A file that's added under a withdrawn one's name is a new document. Correcting an answer doesn't undo its changes.
+- A version's date is its answer's, or else the day that it was added to the draft. The day of the first invitation would tell a latecomer that it has a rival.
+- An answer's files stay on the buyer's device until they confirm. A reload keeps the answer's text, but its changes have to be chosen again.
+- An invitation's confirmation lists every version that the newcomer will get. The board doesn't read inside a file, so each confirmation that sends one asks the buyer to check its contents and its author's details.
+- Replaced and withdrawn versions can still be downloaded, also after closing. Downloading acknowledges nothing.
+- The record has a line for each version that went out, with its name, version, size and SHA-256, and one for each withdrawal. A draft's documents went out with its first invitation.
 - A supplier can be renamed at any time. Open tenders follow that, and a closed one keeps the name that it closed with. A supplier is never removed, and a person's name is fixed once they've accepted their invitation.
 - Buyers add a supplier's contacts, and it doesn't approve them. Under Colleagues, each contact sees the address of everyone who has joined for their company, with the disabled ones marked.
 - A contact reads "you" or a colleague's address for who asked or acknowledged, and their own address in the header. Buyers read the names.
 - One contact's acknowledgment counts for the company. With no material answers, every supplier is up to date.
 - A supplier can ask up to 200 questions about one tender, counting withdrawn ones.
 - Contacts are mailed each invitation and each answer, and buyers are told of each question. A disabled person gets no mail and can't sign in, and the buyer is warned if nobody can sign in for a bidder.
+- Mail attaches nothing. An invitation's mail names the documents that are current when it's sent, and an answer's mail names its changes.
 - Until someone has joined, each of those mails says only that there's news, and to accept their invitation or ask for a new link. That goes for an invited buyer too.
 - A contact who joins or is enabled again gets one mail for each open tender that their company is invited to. It has the title, the link, and the closing date and number of answers as they are when it's sent. One who is enabled but hasn't joined only hears that there's news.
 - A mail about a tender that fails or is refused is tried again for three days. After that it's dropped, and only the server's log says so.
