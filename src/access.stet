@@ -7,7 +7,7 @@ import server/members { Members }
 import server/private_rows { Private }
 import ./list_lemmas { filter_keeps_order }
 import ./roles { Role }
-import ./state { Acknowledgment, Answer, Question, State, Supplier, Tender }
+import ./state { Acknowledgment, Answer, Document, Question, State, Supplier, Tender }
 
 pub fn is_buyer(user: User) -> Bool { user.role >= Role.buyer.rank() }
 
@@ -280,4 +280,11 @@ pub fn acknowledgments(
 
   if not may_see_supplier(db, user, supplier_id) { return [] }
   db.acknowledgments.all().under((tender_id, supplier_id)).to_list()
+}
+
+// ## Documents
+
+// A supplier who isn't invited can't tell a version from one that doesn't exist.
+pub fn document(db: State, user: User, tender_id: Str, id: Str) -> Document {
+  tender(db, user, tender_id).documents.first_where(it => it.id == id) else fail calls.not_found()
 }

@@ -6,6 +6,7 @@ import server/two_worlds
 import ./account { signed_in }
 import ./acknowledgments
 import ./answers { NewAnswer }
+import ./documents { add_to_draft, link_to }
 import ./main { play }
 import ./people { invited }
 import ./questions
@@ -121,7 +122,7 @@ const only_for_buyers: List<Text> = [
   "/_calls/people/*", "/_calls/suppliers/*", "/_calls/bidders/*", "/_calls/record/*",
   "/_calls/tenders/create", "/_calls/tenders/update", "/_calls/tenders/delete",
   "/_calls/answers/publish", "/_calls/answers/review", "/_calls/questions/set_aside",
-  "/_calls/questions/reopen",
+  "/_calls/questions/reopen", "/_calls/documents/add", "/_calls/documents/remove",
 ]
 
 // What a buyer may use comes after `except`, so that a route that's added later is refused too.
@@ -164,6 +165,8 @@ fn withdraw_contact(buyer: TestClient, firm: Firm, name: Str) {
 
 fn scrap_draft(buyer: TestClient, name: Str) {
   id = new_draft(buyer, "Butter from {name}", march(30))
+  add_to_draft(buyer, id, "Old {name}land.pdf")
+  buyer.send(Server.documents.remove(id, buyer.send(Server.documents.list(id))[0].id))
   terms = buyer.send(Server.tenders.overview(id)).terms
   later = Terms { ..terms, original_closing: march(31) }
   _ = buyer.send(Server.tenders.update(id, Edit.of(terms, later)))
@@ -173,8 +176,10 @@ fn scrap_draft(buyer: TestClient, name: Str) {
 // The name isn't a word by itself here, since the search can't replay the accepting of a warning.
 fn hold_tender(buyer: TestClient, firm: Firm, name: Str) {
   id = new_draft(buyer, "Beans from {name}land", march(31))
+  add_to_draft(buyer, id, "Prices for {name}land.xlsx")
   expect buyer.send(Server.bidders.review(id, [firm.id])) == []
   invite(buyer, id, [firm.id])
+  expect firm.contact.get(link_to(firm.contact, id, "Prices for {name}land.xlsx")).status() == 200
   early = firm.contact.send(Server.questions.ask(id, "May {name} ship early?"))
   buyer.send(Server.questions.set_aside(id, early))
   buyer.send(Server.questions.reopen(id, early))

@@ -1,12 +1,14 @@
 // The server's routes.
 import server/backend
 import server/http
+import server/verbs { Verbs }
 import ./account
 import ./account_mail
 import ./acknowledgments
 import ./answers
 import ./bidders
 import ./colleagues
+import ./documents
 import ./notices
 import ./people
 import ./questions
@@ -30,12 +32,14 @@ pub fn add(edit router: backend.Router) {
   answers.add_routes(edit router)
   bidders.add_routes(edit router)
   colleagues.add_routes(edit router)
+  documents.add_routes(edit router)
   people.add_routes(edit router)
   questions.add_routes(edit router)
   record.add_routes(edit router)
   reset.add_routes(edit router)
   suppliers.add_routes(edit router)
   tenders.add_routes(edit router)
+  router.stream("GET /files/:tender_id/:id", documents.send)
   backend.add_sign_out(edit router, database)
   router.background(() => account_mail.send_links(database))
   router.background(() => notices.send_queued())

@@ -33,7 +33,18 @@ pub type Title = Text
 
 pub type Description = Text where it.char_count() <= 2_000, "Keep this to 2,000 characters."
 
-pub data Tender { title: Title, description: Description, original_closing: Date }
+// `documents` are those of the draft. They stay here when an answer replaces or withdraws them.
+pub data Tender {
+  title: Title,
+  description: Description,
+  original_closing: Date,
+  documents: List<Document> = [],
+}
+
+// ## Documents
+
+// One version of a document. Each has an id of its own.
+pub data Document { id: Text, name: Text, version: Int, file: attachments.File, added_at: Moment }
 
 // ## Questions
 

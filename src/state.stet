@@ -5,6 +5,7 @@ part rows
 part rules
 
 import time { Date }
+import server/attachments
 import server/members
 import server/private_rows { Private }
 import server/saved_state { Tx }

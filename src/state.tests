@@ -2,6 +2,7 @@
 // rule were weakened or removed.
 import error
 import system { FakeDisk }
+import server/attachments { fake_file }
 
 with Fs, Disk, FileInfo, FileControl = FakeDisk.new()
 
@@ -30,6 +31,10 @@ fn noon(day: Int) -> Moment { march(day).start_of_day() + 11h }
 
 fn closing_on(day: Int) -> Tender {
   Tender { title: "Beans", description: "", original_closing: march(day) }
+}
+
+fn document(name: Str, version: Int = 1) -> Document {
+  Document { id: "{name} {version}", name, version, file: fake_file(name), added_at: noon(1) }
 }
 
 fn amas_question(status: QuestionStatus, text: QuestionText = "Why?") -> Private<Question> {
@@ -97,6 +102,10 @@ test "an invitation is final, and fixes the terms" {
   expect verdict("buyer", db => db.tenders.put("beans", closing_on(4))) == rule
   expect verdict("buyer", db => db.tenders.remove("beans")) == rule
   expect verdict("buyer", db => db.invitations.remove(("beans", "rio"))) == rule
+
+  with_annex = Tender { ..closing_on(5), documents: [document("Annex.pdf")] }
+  expect verdict("buyer", db => db.tenders.put("draft", with_annex)) == "allowed"
+  expect verdict("buyer", db => db.tenders.put("beans", with_annex)) == rule
 }
 
 test "an invitation is to a listed supplier, and isn't backdated" {

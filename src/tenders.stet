@@ -10,7 +10,7 @@ import ./swiss_time
 pub data Terms { title: Title, description: Description, original_closing: Date }
 
 pub fn Terms.new(tender: Tender) -> Terms {
-  Tender { title, description, original_closing } = tender
+  Tender { title, description, original_closing, documents: _ } = tender
   Terms { title, description, original_closing }
 }
 
@@ -131,17 +131,18 @@ export mutation update(
   id: Text,
   change: Edit<Terms>,
 ) -> Terms {
-  terms = change.over(draft_terms(db, buyer, id))
-  db.tenders.put(id, checked(terms, now))
+  tender = draft(db, buyer, id)
+  terms = change.over(Terms(tender))
+  db.tenders.put(id, Tender { ..checked(terms, now), documents: tender.documents })
   terms
 }
 
 export mutation delete(buyer: Staff, edit db: State, id: Text, seen: Seen<Terms>) {
-  seen.check_unchanged(draft_terms(db, buyer, id))
+  seen.check_unchanged(Terms(draft(db, buyer, id)))
   db.tenders.remove(id)
 }
 
-fn draft_terms(db: State, buyer: Staff, id: Str) -> Terms {
+pub fn draft(db: State, buyer: Staff, id: Str) -> Tender {
   tender = access.tender(db, User.of_staff(buyer), id)
   if not db.is_draft(id) {
     fail calls.invalid(
@@ -149,7 +150,7 @@ fn draft_terms(db: State, buyer: Staff, id: Str) -> Terms {
     )
   }
 
-  Terms(tender)
+  tender
 }
 
 fn checked(terms: Terms, now: Moment) -> Tender {

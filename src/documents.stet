@@ -1,0 +1,101 @@
+// A tender's documents. Each version is saved in the terms or in the answer that brought it, so it
+// has no recipient either, and the rules for those rows cover it.
+import calls { Upload }
+import text_search
+import unicode
+import server/backend { After, Request, Staff, Tx, User }
+import server/backend_uploads { SavedFile }
+import server/http
+import ../share/file_rules
+import ./access
+import ./state { Document, State, Tender, database }
+import ./tenders
+
+// What the page is told of a Document.
+pub data Version { key id: Text, name: Text, number: Int, size: Int, added_at: Moment }
+
+pub fn Version.new(document: Document) -> Version {
+  Document { id, name, version, file, added_at } = document
+  Version { id, name, number: version, size: file.blob.size, added_at }
+}
+
+export query list(user: User, db: State, tender_id: Text) -> List<Version> {
+  by_name(access.tender(db, user, tender_id).documents).map(document => Version(document))
+}
+
+pub fn by_name(documents: [Document]) -> List<Document> {
+  documents.sorted_by(document => text_search.fold(document.name))
+}
+
+// ## Downloading
+
+pub fn send(
+  caller: http.SignedIn<Text>,
+  edit out: http.Stream,
+  request: Request,
+  tender_id: Str,
+  id: Str,
+) {
+  folder = database.upload_folder()
+  backend_uploads.send(request, caller, database.state(), folder, edit out, (db, user) => {
+    document = access.document(db, user, tender_id, id)
+
+    // With its own type, a picture would be shown and not saved.
+    SavedFile { file: document.file, name: document.name, media_type: "application/octet-stream" }
+  })
+}
+
+// ## A draft's documents
+
+const most_in_draft = 10
+
+data Addition { tender_id: Text, name: Text, upload: Upload<file_rules.most_bytes> }
+
+Addition is backend_uploads.Change {
+  fn save(self, buyer: Staff, edit db: State, edit tx: Tx, saved: SavedFile) {
+    var tender = tenders.draft(db, buyer, @tender_id)
+    file_rules.check(@name, saved.file.blob.size)
+    if tender.documents.size >= most_in_draft {
+      fail file_rules.refusal(
+        @name,
+        "doesn't fit, since a draft has up to {most_in_draft} documents.",
+      )
+    }
+
+    check_name_is_free(@name, tender.documents)
+    tender.documents.push(Document {
+      id: tx.new_id(),
+      name: @name,
+      version: 1,
+      file: saved.file,
+      added_at: tx.now,
+    })
+
+    db.tenders.put(@tender_id, tender)
+  }
+}
+
+// The name is sent by itself, since a browser alters some characters in an upload's own.
+export mutation add(
+  _: Staff,
+  tender_id: Text,
+  name: Text,
+  upload: Upload<file_rules.most_bytes>,
+) -> After<Addition, ()> {
+  After(Addition { tender_id, name, upload })
+}
+
+export mutation remove(buyer: Staff, edit db: State, tender_id: Text, id: Text) {
+  var tender = tenders.draft(db, buyer, tender_id)
+  at = tender.documents.find_where(document => document.id == id)
+    else fail calls.invalid("That document has already been removed.")
+  _ = tender.documents.remove(at)
+  db.tenders.put(tender_id, tender)
+}
+
+fn check_name_is_free(name: Str, others: [Document]) {
+  key = unicode.name_key(name)
+  if others.first_where(other => unicode.name_key(other.name) == key) is some(other) {
+    fail file_rules.refusal(name, "has a name that's taken, by “{other.name}”.")
+  }
+}

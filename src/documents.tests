@@ -1,0 +1,142 @@
+import calls { Edit, Seen }
+import tasks
+import server/scenarios { TestClient, anonymous, count_files_containing, wait }
+import ./main { play }
+import ./scene { invite, march, new_draft, open_tender }
+import ./suppliers { set_disabled }
+import ./tenders { Terms }
+
+// The server goes by neither this name nor this type.
+pub fn upload_of(bytes: [u8]) -> Upload<file_rules.most_bytes> {
+  Upload { client_file_name: "upload.html", client_content_type: "text/html", bytes }
+}
+
+// Unless it's given others, a file's bytes are "Inside" and its name.
+pub fn add_to_draft(buyer: TestClient, tender_id: Str, name: Str, bytes: List<u8>? = none) {
+  buyer.send(Server.documents.add(tender_id, name, upload_of(bytes else concat(["Inside ", name]))))
+}
+
+fn names(reader: TestClient, tender_id: Str) -> List<Text> {
+  reader.send(Server.documents.list(tender_id)).map(it => it.name)
+}
+
+fn id_of(reader: TestClient, tender_id: Str, name: Str) -> Text {
+  listed = reader.send(Server.documents.list(tender_id))
+  listed.first_where(it => it.name == name)?.id else panic("it isn't listed")
+}
+
+pub fn link_to(reader: TestClient, tender_id: Str, name: Str) -> Text {
+  "/files/{tender_id}/{id_of(reader, tender_id, name)}"
+}
+
+test "the first invitation fixes a draft's documents, and opens them to just who is invited"
+    with scenarios {
+  play(() => {
+    s = open_tender()
+    (id, ama, luis) = (new_draft(s.buyer, "Butter", march(9)), s.asante.contact, s.rio.contact)
+    for name in ["Contract.pdf", "Annex.pdf", "Old.pdf"] { add_to_draft(s.buyer, id, name) }
+    links = names(s.buyer, id).map(name => link_to(s.buyer, id, name))
+    expect links.map(link => s.buyer.get(link).status()) == [200, 200, 200]
+    s.buyer.send(Server.documents.remove(id, id_of(s.buyer, id, "Old.pdf")))
+    expect links.map(link => ama.get(link).status()) == [404, 404, 404]
+
+    invite(s.buyer, id, [s.asante.id])
+    expect names(ama, id) == ["Annex.pdf", "Contract.pdf"]
+    expect links.map(link => ama.get(link).status()) == [200, 200, 404]
+    expect ama.get(links[0]).body == "Inside Annex.pdf"
+    expect add_to_draft(s.buyer, id, "Late.pdf") fails e and e.message.contains("Publish an answer")
+    expect s.buyer.send(Server.documents.remove(id, id_of(ama, id, "Annex.pdf"))) fails e
+      and e.message.contains("Publish an answer")
+
+    for missing in ["/files/{id}/nothing", "/files/{s.id}/nothing", "/files/nothing/nothing"] {
+      expect luis.get(links[0]) == luis.get(missing)
+    }
+
+    expect luis.get("/files/{s.id}/{id_of(ama, id, "Annex.pdf")}").status() == 404
+    expect anonymous().get(links[0]).status() == 401
+    set_disabled(s.buyer, "ama", true)
+    expect ama.get(links[0]).status() == 401
+  })
+}
+
+test "a draft refuses a file by name, and says why" with scenarios {
+  play(() => {
+    s = open_tender()
+    id = new_draft(s.buyer, "Butter", march(9))
+    for name in ["Spécification.pdf", "é".repeat(100)] { add_to_draft(s.buyer, id, name, "1") }
+    refusals: List<(Text, Text, Text)> = [
+      ("Empty.pdf", "", "“Empty.pdf” is empty."),
+      (" ", "1", "A file has no name. Give it one."),
+      ("é".repeat(101), "1", "“{"é".repeat(101)}” has a name of over 100 characters."),
+      (
+        "SPÉCIFICATION.PDF",
+        "1",
+        "“SPÉCIFICATION.PDF” has a name that's taken, by “Spécification.pdf”.",
+      ),
+    ]
+    for (name, text, message) in refusals {
+      expect add_to_draft(s.buyer, id, name, text.bytes) fails e and e.message == message
+    }
+
+    // A Mac writes an accent as a character of its own.
+    expect add_to_draft(s.buyer, id, "Spe\u{301}cification.pdf") fails e
+      and e.message.contains("taken")
+    for n in 3..=10 { add_to_draft(s.buyer, id, "{n}.pdf") }
+    expect add_to_draft(s.buyer, id, "11.pdf") fails e
+      and e.message == "“11.pdf” doesn't fit, since a draft has up to 10 documents."
+    expect names(s.buyer, id).size == 10
+  })
+}
+
+test "of files that are added at once, only those that fit are kept" with scenarios {
+  set_time_limit(5m)
+  (count, second): (Int, Str) = each((0, "A.PDF"), (9, "b.pdf"))
+  play(() => {
+    s = open_tender()
+    id = new_draft(s.buyer, "Butter", march(9))
+    for n in 0..count { add_to_draft(s.buyer, id, "{n}.pdf") }
+    both = ["a.pdf", second].map(
+      name => s.buyer.new_call(Server.documents.add(id, name, upload_of("1")))
+    )
+    statuses = simulate(only: [], () => tasks.map_index(2, i => both[i].send().status()))
+    expect statuses.sorted() == [200, 400] and names(s.buyer, id).size == count + 1
+  })
+}
+
+test "a draft's documents outlast an edit, and go when it's deleted" with scenarios {
+  play(() => {
+    s = open_tender()
+    id = new_draft(s.buyer, "Butter", march(9))
+    add_to_draft(s.buyer, id, "Contract.pdf")
+    terms = s.buyer.send(Server.tenders.overview(id)).terms
+    edited =
+      s.buyer.send(Server.tenders.update(id, Edit.of(terms, Terms { ..terms, title: "Sugar" })))
+    expect s.buyer.get(link_to(s.buyer, id, "Contract.pdf")).body == "Inside Contract.pdf"
+    expect count_files_containing("Inside Contract.pdf") == 1
+
+    s.buyer.send(Server.tenders.delete(id, Seen.of(edited)))
+    wait(10m)
+    expect count_files_containing("Inside Contract.pdf") == 0
+  })
+}
+
+test "a file of any kind is saved under its name, and never shown" with scenarios {
+  play(() => {
+    s = open_tender()
+    id = new_draft(s.buyer, "Butter", march(9))
+    files: List<(Text, Text, Text)> = [
+      ("Notes.html", "<script>alert(1)</script>", "Notes.html"),
+      ("Logo.svg", `<svg xmlns="http://www.w3.org/2000/svg" onload="alert(1)"/>`, "Logo.svg"),
+      ("Map.gif", "GIF89a, and then a picture", "Map.gif"),
+      ("Spécification \"B\" %22.pdf", "%PDF-1.7", "Sp%C3%A9cification%20%22B%22%20%2522.pdf"),
+    ]
+    for (name, text, encoded) in files {
+      add_to_draft(s.buyer, id, name, text.bytes)
+      reply = s.buyer.get(link_to(s.buyer, id, name))
+      expect reply.body == text and reply.header("content-type") == "application/octet-stream"
+      expect reply.header("x-content-type-options") == "nosniff"
+      disposition = reply.header("content-disposition")
+      expect disposition.starts_with("attachment;") and disposition.ends_with("UTF-8''{encoded}")
+    }
+  })
+}
