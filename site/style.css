@@ -62,6 +62,8 @@ h1 { font-size: 1.9rem; overflow-wrap: anywhere }
 .byline, .answer .receipt { overflow-wrap: anywhere }
 .closing-line { flex-basis: 100%; font-weight: 600 }
 .question { gap: .4rem }
+.file { white-space: normal; overflow-wrap: anywhere }
+.drop-zone { justify-items: center }
 
 /* Publishing */
 .composer { display: grid; grid-template-columns: minmax(0, 2fr) minmax(0, 3fr); align-items: start; gap: 1.5rem; max-width: none }

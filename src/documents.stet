@@ -1,6 +1,7 @@
 // A tender's documents. Each version is saved in the terms or in the answer that brought it, so it
 // has no recipient either, and the rules for those rows cover it.
 import calls { Upload }
+import fields
 import text_search
 import unicode
 import server/backend { After, Request, Staff, Tx, User }
@@ -13,6 +14,7 @@ import ./tenders
 
 // What the page is told of a Document.
 pub data Version { key id: Text, name: Text, number: Int, size: Int, added_at: Moment }
+pub Version is fields.Fields
 
 pub fn Version.new(document: Document) -> Version {
   Document { id, name, version, file, added_at } = document

@@ -1,6 +1,7 @@
 import calls { Edit, Seen }
 import tasks
-import server/scenarios { TestClient, anonymous, count_files_containing, wait }
+import test_tabs { BrowserTab, css }
+import server/scenarios { TestClient, anonymous, count_files_containing, day, move_clock, wait }
 import ./main { play }
 import ./scene { invite, march, new_draft, open_tender }
 import ./suppliers { set_disabled }
@@ -137,6 +138,41 @@ test "a file of any kind is saved under its name, and never shown" with scenario
       expect reply.header("x-content-type-options") == "nosniff"
       disposition = reply.header("content-disposition")
       expect disposition.starts_with("attachment;") and disposition.ends_with("UTF-8''{encoded}")
+    }
+  })
+}
+
+// Each row of a table on the Documents tab, with a bar between its cells.
+fn rows_in(tab: BrowserTab, part: Str) -> List<Text> {
+  cells = tab.texts(css(".{part} tbody tr > *"))
+  if cells.is_empty() { return [] }
+  cells.chunks(tab.count(css(".{part} thead th"))).map(row => row.join("|"))
+}
+
+test "a buyer adds and removes a draft's documents, and a supplier reads what's left"
+    with scenarios, test_tabs {
+  play(() => {
+    s = open_tender()
+    id = new_draft(s.buyer, "Butter", march(9))
+    tab = s.buyer.open_tab("/tenders/{id}/bidders")
+    tab.click("Documents")
+    expect tab.is_visible("This tender has no documents.")
+    chosen: List<Text> = ["Contract.pdf", "annex.pdf", "Old.pdf"]
+    for name in chosen { tab.add_file(name, "application/pdf", name) }
+    tab.add_file("Huge.pdf", "application/pdf", List.filled(10_000_001, u8(1)))
+    tab.drop_files(css(".drop-zone p"), chosen + ["Huge.pdf"])
+    expect tab.has_text(css(".uploads"), "“Huge.pdf” is over 10,000,000 bytes.")
+    tab.click("Remove Old.pdf")
+    expect tab.texts(css(".file")) == ["annex.pdf", "Contract.pdf"]
+
+    move_clock(day)
+    invite(s.buyer, id, [s.asante.id])
+    for reader in [s.asante.contact, s.buyer] {
+      board = reader.open_tab("/tenders/{id}/documents")
+      expect rows_in(board, "current-documents")
+        == ["annex.pdf|1|9 bytes|Mon 1 Mar", "Contract.pdf|1|12 bytes|Mon 1 Mar"]
+      expect not board.screen().contains("Old.pdf") and not board.is_visible("Add documents")
+      expect reader.get(board.attribute("annex.pdf", "href") else never).body == "annex.pdf"
     }
   })
 }

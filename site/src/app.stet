@@ -6,6 +6,7 @@ import ./account_screen
 import ./answers_screen
 import ./bidders_screen
 import ./colleagues_screen
+import ./documents_screen
 import ./layout { Layout, Welcome }
 import ./people_screen
 import ./publish_screen

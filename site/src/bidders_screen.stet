@@ -3,6 +3,7 @@ import calls
 import icons { Icon }
 import locale
 import text_search
+import uploads
 import extra/data_table
 import widgets/combobox { MultiSelect, Option }
 import ../../share/confirming
@@ -132,7 +133,12 @@ view InviteForm(tender: Overview, others: List<Option>) {
         on.search={@search = value}
         on.change={@chosen = value}
       />
-      <footer><button class="primary" disabled={@chosen.is_empty()}>"Invite"</button></footer>
+      <uploads.UploadList group={tender.id}/>
+      <footer>
+        <button class="primary" disabled={@chosen.is_empty() or uploads.is_sending(tender.id)}>
+          "Invite"
+        </button>
+      </footer>
     }
   </form>
 }

@@ -65,7 +65,7 @@ view Buttons(tender: Overview, is_buyer: Bool) {
   }
 }
 
-type Section = answers | questions | bidders
+type Section = answers | documents | questions | bidders
 
 fn current_section() -> Section {
   Section.from_name(router.segments().get(2) else "") else :answers
@@ -82,6 +82,7 @@ view SectionTabs(tender: Overview, is_buyer: Bool) {
     view label(section) {
       match section {
         :answers => "Answers"
+        :documents => "Documents"
         :questions => {
           if is_buyer { "Questions" } else { "Your questions" }
           if tender.waiting_count > 0 {
