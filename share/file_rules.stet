@@ -2,6 +2,7 @@
 import calls
 
 pub const most_bytes = 10_000_000
+pub const most_changes = 5  // in one answer
 
 pub fn check(name: Str, size: Int) {
   claim succeeds == (not name.is_blank() and name.char_count() <= 100 and 1 <= size <= 10_000_000)

@@ -8,6 +8,7 @@ import server/private_rows { Private }
 import ./list_lemmas { filter_keeps_order }
 import ./roles { Role }
 import ./state { Acknowledgment, Answer, Document, Question, State, Supplier, Tender }
+import ./versions { Entry }
 
 pub fn is_buyer(user: User) -> Bool { user.role >= Role.buyer.rank() }
 
@@ -284,7 +285,18 @@ pub fn acknowledgments(
 
 // ## Documents
 
+// Whoever may see a tender gets every version of its documents, oldest first.
+pub fn documents(db: State, user: User, tender_id: Str) -> List<Entry> {
+  versions.history(tender(db, user, tender_id), answers(db, user, tender_id))
+}
+
 // A supplier who isn't invited can't tell a version from one that doesn't exist.
 pub fn document(db: State, user: User, tender_id: Str, id: Str) -> Document {
-  tender(db, user, tender_id).documents.first_where(it => it.id == id) else fail calls.not_found()
+  if db.tenders.has(tender_id)
+      and may_see_tender(db, user, tender_id)
+      and documents(db, user, tender_id).first_where(it => it.document.id == id) is some(entry) {
+    return entry.document
+  }
+
+  fail calls.not_found()
 }

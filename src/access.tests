@@ -6,10 +6,11 @@ import server/two_worlds
 import ./account { signed_in }
 import ./acknowledgments
 import ./answers { NewAnswer }
-import ./documents { add_to_draft, link_to }
+import ./documents { add_to_draft, id_of, link_to }
 import ./main { play }
 import ./people { invited }
 import ./questions
+import ./revisions { NewChange, changing, file }
 import ./scene { Scene, invite, march, new_answer, new_draft, open_tender, publishing }
 import ./suppliers { Company, Firm, accept, new_contact, new_firm, set_disabled }
 import ./tenders { Terms }
@@ -187,8 +188,20 @@ fn hold_tender(buyer: TestClient, firm: Firm, name: Str) {
   late = firm.contact.send(Server.questions.ask(id, "May {name} ship late?"))
   answer = new_answer(:material, "See the {name}land annex.")
   number = buyer.send(publishing(id, NewAnswer { ..answer, question_ids: [late] }, march(31)))
+  changes: List<NewChange> = [
+    :replace(
+      id_of(buyer, id, "Prices for {name}land.xlsx"),
+      file("New prices for {name}land.xlsx"),
+    ),
+    :add(file("Map of {name}land.pdf")),
+  ]
+  _ = buyer.send(Server.answers.review(id, changes, answer))
+  _ = buyer.send(changing(id, answer, changes, march(31)))
+  _ = buyer.send(
+    changing(id, answer, [:withdraw(id_of(buyer, id, "Map of {name}land.pdf"))], march(31))
+  )
   firm.contact.send(Server.acknowledgments.add(id, number))
   correction = NewAnswer { ..answer, corrects: number }
-  _ = buyer.send(Server.answers.review(id, correction))
+  _ = buyer.send(Server.answers.review(id, [], correction))
   _ = buyer.send(publishing(id, correction, march(31)))
 }

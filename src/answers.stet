@@ -1,15 +1,18 @@
 // The public answers. An answer has no recipient, so every invited supplier reads the same list.
-import calls
+import calls { Uploads }
 import time { Date }
-import server/backend { Now, Staff, Tx, User }
+import server/backend { After, Now, Staff, Tx, User }
+import server/backend_uploads { SavedFile }
 import server/members { Members }
 import ../share/closing
 import ../share/confirming
 import ../share/dates
+import ../share/file_rules
 import ./access
 import ./anonymity { repeats }
 import ./notices
 import ./questions
+import ./revisions { Change, NewChange }
 import ./state { Answer, AnswerText, QuestionText, State, database }
 import ./swiss_time
 import ./tenders
@@ -22,11 +25,20 @@ pub data PublishedAnswer {
   is_material: Bool,
   published_at: Moment,
   corrects: Int?,
+  changes: List<Change>,
 }
 
 fn PublishedAnswer.new(number: Int, answer: Answer) -> PublishedAnswer {
-  Answer { question, text, is_material, published_at, corrects } = answer
-  PublishedAnswer { number, question, text, is_material, published_at, corrects }
+  Answer { question, text, is_material, published_at, corrects, changes } = answer
+  PublishedAnswer {
+    number,
+    question,
+    text,
+    is_material,
+    published_at,
+    corrects,
+    changes: changes.map(revisions.shown),
+  }
 }
 
 // The oldest comes first.
@@ -34,13 +46,16 @@ export query list(user: User, db: State, tender_id: Text) -> List<PublishedAnswe
   claim succeeds == access.takes_part(db, user, tender_id)
   claim if succeeds {
     every shown in result {
-      db.answers.row((tender_id, shown.number)) == (Answer {
-        question: shown.question,
-        text: shown.text,
-        is_material: shown.is_material,
-        published_at: shown.published_at,
-        corrects: shown.corrects,
-      })
+      db.answers.row((tender_id, shown.number)) is some(saved)
+        and shown.changes == saved.changes.map(revisions.shown)
+        and saved == (Answer {
+          question: shown.question,
+          text: shown.text,
+          is_material: shown.is_material,
+          published_at: shown.published_at,
+          corrects: shown.corrects,
+          changes: saved.changes,
+        })
     }
   }
 
@@ -70,65 +85,99 @@ pub data NewAnswer {
 // What a buyer is shown before an answer goes out.
 pub data Review { matches: List<Match>, old_closing: Date, new_closing: Date }
 
-// Returns the answer's number. `accepted` and `new_closing` are what the buyer has confirmed.
+// Returns the answer's number. `accepted` and `new_closing` are what the buyer has confirmed, and
+// `uploads` has the bytes of each new file in `changes`.
 export mutation publish(
-  buyer: Staff,
-  edit db: State,
-  edit tx: Tx,
+  _: Staff,
   tender_id: Text,
   accepted: List<Match>,
   new_closing: Date,
+  changes: List<NewChange>,
+  uploads: Uploads<file_rules.most_changes, file_rules.most_bytes>,
   answer: NewAnswer,
-) -> Int {
-  claim if succeeds {
-    db.answers.row((tender_id, result)) is some(saved)
-      and saved.question == answer.question
-      and saved.text == answer.text
-      and saved.is_material == (answer.weight is not :minor)
+) -> After<Publication, Int> {
+  After(Publication { tender_id, accepted, new_closing, changes, uploads, answer })
+}
+
+data Publication {
+  tender_id: Text,
+  accepted: List<Match>,
+  new_closing: Date,
+  changes: List<NewChange>,
+  uploads: Uploads<file_rules.most_changes, file_rules.most_bytes>,
+  answer: NewAnswer,
+}
+
+// The answer and its files are saved in this one change. If it's refused, they're deleted.
+Publication is backend_uploads.Change {
+  fn save(self, buyer: Staff, edit db: State, edit tx: Tx, files: [SavedFile]) -> Int {
+    claim if succeeds {
+      db.answers.row((@tender_id, result)) is some(saved)
+        and saved.question == @answer.question
+        and saved.text == @answer.text
+        and saved.is_material == (@answer.weight is not :minor)
+    }
+
+    claim if succeeds {
+      warnings.in_answer(
+        old db,
+        old tx.members,
+        User.of_staff(buyer),
+        @tender_id,
+        @answer.question,
+        @answer.text,
+        @changes,
+      ) returns matches and every found in matches { @accepted.has(found) }
+    }
+
+    // Bids close on the date that the buyer confirmed.
+    claim if succeeds {
+      every day: Date { (day > @new_closing) == db.is_too_late(@tender_id, day) }
+    }
+
+    user = User.of_staff(buyer)
+    latest = reviewed(db, tx.members, user, tx.now, @tender_id, @changes, @answer)
+    warnings.check_accepted(latest.matches, @accepted)
+    if latest.new_closing != @new_closing {
+      fail calls.invalid(
+        "Bids would now close on {dates.long(latest.new_closing)}. Confirm that first."
+      ).with_code(confirming.ask_again)
+    }
+
+    changes = revisions.to_save(access.documents(db, user, @tender_id), @changes, files, edit tx)
+    number = db.answers.count_under(@tender_id) + 1
+    questions.mark_answered(edit db, user, @tender_id, @answer.question_ids, number)
+    db.answers.insert((@tender_id, number), Answer {
+      question: @answer.question,
+      text: @answer.text,
+      is_material: @answer.weight is :material,
+      published_at: tx.now,
+      corrects: @answer.corrects,
+      changes,
+    })
+
+    notices.announce_answer(db, edit tx, @tender_id, number)
+    number
   }
-
-  claim if succeeds {
-    warnings.in_answer(
-      old db,
-      old tx.members,
-      User.of_staff(buyer),
-      tender_id,
-      answer.question,
-      answer.text,
-    ) returns matches and every found in matches { accepted.has(found) }
-  }
-
-  // Bids close on the date that the buyer confirmed.
-  claim if succeeds {
-    every day: Date { (day > new_closing) == db.is_too_late(tender_id, day) }
-  }
-
-  user = User.of_staff(buyer)
-  latest = reviewed(db, tx.members, user, tx.now, tender_id, answer)
-  warnings.check_accepted(latest.matches, accepted)
-  if latest.new_closing != new_closing {
-    fail calls.invalid(
-      "Bids would now close on {dates.long(latest.new_closing)}. Confirm that first."
-    ).with_code(confirming.ask_again)
-  }
-
-  number = db.answers.count_under(tender_id) + 1
-  questions.mark_answered(edit db, user, tender_id, answer.question_ids, number)
-  db.answers.insert((tender_id, number), Answer {
-    question: answer.question,
-    text: answer.text,
-    is_material: answer.weight is :material,
-    published_at: tx.now,
-    corrects: answer.corrects,
-  })
-
-  notices.announce_answer(db, edit tx, tender_id, number)
-  number
 }
 
 // Lets a buyer hear of a slip before they're asked to confirm.
-export query review(buyer: Staff, now: Now, tender_id: Text, answer: NewAnswer) -> Review {
-  reviewed(database.state(), database.members(), User.of_staff(buyer), now, tender_id, answer)
+export query review(
+  buyer: Staff,
+  now: Now,
+  tender_id: Text,
+  changes: List<NewChange>,
+  answer: NewAnswer,
+) -> Review {
+  reviewed(
+    database.state(),
+    database.members(),
+    User.of_staff(buyer),
+    now,
+    tender_id,
+    changes,
+    answer,
+  )
 }
 
 // Refuses an answer that can't be published, and otherwise returns what the buyer has to confirm.
@@ -138,14 +187,18 @@ fn reviewed(
   user: User,
   now: Moment,
   tender_id: Str,
+  changes: [NewChange],
   answer: NewAnswer,
 ) -> Review {
   check_open(db, user, now, tender_id)
   check_correction(db, tender_id, answer)
-  check_wording(db, accounts, user, tender_id, answer)
+  revisions.check(access.documents(db, user, tender_id), changes, answer.weight is :material)
+  check_wording(db, accounts, user, tender_id, changes, answer)
   old_closing = db.closing_date(tender_id)
   Review {
-    matches: warnings.in_answer(db, accounts, user, tender_id, answer.question, answer.text),
+    matches: warnings.in_answer(
+      db, accounts, user, tender_id, answer.question, answer.text, changes,
+    ),
     old_closing,
     new_closing: closing.after_answer(
       old_closing,
@@ -177,7 +230,14 @@ fn check_correction(db: State, tender_id: Str, answer: NewAnswer) {
   }
 }
 
-fn check_wording(db: State, accounts: Members, user: User, tender_id: Str, answer: NewAnswer) {
+fn check_wording(
+  db: State,
+  accounts: Members,
+  user: User,
+  tender_id: Str,
+  changes: [NewChange],
+  answer: NewAnswer,
+) {
   names = db.invited_to(tender_id).flat_map(id => warnings.names_of(db, accounts, user, id))
   private: List<Text> = access.questions(db, user, tender_id).map(asked => asked.question.text)
   public = warnings.public_texts(db, user, tender_id)
@@ -193,6 +253,15 @@ fn check_wording(db: State, accounts: Members, user: User, tender_id: Str, answe
       fail calls.invalid(
         "These are a supplier's own words, which could give it away. Reword them.",
         field: field,
+      )
+    }
+  }
+
+  for file in revisions.new_files(changes) {
+    if anonymity.first_named(file.name, names) is some(name) {
+      fail file_rules.refusal(
+        file.name,
+        "names {name}, which would tell the others who is bidding.",
       )
     }
   }

@@ -202,7 +202,7 @@ test "a reworded question may have any passage of a private one, short of eight 
     for start in 0..words.size {
       for end in start + 1..=words.size {
         question: Text = "One bidder asks: {words[start..end].join(" ").upper_ascii()} (shortened)"
-        review = Server.answers.review(s.id, NewAnswer { ..new_answer(:minor), question })
+        review = Server.answers.review(s.id, [], NewAnswer { ..new_answer(:minor), question })
         expect s.buyer.post_call(review).contains("own words") == (end - start >= 8)
       }
     }
@@ -230,13 +230,13 @@ test "a supplier can't stop the buyer from using public words, by quoting them" 
       _ = s.rio.contact.send(Server.questions.ask(id, public))
       _ = s.rio.contact.send(Server.questions.ask(id, "You write: {public} Really?"))
       again = NewAnswer { question: public, text: public, weight: :minor }
-      expect s.buyer.send(Server.answers.review(id, again)).matches == []
+      expect s.buyer.send(Server.answers.review(id, [], again)).matches == []
     }
 
     // The buyer's own papers aren't in the app, and an answer may need their exact words.
     clause: Text = "Beans shall be packed in new jute bags of food grade."
     _ = s.rio.contact.send(Server.questions.ask(id, "Clause 4 says: {clause} Is sisal allowed?"))
-    expect s.buyer.send(Server.answers.review(id, new_answer(:minor, "No. {clause}"))) succeeds
+    expect s.buyer.send(Server.answers.review(id, [], new_answer(:minor, "No. {clause}"))) succeeds
   })
 }
 
@@ -255,7 +255,8 @@ pub fn rename(s: Scene, id: Str, was: Str, name: Str) {
 }
 
 fn is_taken_for_a_name(s: Scene, text: Str) -> Bool {
-  s.buyer.post_call(Server.answers.review(s.id, new_answer(:minor, text))).contains("is bidding")
+  s.buyer.post_call(Server.answers.review(s.id, [], new_answer(:minor, text)))
+    .contains("is bidding")
 }
 
 test "a bidder isn't named without its Corp, by a former name, or by a pasted contact"

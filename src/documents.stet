@@ -2,7 +2,6 @@
 // has no recipient either, and the rules for those rows cover it.
 import calls { Upload }
 import fields
-import text_search
 import unicode
 import server/backend { After, Request, Staff, Tx, User }
 import server/backend_uploads { SavedFile }
@@ -11,22 +10,39 @@ import ../share/file_rules
 import ./access
 import ./state { Document, State, Tender, database }
 import ./tenders
+import ./versions { Entry }
 
-// What the page is told of a Document.
-pub data Version { key id: Text, name: Text, number: Int, size: Int, added_at: Moment }
+pub type Ending = versions.Ending
+
+// What the page is told of an Entry.
+pub data Version {
+  key id: Text,
+  name: Text,
+  number: Int,
+  size: Int,
+  added_at: Moment,
+  brought_by: Int?,
+  ending: Ending?,
+}
+
 pub Version is fields.Fields
 
-pub fn Version.new(document: Document) -> Version {
-  Document { id, name, version, file, added_at } = document
-  Version { id, name, number: version, size: file.blob.size, added_at }
+fn Version.new(entry: Entry) -> Version {
+  Document { id, name, version, file, added_at } = entry.document
+  Version {
+    id,
+    name,
+    number: version,
+    size: file.blob.size,
+    added_at,
+    brought_by: entry.brought_by,
+    ending: entry.ending,
+  }
 }
 
+// Every version, in the order of their names.
 export query list(user: User, db: State, tender_id: Text) -> List<Version> {
-  by_name(access.tender(db, user, tender_id).documents).map(document => Version(document))
-}
-
-pub fn by_name(documents: [Document]) -> List<Document> {
-  documents.sorted_by(document => text_search.fold(document.name))
+  versions.by_name(access.documents(db, user, tender_id)).map(entry => Version(entry))
 }
 
 // ## Downloading
@@ -64,14 +80,8 @@ Addition is backend_uploads.Change {
       )
     }
 
-    check_name_is_free(@name, tender.documents)
-    tender.documents.push(Document {
-      id: tx.new_id(),
-      name: @name,
-      version: 1,
-      file: saved.file,
-      added_at: tx.now,
-    })
+    check_name_is_free(@name, tender.documents.map(document => document.name))
+    tender.documents.push(new_version(@name, 1, saved, edit tx))
 
     db.tenders.put(@tender_id, tender)
   }
@@ -95,9 +105,15 @@ export mutation remove(buyer: Staff, edit db: State, tender_id: Text, id: Text) 
   db.tenders.put(tender_id, tender)
 }
 
-fn check_name_is_free(name: Str, others: [Document]) {
+// ## Any new file
+
+pub fn check_name_is_free(name: Str, taken: [Text]) {
   key = unicode.name_key(name)
-  if others.first_where(other => unicode.name_key(other.name) == key) is some(other) {
-    fail file_rules.refusal(name, "has a name that's taken, by “{other.name}”.")
+  if taken.first_where(other => unicode.name_key(other) == key) is some(other) {
+    fail file_rules.refusal(name, "has a name that's taken, by “{other}”.")
   }
+}
+
+pub fn new_version(name: Str, version: Int, saved: SavedFile, edit tx: Tx) -> Document {
+  Document { id: tx.new_id(), name, version, file: saved.file, added_at: tx.now }
 }

@@ -17,11 +17,11 @@ pub fn add_to_draft(buyer: TestClient, tender_id: Str, name: Str, bytes: List<u8
   buyer.send(Server.documents.add(tender_id, name, upload_of(bytes else concat(["Inside ", name]))))
 }
 
-fn names(reader: TestClient, tender_id: Str) -> List<Text> {
+pub fn names(reader: TestClient, tender_id: Str) -> List<Text> {
   reader.send(Server.documents.list(tender_id)).map(it => it.name)
 }
 
-fn id_of(reader: TestClient, tender_id: Str, name: Str) -> Text {
+pub fn id_of(reader: TestClient, tender_id: Str, name: Str) -> Text {
   listed = reader.send(Server.documents.list(tender_id))
   listed.first_where(it => it.name == name)?.id else panic("it isn't listed")
 }

@@ -117,3 +117,17 @@ pub fn State.has_closed(self, tender_id: Str, now: Moment) -> Bool {
 
   swiss_time.date(now) > @closing_date(tender_id)
 }
+
+// ## Documents
+
+pub table DocumentChange.brought(self) -> Document? {
+  :added(document)    => document
+  :replaced(_, later) => later
+  :withdrawn(_)       => none
+}
+
+pub table DocumentChange.ended(self) -> Document? {
+  :added(_)             => none
+  :replaced(earlier, _) => earlier
+  :withdrawn(document)  => document
+}

@@ -46,6 +46,11 @@ pub data Tender {
 // One version of a document. Each has an id of its own.
 pub data Document { id: Text, name: Text, version: Int, file: attachments.File, added_at: Moment }
 
+pub type DocumentChange =
+  | added(Document)
+  | replaced(earlier: Document, later: Document)
+  | withdrawn(Document)
+
 // ## Questions
 
 pub type QuestionText = Text
@@ -68,6 +73,7 @@ pub data Answer {
   is_material: Bool,
   published_at: Moment,
   corrects: Int? = none,  // the number of an earlier answer
+  changes: List<DocumentChange> = [],
 }
 
 pub data Acknowledgment { user_id: Text, at: Moment }

@@ -39,6 +39,12 @@ pub State is saved_state.Stored {
     )
     proved require corrections
 
+    revisions = tx.keeps_rule(
+      "only a material answer replaces or withdraws a document",
+      are_fair_revisions(before, after),
+    )
+    proved require revisions
+
     own_word = tx.keeps_rule(
       "a supplier acknowledges for itself, once",
       are_own_acknowledgments(before, after, tx),
@@ -177,6 +183,14 @@ fn are_fair_corrections(before: State, after: State) -> Bool {
     number = answer.corrects else return true
     before.answers.get((key.0, number)) is some(earlier)
       and (answer.is_material or not earlier.is_material)
+  })
+}
+
+// The documents are in the terms and the answers, so the rules that fix those cover the rest.
+fn are_fair_revisions(before: State, after: State) -> Bool {
+  after.answers.all_changes(before.answers, (_, _, saved) => {
+    answer = saved else return true
+    answer.is_material or answer.changes.all(change => change is :added(_))
   })
 }
 

@@ -174,6 +174,9 @@ test "an answer is never changed or backdated" {
   expect verdict("buyer", db => publish(edit db, 1, noon(2))) == rule
   expect verdict("buyer", db => publish(edit db, 2, noon(1))) == rule
   expect verdict("buyer", db => db.answers.remove(("beans", 1))) == rule
+  expect verdict("buyer", db => {
+    _ = db.answers.update(("beans", 1), it => it.changes.push(:added(document("Map.pdf"))))
+  }) == rule
 }
 
 test "a supplier acknowledges for itself, once" {
@@ -200,6 +203,18 @@ test "a material answer's correction is material" {
   }
 
   expect verdict("buyer", db => db.answers.put(("beans", 2), correction)) == expected
+}
+
+test "only a material answer replaces or withdraws a document" {
+  (first, second) = (document("Prices.xlsx"), document("Prices.xlsx", 2))
+  rule = "only a material answer replaces or withdraws a document"
+  (change, if_minor): (DocumentChange, Str) =
+    each((:added(first), "allowed"), (:replaced(first, second), rule), (:withdrawn(first), rule))
+  for (is_material, expected) in [(true, "allowed"), (false, if_minor)] {
+    changes: List<DocumentChange> = [:added(document("Map.pdf")), change]
+    answer = Answer { question: "How?", text: "So.", is_material, published_at: noon(2), changes }
+    expect verdict("buyer", db => db.answers.put(("beans", 2), answer)) == expected
+  }
 }
 
 // Like `verdict`, for a buyer's edit once Kofi has joined. The edit is given his id.

@@ -7,9 +7,17 @@ import ../share/confirming
 import ./access
 import ./account
 import ./anonymity { Name }
+import ./revisions { NewChange }
 import ./state { State }
 
-pub type Place = new_question | new_text | title | description | answer(number: Int)
+pub type Place =
+  | new_question
+  | new_text
+  | title
+  | description
+  | answer(number: Int)
+  | file(name: Text)
+
 pub type Source = name(Name) | private_question
 
 // Some words that could give this supplier away.
@@ -29,8 +37,10 @@ pub fn in_answer(
   tender_id: Str,
   question: Str,
   text: Str,
+  changes: [NewChange],
 ) -> List<Match> {
-  parts: [(Place, Text)] = [(:new_question, question), (:new_text, text)]
+  var parts: List<(Place, Text)> = [(:new_question, question), (:new_text, text)]
+  for file in revisions.new_files(changes) { parts.push((:file(file.name), file.name)) }
   named = names_in(db, accounts, user, db.invited_to(tender_id), parts)
   private: List<(Text, Text)> =
     access.questions(db, user, tender_id).map(asked => (asked.supplier_id, asked.question.text))

@@ -6,7 +6,7 @@ import ./answers { NewAnswer, Weight, add_bidder, rename }
 import ./main { play }
 import ./people { invited }
 import ./questions
-import ./scene { Scene, invite, march, new_answer, open_tender, publishing }
+import ./scene { Scene, invite, march, new_answer, no_files, open_tender, publishing }
 import ./suppliers { Company }
 import ./tenders { Terms }
 import ./bidders
@@ -75,7 +75,7 @@ fn answer_texts(s: Scene) -> List<Text> {
 }
 
 fn review(s: Scene, text: Str) -> List<Match> {
-  s.buyer.send(Server.answers.review(s.id, new_answer(:minor, text))).matches
+  s.buyer.send(Server.answers.review(s.id, [], new_answer(:minor, text))).matches
 }
 
 test "a buyer goes back from a warning, and then accepts it" with scenarios, test_tabs {
@@ -113,7 +113,7 @@ test "what's refused can't be accepted" with scenarios, test_tabs {
     word = review(s, "Asante may.")[0]
     accepted = [word, Match { ..word, words: "asante cocoa" }]
     expect s.buyer.send(
-      Server.answers.publish(s.id, accepted, march(10), new_answer(:minor, text))
+      Server.answers.publish(s.id, accepted, march(10), [], no_files, new_answer(:minor, text))
     ) fails e and e.message.contains("who is bidding")
   })
 }
@@ -140,7 +140,14 @@ test "each copied passage is quoted whole, with who asked it" with scenarios, te
 
     // Once they're published, those words are public.
     _ = s.buyer.send(
-      Server.answers.publish(s.id, review(s, text), march(10), new_answer(:minor, text))
+      Server.answers.publish(
+        s.id,
+        review(s, text),
+        march(10),
+        [],
+        no_files,
+        new_answer(:minor, text),
+      )
     )
     expect review(s, text) == []
   })
@@ -172,15 +179,21 @@ test "accepting one match doesn't cover another, even of the same word" with sce
     s = open_tender()
     _ = add_bidder(s, "Owusu Asante Exports")
     answer = NewAnswer { ..new_answer(:minor, "Owusu, for Asante."), question: "For Asante?" }
-    matches = s.buyer.send(Server.answers.review(s.id, answer)).matches
+    matches = s.buyer.send(Server.answers.review(s.id, [], answer)).matches
     expect matches.size == 6
     for left_out in matches {
-      publish =
-        Server.answers.publish(s.id, matches.filter(it => it != left_out), march(10), answer)
+      publish = Server.answers.publish(
+        s.id,
+        matches.filter(it => it != left_out),
+        march(10),
+        [],
+        no_files,
+        answer,
+      )
       expect s.buyer.send(publish) fails e and e.code == "ask_again"
     }
 
-    expect s.buyer.send(Server.answers.publish(s.id, matches, march(10), answer)) == 1
+    expect s.buyer.send(Server.answers.publish(s.id, matches, march(10), [], no_files, answer)) == 1
   })
 }
 

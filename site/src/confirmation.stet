@@ -43,5 +43,6 @@ fn place_name(place: Place) -> Text {
     :title => "The title"
     :description => "The description"
     :answer(number) => "Answer {number}"
+    :file(name) => "The file name “{name}”"
   }
 }

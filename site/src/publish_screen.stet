@@ -62,10 +62,15 @@ view PublishScreen(
     on.submit={
       var is_repeat = false
       loop {
-        review = await Server.answers.review(id, form)
+        review = await Server.answers.review(id, [], form)
         if not await is_confirmed(review, is_repeat) { return }
         number = await Server.answers.publish(
-          id, review.matches, review.new_closing, form,
+          id,
+          review.matches,
+          review.new_closing,
+          [],
+          [],
+          form,
         ) catch e {
           if e.code != confirming.ask_again { fail e }
           is_repeat = true

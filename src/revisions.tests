@@ -1,0 +1,334 @@
+import calls { ExportCall, Uploads }
+import tasks
+import time { Date }
+import server/scenarios {
+  TestClient, checkpoint, count_files_containing, day, kill, move_clock, start, wait,
+}
+import ./answers { NewAnswer, Weight }
+import ./documents { id_of, link_to, upload_of }
+import ./main { play }
+import ./people { invited }
+import ./scene { Scene, march, new_answer, no_files, open_tender }
+import ./suppliers
+import ./warnings { Match }
+import ./tenders
+
+// What the ticket's cases start from.
+pub fn cocoa_beans() -> Scene { open_tender(["Specification.pdf", "Prices.xlsx"]) }
+
+pub fn file(name: Str, size: Int = 40) -> NewFile { NewFile { name, size } }
+
+// Its name, over and over.
+pub fn bytes_of(new: NewFile) -> List<u8> {
+  List.filled_by(new.size, i => new.name[i % new.name.size])
+}
+
+pub fn uploads_of(contents: [List<u8>]) -> Uploads<5, 10_000_000> {
+  Uploads { files: contents.map(bytes => upload_of(bytes)) }
+}
+
+// The call that publishes an answer with these changes.
+pub fn changing(
+  id: Str,
+  answer: NewAnswer,
+  changes: List<NewChange>,
+  closing: Date = march(10),
+  accepted: List<Match> = [],
+) -> ExportCall<Int> {
+  uploads = uploads_of(new_files(changes).map(bytes_of))
+  Server.answers.publish(id, accepted, closing, changes, uploads, answer)
+}
+
+// Returns the answer's number. Any refusal comes from publishing, and not from a review.
+pub fn change(s: Scene, weight: Weight, changes: List<NewChange>) -> Int {
+  closing = s.buyer.send(Server.answers.review(s.id, [], new_answer(weight))).new_closing
+  s.buyer.send(changing(s.id, new_answer(weight), changes, closing))
+}
+
+fn refusal(s: Scene, weight: Weight, changes: List<NewChange>) -> Text {
+  number = change(s, weight, changes) catch e { return e.message }
+  "It's answer {number}."
+}
+
+pub fn replacing(s: Scene, name: Str, new_name: Str) -> NewChange {
+  :replace(id_of(s.buyer, s.id, name), file(new_name))
+}
+
+pub fn withdrawing(s: Scene, name: Str) -> NewChange { :withdraw(id_of(s.buyer, s.id, name)) }
+
+fn listing(reader: TestClient, tender_id: Str) -> List<Text> {
+  reader.send(Server.documents.list(tender_id)).map(it => {
+    line_for(it.name, it.number, it.brought_by else 0, match it.ending {
+      some(:replaced(number)) => ", replaced by {number}"
+      some(:withdrawn(number)) => ", withdrawn by {number}"
+      none => ""
+    })
+  })
+}
+
+fn line_for(name: Str, version: Int, brought_by: Int, ending: Str) -> Text {
+  "{name} v{version} from {brought_by}{ending}"
+}
+
+fn owed(s: Scene, contact: TestClient) -> List<Int> {
+  :supplier(numbers) = contact.send(Server.tenders.overview(s.id)).standing else never
+  numbers
+}
+
+test "a replacement is material, and everyone can download both versions" with scenarios {
+  play(() => {
+    s = cocoa_beans()
+    move_clock(day * 3)
+    changes = [replacing(s, "Specification.pdf", "Spécification B.pdf")]
+    expect refusal(s, :minor, changes)
+      == "Bids may rest on “Specification.pdf”, so an answer that replaces or withdraws it is material."
+    expect change(s, :material, changes) == 1 and s.closing() == march(11)
+
+    move_clock(day)
+    late = suppliers.new_firm(s.buyer, "Sambirano Export Ltd", "Hery Rakoto")
+    scene.invite(s.buyer, s.id, [late.id])
+    for contact in [s.asante.contact, s.rio.contact, late.contact] {
+      expect listing(contact, s.id) == [
+        "Prices.xlsx v1 from 0",
+        "Spécification B.pdf v2 from 1",
+        "Specification.pdf v1 from 0, replaced by 1",
+      ]
+      reply = contact.get(link_to(contact, s.id, "Spécification B.pdf"))
+      expect reply.bytes() == bytes_of(file("Spécification B.pdf"))
+      expect reply.header("content-disposition").ends_with("''Sp%C3%A9cification%20B.pdf")
+      expect contact.get(link_to(contact, s.id, "Specification.pdf")).body
+        == "Inside Specification.pdf"
+      expect owed(s, contact) == [1]
+    }
+  })
+}
+
+test "a minor answer adds a document, a correction leaves it, and a material one withdraws it"
+    with scenarios {
+  play(() => {
+    (s, _) = (cocoa_beans(), move_clock(day * 4))
+    expect refusal(s, :minor, [:add(file("prices.XLSX"))])
+      == "“prices.XLSX” has a name that's taken, by “Prices.xlsx”."
+    expect change(s, :minor, [:add(file("Route.pdf"))]) == 1
+    expect s.closing() == march(10) and owed(s, s.rio.contact) == []
+    expect s.buyer.send(changing(s.id, NewAnswer { ..new_answer(:minor), corrects: 1 }, [])) == 2
+    expect listing(s.rio.contact, s.id)[1] == "Route.pdf v1 from 1"
+
+    expect refusal(s, :minor, [withdrawing(s, "Route.pdf")]).ends_with("is material.")
+    expect change(s, :material, [withdrawing(s, "Route.pdf")]) == 3 and s.closing() == march(12)
+    expect listing(s.rio.contact, s.id)[1] == "Route.pdf v1 from 1, withdrawn by 3"
+    expect s.rio.contact.get(link_to(s.buyer, s.id, "Route.pdf")).bytes()
+      == bytes_of(file("Route.pdf"))
+    expect refusal(s, :material, [replacing(s, "Route.pdf", "Route.pdf")])
+      == "“Route.pdf” has already been withdrawn by answer 3. Read that answer first."
+  })
+}
+
+test "one wrong change stops the whole answer, and leaves no file and no mail" with scenarios {
+  set_time_limit(5m)
+  play(() => {
+    s = cocoa_beans()
+    other = scene.new_draft(s.buyer, "Butter", march(9))
+    documents.add_to_draft(s.buyer, other, "Secret.pdf")
+    wait(30s)
+    (since, before, map) =
+      (checkpoint(), listing(s.rio.contact, s.id), NewChange.add(file("Map.pdf")))
+    prices = withdrawing(s, "Prices.xlsx")
+    refused: List<(List<NewChange>, Text)> = [
+      ([:add(file("Empty.pdf", 0))], "“Empty.pdf” is empty."),
+      ([:add(file("MAP.pdf"))], "“MAP.pdf” has a name that's taken, by “Map.pdf”."),
+      (
+        [prices, replacing(s, "Prices.xlsx", "B.xlsx")],
+        "“Prices.xlsx” is changed twice in this answer.",
+      ),
+      ([:withdraw(id_of(s.buyer, other, "Secret.pdf"))], "There's no such document."),
+      (
+        [prices] + List.filled_by(4, i => NewChange.add(file("{i}.pdf"))),
+        "An answer can make up to 5 changes to the documents.",
+      ),
+    ]
+    for (more, message) in refused { expect refusal(s, :material, [map] + more) == message }
+
+    large = [map, :add(file("Large.pdf", 10_000_001))]
+    expect s.buyer.send(Server.answers.review(s.id, large, new_answer(:minor))) fails e
+      and e.message == "“Large.pdf” is over 10,000,000 bytes."
+    expect refusal(s, :minor, large) == "That file is too large."  // Stet stops reading it.
+    for uploads in [no_files, uploads_of([[]])] {
+      publish = Server.answers.publish(s.id, [], march(10), [map], uploads, new_answer(:minor))
+      expect s.buyer.send(publish) fails e and e.message.contains("aren't those that were listed")
+    }
+
+    wait(10m)
+    expect s.rio.contact.send(Server.answers.list(s.id)) == []
+      and listing(s.rio.contact, s.id) == before
+    expect since.outgoing_calls("MAIL").is_empty() and count_files_containing("Map.pdfMap.pdf") == 0
+    expect change(s, :minor, [map, :add(file("Large.pdf", 10_000_000))]) == 1
+  })
+}
+
+test "if two buyers replace one version at once, just one of them does" with scenarios {
+  set_time_limit(5m)
+  play(() => {
+    (s, ruth) = (cocoa_beans(), invited("ruth").0)
+    both = [(s.buyer, "A.xlsx"), (ruth, "B.xlsx")].map(((buyer, name)) => {
+      buyer.new_call(changing(s.id, new_answer(:material), [replacing(s, "Prices.xlsx", name)]))
+    })
+
+    statuses = simulate(only: [], () => tasks.map_index(2, i => both[i].send().status()))
+    expect statuses.sorted() == [200, 400] and ruth.send(Server.answers.list(s.id)).size == 1
+    expect listing(s.rio.contact, s.id) == [
+      if statuses[0] == 200 { "A.xlsx v2 from 1" } else { "B.xlsx v2 from 1" },
+      "Prices.xlsx v1 from 0, replaced by 1",
+      "Specification.pdf v1 from 0",
+    ]
+  })
+}
+
+test "an answer and its files appear together and once, even if the server crashes or its disk fails"
+    with scenarios {
+  set_time_limit(5m)
+  play(() => {
+    s = cocoa_beans()
+    changes = [replacing(s, "Prices.xlsx", "B.xlsx"), :add(file("Map.pdf"))]
+    publish = changing(s.id, new_answer(:material), changes)
+    same_call = s.buyer.with_header("idempotency-key", "first-answer")
+    _ = simulate(() => same_call.post_call(publish))
+    count = s.rio.contact.send(Server.answers.list(s.id)).size
+    expect listing(s.rio.contact, s.id).size == 2 + 2 * count
+
+    expect same_call.send(publish) == 1
+    kill()
+    start([])
+    expect listing(s.rio.contact, s.id).size == 4
+    for new in new_files(changes) {
+      expect s.rio.contact.get(link_to(s.rio.contact, s.id, new.name)).bytes() == bytes_of(new)
+    }
+  })
+}
+
+test "a file's name is refused or warned of as an answer's text is, and its inside isn't read"
+    with scenarios {
+  play(() => {
+    s = cocoa_beans()
+    answer = new_answer(:material)
+    for is_new in [true, false] {
+      bring = [file("Asante_Cocoa_prices.xlsx"), file("Owusu notes {is_new}.pdf")].map(new => {
+        if is_new { NewChange.add(new) } else { :replace(id_of(s.buyer, s.id, "Prices.xlsx"), new) }
+      })
+
+      matches = s.buyer.send(Server.answers.review(s.id, [bring[1]], answer)).matches
+      expect matches.map(it => (it.place, it.words))
+        == [(:file("Owusu notes {is_new}.pdf"), "owusu")]
+
+      forged = Match {
+        ..matches[0],
+        place: :file("Asante_Cocoa_prices.xlsx"),
+        words: "asante cocoa",
+      }
+
+      expect s.buyer.send(changing(s.id, answer, [bring[0]], accepted: [forged])) fails e
+        and e.message
+          == "“Asante_Cocoa_prices.xlsx” names Asante Cocoa Ltd, which would tell the others who is bidding."
+      expect s.buyer.send(changing(s.id, answer, [bring[1]])) fails e and e.code == "ask_again"
+      expect s.buyer.send(changing(s.id, answer, [bring[1]], accepted: matches)) succeeds
+    }
+
+    uploads = uploads_of([concat(["Asante Cocoa Ltd"])])
+    notes =
+      Server.answers.publish(s.id, [], march(10), [:add(file("Notes.txt", 16))], uploads, answer)
+    expect s.buyer.send(notes) == 3
+    expect change(s, :material, [withdrawing(s, "Owusu notes true.pdf")]) == 4
+  })
+}
+
+// ## A plain model, from the rules in NOTES.md
+
+type Pick = Int where 0 <= it <= 7
+type Step = add(name: Pick) | replace(row: Pick, name: Pick) | withdraw(row: Pick)
+data Row { name: Text, version: Int, brought_by: Int, ending: Text = "", bytes: List<u8> }
+
+const some_names: List<Text> = ["a", "A", "b", "c", "d", "e", "f", "Prices.xlsx"]
+
+// Returns none if the answer is refused.
+fn model(rows: [Row], steps: [Step], number: Int, is_material: Bool) -> List<Row>? {
+  var after: List<Row> = rows
+  for i, step in steps {
+    var version = 1
+    if step is :replace(pick, _) | :withdraw(pick) {
+      edit row = after[pick % rows.size]
+      if row.ending != "" or not is_material { return none }
+      row.ending = if step is :withdraw(_) {
+        ", withdrawn by {number}"
+      } else {
+        ", replaced by {number}"
+      }
+
+      version = row.version + 1
+    }
+
+    if step is :add(pick) | :replace(_, pick) {
+      bytes = bytes_of(file(some_names[pick], number * 10 + i))
+      after.push(Row { name: some_names[pick], version, brought_by: number, bytes })
+    }
+  }
+
+  current = after.filter(row => row.ending == "").map(row => row.name.lower_ascii())
+  if steps.size > 5 or Set.of(current).size < current.size { none } else { after }
+}
+
+fn compare_with_model(answers: [(Bool, List<Step>)]) {
+  s = open_tender(["Prices.xlsx", "b"])
+  var rows: List<Row> = ["Prices.xlsx", "b"].map(name => Row {
+    name,
+    version: 1,
+    brought_by: 0,
+    bytes: concat(["Inside ", name]),
+  })
+
+  var number = 1
+  for (is_material, steps) in answers {
+    // Ids sort by age, as the rows do.
+    ids = s.buyer.send(Server.documents.list(s.id)).map(it => it.id).sorted()
+    changes = List<NewChange>.filled_by(steps.size, i => match steps[i] {
+      :add(name) => :add(file(some_names[name], number * 10 + i))
+      :replace(row, name) => :replace(ids[row % ids.size], file(some_names[name], number * 10 + i))
+      :withdraw(row) => :withdraw(ids[row % ids.size])
+    })
+
+    answer = new_answer(if is_material { :material } else { :minor })
+    status = s.buyer.post_call(changing(s.id, answer, changes)).status()
+    expected = model(rows, steps, number, is_material)
+    expect status == if expected is none { 400 } else { 200 }
+    if expected is some(after) { (rows, number) = (after, number + 1) }
+  }
+
+  sorted = rows.sorted_by(row => row.name.lower_ascii())
+  for contact in [s.asante.contact, s.rio.contact] {
+    expect listing(contact, s.id)
+      == sorted.map(it => line_for(it.name, it.version, it.brought_by, it.ending))
+    expect contact.send(Server.documents.list(s.id))
+        .map(it => contact.get("/files/{s.id}/{it.id}").bytes())
+      == sorted.map(row => row.bytes)
+  }
+}
+
+type Few = List<Step> where it.size <= 3
+type Series = List<(Bool, Few)> where it.size <= 12
+
+test "any series of answers leaves the documents that the model does" (answers: Series)
+    with scenarios {
+  set_time_limit(5m)
+  play(
+    () => compare_with_model(
+      answers.map(((is_material, steps)) => (is_material, steps.map(step => step)))
+    )
+  )
+}
+
+test "one answer can make five changes, swap two names, or use one that it frees" with scenarios {
+  play(() => compare_with_model([
+    (true, [:replace(0, 2), :replace(1, 7)]),
+    (true, [:add(2), :withdraw(2), :add(0), :replace(3, 7), :add(3)]),
+    (false, [:add(4), :add(5), :add(6)]),
+  ]))
+}
