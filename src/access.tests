@@ -178,7 +178,7 @@ fn scrap_draft(buyer: TestClient, name: Str) {
 fn hold_tender(buyer: TestClient, firm: Firm, name: Str) {
   id = new_draft(buyer, "Beans from {name}land", march(31))
   add_to_draft(buyer, id, "Prices for {name}land.xlsx")
-  expect buyer.send(Server.bidders.review(id, [firm.id])) == []
+  expect buyer.send(Server.bidders.review(id, [firm.id])).matches == []
   invite(buyer, id, [firm.id])
   expect firm.contact.get(link_to(firm.contact, id, "Prices for {name}land.xlsx")).status() == 200
   early = firm.contact.send(Server.questions.ask(id, "May {name} ship early?"))

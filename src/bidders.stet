@@ -2,12 +2,15 @@
 import calls { Seen }
 import fields
 import server/backend { Staff, Tx, User }
+import ../share/confirming
 import ./access
 import ./acknowledgments { Receipt }
+import ./documents { Version }
 import ./notices
 import ./roles { Role }
 import ./state { State, database }
 import ./tenders { Terms }
+import ./versions { Entry }
 import ./warnings { Match }
 
 // `missing_count` is how many material answers it hasn't acknowledged.
@@ -41,13 +44,19 @@ export query list(buyer: Staff, db: State, tender_id: Text) -> List<Bidder> {
   })
 }
 
-// What the buyer has to accept before inviting these.
-export query review(buyer: Staff, tender_id: Text, supplier_ids: List<Text>) -> List<Match> {
-  user = User.of_staff(buyer)
-  warnings.in_invitation(database.state(), database.members(), user, tender_id, supplier_ids)
+// What a buyer is shown before an invitation goes out. `documents` has every version.
+pub data Review { matches: List<Match>, documents: List<Version> }
+
+export query review(buyer: Staff, tender_id: Text, supplier_ids: List<Text>) -> Review {
+  (db, user) = (database.state(), User.of_staff(buyer))
+  Review {
+    matches: warnings.in_invitation(db, database.members(), user, tender_id, supplier_ids),
+    documents: documents.list(user, db, tender_id),
+  }
 }
 
 // The first invitation fixes the terms, so they have to be the ones that the buyer was looking at.
+// `accepted` and `version_ids` are what they've confirmed.
 export mutation invite(
   buyer: Staff,
   edit db: State,
@@ -55,6 +64,7 @@ export mutation invite(
   tender_id: Text,
   seen: Seen<Terms>,
   accepted: List<Match>,
+  version_ids: List<Text>,
   supplier_ids: List<Text>,
 ) {
   claim if succeeds {
@@ -73,6 +83,7 @@ export mutation invite(
   if supplier_ids.is_empty() { fail calls.invalid("Choose a supplier to invite.") }
   matches = warnings.in_invitation(db, tx.members, user, tender_id, supplier_ids)
   warnings.check_accepted(matches, accepted)
+  check_confirmed(access.documents(db, user, tender_id), version_ids)
   for supplier_id in supplier_ids {
     invariant every key: (Text, Text) {
       (key.0 == tender_id and db.suppliers.has(key.1) and db.invitations.row(key) == tx.now)
@@ -83,5 +94,13 @@ export mutation invite(
     if db.invitations.has((tender_id, supplier_id)) { continue }
     db.invitations.insert((tender_id, supplier_id), tx.now)
     notices.announce_invitation(db, edit tx, tender_id, supplier_id)
+  }
+}
+
+// Each upload has an id of its own, so this notices a different file with the same name and size.
+fn check_confirmed(history: [Entry], version_ids: [Text]) {
+  if history.map(entry => entry.document.id).sorted() != version_ids.sorted() {
+    fail calls.invalid("The documents have changed. Check them first.")
+      .with_code(confirming.ask_again)
   }
 }

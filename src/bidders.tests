@@ -1,9 +1,14 @@
 import calls { Edit }
+import tasks
 import test_tabs { css, role }
-import server/scenarios { day, move_clock }
+import server/scenarios { checkpoint, day, move_clock, wait }
+import ./documents { add_to_draft, id_of, names }
 import ./main { play }
+import ./people { invited }
+import ./revisions { change, file, replacing }
 import ./scene { march, new_draft, open_tender }
 import ./suppliers { Company }
+import ./warnings { choose_bidders }
 
 test "inviting suppliers opens a draft, and warns of one who can't sign in"
     with scenarios, test_tabs {
@@ -30,7 +35,7 @@ test "nobody is invited to terms that a colleague has just changed" with scenari
     id = new_draft(s.buyer, "Butter", march(9))
     seen = s.buyer.send(Server.tenders.overview(id)).terms
     _ = s.buyer.send(Server.tenders.update(id, Edit.of(seen, Terms { ..seen, title: "Sugar" })))
-    expect s.buyer.send(Server.bidders.invite(id, Seen.of(seen), [], [s.rio.id])) fails e
+    expect s.buyer.send(Server.bidders.invite(id, Seen.of(seen), [], [], [s.rio.id])) fails e
       and e.code == "changed_elsewhere"
   })
 }
@@ -45,5 +50,81 @@ test "nobody is invited twice, or after the closing date" with scenarios {
     move_clock(day * 10)
     expect scene.invite(s.buyer, s.id, [s.rio.id]) fails e and e.message.contains("closed on")
     expect scene.invite(s.buyer, draft, [s.rio.id]) fails e and e.message.contains("has passed")
+  })
+}
+
+test "a buyer is asked again if a colleague swaps a document for one with the same name and size"
+    with scenarios, test_tabs {
+  play(() => {
+    (s, ruth) = (open_tender(), invited("ruth").0)
+    id = new_draft(s.buyer, "Butter", march(9))
+    for name in ["Contract.pdf", "Annex.pdf"] { add_to_draft(s.buyer, id, name, "first") }
+    wait(30s)
+    (since, tab) = (checkpoint(), choose_bidders(s, id, ["Asante Cocoa Ltd"]))
+    listing =
+      "They get these documents: • Annex.pdf, version 1, 5 bytes • Contract.pdf, version 1, 5 bytes"
+    expect tab.texts(css("dialog p"))[0].ends_with(listing)
+    expect tab.has_text(css("dialog"), "Check each one's contents and its author's details")
+
+    ruth.send(Server.documents.remove(id, id_of(ruth, id, "Contract.pdf")))
+    add_to_draft(ruth, id, "Contract.pdf", "other")
+    wait(30s)
+    tab.click("Send invitations")
+    wait(30s)
+    expect ruth.send(Server.bidders.list(id)) == [] and since.outgoing_calls("MAIL").is_empty()
+    expect tab.has_text(css("dialog"), "Nothing was sent")
+    expect tab.texts(css("dialog p"))[0].ends_with(listing)
+    tab.click("Send invitations")
+    expect names(s.asante.contact, id) == ["Annex.pdf", "Contract.pdf"]
+  })
+}
+
+test "an invitation that's sent with any other documents is refused" with scenarios {
+  play(() => {
+    s = open_tender()
+    id = new_draft(s.buyer, "Butter", march(9))
+    for name in ["A", "B", "C"] { add_to_draft(s.buyer, id, name) }
+    (a, b, c) = (id_of(s.buyer, id, "A"), id_of(s.buyer, id, "B"), id_of(s.buyer, id, "C"))
+    s.buyer.send(Server.documents.remove(id, c))
+    seen = Seen.of(s.buyer.send(Server.tenders.overview(id)).terms)
+    others: List<List<Text>> = [[], [a], [a, a], [a, c], [a, b, c]]
+    for ids in others {
+      expect s.buyer.send(Server.bidders.invite(id, seen, [], ids, [s.rio.id])) fails e
+        and e.code == "ask_again"
+    }
+
+    // If both come at once, either the invitation is in time or the removal is.
+    both = [
+      s.buyer.new_call(Server.bidders.invite(id, seen, [], [b, a], [s.rio.id])),
+      s.buyer.new_call(Server.documents.remove(id, a)),
+    ]
+    statuses = simulate(only: [], () => tasks.map_index(2, i => both[i].send().status()))
+    expect statuses.sorted() == [200, 400]
+  })
+}
+
+test "inviting a supplier warns of each version whose name points to it" with scenarios, test_tabs {
+  play(() => {
+    s = open_tender()
+    id = new_draft(s.buyer, "Butter", march(10))
+    for name in ["Asante_Cocoa_prices.xlsx", "Paredes.pdf"] { add_to_draft(s.buyer, id, name) }
+    expect scene.invite(s.buyer, id, [s.asante.id]) fails e and e.code == "ask_again"
+    tab = choose_bidders(s, id, ["Asante Cocoa Ltd"])
+    expect tab.texts(css("dialog p"))[0].contains(
+      "away: • The file name “Asante_Cocoa_prices.xlsx” has “asante cocoa”, from the name of Asante Cocoa Ltd"
+    )
+    tab.click("Accept and send")
+
+    butter = scene.Scene { ..s, id }
+    _ = change(butter, :material, [replacing(butter, "Paredes.pdf", "Walls.pdf")])
+    expect scene.invite(s.buyer, id, [s.rio.id]) fails e and e.code == "ask_again"
+    later = choose_bidders(s, id, ["Río Verde S.A."])
+    for words in [
+      "The board doesn't read inside a file.",
+      "• Paredes.pdf, version 1, 18 bytes (no longer current) • Walls.pdf, version 2, 40 bytes",
+      "The file name “Paredes.pdf” has “paredes”, from Luis Paredes, a contact of Río Verde S.A.",
+    ] {
+      expect later.texts(css("dialog p"))[0].contains(words)
+    }
   })
 }

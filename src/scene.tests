@@ -32,7 +32,8 @@ pub fn new_draft(buyer: TestClient, title: Str, original_closing: Date) -> Text 
 
 pub fn invite(buyer: TestClient, id: Str, supplier_ids: List<Text>) {
   terms = buyer.send(Server.tenders.overview(id)).terms
-  buyer.send(Server.bidders.invite(id, Seen.of(terms), [], supplier_ids))
+  version_ids = buyer.send(Server.documents.list(id)).map(version => version.id)
+  buyer.send(Server.bidders.invite(id, Seen.of(terms), [], version_ids, supplier_ids))
 }
 
 pub fn new_answer(weight: Weight, text: Str = "In jute bags.") -> NewAnswer {

@@ -61,7 +61,11 @@ pub fn in_invitation(
   tender_id: Str,
   supplier_ids: [Text],
 ) -> List<Match> {
-  public = public_places(db, user, tender_id)
+  var public = public_places(db, user, tender_id)
+  for entry in access.documents(db, user, tender_id) {
+    public.push((:file(entry.document.name), entry.document.name))
+  }
+
   newcomers = Set.of(supplier_ids).filter(id => not db.invitations.has((tender_id, id)))
   names_in(db, accounts, user, newcomers.into_list(), public)
 }

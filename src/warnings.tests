@@ -25,7 +25,7 @@ pub fn write_answer(s: Scene, text: Str, weight: Weight = :minor) -> BrowserTab 
 }
 
 // So does this.
-fn choose_bidders(s: Scene, tender_id: Str, names: [Str]) -> BrowserTab {
+pub fn choose_bidders(s: Scene, tender_id: Str, names: [Str]) -> BrowserTab {
   tab = s.buyer.open_tab("/tenders/{tender_id}/bidders")
   for name in names {
     tab.type("Suppliers to invite", name)
@@ -237,7 +237,7 @@ test "inviting a supplier warns of each answer that names it, even one that's ju
       == [of_first, "Answer 2 has “volta”, from Volta, a former name of Sambirano Export Ltd"]
     tab.click("Accept and send")
     expect s.buyer.send(Server.bidders.list(s.id)).size == 3
-    expect s.buyer.send(Server.bidders.review(s.id, [id])) == []
+    expect s.buyer.send(Server.bidders.review(s.id, [id])).matches == []
   })
 }
 
@@ -250,7 +250,7 @@ test "if an answer and an invitation that match are sent at once, only the first
     seen = calls.Seen.of(s.buyer.send(Server.tenders.overview(s.id)).terms)
     both = [
       s.buyer.new_call(publishing(s.id, new_answer(:minor, "Sambirano beans qualify."))),
-      s.buyer.new_call(Server.bidders.invite(s.id, seen, [], [id])),
+      s.buyer.new_call(Server.bidders.invite(s.id, seen, [], [], [id])),
     ]
     statuses = simulate(only: [], () => tasks.map_index(2, i => both[i].send().status()))
     expect statuses.sorted() == [200, 400]

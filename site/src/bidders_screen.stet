@@ -9,10 +9,11 @@ import widgets/combobox { MultiSelect, Option }
 import ../../share/confirming
 import ../../src/acknowledgments { Receipt }
 import ../../src/bidders { Bidder }
+import ../../src/documents { Version }
 import ../../src/suppliers
 import ../../src/tenders { Overview }
 import ./acknowledging { StandingLabel }
-import ./confirmation
+import ./confirmation { Listing }
 import ./layout
 import ./tender_layout { TenderLayout }
 
@@ -98,16 +99,20 @@ view InviteForm(tender: Overview, others: List<Option>) {
     (ids, names) = (@chosen.map(option => option.value), @chosen.map(option => option.label))
     var is_repeat = false
     loop {
-      matches = await Server.bidders.review(tender.id, ids)
+      review = await Server.bidders.review(tender.id, ids)
       is_sure = await confirmation.ask(
         "Invite {locale.list(names)}?",
         "An invitation can't be taken back, and the terms can't change once one is sent.",
         "Send invitations",
-        matches,
+        review.matches,
         is_repeat,
+        listing_of(review.documents),
       )
       if not is_sure { return }
-      await Server.bidders.invite(tender.id, @decision.seen, matches, ids) catch e {
+      version_ids = review.documents.map(version => version.id)
+      await Server.bidders.invite(
+        tender.id, @decision.seen, review.matches, version_ids, ids,
+      ) catch e {
         if e.code != confirming.ask_again { fail e }
         is_repeat = true
         continue
@@ -141,4 +146,13 @@ view InviteForm(tender: Overview, others: List<Option>) {
       </footer>
     }
   </form>
+}
+
+fn listing_of(documents: [Version]) -> Listing {
+  lines: List<Text> = documents.map(it => {
+    note = if it.ending is none { "" } else { " (no longer current)" }
+    "{it.name}, version {it.number}, {locale.file_size(it.size)}{note}"
+  })
+
+  Listing { heading: "They get these documents:", lines, sends_file: not documents.is_empty() }
 }

@@ -2,16 +2,37 @@
 import widgets/dialog
 import ../../src/warnings { Match, Place }
 
+// What a confirmation says about the documents. A withdrawal has a line, but sends no file.
+pub data Listing { heading: Text, lines: List<Text>, sends_file: Bool }
+
 // Saying yes accepts each match too. `is_repeat` says that the server refused their last yes.
-pub fn ask(title: Str, detail: Str, accept: Str, matches: [Match], is_repeat: Bool) -> Bool {
+pub fn ask(
+  title: Str,
+  detail: Str,
+  accept: Str,
+  matches: [Match],
+  is_repeat: Bool,
+  documents: Listing? = none,
+) -> Bool {
   var paragraphs = List<Text>()
   if is_repeat {
     paragraphs.push("Nothing was sent, because this changed while you were reading.")
   }
 
   paragraphs.push(detail)
+  if documents?.sends_file == true {
+    paragraphs.push(
+      "The board doesn't read inside a file. Check each one's contents and its author's details."
+    )
+  }
+
   if not matches.is_empty() {
     paragraphs.push("This could give a bidder away:\n{matches.map(line_for).join("\n")}")
+  }
+
+  // This comes last, so that a long list can't push a warning out of sight.
+  if documents is some(listing) and not listing.lines.is_empty() {
+    paragraphs.push("{listing.heading}\n• {listing.lines.join("\n• ")}")
   }
 
   await dialog.confirm(
