@@ -63,6 +63,11 @@ h1 { font-size: 1.9rem; overflow-wrap: anywhere }
 .closing-line { flex-basis: 100%; font-weight: 600 }
 .question { gap: .4rem }
 .file { white-space: normal; overflow-wrap: anywhere }
+.file-history { gap: .25rem .5rem }
+.file-history .badge { text-decoration: none }
+.changes { display: grid; gap: .35rem; padding: 0; list-style: none; overflow-wrap: anywhere }
+.changes li { display: flex; gap: .4rem }
+.changes svg { flex: none; margin-top: .2rem; color: var(--muted-foreground) }
 .drop-zone { justify-items: center }
 
 /* Publishing */

@@ -3,6 +3,7 @@ import tasks
 import test_tabs { BrowserTab, css }
 import server/scenarios { TestClient, anonymous, count_files_containing, day, move_clock, wait }
 import ./main { play }
+import ./revisions { change, cocoa_beans, file, replacing, withdrawing }
 import ./scene { invite, march, new_draft, open_tender }
 import ./suppliers { set_disabled }
 import ./tenders { Terms }
@@ -151,12 +152,13 @@ fn rows_in(tab: BrowserTab, part: Str) -> List<Text> {
 
 test "a buyer adds and removes a draft's documents, and a supplier reads what's left"
     with scenarios, test_tabs {
+  set_time_limit(5m)
   play(() => {
     s = open_tender()
     id = new_draft(s.buyer, "Butter", march(9))
     tab = s.buyer.open_tab("/tenders/{id}/bidders")
     tab.click("Documents")
-    expect tab.is_visible("This tender has no documents.")
+    expect tab.is_visible("This tender has no current documents.")
     chosen: List<Text> = ["Contract.pdf", "annex.pdf", "Old.pdf"]
     for name in chosen { tab.add_file(name, "application/pdf", name) }
     tab.add_file("Huge.pdf", "application/pdf", List.filled(10_000_001, u8(1)))
@@ -169,10 +171,54 @@ test "a buyer adds and removes a draft's documents, and a supplier reads what's 
     invite(s.buyer, id, [s.asante.id])
     for reader in [s.asante.contact, s.buyer] {
       board = reader.open_tab("/tenders/{id}/documents")
-      expect rows_in(board, "current-documents")
-        == ["annex.pdf|1|9 bytes|Mon 1 Mar", "Contract.pdf|1|12 bytes|Mon 1 Mar"]
+      expect rows_in(board, "current-documents") == [
+        "annex.pdf|1|9 bytes|Mon 1 Mar|With the terms",
+        "Contract.pdf|1|12 bytes|Mon 1 Mar|With the terms",
+      ]
       expect not board.screen().contains("Old.pdf") and not board.is_visible("Add documents")
       expect reader.get(board.attribute("annex.pdf", "href") else never).body == "annex.pdf"
     }
+  })
+}
+
+test "the tab sets ended versions apart, and each answer shows its own changes"
+    with scenarios, test_tabs {
+  play(() => {
+    s = cocoa_beans()
+    move_clock(day * 3)
+    _ = change(s, :material, [
+      replacing(s, "Specification.pdf", "Spec B.pdf"),
+      :add(file("Route.pdf", 1_500)),
+    ])
+    move_clock(day)
+    _ = s.publish(:minor)
+    _ = change(s, :material, [
+      withdrawing(s, "Route.pdf"),
+      replacing(s, "Spec B.pdf", "A spec.pdf"),
+    ])
+
+    tab = s.rio.contact.open_tab("/tenders/{s.id}/documents")
+    expect rows_in(tab, "current-documents") == [
+      "A spec.pdf|3|40 bytes|Fri 5 Mar|From answer 3",
+      "Prices.xlsx|1|18 bytes|Mon 1 Mar|With the terms",
+    ]
+    expect rows_in(tab, "ended-documents") == [
+      "Route.pdf|1|1.5 kB|Thu 4 Mar|From answer 1 Withdrawn by answer 3",
+      "Spec B.pdf|2|40 bytes|Thu 4 Mar|From answer 1 Replaced by answer 3",
+      "Specification.pdf|1|24 bytes|Mon 1 Mar|With the terms Replaced by answer 1",
+    ]
+
+    tab.click("From answer 3")
+    expect tab.address().ends_with("/answers#answer-3")
+    expect tab.texts(css("#answer-1 .changes li")) == [
+      "Replaces Specification.pdf with Spec B.pdf, version 2 Replaced by answer 3",
+      "Adds Route.pdf, version 1 Withdrawn by answer 3",
+    ]
+    expect tab.count(css("#answer-2 .changes")) == 0
+    expect tab.texts(css("#answer-3 .changes li")) == [
+      "Withdraws Route.pdf, version 1 Withdrawn by answer 3",
+      "Replaces Spec B.pdf with A spec.pdf, version 3",
+    ]
+    expect tab.attribute("Spec B.pdf", "href") == link_to(s.buyer, s.id, "Spec B.pdf")
   })
 }

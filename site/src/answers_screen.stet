@@ -3,8 +3,10 @@ import icons { Icon }
 import text_search
 import ../../src/acknowledgments
 import ../../src/answers { PublishedAnswer }
+import ../../src/documents
 import ../../src/tenders
 import ./acknowledging { Acknowledgment }
+import ./document_links { ChangeList }
 import ./layout { SwissTime }
 import ./tender_layout { TenderLayout }
 
@@ -16,6 +18,7 @@ view AnswersScreen(
   live published = await Server.answers.list(id)
   live tender = await Server.tenders.overview(id)
   live receipts = await Server.acknowledgments.own(id)
+  live versions = await Server.documents.list(id)
   live shown = @published
     .filter(answer => (answer.is_material or not @only_material) and matches(answer, @search))
     .reversed()
@@ -41,6 +44,7 @@ view AnswersScreen(
   for answer in @shown {
     corrected_by = @published.first_where(later => later.corrects == answer.number)?.number
     <AnswerCard tender_id={id} answer={answer} corrected_by={corrected_by}>
+      <ChangeList tender_id={id} changes={answer.changes} listed={@versions}/>
       if answer.is_material and @tender.standing is :supplier(_) {
         <footer class="row">
           <Acknowledgment tender={@tender} number={answer.number} receipts={@receipts}/>

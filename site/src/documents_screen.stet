@@ -2,64 +2,83 @@
 import icons { Icon }
 import locale
 import uploads
-import extra/data_table { Column }
+import extra/data_table
 import ../../share/file_rules
 import ../../src/documents { Version }
-import ../../src/tenders
+import ../../src/tenders { Overview }
+import ./document_links { EndingBadge, FileLink }
 import ./layout
 import ./tender_layout { TenderLayout }
 
 view DocumentsScreen(id: Text) at "/tenders/{id}/documents" in TenderLayout {
   live tender = await Server.tenders.overview(id)
   live listed = await Server.documents.list(id)
+  live current = @listed.filter(version => version.ending is none)
+  live ended = @listed.filter(version => version.ending is not none)
 
-  if @listed.is_empty() {
-    <p class="empty">"This tender has no documents."</p>
+  if @current.is_empty() {
+    <p class="empty">"This tender has no current documents."</p>
   } else {
     <section class="card stack current-documents">
       <h2>"Current documents"</h2>
-      <DocumentTable
-        tender_id={id}
-        label="Current documents"
-        rows={@listed}
-        is_draft={@tender.stage is :draft}
-      />
+      <DocumentTable tender={@tender} label="Current documents" rows={@current}/>
+    </section>
+  }
+  if not @ended.is_empty() {
+    <section class="card stack ended-documents">
+      <h2>"Replaced and withdrawn"</h2>
+      <DocumentTable tender={@tender} label="Replaced and withdrawn" rows={@ended}/>
     </section>
   }
   if @tender.stage is :draft { <DraftUploads tender_id={id}/> }
 }
 
-view DocumentTable(tender_id: Text, label: Str, rows: List<Version>, is_draft: Bool) {
-  live last: List<Column> = if is_draft { [data_table.actions_column("Remove")] } else { [] }
+view DocumentTable(tender: Overview, label: Str, rows: List<Version>) {
+  live last = if tender.stage is :draft {
+    data_table.actions_column("Remove")
+  } else {
+    data_table.column("history", "History", has_data: false)
+  }
+
   live columns = [
     data_table.column("name", "Name"),
     data_table.column("number", "Version"),
     data_table.column("size", "Size"),
     data_table.column("added_at", "Date"),
-  ] + @last
-  live table = data_table.table(rows, row => row.id, @columns, is_paged: false)
+    @last,
+  ]
+  live table = data_table.table(rows, row => row.id, @columns)
 
   <data_table.Table table={@table} label={label}>
     view cell(row, field) {
       match field {
-        "name" => <FileLink tender_id={tender_id} version={row}/>
+        "name" => <FileLink tender_id={tender.id} id={row.id} name={row.name}/>
         "number" => "{row.number}"
         "size" => "{locale.file_size(row.size)}"
         "added_at" => "{layout.swiss_day(row.added_at)}"
+        "history" => <History tender_id={tender.id} version={row}/>
         else => <button
           class="ghost icon small"
           aria-label="Remove {row.name}"
-          on.click={await Server.documents.remove(tender_id, row.id)}
+          on.click={await Server.documents.remove(tender.id, row.id)}
         >
           <Icon name={icons.x}/>
         </button>
       }
     }
   </data_table.Table>
+  if rows.size > 10 { <data_table.Footer table={@table}/> }
 }
 
-pub view FileLink(tender_id: Text, version: Version) {
-  <a class="file" href="/files/{tender_id}/{version.id}" download="">{version.name}</a>
+view History(tender_id: Text, version: Version) {
+  <span class="row file-history">
+    if version.brought_by is some(number) {
+      <a href="/tenders/{tender_id}/answers#answer-{number}">"From answer {number}"</a>
+    } else {
+      <span class="muted">"With the terms"</span>
+    }
+    <EndingBadge tender_id={tender_id} ending={version.ending}/>
+  </span>
 }
 
 view DraftUploads(tender_id: Text) {
