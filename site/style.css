@@ -84,6 +84,10 @@ h1 { font-size: 1.9rem; overflow-wrap: anywhere }
 .choice > span { display: grid; gap: .25rem }
 .weights { max-width: none; display: grid; grid-template-columns: repeat(auto-fit, minmax(12rem, 1fr)); gap: .5rem }
 .weights > .field-error { grid-column: 1 / -1 }
+.change-picker { max-width: none; gap: .5rem }
+.planned { display: flex; justify-content: space-between; align-items: center; gap: .5rem; overflow-wrap: anywhere }
+.offered { gap: .25rem }
+.offered > .file { flex: 1 1 10rem }
 
 /* A confirmation has a line for each match. A long one scrolls by itself, so it opens at its top. */
 dialog[role=alertdialog] p { max-height: 60dvh; overflow-y: auto; white-space: pre-line; overflow-wrap: anywhere }

@@ -1,8 +1,9 @@
 import calls { ExportCall, Uploads }
 import tasks
+import test_tabs { BrowserTab, css }
 import time { Date }
 import server/scenarios {
-  TestClient, checkpoint, count_files_containing, day, kill, move_clock, start, wait,
+  TestClient, becomes_true, checkpoint, count_files_containing, day, kill, move_clock, start, wait,
 }
 import ./answers { NewAnswer, Weight }
 import ./documents { id_of, link_to, upload_of }
@@ -331,4 +332,111 @@ test "one answer can make five changes, swap two names, or use one that it frees
     (true, [:add(2), :withdraw(2), :add(0), :replace(3, 7), :add(3)]),
     (false, [:add(4), :add(5), :add(6)]),
   ]))
+}
+
+// ## On the page
+
+fn start_answer(s: Scene, buyer: TestClient, weight: Weight) -> BrowserTab {
+  tab = buyer.open_tab("/publish/{s.id}")
+  tab.type("Reworded question", "Have the documents changed?")
+  tab.type("Answer", "Yes, as listed.")
+  tab.click(if weight is :minor { "No, it only clarifies" } else { "Yes, it's material" })
+  tab
+}
+
+fn choose(tab: BrowserTab, button: Str, name: Str, bytes: [u8]) {
+  tab.add_file(name, "application/octet-stream", bytes)
+  tab.type(button, name)
+}
+
+fn dialog_text(tab: BrowserTab) -> Text { tab.texts(css("dialog p"))[0] }
+
+test "a buyer withdraws, replaces and adds in one answer, and confirms each"
+    with scenarios, test_tabs {
+  play(() => {
+    s = cocoa_beans()
+    tab = start_answer(s, s.buyer, :minor)
+    choose(tab, "Add documents", "Wrong.pdf", "wrong")
+    tab.click("Undo: Adds Wrong.pdf (5 bytes)")
+    tab.click("Withdraw Prices.xlsx")
+    choose(tab, "Replace Specification.pdf", "Spécification B.pdf", "second")
+    choose(tab, "Add documents", "Owusu notes.pdf", "a note")
+    tab.click("Publish to every bidder")
+    expect tab.has_text(css(".field-error"), "replaces or withdraws it is material")
+
+    tab.click("Yes, it's material")
+    tab.click("Publish to every bidder")
+    expect dialog_text(tab).cut_text("once it's published. ").1
+      == [
+        "The board doesn't read inside a file. Check each one's contents and its author's details.",
+        "This could give a bidder away:",
+        "• The file name “Owusu notes.pdf” has “owusu”, from Ama Owusu, a contact of Asante Cocoa Ltd",
+        "It changes the documents:",
+        "• Withdraws Prices.xlsx, version 1",
+        "• Replaces Specification.pdf, version 1, with Spécification B.pdf (6 bytes)",
+        "• Adds Owusu notes.pdf (6 bytes)",
+      ].join(" ")
+    expect listing(s.rio.contact, s.id).size == 2 and count_files_containing("a note") == 0
+
+    tab.click("Accept and send")
+    expect tab.texts(css(".changes li")).size == 3
+    for (name, text) in [("Spécification B.pdf", "second"), ("Owusu notes.pdf", "a note")] {
+      expect s.rio.contact.get(link_to(s.rio.contact, s.id, name)).body == text
+    }
+  })
+}
+
+test "a buyer whose colleague replaced it first is told why, and keeps their text"
+    with scenarios, test_tabs {
+  play(() => {
+    s = cocoa_beans()
+    tab = start_answer(s, invited("ruth").0, :material)
+    choose(tab, "Replace Prices.xlsx", "Prices.xlsx", "mine")
+    tab.click("Publish to every bidder")
+    _ = change(s, :material, [replacing(s, "Prices.xlsx", "Prices.xlsx")])
+    tab.click("Publish now")
+    expect tab.is_visible(
+      "“Prices.xlsx” has already been replaced by answer 1. Read that answer first."
+    )
+    expect tab.value("Answer") == "Yes, as listed."
+    expect becomes_true(5s, () => tab.is_visible("That version is no longer current."))
+    expect s.rio.contact.send(Server.answers.list(s.id)).size == 1
+    expect listing(s.rio.contact, s.id) == [
+      "Prices.xlsx v1 from 0, replaced by 1",
+      "Prices.xlsx v2 from 1",
+      "Specification.pdf v1 from 0",
+    ]
+  })
+}
+
+test "the page names a file that's empty or too large, and publishes nothing"
+    with scenarios, test_tabs {
+  set_time_limit(5m)
+  (size, message): (Int, Str) =
+    each((0, "“Second.pdf” is empty."), (10_000_001, "“Second.pdf” is over 10,000,000 bytes."))
+  play(() => {
+    s = cocoa_beans()
+    tab = start_answer(s, s.buyer, :minor)
+    choose(tab, "Add documents", "Map.pdf", "a map")
+    choose(tab, "Add documents", "Second.pdf", List.filled(size, u8(1)))
+    tab.click("Publish to every bidder")
+    expect tab.is_visible(message) and tab.count(css("dialog")) == 0
+    expect s.rio.contact.send(Server.answers.list(s.id)) == []
+  })
+}
+
+test "a file that's chosen before the close and confirmed after it never goes out"
+    with scenarios, test_tabs {
+  play(() => {
+    s = cocoa_beans()
+    move_clock(day * 9 + 13h + 55m)
+    tab = start_answer(s, s.buyer, :minor)
+    choose(tab, "Add documents", "Late.pdf", "too late")
+    tab.click("Publish to every bidder")
+    move_clock(10m)
+    tab.click("Publish now")
+    expect tab.screen().contains("This tender closed on Wednesday 10 March 2027")
+    wait(10m)
+    expect listing(s.rio.contact, s.id).size == 2 and count_files_containing("too late") == 0
+  })
 }

@@ -10,8 +10,10 @@ import ../../share/confirming
 import ../../share/dates
 import ../../src/answers { NewAnswer, Review }
 import ../../src/bidders
+import ../../src/documents
 import ../../src/questions { ListedQuestion }
 import ../../src/tenders
+import ./change_picker { ChangePicker, Planned }
 import ./confirmation
 import ./layout { Shell }
 import ./questions_screen { Byline }
@@ -25,6 +27,7 @@ view PublishScreen(
   live asked = await Server.questions.list(id)
   live invited = await Server.bidders.list(id)
   live published = await Server.answers.list(id)
+  live versions = await Server.documents.list(id)
   live earlier = @published.first_where(answer => answer.number == corrects)
   live heading = if @earlier is some(answer) {
     "Correct answer {answer.number}"
@@ -33,6 +36,7 @@ view PublishScreen(
   }
 
   live draft_name = "answer {question else ""} {corrects else 0}"
+  var planned: List<Planned> = []
   var draft = Draft<NewAnswer>.blank().preset((edit new) => {
     if question is some(question_id) { new.question_ids.set([question_id]) }
     if @earlier is some(answer) {
@@ -50,6 +54,7 @@ view PublishScreen(
       "Publish now",
       review.matches,
       is_repeat,
+      change_picker.listing_of(@planned),
     )
   }
 
@@ -60,17 +65,13 @@ view PublishScreen(
     edits={edit @draft}
     key={@draft_name}
     on.submit={
+      (changes, files) = (@planned.map(it => it.change), @planned.filter_map(it => it.file))
       var is_repeat = false
       loop {
-        review = await Server.answers.review(id, [], form)
+        review = await Server.answers.review(id, changes, form)
         if not await is_confirmed(review, is_repeat) { return }
         number = await Server.answers.publish(
-          id,
-          review.matches,
-          review.new_closing,
-          [],
-          [],
-          form,
+          id, review.matches, review.new_closing, changes, files, form,
         ) catch e {
           if e.code != confirming.ask_again { fail e }
           is_repeat = true
@@ -87,6 +88,7 @@ view PublishScreen(
     <section class="card stack">
       <h2 class="eyebrow"><Icon name={icons.megaphone}/>"What every bidder reads"</h2>
       <AnswerFields answer={edit @draft}/>
+      <ChangePicker listed={@versions} planned={edit @planned}/>
       if @draft.weight.value() is some(weight) {
         moved = closing.after_answer(@tender.closing, @tender.today, weight is :material)
         <p class="alert effect" class.warning={weight is :material} role="status">
@@ -94,6 +96,7 @@ view PublishScreen(
         </p>
       }
       <drafts.Autosave name={@draft_name}/>
+      <change_picker.Progress/>
       <footer class="row">
         <button class="primary">"Publish to every bidder"</button>
         <button
