@@ -10,7 +10,8 @@ import server/members { Member }
 import ../share/dates
 import ./mail_settings
 import ./roles { Role }
-import ./state { Answer, database, State }
+import ./state { Answer, database, DocumentChange, State, Tender }
+import ./versions
 
 type News = invited | asked | answered(number: Int) | catching_up
 
@@ -138,8 +139,10 @@ fn wording(db: State, notice: Notice, site_url: Href) -> (Text, Text) {
   inbox: Href = "{site_url}/tenders/{id}/questions"
   ending = "Bids close at the end of {dates.long(db.closing_date(id))}, Swiss time.\n\n{board}\n"
   match notice.news {
-    :invited =>
-      ("Invitation to bid: {title}", "You're invited to bid.\n\n{tender.description}\n\n{ending}")
+    :invited => (
+      "Invitation to bid: {title}",
+      "You're invited to bid.\n\n{tender.description}{current_documents(db, id, tender)}\n\n{ending}",
+    )
     :asked => ("New question: {title}", "A supplier has asked a question.\n\n{inbox}\n")
     :answered(number) => {
       answer = db.answers.get((id, number)) else panic("an answer is never removed")
@@ -163,10 +166,30 @@ pub proof fn all_read_the_same(db: State, notice: Notice, other_id: Text, site_u
 
 fn answer_text(answer: Answer) -> Text {
   var text = "Question: {answer.question}\n\nAnswer: {answer.text}"
+  text.add(paragraph("Changes to the documents", answer.changes.map(change_text)))
   if answer.corrects is some(number) { text.add("\n\nThis corrects answer {number}.") }
   if answer.is_material {
     text.add("\n\nThis could change your bid. Please acknowledge it.")
   }
 
   text
+}
+
+fn current_documents(db: State, tender_id: Str, tender: Tender) -> Text {
+  history = versions.history(tender, db.answers.all().under(tender_id).to_list())
+  current = versions.current(versions.by_name(history))
+  paragraph("Documents on the board", current.map(it => "{it.name}, version {it.version}"))
+}
+
+fn change_text(change: DocumentChange) -> Text {
+  match change {
+    :added(document) => "Adds {document.name}, version {document.version}"
+    :replaced(earlier, later) =>
+      "Replaces {earlier.name} with {later.name}, version {later.version}"
+    :withdrawn(document) => "Withdraws {document.name}, version {document.version}"
+  }
+}
+
+fn paragraph(heading: Str, lines: [Text]) -> Text {
+  if lines.is_empty() { "" } else { "\n\n{heading}:\n- {lines.join("\n- ")}" }
 }

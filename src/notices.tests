@@ -9,6 +9,7 @@ import ./main { play }
 import ./people
 import ./questions
 import ./reset
+import ./revisions { change, file, replacing, withdrawing }
 import ./scene { Scene, invite, march, new_answer, new_draft, open_tender, publishing }
 import ./suppliers { new_contact, new_firm, set_disabled }
 
@@ -374,5 +375,52 @@ test "a buyer who hasn't joined isn't told which tender a question is about" wit
     _ = s.asante.contact.send(Server.questions.ask(s.id, "Why?"))
     wait(30s)
     expect topics("ruth", since) == ["nothing"] and topics("admin", since) == ["Cocoa beans"]
+  })
+}
+
+fn lines_of(mail: [Text]) -> List<Text> {
+  mail.flat_map(text => text.lines().filter(line => not line.is_blank()).map(line => Text(line)))
+}
+
+test "an answer's mail names its changes, and an invitation's the current documents"
+    with scenarios {
+  play(() => {
+    start_of_scene = checkpoint()
+    s = open_tender(["Specification.pdf", "Prices.xlsx", "Old.pdf"])
+    late = new_firm(s.buyer, "Sambirano Export Ltd", "Hery Rakoto")
+    s.buyer.send(Server.suppliers.add_contact(late.id, "Kofi", "kofi@example.com"))
+    s.buyer.send(Server.suppliers.add_contact(s.rio.id, "Yaw", "yaw@example.com"))
+    wait(30s)
+    expect lines_of(mail_to("ama", start_of_scene)).filter(line => line.starts_with("- "))
+      == ["- Old.pdf, version 1", "- Prices.xlsx, version 1", "- Specification.pdf, version 1"]
+
+    since = checkpoint()
+    _ = change(s, :material, [
+      replacing(s, "Specification.pdf", "Spécification B.pdf"),
+      withdrawing(s, "Old.pdf"),
+      :add(file("annex.pdf")),
+    ])
+    invite(s.buyer, s.id, [late.id])
+    wait(30s)
+    expect mail_to("luis", since) == mail_to("ama", since)
+    expect lines_of(mail_to("ama", since))[2..7] == [
+      "Changes to the documents:",
+      "- Replaces Specification.pdf with Spécification B.pdf, version 2",
+      "- Withdraws Old.pdf, version 1",
+      "- Adds annex.pdf, version 1",
+      "This could change your bid. Please acknowledge it.",
+    ]
+    expect lines_of(mail_to("hery", since)) == [
+      "You're invited to bid.",
+      "Documents on the board:",
+      "- annex.pdf, version 1",
+      "- Prices.xlsx, version 1",
+      "- Spécification B.pdf, version 2",
+      "Bids close at the end of Wednesday 10 March 2027, Swiss time.",
+      "https://app.example/tenders/{s.id}/answers",
+    ]
+    for name in ["kofi", "yaw"] {
+      expect lines_of(mail_to(name, since)) == lines_of([bare_text])
+    }
   })
 }
