@@ -7,7 +7,7 @@ import ./access
 import ./acknowledgments
 import ./answers
 import ./questions { Status }
-import ./state { State }
+import ./state { Document, State }
 import ./swiss_time
 
 data Event {
@@ -22,8 +22,10 @@ data Event {
 // Returns CSV text, with the oldest event first.
 export query sheet(buyer: Staff, db: State, tender_id: Text) -> Text {
   user = User.of_staff(buyer)
-  events =
-    asked(db, user, tender_id) + published(db, user, tender_id) + by_bidders(db, user, tender_id)
+  events = asked(db, user, tender_id)
+    + published(db, user, tender_id)
+    + by_bidders(db, user, tender_id)
+    + of_documents(db, user, tender_id)
 
   var writer = csv.Writer.for_people(',')
   writer.write_row(["Swiss time", "Event", "Supplier", "Person", "Text", "Outcome"])
@@ -84,4 +86,35 @@ fn by_bidders(db: State, user: User, tender_id: Text) -> List<Event> {
   }
 
   events
+}
+
+// Each version that went out, and each withdrawal. A draft's go out with its first invitation.
+fn of_documents(db: State, user: User, tender_id: Text) -> List<Event> {
+  opened_at = db.invitations.all().under(tender_id).values().min() else return []
+  var events = access.tender(db, user, tender_id).documents.map(document => Event {
+    at: opened_at,
+    what: "Document sent with the terms",
+    text: described(document),
+  })
+
+  for ((_, number), answer) in access.answers(db, user, tender_id) {
+    for change in answer.changes {
+      (what, text): (Text, Text) = match change {
+        :added(document) => ("Document added by answer {number}", described(document))
+        :replaced(earlier, later) =>
+          ("Document replaced by answer {number}", "{described(later)}\nIn place of {earlier.name}")
+        :withdrawn(document) =>
+          ("Document withdrawn by answer {number}", "{document.name}, version {document.version}")
+      }
+
+      events.push(Event { at: answer.published_at, what, text })
+    }
+  }
+
+  events
+}
+
+fn described(document: Document) -> Text {
+  size = document.file.blob.size.with_noun("byte", "bytes")
+  "{document.name}, version {document.version}, {size}, SHA-256 {document.file.sha256}"
 }

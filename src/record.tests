@@ -1,10 +1,12 @@
 import calls { Edit }
 import test_tabs
-import server/scenarios { day, move_clock }
+import server/scenarios { day, kill, move_clock, start }
 import ./bidders
+import ./documents { add_to_draft, link_to }
 import ./main { play }
 import ./people
-import ./scene { Scene, invite, march, new_draft, open_tender }
+import ./revisions { change, cocoa_beans, file, replacing, uploads_of, withdrawing }
+import ./scene { Scene, invite, march, new_answer, new_draft, open_tender }
 import ./suppliers { Company }
 
 test "a buyer downloads the record in order, and a supplier can't" with scenarios, test_tabs {
@@ -72,6 +74,59 @@ test "nothing that's done to a contact changes a closed tender's record" with sc
     ) fails e and e.code == "taken"
     expect s.buyer.send(Server.people.withdraw(ama)) fails e and e.code == "in_use"
     s.buyer.send(Server.people.set_disabled(ama, true))
+    expect s.buyer.send(Server.record.sheet(s.id)) == sheet
+  })
+}
+
+fn document_lines(s: Scene) -> List<Text> {
+  rows = csv.rows(s.buyer.send(Server.record.sheet(s.id)), ',')
+  rows.filter(row => row[1].starts_with("Document")).map(row => "{row[0]}|{row[1]}|{row[4]}")
+}
+
+fn add_note(s: Scene) {
+  uploads = uploads_of([concat(["abc"])])
+  changes: List<revisions.NewChange> = [:add(file("Note.txt", 3))]
+  _ = s.buyer.send(
+    Server.answers.publish(s.id, [], march(10), changes, uploads, new_answer(:minor))
+  )
+}
+
+test "the record has each version that went out, and each withdrawal" with scenarios {
+  play(() => {
+    first = open_tender()
+    s = Scene { ..first, id: new_draft(first.buyer, "Butter", march(10)) }
+    for name in ["Prices.xlsx", "Old.pdf"] { add_to_draft(s.buyer, s.id, name, "1") }
+    s.buyer.send(Server.documents.remove(s.id, documents.id_of(s.buyer, s.id, "Old.pdf")))
+    expect document_lines(s) == []
+
+    for firm in [s.rio, s.asante] {
+      move_clock(1h)
+      invite(s.buyer, s.id, [firm.id])
+    }
+
+    add_note(s)
+    move_clock(1h)
+    _ = change(s, :material, [replacing(s, "Prices.xlsx", "B"), withdrawing(s, "Note.txt")])
+    expect document_lines(s) == [
+      "2027-03-01 11:00|Document sent with the terms|Prices.xlsx, version 1, 1 byte, SHA-256 6b86b273ff34fce19d6b804eff5a3f5747ada4eaa22f1d49c01e52ddb7875b4b",
+      "2027-03-01 12:00|Document added by answer 1|Note.txt, version 1, 3 bytes, SHA-256 ba7816bf8f01cfea414140de5dae2223b00361a396177a9cb410ff61f20015ad",
+      "2027-03-01 13:00|Document replaced by answer 2|B, version 2, 40 bytes, SHA-256 0bd73af61dd00a2be7bdcdff73d6efb3a88ef386ee53fe3edcce98813c1387d8\nIn place of Prices.xlsx",
+      "2027-03-01 13:00|Document withdrawn by answer 2|Note.txt, version 1",
+    ]
+  })
+}
+
+test "the documents and the record outlast closing and a restart" with scenarios {
+  play(() => {
+    s = cocoa_beans()
+    add_note(s)
+    (ama, sheet) = (s.asante.contact, s.buyer.send(Server.record.sheet(s.id)))
+    links = ["Note.txt", "Prices.xlsx", "Specification.pdf"].map(name => link_to(ama, s.id, name))
+    move_clock(day * 10)
+    kill()
+    start([])
+    expect links.map(link => ama.get(link).body)
+      == ["abc", "Inside Prices.xlsx", "Inside Specification.pdf"]
     expect s.buyer.send(Server.record.sheet(s.id)) == sheet
   })
 }
