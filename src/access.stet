@@ -287,11 +287,31 @@ pub fn acknowledgments(
 
 // Whoever may see a tender gets every version of its documents, oldest first.
 pub fn documents(db: State, user: User, tender_id: Str) -> List<Entry> {
+  claim succeeds == takes_part(db, user, tender_id)
+
+  // Neither of these mentions the user, so everyone who gets a list gets the same versions.
+  claim if succeeds {
+    every version: Document {
+      (any entry in result { entry.document == version }) == db.has_version(tender_id, version)
+    }
+  }
+
+  claim if succeeds {
+    every entry in result {
+      (entry.ending is not none) == db.has_ended(tender_id, entry.document.id)
+    }
+  }
+
   versions.history(tender(db, user, tender_id), answers(db, user, tender_id))
 }
 
 // A supplier who isn't invited can't tell a version from one that doesn't exist.
 pub fn document(db: State, user: User, tender_id: Str, id: Str) -> Document {
+  spec exists = any version: Document { version.id == id and db.has_version(tender_id, version) }
+  claim succeeds == (takes_part(db, user, tender_id) and exists)
+  claim if succeeds { result.id == id and db.has_version(tender_id, result) }
+  claim if fails calls.CallError(refusal) { refusal == calls.not_found() }
+
   if db.tenders.has(tender_id)
       and may_see_tender(db, user, tender_id)
       and documents(db, user, tender_id).first_where(it => it.document.id == id) is some(entry) {

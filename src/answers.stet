@@ -96,6 +96,15 @@ export mutation publish(
   uploads: Uploads<file_rules.most_changes, file_rules.most_bytes>,
   answer: NewAnswer,
 ) -> After<Publication, Int> {
+  claim succeeds and identical(result, After<Publication, Int>(Publication {
+    tender_id,
+    accepted,
+    new_closing,
+    changes,
+    uploads,
+    answer,
+  }))
+
   After(Publication { tender_id, accepted, new_closing, changes, uploads, answer })
 }
 
@@ -116,6 +125,18 @@ Publication is backend_uploads.Change {
         and saved.question == @answer.question
         and saved.text == @answer.text
         and saved.is_material == (@answer.weight is not :minor)
+    }
+
+    // It has each change that was asked for, and those only end versions that were current.
+    claim if succeeds {
+      db.answers.row((@tender_id, result)) is some(saved)
+        and saved.changes.size == @changes.size
+        and (every i in 0..@changes.size { revisions.carries_out(saved.changes[i], @changes[i]) })
+        and every change in saved.changes {
+          if change is :replaced(earlier, _) | :withdrawn(earlier) {
+            (old db).is_current(@tender_id, earlier)
+          }
+        }
     }
 
     claim if succeeds {

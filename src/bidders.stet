@@ -8,7 +8,7 @@ import ./acknowledgments { Receipt }
 import ./documents { Version }
 import ./notices
 import ./roles { Role }
-import ./state { State, database }
+import ./state { Document, State, database }
 import ./tenders { Terms }
 import ./versions { Entry }
 import ./warnings { Match }
@@ -77,6 +77,14 @@ export mutation invite(
     ) returns matches and every found in matches { accepted.has(found) }
   }
 
+  // The newcomers get just the versions that the buyer confirmed.
+  claim if succeeds {
+    every id: Text {
+      version_ids.has(id)
+        == any version: Document { version.id == id and db.has_version(tender_id, version) }
+    }
+  }
+
   user = User.of_staff(buyer)
   seen.check_unchanged(Terms(access.tender(db, user, tender_id)))
   tenders.check_not_closed(db, user, tender_id, tx.now)
@@ -99,7 +107,11 @@ export mutation invite(
 
 // Each upload has an id of its own, so this notices a different file with the same name and size.
 fn check_confirmed(history: [Entry], version_ids: [Text]) {
-  if history.map(entry => entry.document.id).sorted() != version_ids.sorted() {
+  claim succeeds == every id: Text {
+    version_ids.has(id) == any entry in history { entry.document.id == id }
+  }
+
+  if Set.of(history.map(entry => entry.document.id)) != Set.of(version_ids) {
     fail calls.invalid("The documents have changed. Check them first.")
       .with_code(confirming.ask_again)
   }

@@ -42,7 +42,31 @@ fn Version.new(entry: Entry) -> Version {
 
 // Every version, in the order of their names.
 export query list(user: User, db: State, tender_id: Text) -> List<Version> {
+  claim succeeds == access.takes_part(db, user, tender_id)
+  claim if succeeds {
+    every saved: Document {
+      if db.has_version(tender_id, saved) {
+        any shown in result { shows(shown, saved) }
+      }
+    }
+  }
+
+  claim if succeeds {
+    every shown in result {
+      (any saved: Document { db.has_version(tender_id, saved) and shows(shown, saved) })
+        and (shown.ending is not none) == db.has_ended(tender_id, shown.id)
+    }
+  }
+
   versions.by_name(access.documents(db, user, tender_id)).map(entry => Version(entry))
+}
+
+spec fn shows(shown: Version, saved: Document) -> Bool {
+  shown.id == saved.id
+    and shown.name == saved.name
+    and shown.number == saved.version
+    and shown.size == saved.file.blob.size
+    and shown.added_at == saved.added_at
 }
 
 // ## Downloading
@@ -56,11 +80,22 @@ pub fn send(
 ) {
   folder = database.upload_folder()
   backend_uploads.send(request, caller, database.state(), folder, edit out, (db, user) => {
-    document = access.document(db, user, tender_id, id)
-
-    // With its own type, a picture would be shown and not saved.
-    SavedFile { file: document.file, name: document.name, media_type: "application/octet-stream" }
+    download(db, user, tender_id, id)
   })
+}
+
+pub fn download(db: State, user: User, tender_id: Str, id: Str) -> SavedFile {
+  claim succeeds == (access.document(db, user, tender_id, id) returns _)
+  claim if succeeds {
+    access.document(db, user, tender_id, id) returns version
+      and result.file == version.file
+      and result.name == version.name
+  }
+
+  document = access.document(db, user, tender_id, id)
+
+  // With its own type, a picture would be shown and not saved.
+  SavedFile { file: document.file, name: document.name, media_type: "application/octet-stream" }
 }
 
 // ## A draft's documents

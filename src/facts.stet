@@ -120,14 +120,34 @@ pub fn State.has_closed(self, tender_id: Str, now: Moment) -> Bool {
 
 // ## Documents
 
-pub table DocumentChange.brought(self) -> Document? {
-  :added(document)    => document
-  :replaced(_, later) => later
-  :withdrawn(_)       => none
+// Whether this version is in the tender's terms, or was brought by one of its answers.
+pub spec fn State.has_version(self, tender_id: Str, document: Document) -> Bool {
+  (@tenders.row(tender_id) is some(tender) and tender.documents.has(document)) or any number: Int {
+    @answers.row((tender_id, number)) is some(answer) and answer.brings(document)
+  }
 }
 
-pub table DocumentChange.ended(self) -> Document? {
-  :added(_)             => none
-  :replaced(earlier, _) => earlier
-  :withdrawn(document)  => document
+// Whether one of the tender's answers has replaced or withdrawn the version with this id.
+pub spec fn State.has_ended(self, tender_id: Str, id: Str) -> Bool {
+  any number: Int {
+    @answers.row((tender_id, number)) is some(answer) and answer.ends(id)
+  }
+}
+
+pub spec fn State.is_current(self, tender_id: Str, document: Document) -> Bool {
+  @has_version(tender_id, document) and not @has_ended(tender_id, document.id)
+}
+
+pub spec fn Answer.brings(self, document: Document) -> Bool {
+  any change in @changes {
+    change is :added(new) | :replaced(_, new) and new == document
+  }
+}
+
+pub spec fn Answer.ends(self, id: Str) -> Bool {
+  any change in @changes { change.ends(id) }
+}
+
+pub spec fn DocumentChange.ends(self, id: Str) -> Bool {
+  self is :replaced(earlier, _) | :withdrawn(earlier) and earlier.id == id
 }

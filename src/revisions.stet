@@ -22,6 +22,10 @@ pub fn new_files(changes: [NewChange]) -> List<NewFile> {
 
 // Refuses changes that can't all be made.
 pub fn check(history: [Entry], changes: [NewChange], is_material: Bool) {
+  claim if succeeds {
+    is_material or every change in changes { change is :add(_) }
+  }
+
   if changes.size > file_rules.most_changes {
     fail calls.invalid(
       "An answer can make up to {file_rules.most_changes} changes to the documents."
@@ -29,7 +33,9 @@ pub fn check(history: [Entry], changes: [NewChange], is_material: Bool) {
   }
 
   var ended = Set<Text>()
-  for change in changes {
+  for done, change in changes {
+    invariant is_material or every i in 0..done { changes[i] is :add(_) }
+
     :replace(id, _) | :withdraw(id) = change else continue
     name = current_version(history, id).name
     if not ended.add(id) {
@@ -71,12 +77,24 @@ pub fn to_save(
   files: [SavedFile],
   edit tx: Tx,
 ) -> List<DocumentChange> {
+  claim if succeeds {
+    result.size == changes.size
+      and every i in 0..changes.size { carries_out(result[i], changes[i]) }
+  }
+
+  claim if succeeds {
+    every change in result { ends_only_current(change, history) }
+  }
+
   if files.map(it => Int(it.file.blob.size)) != new_files(changes).map(it => it.size) {
     fail calls.invalid("The files that came aren't those that were listed. Choose them again.")
   }
 
   var saved = List<DocumentChange>(), used = 0
-  for change in changes {
+  for done, change in changes {
+    invariant saved.size == done and every i in 0..done { carries_out(saved[i], changes[i]) }
+    invariant every it in saved { ends_only_current(it, history) }
+
     saved.push(match change {
       :add(file) => :added(documents.new_version(file.name, 1, files[used], edit tx))
       :replace(id, file) => {
@@ -93,6 +111,21 @@ pub fn to_save(
   }
 
   saved
+}
+
+pub spec fn carries_out(saved: DocumentChange, asked: NewChange) -> Bool {
+  match (saved, asked) {
+    (:added(new), :add(file)) => new.name == file.name and new.version == 1
+    (:replaced(earlier, new), :replace(id, file)) =>
+      earlier.id == id and new.name == file.name and new.version == earlier.version + 1
+    (:withdrawn(earlier), :withdraw(id)) => earlier.id == id
+    else => false
+  }
+}
+
+spec fn ends_only_current(change: DocumentChange, history: [Entry]) -> Bool {
+  :replaced(earlier, _) | :withdrawn(earlier) = change else return true
+  any entry in history { entry.document == earlier and entry.ending is none }
 }
 
 // ## What the page is told

@@ -228,7 +228,13 @@ spec fn keeps_promises(before: State, after: State) -> Bool {
     }
   }
 
-  keeps_terms and every key: (Text, Int) {
+  revises_fairly = every key: (Text, Int) {
+    if before.answers.row(key) is none and after.answers.row(key) is some(answer) {
+      answer.is_material or every change in answer.changes { change is :added(_) }
+    }
+  }
+
+  keeps_terms and revises_fairly and every key: (Text, Int) {
     if before.answers.row(key) is some(answer) { after.answers.row(key) == answer }
   }
 }
@@ -244,6 +250,24 @@ pub proof fn never_closes_sooner(
   require keeps_promises(before, after)
   require before.tenders.row(id) is not none, before.invitations.row((id, supplier_id)) is not none
   claim if after.is_too_late(id, day) { before.is_too_late(id, day) }
+}
+
+// And a supplier never loses a version, or is left pricing an old one with nothing to acknowledge.
+pub proof fn never_revises_unannounced(
+  before: State,
+  after: State,
+  id: Text,
+  supplier_id: Text,
+  version: Document,
+) {
+  require keeps_promises(before, after)
+  require before.tenders.row(id) is not none, before.invitations.row((id, supplier_id)) is not none
+  claim if before.has_version(id, version) { after.has_version(id, version) }
+  claim if before.is_current(id, version) and not after.is_current(id, version) {
+    any number: Int {
+      before.answers.row((id, number)) is none and after.is_material(id, number)
+    }
+  }
 }
 
 // A closed tender's record names its bidders, so removing or renaming one mustn't reach it.

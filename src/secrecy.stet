@@ -10,6 +10,7 @@ import server/private_rows { Private }
 import ./access { Colleague, buys, takes_part }
 import ./acknowledgments
 import ./answers
+import ./documents
 import ./questions
 import ./state { Question, QuestionText, State }
 import ./tenders
@@ -73,6 +74,35 @@ pub fn answers_tell_nothing(a: State, b: State, user: User, own: Str, id: Text) 
   proof same_answers(a, b, user, own, id)
   first = outcome(() => answers.list(user, a, id))
   second = outcome(() => answers.list(user, b, id))
+  proof_only(identical(first, second))
+}
+
+pub fn documents_tell_nothing(a: State, b: State, user: User, own: Str, id: Text) -> ProofOnly<Bool>
+    fails nothing {
+  proved require look_alike(a, b, user, own)
+  claim result
+
+  proof same_answers(a, b, user, own, id)
+  first = outcome(() => documents.list(user, a, id))
+  second = outcome(() => documents.list(user, b, id))
+  proof_only(identical(first, second))
+}
+
+// The route that sends a file gets it, or its refusal, from this.
+pub fn downloads_tell_nothing(
+  a: State,
+  b: State,
+  user: User,
+  own: Str,
+  id: Text,
+  version_id: Text,
+) -> ProofOnly<Bool> fails nothing {
+  proved require look_alike(a, b, user, own)
+  claim result
+
+  proof same_answers(a, b, user, own, id)
+  first = outcome(() => documents.download(a, user, id, version_id))
+  second = outcome(() => documents.download(b, user, id, version_id))
   proof_only(identical(first, second))
 }
 

@@ -131,6 +131,8 @@ export mutation update(
   id: Text,
   change: Edit<Terms>,
 ) -> Terms {
+  claim db.tenders.row(id)?.documents == (old db).tenders.row(id)?.documents
+
   tender = draft(db, buyer, id)
   terms = change.over(Terms(tender))
   db.tenders.put(id, Tender { ..checked(terms, now), documents: tender.documents })

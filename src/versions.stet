@@ -10,24 +10,80 @@ pub data Entry { document: Document, brought_by: Int?, ending: Ending? }
 
 // The oldest comes first.
 pub fn history(tender: Tender, answers: [((Text, Int), Answer)]) -> List<Entry> {
-  var brought: List<(Document, Int?)> = tender.documents.map(document => (document, none))
-  var endings = Map<Text, Ending>()
-  for ((_, number), answer) in answers {
-    for change in answer.changes {
-      if change.brought() is some(document) { brought.push((document, number)) }
-      match change {
-        :added(_) => {}
-        :replaced(earlier, _) => endings[earlier.id] = :replaced(number)
-        :withdrawn(earlier) => endings[earlier.id] = :withdrawn(number)
-      }
+  claim every document: Document {
+    (any entry in result { entry.document == document })
+      == (tender.documents.has(document) or any row in answers { row.1.brings(document) })
+  }
+
+  claim every entry in result {
+    (entry.ending is not none) == any row in answers { row.1.ends(entry.document.id) }
+  }
+
+  ended = endings(answers)
+  originals: List<(Document, Int?)> = tender.documents.map(document => (document, none))
+  (originals + brought(answers)).map(((document, brought_by)) => Entry {
+    document,
+    brought_by,
+    ending: ended.get(document.id),
+  })
+}
+
+// Each version that an answer brought, with that answer's number.
+fn brought(answers: [((Text, Int), Answer)]) -> List<(Document, Int?)> {
+  claim every pair in result {
+    any row in answers { pair.1 == row.0.1 and row.1.brings(pair.0) }
+  }
+
+  claim every row in answers {
+    every document: Document {
+      if row.1.brings(document) { result.has((document, row.0.1)) }
     }
   }
 
-  brought.map(((document, brought_by)) => Entry {
-    document,
-    brought_by,
-    ending: endings.get(document.id),
+  answers.flat_map(((key, answer)) => brought_in(answer).map(document => (document, some(key.1))))
+}
+
+fn brought_in(answer: Answer) -> List<Document> {
+  claim every document: Document { result.has(document) == answer.brings(document) }
+
+  answer.changes.filter_map(change => {
+    :added(document) | :replaced(_, document) = change else return none
+    document
   })
+}
+
+// How each version that's no longer current ended, by its id.
+fn endings(answers: [((Text, Int), Answer)]) -> Map<Text, Ending> {
+  claim every id: Text {
+    result.has(id) == any row in answers { row.1.ends(id) }
+  }
+
+  var found = Map<Text, Ending>()
+  for done, row in answers {
+    invariant every id: Text {
+      found.has(id) == any i in 0..done { answers[i].1.ends(id) }
+    }
+
+    add_endings(edit found, row.0.1, row.1)
+  }
+
+  found
+}
+
+fn add_endings(edit found: Map<Text, Ending>, number: Int, answer: Answer) {
+  claim every id: Text { found.has(id) == ((old found).has(id) or answer.ends(id)) }
+
+  for done, change in answer.changes {
+    invariant every id: Text {
+      found.has(id) == ((old found).has(id) or any i in 0..done { answer.changes[i].ends(id) })
+    }
+
+    match change {
+      :added(_) => {}
+      :replaced(earlier, _) => found[earlier.id] = :replaced(number)
+      :withdrawn(earlier) => found[earlier.id] = :withdrawn(number)
+    }
+  }
 }
 
 pub fn current(entries: [Entry]) -> List<Document> {
