@@ -63,12 +63,12 @@ h1 { font-size: 1.9rem; overflow-wrap: anywhere }
 .closing-line { flex-basis: 100%; font-weight: 600 }
 .question { gap: .4rem }
 .file { white-space: normal; overflow-wrap: anywhere }
-.file-history { gap: .25rem .5rem }
+.file-history { display: grid; justify-items: start; gap: .25rem }
 .file-history .badge { text-decoration: none }
 .changes { display: grid; gap: .35rem; padding: 0; list-style: none; overflow-wrap: anywhere }
 .changes li { display: flex; gap: .4rem }
 .changes svg { flex: none; margin-top: .2rem; color: var(--muted-foreground) }
-.drop-zone { justify-items: center }
+.drop-zone { display: grid; justify-items: center; gap: .75rem }
 
 /* Publishing */
 .composer { display: grid; grid-template-columns: minmax(0, 2fr) minmax(0, 3fr); align-items: start; gap: 1.5rem; max-width: none }
@@ -86,8 +86,9 @@ h1 { font-size: 1.9rem; overflow-wrap: anywhere }
 .weights > .field-error { grid-column: 1 / -1 }
 .change-picker { max-width: none; gap: .5rem }
 .planned { display: flex; justify-content: space-between; align-items: center; gap: .5rem; overflow-wrap: anywhere }
-.offered { gap: .25rem }
-.offered > .file { flex: 1 1 10rem }
+.offered { flex-wrap: nowrap; gap: .25rem }
+.offered > .file { flex: 1 }
+.offered > button { flex: none }
 
 /* A confirmation has a line for each match. A long one scrolls by itself, so it opens at its top. */
 dialog[role=alertdialog] p { max-height: 60dvh; overflow-y: auto; white-space: pre-line; overflow-wrap: anywhere }

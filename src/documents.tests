@@ -208,6 +208,8 @@ test "the tab sets ended versions apart, and each answer shows its own changes"
       "Specification.pdf|1|24 bytes|Mon 1 Mar|With the terms Replaced by answer 1",
     ]
 
+    tab.click("A spec.pdf")
+    expect tab.address().ends_with("/documents")  // It's saved, and the page stays.
     tab.click("From answer 3")
     expect tab.address().ends_with("/answers#answer-3")
     expect tab.texts(css("#answer-1 .changes li")) == [

@@ -52,6 +52,7 @@ pub view ChangePicker(listed: List<Version>, edit planned: List<Planned>) {
     <legend>"Documents"</legend>
     <small class="muted">
       "Make up to five changes, with files of up to 10 MB. Replacing or withdrawing a document is material."
+      " These choices aren't kept if you leave the page."
     </small>
     for item in @planned {
       <div class="choice planned">

@@ -19,16 +19,16 @@ view DocumentsScreen(id: Text) at "/tenders/{id}/documents" in TenderLayout {
   if @current.is_empty() {
     <p class="empty">"This tender has no current documents."</p>
   } else {
-    <section class="card stack current-documents">
+    <div class="card stack current-documents">
       <h2>"Current documents"</h2>
       <DocumentTable tender={@tender} label="Current documents" rows={@current}/>
-    </section>
+    </div>
   }
   if not @ended.is_empty() {
-    <section class="card stack ended-documents">
+    <div class="card stack ended-documents">
       <h2>"Replaced and withdrawn"</h2>
       <DocumentTable tender={@tender} label="Replaced and withdrawn" rows={@ended}/>
-    </section>
+    </div>
   }
   if @tender.stage is :draft { <DraftUploads tender_id={id}/> }
 }
@@ -71,7 +71,7 @@ view DocumentTable(tender: Overview, label: Str, rows: List<Version>) {
 }
 
 view History(tender_id: Text, version: Version) {
-  <span class="row file-history">
+  <span class="file-history">
     if version.brought_by is some(number) {
       <a href="/tenders/{tender_id}/answers#answer-{number}">"From answer {number}"</a>
     } else {
@@ -82,7 +82,7 @@ view History(tender_id: Text, version: Version) {
 }
 
 view DraftUploads(tender_id: Text) {
-  <uploads.DropZone class="empty stack" on.files={for file in value { add(tender_id, file) }}>
+  <uploads.DropZone class="empty" on.files={for file in value { add(tender_id, file) }}>
     <p>"Add up to ten documents, of up to 10 MB each. The first invitation fixes them."</p>
     <uploads.FileButton on.files={for file in value { add(tender_id, file) }}>
       <Icon name={icons.file_plus}/>"Add documents"
