@@ -1,12 +1,12 @@
 import calls { Edit, Seen }
 import server/access_test { Customer }
 import server/request_search
-import server/scenarios { Reply, TestClient, anonymous, checkpoint }
+import server/scenarios { Reply, TestClient, anonymous, checkpoint, day, move_clock }
 import server/two_worlds
 import ./account { signed_in }
 import ./acknowledgments
 import ./answers { NewAnswer }
-import ./documents { add_to_draft, id_of, link_to }
+import ./documents { add_to_draft, id_of, link_to, upload_of }
 import ./main { play }
 import ./people { invited }
 import ./questions
@@ -33,7 +33,7 @@ test "no request breaks a rule or panics" (seed: request_search.Seed) with scena
 test "a supplier can't tell that a rival is invited, asks and acknowledges" with scenarios {
   set_time_limit(5m)
   two_worlds.run(play, worlds => {
-    s = open_tender()
+    s = open_tender(["Prices.xlsx"])
     (rival, number) = (new_firm(s.buyer, "Sambirano", "Hery Rakoto"), s.publish(:material))
     _ = worlds.secretly(owner: s.buyer, outsiders: [s.rio.contact, anonymous()], () => {
       invite(s.buyer, s.id, [rival.id])
@@ -42,6 +42,7 @@ test "a supplier can't tell that a rival is invited, asks and acknowledges" with
     })
 
     _ = s.rio.contact.send(Server.questions.ask(s.id, "May we ship early?"))
+    try_to_change(s, s.rio.contact, "Prices.xlsx")
   })
 }
 
@@ -109,6 +110,55 @@ test "a supplier can't tell that it has a contact who hasn't joined" with scenar
       () => s.buyer.post_call(adding),
     )
   })
+}
+
+test "a latecomer can't tell from the documents that a rival has had them for a day"
+    with scenarios {
+  set_time_limit(5m)
+  two_worlds.run(play, worlds => {
+    first = open_tender()
+    s = Scene { ..first, id: new_draft(first.buyer, "Butter", march(10)) }
+    add_to_draft(s.buyer, s.id, "Contract.pdf")
+    link = link_to(s.buyer, s.id, "Contract.pdf")
+    _ = worlds.secretly(owner: s.buyer, outsiders: [s.rio.contact], () => {
+      invite(s.buyer, s.id, [s.asante.id])
+      s.asante.contact.get(link)
+    })
+
+    try_to_change(s, s.rio.contact, "Contract.pdf")
+    move_clock(day)
+    invite(s.buyer, s.id, [s.rio.id])
+    worlds.also_get([link])
+  })
+}
+
+test "a supplier sees no sign of a draft's file, or of one in an answer that's refused"
+    with scenarios {
+  set_time_limit(5m)
+  two_worlds.run(play, worlds => {
+    s = open_tender(["Prices.xlsx"])
+    draft = new_draft(s.buyer, "Butter", march(10))
+    changes: List<NewChange> = [:replace(id_of(s.buyer, s.id, "Prices.xlsx"), file("Next.xlsx"))]
+    _ = worlds.secretly(owner: s.buyer, outsiders: [s.rio.contact, anonymous()], () => {
+      expect s.buyer.send(changing(s.id, new_answer(:minor), changes)) fails _
+      s.buyer.post_call(Server.documents.add(draft, "Contract.pdf", upload_of("secret")))
+    })
+
+    try_to_change(s, s.rio.contact, "Prices.xlsx")
+    _ = s.buyer.send(changing(s.id, new_answer(:material), changes))
+  })
+}
+
+// The tests can't make these calls up.
+fn try_to_change(s: Scene, contact: TestClient, name: Str) {
+  id = id_of(s.buyer, s.id, name)
+  for reply in [
+    contact.post_call(Server.documents.add(s.id, name, upload_of("mine"))),
+    contact.post_call(Server.documents.remove(s.id, id)),
+    contact.post_call(changing(s.id, new_answer(:material), [:replace(id, file(name))])),
+  ] {
+    expect reply.status() == 403
+  }
 }
 
 // Puts the words in each field that a buyer fills in about one supplier.
