@@ -29,7 +29,7 @@ The rules:
 14. An answer is published only with the closing date that the buyer confirmed. If midnight or a colleague's answer has changed that, they're asked again.
 15. Once a supplier is invited, only an answer changes the documents. Only a material one replaces or withdraws a document, and only its current version.
 16. Every invited supplier can download the same versions from the same moment, and a version that has gone out never changes or disappears. Any other contact gets the same reply as for a file that doesn't exist.
-17. An invitation goes out only with the documents that the buyer confirmed. If those have changed, they're asked again.
+17. An invitation goes out only with the versions that the buyer confirmed. If one has been added or removed since, they're asked again.
 18. A download is saved as a file, and never run as a page of the board.
 
 ## Other rules that a user would notice
@@ -66,7 +66,7 @@ The rules:
 - One contact's acknowledgment counts for the company. With no material answers, every supplier is up to date.
 - A supplier can ask up to 200 questions about one tender, counting withdrawn ones.
 - Contacts are mailed each invitation and each answer, and buyers are told of each question. A disabled person gets no mail and can't sign in, and the buyer is warned if nobody can sign in for a bidder.
-- Mail attaches nothing. An invitation's mail names the documents that are current when it's sent, and an answer's mail names its changes.
+- Mail attaches nothing. An invitation's mail names the documents that are current when it's sent, and an answer's mail names its changes. The mail to a contact who is catching up names none.
 - Until someone has joined, each of those mails says only that there's news, and to accept their invitation or ask for a new link. That goes for an invited buyer too.
 - A contact who joins or is enabled again gets one mail for each open tender that their company is invited to. It has the title, the link, and the closing date and number of answers as they are when it's sent. One who is enabled but hasn't joined only hears that there's news.
 - A mail about a tender that fails or is refused is tried again for three days. After that it's dropped, and only the server's log says so.

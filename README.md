@@ -1,25 +1,28 @@
 # The Same Answer for Every Bidder
 
-A question board for a chocolate maker's supply tenders. Suppliers ask in private. The buyer rewords each question and publishes the answer to all of them at once, on the board and by mail. A material answer moves the closing date to leave five weekdays, and the buyer sees who has acknowledged each one. The bids themselves go in elsewhere. NOTES.md has the rules and their limits.
+A question board for a chocolate maker's supply tenders. Suppliers ask in private. The buyer rewords each question and publishes the answer to all of them at once, on the board and by mail. A material answer moves the closing date to leave five weekdays, and the buyer sees who has acknowledged each one. A tender's documents are on the board too, and once it's open only an answer changes them. The bids themselves go in elsewhere. NOTES.md has the rules and their limits.
 
 ## Starting it
 It needs Stet, and Node 22.15 or later.
 
     ADMIN_EMAIL=you@example.com ADMIN_PASSWORD=a-long-password stet run --watch
 
-Open http://127.0.0.1:8081 and sign in. Add some suppliers, each with a contact, draft a tender, and invite them to it. With no mail settings, `stet run` prints each mail, so open a contact's link in a private window to see their side. The server also starts with no settings, but nobody can sign in until there's an admin.
+Open http://127.0.0.1:8081 and sign in. Add some suppliers, each with a contact, draft a tender, add its documents, and invite them to it. With no mail settings, `stet run` prints each mail, so open a contact's link in a private window to see their side. The server also starts with no settings, but nobody can sign in until there's an admin.
 
     stet prove --thorough && stet test --thorough --scripts    # about eight minutes
 
 ## What's proved
-The numbers are those of the rules in NOTES.md. The proofs trust Stet's store, and that sign-in finds the right person and role. They stop at what an export returns, and say nothing of a call that panics.
+The numbers are those of the rules in NOTES.md. The proofs trust Stet's store, with its files and its ids, and that sign-in finds the right person and role. They stop at what an export returns, and say nothing of a call that panics.
 
 They don't stop a buyer who sets out to favor one supplier. A buyer chooses each supplier's contacts, so could sign in as one, and the proofs would take that for the supplier. Its other contacts would see that address under Colleagues, and on whatever it asked or acknowledged. That shows an impostor and doesn't stop one, and an address can be made to look familiar or to carry a message. NOTES.md ends with the other ways round.
 
-- **No reply gives a rival away** (1, 2; src/secrecy.stet). A supplier's lists of tenders and colleagues, and a tender's overview, answers, questions and acknowledgments, are the same whoever else is invited, whoever their contacts are, and whatever they've asked or acknowledged. So is the reply when it asks, withdraws or acknowledges, and so is each refusal. The proof names those nine exports, so a new one needs adding. It leaves out how long a reply takes, how Stet makes an id, and what a buyer writes in an answer or the terms.
+- **No reply gives a rival away** (1, 2; src/secrecy.stet). A supplier's lists of tenders and colleagues, and a tender's overview, answers, documents, questions and acknowledgments, are the same whoever else is invited, whoever their contacts are, and whatever they've asked or acknowledged. So is the reply when it asks, withdraws or acknowledges, the file that's picked for a download, and each refusal. The proof names those ten exports and that one function, so a new one needs adding. It leaves out how long a reply takes, how Stet makes an id, and what a buyer writes in an answer, a document or the terms.
 - **None of those replies depends on a name** that a buyer typed for a company or a person, or on a contact who hasn't joined (3).
 - **A contact's list of colleagues** has the address of everyone who has joined for their company and nobody else, and says who is disabled. The function that labels a question or an acknowledgment gives "you" or that person's address (src/access.stet).
-- **Every invited supplier gets every answer,** as the buyer wrote and marked it (3; src/answers.stet). The list of people to mail has just the invited suppliers' contacts, and the function that words a mail for those who have joined doesn't depend on who gets it (src/notices.stet). Mailing that list is only tested.
+- **Every invited supplier gets every answer,** as the buyer wrote and marked it, with its changes to the documents (3, 5; src/answers.stet). The list of people to mail has just the invited suppliers' contacts, and the function that words a mail for those who have joined doesn't depend on who gets it (src/notices.stet). Mailing that list, and how a change to a document is labeled, are only tested.
+- **Every invited supplier gets every version of the documents** (16; src/access.stet, src/documents.stet). The list has just the versions in the terms and the published answers, and marks just those that an answer has ended. The function that picks a download gives any of those, with its name, to buyers and invited suppliers, also after closing. Anyone else gets the refusal that a missing file does. Which answer a version links to, the list's order, and sending the bytes are only tested.
+- **A published answer makes the changes that were asked for** (15; src/answers.stet). Each has the name that was given, and starts at version 1 or is the next version. It only replaces or withdraws a version that was current. That each gets the right bytes is only tested.
+- **A supplier is invited only with the versions that the call confirmed** (17; src/bidders.stet), and editing a draft's terms leaves its documents (src/tenders.stet). That the page listed those versions is only tested.
 - **An address that hasn't joined gets one fixed subject and text,** whatever the news (13; src/notices.stet). That's proved of the one function that sends such mail, and only it and the links to choose a password may use Stet's mail transport (src/main.stet). Finding the mail's account and address is only tested.
 - **The tenders that a contact catches up on** are just the open ones that their company is invited to (src/notices.stet). When that mail is queued, and what it says, are only tested.
 - **An answer is published, or a supplier invited, only if the call accepts every match** that's found at that moment (12; src/answers.stet, src/bidders.stet). Finding the matches is only tested. The proof names those two exports, so a new one needs its own.
@@ -30,12 +33,13 @@ They don't stop a buyer who sets out to favor one supplier. A buyer chooses each
 - **An invited supplier's question or acknowledgment is accepted** while the tender is open, if it has asked under 200, or the answer is material (src/questions.stet, src/acknowledgments.stet). For a question, that's proved of the function that decides.
 - **No mutation gives a contact a buyer's role** (11). Only `give_role` can set one, and it refuses a contact (src/people.stet, src/main.stet). The function that makes a contact refuses a buyer's account (src/suppliers.stet). Neither covers the admin whom the settings name.
 - **No mutation breaks these** (src/rules.stet), and none can skip the proof:
-  - Only a buyer writes a tender, invites a supplier or publishes an answer.
+  - Only a buyer writes a tender, invites a supplier, publishes an answer or changes a document.
   - An answer is never changed, removed or backdated (5). A material answer's correction is material too.
   - An invitation is to a listed supplier, and is never backdated or taken back. After the first, the terms don't change, and the closing date never comes forward (6).
+  - After the first invitation, a version never changes or disappears, and only a new material answer makes it stop being current (15, 16).
   - A question is asked and withdrawn only by its own supplier, which has to be invited, and keeps its words and its time. It's only marked as answered by an answer that's published at that moment (8, 9).
   - A supplier acknowledges only for itself, and an acknowledgment is never changed or removed (8).
-  - After the closing date, no invitation, question, answer or acknowledgment is added or changed. A supplier is never removed, and keeps the name that it had on each past day (10).
+  - After the closing date, no invitation, question, answer or acknowledgment is added or changed, so nor is a document that has gone out. A supplier is never removed, and keeps the name that it had on each past day (10).
   - No change moves a contact to another supplier (11).
 
 ## What's checked on every change
@@ -51,27 +55,31 @@ A proof can't follow Stet's accounts, so the server refuses any change that brea
 - That ADMIN_EMAIL doesn't promote a contact.
 - That each mail is sent, even after a crash or two days of refusals, and has no name that a buyer typed.
 - That the other valid calls are accepted, and that the screens, the mail, the record and the rest of the overview show what the proved functions return.
-- That an answer is refused if it names a bidder or copies a private question, and that the right matches are found for a warning.
+- That an answer is refused if it or a file's name has a bidder's name, or if it copies a private question, and that the right matches are found for a warning.
+- The limits on documents, and that no two current ones share a name. Series of answers are compared with a plain model. A file that's too large is named by the page and by the review, but a script that sends one anyway is only told that it's too large.
+- That a download is saved and never run (18), and that an answer and its files are saved together or not at all, even in a crash.
+- That the files outlast a restart, and a copy of the stopped server's data (test/largest.py). out/backup itself hasn't been tried with them.
 
 ## What the wording check misses
 It catches slips, so the buyer still has to read what they send, and can accept a warning without reading it. It says nothing of:
+- **anything inside a file.** The board checks only a file's name, and sends its bytes as they came. So the buyer has to check its contents and its author's details, such as a PDF's properties, comments, tracked changes and hidden sheets.
 - a word of under four letters, such as Rio or Ama, a number, initials, a misspelling, a nickname, or a name that's run together or inside a longer word.
 - a hint, such as a country, a port or a volume, or part of an address, such as its domain.
-- a private question that's paraphrased, translated, quoted seven words at a time, or from another tender. The terms aren't compared with questions.
+- a private question that's paraphrased, translated, quoted seven words at a time, or from another tender. The terms and the files' names aren't compared with questions.
 - a name that's added afterwards, by renaming a bidder or giving it a contact, or one that the app was never told.
-- a supplier that isn't invited. If it's invited later the buyer is warned then, but the terms and answers can no longer change.
+- a supplier that isn't invited. If it's invited later the buyer is warned then, but the terms, answers and files that have gone out can no longer change.
 
 ## The code
 src/ is the server, site/ is the page, and share/ is what both use. Start with src/state.stet and the files named above.
 
-The page uses Stet's look, data table, dialogs, toasts, tabs, menus, tooltips and MultiSelect. It leaves out diff_view, because a supplier should read a correction whole; panes, because the side column is one fixed card that moves below on a phone; and shortcuts, because people visit briefly. Questions and answers are cards and not table rows, since they're paragraphs.
+The page uses Stet's look, data table, uploads, dialogs, toasts, tabs, menus, tooltips and MultiSelect. It leaves out diff_view, because a supplier should read a correction whole; panes, because the side column is one fixed card that moves below on a phone; and shortcuts, because people visit briefly. An answer's files skip the uploads' queue, because they're sent with the answer in one request. Questions and answers are cards and not table rows, since they're paragraphs.
 
 ## Putting it online
 Stet's pages are experimental, and `stet doc KNOWN.pages` lists their known bugs.
 
 For a hosting service, run `stet release --verify --target x86_64-linux-gnu` and then `stet deploy docker`, which adds a Dockerfile and out/backup. Ship everything in out/, and give it these settings. `stet doc DEPLOY BACKUPS` has the rest.
 - HOST=0.0.0.0 serves other machines, and PORT is 8080 by default. HOSTS lists the names that people call it by, separated by commas, such as notes.example.com or a router's nas.lan or nas.fritz.box. The server refuses any other, apart from an address or a local name such as localhost.
-- STET_BEHIND_PROXY=https says that a proxy in front of it handles TLS. With no proxy, as on a local network, set it to `none`. Passwords and cookies then travel unencrypted.
-- DATA is the folder that it saves in, which has to be on a disk that lasts. After the first start, set DATA_THERE=1, so that it won't start empty if that disk is missing. Back it up with `out/backup --from FOLDER --to NEW_FOLDER`, and never with cp.
+- STET_BEHIND_PROXY=https says that a proxy in front of it handles TLS. With no proxy, as on a local network, set it to `none`. Passwords and cookies then travel unencrypted. A proxy has to let through a request of 51 MB, which is an answer with five full-size files.
+- DATA is the folder that it saves in, which has to be on a disk that lasts. After the first start, set DATA_THERE=1, so that it won't start empty if that disk is missing. The documents are in it too, under blobs/. Back it up with `out/backup --from FOLDER --to NEW_FOLDER`, which includes them, and never with cp.
 - ADMIN_EMAIL and ADMIN_PASSWORD add an admin. Use an address that's yours, since its mail can reset the password. If no admin can sign in, a new address adds another. Any admin can demote or disable the others.
 - SMTP is the mail relay's HOST:PORT, and SMTP_LOGIN is user:password@HOST if it needs a login. MAIL_FROM is the sender's address, and SITE_URL is where a mail's links lead.

@@ -129,6 +129,7 @@ test "a file of any kind is saved under its name, and never shown" with scenario
     files: List<(Text, Text, Text)> = [
       ("Notes.html", "<script>alert(1)</script>", "Notes.html"),
       ("Logo.svg", `<svg xmlns="http://www.w3.org/2000/svg" onload="alert(1)"/>`, "Logo.svg"),
+      ("../a\r\nb.txt", "No browser sends such a name", ".._a__b.txt"),
       ("Map.gif", "GIF89a, and then a picture", "Map.gif"),
       ("Spécification \"B\" %22.pdf", "%PDF-1.7", "Sp%C3%A9cification%20%22B%22%20%2522.pdf"),
     ]
