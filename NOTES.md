@@ -6,7 +6,7 @@ There are none.
 ## Rules that always hold
 Who may see and do what:
 
-- A **supplier** is a company, and its **contacts** sign in for it. They see the tenders that it's invited to, every answer and document in those, their own company's questions and acknowledgments, and who has joined for it. They ask, withdraw a question and acknowledge, and can't upload anything.
+- A **supplier** is a company, and its **contacts** sign in for it. They see the tenders that it's invited to, every answer and document in those, their own company's questions and acknowledgments, and who has joined for it. They ask, withdraw a question, acknowledge and download their company's record, and can't upload anything.
 - A **buyer** sees everything. Buyers write tenders and upload their documents, keep the list of suppliers and their contacts, invite them, publish answers and set questions aside.
 - An **admin** is a buyer who also adds and disables buyers.
 - Nobody else sees anything, and nobody can join without an invitation.
@@ -31,6 +31,7 @@ The rules:
 16. Every invited supplier can download the same versions from the same moment, and a version that has gone out never changes or disappears. Any other contact gets the same reply as for a file that doesn't exist.
 17. An invitation goes out only with the versions that the buyer confirmed. If one has been added or removed since, they're asked again.
 18. A download is saved as a file, and never run as a page of the board.
+19. A supplier's record has every answer and every version that went out, with the same words and SHA-256 as the buyer's, and each of its own questions and acknowledgments, once. All of its contacts get the same file. Any other contact gets the same reply as for a tender that doesn't exist.
 
 ## Other rules that a user would notice
 - An answer's day is the date in Switzerland, and isn't one of the five weekdays. An answer on a Saturday or a Sunday leaves until Friday.
@@ -59,10 +60,12 @@ The rules:
 - An answer's files stay on the buyer's device until they confirm. A reload keeps the answer's text, but its changes have to be chosen again.
 - An invitation's confirmation lists every version that the newcomer will get. The board doesn't read inside a file, so each confirmation that sends one asks the buyer to check its contents and its author's details.
 - Replaced and withdrawn versions can still be downloaded, also after closing. Downloading acknowledges nothing.
-- The record has a line for each version that went out, with its name, version, size and SHA-256, and one for each withdrawal. A draft's documents went out with its first invitation.
+- The record has a line for each version that went out, with its name, version, size and SHA-256, and one for each withdrawal. In the buyer's, a draft's documents went out with its first invitation.
+- A supplier's contacts can download its record while the tender is open and after it closes. It's the buyer's spreadsheet without the Supplier column or any other supplier's lines. Person is the address of whoever asked or acknowledged, even if they're disabled, and never "you". Downloading it acknowledges nothing and mails nobody.
+- In a supplier's record, the draft's documents went out with its own invitation, since the time of the first would give a rival away. So a latecomer's has the earlier answers above its invitation, and then all of the draft's documents, even one that those answers replaced or withdrew.
 - A supplier can be renamed at any time. Open tenders follow that, and a closed one keeps the name that it closed with. A supplier is never removed, and a person's name is fixed once they've accepted their invitation.
 - Buyers add a supplier's contacts, and it doesn't approve them. Under Colleagues, each contact sees the address of everyone who has joined for their company, with the disabled ones marked.
-- A contact reads "you" or a colleague's address for who asked or acknowledged, and their own address in the header. Buyers read the names.
+- On the page, a contact reads "you" or a colleague's address for who asked or acknowledged, and their own address in the header. Buyers read the names.
 - One contact's acknowledgment counts for the company. With no material answers, every supplier is up to date.
 - A supplier can ask up to 200 questions about one tender, counting withdrawn ones.
 - Contacts are mailed each invitation and each answer, and buyers are told of each question. A disabled person gets no mail and can't sign in, and the buyer is warned if nobody can sign in for a bidder.
