@@ -1,11 +1,12 @@
 import calls { Edit }
 import test_tabs
 import server/scenarios { day, kill, move_clock, start }
+import ./answers { NewAnswer }
 import ./bidders
 import ./documents { add_to_draft, link_to }
 import ./main { play }
 import ./people
-import ./revisions { change, cocoa_beans, file, replacing, uploads_of, withdrawing }
+import ./revisions { change, changing, cocoa_beans, file, replacing, uploads_of, withdrawing }
 import ./scene { Scene, invite, march, new_answer, new_draft, open_tender }
 import ./suppliers { Company }
 
@@ -128,5 +129,50 @@ test "the documents and the record outlast closing and a restart" with scenarios
     expect links.map(link => ama.get(link).body)
       == ["abc", "Inside Prices.xlsx", "Inside Specification.pdf"]
     expect s.buyer.send(Server.record.sheet(s.id)) == sheet
+  })
+}
+
+test "the buyer's record is these very bytes, with a latecomer and each kind of line"
+    with scenarios {
+  play(() => {
+    first = open_tender()
+    s = Scene { ..first, id: new_draft(first.buyer, "Butter", march(10)) }
+    (ama, luis) = (s.asante.contact, s.rio.contact)
+    add_to_draft(s.buyer, s.id, "Prices.xlsx", "1")
+    expect s.buyer.send(Server.record.sheet(s.id))
+      == "\u{feff}Swiss time,Event,Supplier,Person,Text,Outcome\r\n"
+
+    invite(s.buyer, s.id, [s.rio.id])
+    asked = luis.send(Server.questions.ask(s.id, "Is jute allowed?"))
+    luis.send(Server.questions.withdraw(s.id, luis.send(Server.questions.ask(s.id, "Why?"))))
+    add_note(s)
+    move_clock(day * 3)
+    correction = NewAnswer { ..new_answer(:material), question_ids: [asked], corrects: 1 }
+    changes = [replacing(s, "Prices.xlsx", "B"), withdrawing(s, "Note.txt")]
+    luis.send(
+      Server.acknowledgments.add(s.id, s.buyer.send(changing(s.id, correction, changes, march(11))))
+    )
+
+    move_clock(1h)
+    invite(s.buyer, s.id, [s.asante.id])
+    s.buyer.send(Server.questions.set_aside(s.id, ama.send(Server.questions.ask(s.id, "=\"é\""))))
+    _ = ama.send(Server.questions.ask(s.id, "When?"))
+    expect s.buyer.send(Server.record.sheet(s.id)).split_text("\r\n").list() == [
+      "\u{feff}Swiss time,Event,Supplier,Person,Text,Outcome",
+      "2027-03-01 10:00,Invited,Río Verde S.A.,,,",
+      "2027-03-01 10:00,Document sent with the terms,,,\"Prices.xlsx, version 1, 1 byte, SHA-256 6b86b273ff34fce19d6b804eff5a3f5747ada4eaa22f1d49c01e52ddb7875b4b\",",
+      "2027-03-01 10:00,Asked,Río Verde S.A.,Luis Paredes,Is jute allowed?,Answer 2",
+      "2027-03-01 10:00,Asked,Río Verde S.A.,Luis Paredes,Why?,Withdrawn",
+      "\"2027-03-01 10:00\",\"Published answer 1\",\"\",\"\",\"What are the terms?\nIn jute bags.\",\"Closes 2027-03-10\"",
+      "2027-03-01 10:00,Document added by answer 1,,,\"Note.txt, version 1, 3 bytes, SHA-256 ba7816bf8f01cfea414140de5dae2223b00361a396177a9cb410ff61f20015ad\",",
+      "\"2027-03-04 10:00\",\"Published answer 2, material, correcting answer 1\",\"\",\"\",\"What are the terms?\nIn jute bags.\",\"Closes 2027-03-11\"",
+      "\"2027-03-04 10:00\",\"Document replaced by answer 2\",\"\",\"\",\"B, version 2, 40 bytes, SHA-256 0bd73af61dd00a2be7bdcdff73d6efb3a88ef386ee53fe3edcce98813c1387d8\nIn place of Prices.xlsx\",\"\"",
+      "2027-03-04 10:00,Document withdrawn by answer 2,,,\"Note.txt, version 1\",",
+      "2027-03-04 10:00,Acknowledged answer 2,Río Verde S.A.,Luis Paredes,,",
+      "2027-03-04 11:00,Invited,Asante Cocoa Ltd,,,",
+      `"2027-03-04 11:00","Asked","Asante Cocoa Ltd","Ama Owusu","'=""é""","Set aside"`,
+      "2027-03-04 11:00,Asked,Asante Cocoa Ltd,Ama Owusu,When?,Not answered",
+      "",
+    ]
   })
 }
