@@ -102,6 +102,11 @@ pub fn author(db: State, user: User, team: [Colleague], id: Str) -> Text {
 
   if is_buyer(user) { return db.names.get(id) else "" }
   if id == user.id { return "you" }
+  address(team, id)
+}
+
+// A colleague's address, even if they're disabled.
+pub fn address(team: [Colleague], id: Str) -> Text {
   team.first_where(it => it.id == id)?.email else panic("nobody who has joined is removed")
 }
 

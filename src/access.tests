@@ -15,6 +15,7 @@ import ./scene { Scene, invite, march, new_answer, new_draft, open_tender, publi
 import ./suppliers { Company, Firm, accept, new_contact, new_firm, set_disabled }
 import ./tenders { Terms }
 import ./bidders
+import ./record
 
 // This fails if a supplier can see or change what's another's, or use what's only for buyers. It
 // finds each export by itself, including any that's added later.
@@ -170,10 +171,19 @@ fn describe_asante(s: Scene, words: Str) -> Reply {
 }
 
 const only_for_buyers: List<Text> = [
-  "/_calls/people/*", "/_calls/suppliers/*", "/_calls/bidders/*", "/_calls/record/*",
-  "/_calls/tenders/create", "/_calls/tenders/update", "/_calls/tenders/delete",
-  "/_calls/answers/publish", "/_calls/answers/review", "/_calls/questions/set_aside",
-  "/_calls/questions/reopen", "/_calls/documents/add", "/_calls/documents/remove",
+  "/_calls/people/*",
+  "/_calls/suppliers/*",
+  "/_calls/bidders/*",
+  "/_calls/record/* except /_calls/record/own",
+  "/_calls/tenders/create",
+  "/_calls/tenders/update",
+  "/_calls/tenders/delete",
+  "/_calls/answers/publish",
+  "/_calls/answers/review",
+  "/_calls/questions/set_aside",
+  "/_calls/questions/reopen",
+  "/_calls/documents/add",
+  "/_calls/documents/remove",
 ]
 
 // What a buyer may use comes after `except`, so that a route that's added later is refused too.
@@ -254,4 +264,5 @@ fn hold_tender(buyer: TestClient, firm: Firm, name: Str) {
   correction = NewAnswer { ..answer, corrects: number }
   _ = buyer.send(Server.answers.review(id, [], correction))
   _ = buyer.send(publishing(id, correction, march(31)))
+  expect firm.contact.send(Server.record.own(id)).contains("May {name} ship late?")
 }

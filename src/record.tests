@@ -1,6 +1,6 @@
 import calls { Edit }
 import test_tabs
-import server/scenarios { day, kill, move_clock, start }
+import server/scenarios { TestClient, anonymous, checkpoint, day, kill, move_clock, start, wait }
 import ./answers { NewAnswer }
 import ./bidders
 import ./documents { add_to_draft, link_to }
@@ -8,7 +8,8 @@ import ./main { play }
 import ./people
 import ./revisions { change, changing, cocoa_beans, file, replacing, uploads_of, withdrawing }
 import ./scene { Scene, invite, march, new_answer, new_draft, open_tender }
-import ./suppliers { Company }
+import ./suppliers { Company, new_contact, set_disabled }
+import ./tenders
 
 test "a buyer downloads the record in order, and a supplier can't" with scenarios, test_tabs {
   play(() => {
@@ -174,5 +175,156 @@ test "the buyer's record is these very bytes, with a latecomer and each kind of 
       "2027-03-04 11:00,Asked,Asante Cocoa Ltd,Ama Owusu,When?,Not answered",
       "",
     ]
+  })
+}
+
+// ## A supplier's record
+
+fn own_lines(contact: TestClient, id: Str) -> List<Text> {
+  csv.rows(contact.send(Server.record.own(id)), ',')[1..].map(row => row.join("|"))
+}
+
+// The Text of each line in the buyer's record whose Event is `what`.
+fn buyers_texts(s: Scene, what: Str) -> List<Text> {
+  rows = csv.rows(s.buyer.send(Server.record.sheet(s.id)), ',')
+  rows.filter(row => row[1] == what).map(row => row[4])
+}
+
+// What a record of `cocoa_beans` starts with, for a supplier that's invited at that time.
+fn opening_lines(s: Scene, at: Str = "2027-03-01 10:00") -> List<Text> {
+  [specification, prices] = buyers_texts(s, "Document sent with the terms") else never
+  [
+    "{at}|Invited|||",
+    "{at}|Document sent with the terms||{specification}|",
+    "{at}|Document sent with the terms||{prices}|",
+  ]
+}
+
+// Ends at 08:30 on Friday 5 March.
+fn first_week() -> Scene {
+  s = cocoa_beans()
+  move_clock(23h)
+  asked = s.asante.contact.send(Server.questions.ask(s.id, "May we ship in May?"))
+  move_clock(2h)
+  _ = s.rio.contact.send(Server.questions.ask(s.id, "Is jute allowed?"))
+  move_clock(47h)
+  answer = NewAnswer { ..new_answer(:material), question_ids: [asked] }
+  changes = [replacing(s, "Specification.pdf", "Spécification B.pdf")]
+  _ = s.buyer.send(changing(s.id, answer, changes, march(11)))
+  move_clock(22h + 30m)
+  s.asante.contact.send(Server.acknowledgments.add(s.id, 1))
+  s
+}
+
+fn first_answers_lines(s: Scene) -> List<Text> {
+  [answer] = buyers_texts(s, "Published answer 1, material") else never
+  [replaced] = buyers_texts(s, "Document replaced by answer 1") else never
+  [
+    "2027-03-04 10:00|Published answer 1, material||{answer}|Closes 2027-03-11",
+    "2027-03-04 10:00|Document replaced by answer 1||{replaced}|",
+  ]
+}
+
+test "a supplier's record starts with its invitation and the draft's documents" with scenarios {
+  play(() => {
+    s = cocoa_beans()
+    sheet = s.asante.contact.send(Server.record.own(s.id))
+    expect sheet.starts_with("\u{feff}Swiss time,Event,Person,Text,Outcome\r\n")
+    lines = own_lines(s.asante.contact, s.id)
+    expect lines == opening_lines(s)
+    expect lines[1].contains("|Specification.pdf, ") and lines[2].contains("|Prices.xlsx, ")
+  })
+}
+
+test "a supplier's record has every answer, and just its own questions and acknowledgments"
+    with scenarios {
+  play(() => {
+    s = first_week()
+    expect own_lines(s.asante.contact, s.id)
+      == opening_lines(s)
+        + ["2027-03-02 09:00|Asked|ama@example.com|May we ship in May?|Answer 1"]
+        + first_answers_lines(s)
+        + ["2027-03-05 08:30|Acknowledged answer 1|ama@example.com||"]
+
+    // Downloading acknowledges nothing, and mails nobody.
+    wait(1m)
+    (sheet, since) = (s.buyer.send(Server.record.sheet(s.id)), checkpoint())
+    expect own_lines(s.rio.contact, s.id)
+      == opening_lines(s)
+        + ["2027-03-02 11:00|Asked|luis@example.com|Is jute allowed?|Not answered"]
+        + first_answers_lines(s)
+    wait(1m)
+    expect s.rio.contact.send(Server.tenders.overview(s.id)).standing == :supplier([1])
+    expect since.outgoing_calls("MAIL").is_empty()
+    expect s.buyer.send(Server.record.sheet(s.id)) == sheet
+  })
+}
+
+test "a latecomer's record dates the draft's documents by its own invitation" with scenarios {
+  play(() => {
+    s = first_week()
+    late = suppliers.new_firm(s.buyer, "Sambirano", "Hery Rakoto")
+    invite(s.buyer, s.id, [late.id])
+    expect own_lines(late.contact, s.id)
+      == first_answers_lines(s) + opening_lines(s, "2027-03-05 08:30")
+  })
+}
+
+test "colleagues get the same record, and it keeps the address of one who is disabled"
+    with scenarios {
+  play(() => {
+    s = cocoa_beans()
+    (ama, kofi) = (s.asante.contact, new_contact(s.buyer, s.asante.id, "Kofi Mensah"))
+    first = kofi.send(Server.questions.ask(s.id, "Why?"))
+    second = kofi.send(Server.questions.ask(s.id, "When?"))
+    kofi.send(Server.questions.withdraw(s.id, first))
+    s.buyer.send(Server.questions.set_aside(s.id, second))
+    number = s.publish(:material)
+    for contact in [kofi, ama] { contact.send(Server.acknowledgments.add(s.id, number)) }
+    expect own_lines(ama, s.id)[3..] == [
+      "2027-03-01 10:00|Asked|kofi@example.com|Why?|Withdrawn",
+      "2027-03-01 10:00|Asked|kofi@example.com|When?|Set aside",
+      "2027-03-01 10:00|Published answer 1, material||What are the terms?\nIn jute bags.|Closes 2027-03-10",
+      "2027-03-01 10:00|Acknowledged answer 1|kofi@example.com||",
+    ]
+    sheet = ama.send(Server.record.own(s.id))
+    expect kofi.send(Server.record.own(s.id)) == sheet
+
+    set_disabled(s.buyer, "kofi", true)
+    expect kofi.post_call(Server.record.own(s.id)).status() == 401
+    expect ama.send(Server.record.own(s.id)) == sheet
+
+    // Inviting him afresh would take him off the list that his address comes from.
+    expect s.buyer.send(
+      Server.suppliers.add_contact(s.asante.id, "Kofi", "kofi@example.com")
+    ) fails _
+    expect ama.send(Server.record.own(s.id)) == sheet
+  })
+}
+
+test "a question of two lines is one cell, which Excel won't take for a formula" with scenarios {
+  play(() => {
+    s = cocoa_beans()
+    _ = s.rio.contact.send(Server.questions.ask(s.id, "=1+1, \"fèves\"\nor not?"))
+    cell: Text = "'=1+1, \"fèves\"\nor not?"
+    expect csv.rows(s.rio.contact.send(Server.record.own(s.id)), ',')[4..]
+      == [["2027-03-01 10:00", "Asked", "luis@example.com", cell, "Not answered"]]
+    expect buyers_texts(s, "Asked") == [cell]
+  })
+}
+
+test "to a contact who isn't invited, a tender has no record, as if it didn't exist"
+    with scenarios {
+  play(() => {
+    s = cocoa_beans()
+    (id, ama, luis) = (new_draft(s.buyer, "Butter", march(10)), s.asante.contact, s.rio.contact)
+    missing = ama.post_call(Server.record.own("nothing"))
+    expect missing.status() == 404 and ama.post_call(Server.record.own(id)) == missing
+
+    invite(s.buyer, id, [s.asante.id])
+    expect own_lines(ama, id) == ["2027-03-01 10:00|Invited|||"]
+    expect luis.post_call(Server.record.own(id)) == missing
+    expect anonymous().post_call(Server.record.own(id)).status() == 401
+    expect s.buyer.post_call(Server.record.own(id)).status() == 403
   })
 }
