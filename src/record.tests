@@ -1,5 +1,5 @@
 import calls { Edit }
-import test_tabs
+import test_tabs { css }
 import server/scenarios { TestClient, anonymous, checkpoint, day, kill, move_clock, start, wait }
 import ./answers { NewAnswer }
 import ./bidders
@@ -326,5 +326,42 @@ test "to a contact who isn't invited, a tender has no record, as if it didn't ex
     expect luis.post_call(Server.record.own(id)) == missing
     expect anonymous().post_call(Server.record.own(id)).status() == 401
     expect s.buyer.post_call(Server.record.own(id)).status() == 403
+  })
+}
+
+test "a contact downloads the same file before and after closing, on a phone too"
+    with scenarios, test_tabs {
+  play(() => {
+    s = first_week()
+    move_clock(day * 6 + 15h + 25m)  // to 23:55 on Thursday 11 March
+    ama = s.asante.contact
+    tab = ama.open_tab("/tenders/{s.id}/answers")
+    expect tab.texts(css(".stage")) == ["Open"]
+    tab.click("Download record")
+    [saved] = tab.downloads() else never
+    expect saved.name == "Cocoa beans.csv"
+    expect saved.body == concat([ama.send(Server.record.own(s.id))])
+    expect saved.body.starts_with([0xEF, 0xBB, 0xBF])
+    tab.close()
+
+    move_clock(9h)
+    kill()
+    start([])
+    phone = ama.open_tab("/tenders/{s.id}/documents")
+    phone.resize(390, 800)
+    expect phone.texts(css(".stage")) == ["Closed"]
+    phone.click("Download record")
+    expect phone.downloads() == [saved, saved]  // The list is the whole browser's.
+  })
+}
+
+test "a supplier's buttons fit on a small phone" with scenarios, test_tabs {
+  play(() => {
+    s = cocoa_beans()
+    phone = s.asante.contact.open_tab("/tenders/{s.id}/answers")
+    phone.resize(320, 640)
+    boxes = ["Download record", "Ask a question"].map(label => phone.bounding_box(label))
+    expect boxes.all(box => box.x >= 0.0 and box.width > 0.0 and box.x + box.width <= 320.0)
+    expect not boxes[0].overlaps(boxes[1])
   })
 }

@@ -39,16 +39,27 @@ pub view TenderLayout(id: Text, children: view()) at "/tenders/{id}" in Shell {
 
 view Buttons(tender: Overview, is_buyer: Bool) {
   fn download() {
-    sheet = await Server.record.sheet(tender.id)
+    sheet = if is_buyer {
+      await Server.record.sheet(tender.id)
+    } else {
+      await Server.record.own(tender.id)
+    }
+
     Files.download(Files.from_bytes("{tender.terms.title}.csv", "text/csv", sheet))
   }
 
   if tender.stage is :draft {
     <a class="button" href="/drafts/{tender.id}"><Icon name={icons.pencil}/>"Edit draft"</a>
-  } else if is_buyer {
+  } else {
     <button
       class="ghost"
-      data-tip="For buyers only, since it says who asked what"
+      data-tip={
+        if is_buyer {
+          "For buyers only, since it says who asked what"
+        } else {
+          "Every answer, with what your company asked and acknowledged"
+        }
+      }
       on.click={await download()}
     >
       <Icon name={icons.download}/>"Download record"
