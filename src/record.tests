@@ -365,3 +365,108 @@ test "a supplier's buttons fit on a small phone" with scenarios, test_tabs {
     expect not boxes[0].overlaps(boxes[1])
   })
 }
+
+// ## Against the buyer's record
+
+type Contact = ama | kofi | luis
+type Fate = waits | withdrawn | set_aside | answered
+
+type Step =
+  | ask(Contact, Fate)
+  | acknowledge(Contact)
+  | correct
+  | replace_a_document
+  | invite_rio
+  | next_day
+
+type Steps = List<Step> where it.size <= 12
+
+// Works out a supplier's record from the buyer's, as someone would by hand.
+fn cut_down(sheet: Str, company: Str) -> List<Text> {
+  rows = csv.rows(sheet, ',')[1..].filter(row => row[2] == "" or row[2] == company)
+  with_terms = rows.filter(row => row[1] == "Document sent with the terms")
+  var lines = List<Text>()
+  for row in rows {
+    [at, what, _, name, text, outcome] = row else never
+    if with_terms.has(row) { continue }
+    person: Text = if name == "" { "" } else { "{name.cut(' ').0.lower_ascii()}@example.com" }
+    lines.push("{at}|{what}|{person}|{text}|{outcome}")
+    if what == "Invited" { lines.append(with_terms.map(it => "{at}|{it[1]}||{it[4]}|")) }
+  }
+
+  lines
+}
+
+// Río Verde is invited late. The tender closes on 31 March, so it's open throughout.
+fn compare_with_buyers(steps: [Step]) {
+  first = open_tender()
+  s = Scene { ..first, id: new_draft(first.buyer, "Butter", march(31)) }
+  for name in ["Contract.pdf", "0.pdf"] { add_to_draft(s.buyer, s.id, name) }
+  invite(s.buyer, s.id, [s.asante.id])
+  contacts = [s.asante.contact, new_contact(s.buyer, s.asante.id, "Kofi Mensah"), s.rio.contact]
+  var is_rio_in = false, latest = 0, replaced = 0
+  for step in steps {
+    if step is :ask(:luis, _) | :acknowledge(:luis) and not is_rio_in { continue }
+    match step {
+      :ask(who, fate) => {
+        id = contacts[Int(who)].send(Server.questions.ask(s.id, "Why?"))
+        answer = NewAnswer { ..new_answer(:minor), question_ids: [id] }
+        match fate {
+          :waits => {}
+          :withdrawn => contacts[Int(who)].send(Server.questions.withdraw(s.id, id))
+          :set_aside => s.buyer.send(Server.questions.set_aside(s.id, id))
+          :answered => _ = s.buyer.send(changing(s.id, answer, [], march(31)))
+        }
+      }
+      :acknowledge(who) => if latest > 0 {
+        contacts[Int(who)].send(Server.acknowledgments.add(s.id, latest))
+      }
+      :correct => {
+        answer = NewAnswer {
+          ..new_answer(:material),
+          corrects: if latest > 0 { latest } else { none },
+        }
+
+        latest = s.buyer.send(changing(s.id, answer, [], march(31)))
+      }
+      :replace_a_document => {
+        latest = change(s, :material, [replacing(s, "{replaced}.pdf", "{replaced + 1}.pdf")])
+        replaced += 1
+      }
+      :invite_rio => {
+        invite(s.buyer, s.id, [s.rio.id])
+        is_rio_in = true
+      }
+      :next_day => move_clock(day)
+    }
+  }
+
+  invite(s.buyer, s.id, [s.rio.id])
+  sheet = s.buyer.send(Server.record.sheet(s.id))
+  for i, company in ["Asante Cocoa Ltd", "Asante Cocoa Ltd", "Río Verde S.A."] {
+    expect own_lines(contacts[i], s.id) == cut_down(sheet, company)
+  }
+}
+
+test "whatever happens, a supplier's record is the buyer's, cut down" (steps: Steps)
+    with scenarios {
+  set_time_limit(5m)
+  play(() => compare_with_buyers(steps))
+}
+
+test "that holds when a latecomer and its rival do the same things" with scenarios {
+  play(() => compare_with_buyers([
+    :ask(:ama, :answered),
+    :replace_a_document,
+    :next_day,
+    :invite_rio,
+    :ask(:kofi, :waits),
+    :ask(:kofi, :waits),
+    :ask(:luis, :answered),
+    :acknowledge(:luis),
+    :acknowledge(:kofi),
+    :acknowledge(:ama),
+    :correct,
+    :acknowledge(:ama),
+  ]))
+}
