@@ -1,7 +1,9 @@
 // A tender's history as a spreadsheet. The buyers' says who asked what, so it's not for suppliers.
 // Each of those gets one of its own, whose lines are worded by the same functions.
+import calls
 import csv
 import server/backend { Staff, User }
+import server/saved_state
 import ../share/closing
 import ./access { Colleague }
 import ./acknowledgments
@@ -64,6 +66,20 @@ fn by_bidders(db: State, user: User, tender_id: Text) -> List<Event> {
 
 // Returns CSV text, with the oldest event first. All of a company's contacts get the same.
 export query own(user: User, tender_id: Text) -> Text {
+  // The reply or the refusal is just what src/secrecy.stet is about.
+  claim any saved_state.Database<State>.state(_) returned saved {
+    any saved_state.Database<State>.members(_) returned accounts {
+      team = access.colleagues(saved, accounts, user)
+      if succeeds {
+        own_sheet(saved, user, team, tender_id) returns reply and result == reply
+      } else {
+        fails calls.CallError(refusal)
+          and own_sheet(saved, user, team, tender_id) fails expected
+          and refusal == expected
+      }
+    }
+  }
+
   db = database.state()
   own_sheet(db, user, access.colleagues(db, database.members(), user), tender_id)
 }

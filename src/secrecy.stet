@@ -12,6 +12,7 @@ import ./acknowledgments
 import ./answers
 import ./documents
 import ./questions
+import ./record
 import ./state { Question, QuestionText, State }
 import ./tenders
 
@@ -156,6 +157,27 @@ pub fn receipts_tell_nothing(
   proof same_acknowledgments(a, b, user, own, id)
   first = acknowledgments.own_receipts(a, user, team, id)
   second = acknowledgments.own_receipts(b, user, team, id)
+  proof_only(identical(first, second))
+}
+
+// The record also shows when the supplier itself was invited. A rival may have been invited before.
+pub fn record_tells_nothing(
+  a: State,
+  b: State,
+  user: User,
+  own: Str,
+  team: [Colleague],
+  id: Text,
+) -> ProofOnly<Bool> fails nothing {
+  proved require look_alike(a, b, user, own)
+  proved require a.invitations.row((id, own)) == b.invitations.row((id, own))
+  claim result
+
+  proof same_answers(a, b, user, own, id)
+  proof same_questions(a, b, user, own, id)
+  proof same_acknowledgments(a, b, user, own, id)
+  first = outcome(() => record.own_sheet(a, user, team, id))
+  second = outcome(() => record.own_sheet(b, user, team, id))
   proof_only(identical(first, second))
 }
 
