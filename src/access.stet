@@ -107,6 +107,8 @@ pub fn author(db: State, user: User, team: [Colleague], id: Str) -> Text {
 
 // A colleague's address, even if they're disabled.
 pub fn address(team: [Colleague], id: Str) -> Text {
+  claim any colleague in team { colleague.id == id and result == colleague.email }
+
   team.first_where(it => it.id == id)?.email else panic("nobody who has joined is removed")
 }
 

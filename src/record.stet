@@ -1,14 +1,19 @@
 // A tender's history as a spreadsheet. The buyers' says who asked what, so it's not for suppliers.
 // Each of those gets one of its own, whose lines are worded by the same functions.
+part record_claims
+
 import calls
 import csv
 import server/backend { Staff, User }
+import server/members { Members }
 import server/saved_state
 import ../share/closing
-import ./access { Colleague }
+import ./access { Asked, Colleague }
 import ./acknowledgments
 import ./questions { Status }
-import ./state { Answer, Document, DocumentChange, State, Tender, database }
+import ./state {
+  Acknowledgment, Answer, Document, DocumentChange, Question, State, Tender, database,
+}
 import ./swiss_time
 
 data Event {
@@ -45,7 +50,7 @@ fn all_events(db: State, user: User, tender_id: Text) -> List<Event> {
   opened_at = db.invitations.all().under(tender_id).values().min()
   sent: List<Event> = if opened_at is some(at) { of_documents(tender, answers, at) } else { [] }
   events = asked + published(tender, answers) + by_bidders(db, user, tender_id) + sent
-  events.sorted_by(event => event.at)
+  oldest_first(events)
 }
 
 // Each bidder's invitation and acknowledgments.
@@ -85,6 +90,14 @@ export query own(user: User, tender_id: Text) -> Text {
 }
 
 pub fn own_sheet(db: State, user: User, team: [Colleague], tender_id: Str) -> Text {
+  claim succeeds == (access.takes_part(db, user, tender_id) and not access.buys(user))
+
+  // A tender that the user isn't invited to gets the refusal that a missing one does.
+  claim if not access.takes_part(db, user, tender_id) {
+    fails calls.CallError(refusal)
+      and refusal == calls.not_found("There's no such tender, or you haven't been invited to it.")
+  }
+
   own_csv(own_events(db, user, team, tender_id))
 }
 
@@ -99,34 +112,117 @@ fn own_csv(events: [Event]) -> Text {
 }
 
 fn own_events(db: State, user: User, team: [Colleague], tender_id: Str) -> List<Event> {
+  claim if succeeds {
+    every i in 1..result.size { result[i - 1].at <= result[i].at }
+  }
+
+  claim if succeeds {
+    every number: Int {
+      if db.answers.row((tender_id, number)) is some(answer) {
+        any event in result { tells_of_answer(event, number, answer) }
+      }
+    }
+  }
+
+  claim if succeeds {
+    every version: Document {
+      if db.has_version(tender_id, version) {
+        any event in result { tells_of_version(event, version) }
+      }
+    }
+  }
+
+  // Each of the supplier's questions and acknowledgments has one line, and no other has any.
+  claim if succeeds {
+    db.contacts.row(user.id) is some(employer)
+      and is_permutation(
+        result.filter(is_suppliers_act),
+        acts(
+          team,
+          access.questions(db, user, tender_id),
+          access.acknowledgments(db, user, tender_id, employer),
+        ),
+      )
+  }
+
   supplier_id = access.bidding_for(db, user, tender_id)
-  (tender, answers) = (access.tender(db, user, tender_id), access.answers(db, user, tender_id))
+  merged(
+    access.tender(db, user, tender_id),
+    access.answers(db, user, tender_id),
+    db.invitations.get((tender_id, supplier_id)) else never,
+    acts(
+      team,
+      access.questions(db, user, tender_id),
+      access.acknowledgments(db, user, tender_id, supplier_id),
+    ),
+  )
+}
 
-  // This dates the draft's documents too. The first invitation's time would give a rival away.
-  invited_at = db.invitations.get((tender_id, supplier_id)) else never
-  asked = access.questions(db, user, tender_id).map(it => {
-    question = it.question
-    asking(
-      question.asked_at,
-      access.address(team, question.asker_id),
-      question.text,
-      question.status,
-    )
+// The draft's documents are dated by the supplier's own invitation. The time of the first one would
+// give a rival away.
+fn merged(
+  tender: Tender,
+  answers: [((Text, Int), Answer)],
+  invited_at: Moment,
+  own_acts: [Event],
+) -> List<Event> {
+  claim every i in 1..result.size { result[i - 1].at <= result[i].at }
+  claim every row in answers {
+    any event in result { tells_of_answer(event, row.0.1, row.1) }
+  }
+
+  claim every version: Document {
+    if tender.documents.has(version) or any row in answers { row.1.brings(version) } {
+      any event in result { tells_of_version(event, version) }
+    }
+  }
+
+  claim if own_acts.all(is_suppliers_act) {
+    is_permutation(result.filter(is_suppliers_act), own_acts)
+  }
+
+  told =
+    [inviting(invited_at)] + published(tender, answers) + of_documents(tender, answers, invited_at)
+  proof filter_none(told, is_suppliers_act)
+  proof filter_join(told, own_acts, is_suppliers_act)
+  prove every row in answers {
+    any event in told { tells_of_answer(event, row.0.1, row.1) }
+  }
+
+  oldest_first(told + own_acts)
+}
+
+// A line for each of a supplier's questions, and then one for each of its acknowledgments.
+fn acts(
+  team: [Colleague],
+  asked: [Asked],
+  receipts: [((Text, Text, Int), Acknowledgment)],
+) -> List<Event> {
+  claim result.size == asked.size + receipts.size and result.all(is_suppliers_act)
+  claim every i, it in asked { tells_of_question(result[i], team, it.question) }
+  claim every i, row in receipts {
+    tells_of_acknowledgment(result[asked.size + i], team, row.0.2, row.1)
+  }
+
+  asked_lines = asked.map(it => {
+    Question { text, asker_id, asked_at, status } = it.question
+    asking(asked_at, access.address(team, asker_id), text, status)
   })
 
-  acknowledged = access.acknowledgments(db, user, tender_id, supplier_id).map(((key, saved)) => {
-    acknowledging(saved.at, access.address(team, saved.user_id), key.2)
-  })
-
-  events = asked
-    + published(tender, answers)
-    + [inviting(invited_at)]
-    + acknowledged
-    + of_documents(tender, answers, invited_at)
-  events.sorted_by(event => event.at)
+  asked_lines + receipts.map(
+    ((key, saved)) => acknowledging(saved.at, access.address(team, saved.user_id), key.2)
+  )
 }
 
 // ## What both have
+
+fn oldest_first(events: [Event]) -> List<Event> {
+  claim every i in 1..result.size { result[i - 1].at <= result[i].at }
+  claim every event in events { result.has(event) }
+  claim is_permutation(result.filter(is_suppliers_act), events.filter(is_suppliers_act))
+
+  events.sorted_by(event => event.at)
+}
 
 // Excel needs this mark to show accents.
 fn for_excel(take writer: csv.Writer) -> Text { "\u{feff}{writer.take_text()}" }
@@ -151,8 +247,17 @@ fn acknowledging(at: Moment, person: Str, number: Int) -> Event {
 }
 
 fn published(tender: Tender, answers: [((Text, Int), Answer)]) -> List<Event> {
+  claim every row in answers {
+    any event in result { tells_of_answer(event, row.0.1, row.1) }
+  }
+
+  claim not result.any(is_suppliers_act)
+
   var date = tender.original_closing, events = List<Event>()
-  for ((_, number), answer) in answers {
+  for done, ((_, number), answer) in answers {
+    invariant events.size == done and not events.any(is_suppliers_act)
+    invariant every i, event in events { tells_of_answer(event, answers[i].0.1, answers[i].1) }
+
     var what: Text = "Published answer {number}"
     if answer.is_material {
       what.add(", material")
@@ -169,6 +274,14 @@ fn published(tender: Tender, answers: [((Text, Int), Answer)]) -> List<Event> {
 
 // Each version that went out, and each withdrawal. The draft's went out at `sent_at`.
 fn of_documents(tender: Tender, answers: [((Text, Int), Answer)], sent_at: Moment) -> List<Event> {
+  claim every version: Document {
+    if tender.documents.has(version) or any row in answers { row.1.brings(version) } {
+      any event in result { tells_of_version(event, version) }
+    }
+  }
+
+  claim not result.any(is_suppliers_act)
+
   sent = tender.documents.map(document => Event {
     at: sent_at,
     what: "Document sent with the terms",
@@ -181,6 +294,9 @@ fn of_documents(tender: Tender, answers: [((Text, Int), Answer)], sent_at: Momen
 }
 
 fn revising(at: Moment, number: Int, change: DocumentChange) -> Event {
+  claim if change is :added(version) | :replaced(_, version) { tells_of_version(result, version) }
+  claim not is_suppliers_act(result)
+
   (what, text): (Text, Text) = match change {
     :added(document) => ("Document added by answer {number}", described(document))
     :replaced(earlier, later) =>

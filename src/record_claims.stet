@@ -1,0 +1,75 @@
+// What the claims about a supplier's record take a line to say, and one that compares two contacts.
+part of record
+
+spec fn tells_of_answer(event: Event, number: Int, answer: Answer) -> Bool {
+  opaque
+
+  event.at == answer.published_at
+    and event.what.starts_with("Published answer {number}")
+    and event.text == "{answer.question}\n{answer.text}"
+}
+
+spec fn tells_of_version(event: Event, version: Document) -> Bool {
+  opaque
+
+  event.text.starts_with("{version.name}, version {version.version}, ")
+    and event.text.contains("SHA-256 {version.file.sha256}")
+}
+
+spec fn tells_of_question(event: Event, team: [Colleague], question: Question) -> Bool {
+  event.at == question.asked_at
+    and event.what == "Asked"
+    and event.text == question.text
+    and is_by(event, team, question.asker_id)
+}
+
+spec fn tells_of_acknowledgment(
+  event: Event,
+  team: [Colleague],
+  number: Int,
+  saved: Acknowledgment,
+) -> Bool {
+  event.at == saved.at
+    and event.what == "Acknowledged answer {number}"
+    and is_by(event, team, saved.user_id)
+}
+
+spec fn is_by(event: Event, team: [Colleague], id: Str) -> Bool {
+  any colleague in team { colleague.id == id and event.person == colleague.email }
+}
+
+spec fn is_suppliers_act(event: Event) -> Bool {
+  opaque
+
+  event.what == "Asked" or event.what.starts_with("Acknowledged")
+}
+
+// The file gets passed around, so nothing in it depends on which contact downloaded it.
+pub proof fn colleagues_get_the_same(db: State, accounts: Members, a: User, b: User, id: Text) {
+  require db.contacts.row(a.id) == db.contacts.row(b.id)
+  claim if own_sheet(db, a, access.colleagues(db, accounts, a), id) returns first
+      and own_sheet(db, b, access.colleagues(db, accounts, b), id) returns second {
+    first == second
+  }
+
+  same_members_sorted(
+    access.colleagues(db, accounts, a),
+    access.colleagues(db, accounts, b),
+    (p, q) => p.id < q.id,
+  )
+  if access.answers(db, a, id) returns x and access.answers(db, b, id) returns y {
+    same_members_sorted(x, y, (p, q) => p.0.1 < q.0.1)
+  }
+
+  if db.contacts.row(a.id) is some(employer) and not access.buys(a) and not access.buys(b) {
+    if access.questions(db, a, id) returns x and access.questions(db, b, id) returns y {
+      same_members_sorted(x, y, (p, q) => p.id < q.id)
+    }
+
+    same_members_sorted(
+      access.acknowledgments(db, a, id, employer),
+      access.acknowledgments(db, b, id, employer),
+      (p, q) => p.0.2 < q.0.2,
+    )
+  }
+}
