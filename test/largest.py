@@ -1,15 +1,41 @@
 #!/usr/bin/env python3
-# Sends the built server the largest draft and the largest answer that the limits allow. Then it
-# copies the data, deletes the original, and downloads every version from the copy.
-import hashlib, json, os, shutil, subprocess, time, urllib.error, urllib.request, uuid
+# Sends the built server the largest draft and the largest answer that the limits allow, and as many
+# of the longest questions as a supplier may ask. Then it copies the data, deletes the original, and
+# downloads every version and both records from the copy.
+import csv, hashlib, io, itertools, json, os, queue, quopri, re, shutil, socketserver, subprocess
+import threading, time, urllib.error, urllib.request, uuid
 
 URL, SIZE, CLOSING = os.environ["URL"], 10_000_000, "2999-01-01"
 LOGIN = {"email": "admin@example.com", "password": "a-long-password"}
-browser = urllib.request.build_opener(urllib.request.HTTPCookieProcessor())
+AMA = {"email": "ama@example.com", "password": "another-long-password"}
+browser, amas_browser = (
+    urllib.request.build_opener(urllib.request.HTTPCookieProcessor()) for _ in range(2)
+)
+codes = queue.Queue()
+
+
+# Takes any mail, and keeps the code from each link to choose a password.
+class Relay(socketserver.StreamRequestHandler):
+    def handle(self):
+        self.wfile.write(b"220 ready\r\n")
+        for line in self.rfile:
+            if line.startswith(b"DATA"):
+                self.wfile.write(b"354 go on\r\n")
+                mail = b"".join(itertools.takewhile(lambda it: it != b".\r\n", self.rfile))
+                for code in re.findall(rb"/reset#(\S+)", quopri.decodestring(mail)):
+                    codes.put(code.decode())
+            self.wfile.write(b"221 bye\r\n" if line.startswith(b"QUIT") else b"250 ok\r\n")
+
+
+relay = socketserver.ThreadingTCPServer(("127.0.0.1", 0), Relay)
+relay.daemon_threads = True
+threading.Thread(target=relay.serve_forever, daemon=True).start()
 
 
 def start(folder):
     settings = {"DATA": folder, "ADMIN_EMAIL": LOGIN["email"], "ADMIN_PASSWORD": LOGIN["password"]}
+    smtp = f"127.0.0.1:{relay.server_address[1]}"
+    settings |= {"SMTP": smtp, "MAIL_FROM": "app@example.com", "SITE_URL": URL}
     server = subprocess.Popen([os.environ["PROGRAM"]], env=os.environ | settings)
     for _ in range(600):
         try:
@@ -21,7 +47,7 @@ def start(folder):
     raise SystemExit("the server didn't start")
 
 
-def call(export, files=(), **arguments):
+def call(export, files=(), by=browser, **arguments):
     body, kind = json.dumps(arguments).encode(), "application/json"
     if files:
         line = uuid.uuid4().hex
@@ -34,7 +60,7 @@ def call(export, files=(), **arguments):
         kind = f"multipart/form-data; boundary={line}"
     headers = {"content-type": kind, "origin": URL, "idempotency-key": str(uuid.uuid4())}
     try:
-        return json.load(browser.open(urllib.request.Request(f"{URL}/_calls/{export}", body, headers)))
+        return json.load(by.open(urllib.request.Request(f"{URL}/_calls/{export}", body, headers)))
     except urllib.error.HTTPError as refusal:
         raise SystemExit(f"{export}: {refusal.code} {refusal.read()}")
 
@@ -61,7 +87,17 @@ def fill():
         uploads=5,
         answer={"question": "𝔁" * 2_000, "text": "𝔁" * 5_000, "weight": "material"},
     )
+    call("suppliers/add_contact", supplier_id=supplier, name="Ama Owusu", email=AMA["email"])
+    call("reset/set_password", by=amas_browser, code=codes.get(timeout=60), password=AMA["password"])
+    call("account/sign_in", by=amas_browser, **AMA)
+    call("acknowledgments/add", by=amas_browser, tender_id=tender, number=1)
+    for n in range(200):
+        call("questions/ask", by=amas_browser, tender_id=tender, text=f"{n:03}" + "𝔁" * 1_997)
     return tender, sent, call("record/sheet", tender_id=tender)
+
+
+def rows(sheet):
+    return list(csv.reader(io.StringIO(sheet, newline="")))
 
 
 server = start("data")
@@ -77,6 +113,12 @@ try:
     versions = call("documents/list", tender_id=tender)
     assert [version["name"] for version in versions] == list(sent)
     assert call("record/sheet", tender_id=tender) == record
+    own = rows(call("record/own", by=amas_browser, tender_id=tender))
+    assert len(own) == 1 + 1 + 15 + 1 + 1 + 200
+    assert own == [
+        [at, event, AMA["email"] if person == "Ama Owusu" else person, text, outcome]
+        for at, event, _, person, text, outcome in rows(record)
+    ]
     for version in versions:
         data = browser.open(f"{URL}/files/{tender}/{version['id']}").read()
         assert data == sent[version["name"]] and hashlib.sha256(data).hexdigest() in record
