@@ -1,6 +1,6 @@
 # The Same Answer for Every Bidder
 
-A question board for a chocolate maker's supply tenders. Suppliers ask in private. The buyer rewords each question and publishes the answer to all of them at once, on the board and by mail. A material answer moves the closing date to leave five weekdays, and the buyer sees who has acknowledged each one. A tender's documents are on the board too, and once it's open only an answer changes them. The bids themselves go in elsewhere. NOTES.md has the rules and their limits.
+A question board for a chocolate maker's supply tenders. Suppliers ask in private. The buyer rewords each question and publishes the answer to all of them at once, on the board and by mail. A material answer moves the closing date to leave five weekdays, and the buyer sees who has acknowledged each one. A tender's documents are on the board too, and once it's open only an answer changes them. Buyers can download a tender's whole record as a spreadsheet, and each supplier the part that concerns it. The bids themselves go in elsewhere. NOTES.md has the rules and their limits.
 
 ## Starting it
 It needs Stet, and Node 22.15 or later.
@@ -9,18 +9,19 @@ It needs Stet, and Node 22.15 or later.
 
 Open http://127.0.0.1:8081 and sign in. Add some suppliers, each with a contact, draft a tender, add its documents, and invite them to it. With no mail settings, `stet run` prints each mail, so open a contact's link in a private window to see their side. The server also starts with no settings, but nobody can sign in until there's an admin.
 
-    stet prove --thorough && stet test --thorough --scripts    # about 17 minutes
+    stet prove --thorough && stet test --thorough --scripts    # about 17 minutes, and one test needs Chromium
 
 ## What's proved
 The numbers are those of the rules in NOTES.md. The proofs trust Stet's store, with its files and its ids, and that sign-in finds the right person and role. They stop at what an export returns, and say nothing of a call that panics.
 
 They don't stop a buyer who sets out to favor one supplier. A buyer chooses each supplier's contacts, so could sign in as one, and the proofs would take that for the supplier. Its other contacts would see that address under Colleagues, and on whatever it asked or acknowledged. That shows an impostor and doesn't stop one, and an address can be made to look familiar or to carry a message. NOTES.md ends with the other ways round.
 
-- **No reply gives a rival away** (1, 2; src/secrecy.stet). A supplier's lists of tenders and colleagues, and a tender's overview, answers, documents, questions and acknowledgments, are the same whoever else is invited, whoever their contacts are, and whatever they've asked or acknowledged. So is the reply when it asks, withdraws or acknowledges, the file that's picked for a download, and each refusal. The proof names those ten exports and that one function, so a new one needs adding. It leaves out how long a reply takes, how Stet makes an id, and what a buyer writes in an answer, a document or the terms.
+- **No reply gives a rival away** (1, 2; src/secrecy.stet). A supplier's lists of tenders and colleagues, and a tender's overview, answers, documents, questions, acknowledgments and record, are the same whoever else is invited and when, whoever their contacts are, and whatever they've asked or acknowledged. So is the reply when it asks, withdraws or acknowledges, the file that's picked for a download, and each refusal. The proof names those eleven exports and that one function, so a new one needs adding. It leaves out how long a reply takes, how Stet makes an id, and what a buyer writes in an answer, a document or the terms. A latecomer can also tell that it wasn't the first, if an answer is older than its invitation.
 - **None of those replies depends on a name** that a buyer typed for a company or a person, or on a contact who hasn't joined (3).
 - **A contact's list of colleagues** has the address of everyone who has joined for their company and nobody else, and says who is disabled. The function that labels a question or an acknowledgment gives "you" or that person's address (src/access.stet).
 - **Every invited supplier gets every answer,** as the buyer wrote and marked it, with its changes to the documents (3, 5; src/answers.stet). The list of people to mail has just the invited suppliers' contacts, and the function that words a mail for those who have joined doesn't depend on who gets it (src/notices.stet). Mailing that list, and how a change to a document is labeled, are only tested.
 - **Every invited supplier gets every version of the documents** (16; src/access.stet, src/documents.stet). The list has just the versions in the terms and the published answers, and marks just those that an answer has ended. The function that picks a download gives any of those, with its name, to buyers and invited suppliers, also after closing. Anyone else gets the refusal that a missing file does. Which answer a version links to, the list's order, and sending the bytes are only tested.
+- **A supplier's record is whole** (19; src/record.stet, src/record_claims.stet). Its lines are oldest first. It has every answer's number, time and words, and every version's name, number and SHA-256. It has each of that supplier's questions and acknowledgments once, under the address of whoever made it, and nobody else's. All of the company's contacts get the same text, also after closing, and any other contact gets the refusal that a missing tender does. The Outcome column, the lines for the invitation and for withdrawals, that the wording matches the buyer's, and writing the lines as CSV are only tested.
 - **A published answer makes the changes that were asked for** (15; src/answers.stet). Each has the name that was given, and starts at version 1 or is the next version. It only replaces or withdraws a version that was current. That each gets the right bytes is only tested.
 - **A supplier is invited only with the versions that the call confirmed** (17; src/bidders.stet), and editing a draft's terms leaves its documents (src/tenders.stet). That the page listed those versions is only tested.
 - **An address that hasn't joined gets one fixed subject and text,** whatever the news (13; src/notices.stet). That's proved of the one function that sends such mail, and only it and the links to choose a password may use Stet's mail transport (src/main.stet). Finding the mail's account and address is only tested.
@@ -51,6 +52,7 @@ A proof can't follow Stet's accounts, so the server refuses any change that brea
 ## What's only tested
 - That the other routes tell a supplier nothing, and that it can't use a buyer's. Tests call every route with and without a rival, and with different names for the supplier and its people, and compare the replies.
 - A moment's Swiss day, at every midnight from 2000 to 2100.
+- That a supplier's record is the buyer's cut down, which is compared after generated series of steps, and that downloading it changes nothing and mails nobody. One test holds the buyer's record to its exact bytes.
 - That a closed tender's downloaded record stays the same when a supplier is renamed or a contact is disabled, and that nobody who has joined can be removed.
 - That ADMIN_EMAIL doesn't promote a contact.
 - That each mail is sent, even after a crash or two days of refusals, and has no name that a buyer typed.
