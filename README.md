@@ -21,7 +21,7 @@ They don't stop a buyer who sets out to favor one supplier. A buyer chooses each
 - **A contact's list of colleagues** has the address of everyone who has joined for their company and nobody else, and says who is disabled. The function that labels a question or an acknowledgment gives "you" or that person's address (src/access.stet).
 - **Every invited supplier gets every answer,** as the buyer wrote and marked it, with its changes to the documents (3, 5; src/answers.stet). The list of people to mail has just the invited suppliers' contacts, and the function that words a mail for those who have joined doesn't depend on who gets it (src/notices.stet). Mailing that list, and how a change to a document is labeled, are only tested.
 - **Every invited supplier gets every version of the documents** (16; src/access.stet, src/documents.stet). The list has just the versions in the terms and the published answers, and marks just those that an answer has ended. The function that picks a download gives any of those, with its name, to buyers and invited suppliers, also after closing. Anyone else gets the refusal that a missing file does. Which answer a version links to, the list's order, and sending the bytes are only tested.
-- **A supplier's record is whole** (19; src/record.stet, src/record_claims.stet). Its lines are oldest first. It has every answer's number, time and words, and every version's name, number and SHA-256. It has each of that supplier's questions and acknowledgments once, under the address of whoever made it, and nobody else's. All of the company's contacts get the same text, also after closing, and any other contact gets the refusal that a missing tender does. The Outcome column, the lines for the invitation and for withdrawals, that the wording matches the buyer's, and writing the lines as CSV are only tested.
+- **A supplier's record is whole** (19; src/record.stet, src/record_claims.stet). Its lines are oldest first. It has every answer's time and words, and every version's name, number and SHA-256. It has each of that supplier's questions and acknowledgments once, under the address of whoever made it, and nobody else's. All of the company's contacts get the same text, also after closing, and any other contact gets the refusal that a missing tender does. The Outcome column, how an answer or a version is labeled, a version's time and size, the lines for the invitation and for withdrawals, that the wording matches the buyer's, and writing the lines as CSV are only tested.
 - **A published answer makes the changes that were asked for** (15; src/answers.stet). Each has the name that was given, and starts at version 1 or is the next version. It only replaces or withdraws a version that was current. That each gets the right bytes is only tested.
 - **A supplier is invited only with the versions that the call confirmed** (17; src/bidders.stet), and editing a draft's terms leaves its documents (src/tenders.stet). That the page listed those versions is only tested.
 - **An address that hasn't joined gets one fixed subject and text,** whatever the news (13; src/notices.stet). That's proved of the one function that sends such mail, and only it and the links to choose a password may use Stet's mail transport (src/main.stet). Finding the mail's account and address is only tested.
