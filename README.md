@@ -9,7 +9,7 @@ It needs Stet, and Node 22.15 or later.
 
 Open http://127.0.0.1:8081 and sign in. Add some suppliers, each with a contact, draft a tender, add its documents, and invite them to it. With no mail settings, `stet run` prints each mail, so open a contact's link in a private window to see their side. The server also starts with no settings, but nobody can sign in until there's an admin.
 
-    stet prove --thorough && stet test --thorough --scripts    # about 17 minutes, and one test needs Chromium
+    stet prove --thorough && stet test --thorough --scripts    # about 17 minutes, and some tests need Chromium
 
 ## What's proved
 The numbers are those of the rules in NOTES.md. The proofs trust Stet's store, with its files and its ids, and that sign-in finds the right person and role. They stop at what an export returns, and say nothing of a call that panics.
