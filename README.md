@@ -12,36 +12,60 @@ Open http://127.0.0.1:8081 and sign in. Add some suppliers, each with a contact,
     stet prove --thorough && stet test --thorough --scripts    # about 17 minutes, and some tests need Chromium
 
 ## What's proved
-The numbers are those of the rules in NOTES.md. The proofs trust Stet's store, with its files and its ids, and that sign-in finds the right person and role. They stop at what an export returns, and say nothing of a call that panics.
+The numbers are those of the rules in NOTES.md. Three limits apply to all of this:
 
-They don't stop a buyer who sets out to favor one supplier. A buyer chooses each supplier's contacts, so could sign in as one, and the proofs would take that for the supplier. Its other contacts would see that address under Colleagues, and on whatever it asked or acknowledged. That shows an impostor and doesn't stop one, and an address can be made to look familiar or to carry a message. NOTES.md ends with the other ways round.
+- **The proofs stop at the server's reply.** Sending mail or a file's bytes is only tested. So are the screens, including that a confirmation shows the buyer what they're confirming. The proofs trust Stet's store and its sign-in, and say nothing of a call that crashes. A new call needs proofs of its own, except where this says otherwise.
+- **They start from what's saved.** It's only tested that terms and questions are saved as they were typed, that an invitation goes to just the chosen suppliers, and that an answer is linked to the questions that it settles and the answer that it corrects.
+- **They don't stop a buyer who sets out to favor one supplier.** A buyer chooses each supplier's contacts, so could sign in as one. The other contacts would see that address, but it can be made to look familiar or to carry a message. A buyer can also link a vague public answer to one private question, so that only its asker understands it. NOTES.md ends with more ways round.
 
-- **No reply gives a rival away** (1, 2; src/secrecy.stet). A supplier's lists of tenders and colleagues, and a tender's overview, answers, documents, questions, acknowledgments and record, are the same whoever else is invited and when, whoever their contacts are, and whatever they've asked or acknowledged. So is the reply when it asks, withdraws or acknowledges, the file that's picked for a download, and each refusal. The proof names those eleven exports and that one function, so a new one needs adding. It leaves out how long a reply takes, how Stet makes an id, and what a buyer writes in an answer, a document or the terms. A latecomer can also tell that it wasn't the first, if an answer is older than its invitation.
-- **None of those replies depends on a name** that a buyer typed for a company or a person, or on a contact who hasn't joined (3).
-- **A contact's list of colleagues** has the address of everyone who has joined for their company and nobody else, and says who is disabled. The function that labels a question or an acknowledgment gives "you" or that person's address (src/access.stet).
-- **Every invited supplier gets every answer,** as the buyer wrote and marked it, with its changes to the documents (3, 5; src/answers.stet). The list of people to mail has just the invited suppliers' contacts, and the function that words a mail for those who have joined doesn't depend on who gets it (src/notices.stet). Mailing that list, and how a change to a document is labeled, are only tested.
-- **Every invited supplier gets every version of the documents** (16; src/access.stet, src/documents.stet). The list has just the versions in the terms and the published answers, and marks just those that an answer has ended. The function that picks a download gives any of those, with its name, to buyers and invited suppliers, also after closing. Anyone else gets the refusal that a missing file does. Which answer a version links to, the list's order, and sending the bytes are only tested.
-- **A supplier's record is whole** (19; src/record.stet, src/record_claims.stet). Its lines are oldest first. It has every answer's time and words, and every version's name, number and SHA-256. It has each of that supplier's questions and acknowledgments once, under the address of whoever made it, and nobody else's. All of the company's contacts get the same text, also after closing, and any other contact gets the refusal that a missing tender does. The Outcome column, how an answer or a version is labeled, a version's time and size, the lines for the invitation and for withdrawals, that the wording matches the buyer's, and writing the lines as CSV are only tested.
-- **A published answer makes the changes that were asked for** (15; src/answers.stet). Each has the name that was given, and starts at version 1 or is the next version. It only replaces or withdraws a version that was current. That each gets the right bytes is only tested.
-- **A supplier is invited only with the versions that the call confirmed** (17; src/bidders.stet), and editing a draft's terms leaves its documents (src/tenders.stet). That the page listed those versions is only tested.
-- **An address that hasn't joined gets one fixed subject and text,** whatever the news (13; src/notices.stet). That's proved of the one function that sends such mail, and only it and the links to choose a password may use Stet's mail transport (src/main.stet). Finding the mail's account and address is only tested.
-- **The tenders that a contact catches up on** are just the open ones that their company is invited to (src/notices.stet). When that mail is queued, and what it says, are only tested.
-- **An answer is published, or a supplier invited, only if the call accepts every match** that's found at that moment (12; src/answers.stet, src/bidders.stet). Finding the matches is only tested. The proof names those two exports, so a new one needs its own.
-- **A published answer leaves the closing date that its call confirmed** (14; src/answers.stet). That the page showed the buyer that date, and those matches, is only tested.
-- **The functions that fetch rows** give each person all the tenders, questions and acknowledgments that they may see, and no others. Only a buyer gets the suppliers or the bidders (src/access.stet).
-- **The closing date** in a tender's overview is the later of the original date and five weekdays after the Swiss day of the latest material answer (4; share/closing.stet, src/facts.stet, src/tenders.stet). Finding a moment's Swiss day is only tested.
-- **Who is up to date** (7; src/tenders.stet, src/bidders.stet). The buyer's list has each invited supplier once, with the number of material answers that it hasn't acknowledged. The overview counts just those with none as up to date, and tells a supplier exactly which it owes.
-- **An invited supplier's question or acknowledgment is accepted** while the tender is open, if it has asked under 200, or the answer is material (src/questions.stet, src/acknowledgments.stet). For a question, that's proved of the function that decides.
-- **No mutation gives a contact a buyer's role** (11). Only `give_role` can set one, and it refuses a contact (src/people.stet, src/main.stet). The function that makes a contact refuses a buyer's account (src/suppliers.stet). Neither covers the admin whom the settings name.
-- **No mutation breaks these** (src/rules.stet), and none can skip the proof:
-  - Only a buyer writes a tender, invites a supplier, publishes an answer or changes a document.
-  - An answer is never changed, removed or backdated (5). A material answer's correction is material too.
-  - An invitation is to a listed supplier, and is never backdated or taken back. After the first, the terms don't change, and the closing date never comes forward (6).
-  - After the first invitation, a version never changes or disappears, and only a new material answer makes it stop being current (15, 16).
-  - A question is asked and withdrawn only by its own supplier, which has to be invited, and keeps its words and its time. It's only marked as answered by an answer that's published at that moment (8, 9).
-  - A supplier acknowledges only for itself, and an acknowledgment is never changed or removed (8).
-  - After the closing date, no invitation, question, answer or acknowledgment is added or changed, so nor is a document that has gone out. A supplier is never removed, and keeps the name that it had on each past day (10).
-  - No change moves a contact to another supplier (11).
+### What a supplier can learn
+- **No reply gives a rival away** (1, 2; src/secrecy.stet). A supplier gets the same replies and refusals whoever else is invited, and whatever they've asked or acknowledged. That covers its tenders, colleagues, answers, documents, downloads, questions, acknowledgments and record, and asking, withdrawing and acknowledging. It leaves out how long a reply takes, how Stet makes an id, and whatever a buyer writes or uploads. A latecomer can also tell that it wasn't the first, if an answer is older than its invitation.
+- **None of those replies depends on what a buyer has named a company or a person,** or on a contact who hasn't joined (3).
+- **The server fetches just what each person may see** (src/access.stet). For a contact that's all of their company's tenders, questions and acknowledgments, and for a buyer it's everyone's. Only a buyer gets the list of suppliers or of bidders. That the lists of questions and acknowledgments then show each one, with who made it, is only tested.
+- **A contact's list of colleagues** has everyone who has joined for their company and nobody else, and says who is disabled (src/access.stet).
+
+### Answers and the closing date
+- **Every invited supplier gets every answer,** in the buyer's words, and marked material if the buyer chose that (3, 5; src/answers.stet).
+- **The closing date** is the later of the original date and five weekdays after the latest material answer (4; share/closing.stet, src/facts.stet, src/tenders.stet). Finding which Swiss day an answer falls on is only tested.
+- **An answer is published only with the closing date that the buyer confirmed** (14; src/answers.stet).
+- **An answer or an invitation goes out only if the buyer has accepted each warning** that it could give a bidder away (12; src/answers.stet, src/bidders.stet). Finding what to warn of is only tested, and so is refusing an answer that names a bidder.
+- **A supplier counts as up to date just when it has acknowledged every material answer** (7; src/tenders.stet, src/bidders.stet). The buyer's list has each bidder once, with how many it's missing, and a supplier is told which.
+- **While a tender is open, an invited supplier can acknowledge any material answer, and may ask up to 200 questions** (src/acknowledgments.stet, src/questions.stet).
+
+### Documents
+- **Every invited supplier can download every version that went out,** also after closing, and sees which are no longer current (16; src/access.stet, src/documents.stet). Any other contact is refused as if the file didn't exist. The list's order, and which answer a version links to, are only tested.
+- **An answer makes just the changes that the buyer asked for,** and replaces or withdraws only a current version (15; src/answers.stet). Each new file has the given name, and is version 1 or follows the one that it replaces. That it has the right contents, and how the change is labeled, are only tested.
+- **An invitation goes out only with the versions that the buyer confirmed** (17; src/bidders.stet). Editing a draft's terms keeps its documents (src/tenders.stet).
+
+### A supplier's record
+These are rule 19 (src/record.stet, src/record_claims.stet).
+
+- **It has every answer's time and words,** and every version's name, number and SHA-256, with the oldest line first.
+- **It has each of that supplier's questions and acknowledgments once,** under the address of whoever made it, and nobody else's.
+- **All of the company's contacts get the same text,** also after closing. Any other contact is refused as if the tender didn't exist.
+
+The rest is only tested: the Outcome column, the other lines and labels, a version's time and size, and that the wording matches the buyer's. So is writing the lines as CSV, which adds an apostrophe wherever Excel might see a formula, even inside an answer.
+
+### Mail
+These are in src/notices.stet. It's only tested that each mail is queued, says the right thing, and goes to the right account and address.
+
+- **The list of people to mail an answer to** has all of the invited suppliers' contacts, and nobody else. The wording is the same for all who have joined.
+- **Someone who hasn't joined gets one fixed subject and text,** whatever the news (13). The only other mail is a link to choose a password (src/main.stet).
+- **The tenders that a contact catches up on** are just the open ones that their company is invited to.
+
+### What no change can break
+These hold for every call that saves anything, including one that's added later (src/rules.stet).
+
+- Only a buyer writes a tender, invites a supplier, publishes an answer or changes a document.
+- An answer is never changed, removed or backdated (5). A material answer's correction is material too.
+- An invitation is to a listed supplier, and is never backdated or taken back. After the first, the terms don't change, and the closing date never gets earlier (6).
+- After the first invitation, a version of a document never changes or disappears, and only a new material answer replaces or withdraws it (15, 16).
+- A question is asked and withdrawn only by its own supplier, which has to be invited, and keeps its words and its time. It's only marked as answered by an answer that's published at that moment (8, 9).
+- A supplier acknowledges only for itself, and an acknowledgment is never changed or removed (8).
+- After the closing date, no invitation, question, answer or acknowledgment is added or changed. A supplier is never removed, and keeps the name that it had on each past day (10).
+- No change moves a contact to another supplier (11).
+
+It's also proved that no call gives a contact a buyer's role (11; src/people.stet, src/main.stet), and that the function that adds a contact refuses a buyer's account (src/suppliers.stet). Neither covers the admin whom the settings name.
 
 ## What's checked on every change
 A proof can't follow Stet's accounts, so the server refuses any change that breaks these (src/rules.stet).
