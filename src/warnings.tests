@@ -6,6 +6,7 @@ import ./answers { NewAnswer, Weight, add_bidder, rename }
 import ./main { play }
 import ./people { invited }
 import ./questions
+import ./revisions { changing, file }
 import ./scene { Scene, invite, march, new_answer, no_files, open_tender, publishing }
 import ./suppliers { Company }
 import ./tenders { Terms }
@@ -338,4 +339,63 @@ test "an invitation goes out unasked only if nothing public points to that suppl
 
 fn put(word: Str, wanted: Str, place: Str) -> Text {
   if place == wanted { "About {word} today" } else { "Nothing special" }
+}
+
+// ## Dots in initials
+
+// Publishes the text with nothing accepted.
+fn fate_of(s: Scene, text: Str, changes: List<NewChange> = []) -> Str {
+  _ = s.buyer.send(changing(s.id, new_answer(:minor, text), changes)) catch e {
+    if e.code == "ask_again" { return "warned" }
+    expect e.message.contains("who is bidding")
+    return "refused"
+  }
+
+  "published"
+}
+
+test "a bidder is named, though the dots in its ending differ" with scenarios {
+  (name, text): (Str, Str) = each(
+    ("Cacao SA", "Cacao S.A. asked about bags."),
+    ("Cacao SA", "Cacao S.A.'s question was about bags."),
+    ("Cacao BV", "Cacao B.V. asked."),
+    ("Cacao S.A. de C.V.", "Cacao SA de CV asked."),
+  )
+  play(() => {
+    s = open_tender()
+    _ = add_bidder(s, name)
+    expect fate_of(s, text) == "refused" and fate_of(s, "Fine cacao only.") == "published"
+  })
+}
+
+test "so it is in a file's name, and in the terms that it's invited to" with scenarios {
+  play(() => {
+    s = open_tender()
+    id = add_bidder(s, "Cacao SA")
+    expect fate_of(s, "See the file.", [:add(file("Cacao S.A. prices.pdf"))]) == "refused"
+    draft = draft_about(s, "Cacao S.A. asked about bags.")
+    expect s.buyer.send(Server.bidders.review(draft, [id])).matches.map(it => (it.place, it.words))
+      == [(:description, "cacao sa")]
+  })
+}
+
+test "S.A.C.O. is one word, which isn't in “it's a”, and is only warned of once it's renamed"
+    with scenarios {
+  play(() => {
+    s = open_tender()
+    id = add_bidder(s, "S.A.C.O.")
+    harmless: [Str] = ["No, it's a firm date.", "There’s a limit of 7.5%.", "Not from the U.S.A."]
+    naming: [Str] = ["S.A.C.O. asked.", "SACO asked."]
+    for text in harmless { expect fate_of(s, text) == "published" }
+    for text in naming { expect fate_of(s, text) == "refused" }
+
+    rename(s, id, "S.A.C.O.", "Société Africaine de Cacao")
+    for text in harmless { expect fate_of(s, text) == "published" }
+    for text in naming {
+      expect fate_of(s, text) == "warned"
+      accepted = review(s, text)
+      expect accepted.map(it => it.words) == ["saco"]
+      expect s.buyer.send(changing(s.id, new_answer(:minor, text), [], accepted: accepted)) succeeds
+    }
+  })
 }
