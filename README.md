@@ -81,7 +81,7 @@ A proof can't follow Stet's accounts, so the server refuses any change that brea
 - That ADMIN_EMAIL doesn't promote a contact.
 - That each mail is sent, even after a crash or two days of refusals, and has no name that a buyer typed.
 - That the other valid calls are accepted, and that the screens, the mail, the record and the rest of the overview show what the proved functions return.
-- That an answer is refused if it or a file's name has a bidder's name, or if it copies a private question, and that the right matches are found for a warning.
+- That an answer is refused if it or a file's name has a bidder's name, or if it copies a private question, and that the right matches are found for a warning. Generated names and texts are compared with and without the dots in their initials.
 - The limits on documents, and that no two current ones share a name. Series of answers are compared with a plain model. A file that's too large is named by the page and by the review, but a script that sends one anyway is only told that it's too large.
 - That a download is saved and never run (18), and that an answer and its files are saved together or not at all, even in a crash.
 - That the files outlast a restart, and a copy of the stopped server's data (test/largest.py). out/backup itself hasn't been tried with them.
@@ -89,7 +89,7 @@ A proof can't follow Stet's accounts, so the server refuses any change that brea
 ## What the wording check misses
 It catches slips, so the buyer still has to read what they send, and can accept a warning without reading it. It says nothing of:
 - **anything inside a file.** The board checks only a file's name, and sends its bytes as they came. So the buyer has to check its contents and its author's details, such as a PDF's properties, comments, tracked changes and hidden sheets.
-- a word of under four letters, such as Rio or Ama, a number, initials, a misspelling, a nickname, or a name that's run together or inside a longer word.
+- a word of under four letters, such as Rio or Ama, a number, initials in place of a name, a misspelling, a nickname, or a name that's run together or inside a longer word. A letter that's joined to initials by a dot makes a longer word, as in "Annex.B.S.A.C.O.pdf".
 - a hint, such as a country, a port or a volume, or part of an address, such as its domain.
 - a private question that's paraphrased, translated, quoted seven words at a time, or from another tender. The terms and the files' names aren't compared with questions.
 - a name that's added afterwards, by renaming a bidder or giving it a contact, or one that the app was never told.

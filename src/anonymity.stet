@@ -1,7 +1,6 @@
 // Catches the slips by which a published answer would give a bidder away. It can't catch a hint,
 // such as a port that only one of them uses, so the buyer still has to read what they publish.
-import text_search
-import unicode
+import ./wording { Word, joined, letter_count, with_initials_joined, words_of }
 
 pub type NameKind = company | former_company | contact | address
 pub data Name { kind: NameKind, text: Text }
@@ -23,71 +22,71 @@ const trade_words: List<Text> = ["beans", "cacao", "cacau", "chocolate", "cocoa"
 
 // Returns the first of the names that's in the text, whatever its case, accents and punctuation.
 pub fn first_named(text: Str, names: [Name]) -> Text? {
-  words = plain_words(text)
-  names.first_where(name => spellings(name).any(spelling => words.contains(spelling)))?.text
+  words = words_of(text)
+  names.first_where(name => spellings(name).any(spelling => wording.has(words, spelling)))?.text
 }
 
-// Returns each name that the text has, with the words that it has. That's all of them if
+// Returns each name that a text has, with the words that it has. That's all of them if
 // `first_named` would find the name, and otherwise each telling word by itself.
-pub fn mentions(text: Str, names: [Name]) -> List<(Name, Text)> {
-  words = plain_words(text)
+pub fn mentions(words: [Word], names: [Name]) -> List<(Name, Text)> {
   var found = List<(Name, Text)>()
   for name in names {
-    if spellings(name).first_where(spelling => words.contains(spelling)) is some(whole) {
-      found.push((name, whole.trim()))
+    if spellings(name).first_where(spelling => wording.has(words, spelling)) is some(whole) {
+      found.push((name, joined(whole, " ")))
       continue
     }
 
-    for word in telling_words(name) {
-      if words.contains(" {word} ") { found.push((name, word)) }
+    for letters in telling_words(name) {
+      if wording.has(words, [Word { letters }]) { found.push((name, letters)) }
     }
   }
 
   found
 }
 
+// Initials are telling even if they're short, where they're all that a name has, as in "A.C.A.".
 fn telling_words(name: Name) -> Set<Text> {
   if name.kind is :address { return Set() }
-  Set.of(plain_words(name.text).words().list().map(word => Text(word))).filter(word => {
-    letter_count(word) >= 4 and not legal_forms.has(word) and not trade_words.has(word)
-  })
-}
-
-fn letter_count(word: Str) -> Int {
-  var count = 0
-  for character in word.chars {
-    if unicode.is_letter(character) { count += 1 }
-  }
-
-  count
+  long = with_initials_joined(words_of(name.text))
+    .filter(word => letter_count(word.letters) >= 4 and not legal_forms.has(word.letters))
+  initials = ways_to_write(name)
+    .filter(way => way.size == 1 and way[0].is_initials and letter_count(way[0].letters) > 1)
+    .map(way => way[0])
+  Set.of((long + initials).map(word => word.letters)).filter(word => not trade_words.has(word))
 }
 
 // One word only counts as a company's present name. The buyer can change that, but not a former
 // one or a contact's, so a contact who is just "May" would keep that word out of every answer.
-fn spellings(name: Name) -> List<Text> {
-  words = plain_words(name.text).words().list().map(word => Text(word))
-  ways = if name.kind is :contact | :address { [words] } else { ways_to_write_company(words) }
-  ways
+fn spellings(name: Name) -> List<List<Word>> {
+  ways_to_write(name)
     .filter(way => way.size > 1 or name.kind is :company)
-    .filter(way => way.any(word => not trade_words.has(word)))
-    .map(way => " {way.join(" ")} ")
+    .filter(way => way.any(word => not trade_words.has(word.letters)))
 }
 
-// Without its legal form, with it, and with it as one word, as in "SA" for "S.A.".
-fn ways_to_write_company(words: [Text]) -> List<List<Text>> {
-  name = if words.size > 1 and openings.has(words[0]) { words[1..] } else { words }
+fn ways_to_write(name: Name) -> List<List<Word>> {
+  words = words_of(name.text)
+  ways = if name.kind is :contact | :address { [words] } else { ways_to_write_company(words) }
+  ways.map(way => with_initials_joined(way))
+}
+
+// Without its legal form, with it, and with it as one word, as in "SdnBhd" for "Sdn. Bhd.".
+fn ways_to_write_company(words: [Word]) -> List<List<Word>> {
+  name = if words.size > 1 and openings.has(words[0].letters) { words[1..] } else { words }
 
   // A name can end in several, as in "GmbH & Co. KG".
   var at = name.size
   while legal_form_start(name[..at]) is some(start) { at = start }
   if at == name.size { return [name] }
-  [name[..at], name, name[..at] + [name[at..].join("")]]
+  [name[..at], name, name[..at] + [Word { letters: joined(name[at..], "") }]]
 }
 
-// More than one letter has to be left, or "A.C.A." would come down to the word "a".
-fn legal_form_start(words: [Text]) -> Int? {
+// More than one letter has to be left, or "A. Ltd" would come down to the word "a". A name that's
+// one run of initials has to keep three, or "S. A. C. O." would come down to "SA".
+fn legal_form_start(words: [Word]) -> Int? {
+  fewest = if with_initials_joined(words).size == 1 { 3 } else { 2 }
   for at in 1..words.size {
-    if words[..at].join("").char_count() > 1 and legal_forms.has(words[at..].join("")) { return at }
+    is_form = legal_forms.has(joined(words[at..], ""))
+    if is_form and joined(words[..at], "").char_count() >= fewest { return at }
   }
 
   none
@@ -163,14 +162,8 @@ fn passages(text: Str) -> List<Text> {
 
 // Each word has one space before it and one after, so that a search finds only whole words.
 fn plain_words(text: Str) -> Text {
-  var words = " "
-  for character in text_search.fold("{text} ").chars {
-    if unicode.is_letter(character) or unicode.is_digit(character) {
-      words.push_char(character)
-    } else if not words.ends_with(" ") {
-      words.push(' ')
-    }
-  }
+  var plain = " "
+  for word in words_of(text) { plain.add("{word.letters} ") }
 
-  words
+  plain
 }

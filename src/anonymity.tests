@@ -36,7 +36,7 @@ type Verdict = passed | warned | refused
 fn verdict(text: Str, kind: NameKind, name: Str) -> Verdict {
   known = [Name { kind, text: name }]
   if first_named(text, known) is not none { return :refused }
-  if mentions(text, known).is_empty() { :passed } else { :warned }
+  if mentions(words_of(text), known).is_empty() { :passed } else { :warned }
 }
 
 fn spelled(initials: Str, gap: Str, last: Str = "") -> Text {

@@ -9,6 +9,7 @@ import ./account
 import ./anonymity { Name }
 import ./revisions { NewChange }
 import ./state { State }
+import ./wording { Word, words_of }
 
 pub type Place =
   | new_question
@@ -77,11 +78,12 @@ fn names_in(
   supplier_ids: [Text],
   texts: [(Place, Text)],
 ) -> List<Match> {
+  split: List<(Place, List<Word>)> = texts.map(((place, text)) => (place, words_of(text)))
   var matches = Set<Match>()
   for supplier_id in supplier_ids {
     supplier = company_name(db, user, supplier_id)
     names = names_of(db, accounts, user, supplier_id)
-    for (place, text) in texts {
+    for (place, text) in split {
       for (name, words) in anonymity.mentions(text, names) {
         matches.add(Match { place, words, source: :name(name), supplier })
       }
