@@ -5,11 +5,12 @@ import server/scenarios {
   set_peer_behavior, start, wait,
 }
 import ./account { mailed_code }
+import ./answers { NewAnswer }
 import ./main { play }
 import ./people
 import ./questions
 import ./reset
-import ./revisions { change, file, replacing, withdrawing }
+import ./revisions { change, cocoa_beans, file, replacing, withdrawing }
 import ./scene { Scene, invite, march, new_answer, new_draft, open_tender, publishing }
 import ./suppliers { new_contact, new_firm, set_disabled }
 
@@ -422,5 +423,99 @@ test "an answer's mail names its changes, and an invitation's the current docume
     for name in ["kofi", "yaw"] {
       expect lines_of(mail_to(name, since)) == lines_of([bare_text])
     }
+  })
+}
+
+// ## Mail that's overtaken
+
+// The subject and the lines of each of their mails, short of the closing date and the link. They're
+// in the order of their subjects.
+fn answer_mail(name: Str, since: Checkpoint) -> List<List<Text>> {
+  mail: List<List<Text>> = since.outgoing_calls("MAIL {name}@example.com").map(it => {
+    lines = lines_of([it.body])
+    [Text(it.header("subject"))] + lines[..max(0, lines.size - 2)]
+  })
+
+  mail.sorted()
+}
+
+const please_acknowledge: Text = "This could change your bid. Please acknowledge it."
+
+test "an answer's mail says if it was corrected before it could be sent" with scenarios {
+  is_held_up = each(true, false)
+  play(() => {
+    s = cocoa_beans()
+    wait(30s)
+    since = checkpoint()
+    if is_held_up { set_peer("smtp", :status(451)) }
+    first = NewAnswer {
+      question: "What moisture is allowed?",
+      text: "Up to 9%.",
+      weight: :material,
+    }
+
+    _ = s.buyer.send(publishing(s.id, first))
+    wait(8s)
+    _ = s.buyer.send(publishing(s.id, NewAnswer { ..first, text: "Up to 7%.", corrects: 1 }))
+    set_peer("smtp", :ok)
+    wait(30m)
+
+    question: Text = "Question: What moisture is allowed?"
+    opening: List<Text> = if is_held_up {
+      ["Material answer 1 (corrected): Cocoa beans", "This has been corrected by answer 2."]
+    } else {
+      ["Material answer 1: Cocoa beans"]
+    }
+
+    for name in ["ama", "luis"] {
+      expect answer_mail(name, since) == [
+        opening + [question, "Answer: Up to 9%.", please_acknowledge],
+        [
+          "Material answer 2: Cocoa beans",
+          question,
+          "Answer: Up to 7%.",
+          "This corrects answer 1.",
+          please_acknowledge,
+        ],
+      ]
+    }
+  })
+}
+
+test "an answer's mail says which of its files have been replaced or withdrawn" with scenarios {
+  play(() => {
+    s = cocoa_beans()
+    s.buyer.send(Server.suppliers.add_contact(s.rio.id, "Yaw", "yaw@example.com"))
+    wait(30s)
+    since = checkpoint()
+    set_peer("smtp", :status(452))
+    _ = change(s, :material, [
+      replacing(s, "Prices.xlsx", "Prices B.xlsx"),
+      :add(file("Map.pdf")),
+      :add(file("Route.pdf")),
+    ])
+    wait(1m)
+    move_clock(3h)
+    _ = change(s, :material, [
+      replacing(s, "Prices B.xlsx", "Prices C.xlsx"),
+      withdrawing(s, "Map.pdf"),
+    ])
+    set_peer("smtp", :ok)
+    wait(30m)
+
+    mail = answer_mail("luis", since)
+    expect mail.map(it => it[0])
+      == ["Material answer 1: Cocoa beans", "Material answer 2: Cocoa beans"]
+    expect mail[0][1..] == [
+      "Question: What are the terms?",
+      "Answer: In jute bags.",
+      "Changes to the documents:",
+      "- Replaces Prices.xlsx with Prices B.xlsx, version 2 (Prices B.xlsx has been replaced by answer 2)",
+      "- Adds Map.pdf, version 1 (Map.pdf has been withdrawn by answer 2)",
+      "- Adds Route.pdf, version 1",
+      please_acknowledge,
+    ]
+    expect mail_to("yaw", since) == [bare_text, bare_text]
+    expect topics("yaw", since) == ["nothing", "nothing"]
   })
 }
