@@ -130,6 +130,15 @@ pub fn send_to(member: Member, notice: Notice) {
 
 // Returns the subject and the text.
 fn wording(db: State, notice: Notice, site_url: Href) -> (Text, Text) {
+  // An answer that's been corrected is never passed off as current.
+  claim if notice.news is :answered(number)
+      and any later: Int { corrects(db, notice.tender_id, later, number) } {
+    result.0.contains("(corrected)") and any later: Int {
+      corrects(db, notice.tender_id, later, number)
+        and result.1.starts_with("This has been corrected by answer {later}.\n")
+    }
+  }
+
   id = notice.tender_id
   tender = db.tenders.get(id) else panic("only a draft can be deleted")
 
@@ -157,6 +166,10 @@ fn wording(db: State, notice: Notice, site_url: Href) -> (Text, Text) {
       )
     }
   }
+}
+
+spec fn corrects(db: State, tender_id: Str, later: Int, number: Int) -> Bool {
+  db.answers.row((tender_id, later)) is some(answer) and answer.corrects == number
 }
 
 pub proof fn all_read_the_same(db: State, notice: Notice, other_id: Text, site_url: Href) {

@@ -10,7 +10,7 @@ import ./main { play }
 import ./people
 import ./questions
 import ./reset
-import ./revisions { change, cocoa_beans, file, replacing, withdrawing }
+import ./revisions { NewChange, change, changing, cocoa_beans, file, replacing, withdrawing }
 import ./scene { Scene, invite, march, new_answer, new_draft, open_tender, publishing }
 import ./suppliers { new_contact, new_firm, set_disabled }
 
@@ -518,4 +518,84 @@ test "an answer's mail says which of its files have been replaced or withdrawn" 
     expect mail_to("yaw", since) == [bare_text, bare_text]
     expect topics("yaw", since) == ["nothing", "nothing"]
   })
+}
+
+// `back` counts from the latest answer that isn't corrected, or from the newest current file.
+type Back = Int where 0 <= it <= 2
+type Deed = add | replace(Back) | withdraw(Back)
+data Turn { corrects: Back?, deed: Deed?, is_relay_up: Bool }
+type Turns = List<Turn> where it.size <= 6
+
+// What a reader would have to be told of an answer now.
+data Standing { corrected_by: Int? = none, file_ending: Text? = none }
+
+// Each turn publishes an answer, and the file that answer N brings is N.pdf.
+fn compare_with_standing(turns: [Turn]) {
+  s = open_tender()
+  wait(30s)
+  var standings = List<Standing>(), uncorrected = List<Int>(), current = List<Int>(), sent = 0
+  for i, turn in turns {
+    set_peer("smtp", :status(451))
+    number = i + 1
+    var answer = new_answer(:material), changes = List<NewChange>()
+    if turn.corrects is some(back) and back < uncorrected.size {
+      earlier = uncorrected.remove(uncorrected.size - 1 - back)
+      answer.corrects = earlier
+      standings[earlier - 1].corrected_by = number
+    }
+
+    if turn.deed is some(:replace(back) | :withdraw(back)) and back < current.size {
+      earlier = current.remove(current.size - 1 - back)
+      if turn.deed is some(:replace(_)) {
+        changes.push(replacing(s, "{earlier}.pdf", "{number}.pdf"))
+        standings[earlier - 1].file_ending = "replaced by answer {number}"
+      } else {
+        changes.push(withdrawing(s, "{earlier}.pdf"))
+        standings[earlier - 1].file_ending = "withdrawn by answer {number}"
+      }
+    } else if turn.deed is not none {
+      changes.push(:add(file("{number}.pdf")))
+    }
+
+    _ = s.buyer.send(changing(s.id, answer, changes))
+    standings.push(Standing {})
+    uncorrected.push(number)
+    if changes is [:add(_) | :replace(_, _)] { current.push(number) }
+    wait(10s)
+    if not turn.is_relay_up and number < turns.size { continue }
+
+    since = checkpoint()
+    set_peer("smtp", :ok)
+    wait(30m)
+    mail = answer_mail("luis", since)
+    expect mail.size == number - sent and answer_mail("ama", since) == mail
+    for lines in mail {
+      sent += 1
+      Standing { corrected_by, file_ending } = standings[sent - 1]
+      mark = if corrected_by is none { "" } else { " (corrected)" }
+      expect lines[0] == "Material answer {sent}{mark}: Cocoa beans"
+      expect lines[1].ends_with(
+        if corrected_by is some(by) { "corrected by answer {by}." } else { "the terms?" }
+      )
+      notes: List<Text> = lines[1..].filter_map(line => line.cut('(').1.map(note => Text(note)))
+      expect notes == if file_ending is some(how) { ["{sent}.pdf has been {how})"] } else { [] }
+    }
+  }
+}
+
+test "whenever an answer's mail is sent, it says how that answer and its file stand then" (
+  turns: Turns,
+) with scenarios {
+  set_time_limit(5m)
+  play(() => compare_with_standing(turns))
+}
+
+test "that holds when a correction is corrected, and a replacement is withdrawn" with scenarios {
+  play(() => compare_with_standing([
+    Turn { corrects: none, deed: :add, is_relay_up: true },
+    Turn { corrects: 0, deed: :replace(0), is_relay_up: false },
+    Turn { corrects: 0, deed: :replace(0), is_relay_up: false },
+    Turn { corrects: none, deed: none, is_relay_up: false },
+    Turn { corrects: 1, deed: :withdraw(0), is_relay_up: false },
+  ]))
 }
