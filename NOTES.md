@@ -32,6 +32,7 @@ The rules:
 17. An invitation goes out only with the versions that the buyer confirmed. If one has been added or removed since, they're asked again.
 18. A download is saved as a file, and never run as a page of the board.
 19. A supplier's record has every answer and every version that went out, with the same words and SHA-256 as the buyer's, and each of its own questions and acknowledgments, once. All of its contacts get the same file. Any other contact gets the same reply as for a tender that doesn't exist.
+20. When it's sent, no mail passes off a corrected answer or an ended version as current.
 
 ## Other rules that a user would notice
 - An answer's day is the date in Switzerland, and isn't one of the five weekdays. An answer on a Saturday or a Sunday leaves until Friday.
@@ -71,6 +72,7 @@ The rules:
 - A supplier can ask up to 200 questions about one tender, counting withdrawn ones.
 - Contacts are mailed each invitation and each answer, and buyers are told of each question. A disabled person gets no mail and can't sign in, and the buyer is warned if nobody can sign in for a bidder.
 - Mail attaches nothing. An invitation's mail names the documents that are current when it's sent, and an answer's mail names its changes. The mail to a contact who is catching up names none.
+- Mail can arrive in any order. If an answer has been corrected by the time its mail is sent, the subject has "(corrected)", and the first line names the answer that corrected it. If a file that it brought has been replaced or withdrawn by then, that file's line says by which answer. Mail that has gone isn't sent again.
 - Until someone has joined, each of those mails says only that there's news, and to accept their invitation or ask for a new link. That goes for an invited buyer too.
 - A contact who joins or is enabled again gets one mail for each open tender that their company is invited to. It has the title, the link, and the closing date and number of answers as they are when it's sent. One who is enabled but hasn't joined only hears that there's news.
 - A mail about a tender that fails or is refused is tried again for three days. After that it's dropped, and only the server's log says so.

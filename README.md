@@ -51,6 +51,7 @@ These are in src/notices.stet. It's only tested that each mail is queued, says t
 
 - **The list of people to mail an answer to** has all of the invited suppliers' contacts, and nobody else. The wording is the same for all who have joined.
 - **Someone who hasn't joined gets one fixed subject and text,** whatever the news (13). The only other mail is a link to choose a password (src/main.stet).
+- **The mail for an answer that's been corrected says so,** in its subject and in its first line, which names the correction (20). That it marks each of its files that's no longer current is only tested, and so is that an answer which stands isn't marked.
 - **The tenders that a contact catches up on** are just the open ones that their company is invited to.
 
 ### What no change can break

@@ -11,7 +11,7 @@ import ../share/dates
 import ./mail_settings
 import ./roles { Role }
 import ./state { Answer, database, DocumentChange, State, Tender }
-import ./versions
+import ./versions { Ending }
 
 type News = invited | asked | answered(number: Int) | catching_up
 
@@ -128,7 +128,7 @@ pub fn send_to(member: Member, notice: Notice) {
   with mail.Transport = mailer.relay { jobs.require_sent(mail.try_send("", message)) }
 }
 
-// Returns the subject and the text.
+// Returns the subject and the text. A mail may have been held up, so they say how things stand now.
 fn wording(db: State, notice: Notice, site_url: Href) -> (Text, Text) {
   // An answer that's been corrected is never passed off as current.
   claim if notice.news is :answered(number)
@@ -156,7 +156,16 @@ fn wording(db: State, notice: Notice, site_url: Href) -> (Text, Text) {
     :answered(number) => {
       answer = db.answers.get((id, number)) else panic("an answer is never removed")
       kind = if answer.is_material { "Material answer" } else { "Answer" }
-      ("{kind} {number}: {title}", "{answer_text(answer)}\n\n{ending}")
+      answers = db.answers.all().under(id).to_list()
+      text: Text = "{answer_text(answer, versions.endings(answers))}\n\n{ending}"
+      if answers.first_where(row => row.1.corrects == number) is some(((_, later), _)) {
+        (
+          "{kind} {number} (corrected): {title}",
+          "This has been corrected by answer {later}.\n\n{text}",
+        )
+      } else {
+        ("{kind} {number}: {title}", text)
+      }
     }
     :catching_up => {
       so_far = db.answers.count_under(id).with_noun("answer", "answers")
@@ -177,9 +186,10 @@ pub proof fn all_read_the_same(db: State, notice: Notice, other_id: Text, site_u
     == wording(db, Notice { ..notice, user_id: other_id }, site_url)
 }
 
-fn answer_text(answer: Answer) -> Text {
+fn answer_text(answer: Answer, endings: Map<Text, Ending>) -> Text {
   var text = "Question: {answer.question}\n\nAnswer: {answer.text}"
-  text.add(paragraph("Changes to the documents", answer.changes.map(change_text)))
+  lines: List<Text> = answer.changes.map(it => "{change_text(it)}{ending_note(it, endings)}")
+  text.add(paragraph("Changes to the documents", lines))
   if answer.corrects is some(number) { text.add("\n\nThis corrects answer {number}.") }
   if answer.is_material {
     text.add("\n\nThis could change your bid. Please acknowledge it.")
@@ -201,6 +211,13 @@ fn change_text(change: DocumentChange) -> Text {
       "Replaces {earlier.name} with {later.name}, version {later.version}"
     :withdrawn(document) => "Withdraws {document.name}, version {document.version}"
   }
+}
+
+// Says if the version that a change brought is no longer current.
+fn ending_note(change: DocumentChange, endings: Map<Text, Ending>) -> Text {
+  :added(brought) | :replaced(_, brought) = change else return ""
+  ending = endings.get(brought.id) else return ""
+  " ({brought.name} has been {ending.words()})"
 }
 
 fn paragraph(heading: Str, lines: [Text]) -> Text {

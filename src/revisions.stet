@@ -62,12 +62,10 @@ fn current_version(history: [Entry], id: Str) -> Document {
   entry = history.first_where(it => it.document.id == id)
     else fail calls.not_found("There's no such document.")
   ending = entry.ending else return entry.document
-  what: Text = match ending {
-    :replaced(number) => "replaced by answer {number}"
-    :withdrawn(number) => "withdrawn by answer {number}"
-  }
-
-  fail file_rules.refusal(entry.document.name, "has already been {what}. Read that answer first.")
+  fail file_rules.refusal(
+    entry.document.name,
+    "has already been {ending.words()}. Read that answer first.",
+  )
 }
 
 // What's saved in the answer. `files` has the bytes of each new file, in order.

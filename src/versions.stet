@@ -5,6 +5,13 @@ import ./state { Answer, Document, Tender }
 
 pub type Ending = replaced(answer: Int) | withdrawn(answer: Int)
 
+pub fn Ending.words(self) -> Text {
+  match self {
+    :replaced(number) => "replaced by answer {number}"
+    :withdrawn(number) => "withdrawn by answer {number}"
+  }
+}
+
 // `brought_by` is an answer's number, or none for one of the draft's. A current one has no ending.
 pub data Entry { document: Document, brought_by: Int?, ending: Ending? }
 
@@ -53,7 +60,7 @@ fn brought_in(answer: Answer) -> List<Document> {
 }
 
 // How each version that's no longer current ended, by its id.
-fn endings(answers: [((Text, Int), Answer)]) -> Map<Text, Ending> {
+pub fn endings(answers: [((Text, Int), Answer)]) -> Map<Text, Ending> {
   claim every id: Text {
     result.has(id) == any row in answers { row.1.ends(id) }
   }
