@@ -270,6 +270,54 @@ test "a latecomer's record dates the draft's documents by its own invitation" wi
   })
 }
 
+// The Event, the file's name and the Outcome of each of a record's lines about a document.
+fn outcomes(sheet: Str) -> List<Text> {
+  csv.rows(sheet, ',')
+    .filter(row => row[1].starts_with("Document"))
+    .map(row => "{row[1]}|{row[row.size - 2].cut(',').0}|{row[row.size - 1]}")
+}
+
+fn all_records(s: Scene, late: TestClient) -> List<Text> {
+  [s.buyer.send(Server.record.sheet(s.id))]
+    + [s.rio.contact, late].map(contact => contact.send(Server.record.own(s.id)))
+}
+
+test "every record says which answer replaced or withdrew a version, also after closing"
+    with scenarios {
+  play(() => {
+    s = cocoa_beans()
+    _ = change(s, :material, [
+      replacing(s, "Prices.xlsx", "Prices B.xlsx"),
+      withdrawing(s, "Specification.pdf"),
+    ])
+    move_clock(day)
+    late = suppliers.new_firm(s.buyer, "Sambirano Export Ltd", "Hery Rakoto")
+    invite(s.buyer, s.id, [late.id])
+    expect own_lines(late.contact, s.id)[4..].map(line => line.cut_text("||").0)
+      == List.filled(2, "2027-03-02 10:00|Document sent with the terms")
+
+    terms: List<Text> = [
+      "Document sent with the terms|Specification.pdf|Withdrawn by answer 1",
+      "Document sent with the terms|Prices.xlsx|Replaced by answer 1",
+    ]
+    var changes: List<Text> = [
+      "Document replaced by answer 1|Prices B.xlsx|",
+      "Document withdrawn by answer 1|Specification.pdf|",
+    ]
+    expect all_records(s, late.contact).map(it => outcomes(it))
+      == [terms + changes, terms + changes, changes + terms]
+
+    _ = change(s, :material, [replacing(s, "Prices B.xlsx", "Prices C.xlsx")])
+    changes[0].add("Replaced by answer 2")
+    latest: List<Text> = ["Document replaced by answer 2|Prices C.xlsx|"]
+    records = all_records(s, late.contact)
+    expect records.map(it => outcomes(it))
+      == [terms + changes + latest, terms + changes + latest, changes + terms + latest]
+    move_clock(day * 10)
+    expect all_records(s, late.contact) == records
+  })
+}
+
 test "colleagues get the same record, and it keeps the address of one who is disabled"
     with scenarios {
   play(() => {
