@@ -40,6 +40,16 @@ export query sheet(buyer: Staff, db: State, tender_id: Text) -> Text {
 }
 
 fn all_events(db: State, user: User, tender_id: Text) -> List<Event> {
+  claim if succeeds and not db.is_draft(tender_id) {
+    every version: Document {
+      if db.has_version(tender_id, version) {
+        any event in result {
+          tells_of_version(event, version) and tells_how_it_stands(event, db, tender_id, version)
+        }
+      }
+    }
+  }
+
   (tender, answers) = (access.tender(db, user, tender_id), access.answers(db, user, tender_id))
   asked = questions.listed(db, user, [], tender_id).map(question => Event {
     ..asking(question.asked_at, question.asker, question.text, question.status),
@@ -127,7 +137,9 @@ fn own_events(db: State, user: User, team: [Colleague], tender_id: Str) -> List<
   claim if succeeds {
     every version: Document {
       if db.has_version(tender_id, version) {
-        any event in result { tells_of_version(event, version) }
+        any event in result {
+          tells_of_version(event, version) and tells_how_it_stands(event, db, tender_id, version)
+        }
       }
     }
   }

@@ -16,6 +16,27 @@ spec fn tells_of_version(event: Event, version: Document) -> Bool {
     and event.text.contains("SHA-256 {version.file.sha256}")
 }
 
+// The Outcome is empty while the version is current, and then says which answer ended it, and how.
+spec fn tells_how_it_stands(event: Event, db: State, tender_id: Str, version: Document) -> Bool {
+  if not db.has_ended(tender_id, version.id) { return event.outcome == "" }
+  any number: Int {
+    db.answers.row((tender_id, number)) is some(answer)
+      and tells_of_ending(event.outcome, number, answer, version.id)
+  }
+}
+
+spec fn tells_of_ending(outcome: Str, number: Int, answer: Answer, id: Str) -> Bool {
+  any change in answer.changes {
+    change.ends(id)
+      and outcome
+        == if change is :withdrawn(_) {
+          "Withdrawn by answer {number}"
+        } else {
+          "Replaced by answer {number}"
+        }
+  }
+}
+
 spec fn tells_of_question(event: Event, team: [Colleague], question: Question) -> Bool {
   event.at == question.asked_at
     and event.what == "Asked"
