@@ -32,7 +32,7 @@ The rules:
 17. An invitation goes out only with the versions that the buyer confirmed. If one has been added or removed since, they're asked again.
 18. A download is saved as a file, and never run as a page of the board.
 19. A supplier's record has every answer and every version that went out, with the same words and SHA-256 as the buyer's, and each of its own questions and acknowledgments, once. All of its contacts get the same file. Any other contact gets the same reply as for a tender that doesn't exist.
-20. When it's sent, no mail passes off a corrected answer or an ended version as current.
+20. When it's sent, no mail passes off a corrected answer or an ended version as current. No record passes off such a version.
 
 ## Other rules that a user would notice
 - An answer's day is the date in Switzerland, and isn't one of the five weekdays. An answer on a Saturday or a Sunday leaves until Friday.
@@ -62,7 +62,7 @@ The rules:
 - An answer's files stay on the buyer's device until they confirm. A reload keeps the answer's text, but its changes have to be chosen again.
 - An invitation's confirmation lists every version that the newcomer will get. The board doesn't read inside a file, so each confirmation that sends one asks the buyer to check its contents and its author's details.
 - Replaced and withdrawn versions can still be downloaded, also after closing. Downloading acknowledges nothing.
-- The record has a line for each version that went out, with its name, version, size and SHA-256, and one for each withdrawal. In the buyer's, a draft's documents went out with its first invitation.
+- The record has a line for each version that went out, with its name, version, size and SHA-256, and one for each withdrawal. Once a version is no longer current, the line that brought it has the Outcome "Replaced by answer N" or "Withdrawn by answer N", in every record. In the buyer's, a draft's documents went out with its first invitation.
 - A supplier's contacts can download its record while the tender is open and after it closes. It's the buyer's spreadsheet without the Supplier column or any other supplier's lines. Person is the address of whoever asked or acknowledged, even if they're disabled, and never "you". Downloading it acknowledges nothing and mails nobody.
 - In a supplier's record, the draft's documents went out with its own invitation, since the time of the first would give a rival away. So a latecomer's has the earlier answers above its invitation, and then all of the draft's documents, even one that those answers replaced or withdrew.
 - A supplier can be renamed at any time. Open tenders follow that, and a closed one keeps the name that it closed with. A supplier is never removed, and a person's name is fixed once they've accepted their invitation.

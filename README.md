@@ -41,10 +41,11 @@ The numbers are those of the rules in NOTES.md. Three limits apply to all of thi
 These are rule 19 (src/record.stet, src/record_claims.stet).
 
 - **It has every answer's time and words,** and every version's name, number and SHA-256, with the oldest line first.
+- **A version's line says which answer replaced or withdrew it,** and has no Outcome while it's current (20). That's proved of the buyer's record too.
 - **It has each of that supplier's questions and acknowledgments once,** under the address of whoever made it, and nobody else's.
 - **All of the company's contacts get the same text,** also after closing. Any other contact is refused as if the tender didn't exist.
 
-The rest is only tested: the Outcome column, the other lines and labels, a version's time and size, and that the wording matches the buyer's. So is writing the lines as CSV, which adds an apostrophe wherever Excel might see a formula, even inside an answer.
+The rest is only tested: the other Outcomes, lines and labels, a version's time and size, and that the wording matches the buyer's. So is writing the lines as CSV, which adds an apostrophe wherever Excel might see a formula, even inside an answer.
 
 ### Mail
 These are in src/notices.stet. It's only tested that each mail is queued, says the right thing, and goes to the right account and address.

@@ -15,6 +15,7 @@ import ./state {
   Acknowledgment, Answer, Document, DocumentChange, Question, State, Tender, database,
 }
 import ./swiss_time
+import ./versions { Ending }
 
 data Event {
   at: Moment,
@@ -58,8 +59,15 @@ fn all_events(db: State, user: User, tender_id: Text) -> List<Event> {
 
   // A draft's documents go out with its first invitation.
   opened_at = db.invitations.all().under(tender_id).values().min()
+  prove db.is_draft(tender_id) or opened_at is not none
   sent: List<Event> = if opened_at is some(at) { of_documents(tender, answers, at) } else { [] }
   events = asked + published(tender, answers) + by_bidders(db, user, tender_id) + sent
+  prove every version: Document {
+    if opened_at is not none and db.has_version(tender_id, version) {
+      any event in events { is_line_for(event, version, answers) }
+    }
+  }
+
   oldest_first(events)
 }
 
@@ -185,7 +193,7 @@ fn merged(
 
   claim every version: Document {
     if tender.documents.has(version) or any row in answers { row.1.brings(version) } {
-      any event in result { tells_of_version(event, version) }
+      any event in result { is_line_for(event, version, answers) }
     }
   }
 
@@ -288,25 +296,30 @@ fn published(tender: Tender, answers: [((Text, Int), Answer)]) -> List<Event> {
 fn of_documents(tender: Tender, answers: [((Text, Int), Answer)], sent_at: Moment) -> List<Event> {
   claim every version: Document {
     if tender.documents.has(version) or any row in answers { row.1.brings(version) } {
-      any event in result { tells_of_version(event, version) }
+      any event in result { is_line_for(event, version, answers) }
     }
   }
 
   claim not result.any(is_suppliers_act)
 
+  endings = versions.endings(answers)
   sent = tender.documents.map(document => Event {
     at: sent_at,
     what: "Document sent with the terms",
     text: described(document),
+    outcome: ending_of(document, endings),
   })
 
   sent + answers.flat_map(((key, answer)) => {
-    answer.changes.map(change => revising(answer.published_at, key.1, change))
+    answer.changes.map(change => revising(answer.published_at, key.1, change, endings))
   })
 }
 
-fn revising(at: Moment, number: Int, change: DocumentChange) -> Event {
-  claim if change is :added(version) | :replaced(_, version) { tells_of_version(result, version) }
+fn revising(at: Moment, number: Int, change: DocumentChange, endings: Map<Text, Ending>) -> Event {
+  claim if change is :added(version) | :replaced(_, version) {
+    tells_of_version(result, version) and result.outcome == ending_of(version, endings)
+  }
+
   claim not is_suppliers_act(result)
 
   (what, text): (Text, Text) = match change {
@@ -317,7 +330,16 @@ fn revising(at: Moment, number: Int, change: DocumentChange) -> Event {
       ("Document withdrawn by answer {number}", "{document.name}, version {document.version}")
   }
 
-  Event { at, what, text }
+  :added(brought) | :replaced(_, brought) = change else return Event { at, what, text }
+  Event { at, what, text, outcome: ending_of(brought, endings) }
+}
+
+fn ending_of(version: Document, endings: Map<Text, Ending>) -> Text {
+  match endings.get(version.id) {
+    some(:replaced(number)) => "Replaced by answer {number}"
+    some(:withdrawn(number)) => "Withdrawn by answer {number}"
+    none => ""
+  }
 }
 
 fn described(document: Document) -> Text {

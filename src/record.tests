@@ -161,11 +161,11 @@ test "the buyer's record is these very bytes, with a latecomer and each kind of 
     expect s.buyer.send(Server.record.sheet(s.id)).split_text("\r\n").list() == [
       "\u{feff}Swiss time,Event,Supplier,Person,Text,Outcome",
       "2027-03-01 10:00,Invited,Río Verde S.A.,,,",
-      "2027-03-01 10:00,Document sent with the terms,,,\"Prices.xlsx, version 1, 1 byte, SHA-256 6b86b273ff34fce19d6b804eff5a3f5747ada4eaa22f1d49c01e52ddb7875b4b\",",
+      "2027-03-01 10:00,Document sent with the terms,,,\"Prices.xlsx, version 1, 1 byte, SHA-256 6b86b273ff34fce19d6b804eff5a3f5747ada4eaa22f1d49c01e52ddb7875b4b\",Replaced by answer 2",
       "2027-03-01 10:00,Asked,Río Verde S.A.,Luis Paredes,Is jute allowed?,Answer 2",
       "2027-03-01 10:00,Asked,Río Verde S.A.,Luis Paredes,Why?,Withdrawn",
       "\"2027-03-01 10:00\",\"Published answer 1\",\"\",\"\",\"What are the terms?\nIn jute bags.\",\"Closes 2027-03-10\"",
-      "2027-03-01 10:00,Document added by answer 1,,,\"Note.txt, version 1, 3 bytes, SHA-256 ba7816bf8f01cfea414140de5dae2223b00361a396177a9cb410ff61f20015ad\",",
+      "2027-03-01 10:00,Document added by answer 1,,,\"Note.txt, version 1, 3 bytes, SHA-256 ba7816bf8f01cfea414140de5dae2223b00361a396177a9cb410ff61f20015ad\",Withdrawn by answer 2",
       "\"2027-03-04 10:00\",\"Published answer 2, material, correcting answer 1\",\"\",\"\",\"What are the terms?\nIn jute bags.\",\"Closes 2027-03-11\"",
       "\"2027-03-04 10:00\",\"Document replaced by answer 2\",\"\",\"\",\"B, version 2, 40 bytes, SHA-256 0bd73af61dd00a2be7bdcdff73d6efb3a88ef386ee53fe3edcce98813c1387d8\nIn place of Prices.xlsx\",\"\"",
       "2027-03-04 10:00,Document withdrawn by answer 2,,,\"Note.txt, version 1\",",
@@ -190,12 +190,13 @@ fn buyers_texts(s: Scene, what: Str) -> List<Text> {
   rows.filter(row => row[1] == what).map(row => row[4])
 }
 
-// What a record of `cocoa_beans` starts with, for a supplier that's invited at that time.
-fn opening_lines(s: Scene, at: Str = "2027-03-01 10:00") -> List<Text> {
+// What a record of `cocoa_beans` starts with, for a supplier that's invited at that time. `outcome`
+// is the specification's.
+fn opening_lines(s: Scene, outcome: Str, at: Str = "2027-03-01 10:00") -> List<Text> {
   [specification, prices] = buyers_texts(s, "Document sent with the terms") else never
   [
     "{at}|Invited|||",
-    "{at}|Document sent with the terms||{specification}|",
+    "{at}|Document sent with the terms||{specification}|{outcome}",
     "{at}|Document sent with the terms||{prices}|",
   ]
 }
@@ -231,7 +232,7 @@ test "a supplier's record starts with its invitation and the draft's documents" 
     sheet = s.asante.contact.send(Server.record.own(s.id))
     expect sheet.starts_with("\u{feff}Swiss time,Event,Person,Text,Outcome\r\n")
     lines = own_lines(s.asante.contact, s.id)
-    expect lines == opening_lines(s)
+    expect lines == opening_lines(s, "")
     expect lines[1].contains("|Specification.pdf, ") and lines[2].contains("|Prices.xlsx, ")
   })
 }
@@ -241,7 +242,7 @@ test "a supplier's record has every answer, and just its own questions and ackno
   play(() => {
     s = first_week()
     expect own_lines(s.asante.contact, s.id)
-      == opening_lines(s)
+      == opening_lines(s, "Replaced by answer 1")
         + ["2027-03-02 09:00|Asked|ama@example.com|May we ship in May?|Answer 1"]
         + first_answers_lines(s)
         + ["2027-03-05 08:30|Acknowledged answer 1|ama@example.com||"]
@@ -250,7 +251,7 @@ test "a supplier's record has every answer, and just its own questions and ackno
     wait(1m)
     (sheet, since) = (s.buyer.send(Server.record.sheet(s.id)), checkpoint())
     expect own_lines(s.rio.contact, s.id)
-      == opening_lines(s)
+      == opening_lines(s, "Replaced by answer 1")
         + ["2027-03-02 11:00|Asked|luis@example.com|Is jute allowed?|Not answered"]
         + first_answers_lines(s)
     wait(1m)
@@ -266,7 +267,7 @@ test "a latecomer's record dates the draft's documents by its own invitation" wi
     late = suppliers.new_firm(s.buyer, "Sambirano", "Hery Rakoto")
     invite(s.buyer, s.id, [late.id])
     expect own_lines(late.contact, s.id)
-      == first_answers_lines(s) + opening_lines(s, "2027-03-05 08:30")
+      == first_answers_lines(s) + opening_lines(s, "Replaced by answer 1", "2027-03-05 08:30")
   })
 }
 
@@ -439,7 +440,9 @@ fn cut_down(sheet: Str, company: Str) -> List<Text> {
     if with_terms.has(row) { continue }
     person: Text = if name == "" { "" } else { "{name.cut(' ').0.lower_ascii()}@example.com" }
     lines.push("{at}|{what}|{person}|{text}|{outcome}")
-    if what == "Invited" { lines.append(with_terms.map(it => "{at}|{it[1]}||{it[4]}|")) }
+    if what == "Invited" {
+      lines.append(with_terms.map(it => "{at}|{it[1]}||{it[4]}|{it[5]}"))
+    }
   }
 
   lines

@@ -25,6 +25,16 @@ spec fn tells_how_it_stands(event: Event, db: State, tender_id: Str, version: Do
   }
 }
 
+// Both of those, for code that only has a list of the answers.
+spec fn is_line_for(event: Event, version: Document, answers: [((Text, Int), Answer)]) -> Bool {
+  tells_of_version(event, version)
+    and if any row in answers { row.1.ends(version.id) } {
+      any row in answers { tells_of_ending(event.outcome, row.0.1, row.1, version.id) }
+    } else {
+      event.outcome == ""
+    }
+}
+
 spec fn tells_of_ending(outcome: Str, number: Int, answer: Answer, id: Str) -> Bool {
   any change in answer.changes {
     change.ends(id)

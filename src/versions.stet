@@ -65,10 +65,18 @@ pub fn endings(answers: [((Text, Int), Answer)]) -> Map<Text, Ending> {
     result.has(id) == any row in answers { row.1.ends(id) }
   }
 
+  claim every id, ending in result {
+    any row in answers { ends_as(row.0.1, row.1, id, ending) }
+  }
+
   var found = Map<Text, Ending>()
   for done, row in answers {
     invariant every id: Text {
       found.has(id) == any i in 0..done { answers[i].1.ends(id) }
+    }
+
+    invariant every id, ending in found {
+      any it in answers { ends_as(it.0.1, it.1, id, ending) }
     }
 
     add_endings(edit found, row.0.1, row.1)
@@ -79,10 +87,17 @@ pub fn endings(answers: [((Text, Int), Answer)]) -> Map<Text, Ending> {
 
 fn add_endings(edit found: Map<Text, Ending>, number: Int, answer: Answer) {
   claim every id: Text { found.has(id) == ((old found).has(id) or answer.ends(id)) }
+  claim every id, ending in found {
+    (old found).get(id) == ending or ends_as(number, answer, id, ending)
+  }
 
   for done, change in answer.changes {
     invariant every id: Text {
       found.has(id) == ((old found).has(id) or any i in 0..done { answer.changes[i].ends(id) })
+    }
+
+    invariant every id, ending in found {
+      (old found).get(id) == ending or ends_as(number, answer, id, ending)
     }
 
     match change {
@@ -90,6 +105,13 @@ fn add_endings(edit found: Map<Text, Ending>, number: Int, answer: Answer) {
       :replaced(earlier, _) => found[earlier.id] = :replaced(number)
       :withdrawn(earlier) => found[earlier.id] = :withdrawn(number)
     }
+  }
+}
+
+pub spec fn ends_as(number: Int, answer: Answer, id: Str, ending: Ending) -> Bool {
+  any change in answer.changes {
+    change.ends(id)
+      and ending == if change is :withdrawn(_) { :withdrawn(number) } else { :replaced(number) }
   }
 }
 

@@ -115,6 +115,8 @@ try:
     assert call("record/sheet", tender_id=tender) == record
     own = rows(call("record/own", by=amas_browser, tender_id=tender))
     assert len(own) == 1 + 1 + 15 + 1 + 1 + 200
+    outcomes = [outcome for _, event, _, _, outcome in own if event.startswith("Document")]
+    assert outcomes == ["Replaced by answer 1"] * 5 + [""] * 10
     assert own == [
         [at, event, AMA["email"] if person == "Ama Owusu" else person, text, outcome]
         for at, event, _, person, text, outcome in rows(record)
