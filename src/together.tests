@@ -1,6 +1,6 @@
 // What happens when people act at once, too late, or while the server crashes.
 import tasks
-import test_tabs { css }
+import test_tabs { BrowserTab, css }
 import server/scenarios { becomes_true, day, kill, move_clock, start, wait }
 import ../share/dates
 import ./acknowledgments
@@ -172,5 +172,42 @@ test "whatever happens while a buyer reads, the last date that they confirm is t
     outcome: Text = "{dates.long(s.closing())}."
     expect (again else first).contains(outcome)
     expect (again is none) == first.contains(outcome)
+  })
+}
+
+// ## What the page says afterwards
+
+// Any word of text that's unsaved, or that may be.
+fn doubts(tab: BrowserTab) -> List<Text> {
+  lines: List<Text> = tab.screen().lines().map(line => Text(line))
+  lines.filter(line => line.contains("saved") or line.contains("had typed"))
+}
+
+test "an answer that's confirmed again after midnight isn't said to be lost"
+    with scenarios, test_tabs {
+  play(() => {
+    s = open_tender()
+    move_clock(day * 3 + 13h + 55m)  // to 23:55 on Thursday
+    tab = write_answer(s, "Jute.", :material)
+    move_clock(10m)
+    for _ in 0..2 { tab.click("Publish now") }
+    expect s.rio.contact.send(Server.answers.list(s.id)).size == 1 and s.closing() == march(12)
+    expect doubts(tab) == []
+  })
+}
+
+test "nor is one that another answer overtook, and its text stays if the buyer cancels"
+    with scenarios, test_tabs {
+  confirms = each(true, false)
+  play(() => {
+    s = open_tender()
+    move_clock(day * 3)
+    tab = write_answer(s, "Jute.")
+    _ = s.publish(:material)
+    tab.click("Publish now")
+    expect tab.has_text(css("dialog"), "Nothing was sent")
+    tab.click(css("dialog button", text: if confirms { "Publish now" } else { "Cancel" }))
+    expect s.rio.contact.send(Server.answers.list(s.id)).size == if confirms { 2 } else { 1 }
+    if confirms { expect doubts(tab) == [] } else { expect tab.value("Answer") == "Jute." }
   })
 }
