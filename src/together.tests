@@ -8,8 +8,8 @@ import ./answers { NewAnswer, Weight }
 import ./main { play }
 import ./people { invited }
 import ./questions
-import ./scene { march, new_answer, open_tender, publishing }
-import ./suppliers
+import ./scene { invite, march, new_answer, open_tender, publishing }
+import ./suppliers { Company }
 import ./warnings { write_answer }
 
 test "if two buyers answer a question while its asker withdraws it, just one of them succeeds"
@@ -209,5 +209,56 @@ test "nor is one that another answer overtook, and its text stays if the buyer c
     tab.click(css("dialog button", text: if confirms { "Publish now" } else { "Cancel" }))
     expect s.rio.contact.send(Server.answers.list(s.id)).size == if confirms { 2 } else { 1 }
     if confirms { expect doubts(tab) == [] } else { expect tab.value("Answer") == "Jute." }
+  })
+}
+
+// What stops the first confirmation. The last is a refusal, and the others ask again.
+type Setback = nothing | midnight | material_answer | new_match | withdrawn_question
+type Reaction = confirms | goes_back | reloads
+
+test "whatever stops an answer, its text stays until it's published, and then nothing doubts that"
+    with scenarios, test_tabs {
+  set_time_limit(5m)
+  (setback, reaction) = (each(Setback.all), each(Reaction.all))
+  play(() => {
+    (s, text) = (open_tender(), "Sambirano beans qualify.")
+    newcomer = s.buyer.send(Server.suppliers.add(Company { name: "Sambirano Export", country: "" }))
+    asked = s.asante.contact.send(Server.questions.ask(s.id, "Why?"))
+    move_clock(day * 3 + 13h + 55m)
+    tab = s.buyer.open_tab("/publish/{s.id}?question={asked}")
+    tab.type("Reworded question", "Which beans qualify?")
+    tab.type("Answer", text)
+    tab.click(if setback is :midnight { "Yes, it's material" } else { "No, it only clarifies" })
+    tab.click("Publish to every bidder")
+    match setback {
+      :nothing => {}
+      :midnight => move_clock(10m)
+      :material_answer => _ = s.publish(:material)
+      :new_match => invite(s.buyer, s.id, [newcomer])
+      :withdrawn_question => s.asante.contact.send(Server.questions.withdraw(s.id, asked))
+    }
+
+    (decline, accept) = (css("dialog button:first-of-type"), css("dialog button:last-of-type"))
+    if setback is not :nothing { tab.click(accept) }
+    if setback is :withdrawn_question {
+      wait(5s)
+      tab.click(css(".choice .written"))
+      tab.click("Publish to every bidder")
+    }
+
+    if reaction is not :confirms {
+      if reaction is :goes_back { tab.click(decline) } else { tab.reload() }
+      wait(5s)
+      expect tab.value("Answer") == text
+      expect not s.buyer.send(Server.answers.list(s.id)).any(it => it.text == text)
+      tab.click("Publish to every bidder")
+    }
+
+    tab.click(accept)
+    wait(5s)
+    expect s.buyer.send(Server.answers.list(s.id)).count(it => it.text == text) == 1
+    expect doubts(tab) == []
+    tab.visit("/publish/{s.id}?question={asked}")
+    expect tab.value("Answer") == "" and doubts(tab) == []
   })
 }
