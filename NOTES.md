@@ -59,6 +59,7 @@ The rules:
 - No two current documents have the same name, ignoring case. That's judged after all of an answer's changes, so one answer can free a name and use it.
 - A document starts at version 1, and each replacement is the next version, under any name. A file that's added under a withdrawn one's name is a new document. Correcting an answer doesn't undo its changes.
 - A version's date is its answer's, or else the day that it was added to the draft. The day of the first invitation would tell a latecomer that it has a rival.
+- An answer's text stays in its form until it's published. After that nothing says that it may be lost, however often the buyer had to confirm it.
 - An answer's files stay on the buyer's device until they confirm. A reload keeps the answer's text, but its changes have to be chosen again.
 - An invitation's confirmation lists every version that the newcomer will get. The board doesn't read inside a file, so each confirmation that sends one asks the buyer to check its contents and its author's details.
 - Replaced and withdrawn versions can still be downloaded, also after closing. Downloading acknowledges nothing.

@@ -1,6 +1,6 @@
 // What happens when people act at once, too late, or while the server crashes.
 import tasks
-import test_tabs { BrowserTab, css }
+import test_tabs { BrowserTab, css, role }
 import server/scenarios { becomes_true, day, kill, move_clock, start, wait }
 import ../share/dates
 import ./acknowledgments
@@ -11,6 +11,7 @@ import ./questions
 import ./scene { invite, march, new_answer, open_tender, publishing }
 import ./suppliers { Company }
 import ./warnings { write_answer }
+import ./bidders
 
 test "if two buyers answer a question while its asker withdraws it, just one of them succeeds"
     with scenarios {
@@ -198,6 +199,7 @@ test "an answer that's confirmed again after midnight isn't said to be lost"
 
 test "nor is one that another answer overtook, and its text stays if the buyer cancels"
     with scenarios, test_tabs {
+  set_time_limit(5m)
   confirms = each(true, false)
   play(() => {
     s = open_tender()
@@ -206,6 +208,9 @@ test "nor is one that another answer overtook, and its text stays if the buyer c
     _ = s.publish(:material)
     tab.click("Publish now")
     expect tab.has_text(css("dialog"), "Nothing was sent")
+
+    // This moves the test to Chromium, which has doubted a save where the simulated browser didn't.
+    expect tab.bounding_box("Publish now").width > 0.0
     tab.click(css("dialog button", text: if confirms { "Publish now" } else { "Cancel" }))
     expect s.rio.contact.send(Server.answers.list(s.id)).size == if confirms { 2 } else { 1 }
     if confirms { expect doubts(tab) == [] } else { expect tab.value("Answer") == "Jute." }
@@ -260,5 +265,24 @@ test "whatever stops an answer, its text stays until it's published, and then no
     expect doubts(tab) == []
     tab.visit("/publish/{s.id}?question={asked}")
     expect tab.value("Answer") == "" and doubts(tab) == []
+  })
+}
+
+test "nor is an invitation doubted, if it's confirmed again with a search left in its field"
+    with scenarios, test_tabs {
+  set_time_limit(5m)
+  play(() => {
+    s = open_tender()
+    _ = s.buyer.send(Server.suppliers.add(Company { name: "Sambirano Export", country: "" }))
+    tab = s.buyer.open_tab("/tenders/{s.id}/bidders")
+    tab.type("Suppliers to invite", "Sambirano")
+    tab.click(role(:option, name: "Sambirano Export"))
+    tab.type("Suppliers to invite", "Volta")
+    tab.click("Invite")
+    _ = s.publish(:minor, "Sambirano beans qualify.")
+    tab.click("Send invitations")
+    tab.click("Accept and send")
+    wait(5s)
+    expect s.buyer.send(Server.bidders.list(s.id)).size == 3 and doubts(tab) == []
   })
 }

@@ -94,36 +94,36 @@ view InviteForm(tender: Overview, others: List<Option>) {
   live decision = calls.deciding_on(tender.terms)
   var chosen: List<Option> = []
   var search = ""
+  var must_ask_again = false
 
-  fn invite() {
+  // Returns whether the invitations went out.
+  fn invite() -> Bool {
     (ids, names) = (@chosen.map(option => option.value), @chosen.map(option => option.label))
-    var is_repeat = false
-    loop {
-      review = await Server.bidders.review(tender.id, ids)
-      is_sure = await confirmation.ask(
-        "Invite {locale.list(names)}?",
-        "An invitation can't be taken back, and the terms can't change once one is sent.",
-        "Send invitations",
-        review.matches,
-        is_repeat,
-        listing_of(review.documents),
-      )
-      if not is_sure { return }
-      version_ids = review.documents.map(version => version.id)
-      await Server.bidders.invite(
-        tender.id, @decision.seen, review.matches, version_ids, ids,
-      ) catch e {
-        if e.code != confirming.ask_again { fail e }
-        is_repeat = true
-        continue
-      }
-
-      @chosen = []
-      return
+    is_repeat = replace(edit @must_ask_again, false)
+    review = await Server.bidders.review(tender.id, ids)
+    is_sure = await confirmation.ask(
+      "Invite {locale.list(names)}?",
+      "An invitation can't be taken back, and the terms can't change once one is sent.",
+      "Send invitations",
+      review.matches,
+      is_repeat,
+      listing_of(review.documents),
+    )
+    if not is_sure { return false }
+    version_ids = review.documents.map(version => version.id)
+    await Server.bidders.invite(
+      tender.id, @decision.seen, review.matches, version_ids, ids,
+    ) catch e {
+      if e.code != confirming.ask_again { fail e }
+      @must_ask_again = true
+      return false
     }
+
+    @chosen = []
+    true
   }
 
-  <form class="card" on.submit={await invite()}>
+  <form class="card" on.submit={if await invite() { form.reset() }}>
     <h2>"Invite suppliers"</h2>
     if others.is_empty() {
       <p class="muted">
@@ -145,6 +145,7 @@ view InviteForm(tender: Overview, others: List<Option>) {
         </button>
       </footer>
     }
+    if @must_ask_again { <confirmation.SubmitAgain/> }
   </form>
 }
 

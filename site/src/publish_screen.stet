@@ -37,6 +37,7 @@ view PublishScreen(
 
   live draft_name = "answer {question else ""} {corrects else 0}"
   var planned: List<Planned> = []
+  var must_ask_again = false
   var draft = Draft<NewAnswer>.blank().preset((edit new) => {
     if question is some(question_id) { new.question_ids.set([question_id]) }
     if @earlier is some(answer) {
@@ -66,22 +67,20 @@ view PublishScreen(
     key={@draft_name}
     on.submit={
       (changes, files) = (@planned.map(it => it.change), @planned.filter_map(it => it.file))
-      var is_repeat = false
-      loop {
-        review = await Server.answers.review(id, changes, form)
-        if not await is_confirmed(review, is_repeat) { return }
-        number = await Server.answers.publish(
-          id, review.matches, review.new_closing, changes, files, form,
-        ) catch e {
-          if e.code != confirming.ask_again { fail e }
-          is_repeat = true
-          continue
-        }
-
-        toasts.show("Answer {number} is published to every bidder.", kind: :success)
-        router.push("/tenders/{id}/answers")
+      is_repeat = replace(edit @must_ask_again, false)
+      review = await Server.answers.review(id, changes, form)
+      if not await is_confirmed(review, is_repeat) { return }
+      number = await Server.answers.publish(
+        id, review.matches, review.new_closing, changes, files, form,
+      ) catch e {
+        if e.code != confirming.ask_again { fail e }
+        @must_ask_again = true
         return
       }
+
+      form.reset()
+      toasts.show("Answer {number} is published to every bidder.", kind: :success)
+      router.push("/tenders/{id}/answers")
     }
   >
     <QuestionPicker asked={@asked} ticked={edit @draft.question_ids}/>
@@ -97,6 +96,7 @@ view PublishScreen(
       }
       <drafts.Autosave name={@draft_name}/>
       <change_picker.Progress/>
+      if @must_ask_again { <confirmation.SubmitAgain/> }
       <footer class="row">
         <button class="primary">"Publish to every bidder"</button>
         <button
