@@ -354,3 +354,60 @@ test "renaming a company frees any word that its name ruled out" with scenarios 
     expect is_taken_for_a_name(s, "Ask Ghana Ltd.")
   })
 }
+
+// ## Words that aren't a supplier's own
+
+fn butter(s: Scene, description: Str, title: Str = "Butter") -> Scene {
+  id = s.buyer.send(Server.tenders.create(Terms {
+    title,
+    description,
+    original_closing: march(10),
+  }))
+
+  invite(s.buyer, id, [s.asante.id, s.rio.id])
+  Scene { ..s, id }
+}
+
+// The field that's refused as a supplier's own words. Any other answer has to have no warning.
+fn copied_field(s: Scene, question: Str, text: Str) -> Text? {
+  answer = NewAnswer { question, text, weight: :minor }
+  review = s.buyer.send(Server.answers.review(s.id, [], answer)) catch e {
+    expect e.message.contains("own words")
+    return e.field
+  }
+
+  expect review.matches == []
+  none
+}
+
+test "a short sentence from the terms can be an answer, though a supplier has asked it"
+    with scenarios {
+  play(() => {
+    first = open_tender()
+    (question, text) = ("Which currency do you pay in?", "Payment is in Swiss francs.")
+    s = butter(first, "We buy 40 tonnes. Payment is in Swiss francs. Bids go to our office.")
+    other = butter(first, "Prepayment is in Swiss francs.")
+    for id in [s.id, other.id] {
+      _ = s.asante.contact.send(Server.questions.ask(id, "Payment is in Swiss francs?"))
+    }
+
+    expect s.buyer.send(publishing(s.id, NewAnswer { question, text, weight: :minor })) == 1
+    expect copied_field(other, question, text) == "text"
+  })
+}
+
+test "an answer can be Yes, though a supplier has asked that" with scenarios {
+  play(() => {
+    s = open_tender()
+    for question in ["Yes?", "From Takoradi?", "Is May fine?"] {
+      _ = s.asante.contact.send(Server.questions.ask(s.id, question))
+    }
+
+    yes = NewAnswer { question: "Is jute allowed?", text: "Yes.", weight: :minor }
+    expect s.buyer.send(publishing(s.id, yes)) == 1
+    expect copied_field(s, "From Takoradi?", "No.") == "question"
+    expect copied_field(s, "When?", "Is May fine?") == "text"
+    _ = add_bidder(s, "Olam")
+    expect is_taken_for_a_name(s, "Olam.")
+  })
+}
