@@ -411,3 +411,45 @@ test "an answer can be Yes, though a supplier has asked that" with scenarios {
     expect is_taken_for_a_name(s, "Olam.")
   })
 }
+
+// The supplier asks each run of these words, and all but the first and the last are public.
+test "a question is a supplier's own just if it isn't public, or a text of a word or two"
+    with scenarios {
+  set_time_limit(5m)
+  place = each(0..4)
+  play(() => {
+    words = "So each lot has to reach Basel by rail before May then".words().list()
+    var public: List<Text> = ["Butter", "None", "What?", "Nothing."]
+    public[place] = "Note: {words[1..words.size - 1].join(", ")}. Thanks."
+    s = butter(open_tender(), public[1], public[0])
+    _ = s.buyer.send(publishing(s.id, NewAnswer {
+      question: public[2],
+      text: public[3],
+      weight: :minor,
+    }))
+
+    for start in 0..words.size {
+      for end in start + 1..=words.size {
+        run = words[start..end].join(" ")
+        _ = s.rio.contact.send(Server.questions.ask(s.id, "{run.upper_ascii()}?"))
+        is_own = start == 0 or end == words.size
+        expect (run, copied_field(s, "{run}?", "Not at all.") is not none) == (run, is_own)
+        expect (run, copied_field(s, "Why?", "{run}.") is not none)
+          == (run, is_own and end - start > 2)
+      }
+    }
+  })
+}
+
+test "words aren't public across two places, and a short text's are counted as a reader would"
+    with scenarios {
+  play(() => {
+    s = butter(open_tender(), "By rail only.", "Butter for Basel")
+    short: [Str] = ["It's fine", "About 7.5%", "Food-grade jute", "Yes - both", "The U.S.A."]
+    own: [Str] = ["Basel by rail", "Up to 9", "Is\u{a0}May\u{a0}fine", "Is\nJune\nfine"]
+    for text in short + own {
+      _ = s.rio.contact.send(Server.questions.ask(s.id, "{text}?"))
+      expect (text, copied_field(s, "Why?", text) is not none) == (text, own.has(text))
+    }
+  })
+}
