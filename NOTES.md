@@ -48,7 +48,8 @@ The rules:
 - So is an answer that brings a file with one of those in its name. A name that's gone out before is checked again if a replacement keeps it, but not when it's withdrawn.
 - The dots in initials make no difference, in a name or in any text that's checked. "S.A." is the word "SA", also in a count of words, and "U.S.A." doesn't have "SA". Initials that are spaced out, as in "S. A. C. O.", still name a bidder.
 - A name that's only words such as cocoa, cacao or beans needs its ending to count. To use any other word that's a bidder's whole name, the buyer has to rename that bidder.
-- An answer is also refused if it repeats a private question, or contains one of eight words or more, or if its reworded question has eight words in a row from one. Words that are in the terms or on the board already don't count.
+- An answer is also refused if it repeats a private question, or contains one of eight words or more, or if its reworded question has eight words in a row from one. Words that are public already don't count. A question of any length is public if all of its words are in a row in the title, the description or one part of a published answer.
+- An answer's text of one or two words is never refused as a supplier's own, though a reworded question is. There words are counted by their spaces, so "It's fine." and "About 7.5%." are two each.
 - A buyer is warned of each **match**, and can go back or accept it. A refusal can't be accepted. A match is:
   - in either part of an answer, or the name of a file that it brings, a word of four letters or more from a bidder's present or former name, or from a contact's name, even one who is disabled or hasn't joined. Digits aren't letters, and legal forms and words such as cocoa don't count. Two or three letters are enough where they're a whole former name or contact's name, and it has them in capitals or with dots, as in "A.C.A.".
   - in an answer's text, eight words in a row from one of that tender's private questions, unless they're public already.

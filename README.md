@@ -93,7 +93,7 @@ It catches slips, so the buyer still has to read what they send, and can accept 
 - **anything inside a file.** The board checks only a file's name, and sends its bytes as they came. So the buyer has to check its contents and its author's details, such as a PDF's properties, comments, tracked changes and hidden sheets.
 - a word of under four letters, such as Rio or Ama, a number, initials in place of a name, a misspelling, a nickname, or a name that's run together or inside a longer word. A letter that's joined to initials by a dot makes a longer word, as in "Annex.B.S.A.C.O.pdf".
 - a hint, such as a country, a port or a volume, or part of an address, such as its domain.
-- a private question that's paraphrased, translated, quoted seven words at a time, or from another tender. The terms and the files' names aren't compared with questions.
+- a private question that's paraphrased, translated, quoted seven words at a time, or from another tender, or one of a word or two that's an answer's whole text. The terms and the files' names aren't compared with questions.
 - a name that's added afterwards, by renaming a bidder or giving it a contact, or one that the app was never told.
 - a supplier that isn't invited. If it's invited later the buyer is warned then, but the terms, answers and files that have gone out can no longer change.
 

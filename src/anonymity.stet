@@ -1,5 +1,6 @@
 // Catches the slips by which a published answer would give a bidder away. It can't catch a hint,
 // such as a port that only one of them uses, so the buyer still has to read what they publish.
+import unicode
 import ./wording { Word, joined, letter_count, with_initials_joined, words_of }
 
 pub type NameKind = company | former_company | contact | address
@@ -95,10 +96,24 @@ fn legal_form_start(words: [Word]) -> Int? {
 // A supplier can be known by how it writes, but fewer words than this may match by chance.
 const passage_size = 8
 
-// Whether the text has all of the question. A short one has to be the whole text.
-pub fn repeats(text: Str, question: Str) -> Bool {
-  (words, asked) = (plain_words(text), plain_words(question))
-  words == asked or (asked.words().count() >= passage_size and words.contains(asked))
+// Whether the text has all of a private question, whose words aren't in a row in anything that's
+// public. A short question has to be the whole text.
+pub fn repeats(text: Str, private: [Text], public: [Text]) -> Bool {
+  words = plain_words(text)
+  var repeated = Set<Text>()
+  for question in private {
+    asked = plain_words(question)
+    if words == asked or (asked.words().count() >= passage_size and words.contains(asked)) {
+      repeated.add(asked)
+    }
+  }
+
+  repeated.any(asked => not public.any(source => plain_words(source).contains(asked)))
+}
+
+// A reply such as "Yes." is nobody's own. This counts as a reader would, so "it's" is one word.
+pub fn is_a_word_or_two(text: Str) -> Bool {
+  unicode.words(text).count(word => not words_of(word).is_empty()) <= 2
 }
 
 // Returns a passage of the text that's in a private question, and in nothing that's public.

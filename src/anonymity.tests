@@ -23,10 +23,10 @@ test "part of a word or of a name isn't a name" {
 
 test "a question is repeated if only its punctuation differs, or if a long one is pasted in" {
   long = "Can we deliver our first lot from Tema in May?"
-  expect repeats("why jute", "Why jute?")
-  expect repeats("A bidder asks: {long}", long)
-  expect not repeats("Why jute and not sisal?", "Why jute?")
-  expect not repeats("Can the first lot arrive in May?", long)
+  expect repeats("why jute", ["Why jute?"], [])
+  expect repeats("A bidder asks: {long}", [long], [])
+  expect not repeats("Why jute and not sisal?", ["Why jute?"], [])
+  expect not repeats("Can the first lot arrive in May?", [long], [])
 }
 
 // ## Dots in initials
@@ -151,7 +151,7 @@ test "initials aren't found across ordinary words, or inside other initials" {
 
 test "nor do the dots decide whether a question is copied" {
   (ours, theirs) = (each("USA", "U.S.A."), each("USA", "U.S.A."))
-  expect repeats("From the {ours}", "From the {theirs}?")
+  expect repeats("From the {ours}", ["From the {theirs}?"], [])
   question: Text = "Hello. May we ship from the {theirs} in June? Thanks"
   expect copied_passage("So may we ship from the {ours} in June?", [question], [])
     == "may we ship from the usa in june"

@@ -9,7 +9,7 @@ import ../share/confirming
 import ../share/dates
 import ../share/file_rules
 import ./access
-import ./anonymity { repeats }
+import ./anonymity
 import ./notices
 import ./questions
 import ./revisions { Change, NewChange }
@@ -270,7 +270,8 @@ fn check_wording(
       )
     }
 
-    if private.any(asked => repeats(text, asked) and not public.any(it => repeats(it, asked))) {
+    if field == "text" and anonymity.is_a_word_or_two(text) { continue }
+    if anonymity.repeats(text, private, public) {
       fail calls.invalid(
         "These are a supplier's own words, which could give it away. Reword them.",
         field: field,
