@@ -82,6 +82,7 @@ A proof can't follow Stet's accounts, so the server refuses any change that brea
 - That a closed tender's downloaded record stays the same when a supplier is renamed or a contact is disabled, and that nobody who has joined can be removed.
 - That ADMIN_EMAIL doesn't promote a contact.
 - That each mail is sent, even after a crash or two days of refusals, and has no name that a buyer typed.
+- That an answer's text stays in its form until it's published, and that the page doesn't then say that it may be lost.
 - That the other valid calls are accepted, and that the screens, the mail, the record and the rest of the overview show what the proved functions return.
 - That an answer is refused if it or a file's name has a bidder's name, or if it copies a private question, and that the right matches are found for a warning. Generated names and texts are compared with and without the dots in their initials.
 - The limits on documents, and that no two current ones share a name. Series of answers are compared with a plain model. A file that's too large is named by the page and by the review, but a script that sends one anyway is only told that it's too large.
@@ -92,10 +93,17 @@ A proof can't follow Stet's accounts, so the server refuses any change that brea
 It catches slips, so the buyer still has to read what they send, and can accept a warning without reading it. It says nothing of:
 - **anything inside a file.** The board checks only a file's name, and sends its bytes as they came. So the buyer has to check its contents and its author's details, such as a PDF's properties, comments, tracked changes and hidden sheets.
 - a word of under four letters, such as Rio or Ama, a number, initials in place of a name, a misspelling, a nickname, or a name that's run together or inside a longer word. A letter that's joined to initials by a dot makes a longer word, as in "Annex.B.S.A.C.O.pdf".
+- a name that's split over two lines, as in "Asan-" and then "te", which pasting from a PDF can give.
+- a name that's only common words, without its ending, such as "The Cocoa Company" without its Ltd.
 - a hint, such as a country, a port or a volume, or part of an address, such as its domain.
 - a private question that's paraphrased, translated, quoted seven words at a time, or from another tender, or one of a word or two that's an answer's whole text. The terms and the files' names aren't compared with questions.
 - a name that's added afterwards, by renaming a bidder or giving it a contact, or one that the app was never told.
 - a supplier that isn't invited. If it's invited later the buyer is warned then, but the terms, answers and files that have gone out can no longer change.
+
+## Other limits
+- A name such as "Organic Cocoa Ltd" keeps "organic cocoa" out of that tender's answers for good. Renaming the bidder doesn't help, since a former name of two words is refused too.
+- Nothing mends a mistyped closing date after the first invitation, so check it in the draft.
+- A contact whose link has died still shows as invited. A link lasts a week, and the buyer isn't told when it dies.
 
 ## The code
 src/ is the server, site/ is the page, and share/ is what both use. Start with src/state.stet and the files named above.
