@@ -1,7 +1,7 @@
 # Notes
 
 ## Open questions
-There are none.
+- **Should every short former name give a warning?** A former name such as "A.C.A." has to be caught, so "ACA" is too. One such as "Rio" has under four letters, and isn't. So the dots do decide between "A.c.a." and "Aca", where a name's initials aren't typed in capitals. Warning of all of them would settle that, but a contact who is just "May" would then bring a warning to most answers.
 
 ## Rules that always hold
 Who may see and do what:
@@ -33,6 +33,7 @@ The rules:
 18. A download is saved as a file, and never run as a page of the board.
 19. A supplier's record has every answer and every version that went out, with the same words and SHA-256 as the buyer's, and each of its own questions and acknowledgments, once. All of its contacts get the same file. Any other contact gets the same reply as for a tender that doesn't exist.
 20. When it's sent, no mail passes off a corrected answer or an ended version as current. No record passes off such a version.
+21. The dots in a name's initials never decide whether a buyer is refused or warned.
 
 ## Other rules that a user would notice
 - An answer's day is the date in Switzerland, and isn't one of the five weekdays. An answer on a Saturday or a Sunday leaves until Friday.

@@ -48,11 +48,11 @@ These are rule 19 (src/record.stet, src/record_claims.stet).
 The rest is only tested: the other Outcomes, lines and labels, a version's time and size, and that the wording matches the buyer's. So is writing the lines as CSV, which adds an apostrophe wherever Excel might see a formula, even inside an answer.
 
 ### Mail
-These are in src/notices.stet. It's only tested that each mail is queued, says the right thing, and goes to the right account and address.
+These are in src/notices.stet. It's only tested that each mail is queued, otherwise says the right thing, and goes to the right account and address.
 
 - **The list of people to mail an answer to** has all of the invited suppliers' contacts, and nobody else. The wording is the same for all who have joined.
 - **Someone who hasn't joined gets one fixed subject and text,** whatever the news (13). The only other mail is a link to choose a password (src/main.stet).
-- **The mail for an answer that's been corrected says so,** in its subject and in its first line, which names the correction (20). That it marks each of its files that's no longer current is only tested, and so is that an answer which stands isn't marked.
+- **The mail for an answer that's been corrected says so** to those who have joined, in its subject and in its first line, which names the correction (20). That it marks each of its files that's no longer current is only tested, and so is that an answer which stands isn't marked.
 - **The tenders that a contact catches up on** are just the open ones that their company is invited to.
 
 ### What no change can break
@@ -84,7 +84,7 @@ A proof can't follow Stet's accounts, so the server refuses any change that brea
 - That each mail is sent, even after a crash or two days of refusals, and has no name that a buyer typed.
 - That an answer's text stays in its form until it's published, and that the page doesn't then say that it may be lost.
 - That the other valid calls are accepted, and that the screens, the mail, the record and the rest of the overview show what the proved functions return.
-- That an answer is refused if it or a file's name has a bidder's name, or if it copies a private question, and that the right matches are found for a warning. Generated names and texts are compared with and without the dots in their initials.
+- That an answer is refused if it or a file's name has a bidder's name, or if it copies a private question, and that the right matches are found for a warning. Generated names and texts are compared with and without the dots in their initials, which are in capitals (21).
 - The limits on documents, and that no two current ones share a name. Series of answers are compared with a plain model. A file that's too large is named by the page and by the review, but a script that sends one anyway is only told that it's too large.
 - That a download is saved and never run (18), and that an answer and its files are saved together or not at all, even in a crash.
 - That the files outlast a restart, and a copy of the stopped server's data (test/largest.py). out/backup itself hasn't been tried with them.
@@ -93,6 +93,7 @@ A proof can't follow Stet's accounts, so the server refuses any change that brea
 It catches slips, so the buyer still has to read what they send, and can accept a warning without reading it. It says nothing of:
 - **anything inside a file.** The board checks only a file's name, and sends its bytes as they came. So the buyer has to check its contents and its author's details, such as a PDF's properties, comments, tracked changes and hidden sheets.
 - a word of under four letters, such as Rio or Ama, a number, initials in place of a name, a misspelling, a nickname, or a name that's run together or inside a longer word. A letter that's joined to initials by a dot makes a longer word, as in "Annex.B.S.A.C.O.pdf".
+- initials that are broken up and in lower case with no dots, such as "sa co" for "SACO".
 - a name that's split over two lines, as in "Asan-" and then "te", which pasting from a PDF can give.
 - a name that's only common words, without its ending, such as "The Cocoa Company" without its Ltd.
 - a hint, such as a country, a port or a volume, or part of an address, such as its domain.
