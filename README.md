@@ -1,6 +1,6 @@
 # The Same Answer for Every Bidder
 
-A question board for a chocolate maker's supply tenders. Suppliers ask in private. The buyer rewords each question and publishes the answer to all of them at once, on the board and by mail. A material answer moves the closing date to leave five weekdays, and the buyer sees who has acknowledged each one. A tender's documents are on the board too, and once it's open only an answer changes them. Buyers can download a tender's whole record as a spreadsheet, and each supplier the part that concerns it. The bids themselves go in elsewhere. NOTES.md has the rules and their limits.
+A question board for a chocolate maker's supply tenders. Suppliers ask in private. The buyer rewords each question and publishes the answer to all of them at once, on the board and by mail. A material answer moves the closing date to leave five weekdays, and the buyer sees who has acknowledged each one. A tender's documents are on the board too, and once it's open only an answer changes them. Buyers can download a tender's whole record as a spreadsheet, and each supplier the part that concerns it. The bids themselves go in elsewhere. NOTES.md has the rules.
 
 ## Starting it
 It needs Stet, and Node 22.15 or later.
@@ -16,32 +16,32 @@ The numbers are those of the rules in NOTES.md. Three limits apply to all of thi
 
 - **The proofs stop at the server's reply.** Sending mail or a file's bytes is only tested. So are the screens, including that a confirmation shows the buyer what they're confirming. The proofs trust Stet's store and its sign-in, and say nothing of a call that crashes. A new call needs proofs of its own, except where this says otherwise.
 - **They start from what's saved.** It's only tested that terms and questions are saved as they were typed, that an invitation goes to just the chosen suppliers, and that an answer is linked to the questions that it settles and the answer that it corrects.
-- **They don't stop a buyer who sets out to favor one supplier.** A buyer chooses each supplier's contacts, so could sign in as one. The other contacts would see that address, but it can be made to look familiar or to carry a message. A buyer can also link a vague public answer to one private question, so that only its asker understands it. NOTES.md ends with more ways round.
+- **They don't stop a buyer who sets out to favor one supplier.** The ways to do that are listed below.
 
 ### What a supplier can learn
-- **No reply gives a rival away** (1, 2; src/secrecy.stet). A supplier gets the same replies and refusals whoever else is invited, and whatever they've asked or acknowledged. That covers its tenders, colleagues, answers, documents, downloads, questions, acknowledgments and record, and asking, withdrawing and acknowledging. It leaves out how long a reply takes, how Stet makes an id, and whatever a buyer writes or uploads. A latecomer can also tell that it wasn't the first, if an answer is older than its invitation.
-- **None of those replies depends on what a buyer has named a company or a person,** or on a contact who hasn't joined (3).
+- **No reply gives a rival away** (1; src/secrecy.stet). A supplier gets the same replies and refusals whoever else is invited, and whatever they've asked or acknowledged. That covers its tenders, colleagues, answers, documents, downloads, questions, acknowledgments and record, and asking, withdrawing and acknowledging. It leaves out how long a reply takes, how Stet makes an id, and whatever a buyer writes or uploads. A latecomer can also tell that it wasn't the first, if an answer is older than its invitation.
+- **None of those replies depends on what a buyer has named a company or a person,** or on a contact who hasn't joined (2).
 - **The server fetches just what each person may see** (src/access.stet). For a contact that's all of their company's tenders, questions and acknowledgments, and for a buyer it's everyone's. Only a buyer gets the list of suppliers or of bidders. That the lists of questions and acknowledgments then show each one, with who made it, is only tested.
 - **A contact's list of colleagues** has everyone who has joined for their company and nobody else, and says who is disabled (src/access.stet).
 
 ### Answers and the closing date
-- **Every invited supplier gets every answer,** in the buyer's words, and marked material if the buyer chose that (3, 5; src/answers.stet).
-- **The closing date** is the later of the original date and five weekdays after the latest material answer (4; share/closing.stet, src/facts.stet, src/tenders.stet). Finding which Swiss day an answer falls on is only tested.
-- **An answer is published only with the closing date that the buyer confirmed** (14; src/answers.stet).
-- **An answer or an invitation goes out only if the buyer has accepted each warning** that it could give a bidder away (12; src/answers.stet, src/bidders.stet). Finding what to warn of is only tested, and so is refusing an answer that names a bidder.
+- **Every invited supplier gets every answer,** in the buyer's words, and marked material if the buyer chose that (2, 4; src/answers.stet).
+- **The closing date** is the later of the original date and five weekdays after the latest material answer (3; share/closing.stet, src/facts.stet, src/tenders.stet). Finding which Swiss day an answer falls on is only tested.
+- **An answer is published only with the closing date that the buyer confirmed** (5; src/answers.stet).
+- **An answer or an invitation goes out only if the buyer has accepted each warning** that it could give a bidder away (5; src/answers.stet, src/bidders.stet). Finding what to warn of is only tested, and so is refusing an answer that names a bidder.
 - **A supplier counts as up to date just when it has acknowledged every material answer** (7; src/tenders.stet, src/bidders.stet). The buyer's list has each bidder once, with how many it's missing, and a supplier is told which.
 - **While a tender is open, an invited supplier can acknowledge any material answer, and may ask up to 200 questions** (src/acknowledgments.stet, src/questions.stet).
 
 ### Documents
-- **Every invited supplier can download every version that went out,** also after closing, and sees which are no longer current (16; src/access.stet, src/documents.stet). Any other contact is refused as if the file didn't exist. The list's order, and which answer a version links to, are only tested.
-- **An answer makes just the changes that the buyer asked for,** and replaces or withdraws only a current version (15; src/answers.stet). Each new file has the given name, and is version 1 or follows the one that it replaces. That it has the right contents, and how the change is labeled, are only tested.
-- **An invitation goes out only with the versions that the buyer confirmed** (17; src/bidders.stet). Editing a draft's terms keeps its documents (src/tenders.stet).
+- **Every invited supplier can download every version that went out,** also after closing, and sees which are no longer current (2, 10; src/access.stet, src/documents.stet). Any other contact is refused as if the file didn't exist. The list's order, and which answer a version links to, are only tested.
+- **An answer makes just the changes that the buyer asked for,** and replaces or withdraws only a current version (4; src/answers.stet). Each new file has the given name, and is version 1 or follows the one that it replaces. That it has the right contents, and how the change is labeled, are only tested.
+- **An invitation goes out only with the versions that the buyer confirmed** (5; src/bidders.stet). Editing a draft's terms keeps its documents (src/tenders.stet).
 
 ### A supplier's record
-These are rule 19 (src/record.stet, src/record_claims.stet).
+These are rule 12 (src/record.stet, src/record_claims.stet).
 
 - **It has every answer's time and words,** and every version's name, number and SHA-256, with the oldest line first.
-- **A version's line says which answer replaced or withdrew it,** and has no Outcome while it's current (20). That's proved of the buyer's record too.
+- **A version's line says which answer replaced or withdrew it,** and has no Outcome while it's current (13). That's proved of the buyer's record too.
 - **It has each of that supplier's questions and acknowledgments once,** under the address of whoever made it, and nobody else's.
 - **All of the company's contacts get the same text,** also after closing. Any other contact is refused as if the tender didn't exist.
 
@@ -51,29 +51,29 @@ The rest is only tested: the other Outcomes, lines and labels, a version's time 
 These are in src/notices.stet. It's only tested that each mail is queued, otherwise says the right thing, and goes to the right account and address.
 
 - **The list of people to mail an answer to** has all of the invited suppliers' contacts, and nobody else. The wording is the same for all who have joined.
-- **Someone who hasn't joined gets one fixed subject and text,** whatever the news (13). The only other mail is a link to choose a password (src/main.stet).
-- **The mail for an answer that's been corrected says so** to those who have joined, in its subject and in its first line, which names the correction (20). That it marks each of its files that's no longer current is only tested, and so is that an answer which stands isn't marked.
+- **Someone who hasn't joined gets one fixed subject and text,** whatever the news (10). The only other mail is a link to choose a password (src/main.stet).
+- **The mail for an answer that's been corrected says so** to those who have joined, in its subject and in its first line, which names the correction (13). That it marks each of its files that's no longer current is only tested, and so is that an answer which stands isn't marked.
 - **The tenders that a contact catches up on** are just the open ones that their company is invited to.
 
 ### What no change can break
 These hold for every call that saves anything, including one that's added later (src/rules.stet).
 
 - Only a buyer writes a tender, invites a supplier, publishes an answer or changes a document.
-- An answer is never changed, removed or backdated (5). A material answer's correction is material too.
-- An invitation is to a listed supplier, and is never backdated or taken back. After the first, the terms don't change, and the closing date never gets earlier (6).
-- After the first invitation, a version of a document never changes or disappears, and only a new material answer replaces or withdraws it (15, 16).
-- A question is asked and withdrawn only by its own supplier, which has to be invited, and keeps its words and its time. It's only marked as answered by an answer that's published at that moment (8, 9).
-- A supplier acknowledges only for itself, and an acknowledgment is never changed or removed (8).
-- After the closing date, no invitation, question, answer or acknowledgment is added or changed. A supplier is never removed, and keeps the name that it had on each past day (10).
-- No change moves a contact to another supplier (11).
+- An answer is never changed, removed or backdated (4). A material answer's correction is material too.
+- An invitation is to a listed supplier, and is never backdated or taken back. After the first, the terms don't change, and the closing date never gets earlier (4).
+- After the first invitation, a version of a document never changes or disappears, and only a new material answer replaces or withdraws it (4).
+- A question is asked and withdrawn only by its own supplier, which has to be invited, and keeps its words and its time. It's only marked as answered by an answer that's published at that moment (6).
+- A supplier acknowledges only for itself, and an acknowledgment is never changed or removed (6).
+- After the closing date, no invitation, question, answer or acknowledgment is added or changed. A supplier is never removed, and keeps the name that it had on each past day (8).
+- No change moves a contact to another supplier (9).
 
-It's also proved that no call gives a contact a buyer's role (11; src/people.stet, src/main.stet), and that the function that adds a contact refuses a buyer's account (src/suppliers.stet). Neither covers the admin whom the settings name.
+It's also proved that no call gives a contact a buyer's role (9; src/people.stet, src/main.stet), and that the function that adds a contact refuses a buyer's account (src/suppliers.stet). Neither covers the admin whom the settings name.
 
 ## What's checked on every change
 A proof can't follow Stet's accounts, so the server refuses any change that breaks these (src/rules.stet).
 
-- No account is both a contact and a buyer, and a contact only stops being one when their account is removed (11).
-- A person's name isn't changed once they've joined, or removed while they have an account (10).
+- No account is both a contact and a buyer, and a contact only stops being one when their account is removed (9).
+- A person's name isn't changed once they've joined, or removed while they have an account (8).
 
 ## What's only tested
 - That the other routes tell a supplier nothing, and that it can't use a buyer's. Tests call every route with and without a rival, and with different names for the supplier and its people, and compare the replies.
@@ -84,16 +84,25 @@ A proof can't follow Stet's accounts, so the server refuses any change that brea
 - That each mail is sent, even after a crash or two days of refusals, and has no name that a buyer typed.
 - That an answer's text stays in its form until it's published, and that the page doesn't then say that it may be lost.
 - That the other valid calls are accepted, and that the screens, the mail, the record and the rest of the overview show what the proved functions return.
-- That an answer is refused if it or a file's name has a bidder's name, or if it copies a private question, and that the right matches are found for a warning. Generated names and texts are compared with and without the dots in their initials, which are in capitals (21).
+- That an answer is refused if it or a file's name has a bidder's name, or if it copies a private question, and that the right matches are found for a warning. Generated names and texts are compared with and without the dots in their initials, which are in capitals (14).
 - The limits on documents, and that no two current ones share a name. Series of answers are compared with a plain model. A file that's too large is named by the page and by the review, but a script that sends one anyway is only told that it's too large.
-- That a download is saved and never run (18), and that an answer and its files are saved together or not at all, even in a crash.
+- That a download is saved and never run (11), and that an answer and its files are saved together or not at all, even in a crash.
 - That the files outlast a restart, and a copy of the stopped server's data (test/largest.py). out/backup itself hasn't been tried with them.
+
+## How a buyer can still favor one supplier
+The owner has accepted each of these. They all take a buyer who means to do it.
+
+- A buyer chooses each supplier's contacts, so can join as one, and then ask and acknowledge for it. Its other contacts see that address but can't remove it, and it can be made to look familiar or to carry a message.
+- A buyer can link a vague public answer to one private question, so that only its asker understands it.
+- A buyer can write to one supplier in a tender that has no other bidder. That tender can never be deleted, and every buyer sees it.
+- A supplier sees that its question was set aside, so a buyer can use that to say yes or no to it alone.
+- A buyer can give one supplier a head start by disabling its rivals' contacts. They catch up once they're enabled, but get no more time.
 
 ## What the wording check misses
 It catches slips, so the buyer still has to read what they send, and can accept a warning without reading it. It says nothing of:
 - **anything inside a file.** The board checks only a file's name, and sends its bytes as they came. So the buyer has to check its contents and its author's details, such as a PDF's properties, comments, tracked changes and hidden sheets.
-- a word of under four letters, such as Rio or Ama, a number, initials in place of a name, a misspelling, a nickname, or a name that's run together or inside a longer word. A letter that's joined to initials by a dot makes a longer word, as in "Annex.B.S.A.C.O.pdf".
-- initials that are broken up and in lower case with no dots, such as "sa co" for "SACO".
+- a word of under four letters, such as Rio or Ama, even if it's a whole former name, a number, initials in place of a name, a misspelling, a nickname, or a name that's run together or inside a longer word. A letter that's joined to initials by a dot makes a longer word, so "Annex.B.S.A.C.O.pdf" is missed just as "Annex.BSACO.pdf" is.
+- initials that are broken up and in lower case with no dots, such as "sa co" for "SACO". The dots may decide wherever initials aren't in capitals, so the former name "A.c.a." gives a warning and "Aca" doesn't.
 - a name that's split over two lines, as in "Asan-" and then "te", which pasting from a PDF can give.
 - a name that's only common words, without its ending, such as "The Cocoa Company" without its Ltd.
 - a hint, such as a country, a port or a volume, or part of an address, such as its domain.
