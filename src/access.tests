@@ -3,19 +3,22 @@ import server/access_test { Customer }
 import server/request_search
 import server/scenarios { Reply, TestClient, anonymous, checkpoint, day, move_clock }
 import server/two_worlds
-import ./account { signed_in }
 import ./acknowledgments
 import ./answers { NewAnswer }
-import ./documents { add_to_draft, id_of, link_to, upload_of }
-import ./main { play }
-import ./people { invited }
-import ./questions
-import ./revisions { NewChange, changing, file }
-import ./scene { Scene, invite, march, new_answer, new_draft, open_tender, publishing }
-import ./suppliers { Company, Firm, accept, new_contact, new_firm, set_disabled }
-import ./tenders { Terms }
 import ./bidders
+import ./cast { Firm, accept, invited, new_contact, new_firm, set_disabled, signed_in }
+import ./documents
+import ./main { play }
+import ./people
+import ./questions
 import ./record
+import ./revisions { NewChange }
+import ./scene {
+  Scene, add_to_draft, changing, file, id_of, invite, link_to, march, new_answer, new_draft,
+  open_tender, publishing, upload_of,
+}
+import ./suppliers { Company }
+import ./tenders { Terms }
 
 // This fails if a supplier can see or change what's another's, or use what's only for buyers. It
 // finds each export by itself, including any that's added later.

@@ -1,9 +1,9 @@
 import test_tabs { css }
 import server/scenarios { becomes_true, day, move_clock }
 import ./bidders
+import ./cast { new_contact, new_firm }
 import ./main { play }
 import ./scene { invite, open_tender }
-import ./suppliers { new_contact, new_firm }
 
 test "a supplier is led to each material answer, and acknowledges it" with scenarios, test_tabs {
   play(() => {

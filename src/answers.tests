@@ -1,10 +1,11 @@
-import calls { Edit }
 import test_tabs { css }
 import server/scenarios { becomes_true, day, move_clock }
-import ./main { play }
-import ./scene { Scene, invite, march, new_answer, new_draft, open_tender, publishing }
 import ./acknowledgments
-import ./suppliers { Company }
+import ./main { play }
+import ./scene {
+  Scene, add_bidder, invite, march, new_answer, new_draft, open_tender, publishing, rename,
+}
+import ./suppliers
 import ./tenders { Terms }
 
 test "one reworded answer settles two questions, and reaches every bidder"
@@ -241,18 +242,6 @@ test "a supplier can't stop the buyer from using public words, by quoting them" 
 }
 
 // ## Which names count
-
-// Returns the new bidder's id.
-pub fn add_bidder(s: Scene, name: Str) -> Text {
-  id = s.buyer.send(Server.suppliers.add(Company { name, country: "" }))
-  invite(s.buyer, s.id, [id])
-  id
-}
-
-pub fn rename(s: Scene, id: Str, was: Str, name: Str) {
-  change = Edit.of(Company { name: was, country: "" }, Company { name, country: "" })
-  _ = s.buyer.send(Server.suppliers.update(id, change))
-}
 
 fn is_taken_for_a_name(s: Scene, text: Str) -> Bool {
   s.buyer.post_call(Server.answers.review(s.id, [], new_answer(:minor, text)))

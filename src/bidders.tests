@@ -2,13 +2,13 @@ import calls { Edit }
 import tasks
 import test_tabs { css, role }
 import server/scenarios { checkpoint, day, move_clock, wait }
-import ./documents { add_to_draft, id_of, names }
+import ./cast { invited }
 import ./main { play }
-import ./people { invited }
-import ./revisions { change, file, replacing }
-import ./scene { march, new_draft, open_tender }
+import ./scene {
+  Scene, add_to_draft, change, id_of, march, names, new_draft, open_tender, replacing,
+}
+import ./screens { choose_bidders }
 import ./suppliers { Company }
-import ./warnings { choose_bidders }
 
 test "inviting suppliers opens a draft, and warns of one who can't sign in"
     with scenarios, test_tabs {
@@ -115,7 +115,7 @@ test "inviting a supplier warns of each version whose name points to it" with sc
     )
     tab.click("Accept and send")
 
-    butter = scene.Scene { ..s, id }
+    butter = Scene { ..s, id }
     _ = change(butter, :material, [replacing(butter, "Paredes.pdf", "Walls.pdf")])
     expect scene.invite(s.buyer, id, [s.rio.id]) fails e and e.code == "ask_again"
     later = choose_bidders(s, id, ["Río Verde S.A."])

@@ -1,10 +1,11 @@
 import test_tabs { css }
 import server/scenarios { becomes_true }
 import ./acknowledgments
+import ./cast { new_contact, set_disabled }
 import ./main { play }
 import ./questions
 import ./scene { open_tender }
-import ./suppliers { new_contact, set_disabled }
+import ./suppliers
 
 test "a contact sees which address asked and acknowledged for their company"
     with scenarios, test_tabs {

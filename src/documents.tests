@@ -1,35 +1,14 @@
 import calls { Edit, Seen }
 import tasks
 import test_tabs { BrowserTab, css }
-import server/scenarios { TestClient, anonymous, count_files_containing, day, move_clock, wait }
+import server/scenarios { anonymous, count_files_containing, day, move_clock, wait }
+import ./cast { set_disabled }
 import ./main { play }
-import ./revisions { change, cocoa_beans, file, replacing, withdrawing }
-import ./scene { invite, march, new_draft, open_tender }
-import ./suppliers { set_disabled }
+import ./scene {
+  add_to_draft, change, cocoa_beans, file, id_of, invite, link_to, march, names, new_draft,
+  open_tender, replacing, upload_of, withdrawing,
+}
 import ./tenders { Terms }
-
-// The server goes by neither this name nor this type.
-pub fn upload_of(bytes: [u8]) -> Upload<file_rules.most_bytes> {
-  Upload { client_file_name: "upload.html", client_content_type: "text/html", bytes }
-}
-
-// Unless it's given others, a file's bytes are "Inside" and its name.
-pub fn add_to_draft(buyer: TestClient, tender_id: Str, name: Str, bytes: List<u8>? = none) {
-  buyer.send(Server.documents.add(tender_id, name, upload_of(bytes else concat(["Inside ", name]))))
-}
-
-pub fn names(reader: TestClient, tender_id: Str) -> List<Text> {
-  reader.send(Server.documents.list(tender_id)).map(it => it.name)
-}
-
-pub fn id_of(reader: TestClient, tender_id: Str, name: Str) -> Text {
-  listed = reader.send(Server.documents.list(tender_id))
-  listed.first_where(it => it.name == name)?.id else panic("it isn't listed")
-}
-
-pub fn link_to(reader: TestClient, tender_id: Str, name: Str) -> Text {
-  "/files/{tender_id}/{id_of(reader, tender_id, name)}"
-}
 
 test "the first invitation fixes a draft's documents, and opens them to just who is invited"
     with scenarios {

@@ -4,15 +4,18 @@ import server/scenarios {
   Behavior, Checkpoint, PeerResponse, anonymous, checkpoint, day, kill, move_clock, set_peer,
   set_peer_behavior, start, wait,
 }
-import ./account { mailed_code }
 import ./answers { NewAnswer }
+import ./cast { invited, mailed_code, new_contact, new_firm, set_disabled }
 import ./main { play }
 import ./people
 import ./questions
 import ./reset
-import ./revisions { NewChange, change, changing, cocoa_beans, file, replacing, withdrawing }
-import ./scene { Scene, invite, march, new_answer, new_draft, open_tender, publishing }
-import ./suppliers { new_contact, new_firm, set_disabled }
+import ./revisions { NewChange }
+import ./scene {
+  Scene, change, changing, cocoa_beans, file, invite, march, new_answer, new_draft, open_tender,
+  publishing, replacing, withdrawing,
+}
+import ./suppliers
 
 fn mail_to(name: Str, since: Checkpoint) -> List<Text> {
   since.outgoing_calls("MAIL {name}@example.com").map(call => call.body)
@@ -303,7 +306,7 @@ test "a contact who is enabled by two buyers at once catches up once" with scena
     set_disabled(s.buyer, "luis", true)
     wait(30s)
     luis = s.buyer.send(Server.suppliers.list())[1].contacts[0].id
-    buyers = [s.buyer, people.invited("ruth").0]
+    buyers = [s.buyer, invited("ruth").0]
     since = checkpoint()
     enabling = Server.people.set_disabled(luis, false)
     _ = simulate(only: [], () => tasks.map_index(2, i => buyers[i].post_call(enabling).status()))

@@ -1,9 +1,10 @@
 import calls { Edit }
 import test_tabs { css }
 import server/scenarios { becomes_true, wait }
+import ./cast { new_contact }
 import ./main { play }
 import ./scene { open_tender }
-import ./suppliers { Company, new_contact }
+import ./suppliers { Company }
 
 test "a question reaches the buyer and the asker's colleagues, but no rival"
     with scenarios, test_tabs {

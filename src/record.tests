@@ -3,12 +3,16 @@ import test_tabs { css }
 import server/scenarios { TestClient, anonymous, checkpoint, day, kill, move_clock, start, wait }
 import ./answers { NewAnswer }
 import ./bidders
-import ./documents { add_to_draft, link_to }
+import ./cast { new_contact, new_firm, set_disabled }
+import ./documents
 import ./main { play }
 import ./people
-import ./revisions { change, changing, cocoa_beans, file, replacing, uploads_of, withdrawing }
-import ./scene { Scene, invite, march, new_answer, new_draft, open_tender }
-import ./suppliers { Company, new_contact, set_disabled }
+import ./revisions { NewChange }
+import ./scene {
+  Scene, add_to_draft, change, changing, cocoa_beans, file, id_of, invite, link_to, march,
+  new_answer, new_draft, open_tender, replacing, uploads_of, withdrawing,
+}
+import ./suppliers { Company }
 import ./tenders
 
 test "a buyer downloads the record in order, and a supplier can't" with scenarios, test_tabs {
@@ -87,7 +91,7 @@ fn document_lines(s: Scene) -> List<Text> {
 
 fn add_note(s: Scene) {
   uploads = uploads_of([concat(["abc"])])
-  changes: List<revisions.NewChange> = [:add(file("Note.txt", 3))]
+  changes: List<NewChange> = [:add(file("Note.txt", 3))]
   _ = s.buyer.send(
     Server.answers.publish(s.id, [], march(10), changes, uploads, new_answer(:minor))
   )
@@ -98,7 +102,7 @@ test "the record has each version that went out, and each withdrawal" with scena
     first = open_tender()
     s = Scene { ..first, id: new_draft(first.buyer, "Butter", march(10)) }
     for name in ["Prices.xlsx", "Old.pdf"] { add_to_draft(s.buyer, s.id, name, "1") }
-    s.buyer.send(Server.documents.remove(s.id, documents.id_of(s.buyer, s.id, "Old.pdf")))
+    s.buyer.send(Server.documents.remove(s.id, id_of(s.buyer, s.id, "Old.pdf")))
     expect document_lines(s) == []
 
     for firm in [s.rio, s.asante] {
@@ -264,7 +268,7 @@ test "a supplier's record has every answer, and just its own questions and ackno
 test "a latecomer's record dates the draft's documents by its own invitation" with scenarios {
   play(() => {
     s = first_week()
-    late = suppliers.new_firm(s.buyer, "Sambirano", "Hery Rakoto")
+    late = new_firm(s.buyer, "Sambirano", "Hery Rakoto")
     invite(s.buyer, s.id, [late.id])
     expect own_lines(late.contact, s.id)
       == first_answers_lines(s) + opening_lines(s, "Replaced by answer 1", "2027-03-05 08:30")
@@ -292,7 +296,7 @@ test "every record says which answer replaced or withdrew a version, also after 
       withdrawing(s, "Specification.pdf"),
     ])
     move_clock(day)
-    late = suppliers.new_firm(s.buyer, "Sambirano Export Ltd", "Hery Rakoto")
+    late = new_firm(s.buyer, "Sambirano Export Ltd", "Hery Rakoto")
     invite(s.buyer, s.id, [late.id])
     expect own_lines(late.contact, s.id)[4..].map(line => line.cut_text("||").0)
       == List.filled(2, "2027-03-02 10:00|Document sent with the terms")

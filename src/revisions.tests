@@ -1,61 +1,22 @@
-import calls { ExportCall, Uploads }
 import tasks
 import test_tabs { BrowserTab, css }
-import time { Date }
 import server/scenarios {
   TestClient, becomes_true, checkpoint, count_files_containing, day, kill, move_clock, start, wait,
 }
 import ./answers { NewAnswer, Weight }
-import ./documents { id_of, link_to, upload_of }
+import ./cast { invited, new_firm }
 import ./main { play }
-import ./people { invited }
-import ./scene { Scene, march, new_answer, no_files, open_tender }
-import ./suppliers
-import ./warnings { Match }
+import ./scene {
+  Scene, add_to_draft, bytes_of, change, changing, cocoa_beans, file, id_of, invite, link_to, march,
+  new_answer, new_draft, no_files, open_tender, replacing, uploads_of, withdrawing,
+}
 import ./tenders
-
-// What the ticket's cases start from.
-pub fn cocoa_beans() -> Scene { open_tender(["Specification.pdf", "Prices.xlsx"]) }
-
-pub fn file(name: Str, size: Int = 40) -> NewFile { NewFile { name, size } }
-
-// Its name, over and over.
-pub fn bytes_of(new: NewFile) -> List<u8> {
-  List.filled_by(new.size, i => new.name[i % new.name.size])
-}
-
-pub fn uploads_of(contents: [List<u8>]) -> Uploads<5, 10_000_000> {
-  Uploads { files: contents.map(bytes => upload_of(bytes)) }
-}
-
-// The call that publishes an answer with these changes.
-pub fn changing(
-  id: Str,
-  answer: NewAnswer,
-  changes: List<NewChange>,
-  closing: Date = march(10),
-  accepted: List<Match> = [],
-) -> ExportCall<Int> {
-  uploads = uploads_of(new_files(changes).map(bytes_of))
-  Server.answers.publish(id, accepted, closing, changes, uploads, answer)
-}
-
-// Returns the answer's number. Any refusal comes from publishing, and not from a review.
-pub fn change(s: Scene, weight: Weight, changes: List<NewChange>) -> Int {
-  closing = s.buyer.send(Server.answers.review(s.id, [], new_answer(weight))).new_closing
-  s.buyer.send(changing(s.id, new_answer(weight), changes, closing))
-}
+import ./warnings { Match }
 
 fn refusal(s: Scene, weight: Weight, changes: List<NewChange>) -> Text {
   number = change(s, weight, changes) catch e { return e.message }
   "It's answer {number}."
 }
-
-pub fn replacing(s: Scene, name: Str, new_name: Str) -> NewChange {
-  :replace(id_of(s.buyer, s.id, name), file(new_name))
-}
-
-pub fn withdrawing(s: Scene, name: Str) -> NewChange { :withdraw(id_of(s.buyer, s.id, name)) }
 
 fn listing(reader: TestClient, tender_id: Str) -> List<Text> {
   reader.send(Server.documents.list(tender_id)).map(it => {
@@ -86,8 +47,8 @@ test "a replacement is material, and everyone can download both versions" with s
     expect change(s, :material, changes) == 1 and s.closing() == march(11)
 
     move_clock(day)
-    late = suppliers.new_firm(s.buyer, "Sambirano Export Ltd", "Hery Rakoto")
-    scene.invite(s.buyer, s.id, [late.id])
+    late = new_firm(s.buyer, "Sambirano Export Ltd", "Hery Rakoto")
+    invite(s.buyer, s.id, [late.id])
     for contact in [s.asante.contact, s.rio.contact, late.contact] {
       expect listing(contact, s.id) == [
         "Prices.xlsx v1 from 0",
@@ -129,8 +90,8 @@ test "one wrong change stops the whole answer, and leaves no file and no mail" w
   set_time_limit(5m)
   play(() => {
     s = cocoa_beans()
-    other = scene.new_draft(s.buyer, "Butter", march(9))
-    documents.add_to_draft(s.buyer, other, "Secret.pdf")
+    other = new_draft(s.buyer, "Butter", march(9))
+    add_to_draft(s.buyer, other, "Secret.pdf")
     wait(30s)
     (since, before, map) =
       (checkpoint(), listing(s.rio.contact, s.id), NewChange.add(file("Map.pdf")))

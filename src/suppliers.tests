@@ -1,36 +1,8 @@
 import test_tabs { css }
-import server/scenarios { Checkpoint, TestClient, anonymous, checkpoint, kill, start }
-import ./account { mailed_code, signed_in }
+import server/scenarios { kill, start }
+import ./account
+import ./cast { invited, new_firm, signed_in }
 import ./main { play }
-import ./people { invited }
-import ./reset
-
-// A supplier's id, and its first contact, who is signed in.
-pub data Firm { id: Text, contact: TestClient }
-
-pub fn new_firm(buyer: TestClient, name: Str, contact_name: Str) -> Firm {
-  id = buyer.send(Server.suppliers.add(Company { name, country: "" }))
-  Firm { id, contact: new_contact(buyer, id, contact_name) }
-}
-
-// Their address is made from their first name.
-pub fn new_contact(buyer: TestClient, supplier_id: Str, name: Str) -> TestClient {
-  (login, since) = (name.cut(' ').0.lower_ascii(), checkpoint())
-  buyer.send(Server.suppliers.add_contact(supplier_id, name, "{login}@example.com"))
-  accept(login, since)
-}
-
-// Has someone who was invited choose a password and sign in.
-pub fn accept(login: Str, since: Checkpoint) -> TestClient {
-  anonymous().send(Server.reset.set_password(mailed_code(login, since), "a-password"))
-  signed_in(login)
-}
-
-pub fn set_disabled(buyer: TestClient, login: Str, is_disabled: Bool) {
-  contacts = buyer.send(Server.suppliers.list()).flat_map(it => it.contacts)
-  contact = contacts.first_where(it => it.email == "{login}@example.com") else panic("not listed")
-  buyer.send(Server.people.set_disabled(contact.id, is_disabled))
-}
 
 test "a buyer adds a supplier, corrects it, and invites a contact" with scenarios, test_tabs {
   play(() => {

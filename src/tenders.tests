@@ -1,9 +1,10 @@
 import test_tabs { css, open_blank_tab }
 import server/scenarios { anonymous, becomes_true, day, move_clock }
-import ./account { sign_in_by_form, signed_in }
+import ./cast { signed_in }
 import ./main { play }
 import ./questions
 import ./scene { invite, march, new_draft, open_tender }
+import ./screens { sign_in_by_form }
 
 test "a buyer drafts a tender, corrects it, and deletes it" with scenarios, test_tabs {
   play(() => {

@@ -5,13 +5,14 @@ import server/scenarios { becomes_true, day, kill, move_clock, start, wait }
 import ../share/dates
 import ./acknowledgments
 import ./answers { NewAnswer, Weight }
+import ./bidders
+import ./cast { invited }
 import ./main { play }
-import ./people { invited }
+import ./people
 import ./questions
 import ./scene { invite, march, new_answer, open_tender, publishing }
+import ./screens { write_answer }
 import ./suppliers { Company }
-import ./warnings { write_answer }
-import ./bidders
 
 test "if two buyers answer a question while its asker withdraws it, just one of them succeeds"
     with scenarios {

@@ -1,41 +1,23 @@
 // Cocoa beans has Asante Cocoa Ltd (Ama Owusu) and Río Verde S.A. (Luis Paredes) as its bidders.
+import calls { Seen }
 import tasks
-import test_tabs { BrowserTab, css, role }
+import test_tabs { BrowserTab, css }
 import server/scenarios { checkpoint, wait }
-import ./answers { NewAnswer, Weight, add_bidder, rename }
+import ./answers { NewAnswer }
+import ./bidders
+import ./cast { invited }
 import ./main { play }
-import ./people { invited }
 import ./questions
-import ./revisions { changing, file }
-import ./scene { Scene, invite, march, new_answer, no_files, open_tender, publishing }
+import ./scene {
+  Scene, add_bidder, changing, file, invite, march, new_answer, no_files, open_tender, publishing,
+  rename,
+}
+import ./screens { choose_bidders, write_answer }
 import ./suppliers { Company }
 import ./tenders { Terms }
-import ./bidders
 
 const amas_question: Text =
   "Dear Sirs, can we deliver our first 400 tonnes from Tema in May? Kind regards"
-
-// Leaves the confirmation open.
-pub fn write_answer(s: Scene, text: Str, weight: Weight = :minor) -> BrowserTab {
-  tab = s.buyer.open_tab("/publish/{s.id}")
-  tab.type("Reworded question", "Is a later delivery allowed?")
-  tab.type("Answer", text)
-  tab.click(if weight is :minor { "No, it only clarifies" } else { "Yes, it's material" })
-  tab.click("Publish to every bidder")
-  tab
-}
-
-// So does this.
-pub fn choose_bidders(s: Scene, tender_id: Str, names: [Str]) -> BrowserTab {
-  tab = s.buyer.open_tab("/tenders/{tender_id}/bidders")
-  for name in names {
-    tab.type("Suppliers to invite", name)
-    tab.click(role(:option, name: name))
-  }
-
-  tab.click("Invite")
-  tab
-}
 
 fn draft_about(s: Scene, description: Str, title: Str = "Butter") -> Text {
   s.buyer.send(Server.tenders.create(Terms { title, description, original_closing: march(9) }))
@@ -248,7 +230,7 @@ test "if an answer and an invitation that match are sent at once, only the first
   play(() => {
     s = open_tender()
     id = s.buyer.send(Server.suppliers.add(Company { name: "Sambirano Export Ltd", country: "" }))
-    seen = calls.Seen.of(s.buyer.send(Server.tenders.overview(s.id)).terms)
+    seen = Seen.of(s.buyer.send(Server.tenders.overview(s.id)).terms)
     both = [
       s.buyer.new_call(publishing(s.id, new_answer(:minor, "Sambirano beans qualify."))),
       s.buyer.new_call(Server.bidders.invite(s.id, seen, [], [], [id])),
