@@ -6,7 +6,7 @@ import server/two_worlds
 import ./acknowledgments
 import ./answers { NewAnswer }
 import ./bidders
-import ./cast { Firm, accept, invited, new_contact, new_firm, set_disabled, signed_in }
+import ./cast { Firm, accept, invited, new_contact, new_firm, rename, set_disabled, signed_in }
 import ./documents
 import ./main { play }
 import ./people
@@ -14,10 +14,10 @@ import ./questions
 import ./record
 import ./revisions { NewChange }
 import ./scene {
-  Scene, add_to_draft, changing, file, id_of, invite, link_to, march, new_answer, new_draft,
-  open_tender, publishing, upload_of,
+  Scene, add_to_draft, file, id_of, invite, link_to, march, new_answer, new_draft, open_tender,
+  publishing, upload_of,
 }
-import ./suppliers { Company }
+import ./suppliers
 import ./tenders { Terms }
 
 // This fails if a supplier can see or change what's another's, or use what's only for buyers. It
@@ -120,8 +120,7 @@ test "a latecomer can't tell from the documents that a rival has had them for a 
     with scenarios {
   set_time_limit(5m)
   two_worlds.run(play, worlds => {
-    first = open_tender()
-    s = Scene { ..first, id: new_draft(first.buyer, "Butter", march(10)) }
+    s = open_tender().with_draft()
     add_to_draft(s.buyer, s.id, "Contract.pdf")
     link = link_to(s.buyer, s.id, "Contract.pdf")
     _ = worlds.secretly(owner: s.buyer, outsiders: [s.rio.contact], () => {
@@ -144,12 +143,12 @@ test "a supplier sees no sign of a draft's file, or of one in an answer that's r
     draft = new_draft(s.buyer, "Butter", march(10))
     changes: List<NewChange> = [:replace(id_of(s.buyer, s.id, "Prices.xlsx"), file("Next.xlsx"))]
     _ = worlds.secretly(owner: s.buyer, outsiders: [s.rio.contact, anonymous()], () => {
-      expect s.buyer.send(changing(s.id, new_answer(:minor), changes)) fails _
+      expect s.buyer.send(publishing(s.id, new_answer(:minor), changes: changes)) fails _
       s.buyer.post_call(Server.documents.add(draft, "Contract.pdf", upload_of("secret")))
     })
 
     try_to_change(s, s.rio.contact, "Prices.xlsx")
-    _ = s.buyer.send(changing(s.id, new_answer(:material), changes))
+    _ = s.buyer.send(publishing(s.id, new_answer(:material), changes: changes))
   })
 }
 
@@ -159,7 +158,7 @@ fn try_to_change(s: Scene, contact: TestClient, name: Str) {
   for reply in [
     contact.post_call(Server.documents.add(s.id, name, upload_of("mine"))),
     contact.post_call(Server.documents.remove(s.id, id)),
-    contact.post_call(changing(s.id, new_answer(:material), [:replace(id, file(name))])),
+    contact.post_call(publishing(s.id, new_answer(:material), changes: [:replace(id, file(name))])),
   ] {
     expect reply.status() == 403
   }
@@ -167,9 +166,7 @@ fn try_to_change(s: Scene, contact: TestClient, name: Str) {
 
 // Puts the words in each field that a buyer fills in about one supplier.
 fn describe_asante(s: Scene, words: Str) -> Reply {
-  was = Company { name: "Asante Cocoa Ltd", country: "" }
-  change = Edit.of(was, Company { name: words, country: words })
-  _ = s.buyer.send(Server.suppliers.update(s.asante.id, change))
+  rename(s.buyer, s.asante.id, words, country: words)
   s.buyer.post_call(Server.suppliers.add_contact(s.asante.id, words, "kofi@example.com"))
 }
 
@@ -198,9 +195,7 @@ const only_for_admins = """
 fn set_up_supplier(name: Str) -> Customer {
   admin = signed_in("admin")
   firm = new_firm(admin, "{name} coco", name)
-  misspelled = Company { name: "{name} coco", country: "" }
-  correction = Edit.of(misspelled, Company { ..misspelled, name: "{name} cocoa" })
-  _ = admin.send(Server.suppliers.update(firm.id, correction))
+  rename(admin, firm.id, "{name} cocoa")
   withdraw_contact(admin, firm, name)
   signed_out = new_contact(admin, firm.id, "old-{name}")
   expect signed_out.post("/_calls/sign_out", "").status() == 204
@@ -259,10 +254,10 @@ fn hold_tender(buyer: TestClient, firm: Firm, name: Str) {
     :add(file("Map of {name}land.pdf")),
   ]
   _ = buyer.send(Server.answers.review(id, changes, answer))
-  _ = buyer.send(changing(id, answer, changes, march(31)))
-  _ = buyer.send(
-    changing(id, answer, [:withdraw(id_of(buyer, id, "Map of {name}land.pdf"))], march(31))
-  )
+  _ = buyer.send(publishing(id, answer, march(31), changes: changes))
+  _ = buyer.send(publishing(id, answer, march(31), changes: [
+    :withdraw(id_of(buyer, id, "Map of {name}land.pdf")),
+  ]))
   firm.contact.send(Server.acknowledgments.add(id, number))
   correction = NewAnswer { ..answer, corrects: number }
   _ = buyer.send(Server.answers.review(id, [], correction))

@@ -1,12 +1,10 @@
 import test_tabs { css }
 import server/scenarios { becomes_true, day, move_clock }
 import ./acknowledgments
+import ./cast { rename }
 import ./main { play }
-import ./scene {
-  Scene, add_bidder, invite, march, new_answer, new_draft, open_tender, publishing, rename,
-}
+import ./scene { Scene, add_bidder, invite, march, new_answer, new_draft, open_tender, publishing }
 import ./suppliers
-import ./tenders { Terms }
 
 test "one reworded answer settles two questions, and reaches every bidder"
     with scenarios, test_tabs {
@@ -219,12 +217,7 @@ test "a supplier can't stop the buyer from using public words, by quoting them" 
       "How long before shipment does each sample have to arrive?",
       "Each sample has to arrive ten days before its lot is shipped.",
     )
-    id = s.buyer.send(Server.tenders.create(Terms {
-      title,
-      description,
-      original_closing: march(9),
-    }))
-
+    id = new_draft(s.buyer, title, march(9), description)
     invite(s.buyer, id, [s.rio.id])
     _ = s.buyer.send(publishing(id, NewAnswer { question, text, weight: :minor }, march(9)))
     for public in [title, description, question, text] {
@@ -253,7 +246,7 @@ test "a bidder isn't named without its Corp, by a former name, or by a pasted co
   play(() => {
     s = open_tender()
     _ = add_bidder(s, "Sambirano Agro Corp.")
-    rename(s, s.asante.id, "Asante Cocoa Ltd", "Volta Beans")
+    rename(s.buyer, s.asante.id, "Volta Beans")
     s.buyer.send(Server.suppliers.add_contact(s.rio.id, "Yaw\u{a0}Boateng", "yaw@example.com"))
     names: [Str] = ["Sambirano Agro", "Asante Cocoa Ltd", "Yaw Boateng"]
     expect names.filter(name => not is_taken_for_a_name(s, "As {name} asked, yes.")) == []
@@ -281,8 +274,8 @@ test "a company is known without its legal form, before and after it's renamed" 
       name = style.replace("*", "Kokoo {i}")
       id = add_bidder(s, name)
       if not is_taken_for_a_name(s, "Ask Kokoo {i} today.") { missed.push(name) }
-      rename(s, id, name, "Second {i}")
-      rename(s, id, "Second {i}", "Third {i}")
+      rename(s.buyer, id, "Second {i}")
+      rename(s.buyer, id, "Third {i}")
       for known in ["Kokoo", "Second", "Third"] {
         if not is_taken_for_a_name(s, "Ask {known} {i} today.") { missed.push("{name}: {known}") }
       }
@@ -336,7 +329,7 @@ test "renaming a company frees any word that its name ruled out" with scenarios 
     s = open_tender()
     for i, style in styles + ["*"] {
       name = style.replace("*", "Ghana")
-      rename(s, add_bidder(s, name), name, "Kokoo {i}")
+      rename(s.buyer, add_bidder(s, name), "Kokoo {i}")
     }
 
     expect not is_taken_for_a_name(s, "Ship from the Ghana coast.")
@@ -345,17 +338,6 @@ test "renaming a company frees any word that its name ruled out" with scenarios 
 }
 
 // ## Words that aren't a supplier's own
-
-fn butter(s: Scene, description: Str, title: Str = "Butter") -> Scene {
-  id = s.buyer.send(Server.tenders.create(Terms {
-    title,
-    description,
-    original_closing: march(10),
-  }))
-
-  invite(s.buyer, id, [s.asante.id, s.rio.id])
-  Scene { ..s, id }
-}
 
 // The field that's refused as a supplier's own words. Any other answer has to have no warning.
 fn copied_field(s: Scene, question: Str, text: Str) -> Text? {
@@ -374,8 +356,10 @@ test "a short sentence from the terms can be an answer, though a supplier has as
   play(() => {
     first = open_tender()
     (question, text) = ("Which currency do you pay in?", "Payment is in Swiss francs.")
-    s = butter(first, "We buy 40 tonnes. Payment is in Swiss francs. Bids go to our office.")
-    other = butter(first, "Prepayment is in Swiss francs.")
+    s = first.with_draft(
+      description: "We buy 40 tonnes. Payment is in Swiss francs. Bids go to our office."
+    ).opened()
+    other = first.with_draft(description: "Prepayment is in Swiss francs.").opened()
     for id in [s.id, other.id] {
       _ = s.asante.contact.send(Server.questions.ask(id, "Payment is in Swiss francs?"))
     }
@@ -410,7 +394,7 @@ test "a question is a supplier's own just if it isn't public, or a text of a wor
     words = "So each lot has to reach Basel by rail before May then".words().list()
     var public: List<Text> = ["Butter", "None", "What?", "Nothing."]
     public[place] = "Note: {words[1..words.size - 1].join(", ")}. Thanks."
-    s = butter(open_tender(), public[1], public[0])
+    s = open_tender().with_draft(public[0], description: public[1]).opened()
     _ = s.buyer.send(publishing(s.id, NewAnswer {
       question: public[2],
       text: public[3],
@@ -433,7 +417,7 @@ test "a question is a supplier's own just if it isn't public, or a text of a wor
 test "words aren't public across two places, and a short text's are counted as a reader would"
     with scenarios {
   play(() => {
-    s = butter(open_tender(), "By rail only.", "Butter for Basel")
+    s = open_tender().with_draft("Butter for Basel", description: "By rail only.").opened()
     short: [Str] = ["It's fine", "About 7.5%", "Food-grade jute", "Yes - both", "The U.S.A."]
     own: [Str] = ["Basel by rail", "Up to 9", "Is\u{a0}May\u{a0}fine", "Is\nJune\nfine"]
     for text in short + own {

@@ -2,19 +2,16 @@ import calls { Edit }
 import tasks
 import test_tabs { css, role }
 import server/scenarios { checkpoint, day, move_clock, wait }
-import ./cast { invited }
+import ./cast { add_supplier, invited }
 import ./main { play }
-import ./scene {
-  Scene, add_to_draft, change, id_of, march, names, new_draft, open_tender, replacing,
-}
+import ./scene { add_to_draft, id_of, march, names, new_draft, open_tender, replacing }
 import ./screens { choose_bidders }
-import ./suppliers { Company }
 
 test "inviting suppliers opens a draft, and warns of one who can't sign in"
     with scenarios, test_tabs {
   play(() => {
     s = open_tender()
-    _ = s.buyer.send(Server.suppliers.add(Company { name: "Sambirano", country: "" }))
+    _ = add_supplier(s.buyer, "Sambirano")
     tab = s.buyer.open_tab("/tenders/{new_draft(s.buyer, "Butter", march(9))}/bidders")
     for (typed, name) in [("samb", "Sambirano"), ("rio", "Río Verde S.A.")] {
       tab.type("Suppliers to invite", typed)
@@ -105,20 +102,18 @@ test "an invitation that's sent with any other documents is refused" with scenar
 
 test "inviting a supplier warns of each version whose name points to it" with scenarios, test_tabs {
   play(() => {
-    s = open_tender()
-    id = new_draft(s.buyer, "Butter", march(10))
-    for name in ["Asante_Cocoa_prices.xlsx", "Paredes.pdf"] { add_to_draft(s.buyer, id, name) }
-    expect scene.invite(s.buyer, id, [s.asante.id]) fails e and e.code == "ask_again"
-    tab = choose_bidders(s, id, ["Asante Cocoa Ltd"])
+    s = open_tender().with_draft()
+    for name in ["Asante_Cocoa_prices.xlsx", "Paredes.pdf"] { add_to_draft(s.buyer, s.id, name) }
+    expect scene.invite(s.buyer, s.id, [s.asante.id]) fails e and e.code == "ask_again"
+    tab = choose_bidders(s, s.id, ["Asante Cocoa Ltd"])
     expect tab.texts(css("dialog p"))[0].contains(
       "away: • The file name “Asante_Cocoa_prices.xlsx” has “asante cocoa”, from the name of Asante Cocoa Ltd"
     )
     tab.click("Accept and send")
 
-    butter = Scene { ..s, id }
-    _ = change(butter, :material, [replacing(butter, "Paredes.pdf", "Walls.pdf")])
-    expect scene.invite(s.buyer, id, [s.rio.id]) fails e and e.code == "ask_again"
-    later = choose_bidders(s, id, ["Río Verde S.A."])
+    _ = s.publish(:material, changes: [replacing(s, "Paredes.pdf", "Walls.pdf")])
+    expect scene.invite(s.buyer, s.id, [s.rio.id]) fails e and e.code == "ask_again"
+    later = choose_bidders(s, s.id, ["Río Verde S.A."])
     for words in [
       "The board doesn't read inside a file.",
       "• Paredes.pdf, version 1, 18 bytes (no longer current) • Walls.pdf, version 2, 40 bytes",

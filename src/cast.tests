@@ -1,4 +1,5 @@
 // The people in a scene. Each has an address at example.com, and the password "a-password".
+import calls { Edit }
 import server/scenarios {
   Checkpoint, TestClient, anonymous, as_user, becomes_true, checkpoint, last_as_reply,
 }
@@ -48,8 +49,19 @@ pub fn buyer_id(staff: TestClient, name: Str) -> Text {
 // A supplier's id, and its first contact, who is signed in.
 pub data Firm { id: Text, contact: TestClient }
 
+// Returns its id.
+pub fn add_supplier(buyer: TestClient, name: Str) -> Text {
+  buyer.send(Server.suppliers.add(Company { name, country: "" }))
+}
+
+pub fn rename(buyer: TestClient, supplier_id: Str, name: Str, country: Str = "") {
+  listed = buyer.send(Server.suppliers.list())
+  was = listed.first_where(it => it.id == supplier_id)?.company else panic("not listed")
+  _ = buyer.send(Server.suppliers.update(supplier_id, Edit.of(was, Company { name, country })))
+}
+
 pub fn new_firm(buyer: TestClient, name: Str, contact_name: Str) -> Firm {
-  id = buyer.send(Server.suppliers.add(Company { name, country: "" }))
+  id = add_supplier(buyer, name)
   Firm { id, contact: new_contact(buyer, id, contact_name) }
 }
 

@@ -5,8 +5,8 @@ import server/scenarios { anonymous, count_files_containing, day, move_clock, wa
 import ./cast { set_disabled }
 import ./main { play }
 import ./scene {
-  add_to_draft, change, cocoa_beans, file, id_of, invite, link_to, march, names, new_draft,
-  open_tender, replacing, upload_of, withdrawing,
+  add_to_draft, file, id_of, invite, link_to, march, names, new_draft, open_tender, replacing,
+  tender_with_documents, upload_of, withdrawing,
 }
 import ./tenders { Terms }
 
@@ -164,15 +164,15 @@ test "a buyer adds and removes a draft's documents, and a supplier reads what's 
 test "the tab sets ended versions apart, and each answer shows its own changes"
     with scenarios, test_tabs {
   play(() => {
-    s = cocoa_beans()
+    s = tender_with_documents()
     move_clock(day * 3)
-    _ = change(s, :material, [
+    _ = s.publish(:material, changes: [
       replacing(s, "Specification.pdf", "Spec B.pdf"),
       :add(file("Route.pdf", 1_500)),
     ])
     move_clock(day)
     _ = s.publish(:minor)
-    _ = change(s, :material, [
+    _ = s.publish(:material, changes: [
       withdrawing(s, "Route.pdf"),
       replacing(s, "Spec B.pdf", "A spec.pdf"),
     ])

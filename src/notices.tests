@@ -12,8 +12,8 @@ import ./questions
 import ./reset
 import ./revisions { NewChange }
 import ./scene {
-  Scene, change, changing, cocoa_beans, file, invite, march, new_answer, new_draft, open_tender,
-  publishing, replacing, withdrawing,
+  Scene, file, invite, march, new_answer, new_draft, open_tender, publishing, replacing,
+  tender_with_documents, withdrawing,
 }
 import ./suppliers
 
@@ -399,7 +399,7 @@ test "an answer's mail names its changes, and an invitation's the current docume
       == ["- Old.pdf, version 1", "- Prices.xlsx, version 1", "- Specification.pdf, version 1"]
 
     since = checkpoint()
-    _ = change(s, :material, [
+    _ = s.publish(:material, changes: [
       replacing(s, "Specification.pdf", "Spécification B.pdf"),
       withdrawing(s, "Old.pdf"),
       :add(file("annex.pdf")),
@@ -447,7 +447,7 @@ const please_acknowledge: Text = "This could change your bid. Please acknowledge
 test "an answer's mail says if it was corrected before it could be sent" with scenarios {
   is_held_up = each(true, false)
   play(() => {
-    s = cocoa_beans()
+    s = tender_with_documents()
     wait(30s)
     since = checkpoint()
     if is_held_up { set_peer("smtp", :status(451)) }
@@ -487,19 +487,19 @@ test "an answer's mail says if it was corrected before it could be sent" with sc
 
 test "an answer's mail says which of its files have been replaced or withdrawn" with scenarios {
   play(() => {
-    s = cocoa_beans()
+    s = tender_with_documents()
     s.buyer.send(Server.suppliers.add_contact(s.rio.id, "Yaw", "yaw@example.com"))
     wait(30s)
     since = checkpoint()
     set_peer("smtp", :status(452))
-    _ = change(s, :material, [
+    _ = s.publish(:material, changes: [
       replacing(s, "Prices.xlsx", "Prices B.xlsx"),
       :add(file("Map.pdf")),
       :add(file("Route.pdf")),
     ])
     wait(1m)
     move_clock(3h)
-    _ = change(s, :material, [
+    _ = s.publish(:material, changes: [
       replacing(s, "Prices B.xlsx", "Prices C.xlsx"),
       withdrawing(s, "Map.pdf"),
     ])
@@ -560,7 +560,7 @@ fn compare_with_standing(turns: [Turn]) {
       changes.push(:add(file("{number}.pdf")))
     }
 
-    _ = s.buyer.send(changing(s.id, answer, changes))
+    _ = s.buyer.send(publishing(s.id, answer, changes: changes))
     standings.push(Standing {})
     uncorrected.push(number)
     if changes is [:add(_) | :replace(_, _)] { current.push(number) }

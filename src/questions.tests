@@ -1,10 +1,8 @@
-import calls { Edit }
 import test_tabs { css }
 import server/scenarios { becomes_true, wait }
-import ./cast { new_contact }
+import ./cast { new_contact, rename }
 import ./main { play }
 import ./scene { open_tender }
-import ./suppliers { Company }
 
 test "a question reaches the buyer and the asker's colleagues, but no rival"
     with scenarios, test_tabs {
@@ -32,9 +30,7 @@ test "a buyer can't answer by renaming a supplier, or by naming a contact"
   play(() => {
     s = open_tender()
     _ = s.asante.contact.send(Server.questions.ask(s.id, "Bulk?"))
-    was = Company { name: "Asante Cocoa Ltd", country: "" }
-    renaming = Edit.of(was, Company { ..was, name: "Yes, bulk is fine for you" })
-    _ = s.buyer.send(Server.suppliers.update(s.asante.id, renaming))
+    rename(s.buyer, s.asante.id, "Yes, bulk is fine for you")
     kofi = new_contact(s.buyer, s.asante.id, "Kofi (bulk is fine)")
     _ = kofi.send(Server.questions.ask(s.id, "Bags?"))
 

@@ -1,18 +1,17 @@
-import calls { Edit }
 import test_tabs { css }
 import server/scenarios { TestClient, anonymous, checkpoint, day, kill, move_clock, start, wait }
 import ./answers { NewAnswer }
 import ./bidders
-import ./cast { new_contact, new_firm, set_disabled }
+import ./cast { new_contact, new_firm, rename, set_disabled }
 import ./documents
 import ./main { play }
 import ./people
 import ./revisions { NewChange }
 import ./scene {
-  Scene, add_to_draft, change, changing, cocoa_beans, file, id_of, invite, link_to, march,
-  new_answer, new_draft, open_tender, replacing, uploads_of, withdrawing,
+  Scene, add_to_draft, file, id_of, invite, link_to, march, new_answer, new_draft, open_tender,
+  publishing, replacing, tender_with_documents, withdrawing,
 }
-import ./suppliers { Company }
+import ./suppliers
 import ./tenders
 
 test "a buyer downloads the record in order, and a supplier can't" with scenarios, test_tabs {
@@ -38,11 +37,6 @@ test "a buyer downloads the record in order, and a supplier can't" with scenario
   })
 }
 
-fn rename_asante(s: Scene, was: Str, name: Str) {
-  change = Edit.of(Company { name: was, country: "" }, Company { name, country: "" })
-  _ = s.buyer.send(Server.suppliers.update(s.asante.id, change))
-}
-
 test "a closed tender keeps the names that it closed with, and an open one follows a change"
     with scenarios {
   play(() => {
@@ -52,13 +46,13 @@ test "a closed tender keeps the names that it closed with, and an open one follo
     _ = s.asante.contact.send(Server.questions.ask(s.id, "Why?"))
     s.asante.contact.send(Server.acknowledgments.add(s.id, s.publish(:material)))
     move_clock(day * 9 + 13h + 59m)  // to the last minute
-    rename_asante(s, "Asante Cocoa Ltd", "Ashanti")
+    rename(s.buyer, s.asante.id, "Ashanti")
     sheet = s.buyer.send(Server.record.sheet(s.id))
     expect csv.rows(sheet, ',').count(row => row[2] == "Ashanti") == 3
 
     move_clock(1m)
-    for (was, name) in [("Ashanti", "Volta"), ("Volta", "Zuarungu")] {
-      rename_asante(s, was, name)
+    for name in ["Volta", "Zuarungu"] {
+      rename(s.buyer, s.asante.id, name)
       expect s.buyer.send(Server.record.sheet(s.id)) == sheet
       expect s.buyer.send(Server.bidders.list(s.id)).map(it => it.name)
         == ["Ashanti", "Río Verde S.A."]
@@ -90,17 +84,14 @@ fn document_lines(s: Scene) -> List<Text> {
 }
 
 fn add_note(s: Scene) {
-  uploads = uploads_of([concat(["abc"])])
+  contents: List<List<u8>> = [concat(["abc"])]
   changes: List<NewChange> = [:add(file("Note.txt", 3))]
-  _ = s.buyer.send(
-    Server.answers.publish(s.id, [], march(10), changes, uploads, new_answer(:minor))
-  )
+  _ = s.buyer.send(publishing(s.id, new_answer(:minor), changes: changes, contents: contents))
 }
 
 test "the record has each version that went out, and each withdrawal" with scenarios {
   play(() => {
-    first = open_tender()
-    s = Scene { ..first, id: new_draft(first.buyer, "Butter", march(10)) }
+    s = open_tender().with_draft()
     for name in ["Prices.xlsx", "Old.pdf"] { add_to_draft(s.buyer, s.id, name, "1") }
     s.buyer.send(Server.documents.remove(s.id, id_of(s.buyer, s.id, "Old.pdf")))
     expect document_lines(s) == []
@@ -112,7 +103,10 @@ test "the record has each version that went out, and each withdrawal" with scena
 
     add_note(s)
     move_clock(1h)
-    _ = change(s, :material, [replacing(s, "Prices.xlsx", "B"), withdrawing(s, "Note.txt")])
+    _ = s.publish(:material, changes: [
+      replacing(s, "Prices.xlsx", "B"),
+      withdrawing(s, "Note.txt"),
+    ])
     expect document_lines(s) == [
       "2027-03-01 11:00|Document sent with the terms|Prices.xlsx, version 1, 1 byte, SHA-256 6b86b273ff34fce19d6b804eff5a3f5747ada4eaa22f1d49c01e52ddb7875b4b",
       "2027-03-01 12:00|Document added by answer 1|Note.txt, version 1, 3 bytes, SHA-256 ba7816bf8f01cfea414140de5dae2223b00361a396177a9cb410ff61f20015ad",
@@ -124,7 +118,7 @@ test "the record has each version that went out, and each withdrawal" with scena
 
 test "the documents and the record outlast closing and a restart" with scenarios {
   play(() => {
-    s = cocoa_beans()
+    s = tender_with_documents()
     add_note(s)
     (ama, sheet) = (s.asante.contact, s.buyer.send(Server.record.sheet(s.id)))
     links = ["Note.txt", "Prices.xlsx", "Specification.pdf"].map(name => link_to(ama, s.id, name))
@@ -140,8 +134,7 @@ test "the documents and the record outlast closing and a restart" with scenarios
 test "the buyer's record is these very bytes, with a latecomer and each kind of line"
     with scenarios {
   play(() => {
-    first = open_tender()
-    s = Scene { ..first, id: new_draft(first.buyer, "Butter", march(10)) }
+    s = open_tender().with_draft()
     (ama, luis) = (s.asante.contact, s.rio.contact)
     add_to_draft(s.buyer, s.id, "Prices.xlsx", "1")
     expect s.buyer.send(Server.record.sheet(s.id))
@@ -155,7 +148,10 @@ test "the buyer's record is these very bytes, with a latecomer and each kind of 
     correction = NewAnswer { ..new_answer(:material), question_ids: [asked], corrects: 1 }
     changes = [replacing(s, "Prices.xlsx", "B"), withdrawing(s, "Note.txt")]
     luis.send(
-      Server.acknowledgments.add(s.id, s.buyer.send(changing(s.id, correction, changes, march(11))))
+      Server.acknowledgments.add(
+        s.id,
+        s.buyer.send(publishing(s.id, correction, march(11), changes: changes)),
+      )
     )
 
     move_clock(1h)
@@ -194,8 +190,8 @@ fn buyers_texts(s: Scene, what: Str) -> List<Text> {
   rows.filter(row => row[1] == what).map(row => row[4])
 }
 
-// What a record of `cocoa_beans` starts with, for a supplier that's invited at that time. `outcome`
-// is the specification's.
+// What a record of `tender_with_documents` starts with, for a supplier that's invited at that time.
+// `outcome` is the specification's.
 fn opening_lines(s: Scene, outcome: Str, at: Str = "2027-03-01 10:00") -> List<Text> {
   [specification, prices] = buyers_texts(s, "Document sent with the terms") else never
   [
@@ -207,7 +203,7 @@ fn opening_lines(s: Scene, outcome: Str, at: Str = "2027-03-01 10:00") -> List<T
 
 // Ends at 08:30 on Friday 5 March.
 fn first_week() -> Scene {
-  s = cocoa_beans()
+  s = tender_with_documents()
   move_clock(23h)
   asked = s.asante.contact.send(Server.questions.ask(s.id, "May we ship in May?"))
   move_clock(2h)
@@ -215,7 +211,7 @@ fn first_week() -> Scene {
   move_clock(47h)
   answer = NewAnswer { ..new_answer(:material), question_ids: [asked] }
   changes = [replacing(s, "Specification.pdf", "Spécification B.pdf")]
-  _ = s.buyer.send(changing(s.id, answer, changes, march(11)))
+  _ = s.buyer.send(publishing(s.id, answer, march(11), changes: changes))
   move_clock(22h + 30m)
   s.asante.contact.send(Server.acknowledgments.add(s.id, 1))
   s
@@ -232,7 +228,7 @@ fn first_answers_lines(s: Scene) -> List<Text> {
 
 test "a supplier's record starts with its invitation and the draft's documents" with scenarios {
   play(() => {
-    s = cocoa_beans()
+    s = tender_with_documents()
     sheet = s.asante.contact.send(Server.record.own(s.id))
     expect sheet.starts_with("\u{feff}Swiss time,Event,Person,Text,Outcome\r\n")
     lines = own_lines(s.asante.contact, s.id)
@@ -290,8 +286,8 @@ fn all_records(s: Scene, late: TestClient) -> List<Text> {
 test "every record says which answer replaced or withdrew a version, also after closing"
     with scenarios {
   play(() => {
-    s = cocoa_beans()
-    _ = change(s, :material, [
+    s = tender_with_documents()
+    _ = s.publish(:material, changes: [
       replacing(s, "Prices.xlsx", "Prices B.xlsx"),
       withdrawing(s, "Specification.pdf"),
     ])
@@ -312,7 +308,7 @@ test "every record says which answer replaced or withdrew a version, also after 
     expect all_records(s, late.contact).map(it => outcomes(it))
       == [terms + changes, terms + changes, changes + terms]
 
-    _ = change(s, :material, [replacing(s, "Prices B.xlsx", "Prices C.xlsx")])
+    _ = s.publish(:material, changes: [replacing(s, "Prices B.xlsx", "Prices C.xlsx")])
     changes[0].add("Replaced by answer 2")
     latest: List<Text> = ["Document replaced by answer 2|Prices C.xlsx|"]
     records = all_records(s, late.contact)
@@ -326,7 +322,7 @@ test "every record says which answer replaced or withdrew a version, also after 
 test "colleagues get the same record, and it keeps the address of one who is disabled"
     with scenarios {
   play(() => {
-    s = cocoa_beans()
+    s = tender_with_documents()
     (ama, kofi) = (s.asante.contact, new_contact(s.buyer, s.asante.id, "Kofi Mensah"))
     first = kofi.send(Server.questions.ask(s.id, "Why?"))
     second = kofi.send(Server.questions.ask(s.id, "When?"))
@@ -357,7 +353,7 @@ test "colleagues get the same record, and it keeps the address of one who is dis
 
 test "a question of two lines is one cell, which Excel won't take for a formula" with scenarios {
   play(() => {
-    s = cocoa_beans()
+    s = tender_with_documents()
     _ = s.rio.contact.send(Server.questions.ask(s.id, "=1+1, \"fèves\"\nor not?"))
     cell: Text = "'=1+1, \"fèves\"\nor not?"
     expect csv.rows(s.rio.contact.send(Server.record.own(s.id)), ',')[4..]
@@ -369,7 +365,7 @@ test "a question of two lines is one cell, which Excel won't take for a formula"
 test "to a contact who isn't invited, a tender has no record, as if it didn't exist"
     with scenarios {
   play(() => {
-    s = cocoa_beans()
+    s = tender_with_documents()
     (id, ama, luis) = (new_draft(s.buyer, "Butter", march(10)), s.asante.contact, s.rio.contact)
     missing = ama.post_call(Server.record.own("nothing"))
     expect missing.status() == 404 and ama.post_call(Server.record.own(id)) == missing
@@ -410,7 +406,7 @@ test "a contact downloads the same file before and after closing, on a phone too
 
 test "a supplier's buttons fit on a small phone" with scenarios, test_tabs {
   play(() => {
-    s = cocoa_beans()
+    s = tender_with_documents()
     phone = s.asante.contact.open_tab("/tenders/{s.id}/answers")
     phone.resize(320, 640)
     boxes = ["Download record", "Ask a question"].map(label => phone.bounding_box(label))
@@ -454,8 +450,7 @@ fn cut_down(sheet: Str, company: Str) -> List<Text> {
 
 // Río Verde is invited late. The tender closes on 31 March, so it's open throughout.
 fn compare_with_buyers(steps: [Step]) {
-  first = open_tender()
-  s = Scene { ..first, id: new_draft(first.buyer, "Butter", march(31)) }
+  s = open_tender().with_draft(closing: march(31))
   for name in ["Contract.pdf", "0.pdf"] { add_to_draft(s.buyer, s.id, name) }
   invite(s.buyer, s.id, [s.asante.id])
   contacts = [s.asante.contact, new_contact(s.buyer, s.asante.id, "Kofi Mensah"), s.rio.contact]
@@ -470,7 +465,7 @@ fn compare_with_buyers(steps: [Step]) {
           :waits => {}
           :withdrawn => contacts[Int(who)].send(Server.questions.withdraw(s.id, id))
           :set_aside => s.buyer.send(Server.questions.set_aside(s.id, id))
-          :answered => _ = s.buyer.send(changing(s.id, answer, [], march(31)))
+          :answered => _ = s.buyer.send(publishing(s.id, answer, march(31)))
         }
       }
       :acknowledge(who) => if latest > 0 {
@@ -482,10 +477,11 @@ fn compare_with_buyers(steps: [Step]) {
           corrects: if latest > 0 { latest } else { none },
         }
 
-        latest = s.buyer.send(changing(s.id, answer, [], march(31)))
+        latest = s.buyer.send(publishing(s.id, answer, march(31)))
       }
       :replace_a_document => {
-        latest = change(s, :material, [replacing(s, "{replaced}.pdf", "{replaced + 1}.pdf")])
+        latest =
+          s.publish(:material, changes: [replacing(s, "{replaced}.pdf", "{replaced + 1}.pdf")])
         replaced += 1
       }
       :invite_rio => {

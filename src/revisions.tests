@@ -7,14 +7,14 @@ import ./answers { NewAnswer, Weight }
 import ./cast { invited, new_firm }
 import ./main { play }
 import ./scene {
-  Scene, add_to_draft, bytes_of, change, changing, cocoa_beans, file, id_of, invite, link_to, march,
-  new_answer, new_draft, no_files, open_tender, replacing, uploads_of, withdrawing,
+  Scene, add_to_draft, bytes_of, file, id_of, invite, link_to, march, new_answer, new_draft,
+  open_tender, publishing, replacing, tender_with_documents, withdrawing,
 }
 import ./tenders
 import ./warnings { Match }
 
 fn refusal(s: Scene, weight: Weight, changes: List<NewChange>) -> Text {
-  number = change(s, weight, changes) catch e { return e.message }
+  number = s.publish(weight, changes: changes) catch e { return e.message }
   "It's answer {number}."
 }
 
@@ -39,12 +39,12 @@ fn owed(s: Scene, contact: TestClient) -> List<Int> {
 
 test "a replacement is material, and everyone can download both versions" with scenarios {
   play(() => {
-    s = cocoa_beans()
+    s = tender_with_documents()
     move_clock(day * 3)
     changes = [replacing(s, "Specification.pdf", "Spécification B.pdf")]
     expect refusal(s, :minor, changes)
       == "Bids may rest on “Specification.pdf”, so an answer that replaces or withdraws it is material."
-    expect change(s, :material, changes) == 1 and s.closing() == march(11)
+    expect s.publish(:material, changes: changes) == 1 and s.closing() == march(11)
 
     move_clock(day)
     late = new_firm(s.buyer, "Sambirano Export Ltd", "Hery Rakoto")
@@ -68,16 +68,17 @@ test "a replacement is material, and everyone can download both versions" with s
 test "a minor answer adds a document, a correction leaves it, and a material one withdraws it"
     with scenarios {
   play(() => {
-    (s, _) = (cocoa_beans(), move_clock(day * 4))
+    (s, _) = (tender_with_documents(), move_clock(day * 4))
     expect refusal(s, :minor, [:add(file("prices.XLSX"))])
       == "“prices.XLSX” has a name that's taken, by “Prices.xlsx”."
-    expect change(s, :minor, [:add(file("Route.pdf"))]) == 1
+    expect s.publish(:minor, changes: [:add(file("Route.pdf"))]) == 1
     expect s.closing() == march(10) and owed(s, s.rio.contact) == []
-    expect s.buyer.send(changing(s.id, NewAnswer { ..new_answer(:minor), corrects: 1 }, [])) == 2
+    expect s.buyer.send(publishing(s.id, NewAnswer { ..new_answer(:minor), corrects: 1 })) == 2
     expect listing(s.rio.contact, s.id)[1] == "Route.pdf v1 from 1"
 
     expect refusal(s, :minor, [withdrawing(s, "Route.pdf")]).ends_with("is material.")
-    expect change(s, :material, [withdrawing(s, "Route.pdf")]) == 3 and s.closing() == march(12)
+    expect s.publish(:material, changes: [withdrawing(s, "Route.pdf")]) == 3
+      and s.closing() == march(12)
     expect listing(s.rio.contact, s.id)[1] == "Route.pdf v1 from 1, withdrawn by 3"
     expect s.rio.contact.get(link_to(s.buyer, s.id, "Route.pdf")).bytes()
       == bytes_of(file("Route.pdf"))
@@ -89,7 +90,7 @@ test "a minor answer adds a document, a correction leaves it, and a material one
 test "one wrong change stops the whole answer, and leaves no file and no mail" with scenarios {
   set_time_limit(5m)
   play(() => {
-    s = cocoa_beans()
+    s = tender_with_documents()
     other = new_draft(s.buyer, "Butter", march(9))
     add_to_draft(s.buyer, other, "Secret.pdf")
     wait(30s)
@@ -115,8 +116,9 @@ test "one wrong change stops the whole answer, and leaves no file and no mail" w
     expect s.buyer.send(Server.answers.review(s.id, large, new_answer(:minor))) fails e
       and e.message == "“Large.pdf” is over 10,000,000 bytes."
     expect refusal(s, :minor, large) == "That file is too large."  // Stet stops reading it.
-    for uploads in [no_files, uploads_of([[]])] {
-      publish = Server.answers.publish(s.id, [], march(10), [map], uploads, new_answer(:minor))
+    none_or_empty: List<List<List<u8>>> = [[], [[]]]
+    for contents in none_or_empty {
+      publish = publishing(s.id, new_answer(:minor), changes: [map], contents: contents)
       expect s.buyer.send(publish) fails e and e.message.contains("aren't those that were listed")
     }
 
@@ -124,16 +126,18 @@ test "one wrong change stops the whole answer, and leaves no file and no mail" w
     expect s.rio.contact.send(Server.answers.list(s.id)) == []
       and listing(s.rio.contact, s.id) == before
     expect since.outgoing_calls("MAIL").is_empty() and count_files_containing("Map.pdfMap.pdf") == 0
-    expect change(s, :minor, [map, :add(file("Large.pdf", 10_000_000))]) == 1
+    expect s.publish(:minor, changes: [map, :add(file("Large.pdf", 10_000_000))]) == 1
   })
 }
 
 test "if two buyers replace one version at once, just one of them does" with scenarios {
   set_time_limit(5m)
   play(() => {
-    (s, ruth) = (cocoa_beans(), invited("ruth").0)
+    (s, ruth) = (tender_with_documents(), invited("ruth").0)
     both = [(s.buyer, "A.xlsx"), (ruth, "B.xlsx")].map(((buyer, name)) => {
-      buyer.new_call(changing(s.id, new_answer(:material), [replacing(s, "Prices.xlsx", name)]))
+      buyer.new_call(publishing(s.id, new_answer(:material), changes: [
+        replacing(s, "Prices.xlsx", name),
+      ]))
     })
 
     statuses = simulate(only: [], () => tasks.map_index(2, i => both[i].send().status()))
@@ -150,9 +154,9 @@ test "an answer and its files appear together and once, even if the server crash
     with scenarios {
   set_time_limit(5m)
   play(() => {
-    s = cocoa_beans()
+    s = tender_with_documents()
     changes = [replacing(s, "Prices.xlsx", "B.xlsx"), :add(file("Map.pdf"))]
-    publish = changing(s.id, new_answer(:material), changes)
+    publish = publishing(s.id, new_answer(:material), changes: changes)
     same_call = s.buyer.with_header("idempotency-key", "first-answer")
     _ = simulate(() => same_call.post_call(publish))
     count = s.rio.contact.send(Server.answers.list(s.id)).size
@@ -171,7 +175,7 @@ test "an answer and its files appear together and once, even if the server crash
 test "a file's name is refused or warned of as an answer's text is, and its inside isn't read"
     with scenarios {
   play(() => {
-    s = cocoa_beans()
+    s = tender_with_documents()
     answer = new_answer(:material)
     for is_new in [true, false] {
       bring = [file("Asante_Cocoa_prices.xlsx"), file("Owusu notes {is_new}.pdf")].map(new => {
@@ -188,18 +192,18 @@ test "a file's name is refused or warned of as an answer's text is, and its insi
         words: "asante cocoa",
       }
 
-      expect s.buyer.send(changing(s.id, answer, [bring[0]], accepted: [forged])) fails e
+      expect s.buyer.send(publishing(s.id, answer, changes: [bring[0]], accepted: [forged])) fails e
         and e.message
           == "“Asante_Cocoa_prices.xlsx” names Asante Cocoa Ltd, which would tell the others who is bidding."
-      expect s.buyer.send(changing(s.id, answer, [bring[1]])) fails e and e.code == "ask_again"
-      expect s.buyer.send(changing(s.id, answer, [bring[1]], accepted: matches)) succeeds
+      expect s.buyer.send(publishing(s.id, answer, changes: [bring[1]])) fails e
+        and e.code == "ask_again"
+      expect s.buyer.send(publishing(s.id, answer, changes: [bring[1]], accepted: matches)) succeeds
     }
 
-    uploads = uploads_of([concat(["Asante Cocoa Ltd"])])
-    notes =
-      Server.answers.publish(s.id, [], march(10), [:add(file("Notes.txt", 16))], uploads, answer)
+    contents: List<List<u8>> = [concat(["Asante Cocoa Ltd"])]
+    notes = publishing(s.id, answer, changes: [:add(file("Notes.txt", 16))], contents: contents)
     expect s.buyer.send(notes) == 3
-    expect change(s, :material, [withdrawing(s, "Owusu notes true.pdf")]) == 4
+    expect s.publish(:material, changes: [withdrawing(s, "Owusu notes true.pdf")]) == 4
   })
 }
 
@@ -258,7 +262,7 @@ fn compare_with_model(answers: [(Bool, List<Step>)]) {
     })
 
     answer = new_answer(if is_material { :material } else { :minor })
-    status = s.buyer.post_call(changing(s.id, answer, changes)).status()
+    status = s.buyer.post_call(publishing(s.id, answer, changes: changes)).status()
     expected = model(rows, steps, number, is_material)
     expect status == if expected is none { 400 } else { 200 }
     if expected is some(after) { (rows, number) = (after, number + 1) }
@@ -315,7 +319,7 @@ fn dialog_text(tab: BrowserTab) -> Text { tab.texts(css("dialog p"))[0] }
 test "a buyer withdraws, replaces and adds in one answer, and confirms each"
     with scenarios, test_tabs {
   play(() => {
-    s = cocoa_beans()
+    s = tender_with_documents()
     tab = start_answer(s, s.buyer, :minor)
     choose(tab, "Add documents", "Wrong.pdf", "wrong")
     tab.click("Undo: Adds Wrong.pdf (5 bytes)")
@@ -351,7 +355,7 @@ test "an answer that has to be confirmed three times goes out once, with its fil
     with scenarios, test_tabs {
   set_time_limit(5m)
   play(() => {
-    s = cocoa_beans()
+    s = tender_with_documents()
     move_clock(day * 2 + 13h + 55m)
     tab = start_answer(s, s.buyer, :material)
     choose(tab, "Replace Prices.xlsx", "Prices B.xlsx", "second")
@@ -372,11 +376,11 @@ test "an answer that has to be confirmed three times goes out once, with its fil
 test "a buyer whose colleague replaced it first is told why, and keeps their text"
     with scenarios, test_tabs {
   play(() => {
-    s = cocoa_beans()
+    s = tender_with_documents()
     tab = start_answer(s, invited("ruth").0, :material)
     choose(tab, "Replace Prices.xlsx", "Prices.xlsx", "mine")
     tab.click("Publish to every bidder")
-    _ = change(s, :material, [replacing(s, "Prices.xlsx", "Prices.xlsx")])
+    _ = s.publish(:material, changes: [replacing(s, "Prices.xlsx", "Prices.xlsx")])
     tab.click("Publish now")
     expect tab.is_visible(
       "“Prices.xlsx” has already been replaced by answer 1. Read that answer first."
@@ -398,7 +402,7 @@ test "the page names a file that's empty or too large, and publishes nothing"
   (size, message): (Int, Str) =
     each((0, "“Second.pdf” is empty."), (10_000_001, "“Second.pdf” is over 10,000,000 bytes."))
   play(() => {
-    s = cocoa_beans()
+    s = tender_with_documents()
     tab = start_answer(s, s.buyer, :minor)
     choose(tab, "Add documents", "Map.pdf", "a map")
     choose(tab, "Add documents", "Second.pdf", List.filled(size, u8(1)))
@@ -411,7 +415,7 @@ test "the page names a file that's empty or too large, and publishes nothing"
 test "a file that's chosen before the close and confirmed after it never goes out"
     with scenarios, test_tabs {
   play(() => {
-    s = cocoa_beans()
+    s = tender_with_documents()
     move_clock(day * 9 + 13h + 55m)
     tab = start_answer(s, s.buyer, :minor)
     choose(tab, "Add documents", "Late.pdf", "too late")

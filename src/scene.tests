@@ -1,37 +1,56 @@
-// What most scenes start from. It's Monday 1 March 2027, just after 10:00 in Switzerland.
-import calls { Edit, ExportCall, Seen, Upload, Uploads }
+// A tender for a scene to start from, and what its buyer does to it. It's Monday 1 March 2027, just
+// after 10:00 in Switzerland.
+import calls { ExportCall, Seen, Upload, Uploads }
 import time { Date }
 import server/scenarios { TestClient }
 import ../share/file_rules
 import ./answers { NewAnswer, Weight }
 import ./bidders
-import ./cast { Firm, new_firm, signed_in }
+import ./cast { Firm, add_supplier, new_firm, signed_in }
 import ./documents
 import ./revisions { NewChange, NewFile, new_files }
-import ./suppliers { Company }
 import ./tenders { Terms }
 import ./warnings { Match }
 
 pub data Scene { id: Text, buyer: TestClient, asante: Firm, rio: Firm }
 
-pub const no_files: Uploads<5, 10_000_000> = Uploads { files: [] }
-
 pub fn march(day: Int) -> Date { Date.of(2027, 3, day) else never }
 
-// A tender that closes on Wednesday 10 March, with two suppliers invited.
+// "Cocoa beans" closes on Wednesday 10 March, and both suppliers are invited.
 pub fn open_tender(document_names: [Text] = []) -> Scene {
   buyer = signed_in("admin")
   asante = new_firm(buyer, "Asante Cocoa Ltd", "Ama Owusu")
   rio = new_firm(buyer, "Río Verde S.A.", "Luis Paredes")
   id = new_draft(buyer, "Cocoa beans", march(10))
   for name in document_names { add_to_draft(buyer, id, name) }
-  invite(buyer, id, [asante.id, rio.id])
-  Scene { id, buyer, asante, rio }
+  Scene { id, buyer, asante, rio }.opened()
 }
 
-pub fn new_draft(buyer: TestClient, title: Str, original_closing: Date) -> Text {
-  buyer.send(Server.tenders.create(Terms { title, description: "", original_closing }))
+pub fn tender_with_documents() -> Scene { open_tender(["Specification.pdf", "Prices.xlsx"]) }
+
+// The same people, with a second tender, which is still a draft.
+pub fn Scene.with_draft(
+  self,
+  title: Str = "Butter",
+  closing: Date = march(10),
+  description: Str = "",
+) -> Scene {
+  Scene { ..self, id: new_draft(@buyer, title, closing, description) }
 }
+
+// Invites both suppliers.
+pub fn Scene.opened(self) -> Scene {
+  invite(@buyer, @id, [@asante.id, @rio.id])
+  self
+}
+
+pub fn new_draft(buyer: TestClient, title: Str, closing: Date, description: Str = "") -> Text {
+  buyer.send(Server.tenders.create(Terms { title, description, original_closing: closing }))
+}
+
+pub fn Scene.closing(self) -> Date { @rio.contact.send(Server.tenders.overview(@id)).closing }
+
+// ## Bidders
 
 pub fn invite(buyer: TestClient, id: Str, supplier_ids: List<Text>) {
   terms = buyer.send(Server.tenders.overview(id)).terms
@@ -39,42 +58,46 @@ pub fn invite(buyer: TestClient, id: Str, supplier_ids: List<Text>) {
   buyer.send(Server.bidders.invite(id, Seen.of(terms), [], version_ids, supplier_ids))
 }
 
-pub fn new_answer(weight: Weight, text: Str = "In jute bags.") -> NewAnswer {
-  NewAnswer { question: "What are the terms?", text, weight }
-}
-
-// The call that publishes an answer, with no warning accepted and that closing date confirmed.
-pub fn publishing(id: Str, answer: NewAnswer, closing: Date = march(10)) -> ExportCall<Int> {
-  Server.answers.publish(id, [], closing, [], no_files, answer)
-}
-
-// Returns the answer's number.
-pub fn Scene.publish(self, weight: Weight, text: Str = "In jute bags.") -> Int {
-  // The review is of other words, so that any refusal of these comes from publishing.
-  closing = @buyer.send(Server.answers.review(@id, [], new_answer(weight))).new_closing
-  @buyer.send(publishing(@id, new_answer(weight, text), closing))
-}
-
-pub fn Scene.closing(self) -> Date { @rio.contact.send(Server.tenders.overview(@id)).closing }
-
-// Returns the new bidder's id.
+// Returns the new bidder's id. It has no contacts.
 pub fn add_bidder(s: Scene, name: Str) -> Text {
-  id = s.buyer.send(Server.suppliers.add(Company { name, country: "" }))
+  id = add_supplier(s.buyer, name)
   invite(s.buyer, s.id, [id])
   id
 }
 
-pub fn rename(s: Scene, id: Str, was: Str, name: Str) {
-  change = Edit.of(Company { name: was, country: "" }, Company { name, country: "" })
-  _ = s.buyer.send(Server.suppliers.update(id, change))
+// ## Answers
+
+pub fn new_answer(weight: Weight, text: Str = "In jute bags.") -> NewAnswer {
+  NewAnswer { question: "What are the terms?", text, weight }
+}
+
+// The call that publishes an answer, with that closing date confirmed and those matches accepted.
+// Unless it's given others, each new file has its `bytes_of`.
+pub fn publishing(
+  id: Str,
+  answer: NewAnswer,
+  closing: Date = march(10),
+  changes: List<NewChange> = [],
+  accepted: List<Match> = [],
+  contents: List<List<u8>>? = none,
+) -> ExportCall<Int> {
+  files = (contents else new_files(changes).map(bytes_of)).map(bytes => upload_of(bytes))
+  Server.answers.publish(id, accepted, closing, changes, Uploads { files }, answer)
+}
+
+// Returns the answer's number.
+pub fn Scene.publish(
+  self,
+  weight: Weight,
+  text: Str = "In jute bags.",
+  changes: List<NewChange> = [],
+) -> Int {
+  // The review is of a harmless answer, so that any refusal of this one comes from publishing.
+  closing = @buyer.send(Server.answers.review(@id, [], new_answer(weight))).new_closing
+  @buyer.send(publishing(@id, new_answer(weight, text), closing, changes))
 }
 
 // ## Documents
-
-// The server goes by neither this name nor this type.
-pub fn upload_of(bytes: [u8]) -> Upload<file_rules.most_bytes> {
-  Upload { client_file_name: "upload.html", client_content_type: "text/html", bytes }
-}
 
 // Unless it's given others, a file's bytes are "Inside" and its name.
 pub fn add_to_draft(buyer: TestClient, tender_id: Str, name: Str, bytes: List<u8>? = none) {
@@ -94,9 +117,6 @@ pub fn link_to(reader: TestClient, tender_id: Str, name: Str) -> Text {
   "/files/{tender_id}/{id_of(reader, tender_id, name)}"
 }
 
-// What the ticket's cases start from.
-pub fn cocoa_beans() -> Scene { open_tender(["Specification.pdf", "Prices.xlsx"]) }
-
 pub fn file(name: Str, size: Int = 40) -> NewFile { NewFile { name, size } }
 
 // Its name, over and over.
@@ -104,26 +124,9 @@ pub fn bytes_of(new: NewFile) -> List<u8> {
   List.filled_by(new.size, i => new.name[i % new.name.size])
 }
 
-pub fn uploads_of(contents: [List<u8>]) -> Uploads<5, 10_000_000> {
-  Uploads { files: contents.map(bytes => upload_of(bytes)) }
-}
-
-// The call that publishes an answer with these changes.
-pub fn changing(
-  id: Str,
-  answer: NewAnswer,
-  changes: List<NewChange>,
-  closing: Date = march(10),
-  accepted: List<Match> = [],
-) -> ExportCall<Int> {
-  uploads = uploads_of(new_files(changes).map(bytes_of))
-  Server.answers.publish(id, accepted, closing, changes, uploads, answer)
-}
-
-// Returns the answer's number. Any refusal comes from publishing, and not from a review.
-pub fn change(s: Scene, weight: Weight, changes: List<NewChange>) -> Int {
-  closing = s.buyer.send(Server.answers.review(s.id, [], new_answer(weight))).new_closing
-  s.buyer.send(changing(s.id, new_answer(weight), changes, closing))
+// The server goes by neither this name nor this type.
+pub fn upload_of(bytes: [u8]) -> Upload<file_rules.most_bytes> {
+  Upload { client_file_name: "upload.html", client_content_type: "text/html", bytes }
 }
 
 pub fn replacing(s: Scene, name: Str, new_name: Str) -> NewChange {

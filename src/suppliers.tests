@@ -1,7 +1,7 @@
 import test_tabs { css }
 import server/scenarios { kill, start }
 import ./account
-import ./cast { invited, new_firm, signed_in }
+import ./cast { add_supplier, invited, new_firm, signed_in }
 import ./main { play }
 
 test "a buyer adds a supplier, corrects it, and invites a contact" with scenarios, test_tabs {
@@ -32,7 +32,7 @@ test "a buyer adds a supplier, corrects it, and invites a contact" with scenario
 test "two suppliers can't have the same name" with scenarios {
   play(() => {
     buyer = signed_in("admin")
-    _ = buyer.send(Server.suppliers.add(Company { name: "Asante", country: "" }))
+    _ = add_supplier(buyer, "Asante")
     expect buyer.send(Server.suppliers.add(Company { name: " ASANTE", country: "" })) fails e
       and e.message == "There's already a supplier with that name."
   })
@@ -41,8 +41,8 @@ test "two suppliers can't have the same name" with scenarios {
 test "nobody changes sides, even before they've accepted their invitation" with scenarios {
   play(() => {
     admin = signed_in("admin")
-    asante = admin.send(Server.suppliers.add(Company { name: "Asante", country: "" }))
-    rio = admin.send(Server.suppliers.add(Company { name: "Río Verde", country: "" }))
+    asante = add_supplier(admin, "Asante")
+    rio = add_supplier(admin, "Río Verde")
     admin.send(Server.suppliers.add_contact(asante, "Ama", "ama@example.com"))
     admin.send(Server.people.invite("Ruth", "ruth@example.com", :buyer))
     for email in ["ama@example.com", " AMA@example.com", "ruth@example.com"] {
@@ -84,7 +84,7 @@ test "a contact isn't made an admin by the server's settings" with scenarios {
 test "until a contact accepts, inviting them again corrects their name" with scenarios {
   play(() => {
     admin = signed_in("admin")
-    asante = admin.send(Server.suppliers.add(Company { name: "Asante", country: "" }))
+    asante = add_supplier(admin, "Asante")
     admin.send(Server.suppliers.add_contact(asante, "Ama Owsu", "ama@example.com"))
     admin.send(Server.suppliers.add_contact(asante, "Ama Owusu", "ama@example.com"))
     expect admin.send(Server.suppliers.list())[0].contacts.map(it => it.name) == ["Ama Owusu"]

@@ -6,13 +6,13 @@ import ../share/dates
 import ./acknowledgments
 import ./answers { NewAnswer, Weight }
 import ./bidders
-import ./cast { invited }
+import ./cast { add_supplier, invited }
 import ./main { play }
 import ./people
 import ./questions
 import ./scene { invite, march, new_answer, open_tender, publishing }
 import ./screens { write_answer }
-import ./suppliers { Company }
+import ./suppliers
 
 test "if two buyers answer a question while its asker withdraws it, just one of them succeeds"
     with scenarios {
@@ -228,7 +228,7 @@ test "whatever stops an answer, its text stays until it's published, and then no
   (setback, reaction) = (each(Setback.all), each(Reaction.all))
   play(() => {
     (s, text) = (open_tender(), "Sambirano beans qualify.")
-    newcomer = s.buyer.send(Server.suppliers.add(Company { name: "Sambirano Export", country: "" }))
+    newcomer = add_supplier(s.buyer, "Sambirano Export")
     asked = s.asante.contact.send(Server.questions.ask(s.id, "Why?"))
     move_clock(day * 3 + 13h + 55m)
     tab = s.buyer.open_tab("/publish/{s.id}?question={asked}")
@@ -274,7 +274,7 @@ test "nor is an invitation doubted, if it's confirmed again with a search left i
   set_time_limit(5m)
   play(() => {
     s = open_tender()
-    _ = s.buyer.send(Server.suppliers.add(Company { name: "Sambirano Export", country: "" }))
+    _ = add_supplier(s.buyer, "Sambirano Export")
     tab = s.buyer.open_tab("/tenders/{s.id}/bidders")
     tab.type("Suppliers to invite", "Sambirano")
     tab.click(role(:option, name: "Sambirano Export"))

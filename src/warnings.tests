@@ -5,23 +5,18 @@ import test_tabs { BrowserTab, css }
 import server/scenarios { checkpoint, wait }
 import ./answers { NewAnswer }
 import ./bidders
-import ./cast { invited }
+import ./cast { add_supplier, invited, rename }
 import ./main { play }
 import ./questions
 import ./scene {
-  Scene, add_bidder, changing, file, invite, march, new_answer, no_files, open_tender, publishing,
-  rename,
+  Scene, add_bidder, file, invite, march, new_answer, new_draft, open_tender, publishing,
 }
 import ./screens { choose_bidders, write_answer }
-import ./suppliers { Company }
-import ./tenders { Terms }
+import ./suppliers
+import ./tenders
 
 const amas_question: Text =
   "Dear Sirs, can we deliver our first 400 tonnes from Tema in May? Kind regards"
-
-fn draft_about(s: Scene, description: Str, title: Str = "Butter") -> Text {
-  s.buyer.send(Server.tenders.create(Terms { title, description, original_closing: march(9) }))
-}
 
 test "a buyer is warned of a short name, a surname, or part of a private question"
     with scenarios, test_tabs {
@@ -43,7 +38,7 @@ test "a buyer is warned of a short name, a surname, or part of a private questio
 test "a buyer is warned of terms that name the bidders" with scenarios, test_tabs {
   play(() => {
     s = open_tender()
-    id = draft_about(s, "Sent to Asante Cocoa Ltd and Río Verde S.A.")
+    id = new_draft(s.buyer, "Butter", march(9), "Sent to Asante Cocoa Ltd and Río Verde S.A.")
     tab = choose_bidders(s, id, ["Asante Cocoa Ltd", "Río Verde S.A."])
     for quote in ["“asante cocoa”", "“rio verde”"] { expect tab.has_text(css("dialog"), quote) }
   })
@@ -95,9 +90,8 @@ test "what's refused can't be accepted" with scenarios, test_tabs {
 
     word = review(s, "Asante may.")[0]
     accepted = [word, Match { ..word, words: "asante cocoa" }]
-    expect s.buyer.send(
-      Server.answers.publish(s.id, accepted, march(10), [], no_files, new_answer(:minor, text))
-    ) fails e and e.message.contains("who is bidding")
+    expect s.buyer.send(publishing(s.id, new_answer(:minor, text), accepted: accepted)) fails e
+      and e.message.contains("who is bidding")
   })
 }
 
@@ -122,16 +116,7 @@ test "each copied passage is quoted whole, with who asked it" with scenarios, te
     ]
 
     // Once they're published, those words are public.
-    _ = s.buyer.send(
-      Server.answers.publish(
-        s.id,
-        review(s, text),
-        march(10),
-        [],
-        no_files,
-        new_answer(:minor, text),
-      )
-    )
+    _ = s.buyer.send(publishing(s.id, new_answer(:minor, text), accepted: review(s, text)))
     expect review(s, text) == []
   })
 }
@@ -140,8 +125,7 @@ test "a match that arises while the warning is open has to be accepted too"
     with scenarios, test_tabs {
   play(() => {
     (s, ruth) = (open_tender(), invited("ruth").0)
-    newcomer =
-      ruth.send(Server.suppliers.add(Company { name: "Sambirano Export Ltd", country: "" }))
+    newcomer = add_supplier(ruth, "Sambirano Export Ltd")
     text = "Asante and Sambirano beans both qualify."
     tab = write_answer(s, text)
     of_asante = "The answer has “asante”, from the name of Asante Cocoa Ltd"
@@ -165,18 +149,11 @@ test "accepting one match doesn't cover another, even of the same word" with sce
     matches = s.buyer.send(Server.answers.review(s.id, [], answer)).matches
     expect matches.size == 6
     for left_out in matches {
-      publish = Server.answers.publish(
-        s.id,
-        matches.filter(it => it != left_out),
-        march(10),
-        [],
-        no_files,
-        answer,
-      )
+      publish = publishing(s.id, answer, accepted: matches.filter(it => it != left_out))
       expect s.buyer.send(publish) fails e and e.code == "ask_again"
     }
 
-    expect s.buyer.send(Server.answers.publish(s.id, matches, march(10), [], no_files, answer)) == 1
+    expect s.buyer.send(publishing(s.id, answer, accepted: matches)) == 1
   })
 }
 
@@ -184,7 +161,12 @@ test "a buyer who goes back from a warning about the terms still has a draft"
     with scenarios, test_tabs {
   play(() => {
     s = open_tender()
-    id = draft_about(s, "Sent to Asante Cocoa Ltd and Río Verde S.A.", "Butter, for Luis")
+    id = new_draft(
+      s.buyer,
+      "Butter, for Luis",
+      march(9),
+      "Sent to Asante Cocoa Ltd and Río Verde S.A.",
+    )
     wait(30s)
     (since, tab) = (checkpoint(), choose_bidders(s, id, ["Asante Cocoa Ltd", "Río Verde S.A."]))
     expect warnings_in(tab) == [
@@ -207,8 +189,8 @@ test "inviting a supplier warns of each answer that names it, even one that's ju
   play(() => {
     s = open_tender()
     _ = s.publish(:minor, "Sambirano beans qualify.")
-    id = s.buyer.send(Server.suppliers.add(Company { name: "Volta", country: "" }))
-    rename(s, id, "Volta", "Sambirano Export Ltd")
+    id = add_supplier(s.buyer, "Volta")
+    rename(s.buyer, id, "Sambirano Export Ltd")
     tab = choose_bidders(s, s.id, ["Sambirano Export Ltd"])
     of_first = "Answer 1 has “sambirano”, from the name of Sambirano Export Ltd"
     expect warnings_in(tab) == [of_first]
@@ -229,7 +211,7 @@ test "if an answer and an invitation that match are sent at once, only the first
   set_time_limit(5m)
   play(() => {
     s = open_tender()
-    id = s.buyer.send(Server.suppliers.add(Company { name: "Sambirano Export Ltd", country: "" }))
+    id = add_supplier(s.buyer, "Sambirano Export Ltd")
     seen = Seen.of(s.buyer.send(Server.tenders.overview(s.id)).terms)
     both = [
       s.buyer.new_call(publishing(s.id, new_answer(:minor, "Sambirano beans qualify."))),
@@ -244,10 +226,10 @@ test "if an answer and an invitation that match are sent at once, only the first
 // These skip the page, and their words are sorted by hand from the rule.
 
 // Gives the supplier two former names and three contacts, none of whom joins.
-fn give_history(s: Scene, id: Str, name: Str) {
-  rename(s, id, name, "Volta")
-  rename(s, id, "Volta", "The Nosy Cacao Company Limited")
-  rename(s, id, "The Nosy Cacao Company Limited", "Sol y Mar GmbH")
+fn give_history(s: Scene, id: Str) {
+  rename(s.buyer, id, "Volta")
+  rename(s.buyer, id, "The Nosy Cacao Company Limited")
+  rename(s.buyer, id, "Sol y Mar GmbH")
   for (contact, login) in [("Hery Raköto-Bé", "trade"), ("Kofi", "km"), ("Li Wu", "lw")] {
     s.buyer.send(Server.suppliers.add_contact(id, contact, "{login}@example.com"))
   }
@@ -266,8 +248,8 @@ test "an answer goes out unasked only if neither part has a word of a bidder's n
     with scenarios {
   set_time_limit(5m)
   play(() => {
-    (s, name) = (open_tender(), "Sambirano Beans Export 2000 Ltd")
-    give_history(s, add_bidder(s, name), name)
+    s = open_tender()
+    give_history(s, add_bidder(s, "Sambirano Beans Export 2000 Ltd"))
     for word in telling_words + harmless_words {
       text: Text = "We hear that {word} will do."
       for answer in [new_answer(:minor, text), NewAnswer { ..new_answer(:minor), question: text }] {
@@ -302,12 +284,12 @@ test "an invitation goes out unasked only if nothing public points to that suppl
   set_time_limit(5m)
   place: Str = each("title", "description", "question", "text")
   play(() => {
-    (s, name) = (open_tender(), "Sambirano Beans Export 2000 Ltd")
-    newcomer = s.buyer.send(Server.suppliers.add(Company { name, country: "" }))
-    give_history(s, newcomer, name)
+    s = open_tender()
+    newcomer = add_supplier(s.buyer, "Sambirano Beans Export 2000 Ltd")
+    give_history(s, newcomer)
     whole_names: List<Text> = ["sol y mar", "Li Wu", "lw@example.com"]
     for word in telling_words + whole_names + harmless_words {
-      id = draft_about(s, put(word, place, "description"), put(word, place, "title"))
+      id = new_draft(s.buyer, put(word, place, "title"), march(9), put(word, place, "description"))
       invite(s.buyer, id, [s.rio.id])
       (question, text) = (put(word, place, "question"), put(word, place, "text"))
       _ = s.buyer.send(publishing(id, NewAnswer { question, text, weight: :minor }, march(9)))
@@ -327,7 +309,7 @@ fn put(word: Str, wanted: Str, place: Str) -> Text {
 
 // Publishes the text with nothing accepted.
 fn fate_of(s: Scene, text: Str, changes: List<NewChange> = []) -> Str {
-  _ = s.buyer.send(changing(s.id, new_answer(:minor, text), changes)) catch e {
+  _ = s.buyer.send(publishing(s.id, new_answer(:minor, text), changes: changes)) catch e {
     if e.code == "ask_again" { return "warned" }
     expect e.message.contains("who is bidding")
     return "refused"
@@ -355,7 +337,7 @@ test "so it is in a file's name, and in the terms that it's invited to" with sce
     s = open_tender()
     id = add_bidder(s, "Cacao SA")
     expect fate_of(s, "See the file.", [:add(file("Cacao S.A. prices.pdf"))]) == "refused"
-    draft = draft_about(s, "Cacao S.A. asked about bags.")
+    draft = new_draft(s.buyer, "Butter", march(9), "Cacao S.A. asked about bags.")
     expect s.buyer.send(Server.bidders.review(draft, [id])).matches.map(it => (it.place, it.words))
       == [(:description, "cacao sa")]
   })
@@ -371,13 +353,13 @@ test "S.A.C.O. is one word, which isn't in “it's a”, and is only warned of o
     for text in harmless { expect fate_of(s, text) == "published" }
     for text in naming { expect fate_of(s, text) == "refused" }
 
-    rename(s, id, "S.A.C.O.", "Société Africaine de Cacao")
+    rename(s.buyer, id, "Société Africaine de Cacao")
     for text in harmless { expect fate_of(s, text) == "published" }
     for text in naming {
       expect fate_of(s, text) == "warned"
       accepted = review(s, text)
       expect accepted.map(it => it.words) == ["saco"]
-      expect s.buyer.send(changing(s.id, new_answer(:minor, text), [], accepted: accepted)) succeeds
+      expect s.buyer.send(publishing(s.id, new_answer(:minor, text), accepted: accepted)) succeeds
     }
   })
 }
