@@ -3,7 +3,9 @@ import server/scenarios { becomes_true, day, move_clock }
 import ./acknowledgments
 import ./cast { rename }
 import ./main { play }
-import ./scene { Scene, add_bidder, invite, march, new_answer, new_draft, open_tender, publishing }
+import ./scene {
+  add_bidder, invite, march, new_answer, new_draft, open_tender, publishing, verdict,
+}
 import ./suppliers
 
 test "one reworded answer settles two questions, and reaches every bidder"
@@ -236,11 +238,6 @@ test "a supplier can't stop the buyer from using public words, by quoting them" 
 
 // ## Which names count
 
-fn is_taken_for_a_name(s: Scene, text: Str) -> Bool {
-  s.buyer.post_call(Server.answers.review(s.id, [], new_answer(:minor, text)))
-    .contains("is bidding")
-}
-
 test "a bidder isn't named without its Corp, by a former name, or by a pasted contact"
     with scenarios {
   play(() => {
@@ -249,7 +246,7 @@ test "a bidder isn't named without its Corp, by a former name, or by a pasted co
     rename(s.buyer, s.asante.id, "Volta Beans")
     s.buyer.send(Server.suppliers.add_contact(s.rio.id, "Yaw\u{a0}Boateng", "yaw@example.com"))
     names: [Str] = ["Sambirano Agro", "Asante Cocoa Ltd", "Yaw Boateng"]
-    expect names.filter(name => not is_taken_for_a_name(s, "As {name} asked, yes.")) == []
+    expect names.filter(name => verdict(s, "As {name} asked, yes.") != :names_a_bidder) == []
   })
 }
 
@@ -273,11 +270,13 @@ test "a company is known without its legal form, before and after it's renamed" 
     for i, style in styles {
       name = style.replace("*", "Kokoo {i}")
       id = add_bidder(s, name)
-      if not is_taken_for_a_name(s, "Ask Kokoo {i} today.") { missed.push(name) }
+      if verdict(s, "Ask Kokoo {i} today.") != :names_a_bidder { missed.push(name) }
       rename(s.buyer, id, "Second {i}")
       rename(s.buyer, id, "Third {i}")
       for known in ["Kokoo", "Second", "Third"] {
-        if not is_taken_for_a_name(s, "Ask {known} {i} today.") { missed.push("{name}: {known}") }
+        if verdict(s, "Ask {known} {i} today.") != :names_a_bidder {
+          missed.push("{name}: {known}")
+        }
       }
     }
 
@@ -290,7 +289,7 @@ test "a contact is known whatever is between their two names" with scenarios {
   play(() => {
     s = open_tender()
     s.buyer.send(Server.suppliers.add_contact(s.rio.id, "Yaw{gap}Boateng", "yb@example.com"))
-    expect is_taken_for_a_name(s, "Ask Yaw Boateng.")
+    expect verdict(s, "Ask Yaw Boateng.") == :names_a_bidder
   })
 }
 
@@ -302,8 +301,9 @@ test "an answer can mention cacao and São Paulo, though Paulo Sá and Cacao S.A
       Server.suppliers.add_contact(add_bidder(s, "Cacao S.A."), "Paulo Sá", "ps@example.com")
     )
     texts: [Str] = ["Fine cacao only.", "Samples go to São Paulo."]
-    expect texts.filter(text => is_taken_for_a_name(s, text)) == []
-    expect is_taken_for_a_name(s, "Ask Cacao SA.") and is_taken_for_a_name(s, "Ask Paulo Sa.")
+    expect texts.filter(text => verdict(s, text) == :names_a_bidder) == []
+    expect verdict(s, "Ask Cacao SA.") == :names_a_bidder
+      and verdict(s, "Ask Paulo Sa.") == :names_a_bidder
   })
 }
 
@@ -318,8 +318,8 @@ test "no name keeps the trade's own words, or a first name, out of an answer" wi
       s.buyer.send(Server.suppliers.add_contact(s.rio.id, "May {surname}", "c{i}@example.com"))
     }
 
-    expect words.filter(word => is_taken_for_a_name(s, "Ship the {word} soon.")) == []
-    expect not is_taken_for_a_name(s, "You may ship in May.")
+    expect words.filter(word => verdict(s, "Ship the {word} soon.") == :names_a_bidder) == []
+    expect verdict(s, "You may ship in May.") != :names_a_bidder
   })
 }
 
@@ -332,24 +332,12 @@ test "renaming a company frees any word that its name ruled out" with scenarios 
       rename(s.buyer, add_bidder(s, name), "Kokoo {i}")
     }
 
-    expect not is_taken_for_a_name(s, "Ship from the Ghana coast.")
-    expect is_taken_for_a_name(s, "Ask Ghana Ltd.")
+    expect verdict(s, "Ship from the Ghana coast.") != :names_a_bidder
+    expect verdict(s, "Ask Ghana Ltd.") == :names_a_bidder
   })
 }
 
 // ## Words that aren't a supplier's own
-
-// The field that's refused as a supplier's own words. Any other answer has to have no warning.
-fn copied_field(s: Scene, question: Str, text: Str) -> Text? {
-  answer = NewAnswer { question, text, weight: :minor }
-  review = s.buyer.send(Server.answers.review(s.id, [], answer)) catch e {
-    expect e.message.contains("own words")
-    return e.field
-  }
-
-  expect review.matches == []
-  none
-}
 
 test "a short sentence from the terms can be an answer, though a supplier has asked it"
     with scenarios {
@@ -365,7 +353,7 @@ test "a short sentence from the terms can be an answer, though a supplier has as
     }
 
     expect s.buyer.send(publishing(s.id, NewAnswer { question, text, weight: :minor })) == 1
-    expect copied_field(other, question, text) == "text"
+    expect verdict(other, text, question) == :own_words("text")
   })
 }
 
@@ -378,10 +366,10 @@ test "an answer can be Yes, though a supplier has asked that" with scenarios {
 
     yes = NewAnswer { question: "Is jute allowed?", text: "Yes.", weight: :minor }
     expect s.buyer.send(publishing(s.id, yes)) == 1
-    expect copied_field(s, "From Takoradi?", "No.") == "question"
-    expect copied_field(s, "When?", "Is May fine?") == "text"
+    expect verdict(s, "No.", "From Takoradi?") == :own_words("question")
+    expect verdict(s, "Is May fine?", "When?") == :own_words("text")
     _ = add_bidder(s, "Olam")
-    expect is_taken_for_a_name(s, "Olam.")
+    expect verdict(s, "Olam.") == :names_a_bidder
   })
 }
 
@@ -406,9 +394,10 @@ test "a question is a supplier's own just if it isn't public, or a text of a wor
         run = words[start..end].join(" ")
         _ = s.rio.contact.send(Server.questions.ask(s.id, "{run.upper_ascii()}?"))
         is_own = start == 0 or end == words.size
-        expect (run, copied_field(s, "{run}?", "Not at all.") is not none) == (run, is_own)
-        expect (run, copied_field(s, "Why?", "{run}.") is not none)
-          == (run, is_own and end - start > 2)
+        expect (run, verdict(s, "Not at all.", "{run}?"))
+          == (run, if is_own { :own_words("question") } else { :passed })
+        expect (run, verdict(s, "{run}.", "Why?"))
+          == (run, if is_own and end - start > 2 { :own_words("text") } else { :passed })
       }
     }
   })
@@ -422,7 +411,8 @@ test "words aren't public across two places, and a short text's are counted as a
     own: [Str] = ["Basel by rail", "Up to 9", "Is\u{a0}May\u{a0}fine", "Is\nJune\nfine"]
     for text in short + own {
       _ = s.rio.contact.send(Server.questions.ask(s.id, "{text}?"))
-      expect (text, copied_field(s, "Why?", text) is not none) == (text, own.has(text))
+      expect (text, verdict(s, text, "Why?"))
+        == (text, if own.has(text) { :own_words("text") } else { :passed })
     }
   })
 }

@@ -5,7 +5,7 @@ import server/scenarios { checkpoint, day, move_clock, wait }
 import ./cast { add_supplier, invited }
 import ./main { play }
 import ./scene { add_to_draft, id_of, march, names, new_draft, open_tender, replacing }
-import ./screens { choose_bidders }
+import ./screens { choose_bidders, dialog_text }
 
 test "inviting suppliers opens a draft, and warns of one who can't sign in"
     with scenarios, test_tabs {
@@ -60,7 +60,7 @@ test "a buyer is asked again if a colleague swaps a document for one with the sa
     (since, tab) = (checkpoint(), choose_bidders(s, id, ["Asante Cocoa Ltd"]))
     listing =
       "They get these documents: • Annex.pdf, version 1, 5 bytes • Contract.pdf, version 1, 5 bytes"
-    expect tab.texts(css("dialog p"))[0].ends_with(listing)
+    expect dialog_text(tab).ends_with(listing)
     expect tab.has_text(css("dialog"), "Check each one's contents and its author's details")
 
     ruth.send(Server.documents.remove(id, id_of(ruth, id, "Contract.pdf")))
@@ -70,7 +70,7 @@ test "a buyer is asked again if a colleague swaps a document for one with the sa
     wait(30s)
     expect ruth.send(Server.bidders.list(id)) == [] and since.outgoing_calls("MAIL").is_empty()
     expect tab.has_text(css("dialog"), "Nothing was sent")
-    expect tab.texts(css("dialog p"))[0].ends_with(listing)
+    expect dialog_text(tab).ends_with(listing)
     tab.click("Send invitations")
     expect names(s.asante.contact, id) == ["Annex.pdf", "Contract.pdf"]
   })
@@ -106,7 +106,7 @@ test "inviting a supplier warns of each version whose name points to it" with sc
     for name in ["Asante_Cocoa_prices.xlsx", "Paredes.pdf"] { add_to_draft(s.buyer, s.id, name) }
     expect scene.invite(s.buyer, s.id, [s.asante.id]) fails e and e.code == "ask_again"
     tab = choose_bidders(s, s.id, ["Asante Cocoa Ltd"])
-    expect tab.texts(css("dialog p"))[0].contains(
+    expect dialog_text(tab).contains(
       "away: • The file name “Asante_Cocoa_prices.xlsx” has “asante cocoa”, from the name of Asante Cocoa Ltd"
     )
     tab.click("Accept and send")
@@ -119,7 +119,7 @@ test "inviting a supplier warns of each version whose name points to it" with sc
       "• Paredes.pdf, version 1, 18 bytes (no longer current) • Walls.pdf, version 2, 40 bytes",
       "The file name “Paredes.pdf” has “paredes”, from Luis Paredes, a contact of Río Verde S.A.",
     ] {
-      expect later.texts(css("dialog p"))[0].contains(words)
+      expect dialog_text(later).contains(words)
     }
   })
 }

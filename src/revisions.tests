@@ -1,5 +1,5 @@
 import tasks
-import test_tabs { BrowserTab, css }
+import test_tabs { css }
 import server/scenarios {
   TestClient, becomes_true, checkpoint, count_files_containing, day, kill, move_clock, start, wait,
 }
@@ -10,6 +10,7 @@ import ./scene {
   Scene, add_to_draft, bytes_of, file, id_of, invite, link_to, march, new_answer, new_draft,
   open_tender, publishing, replacing, tender_with_documents, withdrawing,
 }
+import ./screens { choose_file, dialog_text, write_answer }
 import ./tenders
 import ./warnings { Match }
 
@@ -301,31 +302,16 @@ test "one answer can make five changes, swap two names, or use one that it frees
 
 // ## On the page
 
-fn start_answer(s: Scene, buyer: TestClient, weight: Weight) -> BrowserTab {
-  tab = buyer.open_tab("/publish/{s.id}")
-  tab.type("Reworded question", "Have the documents changed?")
-  tab.type("Answer", "Yes, as listed.")
-  tab.click(if weight is :minor { "No, it only clarifies" } else { "Yes, it's material" })
-  tab
-}
-
-fn choose(tab: BrowserTab, button: Str, name: Str, bytes: [u8]) {
-  tab.add_file(name, "application/octet-stream", bytes)
-  tab.type(button, name)
-}
-
-fn dialog_text(tab: BrowserTab) -> Text { tab.texts(css("dialog p"))[0] }
-
 test "a buyer withdraws, replaces and adds in one answer, and confirms each"
     with scenarios, test_tabs {
   play(() => {
     s = tender_with_documents()
-    tab = start_answer(s, s.buyer, :minor)
-    choose(tab, "Add documents", "Wrong.pdf", "wrong")
+    tab = write_answer(s, "Yes, as listed.")
+    choose_file(tab, "Add documents", "Wrong.pdf", "wrong")
     tab.click("Undo: Adds Wrong.pdf (5 bytes)")
     tab.click("Withdraw Prices.xlsx")
-    choose(tab, "Replace Specification.pdf", "Spécification B.pdf", "second")
-    choose(tab, "Add documents", "Owusu notes.pdf", "a note")
+    choose_file(tab, "Replace Specification.pdf", "Spécification B.pdf", "second")
+    choose_file(tab, "Add documents", "Owusu notes.pdf", "a note")
     tab.click("Publish to every bidder")
     expect tab.has_text(css(".field-error"), "replaces or withdraws it is material")
 
@@ -357,8 +343,8 @@ test "an answer that has to be confirmed three times goes out once, with its fil
   play(() => {
     s = tender_with_documents()
     move_clock(day * 2 + 13h + 55m)
-    tab = start_answer(s, s.buyer, :material)
-    choose(tab, "Replace Prices.xlsx", "Prices B.xlsx", "second")
+    tab = write_answer(s, "Yes, as listed.", :material)
+    choose_file(tab, "Replace Prices.xlsx", "Prices B.xlsx", "second")
     tab.click("Publish to every bidder")
     for (pause, date) in [(10m, "Thursday 11 March"), (day, "Friday 12 March")] {
       move_clock(pause)
@@ -377,8 +363,8 @@ test "a buyer whose colleague replaced it first is told why, and keeps their tex
     with scenarios, test_tabs {
   play(() => {
     s = tender_with_documents()
-    tab = start_answer(s, invited("ruth").0, :material)
-    choose(tab, "Replace Prices.xlsx", "Prices.xlsx", "mine")
+    tab = write_answer(Scene { ..s, buyer: invited("ruth").0 }, "Yes, as listed.", :material)
+    choose_file(tab, "Replace Prices.xlsx", "Prices.xlsx", "mine")
     tab.click("Publish to every bidder")
     _ = s.publish(:material, changes: [replacing(s, "Prices.xlsx", "Prices.xlsx")])
     tab.click("Publish now")
@@ -403,9 +389,9 @@ test "the page names a file that's empty or too large, and publishes nothing"
     each((0, "“Second.pdf” is empty."), (10_000_001, "“Second.pdf” is over 10,000,000 bytes."))
   play(() => {
     s = tender_with_documents()
-    tab = start_answer(s, s.buyer, :minor)
-    choose(tab, "Add documents", "Map.pdf", "a map")
-    choose(tab, "Add documents", "Second.pdf", List.filled(size, u8(1)))
+    tab = write_answer(s, "Yes, as listed.")
+    choose_file(tab, "Add documents", "Map.pdf", "a map")
+    choose_file(tab, "Add documents", "Second.pdf", List.filled(size, u8(1)))
     tab.click("Publish to every bidder")
     expect tab.is_visible(message) and tab.count(css("dialog")) == 0
     expect s.rio.contact.send(Server.answers.list(s.id)) == []
@@ -417,8 +403,8 @@ test "a file that's chosen before the close and confirmed after it never goes ou
   play(() => {
     s = tender_with_documents()
     move_clock(day * 9 + 13h + 55m)
-    tab = start_answer(s, s.buyer, :minor)
-    choose(tab, "Add documents", "Late.pdf", "too late")
+    tab = write_answer(s, "Yes, as listed.")
+    choose_file(tab, "Add documents", "Late.pdf", "too late")
     tab.click("Publish to every bidder")
     move_clock(10m)
     tab.click("Publish now")

@@ -97,6 +97,30 @@ pub fn Scene.publish(
   @buyer.send(publishing(@id, new_answer(weight, text), closing, changes))
 }
 
+pub type Verdict = passed | warned | names_a_bidder | own_words(field: Text)
+
+// What the wording check makes of a minor answer. This publishes nothing, but if the review stops
+// the answer, it checks that skipping the review doesn't get it through.
+pub fn verdict(
+  s: Scene,
+  text: Str,
+  question: Str = "What are the terms?",
+  changes: List<NewChange> = [],
+) -> Verdict {
+  answer = NewAnswer { question, text, weight: :minor }
+  publish = publishing(s.id, answer, changes: changes)
+  review = s.buyer.send(Server.answers.review(s.id, changes, answer)) catch refusal {
+    expect s.buyer.send(publish) fails e and e.message == refusal.message
+    if refusal.message.contains("who is bidding") { return :names_a_bidder }
+    expect refusal.message.contains("own words")
+    return :own_words(refusal.field else never)
+  }
+
+  if review.matches.is_empty() { return :passed }
+  expect s.buyer.send(publish) fails e and e.code == "ask_again"
+  :warned
+}
+
 // ## Documents
 
 // Unless it's given others, a file's bytes are "Inside" and its name.

@@ -11,7 +11,7 @@ import ./main { play }
 import ./people
 import ./questions
 import ./scene { invite, march, new_answer, open_tender, publishing }
-import ./screens { write_answer }
+import ./screens { dialog_text, write_answer }
 import ./suppliers
 
 test "if two buyers answer a question while its asker withdraws it, just one of them succeeds"
@@ -67,10 +67,7 @@ test "a buyer whose question was withdrawn meanwhile can still publish the answe
   play(() => {
     s = open_tender()
     id = s.asante.contact.send(Server.questions.ask(s.id, "Why?"))
-    tab = s.buyer.open_tab("/publish/{s.id}?question={id}")
-    tab.type("Reworded question", "What's the reason?")
-    tab.type("Answer", "It's the law.")
-    tab.click("No, it only clarifies")
+    tab = write_answer(s, "It's the law.", settles: id)
     tab.click("Publish to every bidder")
     s.asante.contact.send(Server.questions.withdraw(s.id, id))
     tab.click("Publish now")
@@ -120,6 +117,7 @@ test "a confirmation that's left open over midnight is shown again with the new 
     s = open_tender()
     move_clock(day * 3 + 13h + 55m)  // to 23:55 on Thursday
     tab = write_answer(s, "In jute bags.", :material)
+    tab.click("Publish to every bidder")
     expect tab.has_text(css("dialog"), "to Thursday 11 March 2027")
     move_clock(10m)
     tab.click("Publish now")
@@ -158,7 +156,8 @@ test "whatever happens while a buyer reads, the last date that they confirm is t
     s = open_tender()
     move_clock(day * days + 13h + 55m)
     tab = write_answer(s, "In sisal.", weight)
-    first = tab.texts(css("dialog p"))[0]
+    tab.click("Publish to every bidder")
+    first = dialog_text(tab)
     match meanwhile {
       :nothing => wait(1m)
       :midnight => move_clock(10m)
@@ -191,6 +190,7 @@ test "an answer that's confirmed again after midnight isn't said to be lost"
     s = open_tender()
     move_clock(day * 3 + 13h + 55m)  // to 23:55 on Thursday
     tab = write_answer(s, "Jute.", :material)
+    tab.click("Publish to every bidder")
     move_clock(10m)
     for _ in 0..2 { tab.click("Publish now") }
     expect s.rio.contact.send(Server.answers.list(s.id)).size == 1 and s.closing() == march(12)
@@ -206,6 +206,7 @@ test "nor is one that another answer overtook, and its text stays if the buyer c
     s = open_tender()
     move_clock(day * 3)
     tab = write_answer(s, "Jute.")
+    tab.click("Publish to every bidder")
     _ = s.publish(:material)
     tab.click("Publish now")
     expect tab.has_text(css("dialog"), "Nothing was sent")
@@ -231,10 +232,7 @@ test "whatever stops an answer, its text stays until it's published, and then no
     newcomer = add_supplier(s.buyer, "Sambirano Export")
     asked = s.asante.contact.send(Server.questions.ask(s.id, "Why?"))
     move_clock(day * 3 + 13h + 55m)
-    tab = s.buyer.open_tab("/publish/{s.id}?question={asked}")
-    tab.type("Reworded question", "Which beans qualify?")
-    tab.type("Answer", text)
-    tab.click(if setback is :midnight { "Yes, it's material" } else { "No, it only clarifies" })
+    tab = write_answer(s, text, if setback is :midnight { :material } else { :minor }, asked)
     tab.click("Publish to every bidder")
     match setback {
       :nothing => {}

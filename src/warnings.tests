@@ -9,9 +9,9 @@ import ./cast { add_supplier, invited, rename }
 import ./main { play }
 import ./questions
 import ./scene {
-  Scene, add_bidder, file, invite, march, new_answer, new_draft, open_tender, publishing,
+  Scene, add_bidder, file, invite, march, new_answer, new_draft, open_tender, publishing, verdict,
 }
-import ./screens { choose_bidders, write_answer }
+import ./screens { choose_bidders, dialog_text, write_answer }
 import ./suppliers
 import ./tenders
 
@@ -31,7 +31,9 @@ test "a buyer is warned of a short name, a surname, or part of a private questio
   play(() => {
     s = open_tender()
     _ = s.asante.contact.send(Server.questions.ask(s.id, amas_question))
-    expect write_answer(s, text).has_text(css("dialog"), quote)
+    tab = write_answer(s, text)
+    tab.click("Publish to every bidder")
+    expect tab.has_text(css("dialog"), quote)
   })
 }
 
@@ -45,7 +47,7 @@ test "a buyer is warned of terms that name the bidders" with scenarios, test_tab
 }
 
 fn warnings_in(tab: BrowserTab) -> List<Text> {
-  tab.texts(css("dialog p"))[0].split_text(" • ").list()[1..].map(line => Text(line))
+  dialog_text(tab).split_text(" • ").list()[1..].map(line => Text(line))
 }
 
 fn answer_texts(s: Scene) -> List<Text> {
@@ -61,6 +63,7 @@ test "a buyer goes back from a warning, and then accepts it" with scenarios, tes
     (s, text) = (open_tender(), "As ASANTE asked, Ms Owusu may use jute.")
     wait(30s)
     (since, tab) = (checkpoint(), write_answer(s, text))
+    tab.click("Publish to every bidder")
     expect warnings_in(tab) == [
       "The answer has “asante”, from the name of Asante Cocoa Ltd",
       "The answer has “owusu”, from Ama Owusu, a contact of Asante Cocoa Ltd",
@@ -86,6 +89,7 @@ test "what's refused can't be accepted" with scenarios, test_tabs {
   play(() => {
     (s, text) = (open_tender(), "Asante Cocoa may.")
     tab = write_answer(s, text)
+    tab.click("Publish to every bidder")
     expect tab.has_text(css(".field-error"), "who is bidding") and tab.count(css("dialog")) == 0
 
     word = review(s, "Asante may.")[0]
@@ -109,7 +113,9 @@ test "each copied passage is quoted whole, with who asked it" with scenarios, te
       Do you take 62.5 kg bags of sisal? No. Dear Sirs, can we deliver our first 400 what?
       Our first 400 tonnes from Tema in May? Yes.
       """
-    expect warnings_in(write_answer(s, text)) == [
+    tab = write_answer(s, text)
+    tab.click("Publish to every bidder")
+    expect warnings_in(tab) == [
       "The answer has “dear sirs can we deliver our first 400”, from a private question by Asante Cocoa Ltd",
       "The answer has “our first 400 tonnes from tema in may”, from a private question by Asante Cocoa Ltd",
       "The answer has “do you take 62 5 kg bags of sisal”, from a private question by Río Verde S.A.",
@@ -128,6 +134,7 @@ test "a match that arises while the warning is open has to be accepted too"
     newcomer = add_supplier(ruth, "Sambirano Export Ltd")
     text = "Asante and Sambirano beans both qualify."
     tab = write_answer(s, text)
+    tab.click("Publish to every bidder")
     of_asante = "The answer has “asante”, from the name of Asante Cocoa Ltd"
     expect warnings_in(tab) == [of_asante]
 
@@ -307,17 +314,6 @@ fn put(word: Str, wanted: Str, place: Str) -> Text {
 
 // ## Dots in initials
 
-// Publishes the text with nothing accepted.
-fn fate_of(s: Scene, text: Str, changes: List<NewChange> = []) -> Str {
-  _ = s.buyer.send(publishing(s.id, new_answer(:minor, text), changes: changes)) catch e {
-    if e.code == "ask_again" { return "warned" }
-    expect e.message.contains("who is bidding")
-    return "refused"
-  }
-
-  "published"
-}
-
 test "a bidder is named, though the dots in its ending differ" with scenarios {
   (name, text): (Str, Str) = each(
     ("Cacao SA", "Cacao S.A. asked about bags."),
@@ -328,7 +324,8 @@ test "a bidder is named, though the dots in its ending differ" with scenarios {
   play(() => {
     s = open_tender()
     _ = add_bidder(s, name)
-    expect fate_of(s, text) == "refused" and fate_of(s, "Fine cacao only.") == "published"
+    expect verdict(s, text) == :names_a_bidder
+    expect s.publish(:minor, "Fine cacao only.") succeeds
   })
 }
 
@@ -336,7 +333,8 @@ test "so it is in a file's name, and in the terms that it's invited to" with sce
   play(() => {
     s = open_tender()
     id = add_bidder(s, "Cacao SA")
-    expect fate_of(s, "See the file.", [:add(file("Cacao S.A. prices.pdf"))]) == "refused"
+    expect verdict(s, "See the file.", changes: [:add(file("Cacao S.A. prices.pdf"))])
+      == :names_a_bidder
     draft = new_draft(s.buyer, "Butter", march(9), "Cacao S.A. asked about bags.")
     expect s.buyer.send(Server.bidders.review(draft, [id])).matches.map(it => (it.place, it.words))
       == [(:description, "cacao sa")]
@@ -350,13 +348,13 @@ test "S.A.C.O. is one word, which isn't in “it's a”, and is only warned of o
     id = add_bidder(s, "S.A.C.O.")
     harmless: [Str] = ["No, it's a firm date.", "There’s a limit of 7.5%.", "Not from the U.S.A."]
     naming: [Str] = ["S.A.C.O. asked.", "SACO asked."]
-    for text in harmless { expect fate_of(s, text) == "published" }
-    for text in naming { expect fate_of(s, text) == "refused" }
+    for text in harmless { expect s.publish(:minor, text) succeeds }
+    for text in naming { expect verdict(s, text) == :names_a_bidder }
 
     rename(s.buyer, id, "Société Africaine de Cacao")
-    for text in harmless { expect fate_of(s, text) == "published" }
+    for text in harmless { expect s.publish(:minor, text) succeeds }
     for text in naming {
-      expect fate_of(s, text) == "warned"
+      expect verdict(s, text) == :warned
       accepted = review(s, text)
       expect accepted.map(it => it.words) == ["saco"]
       expect s.buyer.send(publishing(s.id, new_answer(:minor, text), accepted: accepted)) succeeds
