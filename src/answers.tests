@@ -4,7 +4,8 @@ import ./acknowledgments
 import ./cast { rename }
 import ./main { play }
 import ./scene {
-  add_bidder, invite, march, new_answer, new_draft, open_tender, publishing, verdict,
+  add_bidder, invite, march, new_answer, new_draft, open_tender, publishing, tender_with_documents,
+  verdict, withdrawing,
 }
 import ./suppliers
 
@@ -154,6 +155,34 @@ test "a correction is a new answer, with five weekdays and an acknowledgment of 
       == ["Corrects answer 1", "In 65 kg bags.", "Corrected by answer 2", "In 60 kg bags."]
     expect board.texts(css(".reminder a")) == ["Answer 2"]
     expect s.closing() == march(15)
+  })
+}
+
+test "each mention of an answer leads to that answer on the Answers tab" with scenarios, test_tabs {
+  play(() => {
+    s = tender_with_documents()
+    asked = s.asante.contact.send(Server.questions.ask(s.id, "Why?"))
+    move_clock(day * 3)
+    first = NewAnswer { ..new_answer(:material), question_ids: [asked] }
+    _ = s.buyer.send(publishing(s.id, first, march(11)))
+    second = NewAnswer { ..new_answer(:material), corrects: 1 }
+    _ = s.buyer.send(publishing(s.id, second, march(11), [withdrawing(s, "Prices.xlsx")]))
+
+    links = [
+      ("questions", css(".question a", text: "Answer 1"), 1),
+      ("questions", css(".closing a", text: "Answer 1"), 1),
+      ("answers", css("a", text: "Corrects answer 1"), 1),
+      ("questions", css(".reminder a", text: "Answer 2"), 2),
+      ("answers", css("a", text: "Corrected by answer 2"), 2),
+      ("documents", css("a", text: "Withdrawn by answer 2"), 2),
+    ]
+    tab = s.asante.contact.open_tab("/")
+    for (section, link, number) in links {
+      tab.visit("/tenders/{s.id}/{section}")
+      tab.click(link)
+      expect tab.address().ends_with("/tenders/{s.id}/answers#answer-{number}")
+      expect tab.texts(css("#answer-{number} .eyebrow")) == ["Answer {number}"]
+    }
   })
 }
 

@@ -1,6 +1,9 @@
 import tasks
 import test_tabs { open_tab }
-import server/scenarios { Behavior, Checkpoint, PeerResponse, anonymous, checkpoint, day, kill, move_clock, set_peer, set_peer_behavior, start, wait }
+import server/scenarios {
+  Behavior, Checkpoint, PeerResponse, anonymous, checkpoint, day, kill, move_clock, set_peer,
+  set_peer_behavior, start, wait,
+}
 import ./answers { NewAnswer }
 import ./cast { invited, mailed_code, new_contact, new_firm, set_disabled }
 import ./main { play }
@@ -8,7 +11,10 @@ import ./people
 import ./questions
 import ./reset
 import ./revisions { NewChange }
-import ./scene { Scene, file, invite, march, new_answer, new_draft, open_tender, publishing, replacing, tender_with_documents, withdrawing }
+import ./scene {
+  Scene, file, invite, march, new_answer, new_draft, open_tender, publishing, replacing,
+  tender_with_documents, withdrawing,
+}
 import ./suppliers
 
 fn mail_to(name: Str, since: Checkpoint) -> List<Text> {
@@ -476,6 +482,60 @@ test "an answer's mail says if it was corrected before it could be sent" with sc
         ],
       ]
     }
+  })
+}
+
+test "a late mail for a minor answer names its material correction, and has the new closing date"
+    with scenarios {
+  play(() => {
+    s = tender_with_documents()
+    wait(30s)
+    set_peer("smtp", :status(451))
+    correction = NewAnswer { ..new_answer(:material, "In sisal."), corrects: s.publish(:minor) }
+    move_clock(day * 2 + 15h)  // to 01:00 on Thursday
+    _ = s.buyer.send(publishing(s.id, correction, march(11)))
+    since = checkpoint()
+    set_peer("smtp", :ok)
+    wait(30m)
+
+    mail = since.outgoing_calls("MAIL luis@example.com")
+    late = mail.filter(it => it.header("subject") == "Answer 1 (corrected): Cocoa beans")
+    expect lines_of(late.map(it => it.body)) == [
+      "This has been corrected by answer 2.",
+      "Question: What are the terms?",
+      "Answer: In jute bags.",
+      "Bids close at the end of Thursday 11 March 2027, Swiss time.",
+      "https://app.example/tenders/{s.id}/answers",
+    ]
+  })
+}
+
+test "a late invitation names no withdrawn document, and a withdrawal's line has no note"
+    with scenarios {
+  play(() => {
+    s = tender_with_documents()
+    late = new_firm(s.buyer, "Sambirano Export Ltd", "Hery Rakoto")
+    wait(30s)
+    set_peer("smtp", :status(451))
+    invite(s.buyer, s.id, [late.id])
+    both = [withdrawing(s, "Prices.xlsx"), withdrawing(s, "Specification.pdf")]
+    _ = s.publish(:material, changes: both)
+    since = checkpoint()
+    set_peer("smtp", :ok)
+    wait(30m)
+
+    expect answer_mail("hery", since) == [
+      ["Invitation to bid: Cocoa beans", "You're invited to bid."],
+      [
+        "Material answer 1: Cocoa beans",
+        "Question: What are the terms?",
+        "Answer: In jute bags.",
+        "Changes to the documents:",
+        "- Withdraws Prices.xlsx, version 1",
+        "- Withdraws Specification.pdf, version 1",
+        please_acknowledge,
+      ],
+    ]
   })
 }
 

@@ -7,7 +7,10 @@ import ./documents
 import ./main { play }
 import ./people
 import ./revisions { NewChange }
-import ./scene { Scene, add_to_draft, file, id_of, invite, link_to, march, new_answer, new_draft, open_tender, publishing, replacing, tender_with_documents, withdrawing }
+import ./scene {
+  Scene, add_to_draft, file, id_of, invite, link_to, march, new_answer, new_draft, open_tender,
+  publishing, replacing, tender_with_documents, withdrawing,
+}
 import ./suppliers
 import ./tenders
 
@@ -313,6 +316,24 @@ test "every record says which answer replaced or withdrew a version, also after 
       == [terms + changes + latest, terms + changes + latest, changes + terms + latest]
     move_clock(day * 10)
     expect all_records(s, late.contact) == records
+  })
+}
+
+test "a file that's added under a withdrawn one's name is version 1, and has no Outcome"
+    with scenarios {
+  play(() => {
+    s = tender_with_documents()
+    _ = s.publish(:material, changes: [withdrawing(s, "Prices.xlsx")])
+    _ = s.publish(:minor, changes: [:add(file("Prices.xlsx"))])
+    records = [s.buyer.send(Server.record.sheet(s.id)), s.rio.contact.send(Server.record.own(s.id))]
+    for record in records {
+      expect outcomes(record).filter(line => line.contains("|Prices.xlsx|")) == [
+        "Document sent with the terms|Prices.xlsx|Withdrawn by answer 1",
+        "Document withdrawn by answer 1|Prices.xlsx|",
+        "Document added by answer 2|Prices.xlsx|",
+      ]
+      expect record.contains("Prices.xlsx, version 1, 40 bytes")
+    }
   })
 }
 

@@ -1,15 +1,10 @@
 import tasks
 import test_tabs { css }
-import server/scenarios {
-  TestClient, becomes_true, checkpoint, count_files_containing, day, kill, move_clock, start, wait,
-}
+import server/scenarios { TestClient, becomes_true, checkpoint, count_files_containing, day, kill, move_clock, start, wait }
 import ./answers { NewAnswer, Weight }
 import ./cast { invited, new_firm }
 import ./main { play }
-import ./scene {
-  Scene, add_to_draft, bytes_of, file, id_of, invite, link_to, march, new_answer, new_draft,
-  open_tender, publishing, replacing, tender_with_documents, withdrawing,
-}
+import ./scene { Scene, add_to_draft, bytes_of, file, id_of, invite, link_to, march, new_answer, new_draft, open_tender, publishing, replacing, tender_with_documents, withdrawing }
 import ./screens { choose_file, dialog_text, write_answer }
 import ./tenders
 import ./warnings { Match }

@@ -10,8 +10,8 @@ import ./cast { add_supplier, invited }
 import ./main { play }
 import ./people
 import ./questions
-import ./scene { invite, march, new_answer, open_tender, publishing }
-import ./screens { dialog_text, write_answer }
+import ./scene { invite, march, new_answer, open_tender, publishing, tender_with_documents }
+import ./screens { choose_bidders, dialog_text, write_answer }
 import ./suppliers
 
 test "if two buyers answer a question while its asker withdraws it, just one of them succeeds"
@@ -280,6 +280,33 @@ test "nor is an invitation doubted, if it's confirmed again with a search left i
     tab.click("Invite")
     _ = s.publish(:minor, "Sambirano beans qualify.")
     tab.click("Send invitations")
+    tab.click("Accept and send")
+    wait(5s)
+    expect s.buyer.send(Server.bidders.list(s.id)).size == 3 and doubts(tab) == []
+  })
+}
+
+test "a buyer who goes back when asked again keeps their choice, and starts afresh"
+    with scenarios, test_tabs {
+  set_time_limit(5m)
+  in_chromium = each(false, true)
+  play(() => {
+    s = tender_with_documents()
+    _ = add_supplier(s.buyer, "Sambirano Export Ltd")
+    tab = choose_bidders(s, s.id, ["Sambirano Export Ltd"])
+    if in_chromium { expect tab.bounding_box("Send invitations").width > 0.0 }
+    _ = s.publish(:minor, "Sambirano beans qualify.")
+    tab.click("Send invitations")
+    warning = "Answer 1 has “sambirano”, from the name of Sambirano Export Ltd"
+    expect dialog_text(tab).starts_with("Nothing was sent") and dialog_text(tab).contains(warning)
+
+    tab.click("Go back")
+    expect s.buyer.send(Server.bidders.list(s.id)).size == 2
+    expect tab.has_text(css("form"), "Sambirano Export Ltd")
+    tab.click("Invite")
+    expect tab.is_visible("Invite Sambirano Export Ltd?") and dialog_text(tab).contains(warning)
+    expect not dialog_text(tab).contains("Nothing was sent")
+
     tab.click("Accept and send")
     wait(5s)
     expect s.buyer.send(Server.bidders.list(s.id)).size == 3 and doubts(tab) == []

@@ -9,7 +9,8 @@ import ./cast { add_supplier, invited, rename }
 import ./main { play }
 import ./questions
 import ./scene {
-  Scene, add_bidder, file, invite, march, new_answer, new_draft, open_tender, publishing, verdict,
+  Scene, add_bidder, file, invite, march, new_answer, new_draft, open_tender, publishing,
+  tender_with_documents, verdict,
 }
 import ./screens { choose_bidders, dialog_text, write_answer }
 import ./suppliers
@@ -229,6 +230,50 @@ test "if an answer and an invitation that match are sent at once, only the first
   })
 }
 
+test "an answer is refused for a name in its text, then in a file's name, then for a copied passage"
+    with scenarios {
+  play(() => {
+    s = tender_with_documents()
+    question: Text = "Can we deliver our first lot from Tema in May?"
+    _ = s.asante.contact.send(Server.questions.ask(s.id, "Hello. {question} Thanks"))
+    var answer = NewAnswer { question, text: "Rio Verde may.", weight: :minor }
+    var changes: List<NewChange> = [:add(file("Luis Paredes.pdf"))]
+    expect s.buyer.send(Server.answers.review(s.id, changes, answer)) fails e
+      and e.message == "This names Río Verde S.A., which would tell the others who is bidding."
+      and e.field == "text"
+
+    answer.text = "Yes."
+    expect s.buyer.send(Server.answers.review(s.id, changes, answer)) fails e
+      and e.message
+        == "“Luis Paredes.pdf” names Luis Paredes, which would tell the others who is bidding."
+      and e.field is none
+
+    changes = [:add(file("Ports.pdf"))]
+    expect s.buyer.send(Server.answers.review(s.id, changes, answer)) fails e
+      and e.message
+        == "These are a supplier's own words, which could give it away: “can we deliver our first lot from tema”. Reword them."
+      and e.field == "question"
+
+    expect verdict(s, "Yes.", "Is May allowed?", changes) == :passed
+  })
+}
+
+test "a refusal of the reworded question comes first, and in each part a name comes first"
+    with scenarios {
+  play(() => {
+    s = open_tender()
+    (own, naming): (Text, Text) = ("May we ship early?", "Is Rio Verde bidding?")
+    for question in [own, naming] {
+      _ = s.asante.contact.send(Server.questions.ask(s.id, question))
+    }
+
+    expect verdict(s, own, naming) == :names_a_bidder
+    expect verdict(s, naming, own) == :own_words("question")
+    expect verdict(s, naming) == :names_a_bidder
+    expect verdict(s, own, changes: [:add(file("Rio Verde.pdf"))]) == :own_words("text")
+  })
+}
+
 // ## What goes out when nothing has been accepted
 // These skip the page, and their words are sorted by hand from the rule.
 
@@ -358,6 +403,22 @@ test "S.A.C.O. is one word, which isn't in “it's a”, and is only warned of o
       accepted = review(s, text)
       expect accepted.map(it => it.words) == ["saco"]
       expect s.buyer.send(publishing(s.id, new_answer(:minor, text), accepted: accepted)) succeeds
+    }
+  })
+}
+
+test "a short former name is only warned of if it was in capitals" with scenarios {
+  play(() => {
+    s = tender_with_documents()
+    (oro, aca) = (add_bidder(s, "Oro"), add_bidder(s, "ACA"))
+    expect verdict(s, "Oro asked.") == :names_a_bidder
+    expect verdict(s, "Aca asked.") == :names_a_bidder
+
+    rename(s.buyer, oro, "Volta Ltd")
+    rename(s.buyer, aca, "Kumasi Ltd")
+    expect verdict(s, "Oro asked.") == :passed
+    for text in ["ACA asked.", "A.C.A. asked.", "Aca asked."] {
+      expect (text, review(s, text).map(it => it.words)) == (text, ["aca"])
     }
   })
 }
