@@ -9,7 +9,8 @@ import ../share/confirming
 import ../share/dates
 import ../share/file_rules
 import ./access
-import ./anonymity
+import ./copying
+import ./naming
 import ./notices
 import ./questions
 import ./revisions { Change, NewChange }
@@ -263,15 +264,15 @@ fn check_wording(
   private: List<Text> = access.questions(db, user, tender_id).map(asked => asked.question.text)
   public = warnings.public_texts(db, user, tender_id)
   for (field, text) in [("question", answer.question[..]), ("text", answer.text[..])] {
-    if anonymity.first_named(text, names) is some(name) {
+    if naming.first_named(text, names) is some(name) {
       fail calls.invalid(
         "This names {name}, which would tell the others who is bidding.",
         field: field,
       )
     }
 
-    if field == "text" and anonymity.is_a_word_or_two(text) { continue }
-    if anonymity.repeats(text, private, public) {
+    if field == "text" and copying.is_a_word_or_two(text) { continue }
+    if copying.repeats(text, private, public) {
       fail calls.invalid(
         "These are a supplier's own words, which could give it away. Reword them.",
         field: field,
@@ -280,7 +281,7 @@ fn check_wording(
   }
 
   for file in revisions.new_files(changes) {
-    if anonymity.first_named(file.name, names) is some(name) {
+    if naming.first_named(file.name, names) is some(name) {
       fail file_rules.refusal(
         file.name,
         "names {name}, which would tell the others who is bidding.",
@@ -289,7 +290,7 @@ fn check_wording(
   }
 
   // Any question can be reworded, but an answer may need a clause that a supplier has quoted too.
-  if anonymity.copied_passage(answer.question, private, public) is some(passage) {
+  if copying.copied_passage(answer.question, private, public) is some(passage) {
     fail calls.invalid(
       "These are a supplier's own words, which could give it away: “{passage}”. Reword them.",
       field: "question",

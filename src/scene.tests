@@ -97,6 +97,11 @@ pub fn Scene.publish(
   @buyer.send(publishing(@id, new_answer(weight, text), closing, changes))
 }
 
+// What a minor answer with this text is warned of.
+pub fn matches_in(s: Scene, text: Str) -> List<Match> {
+  s.buyer.send(Server.answers.review(s.id, [], new_answer(:minor, text))).matches
+}
+
 pub type Verdict = passed | warned | names_a_bidder | own_words(field: Text)
 
 // What the wording check makes of a minor answer. This publishes nothing, but if the review stops

@@ -6,7 +6,8 @@ import server/members { Members }
 import ../share/confirming
 import ./access
 import ./account
-import ./anonymity { Name }
+import ./copying
+import ./naming { Name }
 import ./revisions { NewChange }
 import ./state { State }
 import ./wording { Word, words_of }
@@ -45,7 +46,7 @@ pub fn in_answer(
   named = names_in(db, accounts, user, db.invited_to(tender_id), parts)
   private: List<(Text, Text)> =
     access.questions(db, user, tender_id).map(asked => (asked.supplier_id, asked.question.text))
-  copied = anonymity.copied_runs(text, private, public_texts(db, user, tender_id))
+  copied = copying.copied_runs(text, private, public_texts(db, user, tender_id))
   named + copied.map(((supplier_id, words)) => Match {
     place: :new_text,
     words,
@@ -84,7 +85,7 @@ fn names_in(
     supplier = company_name(db, user, supplier_id)
     names = names_of(db, accounts, user, supplier_id)
     for (place, text) in split {
-      for (name, words) in anonymity.mentions(text, names) {
+      for (name, words) in naming.mentions(text, names) {
         matches.add(Match { place, words, source: :name(name), supplier })
       }
     }

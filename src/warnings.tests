@@ -9,8 +9,8 @@ import ./cast { add_supplier, invited, rename }
 import ./main { play }
 import ./questions
 import ./scene {
-  Scene, add_bidder, file, invite, march, new_answer, new_draft, open_tender, publishing,
-  tender_with_documents, verdict,
+  Scene, add_bidder, file, invite, march, matches_in, new_answer, new_draft, open_tender,
+  publishing, tender_with_documents, verdict,
 }
 import ./screens { choose_bidders, dialog_text, write_answer }
 import ./suppliers
@@ -55,10 +55,6 @@ fn answer_texts(s: Scene) -> List<Text> {
   s.rio.contact.send(Server.answers.list(s.id)).map(answer => Text(answer.text))
 }
 
-fn review(s: Scene, text: Str) -> List<Match> {
-  s.buyer.send(Server.answers.review(s.id, [], new_answer(:minor, text))).matches
-}
-
 test "a buyer goes back from a warning, and then accepts it" with scenarios, test_tabs {
   play(() => {
     (s, text) = (open_tender(), "As ASANTE asked, Ms Owusu may use jute.")
@@ -82,7 +78,7 @@ test "a buyer goes back from a warning, and then accepts it" with scenarios, tes
         == ["Answer 1", "Is a later delivery allowed?", text]
     }
 
-    expect review(s, "Cocoa may ship from Rio in limited lots.") == []
+    expect matches_in(s, "Cocoa may ship from Rio in limited lots.") == []
   })
 }
 
@@ -93,7 +89,7 @@ test "what's refused can't be accepted" with scenarios, test_tabs {
     tab.click("Publish to every bidder")
     expect tab.has_text(css(".field-error"), "who is bidding") and tab.count(css("dialog")) == 0
 
-    word = review(s, "Asante may.")[0]
+    word = matches_in(s, "Asante may.")[0]
     accepted = [word, Match { ..word, words: "asante cocoa" }]
     expect s.buyer.send(publishing(s.id, new_answer(:minor, text), accepted: accepted)) fails e
       and e.message.contains("who is bidding")
@@ -108,7 +104,7 @@ test "each copied passage is quoted whole, with who asked it" with scenarios, te
     }
 
     _ = s.rio.contact.send(Server.questions.ask(s.id, "Hi. Do you take 62.5 kg bags of sisal?"))
-    expect review(s, "Our first 400 tonnes from Tema in June.") == []
+    expect matches_in(s, "Our first 400 tonnes from Tema in June.") == []
 
     text = """
       Do you take 62.5 kg bags of sisal? No. Dear Sirs, can we deliver our first 400 what?
@@ -123,8 +119,8 @@ test "each copied passage is quoted whole, with who asked it" with scenarios, te
     ]
 
     // Once they're published, those words are public.
-    _ = s.buyer.send(publishing(s.id, new_answer(:minor, text), accepted: review(s, text)))
-    expect review(s, text) == []
+    _ = s.buyer.send(publishing(s.id, new_answer(:minor, text), accepted: matches_in(s, text)))
+    expect matches_in(s, text) == []
   })
 }
 
@@ -314,23 +310,6 @@ test "an answer goes out unasked only if neither part has a word of a bidder's n
   })
 }
 
-test "an answer goes out unasked only if it has under eight words in a row of a private question"
-    with scenarios {
-  set_time_limit(5m)
-  play(() => {
-    s = open_tender()
-    _ = s.asante.contact.send(Server.questions.ask(s.id, amas_question))
-    words = amas_question.words().list()
-    for start in 0..words.size {
-      for end in start + 1..=words.size {
-        answer = new_answer(:minor, "You asked: {words[start..end].join(" ").upper_ascii()} (cut)")
-        is_out = s.buyer.post_call(publishing(s.id, answer)).status() == 200
-        expect (start, end, is_out) == (start, end, end - start < 8)
-      }
-    }
-  })
-}
-
 test "an invitation goes out unasked only if nothing public points to that supplier"
     with scenarios {
   set_time_limit(5m)
@@ -355,70 +334,4 @@ test "an invitation goes out unasked only if nothing public points to that suppl
 
 fn put(word: Str, wanted: Str, place: Str) -> Text {
   if place == wanted { "About {word} today" } else { "Nothing special" }
-}
-
-// ## Dots in initials
-
-test "a bidder is named, though the dots in its ending differ" with scenarios {
-  (name, text): (Str, Str) = each(
-    ("Cacao SA", "Cacao S.A. asked about bags."),
-    ("Cacao SA", "Cacao S.A.'s question was about bags."),
-    ("Cacao BV", "Cacao B.V. asked."),
-    ("Cacao S.A. de C.V.", "Cacao SA de CV asked."),
-  )
-  play(() => {
-    s = open_tender()
-    _ = add_bidder(s, name)
-    expect verdict(s, text) == :names_a_bidder
-    expect s.publish(:minor, "Fine cacao only.") succeeds
-  })
-}
-
-test "so it is in a file's name, and in the terms that it's invited to" with scenarios {
-  play(() => {
-    s = open_tender()
-    id = add_bidder(s, "Cacao SA")
-    expect verdict(s, "See the file.", changes: [:add(file("Cacao S.A. prices.pdf"))])
-      == :names_a_bidder
-    draft = new_draft(s.buyer, "Butter", march(9), "Cacao S.A. asked about bags.")
-    expect s.buyer.send(Server.bidders.review(draft, [id])).matches.map(it => (it.place, it.words))
-      == [(:description, "cacao sa")]
-  })
-}
-
-test "S.A.C.O. is one word, which isn't in “it's a”, and is only warned of once it's renamed"
-    with scenarios {
-  play(() => {
-    s = open_tender()
-    id = add_bidder(s, "S.A.C.O.")
-    harmless: [Str] = ["No, it's a firm date.", "There’s a limit of 7.5%.", "Not from the U.S.A."]
-    naming: [Str] = ["S.A.C.O. asked.", "SACO asked."]
-    for text in harmless { expect s.publish(:minor, text) succeeds }
-    for text in naming { expect verdict(s, text) == :names_a_bidder }
-
-    rename(s.buyer, id, "Société Africaine de Cacao")
-    for text in harmless { expect s.publish(:minor, text) succeeds }
-    for text in naming {
-      expect verdict(s, text) == :warned
-      accepted = review(s, text)
-      expect accepted.map(it => it.words) == ["saco"]
-      expect s.buyer.send(publishing(s.id, new_answer(:minor, text), accepted: accepted)) succeeds
-    }
-  })
-}
-
-test "a short former name is only warned of if it was in capitals" with scenarios {
-  play(() => {
-    s = tender_with_documents()
-    (oro, aca) = (add_bidder(s, "Oro"), add_bidder(s, "ACA"))
-    expect verdict(s, "Oro asked.") == :names_a_bidder
-    expect verdict(s, "Aca asked.") == :names_a_bidder
-
-    rename(s.buyer, oro, "Volta Ltd")
-    rename(s.buyer, aca, "Kumasi Ltd")
-    expect verdict(s, "Oro asked.") == :passed
-    for text in ["ACA asked.", "A.C.A. asked.", "Aca asked."] {
-      expect (text, review(s, text).map(it => it.words)) == (text, ["aca"])
-    }
-  })
 }
