@@ -9,15 +9,13 @@ import ../share/confirming
 import ../share/dates
 import ../share/file_rules
 import ./access
-import ./copying
-import ./naming
 import ./notices
 import ./questions
 import ./revisions { Change, NewChange }
 import ./state { Answer, AnswerText, QuestionText, State, database }
 import ./swiss_time
 import ./tenders
-import ./warnings { Match }
+import ./wording_check { Match }
 
 pub data PublishedAnswer {
   key number: Int,
@@ -141,7 +139,7 @@ Publication is backend_uploads.Change {
     }
 
     claim if succeeds {
-      warnings.in_answer(
+      wording_check.of_answer(
         old db,
         old tx.members,
         User.of_staff(buyer),
@@ -159,7 +157,7 @@ Publication is backend_uploads.Change {
 
     user = User.of_staff(buyer)
     latest = reviewed(db, tx.members, user, tx.now, @tender_id, @changes, @answer)
-    warnings.check_accepted(latest.matches, @accepted)
+    wording_check.check_accepted(latest.matches, @accepted)
     if latest.new_closing != @new_closing {
       fail calls.invalid(
         "Bids would now close on {dates.long(latest.new_closing)}. Confirm that first."
@@ -215,10 +213,9 @@ fn reviewed(
   check_open(db, user, now, tender_id)
   check_correction(db, tender_id, answer)
   revisions.check(access.documents(db, user, tender_id), changes, answer.weight is :material)
-  check_wording(db, accounts, user, tender_id, changes, answer)
   old_closing = db.closing_date(tender_id)
   Review {
-    matches: warnings.in_answer(
+    matches: wording_check.of_answer(
       db, accounts, user, tender_id, answer.question, answer.text, changes,
     ),
     old_closing,
@@ -248,52 +245,6 @@ fn check_correction(db: State, tender_id: Str, answer: NewAnswer) {
     fail calls.invalid(
       "Bids may rest on answer {number}, so its correction is material too.",
       field: "weight",
-    )
-  }
-}
-
-fn check_wording(
-  db: State,
-  accounts: Members,
-  user: User,
-  tender_id: Str,
-  changes: [NewChange],
-  answer: NewAnswer,
-) {
-  names = db.invited_to(tender_id).flat_map(id => warnings.names_of(db, accounts, user, id))
-  private: List<Text> = access.questions(db, user, tender_id).map(asked => asked.question.text)
-  public = warnings.public_texts(db, user, tender_id)
-  for (field, text) in [("question", answer.question[..]), ("text", answer.text[..])] {
-    if naming.first_named(text, names) is some(name) {
-      fail calls.invalid(
-        "This names {name}, which would tell the others who is bidding.",
-        field: field,
-      )
-    }
-
-    if field == "text" and copying.is_a_word_or_two(text) { continue }
-    if copying.repeats(text, private, public) {
-      fail calls.invalid(
-        "These are a supplier's own words, which could give it away. Reword them.",
-        field: field,
-      )
-    }
-  }
-
-  for file in revisions.new_files(changes) {
-    if naming.first_named(file.name, names) is some(name) {
-      fail file_rules.refusal(
-        file.name,
-        "names {name}, which would tell the others who is bidding.",
-      )
-    }
-  }
-
-  // Any question can be reworded, but an answer may need a clause that a supplier has quoted too.
-  if copying.copied_passage(answer.question, private, public) is some(passage) {
-    fail calls.invalid(
-      "These are a supplier's own words, which could give it away: “{passage}”. Reword them.",
-      field: "question",
     )
   }
 }

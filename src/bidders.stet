@@ -11,7 +11,7 @@ import ./roles { Role }
 import ./state { Document, State, database }
 import ./tenders { Terms }
 import ./versions { Entry }
-import ./warnings { Match }
+import ./wording_check { Match }
 
 // `missing_count` is how many material answers it hasn't acknowledged.
 pub data Bidder { key id: Text, name: Text, missing_count: Int, receipts: List<Receipt> }
@@ -50,7 +50,7 @@ pub data Review { matches: List<Match>, documents: List<Version> }
 export query review(buyer: Staff, tender_id: Text, supplier_ids: List<Text>) -> Review {
   (db, user) = (database.state(), User.of_staff(buyer))
   Review {
-    matches: warnings.in_invitation(db, database.members(), user, tender_id, supplier_ids),
+    matches: wording_check.of_invitation(db, database.members(), user, tender_id, supplier_ids),
     documents: documents.list(user, db, tender_id),
   }
 }
@@ -68,7 +68,7 @@ export mutation invite(
   supplier_ids: List<Text>,
 ) {
   claim if succeeds {
-    warnings.in_invitation(
+    wording_check.of_invitation(
       old db,
       old tx.members,
       User.of_staff(buyer),
@@ -89,8 +89,8 @@ export mutation invite(
   seen.check_unchanged(Terms(access.tender(db, user, tender_id)))
   tenders.check_not_closed(db, user, tender_id, tx.now)
   if supplier_ids.is_empty() { fail calls.invalid("Choose a supplier to invite.") }
-  matches = warnings.in_invitation(db, tx.members, user, tender_id, supplier_ids)
-  warnings.check_accepted(matches, accepted)
+  matches = wording_check.of_invitation(db, tx.members, user, tender_id, supplier_ids)
+  wording_check.check_accepted(matches, accepted)
   check_confirmed(access.documents(db, user, tender_id), version_ids)
   for supplier_id in supplier_ids {
     invariant every key: (Text, Text) {

@@ -1,61 +1,70 @@
 // Finds a supplier's own words in a text, by comparing it with the private questions.
-import unicode
-import ./wording { words_of }
+import ./wording { Word, words_of }
 
 // A supplier can be known by how it writes, but fewer words than this may match by chance.
 const passage_size = 8
 
-// Whether the text has all of a private question, whose words aren't in a row in anything that's
-// public. A short question has to be the whole text.
-pub fn repeats(text: Str, private: [Text], public: [Text]) -> Bool {
-  words = plain_words(text)
+// Some words of a private question, and the id of the supplier that asked it.
+pub data OwnWords { asker: Text, words: Text }
+
+// Words that a supplier only quoted from a public text aren't its own, and a correction may need
+// them. Each question is kept as its `plain` words.
+pub type Sources { questions: List<OwnWords>, public: List<Text> }
+
+// Each private question comes after its asker.
+pub fn Sources.new(private: [(Text, Text)], take public: List<Text>) -> Sources {
+  questions = private.map(((asker, text)) => OwnWords { asker, words: plain(words_of(text)) })
+  Sources { questions, public }
+}
+
+// Whether the text has all of a question that isn't public. A short one has to be the whole text.
+pub fn Sources.is_repeated_in(self, text: [Word]) -> Bool {
+  words = plain(text)
   var repeated = Set<Text>()
-  for question in private {
-    asked = plain_words(question)
+  for question in @questions {
+    asked = question.words
     if words == asked or (asked.words().count() >= passage_size and words.contains(asked)) {
       repeated.add(asked)
     }
   }
 
-  repeated.any(asked => not public.any(source => plain_words(source).contains(asked)))
+  repeated.any(asked => not @public.any(source => plain(words_of(source)).contains(asked)))
 }
 
-// A reply such as "Yes." is nobody's own. This counts as a reader would, so "it's" is one word.
-pub fn is_a_word_or_two(text: Str) -> Bool {
-  unicode.words(text).count(word => not words_of(word).is_empty()) <= 2
-}
-
-// Returns a passage of the text that's in a private question, and in nothing that's public.
-pub fn copied_passage(text: Str, private: [Text], public: [Text]) -> Text? {
-  suspects = unpublished_passages(text, public)
-  for question in private {
-    if passages(question).first_where(it => suspects.has(it)) is some(found) { return found }
+// Each passage of the text that's in a question and isn't public, in the order of the questions.
+pub fn Sources.passages_in(self, text: [Word]) -> List<OwnWords> {
+  var suspects = Set.of(passages(plain(text)))
+  for source in @public {
+    for passage in passages(plain(words_of(source))) { suspects.swap_remove(passage) }
   }
 
-  none
-}
-
-// Finds every such passage, given each private question after its asker. Returns each asker with
-// their words, where passages that follow on from each other are joined.
-pub fn copied_runs(text: Str, private: [(Text, Text)], public: [Text]) -> List<(Text, Text)> {
-  suspects = unpublished_passages(text, public)
-  var copied = Map<Text, Set<Text>>()
-  for (asker, question) in private {
-    for passage in passages(question) {
-      if suspects.has(passage) { copied.get_or_insert(asker, Set()).add(passage) }
+  var found = Set<OwnWords>()
+  for question in @questions {
+    for words in passages(question.words) {
+      if suspects.has(words) { found.add(OwnWords { asker: question.asker, words }) }
     }
-  }
-
-  var found = Set<(Text, Text)>()
-  for asker, theirs in copied {
-    for run in runs(text, theirs) { found.add((asker, run)) }
   }
 
   found.into_list()
 }
 
-fn runs(text: Str, wanted: Set<Text>) -> List<Text> {
-  all = passages(text)
+// The same, with each asker's passages joined where they follow on from each other in the text.
+pub fn Sources.runs_in(self, text: [Word]) -> List<OwnWords> {
+  var by_asker = Map<Text, Set<Text>>()
+  for copied in @passages_in(text) {
+    by_asker.get_or_insert(copied.asker, Set()).add(copied.words)
+  }
+
+  all = passages(plain(text))
+  var found = Set<OwnWords>()
+  for asker, theirs in by_asker {
+    for words in runs(all, theirs) { found.add(OwnWords { asker, words }) }
+  }
+
+  found.into_list()
+}
+
+fn runs(all: [Text], wanted: Set<Text>) -> List<Text> {
   var found = List<Text>()
   for i, passage in all {
     if not wanted.has(passage) { continue }
@@ -69,25 +78,15 @@ fn runs(text: Str, wanted: Set<Text>) -> List<Text> {
   found
 }
 
-fn unpublished_passages(text: Str, public: [Text]) -> Set<Text> {
-  var found = Set.of(passages(text))
-  for source in public {
-    for passage in passages(source) { found.swap_remove(passage) }
-  }
-
-  found
-}
-
-fn passages(text: Str) -> List<Text> {
-  plain = plain_words(text)
-  words = plain.words().list()
+fn passages(plain_text: Str) -> List<Text> {
+  words = plain_text.words().list()
   List.filled_by(max(0, words.size - passage_size + 1), i => words[i..i + passage_size].join(" "))
 }
 
 // Each word has one space before it and one after, so that a search finds only whole words.
-fn plain_words(text: Str) -> Text {
-  var plain = " "
-  for word in words_of(text) { plain.add("{word.letters} ") }
+fn plain(words: [Word]) -> Text {
+  var text = " "
+  for word in words { text.add("{word.letters} ") }
 
-  plain
+  text
 }

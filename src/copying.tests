@@ -6,21 +6,23 @@ import ./scene {
   add_bidder, invite, march, new_answer, new_draft, open_tender, publishing, verdict,
 }
 
+fn one_question(text: Str) -> Sources { Sources([("asante", text)], []) }
+
 test "a question is repeated if only its punctuation differs, or if a long one is pasted in" {
   long = "Can we deliver our first lot from Tema in May?"
-  expect repeats("why jute", ["Why jute?"], [])
-  expect repeats("A bidder asks: {long}", [long], [])
-  expect not repeats("Why jute and not sisal?", ["Why jute?"], [])
-  expect not repeats("Can the first lot arrive in May?", [long], [])
+  expect one_question("Why jute?").is_repeated_in(words_of("why jute"))
+  expect one_question(long).is_repeated_in(words_of("A bidder asks: {long}"))
+  expect not one_question("Why jute?").is_repeated_in(words_of("Why jute and not sisal?"))
+  expect not one_question(long).is_repeated_in(words_of("Can the first lot arrive in May?"))
 }
 
 test "the dots in initials don't decide whether a question is copied" {
   (ours, theirs) = (each("USA", "U.S.A."), each("USA", "U.S.A."))
-  expect repeats("From the {ours}", ["From the {theirs}?"], [])
+  expect one_question("From the {theirs}?").is_repeated_in(words_of("From the {ours}"))
   question: Text = "Hello. May we ship from the {theirs} in June? Thanks"
-  expect copied_passage("So may we ship from the {ours} in June?", [question], [])
-    == "may we ship from the usa in june"
-  expect copied_passage("Can we ship from the {ours} in June?", [question], []) is none
+  expect one_question(question).passages_in(words_of("So may we ship from the {ours} in June?"))
+    == [OwnWords { asker: "asante", words: "may we ship from the usa in june" }]
+  expect one_question(question).passages_in(words_of("Can we ship from the {ours} in June?")) == []
 }
 
 // ## In an answer

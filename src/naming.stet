@@ -19,9 +19,8 @@ const openings: List<Text> = ["pt", "the"]
 // No answer can do without these, so they only name a company along with its legal form.
 const trade_words: List<Text> = ["beans", "cacao", "cacau", "chocolate", "cocoa", "kakao"]
 
-// Returns the first of the names that's in the text, whatever its case, accents and punctuation.
-pub fn first_named(text: Str, names: [Name]) -> Text? {
-  words = words_of(text)
+// Returns the first of the names that a text has, whatever its case, accents and punctuation.
+pub fn first_named(words: [Word], names: [Name]) -> Text? {
   names.first_where(name => spellings(name).any(spelling => wording.has(words, spelling)))?.text
 }
 

@@ -19,16 +19,18 @@ const some_names: List<Name> = [
 
 test "a name is found however it's typed" {
   text = each("Rio Verde asked", "as RÍO\nVERDE’s letter says", "(rio-verde)", "Río Verde S.A.")
-  expect first_named(text, some_names) == "Río Verde S.A."
+  expect first_named(words_of(text), some_names) == "Río Verde S.A."
 }
 
-expect first_named("Ask Kuapa.", some_names) == "Kuapa Co., Ltd."
-expect first_named("Ask A.C.A. today.", some_names) == "A.C.A. Ltd"
-expect first_named("Write to Ama@Asante.example.", some_names) == "ama@asante.example"
+expect first_named(words_of("Ask Kuapa."), some_names) == "Kuapa Co., Ltd."
+expect first_named(words_of("Ask A.C.A. today."), some_names) == "A.C.A. Ltd"
+expect first_named(words_of("Write to Ama@Asante.example."), some_names) == "ama@asante.example"
 
 test "part of a word or of a name isn't a name" {
-  expect first_named(each("Cabo Verde", "a scenario, verde or not", "in bags", "?", ""), some_names)
-    is none
+  expect first_named(
+    words_of(each("Cabo Verde", "a scenario, verde or not", "in bags", "?", "")),
+    some_names,
+  ) is none
 }
 
 // ## Dots in initials
@@ -37,7 +39,7 @@ type Finding = passed | warned | refused
 
 fn finding(text: Str, kind: NameKind, name: Str) -> Finding {
   known = [Name { kind, text: name }]
-  if first_named(text, known) is not none { return :refused }
+  if first_named(words_of(text), known) is not none { return :refused }
   if mentions(words_of(text), known).is_empty() { :passed } else { :warned }
 }
 

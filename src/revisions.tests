@@ -7,7 +7,7 @@ import ./main { play }
 import ./scene { Scene, add_to_draft, bytes_of, file, id_of, invite, link_to, march, new_answer, new_draft, open_tender, publishing, replacing, tender_with_documents, withdrawing }
 import ./screens { choose_file, dialog_text, write_answer }
 import ./tenders
-import ./warnings { Match }
+import ./wording_check { Match }
 
 fn refusal(s: Scene, weight: Weight, changes: List<NewChange>) -> Text {
   number = s.publish(weight, changes: changes) catch e { return e.message }

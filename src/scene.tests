@@ -10,7 +10,7 @@ import ./cast { Firm, add_supplier, new_firm, signed_in }
 import ./documents
 import ./revisions { NewChange, NewFile, new_files }
 import ./tenders { Terms }
-import ./warnings { Match }
+import ./wording_check { Match }
 
 pub data Scene { id: Text, buyer: TestClient, asante: Firm, rio: Firm }
 

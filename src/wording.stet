@@ -59,6 +59,11 @@ pub fn letter_count(word: Str) -> Int {
   count
 }
 
+// This counts as a reader would, so "it's" is one word.
+pub fn is_a_word_or_two(text: Str) -> Bool {
+  unicode.words(text).count(word => not words_of(word).is_empty()) <= 2
+}
+
 fn is_one_letter(word: Str) -> Bool { word.char_count() == 1 and letter_count(word) == 1 }
 
 pub fn joined(words: [Word], separator: Str) -> Text {

@@ -1,7 +1,7 @@
 // The last question before something goes out that can't be taken back.
 import browser
 import widgets/dialog
-import ../../src/warnings { Match, Place }
+import ../../src/wording_check { Match, Place }
 
 // What a confirmation says about the documents. A withdrawal has a line, but sends no file.
 pub data Listing { heading: Text, lines: List<Text>, sends_file: Bool }
