@@ -13,7 +13,10 @@ import ./people
 import ./questions
 import ./record
 import ./revisions { NewChange }
-import ./scene { Scene, add_to_draft, file, id_of, invite, link_to, march, new_answer, new_draft, open_tender, publishing, upload_of }
+import ./scene {
+  Scene, add_to_draft, file, id_of, invite, link_to, march, new_answer, new_draft, open_tender,
+  publishing, upload_of,
+}
 import ./suppliers
 import ./tenders { Terms }
 

@@ -1,6 +1,8 @@
 // The people in a scene. Each has an address at example.com, and the password "a-password".
 import calls { Edit }
-import server/scenarios { Checkpoint, TestClient, anonymous, as_user, becomes_true, checkpoint, last_as_reply }
+import server/scenarios {
+  Checkpoint, TestClient, anonymous, as_user, becomes_true, checkpoint, last_as_reply,
+}
 import ./account
 import ./people
 import ./reset

@@ -6,19 +6,18 @@ import unicode
 import server/backend { After, Request, Staff, Tx, User }
 import server/backend_uploads { SavedFile }
 import server/http
+import ../share/endings { Ending }
 import ../share/file_rules
 import ./access
 import ./state { Document, State, Tender, database }
 import ./tenders
 import ./versions { Entry }
 
-pub type Ending = versions.Ending
-
 // What the page is told of an Entry.
 pub data Version {
   key id: Text,
   name: Text,
-  number: Int,
+  version: Int,
   size: Int,
   added_at: Moment,
   brought_by: Int?,
@@ -32,7 +31,7 @@ fn Version.new(entry: Entry) -> Version {
   Version {
     id,
     name,
-    number: version,
+    version,
     size: file.blob.size,
     added_at,
     brought_by: entry.brought_by,
@@ -64,7 +63,7 @@ export query list(user: User, db: State, tender_id: Text) -> List<Version> {
 spec fn shows(shown: Version, saved: Document) -> Bool {
   shown.id == saved.id
     and shown.name == saved.name
-    and shown.number == saved.version
+    and shown.version == saved.version
     and shown.size == saved.file.blob.size
     and shown.added_at == saved.added_at
 }

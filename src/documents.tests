@@ -4,7 +4,10 @@ import test_tabs { BrowserTab, css }
 import server/scenarios { anonymous, count_files_containing, day, move_clock, wait }
 import ./cast { set_disabled }
 import ./main { play }
-import ./scene { add_to_draft, file, id_of, invite, link_to, march, names, new_draft, open_tender, replacing, tender_with_documents, upload_of, withdrawing }
+import ./scene {
+  add_to_draft, file, id_of, invite, link_to, march, names, new_draft, open_tender, replacing,
+  tender_with_documents, upload_of, withdrawing,
+}
 import ./tenders { Terms }
 
 test "the first invitation fixes a draft's documents, and opens them to just who is invited"

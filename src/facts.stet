@@ -120,6 +120,14 @@ pub fn State.has_closed(self, tender_id: Str, now: Moment) -> Bool {
 
 // ## Documents
 
+// The version that a change brings. A withdrawal brings none.
+pub fn DocumentChange.brought(self) -> Document? {
+  match self {
+    :added(document) | :replaced(_, document) => document
+    :withdrawn(_) => none
+  }
+}
+
 // Whether this version is in the tender's terms, or was brought by one of its answers.
 pub spec fn State.has_version(self, tender_id: Str, document: Document) -> Bool {
   (@tenders.row(tender_id) is some(tender) and tender.documents.has(document)) or any number: Int {

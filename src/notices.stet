@@ -8,10 +8,11 @@ import server/jobs
 import server/mail
 import server/members { Member }
 import ../share/dates
+import ../share/endings { Ending }
 import ./mail_settings
 import ./roles { Role }
 import ./state { Answer, database, DocumentChange, State, Tender }
-import ./versions { Ending }
+import ./versions
 
 type News = invited | asked | answered(number: Int) | catching_up
 
@@ -215,7 +216,7 @@ fn change_text(change: DocumentChange) -> Text {
 
 // Says if the version that a change brought is no longer current.
 fn ending_note(change: DocumentChange, endings: Map<Text, Ending>) -> Text {
-  :added(brought) | :replaced(_, brought) = change else return ""
+  brought = change.brought() else return ""
   ending = endings.get(brought.id) else return ""
   " ({brought.name} has been {ending.words()})"
 }

@@ -1,6 +1,9 @@
 import tasks
 import test_tabs { open_tab }
-import server/scenarios { Behavior, Checkpoint, PeerResponse, anonymous, checkpoint, day, kill, move_clock, set_peer, set_peer_behavior, start, wait }
+import server/scenarios {
+  Behavior, Checkpoint, PeerResponse, anonymous, checkpoint, day, kill, move_clock, set_peer,
+  set_peer_behavior, start, wait,
+}
 import ./answers { NewAnswer }
 import ./cast { invited, mailed_code, new_contact, new_firm, set_disabled }
 import ./main { play }
@@ -8,7 +11,10 @@ import ./people
 import ./questions
 import ./reset
 import ./revisions { NewChange }
-import ./scene { Scene, file, invite, march, new_answer, new_draft, open_tender, publishing, replacing, tender_with_documents, withdrawing }
+import ./scene {
+  Scene, file, invite, march, new_answer, new_draft, open_tender, publishing, replacing,
+  tender_with_documents, withdrawing,
+}
 import ./suppliers
 
 fn mail_to(name: Str, since: Checkpoint) -> List<Text> {

@@ -8,6 +8,7 @@ import server/backend { Staff, User }
 import server/members { Members }
 import server/saved_state
 import ../share/closing
+import ../share/endings { Ending }
 import ./access { Asked, Colleague }
 import ./acknowledgments
 import ./questions { Status }
@@ -15,7 +16,7 @@ import ./state {
   Acknowledgment, Answer, Document, DocumentChange, Question, State, Tender, database,
 }
 import ./swiss_time
-import ./versions { Ending }
+import ./versions
 
 data Event {
   at: Moment,
@@ -330,16 +331,12 @@ fn revising(at: Moment, number: Int, change: DocumentChange, endings: Map<Text, 
       ("Document withdrawn by answer {number}", "{document.name}, version {document.version}")
   }
 
-  :added(brought) | :replaced(_, brought) = change else return Event { at, what, text }
+  brought = change.brought() else return Event { at, what, text }
   Event { at, what, text, outcome: ending_of(brought, endings) }
 }
 
 fn ending_of(version: Document, endings: Map<Text, Ending>) -> Text {
-  match endings.get(version.id) {
-    some(:replaced(number)) => "Replaced by answer {number}"
-    some(:withdrawn(number)) => "Withdrawn by answer {number}"
-    none => ""
-  }
+  endings.get(version.id)?.label() else ""
 }
 
 fn described(document: Document) -> Text {

@@ -7,7 +7,10 @@ import ./documents
 import ./main { play }
 import ./people
 import ./revisions { NewChange }
-import ./scene { Scene, add_to_draft, file, id_of, invite, link_to, march, new_answer, new_draft, open_tender, publishing, replacing, tender_with_documents, withdrawing }
+import ./scene {
+  Scene, add_to_draft, file, id_of, invite, link_to, march, new_answer, new_draft, open_tender,
+  publishing, replacing, tender_with_documents, withdrawing,
+}
 import ./suppliers
 import ./tenders
 

@@ -1,10 +1,15 @@
 import tasks
 import test_tabs { css }
-import server/scenarios { TestClient, becomes_true, checkpoint, count_files_containing, day, kill, move_clock, start, wait }
+import server/scenarios {
+  TestClient, becomes_true, checkpoint, count_files_containing, day, kill, move_clock, start, wait,
+}
 import ./answers { NewAnswer, Weight }
 import ./cast { invited, new_firm }
 import ./main { play }
-import ./scene { Scene, add_to_draft, bytes_of, file, id_of, invite, link_to, march, new_answer, new_draft, open_tender, publishing, replacing, tender_with_documents, withdrawing }
+import ./scene {
+  Scene, add_to_draft, bytes_of, file, id_of, invite, link_to, march, new_answer, new_draft,
+  open_tender, publishing, replacing, tender_with_documents, withdrawing,
+}
 import ./screens { choose_file, dialog_text, write_answer }
 import ./tenders
 import ./wording_check { Match }
@@ -16,7 +21,7 @@ fn refusal(s: Scene, weight: Weight, changes: List<NewChange>) -> Text {
 
 fn listing(reader: TestClient, tender_id: Str) -> List<Text> {
   reader.send(Server.documents.list(tender_id)).map(it => {
-    line_for(it.name, it.number, it.brought_by else 0, match it.ending {
+    line_for(it.name, it.version, it.brought_by else 0, match it.ending {
       some(:replaced(number)) => ", replaced by {number}"
       some(:withdrawn(number)) => ", withdrawn by {number}"
       none => ""

@@ -1,16 +1,8 @@
 // Which versions a tender's documents have had, and which are current. It's worked out from the
 // terms and the answers alone, so it's the same for everyone who may read those.
 import text_search
+import ../share/endings { Ending }
 import ./state { Answer, Document, Tender }
-
-pub type Ending = replaced(answer: Int) | withdrawn(answer: Int)
-
-pub fn Ending.words(self) -> Text {
-  match self {
-    :replaced(number) => "replaced by answer {number}"
-    :withdrawn(number) => "withdrawn by answer {number}"
-  }
-}
 
 // `brought_by` is an answer's number, or none for one of the draft's. A current one has no ending.
 pub data Entry { document: Document, brought_by: Int?, ending: Ending? }
@@ -53,10 +45,7 @@ fn brought(answers: [((Text, Int), Answer)]) -> List<(Document, Int?)> {
 fn brought_in(answer: Answer) -> List<Document> {
   claim every document: Document { result.has(document) == answer.brings(document) }
 
-  answer.changes.filter_map(change => {
-    :added(document) | :replaced(_, document) = change else return none
-    document
-  })
+  answer.changes.filter_map(change => change.brought())
 }
 
 // How each version that's no longer current ended, by its id.

@@ -152,7 +152,7 @@ view InviteForm(tender: Overview, others: List<Option>) {
 fn listing_of(documents: [Version]) -> Listing {
   lines: List<Text> = documents.map(it => {
     note = if it.ending is none { "" } else { " (no longer current)" }
-    "{it.name}, version {it.number}, {locale.file_size(it.size)}{note}"
+    "{it.name}, version {it.version}, {locale.file_size(it.size)}{note}"
   })
 
   Listing { heading: "They get these documents:", lines, sends_file: not documents.is_empty() }

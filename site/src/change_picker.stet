@@ -18,12 +18,12 @@ fn adding(file: File) -> Planned {
 }
 
 fn replacing(version: Version, file: File) -> Planned {
-  words: Text = "Replaces {version.name}, version {version.number}, with {described(file)}"
+  words: Text = "Replaces {version.name}, version {version.version}, with {described(file)}"
   Planned(:replace(version.id, new_file(file)), file, words)
 }
 
 fn withdrawing(version: Version) -> Planned {
-  Planned(:withdraw(version.id), none, "Withdraws {version.name}, version {version.number}")
+  Planned(:withdraw(version.id), none, "Withdraws {version.name}, version {version.version}")
 }
 
 fn new_file(file: File) -> NewFile { NewFile { name: Files.name(file), size: Files.size(file) } }
@@ -75,7 +75,7 @@ pub view ChangePicker(listed: List<Version>, edit planned: List<Planned>) {
     for version in @offered {
       <div class="row offered">
         <span class="file">
-          {version.name} " " <small class="muted">"version {version.number}"</small>
+          {version.name} " " <small class="muted">"version {version.version}"</small>
         </span>
         <uploads.FileButton
           class="ghost small"

@@ -1,6 +1,7 @@
 // How a version of a document is shown, on the Documents tab and in an answer.
 import icons { Icon }
-import ../../src/documents { Ending, Version }
+import ../../share/endings { Ending }
+import ../../src/documents { Version }
 import ../../src/revisions { Change }
 
 pub view FileLink(tender_id: Text, id: Text, name: Text) {
@@ -9,12 +10,10 @@ pub view FileLink(tender_id: Text, id: Text, name: Text) {
 
 // Marks a version that's no longer current, and leads to the answer that ended it.
 pub view EndingBadge(tender_id: Text, ending: Ending?) {
-  :replaced(number) | :withdrawn(number) = ending else return
+  ended = ending else return
+  (:replaced(number) | :withdrawn(number)) = ended
 
-  <a class="badge danger" href="/tenders/{tender_id}/answers#answer-{number}">
-    if ending is some(:replaced(_)) { "Replaced" } else { "Withdrawn" }
-    " by answer {number}"
-  </a>
+  <a class="badge danger" href="/tenders/{tender_id}/answers#answer-{number}">{ended.label()}</a>
 }
 
 // One answer's changes. `listed` says which files have been replaced or withdrawn since.

@@ -42,7 +42,7 @@ view DocumentTable(tender: Overview, label: Str, rows: List<Version>) {
 
   live columns = [
     data_table.column("name", "Name"),
-    data_table.column("number", "Version"),
+    data_table.column("version", "Version"),
     data_table.column("size", "Size"),
     data_table.column("added_at", "Date"),
     @last,
@@ -53,7 +53,7 @@ view DocumentTable(tender: Overview, label: Str, rows: List<Version>) {
     view cell(row, field) {
       match field {
         "name" => <FileLink tender_id={tender.id} id={row.id} name={row.name}/>
-        "number" => "{row.number}"
+        "version" => "{row.version}"
         "size" => "{locale.file_size(row.size)}"
         "added_at" => "{layout.swiss_day(row.added_at)}"
         "history" => <History tender_id={tender.id} version={row}/>
