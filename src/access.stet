@@ -7,7 +7,7 @@ import server/members { Members }
 import server/private_rows { Private }
 import ./list_lemmas { filter_keeps_order }
 import ./roles { Role }
-import ./state { Acknowledgment, Answer, Document, Question, State, Supplier, Tender }
+import ./state { Acknowledgment, Document, NumberedAnswer, Question, State, Supplier, Tender }
 import ./versions { Entry }
 
 pub fn is_buyer(user: User) -> Bool { user.role >= Role.buyer.rank() }
@@ -239,27 +239,27 @@ fn question_rows(db: State, user: User, tender_id: Str) -> List<((Text, Text), P
 
 // ## Answers
 
-// Whoever may see a tender gets all of its answers, with their keys, oldest first.
-pub fn answers(db: State, user: User, tender_id: Str) -> List<((Text, Int), Answer)> {
+// Whoever may see a tender gets all of its answers, oldest first.
+pub fn answers(db: State, user: User, tender_id: Str) -> List<NumberedAnswer> {
   claim succeeds == takes_part(db, user, tender_id)
 
   // None of these mentions the user, so everyone who gets a list gets the same answers.
   claim if succeeds {
-    every (key, answer) in result { key.0 == tender_id and db.answers.row(key) == answer }
+    every row in result { db.answers.row((tender_id, row.number)) == row.answer }
   }
 
   claim if succeeds {
-    every key: (Text, Int) {
-      if key.0 == tender_id and db.answers.row(key) is not none {
-        result.map(row => row.0).has(key)
+    every number: Int {
+      if db.answers.row((tender_id, number)) is some(answer) {
+        result.has(NumberedAnswer { number, answer })
       }
     }
   }
 
-  claim if succeeds { result.strictly_sorted((a, b) => a.0.1 < b.0.1) }
+  claim if succeeds { result.strictly_sorted((a, b) => a.number < b.number) }
 
   _ = tender(db, user, tender_id)
-  db.answers.all().under(tender_id).to_list()
+  db.answers_in(tender_id)
 }
 
 // One supplier's acknowledgments, with their keys. Its rivals get none.

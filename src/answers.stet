@@ -66,7 +66,7 @@ export query list(user: User, db: State, tender_id: Text) -> List<PublishedAnswe
     }
   }
 
-  access.answers(db, user, tender_id).map(((key, answer)) => PublishedAnswer(key.1, answer))
+  access.answers(db, user, tender_id).map(row => PublishedAnswer(row.number, row.answer))
 }
 
 // This isn't a Bool, so that a form has no default and the buyer has to decide.

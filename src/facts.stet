@@ -30,6 +30,27 @@ pub fn Supplier.name_on(self, day: Date) -> Text {
   @former_names.first_where(former => former.replaced_on > day)?.name else @name
 }
 
+// ## Answers
+
+pub data NumberedAnswer { number: Int, answer: Answer }
+
+// The oldest comes first.
+pub fn State.answers_in(self, tender_id: Str) -> List<NumberedAnswer> {
+  claim every row in result { @answers.row((tender_id, row.number)) == row.answer }
+  claim every number: Int {
+    if @answers.row((tender_id, number)) is some(answer) {
+      result.has(NumberedAnswer { number, answer })
+    }
+  }
+
+  claim result.strictly_sorted((a, b) => a.number < b.number)
+
+  @answers.all().under(tender_id).keys().map(key => NumberedAnswer {
+    number: key.1,
+    answer: @answers.get(key) else never,
+  })
+}
+
 // ## Material answers
 
 pub spec fn State.is_material(self, tender_id: Str, number: Int) -> Bool {

@@ -157,9 +157,9 @@ fn wording(db: State, notice: Notice, site_url: Href) -> (Text, Text) {
     :answered(number) => {
       answer = db.answers.get((id, number)) else panic("an answer is never removed")
       kind = if answer.is_material { "Material answer" } else { "Answer" }
-      answers = db.answers.all().under(id).to_list()
+      answers = db.answers_in(id)
       text: Text = "{answer_text(answer, versions.endings(answers))}\n\n{ending}"
-      if answers.first_where(row => row.1.corrects == number) is some(((_, later), _)) {
+      if answers.first_where(row => row.answer.corrects == number)?.number is some(later) {
         (
           "{kind} {number} (corrected): {title}",
           "This has been corrected by answer {later}.\n\n{text}",
@@ -200,7 +200,7 @@ fn answer_text(answer: Answer, endings: Map<Text, Ending>) -> Text {
 }
 
 fn current_documents(db: State, tender_id: Str, tender: Tender) -> Text {
-  history = versions.history(tender, db.answers.all().under(tender_id).to_list())
+  history = versions.history(tender, db.answers_in(tender_id))
   current = versions.current(versions.by_name(history))
   paragraph("Documents on the board", current.map(it => "{it.name}, version {it.version}"))
 }

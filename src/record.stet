@@ -13,7 +13,8 @@ import ./access { Asked, Colleague }
 import ./acknowledgments
 import ./questions { Status }
 import ./state {
-  Acknowledgment, Answer, Document, DocumentChange, Question, State, Tender, database,
+  Acknowledgment, Answer, Document, DocumentChange, NumberedAnswer, Question, State, Tender,
+  database,
 }
 import ./swiss_time
 import ./versions
@@ -183,17 +184,17 @@ fn own_events(db: State, user: User, team: [Colleague], tender_id: Str) -> List<
 // give a rival away.
 fn merged(
   tender: Tender,
-  answers: [((Text, Int), Answer)],
+  answers: [NumberedAnswer],
   invited_at: Moment,
   own_acts: [Event],
 ) -> List<Event> {
   claim every i in 1..result.size { result[i - 1].at <= result[i].at }
   claim every row in answers {
-    any event in result { tells_of_answer(event, row.0.1, row.1) }
+    any event in result { tells_of_answer(event, row.number, row.answer) }
   }
 
   claim every version: Document {
-    if tender.documents.has(version) or any row in answers { row.1.brings(version) } {
+    if tender.documents.has(version) or any row in answers { row.answer.brings(version) } {
       any event in result { is_line_for(event, version, answers) }
     }
   }
@@ -207,7 +208,7 @@ fn merged(
   proof filter_none(told, is_suppliers_act)
   proof filter_join(told, own_acts, is_suppliers_act)
   prove every row in answers {
-    any event in told { tells_of_answer(event, row.0.1, row.1) }
+    any event in told { tells_of_answer(event, row.number, row.answer) }
   }
 
   oldest_first(told + own_acts)
@@ -267,17 +268,19 @@ fn acknowledging(at: Moment, person: Str, number: Int) -> Event {
   Event { at, what: "Acknowledged answer {number}", person }
 }
 
-fn published(tender: Tender, answers: [((Text, Int), Answer)]) -> List<Event> {
+fn published(tender: Tender, answers: [NumberedAnswer]) -> List<Event> {
   claim every row in answers {
-    any event in result { tells_of_answer(event, row.0.1, row.1) }
+    any event in result { tells_of_answer(event, row.number, row.answer) }
   }
 
   claim not result.any(is_suppliers_act)
 
   var date = tender.original_closing, events = List<Event>()
-  for done, ((_, number), answer) in answers {
+  for done, NumberedAnswer { number, answer } in answers {
     invariant events.size == done and not events.any(is_suppliers_act)
-    invariant every i, event in events { tells_of_answer(event, answers[i].0.1, answers[i].1) }
+    invariant every i, event in events {
+      tells_of_answer(event, answers[i].number, answers[i].answer)
+    }
 
     var what: Text = "Published answer {number}"
     if answer.is_material {
@@ -294,9 +297,9 @@ fn published(tender: Tender, answers: [((Text, Int), Answer)]) -> List<Event> {
 }
 
 // Each version that went out, and each withdrawal. The draft's went out at `sent_at`.
-fn of_documents(tender: Tender, answers: [((Text, Int), Answer)], sent_at: Moment) -> List<Event> {
+fn of_documents(tender: Tender, answers: [NumberedAnswer], sent_at: Moment) -> List<Event> {
   claim every version: Document {
-    if tender.documents.has(version) or any row in answers { row.1.brings(version) } {
+    if tender.documents.has(version) or any row in answers { row.answer.brings(version) } {
       any event in result { is_line_for(event, version, answers) }
     }
   }
@@ -311,8 +314,8 @@ fn of_documents(tender: Tender, answers: [((Text, Int), Answer)], sent_at: Momen
     outcome: ending_of(document, endings),
   })
 
-  sent + answers.flat_map(((key, answer)) => {
-    answer.changes.map(change => revising(answer.published_at, key.1, change, endings))
+  sent + answers.flat_map(row => {
+    row.answer.changes.map(change => revising(row.answer.published_at, row.number, change, endings))
   })
 }
 

@@ -26,10 +26,12 @@ spec fn tells_how_it_stands(event: Event, db: State, tender_id: Str, version: Do
 }
 
 // Both of those, for code that only has a list of the answers.
-spec fn is_line_for(event: Event, version: Document, answers: [((Text, Int), Answer)]) -> Bool {
+spec fn is_line_for(event: Event, version: Document, answers: [NumberedAnswer]) -> Bool {
   tells_of_version(event, version)
-    and if any row in answers { row.1.ends(version.id) } {
-      any row in answers { tells_of_ending(event.outcome, row.0.1, row.1, version.id) }
+    and if any row in answers { row.answer.ends(version.id) } {
+      any row in answers {
+        tells_of_ending(event.outcome, row.number, row.answer, version.id)
+      }
     } else {
       event.outcome == ""
     }
@@ -89,7 +91,7 @@ pub proof fn colleagues_get_the_same(db: State, accounts: Members, a: User, b: U
     (p, q) => p.id < q.id,
   )
   if access.answers(db, a, id) returns x and access.answers(db, b, id) returns y {
-    same_members_sorted(x, y, (p, q) => p.0.1 < q.0.1)
+    same_members_sorted(x, y, (p, q) => p.number < q.number)
   }
 
   if db.contacts.row(a.id) is some(employer) and not access.buys(a) and not access.buys(b) {

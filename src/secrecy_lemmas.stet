@@ -9,7 +9,7 @@ proof fn same_answers(a: State, b: State, user: User, own: Str, id: Text) {
   }
 
   if access.answers(a, user, id) returns x and access.answers(b, user, id) returns y {
-    same_members_sorted(x, y, (p, q) => p.0.1 < q.0.1)
+    same_members_sorted(x, y, (p, q) => p.number < q.number)
   }
 }
 

@@ -2,20 +2,20 @@
 // terms and the answers alone, so it's the same for everyone who may read those.
 import text_search
 import ../share/endings { Ending }
-import ./state { Answer, Document, Tender }
+import ./state { Answer, Document, NumberedAnswer, Tender }
 
 // `brought_by` is an answer's number, or none for one of the draft's. A current one has no ending.
 pub data Entry { document: Document, brought_by: Int?, ending: Ending? }
 
 // The oldest comes first.
-pub fn history(tender: Tender, answers: [((Text, Int), Answer)]) -> List<Entry> {
+pub fn history(tender: Tender, answers: [NumberedAnswer]) -> List<Entry> {
   claim every document: Document {
     (any entry in result { entry.document == document })
-      == (tender.documents.has(document) or any row in answers { row.1.brings(document) })
+      == (tender.documents.has(document) or any row in answers { row.answer.brings(document) })
   }
 
   claim every entry in result {
-    (entry.ending is not none) == any row in answers { row.1.ends(entry.document.id) }
+    (entry.ending is not none) == any row in answers { row.answer.ends(entry.document.id) }
   }
 
   ended = endings(answers)
@@ -28,18 +28,18 @@ pub fn history(tender: Tender, answers: [((Text, Int), Answer)]) -> List<Entry> 
 }
 
 // Each version that an answer brought, with that answer's number.
-fn brought(answers: [((Text, Int), Answer)]) -> List<(Document, Int?)> {
+fn brought(answers: [NumberedAnswer]) -> List<(Document, Int?)> {
   claim every pair in result {
-    any row in answers { pair.1 == row.0.1 and row.1.brings(pair.0) }
+    any row in answers { pair.1 == row.number and row.answer.brings(pair.0) }
   }
 
   claim every row in answers {
     every document: Document {
-      if row.1.brings(document) { result.has((document, row.0.1)) }
+      if row.answer.brings(document) { result.has((document, row.number)) }
     }
   }
 
-  answers.flat_map(((key, answer)) => brought_in(answer).map(document => (document, some(key.1))))
+  answers.flat_map(row => brought_in(row.answer).map(document => (document, some(row.number))))
 }
 
 fn brought_in(answer: Answer) -> List<Document> {
@@ -49,26 +49,26 @@ fn brought_in(answer: Answer) -> List<Document> {
 }
 
 // How each version that's no longer current ended, by its id.
-pub fn endings(answers: [((Text, Int), Answer)]) -> Map<Text, Ending> {
+pub fn endings(answers: [NumberedAnswer]) -> Map<Text, Ending> {
   claim every id: Text {
-    result.has(id) == any row in answers { row.1.ends(id) }
+    result.has(id) == any row in answers { row.answer.ends(id) }
   }
 
   claim every id, ending in result {
-    any row in answers { ends_as(row.0.1, row.1, id, ending) }
+    any row in answers { ends_as(row.number, row.answer, id, ending) }
   }
 
   var found = Map<Text, Ending>()
   for done, row in answers {
     invariant every id: Text {
-      found.has(id) == any i in 0..done { answers[i].1.ends(id) }
+      found.has(id) == any i in 0..done { answers[i].answer.ends(id) }
     }
 
     invariant every id, ending in found {
-      any it in answers { ends_as(it.0.1, it.1, id, ending) }
+      any it in answers { ends_as(it.number, it.answer, id, ending) }
     }
 
-    add_endings(edit found, row.0.1, row.1)
+    add_endings(edit found, row.number, row.answer)
   }
 
   found

@@ -14,7 +14,7 @@ import ./account
 import ./copying { Sources }
 import ./naming { Name }
 import ./revisions { NewChange }
-import ./state { State, Supplier }
+import ./state { NumberedAnswer, State, Supplier }
 import ./wording { Word, is_a_word_or_two, words_of }
 
 pub type Place =
@@ -185,7 +185,7 @@ fn sources_of(db: State, user: User, tender_id: Str) -> Sources {
 fn public_texts(db: State, user: User, tender_id: Str) -> List<(Place, Text)> {
   tender = access.tender(db, user, tender_id)
   var texts: List<(Place, Text)> = [(:title, tender.title), (:description, tender.description)]
-  for ((_, number), answer) in access.answers(db, user, tender_id) {
+  for NumberedAnswer { number, answer } in access.answers(db, user, tender_id) {
     texts.push((:answer(number), answer.question))
     texts.push((:answer(number), answer.text))
   }
