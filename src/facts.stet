@@ -45,10 +45,10 @@ pub fn State.answers_in(self, tender_id: Str) -> List<NumberedAnswer> {
 
   claim result.strictly_sorted((a, b) => a.number < b.number)
 
-  @answers.all().under(tender_id).keys().map(key => NumberedAnswer {
-    number: key.1,
-    answer: @answers.get(key) else never,
-  })
+  @answers.all()
+    .under(tender_id)
+    .keys()
+    .map(key => NumberedAnswer { number: key.1, answer: @answers.get(key) else never })
 }
 
 // ## Material answers
