@@ -16,7 +16,7 @@ import server/private_rows
 import server/saved_state
 import ./access
 import ./account_mail
-import ./notices
+import ./delivery
 import ./people
 import ./routes
 import ./secrecy  // so that it's proved
@@ -29,7 +29,7 @@ claim never uses private_rows.read_as except [access.open, state.State.rules]
 claim never uses members.set_role except [people.give_role, members.add_admin_from_env_with]
 
 // Every mail about a tender goes through send_to, which keeps it from anyone who hasn't joined.
-claim never uses mail.Transport except [notices.send_to, account_mail.send_links]
+claim never uses mail.Transport except [delivery.send_to, account_mail.send_links]
 
 fn main() {
   system.private_file_modes()  // so that this machine's other users can't read what it saves

@@ -1,25 +1,19 @@
-// The mail about a tender. Each person gets a mail of their own, so that no header lists the
-// bidders. It's queued in the change that causes it, so a crash can't leave anyone out.
-import error
+// Who hears each piece of news about a tender. A notice is queued in the change that causes it, so
+// a crash can't leave anyone out. letters.stet words it, and delivery.stet sends it.
 import json { Json }
-import smtp
 import server/backend { Tx }
 import server/jobs
-import server/mail
-import server/members { Member }
-import ./letters { Letter }
-import ./mail_settings
 import ./roles { Role }
-import ./state { State, database }
+import ./state { State }
 
 pub type News = invited | asked | answered(number: Int) | catching_up
 
 pub data Notice { user_id: Text, tender_id: Text, news: News }
 Notice is Json { is_saved = true }
 
-data Notices {}
+pub data Notices {}
 
-Notices is jobs.Queue {
+pub Notices is jobs.Queue {
   name = "notices"
   Value = Notice
 }
@@ -74,50 +68,4 @@ fn queue(edit tx: Tx, user_ids: [Text], tender_id: Str, news: News) {
   for user_id in user_ids {
     Notices {}.add(edit tx, user_id, Notice { user_id, tender_id, news })
   }
-}
-
-// Runs until the server stops. A mail that fails is tried again for three days. The queue's own
-// time limit would drop a refused one at once, though a full mailbox is refused too.
-pub fn send_queued() {
-  Notices {}.run_calls(database, :one_peer, try_sending, options: jobs.Options {
-    give_up: :not_ever,
-  })
-}
-
-fn try_sending(job: jobs.Job<Notice>) {
-  send(job.value) catch e {
-    if Clock.now() - job.added_at > 72h { fail jobs.give_up(e) }
-    fail e
-  }
-}
-
-fn send(notice: Notice) {
-  member = database.members().get(notice.user_id) else return
-  if not member.disabled { send_to(member, notice) }
-}
-
-// Only this and the links to choose a password may use the mail transport (see main.stet).
-pub fn send_to(member: Member, notice: Notice) {
-  claim before mail.try_send(_, message) {
-    not member.invited
-      or (message.subject == letters.bare_subject and message.text == letters.bare_text)
-  }
-
-  address =
-    smtp.Address.parse_international(member.name) else fail jobs.give_up(error.other("bad address"))
-  mailer = mail_settings.mailer()
-  Letter { subject, text } = if member.invited {
-    Letter { subject: letters.bare_subject, text: letters.bare_text }
-  } else {
-    letters.letter_for(database.state(), notice, mail_settings.site_url())
-  }
-
-  message = smtp.Mail {
-    sender: smtp.Mailbox { name: "", address: mailer.sender },
-    to: [smtp.Mailbox { name: "", address }],
-    subject,
-    text,
-  }
-
-  with mail.Transport = mailer.relay { jobs.require_sent(mail.try_send("", message)) }
 }

@@ -8,8 +8,8 @@ import ./acknowledgments
 import ./answers
 import ./bidders
 import ./colleagues
+import ./delivery
 import ./documents
-import ./notices
 import ./people
 import ./questions
 import ./record
@@ -42,7 +42,7 @@ pub fn add(edit router: backend.Router) {
   router.stream("GET /files/:tender_id/:id", documents.send)
   backend.add_sign_out(edit router, database)
   router.background(() => account_mail.send_links(database))
-  router.background(() => notices.send_queued())
+  router.background(() => delivery.send_queued())
 }
 
 // Says who sent each request.
