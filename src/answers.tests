@@ -193,3 +193,19 @@ test "a material answer isn't corrected quietly, or twice over" with scenarios {
     expect s.buyer.send(correct) fails e and e.message.contains("already been corrected")
   })
 }
+
+test "an answer that's sent with any other closing date is refused" with scenarios {
+  play(() => {
+    s = open_tender()
+    move_clock(day * 3)
+    for (weight, right) in [(Weight.minor, 10), (Weight.material, 11)] {
+      for date in 9..=12 {
+        if date == right { continue }
+        expect s.buyer.send(publishing(s.id, new_answer(weight), march(date))) fails e
+          and e.code == "ask_again"
+      }
+    }
+
+    expect s.buyer.send(publishing(s.id, new_answer(:material), march(11))) == 1
+  })
+}

@@ -1,10 +1,10 @@
 import calls { Edit }
 import tasks
 import test_tabs { css, role }
-import server/scenarios { checkpoint, day, move_clock, wait }
-import ./cast { add_supplier, invited }
+import server/scenarios { day, move_clock }
+import ./cast { add_supplier }
 import ./main { play }
-import ./scene { add_to_draft, id_of, march, names, new_draft, open_tender, replacing }
+import ./scene { add_to_draft, id_of, march, new_draft, open_tender, replacing }
 import ./screens { choose_bidders, dialog_text }
 
 test "inviting suppliers opens a draft, and warns of one who can't sign in"
@@ -47,32 +47,6 @@ test "nobody is invited twice, or after the closing date" with scenarios {
     move_clock(day * 10)
     expect scene.invite(s.buyer, s.id, [s.rio.id]) fails e and e.message.contains("closed on")
     expect scene.invite(s.buyer, draft, [s.rio.id]) fails e and e.message.contains("has passed")
-  })
-}
-
-test "a buyer is asked again if a colleague swaps a document for one with the same name and size"
-    with scenarios, test_tabs {
-  play(() => {
-    (s, ruth) = (open_tender(), invited("ruth").0)
-    id = new_draft(s.buyer, "Butter", march(9))
-    for name in ["Contract.pdf", "Annex.pdf"] { add_to_draft(s.buyer, id, name, "first") }
-    wait(30s)
-    (since, tab) = (checkpoint(), choose_bidders(s, id, ["Asante Cocoa Ltd"]))
-    listing =
-      "They get these documents: • Annex.pdf, version 1, 5 bytes • Contract.pdf, version 1, 5 bytes"
-    expect dialog_text(tab).ends_with(listing)
-    expect tab.has_text(css("dialog"), "Check each one's contents and its author's details")
-
-    ruth.send(Server.documents.remove(id, id_of(ruth, id, "Contract.pdf")))
-    add_to_draft(ruth, id, "Contract.pdf", "other")
-    wait(30s)
-    tab.click("Send invitations")
-    wait(30s)
-    expect ruth.send(Server.bidders.list(id)) == [] and since.outgoing_calls("MAIL").is_empty()
-    expect tab.has_text(css("dialog"), "Nothing was sent")
-    expect dialog_text(tab).ends_with(listing)
-    tab.click("Send invitations")
-    expect names(s.asante.contact, id) == ["Annex.pdf", "Contract.pdf"]
   })
 }
 

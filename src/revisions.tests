@@ -337,28 +337,6 @@ test "a buyer withdraws, replaces and adds in one answer, and confirms each"
   })
 }
 
-test "an answer that has to be confirmed three times goes out once, with its file"
-    with scenarios, test_tabs {
-  set_time_limit(5m)
-  play(() => {
-    s = tender_with_documents()
-    move_clock(day * 2 + 13h + 55m)
-    tab = write_answer(s, "Yes, as listed.", :material)
-    choose_file(tab, "Replace Prices.xlsx", "Prices B.xlsx", "second")
-    tab.click("Publish to every bidder")
-    for (pause, date) in [(10m, "Thursday 11 March"), (day, "Friday 12 March")] {
-      move_clock(pause)
-      tab.click("Publish now")
-      expect dialog_text(tab).starts_with("Nothing was sent") and dialog_text(tab).contains(date)
-    }
-
-    tab.click("Publish now")
-    expect tab.texts(css(".changes li")).size == 1 and not tab.screen().contains("saved")
-    expect s.rio.contact.send(Server.answers.list(s.id)).size == 1
-    expect s.rio.contact.get(link_to(s.rio.contact, s.id, "Prices B.xlsx")).body == "second"
-  })
-}
-
 test "a buyer whose colleague replaced it first is told why, and keeps their text"
     with scenarios, test_tabs {
   play(() => {

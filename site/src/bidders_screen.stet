@@ -6,13 +6,13 @@ import text_search
 import uploads
 import extra/data_table
 import widgets/combobox { MultiSelect, Option }
-import ../../share/confirming
 import ../../src/acknowledgments { Receipt }
-import ../../src/bidders { Bidder }
+import ../../src/bidders { Bidder, Review }
 import ../../src/documents { Version }
 import ../../src/suppliers
 import ../../src/tenders { Overview }
 import ./acknowledging { StandingLabel }
+import ./asking_again
 import ./confirmation { Listing }
 import ./layout
 import ./tender_layout { TenderLayout }
@@ -94,14 +94,10 @@ view InviteForm(tender: Overview, others: List<Option>) {
   live decision = calls.deciding_on(tender.terms)
   var chosen: List<Option> = []
   var search = ""
-  var must_ask_again = false
+  live attempts = asking_again.attempts()
 
-  // Returns whether the invitations went out.
-  fn invite() -> Bool {
-    (ids, names) = (@chosen.map(option => option.value), @chosen.map(option => option.label))
-    is_repeat = replace(edit @must_ask_again, false)
-    review = await Server.bidders.review(tender.id, ids)
-    is_sure = await confirmation.ask(
+  fn is_confirmed(names: [Text], review: Review, is_repeat: Bool) -> Bool {
+    await confirmation.ask(
       "Invite {locale.list(names)}?",
       "An invitation can't be taken back, and the terms can't change once one is sent.",
       "Send invitations",
@@ -109,21 +105,26 @@ view InviteForm(tender: Overview, others: List<Option>) {
       is_repeat,
       listing_of(review.documents),
     )
-    if not is_sure { return false }
-    version_ids = review.documents.map(version => version.id)
-    await Server.bidders.invite(
-      tender.id, @decision.seen, review.matches, version_ids, ids,
-    ) catch e {
-      if e.code != confirming.ask_again { fail e }
-      @must_ask_again = true
-      return false
-    }
-
-    @chosen = []
-    true
   }
 
-  <form class="card" on.submit={if await invite() { form.reset() }}>
+  <form
+    class="card"
+    on.submit={
+      is_repeat = @attempts.begin(event.handle)
+      (ids, names) = (@chosen.map(option => option.value), @chosen.map(option => option.label))
+      review = await Server.bidders.review(tender.id, ids)
+      if not await is_confirmed(names, review, is_repeat) { return }
+      version_ids = review.documents.map(version => version.id)
+      await Server.bidders.invite(
+        tender.id, @decision.seen, review.matches, version_ids, ids,
+      ) catch e {
+        return @attempts.ask_again_after(e)
+      }
+
+      @chosen = []
+      form.reset()
+    }
+  >
     <h2>"Invite suppliers"</h2>
     if others.is_empty() {
       <p class="muted">
@@ -145,7 +146,6 @@ view InviteForm(tender: Overview, others: List<Option>) {
         </button>
       </footer>
     }
-    if @must_ask_again { <confirmation.SubmitAgain/> }
   </form>
 }
 

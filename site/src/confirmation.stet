@@ -1,5 +1,4 @@
 // The last question before something goes out that can't be taken back.
-import browser
 import widgets/dialog
 import ../../src/wording_check { Match, Place }
 
@@ -43,19 +42,6 @@ pub fn ask(
     decline: if matches.is_empty() { none } else { "Go back" },
     is_destructive: not matches.is_empty(),
   )
-}
-
-// Submits the form that it's drawn in, to ask again after a refusal. The form has to be reset once
-// it's saved. Without that, or with a loop in its handler, the page says its text may be lost.
-pub view SubmitAgain() {
-  <output
-    hidden
-    on.mount={
-      await next_draw()  // The form takes no submit until its handler has ended.
-      owner = element.form else panic("this is only drawn in a form")
-      await owner.request_submit()
-    }
-  ></output>
 }
 
 fn line_for(found: Match) -> Text {

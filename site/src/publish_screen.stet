@@ -6,13 +6,13 @@ import router
 import time { Date }
 import widgets/toasts
 import ../../share/closing
-import ../../share/confirming
 import ../../share/dates
 import ../../src/answers { NewAnswer, Review }
 import ../../src/bidders
 import ../../src/documents
 import ../../src/questions { ListedQuestion }
 import ../../src/tenders
+import ./asking_again
 import ./change_picker { ChangePicker, Planned }
 import ./confirmation
 import ./layout { Shell }
@@ -37,7 +37,7 @@ view PublishScreen(
 
   live draft_name = "answer {question else ""} {corrects else 0}"
   var planned: List<Planned> = []
-  var must_ask_again = false
+  live attempts = asking_again.attempts()
   var draft = Draft<NewAnswer>.blank().preset((edit new) => {
     if question is some(question_id) { new.question_ids.set([question_id]) }
     if @earlier is some(answer) {
@@ -66,16 +66,14 @@ view PublishScreen(
     edits={edit @draft}
     key={@draft_name}
     on.submit={
+      is_repeat = @attempts.begin(event.handle)
       (changes, files) = (@planned.map(it => it.change), @planned.filter_map(it => it.file))
-      is_repeat = replace(edit @must_ask_again, false)
       review = await Server.answers.review(id, changes, form)
       if not await is_confirmed(review, is_repeat) { return }
       number = await Server.answers.publish(
         id, review.matches, review.new_closing, changes, files, form,
       ) catch e {
-        if e.code != confirming.ask_again { fail e }
-        @must_ask_again = true
-        return
+        return @attempts.ask_again_after(e)
       }
 
       form.reset()
@@ -96,7 +94,6 @@ view PublishScreen(
       }
       <drafts.Autosave name={@draft_name}/>
       <change_picker.Progress/>
-      if @must_ask_again { <confirmation.SubmitAgain/> }
       <footer class="row">
         <button class="primary">"Publish to every bidder"</button>
         <button
