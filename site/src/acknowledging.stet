@@ -2,6 +2,7 @@
 import icons { Icon }
 import ../../src/acknowledgments { Receipt }
 import ../../src/tenders { Overview, Standing }
+import ./answer_links
 import ./layout { SwissTime }
 
 pub view StandingLabel(standing: Standing) {
@@ -30,7 +31,7 @@ pub view Reminder(tender: Overview) {
     <div class="alert warning reminder" role="status">
       <strong>"Please read and acknowledge:"</strong>
       for number in numbers {
-        <a href="/tenders/{tender.id}/answers#answer-{number}">"Answer {number}"</a>
+        <a href={answer_links.address(tender.id, number)}>"Answer {number}"</a>
       }
     </div>
   }

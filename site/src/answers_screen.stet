@@ -6,6 +6,7 @@ import ../../src/answers { PublishedAnswer }
 import ../../src/documents
 import ../../src/tenders
 import ./acknowledging { Acknowledgment }
+import ./answer_links
 import ./document_links { ChangeList }
 import ./layout { SwissTime }
 import ./tender_layout { TenderLayout }
@@ -67,7 +68,7 @@ fn matches(answer: PublishedAnswer, search: Str) -> Bool {
 
 view AnswerCard(tender_id: Text, answer: PublishedAnswer, corrected_by: Int?, children: view()) {
   <article
-    id="answer-{answer.number}"
+    id={answer_links.anchor(answer.number)}
     class="card stack answer"
     class.material={answer.is_material}
     class.corrected={corrected_by is not none}
@@ -78,12 +79,12 @@ view AnswerCard(tender_id: Text, answer: PublishedAnswer, corrected_by: Int?, ch
         <span class="badge warning"><Icon name={icons.flag}/>"Material"</span>
       }
       if answer.corrects is some(number) {
-        <a class="badge" href="/tenders/{tender_id}/answers#answer-{number}">
+        <a class="badge" href={answer_links.address(tender_id, number)}>
           "Corrects answer {number}"
         </a>
       }
       if corrected_by is some(number) {
-        <a class="badge danger" href="/tenders/{tender_id}/answers#answer-{number}">
+        <a class="badge danger" href={answer_links.address(tender_id, number)}>
           "Corrected by answer {number}"
         </a>
       }

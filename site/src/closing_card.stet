@@ -4,6 +4,7 @@ import time { Date, TimeOfDay }
 import ../../share/closing
 import ../../share/dates
 import ../../src/tenders { Overview }
+import ./answer_links
 
 pub view ClosingCard(tender: Overview) {
   <section class="card closing">
@@ -50,7 +51,7 @@ view History(tender: Overview) {
     for (number, date) in moves(tender) key number {
       <div>
         <dt>
-          <a href="/tenders/{tender.id}/answers#answer-{number}">"Answer {number}"</a>
+          <a href={answer_links.address(tender.id, number)}>"Answer {number}"</a>
           " moved it to"
         </dt>
         <dd>{dates.short(date)}</dd>

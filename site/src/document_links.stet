@@ -3,6 +3,7 @@ import icons { Icon }
 import ../../share/endings { Ending }
 import ../../src/documents { Version }
 import ../../src/revisions { Change }
+import ./answer_links
 
 pub view FileLink(tender_id: Text, id: Text, name: Text) {
   <a class="file" href="/files/{tender_id}/{id}" download="">{name}</a>
@@ -13,7 +14,7 @@ pub view EndingBadge(tender_id: Text, ending: Ending?) {
   ended = ending else return
   (:replaced(number) | :withdrawn(number)) = ended
 
-  <a class="badge danger" href="/tenders/{tender_id}/answers#answer-{number}">{ended.label()}</a>
+  <a class="badge danger" href={answer_links.address(tender_id, number)}>{ended.label()}</a>
 }
 
 // One answer's changes. `listed` says which files have been replaced or withdrawn since.

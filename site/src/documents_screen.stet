@@ -6,6 +6,7 @@ import extra/data_table
 import ../../share/file_rules
 import ../../src/documents { Version }
 import ../../src/tenders { Overview }
+import ./answer_links
 import ./document_links { EndingBadge, FileLink }
 import ./layout
 import ./tender_layout { TenderLayout }
@@ -73,7 +74,7 @@ view DocumentTable(tender: Overview, label: Str, rows: List<Version>) {
 view History(tender_id: Text, version: Version) {
   <span class="file-history">
     if version.brought_by is some(number) {
-      <a href="/tenders/{tender_id}/answers#answer-{number}">"From answer {number}"</a>
+      <a href={answer_links.address(tender_id, number)}>"From answer {number}"</a>
     } else {
       <span class="muted">"With the terms"</span>
     }

@@ -6,6 +6,7 @@ import widgets/dialog
 import widgets/relative_time { RelativeTime }
 import ../../src/account
 import ../../src/questions { ListedQuestion, QuestionText, Status }
+import ./answer_links
 import ./tender_layout { TenderLayout }
 import ../../src/tenders
 
@@ -95,10 +96,7 @@ view StatusLabel(tender_id: Text, status: Status) {
     :waiting => <span class="status warning">"Not answered"</span>
     :withdrawn => <span class="status">"Withdrawn"</span>
     :set_aside => <span class="status">"Set aside without an answer"</span>
-    :answered(number) => <a
-      class="status success"
-      href="/tenders/{tender_id}/answers#answer-{number}"
-    >
+    :answered(number) => <a class="status success" href={answer_links.address(tender_id, number)}>
       "Answer {number}"
     </a>
   }
