@@ -101,38 +101,6 @@ test "the board has the newest answer first, and can be searched" with scenarios
   })
 }
 
-test "a buyer who leaves in a supplier's words or name is told, and keeps their typing"
-    with scenarios, test_tabs {
-  play(() => {
-    s = open_tender()
-    _ = s.asante.contact.send(Server.questions.ask(s.id, "May we ship from Tema?"))
-    tab = s.buyer.open_tab("/publish/{s.id}")
-    tab.type("Reworded question", "May we ship from Tema?")
-    tab.type("Answer", "Yes, asante cocoa may.")
-    tab.click("No, it only clarifies")
-    tab.click("Publish to every bidder")
-    expect tab.has_text(css(".field-error"), "a supplier's own words")
-
-    tab.type("Reworded question", "Which ports may be used?")
-    tab.click("Publish to every bidder")
-    expect tab.texts(css(".field-error"))
-      == ["This names Asante Cocoa Ltd, which would tell the others who is bidding."]
-    expect tab.value("Answer") == "Yes, asante cocoa may." and not tab.is_visible("Publish now")
-  })
-}
-
-test "an answer that names a bidder is refused even if it skips the review" with scenarios {
-  play(() => {
-    s = open_tender()
-    for name in ["Rio Verde", "Luis Paredes", "ama@example.com"] {
-      expect s.publish(:minor, "Ask {name}.") fails e and e.message.contains("who is bidding")
-      in_question = NewAnswer { ..new_answer(:minor), question: "May {name} bid?" }
-      expect s.buyer.send(publishing(s.id, in_question)) fails e
-        and e.message.contains("who is bidding")
-    }
-  })
-}
-
 test "a correction is a new answer, with five weekdays and an acknowledgment of its own"
     with scenarios, test_tabs {
   play(() => {

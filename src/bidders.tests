@@ -4,8 +4,7 @@ import test_tabs { css, role }
 import server/scenarios { day, move_clock }
 import ./cast { add_supplier }
 import ./main { play }
-import ./scene { add_to_draft, id_of, march, new_draft, open_tender, replacing }
-import ./screens { choose_bidders, dialog_text }
+import ./scene { add_to_draft, id_of, march, new_draft, open_tender }
 
 test "inviting suppliers opens a draft, and warns of one who can't sign in"
     with scenarios, test_tabs {
@@ -71,29 +70,5 @@ test "an invitation that's sent with any other documents is refused" with scenar
     ]
     statuses = simulate(only: [], () => tasks.map_index(2, i => both[i].send().status()))
     expect statuses.sorted() == [200, 400]
-  })
-}
-
-test "inviting a supplier warns of each version whose name points to it" with scenarios, test_tabs {
-  play(() => {
-    s = open_tender().with_draft()
-    for name in ["Asante_Cocoa_prices.xlsx", "Paredes.pdf"] { add_to_draft(s.buyer, s.id, name) }
-    expect scene.invite(s.buyer, s.id, [s.asante.id]) fails e and e.code == "ask_again"
-    tab = choose_bidders(s, s.id, ["Asante Cocoa Ltd"])
-    expect dialog_text(tab).contains(
-      "away: • The file name “Asante_Cocoa_prices.xlsx” has “asante cocoa”, from the name of Asante Cocoa Ltd"
-    )
-    tab.click("Accept and send")
-
-    _ = s.publish(:material, changes: [replacing(s, "Paredes.pdf", "Walls.pdf")])
-    expect scene.invite(s.buyer, s.id, [s.rio.id]) fails e and e.code == "ask_again"
-    later = choose_bidders(s, s.id, ["Río Verde S.A."])
-    for words in [
-      "The board doesn't read inside a file.",
-      "• Paredes.pdf, version 1, 18 bytes (no longer current) • Walls.pdf, version 2, 40 bytes",
-      "The file name “Paredes.pdf” has “paredes”, from Luis Paredes, a contact of Río Verde S.A.",
-    ] {
-      expect dialog_text(later).contains(words)
-    }
   })
 }

@@ -161,7 +161,7 @@ test "a buyer adds and removes a draft's documents, and a supplier reads what's 
   })
 }
 
-test "the tab sets ended versions apart, and each answer shows its own changes"
+test "the Documents tab sets ended versions apart, and each answer shows its own changes"
     with scenarios, test_tabs {
   play(() => {
     s = tender_with_documents()

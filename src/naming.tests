@@ -85,7 +85,10 @@ fn written(phrase: Phrase, keeps_dots: Bool) -> Text {
   text
 }
 
-test "the dots in initials never decide, in a name or in a text" (name: Phrase, other: Phrase) {
+test "the dots in capital initials never decide, in a name or in a text" (
+  name: Phrase,
+  other: Phrase,
+) {
   for kind in NameKind.all {
     for text in [name, other] {
       right = finding(written(text, false), kind, written(name, false))
@@ -155,7 +158,7 @@ test "initials aren't found across ordinary words, or inside other initials" {
 
 // ## Which names count in an answer
 
-test "a bidder isn't named without its Corp, by a former name, or by a pasted contact"
+test "an answer is refused for a bidder's name without its Corp, a former name, or a pasted contact"
     with scenarios {
   play(() => {
     s = open_tender()

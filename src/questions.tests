@@ -59,7 +59,7 @@ test "a buyer sets a question aside and reopens it, and its asker withdraws it"
   })
 }
 
-test "the server refuses whatever the page doesn't offer" with scenarios {
+test "the server refuses whatever the Questions tab doesn't offer" with scenarios {
   play(() => {
     s = open_tender()
     (ama, luis) = (s.asante.contact, s.rio.contact)

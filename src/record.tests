@@ -523,7 +523,8 @@ test "whatever happens, a supplier's record is the buyer's, cut down" (steps: St
   play(() => compare_with_buyers(steps))
 }
 
-test "that holds when a latecomer and its rival do the same things" with scenarios {
+test "a supplier's record is the buyer's, cut down, when a latecomer and its rival do the same things"
+    with scenarios {
   play(() => compare_with_buyers([
     :ask(:ama, :answered),
     :replace_a_document,

@@ -12,7 +12,6 @@ import ./scene {
 }
 import ./screens { choose_file, dialog_text, write_answer }
 import ./tenders
-import ./wording_check { Match }
 
 fn refusal(s: Scene, weight: Weight, changes: List<NewChange>) -> Text {
   number = s.publish(weight, changes: changes) catch e { return e.message }
@@ -170,41 +169,6 @@ test "an answer and its files appear together and once, even if the server crash
     for new in new_files(changes) {
       expect s.rio.contact.get(link_to(s.rio.contact, s.id, new.name)).bytes() == bytes_of(new)
     }
-  })
-}
-
-test "a file's name is refused or warned of as an answer's text is, and its inside isn't read"
-    with scenarios {
-  play(() => {
-    s = tender_with_documents()
-    answer = new_answer(:material)
-    for is_new in [true, false] {
-      bring = [file("Asante_Cocoa_prices.xlsx"), file("Owusu notes {is_new}.pdf")].map(new => {
-        if is_new { NewChange.add(new) } else { :replace(id_of(s.buyer, s.id, "Prices.xlsx"), new) }
-      })
-
-      matches = s.buyer.send(Server.answers.review(s.id, [bring[1]], answer)).matches
-      expect matches.map(it => (it.place, it.words))
-        == [(:file("Owusu notes {is_new}.pdf"), "owusu")]
-
-      forged = Match {
-        ..matches[0],
-        place: :file("Asante_Cocoa_prices.xlsx"),
-        words: "asante cocoa",
-      }
-
-      expect s.buyer.send(publishing(s.id, answer, changes: [bring[0]], accepted: [forged])) fails e
-        and e.message
-          == "“Asante_Cocoa_prices.xlsx” names Asante Cocoa Ltd, which would tell the others who is bidding."
-      expect s.buyer.send(publishing(s.id, answer, changes: [bring[1]])) fails e
-        and e.code == "ask_again"
-      expect s.buyer.send(publishing(s.id, answer, changes: [bring[1]], accepted: matches)) succeeds
-    }
-
-    contents: List<List<u8>> = [concat(["Asante Cocoa Ltd"])]
-    notes = publishing(s.id, answer, changes: [:add(file("Notes.txt", 16))], contents: contents)
-    expect s.buyer.send(notes) == 3
-    expect s.publish(:material, changes: [withdrawing(s, "Owusu notes true.pdf")]) == 4
   })
 }
 

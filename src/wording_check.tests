@@ -9,12 +9,106 @@ import ./cast { add_supplier, invited, rename }
 import ./main { play }
 import ./questions
 import ./scene {
-  Scene, add_bidder, file, invite, march, matches_in, new_answer, new_draft, open_tender,
-  publishing, tender_with_documents, verdict,
+  Scene, add_bidder, add_to_draft, file, id_of, invite, march, matches_in, new_answer, new_draft,
+  open_tender, publishing, replacing, tender_with_documents, verdict, withdrawing,
 }
 import ./screens { choose_bidders, dialog_text, write_answer }
 import ./suppliers
 import ./tenders
+
+// ## Refusals
+
+test "a buyer who leaves in a supplier's words or name is told, and keeps their typing"
+    with scenarios, test_tabs {
+  play(() => {
+    s = open_tender()
+    _ = s.asante.contact.send(Server.questions.ask(s.id, "May we ship from Tema?"))
+    tab = s.buyer.open_tab("/publish/{s.id}")
+    tab.type("Reworded question", "May we ship from Tema?")
+    tab.type("Answer", "Yes, asante cocoa may.")
+    tab.click("No, it only clarifies")
+    tab.click("Publish to every bidder")
+    expect tab.has_text(css(".field-error"), "a supplier's own words")
+
+    tab.type("Reworded question", "Which ports may be used?")
+    tab.click("Publish to every bidder")
+    expect tab.texts(css(".field-error"))
+      == ["This names Asante Cocoa Ltd, which would tell the others who is bidding."]
+    expect tab.value("Answer") == "Yes, asante cocoa may." and not tab.is_visible("Publish now")
+  })
+}
+
+test "an answer that names a bidder is refused even if it skips the review" with scenarios {
+  play(() => {
+    s = open_tender()
+    for name in ["Rio Verde", "Luis Paredes", "ama@example.com"] {
+      expect s.publish(:minor, "Ask {name}.") fails e and e.message.contains("who is bidding")
+      in_question = NewAnswer { ..new_answer(:minor), question: "May {name} bid?" }
+      expect s.buyer.send(publishing(s.id, in_question)) fails e
+        and e.message.contains("who is bidding")
+    }
+  })
+}
+
+test "what's refused can't be accepted" with scenarios, test_tabs {
+  play(() => {
+    (s, text) = (open_tender(), "Asante Cocoa may.")
+    tab = write_answer(s, text)
+    tab.click("Publish to every bidder")
+    expect tab.has_text(css(".field-error"), "who is bidding") and tab.count(css("dialog")) == 0
+
+    word = matches_in(s, "Asante may.")[0]
+    accepted = [word, Match { ..word, words: "asante cocoa" }]
+    expect s.buyer.send(publishing(s.id, new_answer(:minor, text), accepted: accepted)) fails e
+      and e.message.contains("who is bidding")
+  })
+}
+
+test "an answer is refused for a name in its text, then in a file's name, then for a copied passage"
+    with scenarios {
+  play(() => {
+    s = tender_with_documents()
+    question: Text = "Can we deliver our first lot from Tema in May?"
+    _ = s.asante.contact.send(Server.questions.ask(s.id, "Hello. {question} Thanks"))
+    var answer = NewAnswer { question, text: "Rio Verde may.", weight: :minor }
+    var changes: List<NewChange> = [:add(file("Luis Paredes.pdf"))]
+    expect s.buyer.send(Server.answers.review(s.id, changes, answer)) fails e
+      and e.message == "This names Río Verde S.A., which would tell the others who is bidding."
+      and e.field == "text"
+
+    answer.text = "Yes."
+    expect s.buyer.send(Server.answers.review(s.id, changes, answer)) fails e
+      and e.message
+        == "“Luis Paredes.pdf” names Luis Paredes, which would tell the others who is bidding."
+      and e.field is none
+
+    changes = [:add(file("Ports.pdf"))]
+    expect s.buyer.send(Server.answers.review(s.id, changes, answer)) fails e
+      and e.message
+        == "These are a supplier's own words, which could give it away: “can we deliver our first lot from tema”. Reword them."
+      and e.field == "question"
+
+    expect verdict(s, "Yes.", "Is May allowed?", changes) == :passed
+  })
+}
+
+test "a refusal of the reworded question comes first, and in each part a name comes first"
+    with scenarios {
+  play(() => {
+    s = open_tender()
+    (own, naming): (Text, Text) = ("May we ship early?", "Is Rio Verde bidding?")
+    for question in [own, naming] {
+      _ = s.asante.contact.send(Server.questions.ask(s.id, question))
+    }
+
+    expect verdict(s, own, naming) == :names_a_bidder
+    expect verdict(s, naming, own) == :own_words("question")
+    expect verdict(s, naming) == :names_a_bidder
+    expect verdict(s, own, changes: [:add(file("Rio Verde.pdf"))]) == :own_words("text")
+  })
+}
+
+// ## Warnings
 
 const amas_question: Text =
   "Dear Sirs, can we deliver our first 400 tonnes from Tema in May? Kind regards"
@@ -79,20 +173,6 @@ test "a buyer goes back from a warning, and then accepts it" with scenarios, tes
     }
 
     expect matches_in(s, "Cocoa may ship from Rio in limited lots.") == []
-  })
-}
-
-test "what's refused can't be accepted" with scenarios, test_tabs {
-  play(() => {
-    (s, text) = (open_tender(), "Asante Cocoa may.")
-    tab = write_answer(s, text)
-    tab.click("Publish to every bidder")
-    expect tab.has_text(css(".field-error"), "who is bidding") and tab.count(css("dialog")) == 0
-
-    word = matches_in(s, "Asante may.")[0]
-    accepted = [word, Match { ..word, words: "asante cocoa" }]
-    expect s.buyer.send(publishing(s.id, new_answer(:minor, text), accepted: accepted)) fails e
-      and e.message.contains("who is bidding")
   })
 }
 
@@ -226,47 +306,64 @@ test "if an answer and an invitation that match are sent at once, only the first
   })
 }
 
-test "an answer is refused for a name in its text, then in a file's name, then for a copied passage"
+// ## Files' names
+
+test "a file's name is refused or warned of as an answer's text is, and its inside isn't read"
     with scenarios {
   play(() => {
     s = tender_with_documents()
-    question: Text = "Can we deliver our first lot from Tema in May?"
-    _ = s.asante.contact.send(Server.questions.ask(s.id, "Hello. {question} Thanks"))
-    var answer = NewAnswer { question, text: "Rio Verde may.", weight: :minor }
-    var changes: List<NewChange> = [:add(file("Luis Paredes.pdf"))]
-    expect s.buyer.send(Server.answers.review(s.id, changes, answer)) fails e
-      and e.message == "This names Río Verde S.A., which would tell the others who is bidding."
-      and e.field == "text"
+    answer = new_answer(:material)
+    for is_new in [true, false] {
+      bring = [file("Asante_Cocoa_prices.xlsx"), file("Owusu notes {is_new}.pdf")].map(new => {
+        if is_new { NewChange.add(new) } else { :replace(id_of(s.buyer, s.id, "Prices.xlsx"), new) }
+      })
 
-    answer.text = "Yes."
-    expect s.buyer.send(Server.answers.review(s.id, changes, answer)) fails e
-      and e.message
-        == "“Luis Paredes.pdf” names Luis Paredes, which would tell the others who is bidding."
-      and e.field is none
+      matches = s.buyer.send(Server.answers.review(s.id, [bring[1]], answer)).matches
+      expect matches.map(it => (it.place, it.words))
+        == [(:file("Owusu notes {is_new}.pdf"), "owusu")]
 
-    changes = [:add(file("Ports.pdf"))]
-    expect s.buyer.send(Server.answers.review(s.id, changes, answer)) fails e
-      and e.message
-        == "These are a supplier's own words, which could give it away: “can we deliver our first lot from tema”. Reword them."
-      and e.field == "question"
+      forged = Match {
+        ..matches[0],
+        place: :file("Asante_Cocoa_prices.xlsx"),
+        words: "asante cocoa",
+      }
 
-    expect verdict(s, "Yes.", "Is May allowed?", changes) == :passed
+      expect s.buyer.send(publishing(s.id, answer, changes: [bring[0]], accepted: [forged])) fails e
+        and e.message
+          == "“Asante_Cocoa_prices.xlsx” names Asante Cocoa Ltd, which would tell the others who is bidding."
+      expect s.buyer.send(publishing(s.id, answer, changes: [bring[1]])) fails e
+        and e.code == "ask_again"
+      expect s.buyer.send(publishing(s.id, answer, changes: [bring[1]], accepted: matches)) succeeds
+    }
+
+    contents: List<List<u8>> = [concat(["Asante Cocoa Ltd"])]
+    notes = publishing(s.id, answer, changes: [:add(file("Notes.txt", 16))], contents: contents)
+    expect s.buyer.send(notes) == 3
+    expect s.publish(:material, changes: [withdrawing(s, "Owusu notes true.pdf")]) == 4
   })
 }
 
-test "a refusal of the reworded question comes first, and in each part a name comes first"
-    with scenarios {
+test "inviting a supplier warns of each version whose name points to it" with scenarios, test_tabs {
   play(() => {
-    s = open_tender()
-    (own, naming): (Text, Text) = ("May we ship early?", "Is Rio Verde bidding?")
-    for question in [own, naming] {
-      _ = s.asante.contact.send(Server.questions.ask(s.id, question))
-    }
+    s = open_tender().with_draft()
+    for name in ["Asante_Cocoa_prices.xlsx", "Paredes.pdf"] { add_to_draft(s.buyer, s.id, name) }
+    expect invite(s.buyer, s.id, [s.asante.id]) fails e and e.code == "ask_again"
+    tab = choose_bidders(s, s.id, ["Asante Cocoa Ltd"])
+    expect dialog_text(tab).contains(
+      "away: • The file name “Asante_Cocoa_prices.xlsx” has “asante cocoa”, from the name of Asante Cocoa Ltd"
+    )
+    tab.click("Accept and send")
 
-    expect verdict(s, own, naming) == :names_a_bidder
-    expect verdict(s, naming, own) == :own_words("question")
-    expect verdict(s, naming) == :names_a_bidder
-    expect verdict(s, own, changes: [:add(file("Rio Verde.pdf"))]) == :own_words("text")
+    _ = s.publish(:material, changes: [replacing(s, "Paredes.pdf", "Walls.pdf")])
+    expect invite(s.buyer, s.id, [s.rio.id]) fails e and e.code == "ask_again"
+    later = choose_bidders(s, s.id, ["Río Verde S.A."])
+    for words in [
+      "The board doesn't read inside a file.",
+      "• Paredes.pdf, version 1, 18 bytes (no longer current) • Walls.pdf, version 2, 40 bytes",
+      "The file name “Paredes.pdf” has “paredes”, from Luis Paredes, a contact of Río Verde S.A.",
+    ] {
+      expect dialog_text(later).contains(words)
+    }
   })
 }
 
