@@ -6,8 +6,9 @@ import ./access { Colleague }
 import ./state { Acknowledgment, State, database }
 import ./tenders
 
-// Who acknowledged the answer with this number, and when.
-pub data Receipt { number: Int, name: Text, at: Moment }
+// Who acknowledged the answer with this number, and when. For a buyer `person` is their name, and
+// for a contact it's their address, or "you".
+pub data Receipt { number: Int, person: Text, at: Moment }
 
 pub fn receipts(
   db: State,
@@ -18,7 +19,7 @@ pub fn receipts(
 ) -> List<Receipt> {
   access.acknowledgments(db, user, tender_id, supplier_id).map(((key, saved)) => Receipt {
     number: key.2,
-    name: access.author(db, user, team, saved.user_id),
+    person: access.author(db, user, team, saved.user_id),
     at: saved.at,
   })
 }

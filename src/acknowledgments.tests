@@ -54,8 +54,8 @@ test "a colleague's later acknowledgment doesn't replace the first" with scenari
     s.asante.contact.send(acknowledge)
     kofi = new_contact(s.buyer, s.asante.id, "Kofi Mensah")
     kofi.send(acknowledge)
-    expect kofi.send(Server.acknowledgments.own(s.id)).map(it => it.name) == ["ama@example.com"]
-    expect s.buyer.send(Server.bidders.list(s.id))[0].receipts.map(it => it.name) == ["Ama Owusu"]
+    expect kofi.send(Server.acknowledgments.own(s.id)).map(it => it.person) == ["ama@example.com"]
+    expect s.buyer.send(Server.bidders.list(s.id))[0].receipts.map(it => it.person) == ["Ama Owusu"]
   })
 }
 

@@ -75,7 +75,7 @@ test "each contact can tell who did everything for their company, and sees nobod
         expected: List<Text> =
           team.map(((name, _)) => if name == reader { "you" } else { "{name}@example.com" })
         expect contact.send(Server.questions.list(s.id)).map(it => it.asker) == expected
-        expect contact.send(Server.acknowledgments.own(s.id)).map(it => it.name) == expected
+        expect contact.send(Server.acknowledgments.own(s.id)).map(it => it.person) == expected
         expect contact.send(Server.colleagues.list()).map(it => (it.email, it.is_disabled))
           == team.map(((name, _)) => (Text("{name}@example.com"), name == leaver))
       }

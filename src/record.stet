@@ -80,7 +80,7 @@ fn by_bidders(db: State, user: User, tender_id: Text) -> List<Event> {
     invited_at = db.invitations.get((tender_id, id)) else never
     events.push(Event { ..inviting(invited_at), supplier })
     for receipt in acknowledgments.receipts(db, user, [], tender_id, id) {
-      events.push(Event { ..acknowledging(receipt.at, receipt.name, receipt.number), supplier })
+      events.push(Event { ..acknowledging(receipt.at, receipt.person, receipt.number), supplier })
     }
   }
 

@@ -1,4 +1,5 @@
-// What the claims about a supplier's record take a line to say, and one that compares two contacts.
+// What a line has to say, for the claims about the buyers' record and a supplier's. The last claim
+// compares the records that two contacts get.
 part of record
 
 spec fn tells_of_answer(event: Event, number: Int, answer: Answer) -> Bool {

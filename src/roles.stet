@@ -4,7 +4,7 @@ import calls
 
 pub type Role = supplier | buyer | admin
 
-// The gap is for roles that you add later, since a saved rank can't change its meaning.
+// Accounts are saved with these ranks, so they can't change.
 pub table Role.rank(self) -> Int {
   :supplier => 0
   :buyer    => 1

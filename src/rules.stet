@@ -54,6 +54,9 @@ pub State is saved_state.Stored {
     in_time = tx.keeps_rule("a closed tender doesn't change", is_in_time(before, after, tx.now))
     proved require in_time
 
+    // This follows from the rules above, and the two proofs about harm rest on it. The `if` lets
+    // off state.tests, which breaks those rules on purpose. No mutation can skip the proof, since
+    // package.stet forbids that.
     if not tx.skips_proof {
       proved require keeps_promises(before, after)
     }

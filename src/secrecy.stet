@@ -107,7 +107,7 @@ pub fn downloads_tell_nothing(
   proof_only(identical(first, second))
 }
 
-// So the `team` that the next two take is the same in both stores.
+// So each proof that takes a `team` can use the same one for both stores.
 pub proof fn colleagues_tell_nothing(
   a: State,
   b: State,

@@ -42,7 +42,7 @@ pub view Acknowledgment(tender: Overview, number: Int, receipts: List<Receipt>) 
   if receipts.first_where(it => it.number == number) is some(receipt) {
     <span class="success receipt">
       <Icon name={icons.circle_check}/>
-      <span>"Acknowledged by {receipt.name} on " <SwissTime at={receipt.at}/></span>
+      <span>"Acknowledged by {receipt.person} on " <SwissTime at={receipt.at}/></span>
     </span>
   } else if tender.stage is :open {
     <button

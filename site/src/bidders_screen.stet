@@ -82,7 +82,7 @@ view BidderTable(tender: Overview, invited: List<Bidder>) {
 
 view ReceiptCell(receipt: Receipt?) {
   if receipt is some(given) {
-    <span class="success receipt" data-tip="{given.name}, {layout.swiss_time(given.at)}">
+    <span class="success receipt" data-tip="{given.person}, {layout.swiss_time(given.at)}">
       <Icon name={icons.circle_check}/>{layout.swiss_day(given.at)}
     </span>
   } else {
