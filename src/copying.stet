@@ -33,9 +33,12 @@ pub fn Sources.is_repeated_in(self, text: [Word]) -> Bool {
 
 // Each passage of the text that's in a question and isn't public, in the order of the questions.
 pub fn Sources.passages_in(self, text: [Word]) -> List<OwnWords> {
-  var suspects = Set.of(passages(plain(text)))
+  plain_text = plain(text)
+  var suspects = Set<Text>()
+  for passage in passages(plain_text) { suspects.add(passage) }
   for source in @public {
-    for passage in passages(plain(words_of(source))) { suspects.swap_remove(passage) }
+    plain_source = plain(words_of(source))
+    for passage in passages(plain_source) { suspects.swap_remove(passage) }
   }
 
   var found = Set<OwnWords>()
@@ -55,7 +58,8 @@ pub fn Sources.runs_in(self, text: [Word]) -> List<OwnWords> {
     by_asker.get_or_insert(copied.asker, Set()).add(copied.words)
   }
 
-  all = passages(plain(text))
+  plain_text = plain(text)
+  all = passages(plain_text)
   var found = Set<OwnWords>()
   for asker, theirs in by_asker {
     for words in runs(all, theirs) { found.add(OwnWords { asker, words }) }
@@ -64,7 +68,7 @@ pub fn Sources.runs_in(self, text: [Word]) -> List<OwnWords> {
   found.into_list()
 }
 
-fn runs(all: [Text], wanted: Set<Text>) -> List<Text> {
+fn runs(all: [Str], wanted: Set<Text>) -> List<Text> {
   var found = List<Text>()
   for i, passage in all {
     if not wanted.has(passage) { continue }
@@ -78,15 +82,26 @@ fn runs(all: [Text], wanted: Set<Text>) -> List<Text> {
   found
 }
 
-fn passages(plain_text: Str) -> List<Text> {
-  words = plain_text.words().list()
-  List.filled_by(max(0, words.size - passage_size + 1), i => words[i..i + passage_size].join(" "))
+// Each `passage_size` words in a row. They're borrowed, since there are about as many as words.
+fn passages(plain_text: Str) -> List<Str> {
+  var spaces = List<Int>()
+  for at, byte in plain_text.bytes {
+    if byte == ' ' { spaces.push(at) }
+  }
+
+  List.filled_by(
+    max(0, spaces.size - passage_size),
+    i => plain_text[spaces[i] + 1..spaces[i + passage_size]],
+  )
 }
 
 // Each word has one space before it and one after, so that a search finds only whole words.
 fn plain(words: [Word]) -> Text {
   var text = " "
-  for word in words { text.add("{word.letters} ") }
+  for word in words {
+    text.add(word.letters)
+    text.push(' ')
+  }
 
   text
 }

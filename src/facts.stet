@@ -45,10 +45,17 @@ pub fn State.answers_in(self, tender_id: Str) -> List<NumberedAnswer> {
 
   claim result.strictly_sorted((a, b) => a.number < b.number)
 
-  @answers.all()
-    .under(tender_id)
-    .keys()
-    .map(key => NumberedAnswer { number: key.1, answer: @answers.get(key) else never })
+  // A loop moves each answer, where `map` would copy it a second time.
+  rows = @answers.all().under(tender_id).to_list()
+  spec wanted = rows.map(((key, answer)) => NumberedAnswer { number: key.1, answer })
+  var numbered = List<NumberedAnswer>()
+  for done, (key, answer) in take rows {
+    invariant numbered == wanted[..done]
+
+    numbered.push(NumberedAnswer { number: key.1, answer })
+  }
+
+  numbered
 }
 
 // ## Material answers
