@@ -71,6 +71,13 @@ fn invitation_text(tender: Tender, answers: [NumberedAnswer]) -> Text {
 // ## An answer
 
 fn answer_letter(answers: [NumberedAnswer], number: Int, title: Str, footer: Str) -> Letter {
+  claim if any row in answers { row.answer.corrects == number } {
+    result.subject.contains("(corrected)") and any row in answers {
+      row.answer.corrects == number
+        and result.text.starts_with("This has been corrected by answer {row.number}.\n")
+    }
+  }
+
   answer = answers.first_where(row => row.number == number)?.answer
     else panic("an answer is never removed")
   kind = if answer.is_material { "Material answer" } else { "Answer" }
