@@ -1,96 +1,55 @@
 # The Same Answer for Every Bidder
 
-A question board for a chocolate maker's supply tenders. Suppliers ask in private. The buyer rewords each question and publishes the answer to all of them at once, on the board and by mail. A material answer moves the closing date to leave five weekdays, and the buyer sees who has acknowledged each one. A tender's documents are on the board too, and once it's open only an answer changes them. Buyers can download a tender's whole record as a spreadsheet, and each supplier the part that concerns it. The bids themselves go in elsewhere. NOTES.md has the rules.
+This is a question board for a chocolate maker's supply tenders. Suppliers ask in private, and the buyer rewords each question and publishes the answer to all of them at once, on the board and by mail. An answer that could change a bid is *material*. It moves the closing date to leave five weekdays, and the buyer sees who has acknowledged it.
 
-## Starting it
-It needs Stet, and Node 22.15 or later.
+A tender's documents are on the board too, and each side can download its record as a spreadsheet. The bids themselves go in elsewhere. NOTES.md has the rules.
 
-    ADMIN_EMAIL=you@example.com ADMIN_PASSWORD=a-long-password stet run --watch
+## Running a tender
+You need Stet, and Node 22.15 or later. Start the board with an admin, since nobody can sign in without one:
 
-Open http://127.0.0.1:8081 and sign in. Add some suppliers, each with a contact, draft a tender, add its documents, and invite them to it. With no mail settings, `stet run` prints each mail, so open a contact's link in a private window to see their side. The server also starts with no settings, but nobody can sign in until there's an admin.
+    ADMIN_EMAIL=you@example.com ADMIN_PASSWORD=a-long-password stet run
 
-    stet prove --thorough && stet test --thorough --scripts    # about 17 minutes, and some tests need Chromium
+It saves in data/, and prints each mail in place of sending it. Three people take part below, so give each a browser or a profile of their own.
 
-## What's proved
-The numbers are those of the rules in NOTES.md. Three limits apply to all of this:
+1. **Add two suppliers.** Open http://127.0.0.1:8080, and sign in with that address and password. Under Suppliers, press New supplier and save "Asante Cocoa Ltd". Press its Add a contact, and send an invitation to "Ama Owusu" at ama@example.com. Do the same for "Río Verde S.A.", with "Luis Paredes" at luis@example.com.
+2. **Have their contacts join.** The terminal shows a mail to each, with a link that has `/reset#` in it. As each contact, open that link, set the password "another-long-password", and sign in with it.
+3. **Open a tender.** As the buyer, press New tender under Tenders. Call it "Cocoa beans", have it close tomorrow, and press Create draft. Choose both suppliers, press Invite, and then Send invitations.
+4. **Ask.** As Ama, open Cocoa beans and press Ask a question. Type "Can we ship from Tema in bulk?", and press Ask privately.
+5. **Publish a material answer.** As the buyer, open the Questions tab and press Answer for everyone. Reword the question as "How must the beans be packed?", and answer "In jute bags." Choose "Yes, it's material", press Publish to every bidder, and then Publish now.
+6. **See the date move.** As Luis, open Cocoa beans. He reads the answer, but not Ama's words or her name. Bids now close five weekdays after today, and the card beside the answer says "Answer 1 moved it to" that day.
+7. **Acknowledge.** As Luis, press Acknowledge. The buyer's Bidders tab now says "1 of 2 suppliers up to date".
 
-- **The proofs stop at the server's reply.** Sending mail or a file's bytes is only tested. So are the screens, including that a confirmation shows the buyer what they're confirming. The proofs trust Stet's store and its sign-in, and say nothing of a call that crashes. A new call needs proofs of its own, except where this says otherwise.
-- **They start from what's saved.** It's only tested that terms and questions are saved as they were typed, that an invitation goes to just the chosen suppliers, and that an answer is linked to the questions that it settles and the answer that it corrects.
-- **They don't stop a buyer who sets out to favor one supplier.** The ways to do that are listed below.
+## What's proved, and what's only tested
+A proof covers every input, while a test covers the cases that it tries. The numbers below are those of the rules in NOTES.md.
 
-### What a supplier can learn
-- **No reply gives a rival away** (1; src/secrecy.stet). A supplier gets the same replies and refusals whoever else is invited, and whatever they've asked or acknowledged. That covers its tenders, colleagues, answers, documents, downloads, questions, acknowledgments and record, and asking, withdrawing and acknowledging. It leaves out how long a reply takes, how Stet makes an id, and whatever a buyer writes or uploads. A latecomer can also tell that it wasn't the first, if an answer is older than its invitation.
-- **None of those replies depends on what a buyer has named a company or a person,** or on a contact who hasn't joined (2).
-- **The server fetches just what each person may see** (src/access.stet). For a contact that's all of their company's tenders, questions and acknowledgments, and for a buyer it's everyone's. Only a buyer gets the list of suppliers or of bidders. That the lists of questions and acknowledgments then show each one, with who made it, is only tested.
-- **A contact's list of colleagues** has everyone who has joined for their company and nobody else, and says who is disabled (src/access.stet).
+The proofs stop at the server's reply, so the screens, what a confirmation shows, and the sending of mail and files are only tested. They also start from what's saved. So it's only tested that terms and questions are saved as typed, that an invitation goes to just the chosen suppliers, and that an answer is linked to the questions that it settles and the answer that it corrects. The proofs trust Stet's store and sign-in, and say nothing of a call that crashes. A new call needs proofs of its own, except where this says otherwise.
 
-### Answers and the closing date
-- **Every invited supplier gets every answer,** in the buyer's words, and marked material if the buyer chose that (2, 4; src/answers.stet).
-- **The closing date** is the later of the original date and five weekdays after the latest material answer (3; share/closing.stet, src/facts.stet, src/tenders.stet). Finding which Swiss day an answer falls on is only tested.
-- **An answer is published only with the closing date that the buyer confirmed** (5; src/answers.stet).
-- **An answer or an invitation goes out only if the buyer has accepted each warning** that it could give a bidder away (5; src/answers.stet, src/bidders.stet). Finding what to warn of is only tested, and so is refusing an answer that names a bidder.
-- **A supplier counts as up to date just when it has acknowledged every material answer** (7; src/tenders.stet, src/bidders.stet). The buyer's list has each bidder once, with how many it's missing, and a supplier is told which.
-- **While a tender is open, an invited supplier can acknowledge any material answer, and may ask up to 200 questions** (src/acknowledgments.stet, src/questions.stet).
+**Secrecy (1, 2).** It's proved that a supplier gets the same replies and refusals whoever else is invited, whatever they've asked or acknowledged, and whatever a buyer has named anyone. That covers its list of tenders, all that it reads or does in one, and its list of colleagues, which has just those who have joined. The other routes are only tested, and so is that a supplier can't use a buyer's. It's also proved that the server fetches just the tenders, questions and acknowledgments that a person may see, but only tested that the lists of questions and acknowledgments then show each one.
 
-### Documents
-- **Every invited supplier can download every version that went out,** also after closing, and sees which are no longer current (2, 10; src/access.stet, src/documents.stet). Any other contact is refused as if the file didn't exist. The list's order, and which answer a version links to, are only tested.
-- **An answer makes just the changes that the buyer asked for,** and replaces or withdraws only a current version (4; src/answers.stet). Each new file has the given name, and is version 1 or follows the one that it replaces. That it has the right contents, and how the change is labeled, are only tested.
-- **An invitation goes out only with the versions that the buyer confirmed** (5; src/bidders.stet). Editing a draft's terms keeps its documents (src/tenders.stet).
+**Answers and the closing date (2, 3, 7).** It's proved that every invited supplier gets every answer in the buyer's words, that the closing date follows its rule, and that a supplier counts as up to date just when it has acknowledged every material answer. While a tender is open, a bidder can always acknowledge one, and may ask its 200 questions. Finding an answer's Swiss day is only tested, at every midnight from 2000 to 2100, and so is that the other valid calls are accepted.
 
-### A supplier's record
-These are rule 12 (src/record.stet, src/record_claims.stet).
+**Confirming (5).** It's proved that an answer or an invitation only goes out once the buyer has accepted each warning. An answer also needs the closing date that they confirmed, and an invitation the versions. Finding what to refuse or warn of is only tested, with the rule on dots (14). So is that an answer's text stays in its form until it's published.
 
-- **It has every answer's time and words,** and every version's name, number and SHA-256, with the oldest line first.
-- **A version's line says which answer replaced or withdrew it,** and has no Outcome while it's current (13). That's proved of the buyer's record too.
-- **It has each of that supplier's questions and acknowledgments once,** under the address of whoever made it, and nobody else's.
-- **All of the company's contacts get the same text,** also after closing. Any other contact is refused as if the tender didn't exist.
+**Documents (2, 4, 10).** It's proved that every invited supplier can download every version, also after closing, and sees which are current, and that any other contact is refused as if the file didn't exist. It's also proved that an answer makes just the changes that were asked for, and only ends a current version. A file's contents, its labels, links and order in the list, and the limits on files are only tested. So is that a download is never run (11), that an answer and its files are saved together even in a crash, and that they outlast a restart.
 
-The rest is only tested: the other Outcomes, lines and labels, a version's time and size, and that the wording matches the buyer's. So is writing the lines as CSV, which adds an apostrophe wherever Excel might see a formula, even inside an answer.
+**Records (10, 12, 13).** It's proved that a supplier's record has every answer and version, and each of its own questions and acknowledgments once, with the oldest line first. All of its contacts get the same text, also after closing, and any other contact is refused as if the tender didn't exist. In the buyers' record too, a version's line says which answer replaced or withdrew it. The other lines, labels and Outcomes, a version's time and size, and the writing of the CSV are only tested. So is that a supplier's record matches the buyers', and that a closed tender's stays the same.
 
-### Mail
-These are in src/notices.stet. It's only tested that each mail is queued, otherwise says the right thing, and goes to the right account and address.
+**Mail (10, 13).** It's proved that the list to mail an answer to is just the bidders' contacts, and that all who have joined get the same words, while the rest only hear that there's news. It's also proved that a corrected answer's mail says so, and that a contact catches up on just their company's open tenders. The rest of the words are only tested. So is that each mail is queued and reaches the right address, even after a crash or two days of refusals.
 
-- **The list of people to mail an answer to** has all of the invited suppliers' contacts, and nobody else. The wording is the same for all who have joined.
-- **Someone who hasn't joined gets one fixed subject and text,** whatever the news (10). The only other mail is a link to choose a password (src/main.stet).
-- **The mail for an answer that's been corrected says so** to those who have joined, in its subject and in its first line, which names the correction (13). That it marks each of its files that's no longer current is only tested, and so is that an answer which stands isn't marked.
-- **The tenders that a contact catches up on** are just the open ones that their company is invited to.
+**What's fixed (4, 6, 8, 9).** This is proved of every call that saves anything, even one that's added later. Only a buyer writes a tender, invites or publishes, and only a supplier asks or acknowledges for itself. No invitation, answer or acknowledgment is changed, removed or backdated, and a question keeps its words. The first invitation fixes the terms, so the closing date never gets earlier. Only a material answer replaces or withdraws a document, or corrects a material answer. A closed tender gets no new or changed invitation, question, answer or acknowledgment, a supplier keeps its past names, and no contact moves to another supplier.
 
-### What no change can break
-These hold for every call that saves anything, including one that's added later (src/rules.stet).
+**Accounts (8, 9).** It's proved that no call gives a contact a buyer's role. That leaves out the admin whom the settings name, so it's only tested that ADMIN_EMAIL doesn't promote a contact. A proof can't follow Stet's accounts, so the server checks on every change that nobody changes sides, and that the name of someone who has joined stays as it is.
 
-- Only a buyer writes a tender, invites a supplier, publishes an answer or changes a document.
-- An answer is never changed, removed or backdated (4). A material answer's correction is material too.
-- An invitation is to a listed supplier, and is never backdated or taken back. After the first, the terms don't change, and the closing date never gets earlier (4).
-- After the first invitation, a version of a document never changes or disappears, and only a new material answer replaces or withdraws it (4).
-- A question is asked and withdrawn only by its own supplier, which has to be invited, and keeps its words and its time. It's only marked as answered by an answer that's published at that moment (6).
-- A supplier acknowledges only for itself, and an acknowledgment is never changed or removed (6).
-- After the closing date, no invitation, question, answer or acknowledgment is added or changed. A supplier is never removed, and keeps the name that it had on each past day (8).
-- No change moves a contact to another supplier (9).
+## Limits
+- The proofs of secrecy leave out how long a reply takes, how Stet makes an id, and whatever a buyer writes or uploads. A latecomer can tell that it wasn't the first, if an answer is older than its invitation.
+- Nothing mends a mistyped closing date after the first invitation, so check it in the draft.
+- A contact's link lasts a week. After that they still show as invited, and the buyer isn't told.
+- A record has an extra apostrophe wherever Excel might see a formula, even inside an answer.
+- The page names a file that's too large, but a script that sends one anyway is only told that it's too large.
+- The files are tested to outlast a copy of the stopped server's data, but out/backup itself hasn't been tried with them.
 
-It's also proved that no call gives a contact a buyer's role (9; src/people.stet, src/main.stet), and that the function that adds a contact refuses a buyer's account (src/suppliers.stet). Neither covers the admin whom the settings name.
-
-## What's checked on every change
-A proof can't follow Stet's accounts, so the server refuses any change that breaks these (src/rules.stet).
-
-- No account is both a contact and a buyer, and a contact only stops being one when their account is removed (9).
-- A person's name isn't changed once they've joined, or removed while they have an account (8).
-
-## What's only tested
-- That the other routes tell a supplier nothing, and that it can't use a buyer's. Tests call every route with and without a rival, and with different names for the supplier and its people, and compare the replies.
-- A moment's Swiss day, at every midnight from 2000 to 2100.
-- That a supplier's record is the buyer's cut down, which is compared after generated series of steps, and that downloading it changes nothing and mails nobody. One test holds the buyer's record to its exact bytes.
-- That a closed tender's downloaded record stays the same when a supplier is renamed or a contact is disabled, and that nobody who has joined can be removed.
-- That ADMIN_EMAIL doesn't promote a contact.
-- That each mail is sent, even after a crash or two days of refusals, and has no name that a buyer typed.
-- That an answer's text stays in its form until it's published, and that the page doesn't then say that it may be lost.
-- That the other valid calls are accepted, and that the screens, the mail, the record and the rest of the overview show what the proved functions return.
-- That an answer is refused if it or a file's name has a bidder's name, or if it copies a private question, and that the right matches are found for a warning. Generated names and texts are compared with and without the dots in their initials, which are in capitals (14).
-- The limits on documents, and that no two current ones share a name. Series of answers are compared with a plain model. A file that's too large is named by the page and by the review, but a script that sends one anyway is only told that it's too large.
-- That a download is saved and never run (11), and that an answer and its files are saved together or not at all, even in a crash.
-- That the files outlast a restart, and a copy of the stopped server's data (test/largest.py). out/backup itself hasn't been tried with them.
-
-## How a buyer can still favor one supplier
-The owner has accepted each of these. They all take a buyer who means to do it.
+### How a buyer can still favor one supplier
+The proofs don't stop a buyer who sets out to do this. The owner has accepted each of these ways.
 
 - A buyer chooses each supplier's contacts, so can join as one, and then ask and acknowledge for it. Its other contacts see that address but can't remove it, and it can be made to look familiar or to carry a message.
 - A buyer can link a vague public answer to one private question, so that only its asker understands it.
@@ -98,25 +57,25 @@ The owner has accepted each of these. They all take a buyer who means to do it.
 - A supplier sees that its question was set aside, so a buyer can use that to say yes or no to it alone.
 - A buyer can give one supplier a head start by disabling its rivals' contacts. They catch up once they're enabled, but get no more time.
 
-## What the wording check misses
-It catches slips, so the buyer still has to read what they send, and can accept a warning without reading it. It says nothing of:
-- **anything inside a file.** The board checks only a file's name, and sends its bytes as they came. So the buyer has to check its contents and its author's details, such as a PDF's properties, comments, tracked changes and hidden sheets.
-- a word of under four letters, such as Rio or Ama, even if it's a whole former name, a number, initials in place of a name, a misspelling, a nickname, or a name that's run together or inside a longer word. A letter that's joined to initials by a dot makes a longer word, so "Annex.B.S.A.C.O.pdf" is missed just as "Annex.BSACO.pdf" is.
-- initials that are broken up and in lower case with no dots, such as "sa co" for "SACO". The dots may decide wherever initials aren't in capitals, so the former name "A.c.a." gives a warning and "Aca" doesn't.
-- a name that's split over two lines, as in "Asan-" and then "te", which pasting from a PDF can give.
-- a name that's only common words, without its ending, such as "The Cocoa Company" without its Ltd.
-- a hint, such as a country, a port or a volume, or part of an address, such as its domain.
-- a private question that's paraphrased, translated, quoted seven words at a time, or from another tender, or one of a word or two that's an answer's whole text. The terms and the files' names aren't compared with questions.
-- a name that's added afterwards, by renaming a bidder or giving it a contact, or one that the app was never told.
-- a supplier that isn't invited. If it's invited later the buyer is warned then, but the terms, answers and files that have gone out can no longer change.
+### What the wording check misses
+The check catches slips that would give a bidder away. The buyer still has to read what they send, and can accept a warning without reading it.
 
-## Other limits
-- A name such as "Organic Cocoa Ltd" keeps "organic cocoa" out of that tender's answers for good. Renaming the bidder doesn't help, since a former name of two words is refused too.
-- Nothing mends a mistyped closing date after the first invitation, so check it in the draft.
-- A contact whose link has died still shows as invited. A link lasts a week, and the buyer isn't told when it dies.
+- It reads only a file's name, and the bytes go out as they came. So the buyer has to check the contents and the author's details, such as a PDF's properties, comments, tracked changes and hidden sheets.
+- It misses a word of under four letters, such as Ama, so a short former name such as "Rio" gives no warning. It also misses a number, initials in place of a name, a misspelling and a nickname.
+- It misses a name that's run together, inside a longer word, or split over two lines, as "Asan-" and then "te" can be when pasted from a PDF. So "Annex.B.S.A.C.O.pdf" is missed, just as "Annex.BSACO.pdf" is.
+- The dots may decide where initials aren't in capitals. The former name "A.c.a." gives a warning and "Aca" doesn't. For a bidder "SACO", "s.a. c.o." is caught and "sa co" isn't.
+- It misses a name that's only common words, without its ending, such as "The Cocoa Company" without its Ltd.
+- It misses a hint, such as a country, a port or a volume, and part of an address, such as its domain.
+- It misses a private question that's paraphrased, translated, quoted seven words at a time, or from another tender, and one of a word or two that's an answer's whole text. The terms and the files' names aren't compared with questions.
+- It can't know a name that it was never told, or one that's added afterwards, by renaming a bidder or giving it a contact.
+- It doesn't look for a supplier that isn't invited. If that's invited later the buyer is warned then, but what has gone out can no longer change.
+
+It can also refuse too much. A name such as "Organic Cocoa Ltd" keeps "organic cocoa" out of that tender's answers for good, since a former name of two words is refused too.
 
 ## The code
-src/ is the server, site/ is the page, and share/ is what both use. Start with src/state.stet and the files named above.
+src/ is the server, site/ is the page, and share/ is what both use. Start with src/state.stet for what's saved, src/rules.stet for what's fixed, and src/access.stet for who may see what. Each proof is beside its code, apart from those in src/secrecy.stet. `stet run --watch` rebuilds as you edit, and serves the board at http://127.0.0.1:8081. This runs all of the checks, which takes about 17 minutes and needs Chromium:
+
+    stet prove --thorough && stet test --thorough --scripts
 
 The page uses Stet's look, data table, uploads, dialogs, toasts, tabs, menus, tooltips and MultiSelect. It leaves out diff_view, because a supplier should read a correction whole; panes, because the side column is one fixed card that moves below on a phone; and shortcuts, because people visit briefly. An answer's files skip the uploads' queue, because they're sent with the answer in one request. Questions and answers are cards and not table rows, since they're paragraphs.
 
