@@ -314,9 +314,23 @@ fn of_documents(tender: Tender, answers: [NumberedAnswer], sent_at: Moment) -> L
     outcome: ending_of(document, endings),
   })
 
-  sent + answers.flat_map(row => {
+  prove every version in tender.documents {
+    any event in sent { is_line_for(event, version, answers) }
+  }
+
+  revised = answers.flat_map(row => {
     row.answer.changes.map(change => revising(row.answer.published_at, row.number, change, endings))
   })
+
+  prove every version: Document {
+    if any row in answers { row.answer.brings(version) } {
+      any event in revised {
+        tells_of_version(event, version) and event.outcome == ending_of(version, endings)
+      }
+    }
+  }
+
+  sent + revised
 }
 
 fn revising(at: Moment, number: Int, change: DocumentChange, endings: Map<Text, Ending>) -> Event {
